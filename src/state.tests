@@ -1,0 +1,25 @@
+// These tests break each rule in `State.rules` on purpose. The routes never do, so nothing else
+// would notice if a rule were weakened or removed.
+
+fn tx_of(user_id: Str, now: Moment = Moment.epoch()) -> Tx {
+  saved_state.fake_tx(user_id, now, role: if user_id == "root" { admin_rank } else { 0 })
+}
+
+// Returns the name of the first rule that the edit breaks, or "" if it breaks none.
+fn broken_rule(before: State, take by: Tx, make_edit: fn(edit State)) -> Text {
+  var after = copy before, tx = by
+  make_edit(edit after)
+  saved_state.run_rules(before, after, edit tx)
+  tx.broken_rule?.text() else ""
+}
+
+fn add_account(edit state: State, id: Str, role: Role) {
+  state.accounts.put(id, Account { name: "name of {id}", role, token_hash: none })
+}
+
+test "only an administrator changes accounts" {
+  expect broken_rule(State {}, tx_of("root"), state => add_account(edit state, "ann", :worker))
+    == ""
+  expect broken_rule(State {}, tx_of("ann"), state => add_account(edit state, "ann", :worker))
+    == "only an administrator changes accounts"
+}
