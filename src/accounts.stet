@@ -6,9 +6,15 @@ import server/auth
 import server/http { Request, Response }
 import server/verbs { Verbs }
 import ./access { Admin }
+import ./paging { Page, Wanted }
 import ./state { Account, Label, Role, database }
 
-pub fn add_routes(edit router: http.Router<Text>) { router.write("POST /admin/accounts", create) }
+pub fn add_routes(edit router: http.Router<Text>) {
+  router.write("POST /admin/accounts", create)
+  router.read("GET /admin/accounts", list)
+  router.write("POST /admin/accounts/:id/token", replace_token)
+  router.write("DELETE /admin/accounts/:id/token", revoke_token)
+}
 
 data AccountView is Json { id: Text, name: Text, role: Role, has_token: Bool }
 
@@ -34,5 +40,33 @@ fn create(admin: Admin, request: Request, new: NewAccount) -> Response {
 
     state.accounts.insert(id, account)
     http.json_of(201, view(id, account)).with_token("token", token)
+  })
+}
+
+fn list(_: Admin, request: Request, wanted: Wanted) -> Page<AccountView> {
+  database.read(request, state => {
+    page = state.accounts.all().page(wanted.from, wanted.limit, (id, account) => view(id, account))
+    Page { items: page.items, next: page.next }
+  })
+}
+
+// An account has one token at a time, so this also revokes the old one.
+fn replace_token(admin: Admin, request: Request, id: Str) -> Response {
+  token = auth.new_token()
+  database.write(request, admin, (state, _) => {
+    var account = error.found(state.accounts.get(id))
+    account.token_hash = codec.hex(token.hash)
+    state.accounts.put(id, account)
+    http.json_of(201, view(id, account)).with_token("token", token)
+  })
+}
+
+fn revoke_token(admin: Admin, request: Request, id: Str) -> Response {
+  database.write(request, admin, (state, tx) => {
+    tx.allow_when_full()
+    var account = error.found(state.accounts.get(id))
+    account.token_hash = none
+    state.accounts.put(id, account)
+    http.empty(204)
   })
 }

@@ -31,3 +31,30 @@ test "a token is never written to the disk" with scenarios {
     expect count_writes_containing(created.text_at("token")) == 0
   })
 }
+
+test "a token that's replaced or revoked no longer signs in" with scenarios {
+  with_server(() => {
+    ann = new_user("ann", "publisher")
+    path = "/admin/accounts/{ann.id}/token"
+    expect ann.client.post(path, "").status() == 403
+
+    renewed = with_token("ann", admin().post(path, "").text_at("token"))
+    expect ann.client.get("/admin/accounts").status() == 401
+    expect renewed.get("/admin/accounts").status() == 403
+
+    expect admin().delete(path).status() == 204
+    expect renewed.get("/admin/accounts").status() == 401
+    expect admin().get("/admin/accounts").json_at("items.0.has_token") == "false"
+    expect admin().delete("/admin/accounts/nobody/token").status() == 404
+  })
+}
+
+test "accounts are listed in pages, oldest first" with scenarios {
+  with_server(() => {
+    for name in ["c", "a", "b"] { _ = new_user(name, "worker") }
+    first = admin().get("/admin/accounts?limit=2")
+    expect first.int_at("items.size") == 2 and first.text_at("items.0.name") == "c"
+    second = admin().get("/admin/accounts?limit=2&from={first.text_at("next")}")
+    expect second.text_at("items.0.name") == "b" and second.json_at("next") == "null"
+  })
+}
