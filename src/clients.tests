@@ -26,3 +26,20 @@ pub fn new_user(name: Str, role: Str) -> User {
 pub fn is_refusal(reply: Reply, status: Int, code: Str) -> Bool {
   reply.status() == status and reply.text_at("error") == code
 }
+
+pub fn top_up(by: TestClient, publisher: Str, reference: Str, credits: Int) -> Reply {
+  payment = json.object().put("reference", reference).put("credits", credits).finish()
+  by.post("/admin/accounts/{publisher}/top-ups", payment)
+}
+
+pub fn new_publisher(name: Str, credits: Int) -> User {
+  publisher = new_user(name, "publisher")
+  expect top_up(admin(), publisher.id, "payment by {name}", credits).status() == 201
+  publisher
+}
+
+// Returns the credits that are available, reserved and spent.
+pub fn balance(publisher: User) -> (Int, Int, Int) {
+  reply = publisher.client.get("/balance")
+  (reply.int_at("available"), reply.int_at("reserved"), reply.int_at("spent"))
+}

@@ -2,6 +2,7 @@
 import error
 import server/saved_state { Tx }
 import server/store
+import ./credits { Balance, Credits }
 
 // `rank` is the number that the server library knows a role by.
 pub table Role | rank: Int {
@@ -26,8 +27,14 @@ pub AccountIndexes is store.Indexes<Text, Account> {
   }
 }
 
+pub type Purchase = Credits where it > 0
+
+pub data TopUp { publisher: Text, credits: Purchase }
+
 pub type State {
   pub accounts: store.Table<Text, Account, store.InMemory, AccountIndexes> = store.Table(),
+  balances: store.Table<Text, Balance> = store.Table(),  // by publisher
+  top_ups: store.Table<Text, TopUp> = store.Table(),     // by the payment's reference
 }
 
 pub State is store.Tables
@@ -39,6 +46,29 @@ pub fn State.account_by_token(self, hash: Str) -> (Text, Account)? {
   @accounts.find(it => it.token_hash, hash)
 }
 
+pub fn State.has_role(self, id: Str, role: Role) -> Bool {
+  @accounts.get(id) is some(account) and account.role == role
+}
+
+pub fn State.balance_of(self, publisher: Str) -> Balance {
+  @balances.get(publisher) else Balance.empty()
+}
+
+// Credits a payment. Returns false, and changes nothing, if it has been credited already.
+pub fn State.top_up(edit self, reference: Str, take top_up: TopUp) -> Bool {
+  if not @has_role(top_up.publisher, :publisher) { fail error.not_found() }
+  if @top_ups.get(reference) is some(earlier) {
+    if earlier == top_up { return false }
+    fail error.conflict("Another payment has that reference.", code: "reference_taken")
+  }
+
+  balance = @balance_of(top_up.publisher).topped_up(top_up.credits)
+    else fail error.conflict("The account can't hold that many credits.", code: "too_many_credits")
+  @balances.put(top_up.publisher, balance)
+  @top_ups.insert(reference, top_up)
+  true
+}
+
 pub State is saved_state.Stored {
   // A token may be revoked while a request that used it is still running.
   fn check_caller(self, user: saved_state.AppUser, _now: Moment) {
@@ -48,10 +78,29 @@ pub State is saved_state.Stored {
 
   fn rules(before: State, after: State, edit tx: Tx) {
     // A new table won't compile until it's listed here.
-    State { accounts } = after
+    State { accounts, balances, top_ups } = after
     is_admin = tx.role == admin_rank
 
     accounts_by_admin = accounts.all_changes(before.accounts, (_, _, _) => is_admin)
     tx.guard_rule("only an administrator changes accounts", accounts_by_admin)
+
+    top_ups_by_admin = top_ups.all_changes(before.top_ups, (_, _, _) => is_admin)
+    tx.guard_rule("only an administrator adds credits", top_ups_by_admin)
+
+    top_ups_are_final = top_ups.all_old_rows(before.top_ups, _ => false)
+    kept_top_ups_are_final = tx.keeps_rule("a top-up is final", top_ups_are_final)
+    proved require kept_top_ups_are_final
+
+    purchases_add_up = top_ups.totals_match(
+      before.top_ups,
+      key: top_up => top_up.publisher,
+      amount: top_up => top_up.credits,
+      totals: balances,
+      totals_before: before.balances,
+      total: balance => balance.purchased,
+    )
+    kept_purchases_add_up =
+      tx.keeps_rule("purchased credits are the sum of top-ups", purchases_add_up)
+    proved require kept_purchases_add_up
   }
 }

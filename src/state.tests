@@ -23,3 +23,33 @@ test "only an administrator changes accounts" {
   expect broken_rule(State {}, tx_of("ann"), state => add_account(edit state, "ann", :worker))
     == "only an administrator changes accounts"
 }
+
+fn pay(edit state: State, reference: Str) {
+  _ = state.top_up(reference, TopUp { publisher: "ann", credits: 10 }) catch e { panic("{e}") }
+}
+
+// Ann is a publisher with 10 credits, and Wes and Will are workers.
+fn funded() -> State {
+  var state = State {}
+  add_account(edit state, "ann", :publisher)
+  for worker in ["wes", "will"] { add_account(edit state, worker, :worker) }
+  pay(edit state, "first")
+  state
+}
+
+test "only an administrator adds credits" {
+  expect broken_rule(funded(), tx_of("root"), state => pay(edit state, "second")) == ""
+  expect broken_rule(funded(), tx_of("ann"), state => pay(edit state, "second"))
+    == "only an administrator adds credits"
+}
+
+test "a top-up is final" {
+  expect broken_rule(funded(), tx_of("root"), state => state.top_ups.remove("first"))
+    == "a top-up is final"
+}
+
+test "purchased credits are the sum of top-ups" {
+  richer = funded().balance_of("ann").topped_up(1) else panic("it's far from the limit")
+  expect broken_rule(funded(), tx_of("root"), state => state.balances.put("ann", richer))
+    == "purchased credits are the sum of top-ups"
+}

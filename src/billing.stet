@@ -1,0 +1,46 @@
+// The routes that add credits and show balances.
+import error
+import json { Json }
+import server/http { Request, Response }
+import server/verbs { Verbs }
+import ./access { Admin, Publisher }
+import ./credits { Balance }
+import ./state { Label, Purchase, TopUp, database }
+
+pub fn add_routes(edit router: http.Router<Text>) {
+  router.read("GET /balance", own_balance)
+  router.read("GET /admin/accounts/:id/balance", any_balance)
+  router.write("POST /admin/accounts/:id/top-ups", top_up)
+}
+
+data BalanceView is Json { available: Int, reserved: Int, spent: Int, purchased: Int }
+
+fn view(balance: Balance) -> BalanceView {
+  BalanceView {
+    available: balance.available(),
+    reserved: balance.reserved,
+    spent: balance.spent,
+    purchased: balance.purchased,
+  }
+}
+
+fn own_balance(publisher: Publisher, request: Request) -> BalanceView {
+  database.read(request, state => view(state.balance_of(publisher.caller.id)))
+}
+
+fn any_balance(_: Admin, request: Request, id: Str) -> BalanceView {
+  database.read(request, state => {
+    if not state.has_role(id, :publisher) { fail error.not_found() }
+    view(state.balance_of(id))
+  })
+}
+
+// `reference` names the payment, as an invoice's number does.
+data Payment is Json { reference: Label, credits: Purchase }
+
+fn top_up(admin: Admin, request: Request, id: Str, payment: Payment) -> Response {
+  database.write(request, admin, (state, _) => {
+    is_new = state.top_up(payment.reference, TopUp { publisher: id, credits: payment.credits })
+    http.json_of(if is_new { 201 } else { 200 }, view(state.balance_of(id)))
+  })
+}
