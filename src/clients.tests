@@ -43,3 +43,12 @@ pub fn balance(publisher: User) -> (Int, Int, Int) {
   reply = publisher.client.get("/balance")
   (reply.int_at("available"), reply.int_at("reserved"), reply.int_at("spent"))
 }
+
+// Returns a document with that many short pages.
+pub fn book(pages: Int, words: Str = "words") -> Text {
+  List.filled_by(pages, page => "{words} on page {page}\n").join("\u{c}")
+}
+
+pub fn submit(publisher: User, reference: Str, manuscript: Str) -> Reply {
+  publisher.client.post("/jobs?reference={reference}", manuscript, :text)
+}

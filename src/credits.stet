@@ -30,3 +30,11 @@ pub fn Balance.topped_up(self, credits: Credits) -> Balance? {
   purchased = try Credits.of(@purchased + credits)
   Balance { ..self, purchased }
 }
+
+// Returns none if there aren't that many available.
+pub fn Balance.reserving(self, credits: Credits) -> Balance? {
+  claim (result is none) == (@reserved + @spent + credits > @purchased)
+
+  if credits > @available() { return none }
+  Balance { ..self, reserved: @reserved + credits }
+}

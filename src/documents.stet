@@ -14,7 +14,7 @@ pub type Pages = Int where 1 <= it <= max_bytes
 
 // What the service found in a document. Only `examine` makes one, so a number that a client sends
 // can't be mistaken for a count.
-pub check Examined {
+pub type Examined {
   pub readonly sha256: Text,
   pub readonly pages: Pages,
   pub readonly estimate: Pages,  // of its length once it's converted

@@ -10,11 +10,13 @@ import server/saved_state
 import ./access
 import ./accounts
 import ./billing
+import ./publishing
 import ./state { admin_rank, database }
 
 fn add_routes(edit router: http.Router<Text>) {
   accounts.add_routes(edit router)
   billing.add_routes(edit router)
+  publishing.add_routes(edit router)
   router.health("/healthz", () => true)
 }
 

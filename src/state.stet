@@ -1,8 +1,13 @@
 // The stored data, and the rules that every change to it has to follow.
+part queue
+
 import error
+import server/attachments { File }
 import server/saved_state { Tx }
 import server/store
 import ./credits { Balance, Credits }
+import ./documents { Examined }
+import ./job { Job }
 
 // `rank` is the number that the server library knows a role by.
 pub table Role | rank: Int {
@@ -31,10 +36,21 @@ pub type Purchase = Credits where it > 0
 
 pub data TopUp { publisher: Text, credits: Purchase }
 
+pub data JobIndexes { publisher: store.Index<Text>, reference: store.Index<(Text, Text)> }
+
+pub JobIndexes is store.Indexes<Text, Job> {
+  fn add_keys(edit self, _id: Text, job: Job) {
+    @publisher.add(job.publisher)
+    @reference.add_unique((job.publisher, job.reference))
+  }
+}
+
 pub type State {
   pub accounts: store.Table<Text, Account, store.InMemory, AccountIndexes> = store.Table(),
   balances: store.Table<Text, Balance> = store.Table(),  // by publisher
   top_ups: store.Table<Text, TopUp> = store.Table(),     // by the payment's reference
+  pub readonly jobs: store.Table<Text, Job, store.InMemory, JobIndexes> = store.Table(),
+  manuscripts: store.Table<Text, File> = store.Table(),  // by job
 }
 
 pub State is store.Tables
@@ -70,6 +86,8 @@ pub fn State.top_up(edit self, reference: Str, take top_up: TopUp) -> Bool {
 }
 
 pub State is saved_state.Stored {
+  keeps_files = true
+
   // A token may be revoked while a request that used it is still running.
   fn check_caller(self, user: saved_state.AppUser, _now: Moment) {
     hash = user.key_hash else return
@@ -78,7 +96,7 @@ pub State is saved_state.Stored {
 
   fn rules(before: State, after: State, edit tx: Tx) {
     // A new table won't compile until it's listed here.
-    State { accounts, balances, top_ups } = after
+    State { accounts, balances, top_ups, jobs, manuscripts: _ } = after
     is_admin = tx.role == admin_rank
 
     accounts_by_admin = accounts.all_changes(before.accounts, (_, _, _) => is_admin)
@@ -102,5 +120,26 @@ pub State is saved_state.Stored {
     kept_purchases_add_up =
       tx.keeps_rule("purchased credits are the sum of top-ups", purchases_add_up)
     proved require kept_purchases_add_up
+
+    own_submissions = jobs.all_new_values(
+      before.jobs,
+      job => job.publisher,
+      id => { id == tx.user_id and before.has_role(id, :publisher) },
+    )
+    tx.guard_rule("only a publisher submits a job, and at their own expense", own_submissions)
+
+    reservations_add_up = jobs.totals_match(
+      before.jobs,
+      key: job => job.publisher,
+      amount: job => job.reserved(),
+      totals: balances,
+      totals_before: before.balances,
+      total: balance => balance.reserved,
+    )
+    kept_reservations_add_up = tx.keeps_rule(
+      "reserved credits are the sum of unfinished jobs' estimates",
+      reservations_add_up,
+    )
+    proved require kept_reservations_add_up
   }
 }

@@ -53,3 +53,27 @@ test "purchased credits are the sum of top-ups" {
   expect broken_rule(funded(), tx_of("root"), state => state.balances.put("ann", richer))
     == "purchased credits are the sum of top-ups"
 }
+
+fn document(pages: Int) -> (Examined, File) {
+  text = "page\u{c}".repeat(pages)
+  (documents.examine(text.bytes) catch e { panic("{e}") }, attachments.fake_file(text))
+}
+
+// Submits a job of 3 pages, and returns its id.
+fn submit(edit state: State, publisher: Str, reference: Str) -> Text {
+  (manuscript, file) = document(3)
+  var tx = tx_of(publisher)
+  (state.submit(edit tx, reference, manuscript, file) catch e { panic("{e}") }).0
+}
+
+test "only a publisher submits a job, and at their own expense" {
+  expect broken_rule(funded(), tx_of("ann"), state => { _ = submit(edit state, "ann", "a") }) == ""
+  expect broken_rule(funded(), tx_of("wes"), state => { _ = submit(edit state, "ann", "a") })
+    == "only a publisher submits a job, and at their own expense"
+}
+
+test "reserved credits are the sum of unfinished jobs' estimates" {
+  held = funded().balance_of("ann").reserving(1) else panic("she has 10")
+  expect broken_rule(funded(), tx_of("ann"), state => state.balances.put("ann", held))
+    == "reserved credits are the sum of unfinished jobs' estimates"
+}

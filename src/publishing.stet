@@ -1,0 +1,85 @@
+// The routes by which publishers submit and follow their jobs, and administrators oversee them.
+import json { Json }
+import server/http { Request, Response }
+import server/verbs { Verbs }
+import ./access { Admin, Publisher }
+import ./job { Job }
+import ./paging { Page, Wanted }
+import ./state { Label, database }
+import ./uploads
+
+pub fn add_routes(edit router: http.Router<Text>) {
+  router.with(uploads.options, group => group.write("POST /jobs", create))
+  router.read("GET /jobs", list_own)
+  router.read("GET /jobs/:id", show)
+  router.read("GET /admin/jobs", list_all)
+}
+
+type Status = queued
+
+data JobView {
+  id: Text,
+  publisher: Text,
+  reference: Text,
+  submitted_at: Moment,
+  status: Status,
+  estimated_pages: Int,
+  reserved: Int,
+}
+
+JobView is Json { writes_null = true }
+
+fn view(id: Str, job: Job) -> JobView {
+  JobView {
+    id,
+    publisher: job.publisher,
+    reference: job.reference,
+    submitted_at: job.submitted_at,
+    status: match job.stage {
+      :queued(_) => :queued
+    },
+    estimated_pages: job.estimate,
+    reserved: job.reserved(),
+  }
+}
+
+data Submission is http.Query { reference: Label }
+
+fn create(publisher: Publisher, request: Request, sent: Submission, body: http.Body) -> Response {
+  manuscript = uploads.examine(request, body)
+  owner = publisher.caller.id
+
+  // A repeat is answered before its file is written, so that it works even when there's no room.
+  earlier =
+    database.read(request, state => state.earlier_submission(owner, sent.reference, manuscript))
+  if earlier is some((id, job)) { return http.json_of(200, view(id, job)) }
+
+  uploads.save(publisher.caller, owner, body, (state, tx, file) => {
+    // Its twin may have been saved meanwhile.
+    if state.earlier_submission(owner, sent.reference, manuscript) is some((id, job)) {
+      return http.json_of(200, view(id, job))
+    }
+
+    (id, job) = state.submit(edit tx, sent.reference, manuscript, file)
+    http.json_of(201, view(id, job))
+  })
+}
+
+fn show(publisher: Publisher, request: Request, id: Str) -> JobView {
+  database.read(request, state => view(id, state.own_job(publisher.caller.id, id)))
+}
+
+fn list_own(publisher: Publisher, request: Request, wanted: Wanted) -> Page<JobView> {
+  database.read(request, state => {
+    jobs = state.jobs.all_with_key(it => it.publisher, publisher.caller.id).reversed()
+    page = jobs.page(wanted.from, wanted.limit, (id, job) => view(id, job))
+    Page { items: page.items, next: page.next }
+  })
+}
+
+fn list_all(_: Admin, request: Request, wanted: Wanted) -> Page<JobView> {
+  database.read(request, state => {
+    page = state.jobs.all().reversed().page(wanted.from, wanted.limit, (id, job) => view(id, job))
+    Page { items: page.items, next: page.next }
+  })
+}

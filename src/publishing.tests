@@ -1,0 +1,73 @@
+import tasks
+import server/scenarios { day, wait }
+import ./clients {
+  admin, balance, book, is_refusal, new_publisher, new_user, server_settings, submit,
+}
+import ./main
+
+fn with_server(scene: fn()) { scenarios.run(main.main, settings: server_settings, scene) }
+
+test "submitting reserves the estimate, if there are enough credits" with scenarios {
+  with_server(() => {
+    ann = new_publisher("ann", 10)
+    job = submit(ann, "a", book(4))
+    expect job.status() == 201 and job.text_at("status") == "queued" and job.int_at("reserved") == 4
+    expect is_refusal(submit(ann, "b", book(7)), 402, "not_enough_credits")
+    expect balance(ann) == (6, 4, 0)
+    expect submit(ann, "b", "x".repeat(12_000)).int_at("estimated_pages") == 6
+    expect balance(ann) == (0, 10, 0)
+  })
+}
+
+test "a repeated submission gets the same job, even days later with no credits left"
+    with scenarios {
+  with_server(() => {
+    ann = new_publisher("ann", 4)
+    id = submit(ann, "a", book(4)).text_at("id")
+    wait(day * 3, jumps: 3)
+    again = submit(ann, "a", book(4))
+    expect again.status() == 200 and again.text_at("id") == id
+    expect is_refusal(submit(ann, "a", book(4, "changed")), 409, "reference_taken")
+    expect balance(ann) == (0, 4, 0)
+  })
+}
+
+test "submissions at the same time neither overdraw nor double a job" with scenarios {
+  with_server(() => {
+    ann = new_publisher("ann", 9)
+    replies = simulate(only: [], () => tasks.map_index(6, i => submit(ann, "job{i / 2}", book(4))))
+    expect replies.map(reply => reply.status()).sorted() == [200, 200, 201, 201, 402, 402]
+    expect balance(ann) == (1, 8, 0)
+  })
+}
+
+test "a submission needs a publisher, a reference and a page of text" with scenarios {
+  with_server(() => {
+    ann = new_publisher("ann", 9)
+    expect submit(new_user("wes", "worker"), "a", book(1)).status() == 403
+    expect submit(ann, "", book(1)).status() == 400
+    expect is_refusal(submit(ann, "a", ""), 422, "no_pages")
+    expect is_refusal(
+      ann.client.call_with_bytes("POST", "/jobs?reference=a", [0xff]),
+      422,
+      "not_text",
+    )
+    expect balance(ann) == (9, 0, 0)
+  })
+}
+
+test "a publisher sees only their own jobs, and an administrator sees all" with scenarios {
+  with_server(() => {
+    (ann, bo) = (new_publisher("ann", 9), new_publisher("bo", 9))
+    ids = [(ann, "a"), (bo, "a"), (ann, "b")].map(
+      ((who, name)) => submit(who, name, book(1)).text_at("id")
+    )
+    expect ann.client.get("/jobs/{ids[0]}").text_at("reference") == "a"
+    expect bo.client.get("/jobs/{ids[0]}").status() == 404
+
+    listed = ann.client.get("/jobs")
+    expect listed.int_at("items.size") == 2 and listed.text_at("items.0.id") == ids[2]
+    expect admin().get("/admin/jobs").int_at("items.size") == 3
+    expect ann.client.get("/admin/jobs").status() == 403
+  })
+}

@@ -1,0 +1,34 @@
+// Receiving a document. It's held in memory, so that the bytes that are stored are the same ones
+// that were examined.
+import server/attachments { File }
+import server/http { Request, Response, SignedIn }
+import server/saved_state
+import ./documents { Examined }
+import ./state { State, database }
+
+pub const options = http.Options { max_body: documents.max_bytes }
+
+pub fn examine(request: Request, body: http.Body) -> Examined {
+  request.compute(() => documents.examine(body.bytes))
+}
+
+// Writes the body to a file that counts against `owner`'s quota, and then makes the change. The
+// file is deleted unless the change puts it in a row.
+pub fn save(
+  caller: SignedIn<Text>,
+  owner: Str,
+  body: http.Body,
+  change: saved_state.EditWith<State, File, Response>,
+) -> Response {
+  var unread: List<u8>? = copy body.bytes
+  folder = database.upload_folder()
+  attachments.create(
+    caller,
+    owner,
+    folder,
+    documents.max_bytes,
+    () => unread.take(),
+    database,
+    change,
+  )
+}
