@@ -19,6 +19,16 @@ pub Publisher is verbs.Caller<Text> {
   }
 }
 
+pub check Worker { pub readonly caller: SignedIn<Text> }
+
+pub Worker is verbs.Caller<Text> {
+  checks = ["worker"]
+  fn admit(take by: SignedIn<Text>, _given: (), edit _tx: verbs.NoDatabase) -> Worker {
+    require_role(by, :worker)
+    Worker { caller: by }
+  }
+}
+
 // Roles aren't levels, so an administrator can't act as a publisher or a worker.
 fn require_role(caller: SignedIn<Text>, role: Role) {
   if caller.role != role.rank {

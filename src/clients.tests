@@ -52,3 +52,10 @@ pub fn book(pages: Int, words: Str = "words") -> Text {
 pub fn submit(publisher: User, reference: Str, manuscript: Str) -> Reply {
   publisher.client.post("/jobs?reference={reference}", manuscript, :text)
 }
+
+pub fn show_job(publisher: User, id: Str) -> Reply { publisher.client.get("/jobs/{id}") }
+
+pub fn ask_for_job(worker: User) -> Reply { worker.client.post("/leases", "") }
+
+// Takes a job that has to be ready, and returns the lease's id.
+pub fn take_lease(worker: User) -> Text { ask_for_job(worker).text_at("id") }

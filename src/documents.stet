@@ -3,6 +3,7 @@ import codec
 import error
 import sha256
 
+pub const media_type = "text/plain; charset=utf-8"
 pub const max_bytes = 16 << 20
 
 // A page of a manuscript is expected to become one page of output for each this many bytes.

@@ -12,11 +12,13 @@ import ./accounts
 import ./billing
 import ./publishing
 import ./state { admin_rank, database }
+import ./working
 
 fn add_routes(edit router: http.Router<Text>) {
   accounts.add_routes(edit router)
   billing.add_routes(edit router)
   publishing.add_routes(edit router)
+  working.add_routes(edit router)
   router.health("/healthz", () => true)
 }
 

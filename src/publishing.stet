@@ -15,7 +15,7 @@ pub fn add_routes(edit router: http.Router<Text>) {
   router.read("GET /admin/jobs", list_all)
 }
 
-type Status = queued
+type Status = queued | leased
 
 data JobView {
   id: Text,
@@ -23,6 +23,7 @@ data JobView {
   reference: Text,
   submitted_at: Moment,
   status: Status,
+  attempts: Int,
   estimated_pages: Int,
   reserved: Int,
 }
@@ -37,7 +38,9 @@ fn view(id: Str, job: Job) -> JobView {
     submitted_at: job.submitted_at,
     status: match job.stage {
       :queued(_) => :queued
+      :leased(_) => :leased
     },
+    attempts: job.attempts,
     estimated_pages: job.estimate,
     reserved: job.reserved(),
   }

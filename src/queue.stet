@@ -58,3 +58,36 @@ pub fn State.own_job(self, publisher: Str, id: Str) -> Job {
   if job.publisher != publisher { fail error.not_found() }
   job
 }
+
+// A job, and the lease that's live on it.
+pub data Held { job_id: Text, job: Job, lease: Lease }
+
+// Leases the job that has been ready longest to the caller. Returns none if no job is ready.
+pub fn State.lease_next(edit self, edit tx: Tx) -> Held? {
+  ready = @jobs.all_by(it => it.ready_at).through(tx.now).limit(1).keys()
+  job_id = try ready.first()
+  var job = @jobs.get(job_id) else panic("an indexed job is stored")
+  if job.stage is not :queued(_) { panic("only queued jobs are in the index") }
+
+  lease = Lease { id: tx.new_id(), worker: tx.user_id, expires_at: tx.now + lease_length }
+  job.stage = :leased(lease)
+  job.attempts += 1
+  @jobs.put(job_id, job)
+  @grants.insert(lease.id, Grant { job_id, worker: tx.user_id })
+  Held { job_id, job, lease }
+}
+
+// Another worker's lease gets 404, as if it didn't exist. One that's over gets 409.
+fn State.held(self, lease_id: Str, worker: Str, now: Moment) -> Held {
+  grant = error.found(@grants.get(lease_id))
+  if grant.worker != worker { fail error.not_found() }
+  job = @jobs.get(grant.job_id) else panic("a job is never removed")
+  lease = job.live_lease(lease_id, worker, now)
+    else fail error.conflict("The lease has expired or ended.", code: "lease_over")
+  Held { job_id: grant.job_id, job, lease }
+}
+
+pub fn State.leased_manuscript(self, lease_id: Str, worker: Str, now: Moment) -> File {
+  @manuscripts.get(@held(lease_id, worker, now).job_id)
+    else panic("an unfinished job has its manuscript")
+}

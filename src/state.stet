@@ -7,7 +7,7 @@ import server/saved_state { Tx }
 import server/store
 import ./credits { Balance, Credits }
 import ./documents { Examined }
-import ./job { Job }
+import ./job { Job, Lease, lease_length }
 
 // `rank` is the number that the server library knows a role by.
 pub table Role | rank: Int {
@@ -36,20 +36,29 @@ pub type Purchase = Credits where it > 0
 
 pub data TopUp { publisher: Text, credits: Purchase }
 
-pub data JobIndexes { publisher: store.Index<Text>, reference: store.Index<(Text, Text)> }
+pub data JobIndexes {
+  publisher: store.Index<Text>,
+  reference: store.Index<(Text, Text)>,
+  ready_at: store.Index<Moment>,
+}
 
 pub JobIndexes is store.Indexes<Text, Job> {
   fn add_keys(edit self, _id: Text, job: Job) {
     @publisher.add(job.publisher)
     @reference.add_unique((job.publisher, job.reference))
+    if job.stage is :queued(ready_at) { @ready_at.add(ready_at) }
   }
 }
+
+// A record of who was given a lease, which outlasts it. Only the job says whether it still holds.
+pub data Grant { job_id: Text, worker: Text }
 
 pub type State {
   pub accounts: store.Table<Text, Account, store.InMemory, AccountIndexes> = store.Table(),
   balances: store.Table<Text, Balance> = store.Table(),  // by publisher
   top_ups: store.Table<Text, TopUp> = store.Table(),     // by the payment's reference
   pub readonly jobs: store.Table<Text, Job, store.InMemory, JobIndexes> = store.Table(),
+  grants: store.Table<Text, Grant> = store.Table(),      // by lease
   manuscripts: store.Table<Text, File> = store.Table(),  // by job
 }
 
@@ -96,7 +105,7 @@ pub State is saved_state.Stored {
 
   fn rules(before: State, after: State, edit tx: Tx) {
     // A new table won't compile until it's listed here.
-    State { accounts, balances, top_ups, jobs, manuscripts: _ } = after
+    State { accounts, balances, top_ups, jobs, grants: _, manuscripts: _ } = after
     is_admin = tx.role == admin_rank
 
     accounts_by_admin = accounts.all_changes(before.accounts, (_, _, _) => is_admin)
@@ -141,5 +150,42 @@ pub State is saved_state.Stored {
       reservations_add_up,
     )
     proved require kept_reservations_add_up
+
+    terms_are_fixed = jobs.all_changes(before.jobs, (_, was, job) => keeps_terms(was, job))
+    kept_terms_are_fixed =
+      tx.keeps_rule("a job is never removed, and its terms never change", terms_are_fixed)
+    proved require kept_terms_are_fixed
+
+    leases_are_sole = jobs.all_changes(before.jobs, (_, was, job) => is_leased_fairly(was, job, tx))
+    kept_leases_are_sole = tx.keeps_rule(
+      "only a queued job is leased, to the caller, for a limited time",
+      leases_are_sole,
+    )
+    proved require kept_leases_are_sole
+
+    only_workers = jobs.all_changes(before.jobs, (_, _, job) => {
+      job?.stage is not some(:leased(_)) or before.has_role(tx.user_id, :worker)
+    })
+
+    tx.guard_rule("only a worker takes a lease", only_workers)
   }
+}
+
+// The rules below are each given a job as it was before a change, and as it is after. They don't
+// call job.stet's functions, so that one slip can't change both a rule and the code that it checks.
+
+fn keeps_terms(before: Job?, after: Job?) -> Bool {
+  was = before else return true
+  job = after else return false
+  job.publisher == was.publisher
+    and job.reference == was.reference
+    and job.estimate == was.estimate
+    and job.manuscript_sha256 == was.manuscript_sha256
+}
+
+fn is_leased_fairly(before: Job?, after: Job?, tx: Tx) -> Bool {
+  some(:leased(lease)) = after?.stage else return true
+  before?.stage is some(:queued(_))
+    and lease.worker == tx.user_id
+    and lease.expires_at - tx.now == lease_length
 }

@@ -77,3 +77,61 @@ test "reserved credits are the sum of unfinished jobs' estimates" {
   expect broken_rule(funded(), tx_of("ann"), state => state.balances.put("ann", held))
     == "reserved credits are the sum of unfinished jobs' estimates"
 }
+
+// Ann has one job, which is queued.
+fn with_job() -> State {
+  var state = funded()
+  _ = submit(edit state, "ann", "a")
+  state
+}
+
+fn lease(edit state: State, worker: Str) {
+  var tx = tx_of(worker)
+  expect state.lease_next(edit tx) is not none
+}
+
+// Wes has had the lease on Ann's job since the epoch.
+fn with_lease() -> State {
+  var state = with_job()
+  lease(edit state, "wes")
+  state
+}
+
+fn State.job_id(self) -> Text { @jobs.all().keys()[0] }
+
+fn edit_job(edit state: State, make_edit: fn(edit Job)) {
+  expect state.jobs.update(state.job_id(), make_edit)
+}
+
+test "a job is never removed, and its terms never change" {
+  rule = "a job is never removed, and its terms never change"
+  expect broken_rule(
+    with_job(),
+    tx_of("ann"),
+    state => edit_job(edit state, job => job.reference = "b"),
+  ) == rule
+  expect broken_rule(with_job(), tx_of("ann"), state => {
+    state.jobs.remove(state.job_id())
+    state.balances.put("ann", funded().balance_of("ann"))
+  }) == rule
+}
+
+test "only a queued job is leased, to the caller, for a limited time" {
+  rule = "only a queued job is leased, to the caller, for a limited time"
+  expect broken_rule(with_job(), tx_of("wes"), state => lease(edit state, "wes")) == ""
+  expect broken_rule(with_job(), tx_of("will"), state => lease(edit state, "wes")) == rule
+
+  for (before, length) in [(with_lease(), 10m), (with_job(), 11m)] {
+    stolen = Lease { id: "l", worker: "will", expires_at: Moment.epoch() + length }
+    expect broken_rule(
+      before,
+      tx_of("will"),
+      state => edit_job(edit state, job => job.stage = :leased(stolen)),
+    ) == rule
+  }
+}
+
+test "only a worker takes a lease" {
+  expect broken_rule(with_job(), tx_of("ann"), state => lease(edit state, "ann"))
+    == "only a worker takes a lease"
+}

@@ -1,0 +1,60 @@
+import tasks
+import server/scenarios { wait }
+import ./clients {
+  User, admin, ask_for_job, book, is_refusal, new_publisher, new_user, server_settings, show_job,
+  submit, take_lease,
+}
+import ./main
+
+// Ann bought 10 credits, and has 6 reserved for her job. Wes and Will are workers.
+data Cast { ann: User, wes: User, will: User, job: Text }
+
+fn with_job(scene: fn(Cast)) {
+  scenarios.run(main.main, settings: server_settings, () => {
+    ann = new_publisher("ann", 10)
+    job = submit(ann, "novel", book(6)).text_at("id")
+    scene(Cast { ann, wes: new_user("wes", "worker"), will: new_user("will", "worker"), job })
+  })
+}
+
+test "jobs are leased oldest first, and only to workers" with scenarios {
+  with_job(cast => {
+    later = submit(cast.ann, "poems", book(1)).text_at("id")
+    expect ask_for_job(cast.ann).status() == 403 and admin().post("/leases", "").status() == 403
+
+    first = ask_for_job(cast.wes)
+    expect first.status() == 201
+      and first.text_at("job") == cast.job
+      and first.int_at("attempt") == 1
+    expect show_job(cast.ann, cast.job).text_at("status") == "leased"
+    expect ask_for_job(cast.wes).text_at("job") == later
+    expect ask_for_job(cast.will).status() == 204
+  })
+}
+
+test "when workers ask at the same time, only one gets the job" with scenarios {
+  with_job(cast => {
+    workers = [cast.wes, cast.will, cast.wes]
+    statuses = simulate(only: [], () => tasks.map_index(3, i => ask_for_job(workers[i]).status()))
+    expect statuses.sorted() == [201, 204, 204]
+  })
+}
+
+test "a request that repeats its idempotency key gets the same lease" with scenarios {
+  with_job(cast => {
+    _ = submit(cast.ann, "poems", book(1))
+    wes = User { ..cast.wes, client: cast.wes.client.with_header("idempotency-key", "k") }
+    lease = take_lease(wes)
+    expect take_lease(wes) == lease
+  })
+}
+
+test "only the lease's holder gets the manuscript, and only while it lasts" with scenarios {
+  with_job(cast => {
+    path = "/leases/{take_lease(cast.wes)}/manuscript"
+    expect cast.wes.client.get(path).body == book(6)
+    expect cast.will.client.get(path).status() == 404
+    wait(10m)
+    expect is_refusal(cast.wes.client.get(path), 409, "lease_over")
+  })
+}
