@@ -38,3 +38,10 @@ pub fn Balance.reserving(self, credits: Credits) -> Balance? {
   if credits > @available() { return none }
   Balance { ..self, reserved: @reserved + credits }
 }
+
+// Ends a reservation. `charge` of it is spent, and the rest is available again.
+pub fn Balance.settling(self, reservation: Credits, charge: Credits) -> Balance {
+  require charge <= reservation <= @reserved
+
+  Balance { ..self, reserved: @reserved - reservation, spent: @spent + charge }
+}

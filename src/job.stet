@@ -2,10 +2,17 @@
 import ./documents { Pages }
 
 pub const lease_length = 10m
+const max_attempts = 3
+
+// Without a pause, one broken worker could use up a job's attempts before another got to ask.
+const retry_delay = 30s
 
 pub data Lease { id: Text, worker: Text, expires_at: Moment }
 
-pub type Stage = queued(ready_at: Moment) | leased(Lease)
+pub type Stage = queued(ready_at: Moment) | leased(Lease) | failed
+
+// Why an attempt ended with no output.
+pub type Setback = lease_expired | reported(Text)
 
 pub data Job {
   publisher: Text,
@@ -15,12 +22,14 @@ pub data Job {
   submitted_at: Moment,
   stage: Stage,
   attempts: Size = 0,  // How many leases have been given.
+  last_setback: Setback? = none,
 }
 
 // The credits that the job holds now.
 pub fn Job.reserved(self) -> Int {
   match @stage {
     :queued(_) | :leased(_) => @estimate
+    :failed => 0
   }
 }
 
@@ -32,4 +41,11 @@ pub fn Job.live_lease(self, lease_id: Str, worker: Str, now: Moment) -> Lease? {
   } else {
     none
   }
+}
+
+// Returns the job once its attempt has ended with no output. It's queued again, or has finally
+// failed.
+pub fn Job.after_setback(self, take setback: Setback, now: Moment) -> Job {
+  stage: Stage = if @attempts < max_attempts { :queued(now + retry_delay) } else { :failed }
+  Job { ..self, stage, last_setback: setback }
 }

@@ -15,7 +15,7 @@ pub fn add_routes(edit router: http.Router<Text>) {
   router.read("GET /admin/jobs", list_all)
 }
 
-type Status = queued | leased
+type Status = queued | leased | failed
 
 data JobView {
   id: Text,
@@ -24,6 +24,7 @@ data JobView {
   submitted_at: Moment,
   status: Status,
   attempts: Int,
+  last_failure: Text?,
   estimated_pages: Int,
   reserved: Int,
 }
@@ -39,8 +40,14 @@ fn view(id: Str, job: Job) -> JobView {
     status: match job.stage {
       :queued(_) => :queued
       :leased(_) => :leased
+      :failed => :failed
     },
     attempts: job.attempts,
+    last_failure: match job.last_setback {
+      none => none
+      some(:lease_expired) => "The lease expired."
+      some(:reported(reason)) => "The worker gave up: {reason}"
+    },
     estimated_pages: job.estimate,
     reserved: job.reserved(),
   }

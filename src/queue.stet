@@ -91,3 +91,30 @@ pub fn State.leased_manuscript(self, lease_id: Str, worker: Str, now: Moment) ->
   @manuscripts.get(@held(lease_id, worker, now).job_id)
     else panic("an unfinished job has its manuscript")
 }
+
+// Ends the caller's lease, since they can't convert the manuscript.
+pub fn State.give_up(edit self, tx: Tx, lease_id: Str, reason: Str) {
+  held = @held(lease_id, tx.user_id, tx.now)
+  @end_attempt(held.job_id, held.job, :reported(reason), tx.now)
+}
+
+// The step that runs when a job's lease is due to end. It may run late, so nothing relies on it to
+// stop the worker.
+pub fn expire_lease(edit state: State, edit tx: Tx, job_id: Str) {
+  job = state.jobs.get(job_id) else panic("a job is never removed")
+  if job.stage is :leased(lease) and tx.now >= lease.expires_at {
+    state.end_attempt(job_id, job, :lease_expired, tx.now)
+  }
+}
+
+fn State.end_attempt(edit self, job_id: Str, leased: Job, take setback: Setback, now: Moment) {
+  job = leased.after_setback(setback, now)
+  if job.stage is :failed { @settle(job_id, job, charge: 0) }
+  @jobs.put(job_id, job)
+}
+
+// Ends a finished job's reservation, and deletes its manuscript.
+fn State.settle(edit self, job_id: Str, job: Job, charge: Credits) {
+  @balances.put(job.publisher, @balance_of(job.publisher).settling(job.estimate, charge))
+  @manuscripts.remove(job_id)
+}

@@ -7,7 +7,7 @@ import server/saved_state { Tx }
 import server/store
 import ./credits { Balance, Credits }
 import ./documents { Examined }
-import ./job { Job, Lease, lease_length }
+import ./job { Job, Lease, Setback, lease_length }
 
 // `rank` is the number that the server library knows a role by.
 pub table Role | rank: Int {
@@ -40,6 +40,7 @@ pub data JobIndexes {
   publisher: store.Index<Text>,
   reference: store.Index<(Text, Text)>,
   ready_at: store.Index<Moment>,
+  lease_ends: store.Due,
 }
 
 pub JobIndexes is store.Indexes<Text, Job> {
@@ -47,6 +48,7 @@ pub JobIndexes is store.Indexes<Text, Job> {
     @publisher.add(job.publisher)
     @reference.add_unique((job.publisher, job.reference))
     if job.stage is :queued(ready_at) { @ready_at.add(ready_at) }
+    if job.stage is :leased(lease) { @lease_ends.add(lease.expires_at) }
   }
 }
 
@@ -168,6 +170,15 @@ pub State is saved_state.Stored {
     })
 
     tx.guard_rule("only a worker takes a lease", only_workers)
+
+    leases_last = jobs.all_changes(before.jobs, (_, was, _) => respects_lease(was, tx))
+    kept_leases_last =
+      tx.keeps_rule("until a lease expires, only its worker changes the job", leases_last)
+    proved require kept_leases_last
+
+    ends_are_final = jobs.all_old_rows(before.jobs, job => job.stage is :queued(_) | :leased(_))
+    kept_ends_are_final = tx.keeps_rule("a finished job never changes", ends_are_final)
+    proved require kept_ends_are_final
   }
 }
 
@@ -188,4 +199,9 @@ fn is_leased_fairly(before: Job?, after: Job?, tx: Tx) -> Bool {
   before?.stage is some(:queued(_))
     and lease.worker == tx.user_id
     and lease.expires_at - tx.now == lease_length
+}
+
+fn respects_lease(before: Job?, tx: Tx) -> Bool {
+  some(:leased(lease)) = before?.stage else return true
+  lease.worker == tx.user_id or tx.now >= lease.expires_at
 }

@@ -135,3 +135,22 @@ test "only a worker takes a lease" {
   expect broken_rule(with_job(), tx_of("ann"), state => lease(edit state, "ann"))
     == "only a worker takes a lease"
 }
+
+fn requeue(edit state: State) {
+  edit_job(edit state, job => job.stage = :queued(Moment.epoch()))
+}
+
+test "until a lease expires, only its worker changes the job" {
+  expiry = Moment.epoch() + 10m
+  expect broken_rule(with_lease(), tx_of("wes"), state => requeue(edit state)) == ""
+  expect broken_rule(with_lease(), tx_of("", expiry), state => requeue(edit state)) == ""
+  expect broken_rule(with_lease(), tx_of("will", expiry - 1ms), state => requeue(edit state))
+    == "until a lease expires, only its worker changes the job"
+}
+
+test "a failed job never changes" {
+  var failed = with_job()
+  edit_job(edit failed, job => job.stage = :failed)
+  expect broken_rule(failed, tx_of("root"), state => edit_job(edit state, job => job.attempts = 9))
+    == "a finished job never changes"
+}

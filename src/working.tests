@@ -1,8 +1,8 @@
 import tasks
-import server/scenarios { wait }
+import server/scenarios { count_files_containing, kill, start, wait }
 import ./clients {
-  User, admin, ask_for_job, book, is_refusal, new_publisher, new_user, server_settings, show_job,
-  submit, take_lease,
+  User, admin, ask_for_job, balance, give_up, book, is_refusal, new_publisher, new_user,
+  server_settings, show_job, submit, take_lease,
 }
 import ./main
 
@@ -56,5 +56,54 @@ test "only the lease's holder gets the manuscript, and only while it lasts" with
     expect cast.will.client.get(path).status() == 404
     wait(10m)
     expect is_refusal(cast.wes.client.get(path), 409, "lease_over")
+  })
+}
+
+test "a job that a worker gives up is offered again after 30 seconds" with scenarios {
+  with_job(cast => {
+    lease = take_lease(cast.wes)
+    expect give_up(cast.will, lease).status() == 404
+    expect give_up(cast.wes, lease).status() == 204
+    expect show_job(cast.ann, cast.job).text_at("last_failure") == "The worker gave up: bad fonts"
+    expect balance(cast.ann) == (4, 6, 0)
+
+    wait(29s)
+    expect ask_for_job(cast.will).status() == 204
+    wait(1s)
+    expect ask_for_job(cast.wes).int_at("attempt") == 2
+
+    // A late repeat of the report doesn't end the same worker's new lease.
+    expect is_refusal(give_up(cast.wes, lease), 409, "lease_over")
+    expect show_job(cast.ann, cast.job).text_at("status") == "leased"
+  })
+}
+
+test "a lease outlasts a restart, and its job is offered again once it expires" with scenarios {
+  with_job(cast => {
+    _ = take_lease(cast.wes)
+    kill()
+    start([])
+    wait(9m)
+    expect ask_for_job(cast.will).status() == 204
+    wait(95s)
+    expect show_job(cast.ann, cast.job).text_at("last_failure") == "The lease expired."
+    expect ask_for_job(cast.will).int_at("attempt") == 2
+  })
+}
+
+test "a job fails after three attempts, costs nothing and loses its manuscript" with scenarios {
+  with_job(cast => {
+    expect count_files_containing("words on page 5") == 1
+    for is_reported in [true, false, each(true, false)] {
+      lease = take_lease(cast.wes)
+      if is_reported { expect give_up(cast.wes, lease).status() == 204 }
+      wait(11m, jumps: 30)
+    }
+
+    job = show_job(cast.ann, cast.job)
+    expect job.text_at("status") == "failed" and job.int_at("attempts") == 3
+    expect balance(cast.ann) == (10, 0, 0)
+    expect ask_for_job(cast.will).status() == 204
+    expect count_files_containing("words on page 5") == 0
   })
 }
