@@ -63,3 +63,9 @@ pub fn take_lease(worker: User) -> Text { ask_for_job(worker).text_at("id") }
 pub fn give_up(worker: User, lease: Str) -> Reply {
   worker.client.post("/leases/{lease}/failure", `{"reason":"bad fonts"}`)
 }
+
+pub fn upload(worker: User, lease: Str, output: Str) -> Reply {
+  worker.client.put("/leases/{lease}/output", output, :text)
+}
+
+pub fn download(publisher: User, job: Str) -> Reply { publisher.client.get("/jobs/{job}/output") }

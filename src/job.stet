@@ -1,5 +1,5 @@
 // One conversion job, and the stages that it goes through.
-import ./documents { Pages }
+import ./documents { Examined, Pages }
 
 pub const lease_length = 10m
 const max_attempts = 3
@@ -9,7 +9,9 @@ const retry_delay = 30s
 
 pub data Lease { id: Text, worker: Text, expires_at: Moment }
 
-pub type Stage = queued(ready_at: Moment) | leased(Lease) | failed
+pub data Delivery { lease_id: Text, output_sha256: Text, pages: Pages, charged: Pages }
+
+pub type Stage = queued(ready_at: Moment) | leased(Lease) | done(Delivery) | failed
 
 // Why an attempt ended with no output.
 pub type Setback = lease_expired | reported(Text)
@@ -29,8 +31,13 @@ pub data Job {
 pub fn Job.reserved(self) -> Int {
   match @stage {
     :queued(_) | :leased(_) => @estimate
-    :failed => 0
+    :done(_) | :failed => 0
   }
+}
+
+// The credits that the job has cost.
+pub fn Job.charged(self) -> Int {
+  if @stage is :done(delivery) { delivery.charged } else { 0 }
 }
 
 // Returns the lease with this id, if it gives `worker` the right to work on the job at this time.
@@ -48,4 +55,15 @@ pub fn Job.live_lease(self, lease_id: Str, worker: Str, now: Moment) -> Lease? {
 pub fn Job.after_setback(self, take setback: Setback, now: Moment) -> Job {
   stage: Stage = if @attempts < max_attempts { :queued(now + retry_delay) } else { :failed }
   Job { ..self, stage, last_setback: setback }
+}
+
+// Prices an output. Pages beyond the estimate are free, since otherwise a worker could spend
+// credits that the publisher never set aside.
+pub fn Job.delivery_of(self, lease: Lease, output: Examined) -> Delivery {
+  Delivery {
+    lease_id: lease.id,
+    output_sha256: output.sha256,
+    pages: output.pages,
+    charged: min(output.pages, @estimate),
+  }
 }

@@ -1,8 +1,10 @@
 // The routes by which publishers submit and follow their jobs, and administrators oversee them.
 import json { Json }
+import server/attachments
 import server/http { Request, Response }
 import server/verbs { Verbs }
 import ./access { Admin, Publisher }
+import ./documents
 import ./job { Job }
 import ./paging { Page, Wanted }
 import ./state { Label, database }
@@ -12,10 +14,11 @@ pub fn add_routes(edit router: http.Router<Text>) {
   router.with(uploads.options, group => group.write("POST /jobs", create))
   router.read("GET /jobs", list_own)
   router.read("GET /jobs/:id", show)
+  router.stream("GET /jobs/:id/output", download_output)
   router.read("GET /admin/jobs", list_all)
 }
 
-type Status = queued | leased | failed
+type Status = queued | leased | done | failed
 
 data JobView {
   id: Text,
@@ -26,7 +29,9 @@ data JobView {
   attempts: Int,
   last_failure: Text?,
   estimated_pages: Int,
+  verified_pages: Int?,
   reserved: Int,
+  charged: Int,
 }
 
 JobView is Json { writes_null = true }
@@ -40,6 +45,7 @@ fn view(id: Str, job: Job) -> JobView {
     status: match job.stage {
       :queued(_) => :queued
       :leased(_) => :leased
+      :done(_) => :done
       :failed => :failed
     },
     attempts: job.attempts,
@@ -49,7 +55,9 @@ fn view(id: Str, job: Job) -> JobView {
       some(:reported(reason)) => "The worker gave up: {reason}"
     },
     estimated_pages: job.estimate,
+    verified_pages: if job.stage is :done(delivery) { delivery.pages } else { none },
     reserved: job.reserved(),
+    charged: job.charged(),
   }
 }
 
@@ -77,6 +85,18 @@ fn create(publisher: Publisher, request: Request, sent: Submission, body: http.B
 
 fn show(publisher: Publisher, request: Request, id: Str) -> JobView {
   database.read(request, state => view(id, state.own_job(publisher.caller.id, id)))
+}
+
+fn download_output(publisher: Publisher, edit out: http.Stream, request: Request, id: Str) {
+  file = database.read(request, state => state.own_output(publisher.caller.id, id))
+  attachments.send(
+    request,
+    database.upload_folder(),
+    file,
+    documents.media_type,
+    "output.txt",
+    edit out,
+  )
 }
 
 fn list_own(publisher: Publisher, request: Request, wanted: Wanted) -> Page<JobView> {

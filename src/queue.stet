@@ -59,6 +59,14 @@ pub fn State.own_job(self, publisher: Str, id: Str) -> Job {
   job
 }
 
+pub fn State.own_output(self, publisher: Str, id: Str) -> File {
+  if @own_job(publisher, id).stage is not :done(_) {
+    fail error.conflict("The job has no output.", code: "not_done")
+  }
+
+  @outputs.get(id) else panic("a job that's done has its output")
+}
+
 // A job, and the lease that's live on it.
 pub data Held { job_id: Text, job: Job, lease: Lease }
 
@@ -77,19 +85,63 @@ pub fn State.lease_next(edit self, edit tx: Tx) -> Held? {
   Held { job_id, job, lease }
 }
 
-// Another worker's lease gets 404, as if it didn't exist. One that's over gets 409.
-fn State.held(self, lease_id: Str, worker: Str, now: Moment) -> Held {
+// Returns the job that a lease was given on. Another worker's lease gets 404, as if it didn't
+// exist.
+fn State.granted_job(self, lease_id: Str, worker: Str) -> (Text, Job) {
   grant = error.found(@grants.get(lease_id))
   if grant.worker != worker { fail error.not_found() }
-  job = @jobs.get(grant.job_id) else panic("a job is never removed")
+  (grant.job_id, @jobs.get(grant.job_id) else panic("a job is never removed"))
+}
+
+// Fails with 409 if the lease is over.
+fn State.held(self, lease_id: Str, worker: Str, now: Moment) -> Held {
+  (job_id, job) = @granted_job(lease_id, worker)
   lease = job.live_lease(lease_id, worker, now)
     else fail error.conflict("The lease has expired or ended.", code: "lease_over")
-  Held { job_id: grant.job_id, job, lease }
+  Held { job_id, job, lease }
 }
 
 pub fn State.leased_manuscript(self, lease_id: Str, worker: Str, now: Moment) -> File {
   @manuscripts.get(@held(lease_id, worker, now).job_id)
     else panic("an unfinished job has its manuscript")
+}
+
+// Returns what this same upload delivered earlier, if it's a repeat. Otherwise it fails unless the
+// lease is live.
+pub fn State.earlier_delivery(
+  self,
+  lease_id: Str,
+  worker: Str,
+  output: Examined,
+  now: Moment,
+) -> Delivery? {
+  (_, job) = @granted_job(lease_id, worker)
+  if job.stage is :done(delivery)
+      and delivery.lease_id == lease_id
+      and delivery.output_sha256 == output.sha256 {
+    return delivery
+  }
+
+  _ = @held(lease_id, worker, now)
+  none
+}
+
+// Publishes the caller's output, charges for it and releases the rest of the reservation.
+pub fn State.deliver(
+  edit self,
+  tx: Tx,
+  lease_id: Str,
+  output: Examined,
+  take file: File,
+) -> Delivery {
+  require file.sha256 == output.sha256
+
+  Held { job_id, job, lease } = @held(lease_id, tx.user_id, tx.now)
+  delivery = job.delivery_of(lease, output)
+  @settle(job_id, job, charge: delivery.charged)
+  @jobs.put(job_id, Job { ..job, stage: :done(delivery) })
+  @outputs.insert(job_id, file)
+  delivery
 }
 
 // Ends the caller's lease, since they can't convert the manuscript.

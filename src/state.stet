@@ -7,7 +7,7 @@ import server/saved_state { Tx }
 import server/store
 import ./credits { Balance, Credits }
 import ./documents { Examined }
-import ./job { Job, Lease, Setback, lease_length }
+import ./job { Delivery, Job, Lease, Setback, lease_length }
 
 // `rank` is the number that the server library knows a role by.
 pub table Role | rank: Int {
@@ -62,6 +62,7 @@ pub type State {
   pub readonly jobs: store.Table<Text, Job, store.InMemory, JobIndexes> = store.Table(),
   grants: store.Table<Text, Grant> = store.Table(),      // by lease
   manuscripts: store.Table<Text, File> = store.Table(),  // by job
+  outputs: store.Table<Text, File> = store.Table(),      // by job
 }
 
 pub State is store.Tables
@@ -107,7 +108,7 @@ pub State is saved_state.Stored {
 
   fn rules(before: State, after: State, edit tx: Tx) {
     // A new table won't compile until it's listed here.
-    State { accounts, balances, top_ups, jobs, grants: _, manuscripts: _ } = after
+    State { accounts, balances, top_ups, jobs, grants: _, manuscripts: _, outputs } = after
     is_admin = tx.role == admin_rank
 
     accounts_by_admin = accounts.all_changes(before.accounts, (_, _, _) => is_admin)
@@ -179,6 +180,43 @@ pub State is saved_state.Stored {
     ends_are_final = jobs.all_old_rows(before.jobs, job => job.stage is :queued(_) | :leased(_))
     kept_ends_are_final = tx.keeps_rule("a finished job never changes", ends_are_final)
     proved require kept_ends_are_final
+
+    done_in_time = jobs.all_changes(before.jobs, (id, was, job) => {
+      job?.stage is not some(:done(_)) or (is_callers_live_lease(was, tx) and outputs.has(id))
+    })
+
+    kept_done_in_time = tx.keeps_rule(
+      "a job is done only with an output, under the caller's live lease",
+      done_in_time,
+    )
+    proved require kept_done_in_time
+
+    published_once = outputs.all_changes(before.outputs, (id, was, file) => {
+      was is none
+        and is_callers_live_lease(before.jobs.get(id), tx)
+        and is_output_of(file, jobs.get(id))
+    })
+
+    kept_published_once =
+      tx.keeps_rule("an output is published once, under the caller's live lease", published_once)
+    proved require kept_published_once
+
+    charges_are_fair = jobs.all_changes(before.jobs, (_, _, job) => is_charged_fairly(job))
+    kept_charges_are_fair =
+      tx.keeps_rule("a job is charged for its verified pages, up to its estimate", charges_are_fair)
+    proved require kept_charges_are_fair
+
+    charges_add_up = jobs.totals_match(
+      before.jobs,
+      key: job => job.publisher,
+      amount: job => job.charged(),
+      totals: balances,
+      totals_before: before.balances,
+      total: balance => balance.spent,
+    )
+    kept_charges_add_up =
+      tx.keeps_rule("spent credits are the sum of done jobs' charges", charges_add_up)
+    proved require kept_charges_add_up
   }
 }
 
@@ -204,4 +242,18 @@ fn is_leased_fairly(before: Job?, after: Job?, tx: Tx) -> Bool {
 fn respects_lease(before: Job?, tx: Tx) -> Bool {
   some(:leased(lease)) = before?.stage else return true
   lease.worker == tx.user_id or tx.now >= lease.expires_at
+}
+
+fn is_callers_live_lease(before: Job?, tx: Tx) -> Bool {
+  before?.stage is some(:leased(lease)) and lease.worker == tx.user_id and tx.now < lease.expires_at
+}
+
+fn is_output_of(file: File?, after: Job?) -> Bool {
+  after?.stage is some(:done(delivery)) and file?.sha256 == delivery.output_sha256
+}
+
+fn is_charged_fairly(after: Job?) -> Bool {
+  job = after else return true
+  :done(delivery) = job.stage else return true
+  delivery.charged == if delivery.pages <= job.estimate { delivery.pages } else { job.estimate }
 }

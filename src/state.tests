@@ -154,3 +154,57 @@ test "a failed job never changes" {
   expect broken_rule(failed, tx_of("root"), state => edit_job(edit state, job => job.attempts = 9))
     == "a finished job never changes"
 }
+
+// Has Wes deliver 2 pages, in time.
+fn deliver(edit state: State) {
+  (output, file) = document(2)
+  _ = state.deliver(tx_of("wes"), state.grants.all().keys()[0], output, file) catch e {
+    panic("{e}")
+  }
+}
+
+fn with_output() -> State {
+  var state = with_lease()
+  deliver(edit state)
+  state
+}
+
+test "a job is done only with an output, under the caller's live lease" {
+  rule = "a job is done only with an output, under the caller's live lease"
+  expiry = Moment.epoch() + 10m
+  expect broken_rule(with_lease(), tx_of("wes", expiry - 1ms), state => deliver(edit state)) == ""
+  expect broken_rule(with_lease(), tx_of("wes", expiry), state => deliver(edit state)) == rule
+  expect broken_rule(with_lease(), tx_of("wes"), state => {
+    deliver(edit state)
+    state.outputs.remove(state.job_id())
+  }) == rule
+}
+
+test "an output is published once, under the caller's live lease" {
+  other = attachments.fake_file("other")
+  for before in [with_job(), with_lease(), with_output()] {
+    expect broken_rule(before, tx_of("wes"), state => state.outputs.put(state.job_id(), other))
+      == "an output is published once, under the caller's live lease"
+  }
+}
+
+test "a done job can't be queued again" {
+  expect broken_rule(with_output(), tx_of("wes"), state => {
+    requeue(edit state)
+    state.balances.put("ann", with_job().balance_of("ann"))
+  }) == "a finished job never changes"
+}
+
+test "a job is charged for its verified pages, up to its estimate" {
+  expect broken_rule(with_lease(), tx_of("wes"), state => {
+    deliver(edit state)
+    edit_job(edit state, job => if edit job.stage is :done(delivery) { delivery.pages = 1 })
+  }) == "a job is charged for its verified pages, up to its estimate"
+}
+
+test "spent credits are the sum of done jobs' charges" {
+  charged_twice =
+    with_output().balance_of("ann").reserving(2)?.settling(2, 2) else panic("she has 8")
+  expect broken_rule(with_output(), tx_of("wes"), state => state.balances.put("ann", charged_twice))
+    == "spent credits are the sum of done jobs' charges"
+}

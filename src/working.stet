@@ -6,11 +6,14 @@ import server/jobs
 import server/verbs { Verbs }
 import ./access { Worker }
 import ./documents
+import ./job { Delivery }
 import ./state { database, expire_lease }
+import ./uploads
 
 pub fn add_routes(edit router: http.Router<Text>) {
   router.write("POST /leases", take_job)
   router.stream("GET /leases/:id/manuscript", download_manuscript)
+  router.with(uploads.options, group => group.write("PUT /leases/:id/output", upload_output))
   router.write("POST /leases/:id/failure", report_failure)
   router.background(
     () => jobs.when_due(database, state => state.jobs.times(it => it.lease_ends), expire_lease)
@@ -49,6 +52,32 @@ fn download_manuscript(worker: Worker, edit out: http.Stream, request: Request, 
     "manuscript.txt",
     edit out,
   )
+}
+
+data Receipt is Json { verified_pages: Int, sha256: Text }
+
+fn receipt(status: http.Success, delivery: Delivery) -> Response {
+  http.json_of(status, Receipt { verified_pages: delivery.pages, sha256: delivery.output_sha256 })
+}
+
+fn upload_output(worker: Worker, request: Request, id: Str, body: http.Body) -> Response {
+  output = uploads.examine(request, body)
+
+  // This saves writing a file for a repeat, or for a lease that's over.
+  now = Clock.now()
+  earlier =
+    database.read(request, state => state.earlier_delivery(id, worker.caller.id, output, now))
+  if earlier is some(delivery) { return receipt(200, delivery) }
+
+  // Each output has a quota of its own, so that finished work is never refused for a full one.
+  uploads.save(worker.caller, "output:{id}", body, (state, tx, file) => {
+    // While the file was written, its twin may have been saved, or the lease may have expired.
+    if state.earlier_delivery(id, tx.user_id, output, tx.now) is some(delivery) {
+      return receipt(200, delivery)
+    }
+
+    receipt(201, state.deliver(tx, id, output, file))
+  })
 }
 
 type Reason = Text where not it.is_blank() and it.size <= 1_000, "must have 1 to 1,000 bytes"

@@ -1,8 +1,8 @@
 import tasks
-import server/scenarios { count_files_containing, kill, start, wait }
+import server/scenarios { count_files_containing, kill, move_clock, set_disk_fault, start, wait }
 import ./clients {
-  User, admin, ask_for_job, balance, give_up, book, is_refusal, new_publisher, new_user,
-  server_settings, show_job, submit, take_lease,
+  User, admin, ask_for_job, balance, download, upload, give_up, book, is_refusal, new_publisher,
+  new_user, server_settings, show_job, submit, take_lease,
 }
 import ./main
 
@@ -105,5 +105,98 @@ test "a job fails after three attempts, costs nothing and loses its manuscript" 
     expect balance(cast.ann) == (10, 0, 0)
     expect ask_for_job(cast.will).status() == 204
     expect count_files_containing("words on page 5") == 0
+  })
+}
+
+test "an output is charged for its pages, up to the 6 that were reserved" with scenarios {
+  (pages, charge) = each((1, 1), (4, 4), (6, 6), (7, 6), (500, 6))
+  with_job(cast => {
+    expect is_refusal(download(cast.ann, cast.job), 409, "not_done")
+    output = book(pages, "converted") + "\u{c} \u{c}"
+    expect upload(cast.wes, take_lease(cast.wes), output).int_at("verified_pages") == pages
+
+    job = show_job(cast.ann, cast.job)
+    expect job.text_at("status") == "done" and job.int_at("verified_pages") == pages
+    expect job.int_at("charged") == charge and job.int_at("reserved") == 0
+    expect balance(cast.ann) == (10 - charge, 0, charge)
+    expect download(cast.ann, cast.job).body == output
+  })
+}
+
+test "an upload that's repeated, at once or later, is charged once" with scenarios {
+  with_job(cast => {
+    lease = take_lease(cast.wes)
+    statuses =
+      simulate(only: [], () => tasks.map_index(3, _ => upload(cast.wes, lease, book(4)).status()))
+    expect statuses.sorted() == [200, 200, 201]
+
+    move_clock(48h)
+    expect upload(cast.wes, lease, book(4)).status() == 200
+    expect is_refusal(upload(cast.wes, lease, book(5)), 409, "lease_over")
+    expect is_refusal(give_up(cast.wes, lease), 409, "lease_over")
+    expect balance(cast.ann) == (6, 0, 4) and download(cast.ann, cast.job).body == book(4)
+  })
+}
+
+test "an upload that can't be verified costs nothing, and leaves the lease live" with scenarios {
+  with_job(cast => {
+    lease = take_lease(cast.wes)
+    expect is_refusal(upload(cast.wes, lease, "\u{c}\u{c}"), 422, "no_pages")
+    expect upload(cast.will, lease, book(2)).status() == 404
+    expect balance(cast.ann) == (4, 6, 0)
+    expect upload(cast.wes, lease, book(2)).status() == 201
+  })
+}
+
+test "an expired lease can't publish, whether or not the job has been taken over" with scenarios {
+  with_job(cast => {
+    stale = take_lease(cast.wes)
+    move_clock(10m)
+    expect show_job(cast.ann, cast.job).text_at("status") == "leased"  // It's not swept up yet.
+    expect is_refusal(upload(cast.wes, stale, book(2)), 409, "lease_over")
+
+    wait(1m)
+    expect is_refusal(upload(cast.wes, stale, book(2)), 409, "lease_over")
+    successor = each(cast.wes, cast.will)
+    lease = take_lease(successor)
+    expect is_refusal(upload(cast.wes, stale, book(2)), 409, "lease_over")
+    expect upload(successor, lease, book(2)).status() == 201
+    expect is_refusal(upload(cast.wes, stale, book(2)), 409, "lease_over")
+    expect balance(cast.ann) == (8, 0, 2)
+  })
+}
+
+test "a lease that expires while its output is being saved can't publish" with scenarios {
+  with_job(cast => {
+    lease = take_lease(cast.wes)
+    move_clock(599s)
+    set_disk_fault(:slow(2s))
+    expect is_refusal(upload(cast.wes, lease, book(2)), 409, "lease_over")
+    expect balance(cast.ann) == (4, 6, 0)
+  })
+}
+
+test "setting the clock back doesn't revive an expired lease" with scenarios {
+  with_job(cast => {
+    lease = take_lease(cast.wes)
+    wait(601s, jumps: 10)
+    move_clock(-5m)
+    expect is_refusal(upload(cast.wes, lease, book(2)), 409, "lease_over")
+  })
+}
+
+test "a worker whose token is revoked during an upload can't publish" with scenarios {
+  with_job(cast => {
+    lease = take_lease(cast.wes)
+    slow = User { ..cast.wes, client: cast.wes.client.with_slow_body(10s) }
+    (reply, _) = tasks.all(
+      () => upload(slow, lease, book(2)),
+      () => {
+        wait(5s)
+        admin().delete("/admin/accounts/{cast.wes.id}/token")
+      },
+    )
+
+    expect reply.status() == 401 and balance(cast.ann) == (4, 6, 0)
   })
 }
