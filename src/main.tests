@@ -1,9 +1,11 @@
 // Scenes about the server as a whole.
 import tasks
-import server/scenarios { anonymous, count_writes_containing }
+import server/access_test { Customer }
+import server/request_search
+import server/scenarios { TestClient, power_loss, start, wait, anonymous, count_writes_containing }
 import ./clients {
-  admin, balance, create_account, is_refusal, new_publisher, new_user, server_settings, top_up,
-  with_token,
+  book, download, give_up, show_job, submit, take_lease, upload, admin, balance, create_account,
+  is_refusal, new_publisher, new_user, server_settings, top_up, with_token,
 }
 
 fn with_server(scene: fn()) { scenarios.run(main, settings: server_settings, scene) }
@@ -91,5 +93,97 @@ test "only an administrator adds credits, to a publisher, and within the limit" 
     expect is_refusal(top_up(admin(), ann.id, "a", 1_000_000_000_000), 409, "too_many_credits")
     expect balance(ann) == (1, 0, 0)
     expect wes.client.get("/balance").status() == 403 and admin().get("/balance").status() == 403
+  })
+}
+
+// Each run has a different fault inside `simulate`, such as a crash, a power loss or a full disk.
+test "whatever fails, a retried submission makes one job and one reservation" with scenarios {
+  with_server(() => {
+    ann = new_publisher("ann", 10)
+    first = simulate(() => submit(ann, "a", book(6)))
+    retry = submit(ann, "a", book(6))
+    if first.end is :status(201) { expect retry.text_at("id") == first.text_at("id") }
+
+    power_loss()
+    start([])
+    expect ann.client.get("/jobs").int_at("items.size") == 1 and balance(ann) == (4, 6, 0)
+    wes = new_user("wes", "worker")
+    expect wes.client.get("/leases/{take_lease(wes)}/manuscript").body == book(6)
+  })
+}
+
+test "whatever fails, an output and its charge are saved together, and once" with scenarios {
+  with_server(() => {
+    (ann, wes) = (new_publisher("ann", 10), new_user("wes", "worker"))
+    job = submit(ann, "a", book(6)).text_at("id")
+    lease = take_lease(wes)
+    first = simulate(() => upload(wes, lease, book(4)))
+
+    is_done = show_job(ann, job).text_at("status") == "done"
+    if first.end is :status(201) { expect is_done }
+    expect balance(ann) == if is_done { (6, 0, 4) } else { (4, 6, 0) }
+    expect download(ann, job).status() == if is_done { 200 } else { 409 }
+
+    expect upload(wes, lease, book(4)).status() == if is_done { 200 } else { 201 }
+    power_loss()
+    start([])
+    expect balance(ann) == (6, 0, 4) and download(ann, job).body == book(4)
+  })
+}
+
+// Returns a publisher, and a worker that has finished one of their jobs, given one up and has a
+// lease on a third.
+fn set_up_jobs(name: Str) -> (TestClient, TestClient) {
+  (publisher, worker) = (new_publisher(name, 20), new_user("{name}-worker", "worker"))
+  for title in ["done", "dropped", "leased"] {
+    expect submit(publisher, "{name}-{title}", book(2, name)).status() == 201
+  }
+
+  expect upload(worker, take_lease(worker), book(1, name)).status() == 201
+  expect give_up(worker, take_lease(worker)).status() == 204
+  expect worker.client.get("/leases/{take_lease(worker)}/manuscript").status() == 200
+  (publisher.client, worker.client)
+}
+
+test "no publisher's requests show in another's balance or jobs" with scenarios {
+  set_time_limit(5m)
+  access_test.run(
+    with_server,
+    name => {
+      publisher = new_publisher(name, 20)
+      expect submit(publisher, "{name}-novel", book(2, name)).status() == 201
+      Customer { people: [publisher.client], staff: [admin()], staff_only: ["/admin/*"] }
+    },
+    [:untested("/leases/*"), :untested("GET /jobs/:id/output")],
+  )
+}
+
+// Workers take any publisher's jobs, so they count as staff here, and working.tests keeps them out
+// of each other's leases. One set-up's worker also does the other's queued jobs, which moves that
+// publisher's numbers. The test above checks those numbers with no workers about.
+test "each route keeps publishers apart, and refuses the other roles" with scenarios {
+  set_time_limit(5m)
+  access_test.run(
+    with_server,
+    name => {
+      (publisher, worker) = set_up_jobs(name)
+      Customer {
+        people: [publisher],
+        staff: [admin(), worker],
+        staff_only: ["/admin/*", "/leases/*"],
+        refused: [
+          (worker, "/* except /leases/* /healthz"),
+          (admin(), "/* except /admin/* /healthz"),
+        ],
+      }
+    },
+    [:shared_reply("GET /balance"), :shared_reply("GET /jobs")],
+  )
+}
+
+test "no sequence of requests breaks a rule" (seed: request_search.Seed) with scenarios {
+  request_search.run(with_server, seed, name => {
+    (publisher, worker) = set_up_jobs(name)
+    Customer { people: [publisher, worker, admin()] }
   })
 }
