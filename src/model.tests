@@ -1,0 +1,168 @@
+// Compares the server with a plain model of README.md's rules, over random steps. The model keeps
+// no balances, and works each one out from the jobs.
+import server/scenarios { kill, move_clock, start, wait }
+import ./clients {
+  User, ask_for_job, balance, book, give_up, new_publisher, new_user, server_settings, show_job,
+  submit, upload,
+}
+import ./main
+
+type Who = Int where 0 <= it <= 1
+type Title = Int where 0 <= it <= 3
+type Length = Int where 1 <= it <= 4
+type Recency = Int where 0 <= it <= 2  // Chooses among the latest leases, which may be over.
+
+// A tick is four minutes, so a lease lasts through two, and a retry is ready after one.
+type Step =
+  | send(Who, Title, Length)
+  | ask(Who)
+  | deliver(Recency, Length)
+  | drop(Recency)
+  | tick
+  | restart
+
+const credits = 8
+
+data ModelJob {
+  id: Text,
+  publisher: Who,
+  title: Title,
+  length: Length,
+  ready_at: Int,
+  attempts: Int = 0,
+  lease: Text? = none,
+  delivered: (Text, Int)? = none,  // the lease, and the pages
+}
+
+fn ModelJob.status(self) -> Str {
+  if @delivered is not none { return "done" }
+  if @lease is not none { return "leased" }
+  if @attempts == 3 { "failed" } else { "queued" }
+}
+
+fn ModelJob.held(self) -> Int {
+  if @status() is "queued" | "leased" { @length } else { 0 }
+}
+
+fn ModelJob.cost(self) -> Int {
+  if @delivered is some((_, pages)) { min(pages, @length) } else { 0 }
+}
+
+data ModelLease { id: Text, worker: Who, job: Int, given_at: Int }
+
+data Model {
+  publishers: List<User>,
+  workers: List<User>,
+  jobs: List<ModelJob> = [],
+  leases: List<ModelLease> = [],
+  now: Int = 0,
+}
+
+fn Model.balance(self, who: Who) -> (Int, Int, Int) {
+  own = @jobs.filter(job => job.publisher == who)
+  (held, cost) = (own.sum(job => job.held()), own.sum(job => job.cost()))
+  (credits - held - cost, held, cost)
+}
+
+fn Model.recent(self, recency: Recency) -> ModelLease? { @leases.get(@leases.size - 1 - recency) }
+
+// Returns whether the lease was live.
+fn Model.end_lease(edit self, lease: ModelLease) -> Bool {
+  edit job = @jobs[lease.job]
+  if job.lease != some(lease.id) { return false }
+  job.lease = none
+  job.ready_at = @now + 1
+  true
+}
+
+fn Model.send(edit self, who: Who, title: Title, length: Length) {
+  reply = submit(@publishers[who], "title{title}", book(length))
+  if @jobs.first_where(job => job.publisher == who and job.title == title) is some(job) {
+    expect reply.status() == if job.length == length { 200 } else { 409 }
+  } else if length > @balance(who).0 {
+    expect reply.status() == 402
+  } else {
+    expect reply.status() == 201
+    @jobs.push(ModelJob { id: reply.text_at("id"), publisher: who, title, length, ready_at: @now })
+  }
+}
+
+fn Model.ask(edit self, worker: Who) {
+  reply = ask_for_job(@workers[worker])
+  ready = @jobs.filter(job => job.status() == "queued" and job.ready_at <= @now).map(job => job.id)
+  expect reply.status() == if ready.is_empty() { 204 } else { 201 }
+  if ready.is_empty() { return }
+
+  expect ready.has(reply.text_at("job"))
+  job = @jobs.find_where(job => job.id == reply.text_at("job")) else panic("it's among the ready")
+  @jobs[job].lease = reply.text_at("id")
+  @jobs[job].attempts += 1
+  @leases.push(ModelLease { id: reply.text_at("id"), worker, job, given_at: @now })
+}
+
+fn Model.take_step(edit self, step: Step) {
+  match step {
+    :send(who, title, length) => @send(who, title, length)
+    :ask(worker) => @ask(worker)
+    :deliver(recency, pages) => {
+      lease = @recent(recency) else return
+      status = upload(@workers[lease.worker], lease.id, book(pages)).status()
+      if @end_lease(lease) {
+        expect status == 201
+        @jobs[lease.job].delivered = (lease.id, pages)
+      } else {
+        expect status
+          == if @jobs[lease.job].delivered == some((lease.id, pages)) { 200 } else { 409 }
+      }
+    }
+    :drop(recency) => {
+      lease = @recent(recency) else return
+      status = give_up(@workers[lease.worker], lease.id).status()
+      expect status == if @end_lease(lease) { 204 } else { 409 }
+    }
+    :tick => {
+      move_clock(4m)
+      wait(3s)
+      @now += 1
+      for lease in @leases.filter(lease => @now - lease.given_at == 3) { _ = @end_lease(lease) }
+    }
+    :restart => {
+      kill()
+      start([])
+    }
+  }
+}
+
+// One job is on its last attempt and another on its first, so a few steps can end either.
+const opening: List<Step> = [
+  :send(0, 0, 3),
+  :ask(0),
+  :drop(0),
+  :tick,
+  :ask(1),
+  :drop(0),
+  :tick,
+  :ask(0),
+  :tick,
+  :send(1, 0, 2),
+  :ask(1),
+]
+
+test "the server agrees with a plain model" (steps: List<Step>) with scenarios {
+  set_time_limit(120s)
+  scenarios.run(main.main, settings: server_settings, () => {
+    var model = Model {
+      publishers: ["ann", "bo"].map(name => new_publisher(name, credits)),
+      workers: ["wes", "will"].map(name => new_user(name, "worker")),
+    }
+
+    for step in opening + steps {
+      model.take_step(step)
+      for who in 0..2 { expect balance(model.publishers[who]) == model.balance(who) }
+      for job in model.jobs {
+        shown = show_job(model.publishers[job.publisher], job.id)
+        expect shown.text_at("status") == job.status() and shown.int_at("charged") == job.cost()
+      }
+    }
+  })
+}
