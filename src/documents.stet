@@ -23,6 +23,10 @@ pub type Examined {
 
 // Blank pages don't count, so a final form feed or a run of them costs nothing.
 pub fn examine(bytes: [u8]) -> Examined {
+  claim if succeeds {
+    result.pages == bytes.split(0x0c).list().count(page => page.any(byte => not byte.is_space()))
+  }
+
   if bytes.size > max_bytes {
     fail error.new(413, "The document is too large.", code: "too_large")
   }

@@ -29,6 +29,9 @@ pub data Job {
 
 // The credits that the job holds now.
 pub fn Job.reserved(self) -> Int {
+  // The rules on balances add up this and `charged`, so only their claims would notice a slip.
+  claim result == if @stage is :done(_) | :failed { 0 } else { @estimate }
+
   match @stage {
     :queued(_) | :leased(_) => @estimate
     :done(_) | :failed => 0
@@ -37,6 +40,8 @@ pub fn Job.reserved(self) -> Int {
 
 // The credits that the job has cost.
 pub fn Job.charged(self) -> Int {
+  claim if @stage is :done(delivery) { result == delivery.charged } else { result == 0 }
+
   if @stage is :done(delivery) { delivery.charged } else { 0 }
 }
 
@@ -53,6 +58,8 @@ pub fn Job.live_lease(self, lease_id: Str, worker: Str, now: Moment) -> Lease? {
 // Returns the job once its attempt has ended with no output. It's queued again, or has finally
 // failed.
 pub fn Job.after_setback(self, take setback: Setback, now: Moment) -> Job {
+  claim if @attempts >= 3 { result.stage is :failed } else { result.stage is :queued(_) }
+
   stage: Stage = if @attempts < max_attempts { :queued(now + retry_delay) } else { :failed }
   Job { ..self, stage, last_setback: setback }
 }

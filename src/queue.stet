@@ -60,6 +60,8 @@ pub fn State.own_job(self, publisher: Str, id: Str) -> Job {
 }
 
 pub fn State.own_output(self, publisher: Str, id: Str) -> File {
+  claim if succeeds { @jobs.row(id)?.publisher == some(publisher) }
+
   if @own_job(publisher, id).stage is not :done(_) {
     fail error.conflict("The job has no output.", code: "not_done")
   }
@@ -102,6 +104,8 @@ fn State.held(self, lease_id: Str, worker: Str, now: Moment) -> Held {
 }
 
 pub fn State.leased_manuscript(self, lease_id: Str, worker: Str, now: Moment) -> File {
+  claim succeeds == @is_live(lease_id, worker, now)
+
   @manuscripts.get(@held(lease_id, worker, now).job_id)
     else panic("an unfinished job has its manuscript")
 }
@@ -136,6 +140,21 @@ pub fn State.deliver(
 ) -> Delivery {
   require file.sha256 == output.sha256
 
+  // It's refused just when the lease isn't the caller's, or is over.
+  claim succeeds == (old self).is_live(lease_id, tx.user_id, tx.now)
+  claim if succeeds {
+    result.pages == output.pages and result.output_sha256 == output.sha256
+  }
+
+  claim if succeeds {
+    @grants.row(lease_id) is some(grant) and @jobs.row(grant.job_id)?.stage == some(:done(result))
+  }
+
+  // Whatever a worker uploads, nobody has fewer credits available afterward.
+  claim every publisher: Text {
+    @available_to(publisher) >= (old self).available_to(publisher)
+  }
+
   Held { job_id, job, lease } = @held(lease_id, tx.user_id, tx.now)
   delivery = job.delivery_of(lease, output)
   @settle(job_id, job, charge: delivery.charged)
@@ -169,4 +188,19 @@ fn State.end_attempt(edit self, job_id: Str, leased: Job, take setback: Setback,
 fn State.settle(edit self, job_id: Str, job: Job, charge: Credits) {
   @balances.put(job.publisher, @balance_of(job.publisher).settling(job.estimate, charge))
   @manuscripts.remove(job_id)
+}
+
+// Whether the lease is this worker's, is still the one on its job, and hasn't expired.
+spec fn State.is_live(self, lease_id: Str, worker: Str, now: Moment) -> Bool {
+  @grants.row(lease_id) is some(grant)
+    and grant.worker == worker
+    and @jobs.row(grant.job_id)?.stage is some(:leased(lease))
+    and lease.id == lease_id
+    and lease.worker == worker
+    and now < lease.expires_at
+}
+
+spec fn State.available_to(self, publisher: Str) -> Int {
+  balance = @balances.row(publisher) else return 0
+  balance.purchased - balance.reserved - balance.spent
 }
