@@ -1,12 +1,16 @@
-// A check of the built server, for what a simulation can't show: real sockets and files.
+// A check of the built server, for what a simulation can't show: real sockets and files, and the
+// largest documents.
 import exec
 import json { Json }
 import settings
 import web
 
 const admin_token = "the-administrators-token"
+const largest = 16 << 20
 
 data Account is Json { id: Text, token: Text }
+data Created is Json { id: Text }
+data Balance is Json { available: Int, reserved: Int, spent: Int }
 
 // Starts the server, and waits until it says that it's ready.
 fn start() -> exec.Child {
@@ -28,8 +32,53 @@ fn client(token: Str) -> web.Client {
   web.Client { site: web.site(url), auth: web.bearer_from_secret(copy token, url) }
 }
 
+fn with_text(method: Str, text: Str) -> web.Request {
+  web.Request { method, body: :bytes("text/plain", text.bytes) }
+}
+
+fn check_balance(publisher: web.Client, expected: Balance) {
+  found = publisher.get_json<Balance>("/balance")
+  if found != expected { panic("the balance is {found}, and should be {expected}") }
+}
+
 fn main() {
-  server = start()
-  _ = client(admin_token).post_json<Account>("/admin/accounts", `{"name":"ann","role":"publisher"}`)
+  var server = start()
+  admin = client(admin_token)
+  account = admin.post_json<Account>("/admin/accounts", `{"name":"ann","role":"publisher"}`)
+  publisher = client(account.token)
+  worker =
+    client(admin.post_json<Account>("/admin/accounts", `{"name":"wes","role":"worker"}`).token)
+  _ = admin.post_json<Balance>(
+    "/admin/accounts/{account.id}/top-ups",
+    `{"reference":"a","credits":9000000}`,
+  )
+
+  // This has as many pages as will fit.
+  manuscript = "a\u{c}".repeat(largest / 2)
+  job = publisher.request("/jobs?reference=a", with_text("POST", manuscript)).parse_json<Created>()
+  check_balance(publisher, Balance { available: 611_392, reserved: 8_388_608, spent: 0 })
+  if publisher.send("/jobs?reference=b", with_text("POST", manuscript + "a")).status()
+      != some(413) {
+    panic("a manuscript over the limit wasn't refused")
+  }
+
+  lease = worker.post("/leases", :empty).parse_json<Created>()
+  if worker.get("/leases/{lease.id}/manuscript").text() != manuscript {
+    panic("the manuscript changed")
+  }
+
+  // The upload is repeated after a crash, and charged once.
+  output = ("b".repeat(4_095) + "\u{c}").repeat(largest / 4_096)
+  for status in [201, 200] {
+    if worker.request("/leases/{lease.id}/output", with_text("PUT", output)).status != status {
+      panic("the upload should have got {status}")
+    }
+
+    _ = exec.stop(server, :kill, 0s)
+    server = start()
+    check_balance(publisher, Balance { available: 8_995_904, reserved: 0, spent: 4_096 })
+  }
+
+  if publisher.get("/jobs/{job.id}/output").text() != output { panic("the output changed") }
   if exec.stop(server, :term, 10s) is not :exited(0) { panic("the server didn't stop cleanly") }
 }
