@@ -8,6 +8,9 @@ import ./state { State, database }
 
 pub const options = http.Options { max_body: documents.max_bytes }
 
+// A body is written in chunks, so that it's never in memory twice.
+const chunk_size = 256 << 10
+
 pub fn examine(request: Request, body: http.Body) -> Examined {
   request.compute(() => documents.examine(body.bytes))
 }
@@ -20,14 +23,14 @@ pub fn save(
   body: http.Body,
   change: saved_state.EditWith<State, File, Response>,
 ) -> Response {
-  var unread: List<u8>? = copy body.bytes
+  var chunks = body.bytes.chunks(chunk_size)
   folder = database.upload_folder()
   attachments.create(
     caller,
     owner,
     folder,
     documents.max_bytes,
-    () => unread.take(),
+    () => chunks.next().map(chunk => copy chunk),
     database,
     change,
   )
