@@ -19,6 +19,28 @@
    unfinished job or spent on a finished one.
 5. Only one worker at a time has the right to work on a job. Once its lease has expired it can never
    publish output, even if nobody has taken over.
-6. Only I see my outputs, and only the worker that holds the lease sees my manuscript. No other
-   publisher sees my jobs or my balance.
+6. No other publisher sees my jobs, my outputs or my balance, and a worker can fetch my manuscript
+   only while it holds the lease.
 7. Only an administrator makes accounts or adds credits, and a payment is credited once.
+
+## Other rules that a user would notice
+- A lease is over at the instant of `expires_at`. An upload has to be received, examined and accepted
+  before then, so one that only started in time is refused.
+- Time is the server's clock. An expiry is saved within seconds, and from then on setting the clock
+  back doesn't undo it.
+- An upload that's refused with 422 doesn't end the lease or use an attempt.
+- Once a lease has published, the same bytes get their receipt again even after `expires_at`. Other
+  bytes get 409 `lease_over`, and so does a repeated report of failure.
+- Someone else's job or lease gets 404, as if it didn't exist.
+- A job's reference is its publisher's own, and stays used even if the job fails. To try that
+  manuscript again, submit it under a new reference.
+- A payment's reference is unique across all publishers, and an account's name across all accounts.
+  Names and references have 1 to 200 bytes and are compared exactly. A reason has up to 1,000.
+- A manuscript is deleted once its job is done or has failed.
+- A publisher may have 1 GiB or 100,000 manuscripts unfinished, and then gets 403 `over_quota`.
+  Outputs don't count against that.
+- A publisher may purchase 1,000,000,000,000 credits in all, and then gets 409 `too_many_credits`.
+- Revoking a token doesn't end the account's leases or withdraw its jobs. The leases run out, and the
+  jobs go on.
+- An administrator can't read manuscripts or outputs with their own token, but can issue a token for
+  any account.
