@@ -26,8 +26,8 @@
 ## Other rules that a user would notice
 - A lease is over at the instant of `expires_at`. An upload has to be received, examined and accepted
   before then, so one that only started in time is refused.
-- Time is the server's clock. An expiry is saved within seconds, and from then on setting the clock
-  back doesn't undo it.
+- Time is the server's clock. While the server runs and can write, an expiry is saved within seconds,
+  and from then on setting the clock back doesn't undo it.
 - An upload that's refused with 422 doesn't end the lease or use an attempt.
 - Once a lease has published, the same bytes get their receipt again even after `expires_at`. Other
   bytes get 409 `lease_over`, and so does a repeated report of failure.

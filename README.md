@@ -77,8 +77,8 @@ and background task:
   are the sum of their done jobs' charges. So a job is charged once at most, and a failed one is free.
 - Reserved credits are the sum of unfinished jobs' estimates, purchased credits are the sum of
   top-ups, and a top-up is final. Available credits are what's left, and are never negative.
-- A document's count is its number of pages that aren't blank. A job is charged that count, or its
-  estimate if that's less, and accepting an output never lowers anyone's available credits.
+- A document's count is its number of pages that aren't blank. Accepting an output charges its count,
+  or the job's estimate if that's less, and never lowers anyone's available credits.
 - Only a queued job is leased. Until that lease expires, nobody but its worker changes the job.
 - An output is published once, by the job's current leaseholder, before the lease expires by the
   server's clock.

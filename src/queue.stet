@@ -61,6 +61,7 @@ pub fn State.own_job(self, publisher: Str, id: Str) -> Job {
 
 pub fn State.own_output(self, publisher: Str, id: Str) -> File {
   claim if succeeds { @jobs.row(id)?.publisher == some(publisher) }
+  claim if succeeds { @outputs.row(id) == some(result) }
 
   if @own_job(publisher, id).stage is not :done(_) {
     fail error.conflict("The job has no output.", code: "not_done")
@@ -105,6 +106,9 @@ fn State.held(self, lease_id: Str, worker: Str, now: Moment) -> Held {
 
 pub fn State.leased_manuscript(self, lease_id: Str, worker: Str, now: Moment) -> File {
   claim succeeds == @is_live(lease_id, worker, now)
+  claim if succeeds {
+    @grants.row(lease_id) is some(grant) and @manuscripts.row(grant.job_id) == some(result)
+  }
 
   @manuscripts.get(@held(lease_id, worker, now).job_id)
     else panic("an unfinished job has its manuscript")
