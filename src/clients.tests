@@ -1,10 +1,12 @@
 // Helpers for scenes, which run the real server on a simulated network, disk and clock.
 import json
-import server/scenarios { Reply, TestClient, as_user }
+import server/scenarios { Reply, TestClient, as_user, checkpoint }
 
 const admin_token = "the-administrators-token"
 
 pub const server_settings: List<Text> = ["ADMIN_TOKENS=root:{admin_token}"]
+
+pub fn server_time() -> Moment { Moment.from_ms(checkpoint().at) }
 
 pub fn admin() -> TestClient { with_token("root", admin_token) }
 

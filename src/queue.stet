@@ -195,7 +195,7 @@ fn State.settle(edit self, job_id: Str, job: Job, charge: Credits) {
 }
 
 // Whether the lease is this worker's, is still the one on its job, and hasn't expired.
-spec fn State.is_live(self, lease_id: Str, worker: Str, now: Moment) -> Bool {
+pub spec fn State.is_live(self, lease_id: Str, worker: Str, now: Moment) -> Bool {
   @grants.row(lease_id) is some(grant)
     and grant.worker == worker
     and @jobs.row(grant.job_id)?.stage is some(:leased(lease))

@@ -3,11 +3,12 @@ import json { Json }
 import server/attachments
 import server/http { Request, Response }
 import server/jobs
+import server/saved_state { Tx }
 import server/verbs { Verbs }
 import ./access { Worker }
 import ./documents
 import ./job { Delivery }
-import ./state { database, expire_lease }
+import ./state { State, database, expire_lease }
 import ./uploads
 
 pub fn add_routes(edit router: http.Router<Text>) {
@@ -30,15 +31,29 @@ data LeaseView is Json {
 
 fn take_job(worker: Worker, request: Request) -> Response {
   database.write(request, worker.caller, (state, tx) => {
-    held = state.lease_next(edit tx) else return http.empty(204)
-    http.json_of(201, LeaseView {
-      id: held.lease.id,
-      job: held.job_id,
-      attempt: held.job.attempts,
-      estimated_pages: held.job.estimate,
-      expires_at: held.lease.expires_at,
-    })
+    lease = offer_job(edit state, edit tx) else return http.empty(204)
+    http.json_of(201, lease)
   })
+}
+
+fn offer_job(edit state: State, edit tx: Tx) -> LeaseView? {
+  // A worker can trust `expires_at`: its lease is live before that time, and never from then on.
+  claim if result is some(lease) {
+    every now: Moment {
+      state.is_live(lease.id, tx.user_id, now) == (now < lease.expires_at)
+    }
+  }
+
+  claim if result is some(lease) { lease.expires_at - tx.now == 10m }
+
+  held = try state.lease_next(edit tx)
+  LeaseView {
+    id: held.lease.id,
+    job: held.job_id,
+    attempt: held.job.attempts,
+    estimated_pages: held.job.estimate,
+    expires_at: held.lease.expires_at,
+  }
 }
 
 fn download_manuscript(worker: Worker, edit out: http.Stream, request: Request, id: Str) {

@@ -1,8 +1,9 @@
 import tasks
+import time
 import server/scenarios { count_files_containing, kill, move_clock, set_disk_fault, start, wait }
 import ./clients {
   User, admin, ask_for_job, balance, download, upload, give_up, book, is_refusal, new_publisher,
-  new_user, server_settings, show_job, submit, take_lease,
+  new_user, server_settings, server_time, show_job, submit, take_lease,
 }
 import ./main
 
@@ -29,6 +30,21 @@ test "jobs are leased oldest first, and only to workers" with scenarios {
     expect show_job(cast.ann, cast.job).text_at("status") == "leased"
     expect ask_for_job(cast.wes).text_at("job") == later
     expect ask_for_job(cast.will).status() == 204
+  })
+}
+
+test "a lease lasts 10 minutes, and can be used until just the time that it gives" with scenarios {
+  (time_left, fetched, uploaded) = each((1s, 200, 201), (0s, 409, 409))
+  with_job(cast => {
+    asked_at = server_time()
+    lease = ask_for_job(cast.wes)
+    expires_at = time.parse(lease.text_at("expires_at")) else panic("it isn't a time")
+    expect asked_at + 10m <= expires_at <= server_time() + 10m
+    expect lease.int_at("estimated_pages") == 6
+
+    move_clock(expires_at - time_left - server_time())
+    expect cast.wes.client.get("/leases/{lease.text_at("id")}/manuscript").status() == fetched
+    expect upload(cast.wes, lease.text_at("id"), book(2)).status() == uploaded
   })
 }
 
