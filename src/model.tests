@@ -28,7 +28,7 @@ data ModelJob {
   publisher: Who,
   title: Title,
   length: Length,
-  ready_at: Int,
+  ready_at: Duration,
   attempts: Int = 0,
   lease: Text? = none,
   delivered: (Text, Int)? = none,  // the lease, and the pages
@@ -48,14 +48,14 @@ fn ModelJob.cost(self) -> Int {
   if @delivered is some((_, pages)) { min(pages, @length) } else { 0 }
 }
 
-data ModelLease { id: Text, worker: Who, job: Int, given_at: Int }
+data ModelLease { id: Text, worker: Who, job: Int, given_at: Duration }
 
 data Model {
   publishers: List<User>,
   workers: List<User>,
   jobs: List<ModelJob> = [],
   leases: List<ModelLease> = [],
-  now: Int = 0,
+  now: Duration = 0s,  // Each step takes a millisecond, so that later ones have later times.
 }
 
 fn Model.balance(self, who: Who) -> (Int, Int, Int) {
@@ -71,7 +71,7 @@ fn Model.end_lease(edit self, lease: ModelLease) -> Bool {
   edit job = @jobs[lease.job]
   if job.lease != some(lease.id) { return false }
   job.lease = none
-  job.ready_at = @now + 1
+  job.ready_at = @now + 30s
   true
 }
 
@@ -89,18 +89,21 @@ fn Model.send(edit self, who: Who, title: Title, length: Length) {
 
 fn Model.ask(edit self, worker: Who) {
   reply = ask_for_job(@workers[worker])
-  ready = @jobs.filter(job => job.status() == "queued" and job.ready_at <= @now).map(job => job.id)
+  ready = @jobs.filter(job => job.status() == "queued" and job.ready_at <= @now)
   expect reply.status() == if ready.is_empty() { 204 } else { 201 }
   if ready.is_empty() { return }
 
-  expect ready.has(reply.text_at("job"))
+  expect ready.any(job => job.id == reply.text_at("job"))
   job = @jobs.find_where(job => job.id == reply.text_at("job")) else panic("it's among the ready")
+  expect ready.all(other => @jobs[job].ready_at <= other.ready_at)
   @jobs[job].lease = reply.text_at("id")
   @jobs[job].attempts += 1
+  expect reply.int_at("attempt") == @jobs[job].attempts
   @leases.push(ModelLease { id: reply.text_at("id"), worker, job, given_at: @now })
 }
 
 fn Model.take_step(edit self, step: Step) {
+  @now += 1ms
   match step {
     :send(who, title, length) => @send(who, title, length)
     :ask(worker) => @ask(worker)
@@ -123,8 +126,8 @@ fn Model.take_step(edit self, step: Step) {
     :tick => {
       move_clock(4m)
       wait(3s)
-      @now += 1
-      for lease in @leases.filter(lease => @now - lease.given_at == 3) { _ = @end_lease(lease) }
+      @now += 4m
+      for lease in @leases.filter(lease => @now - lease.given_at >= 10m) { _ = @end_lease(lease) }
     }
     :restart => {
       kill()

@@ -75,6 +75,17 @@ pub data Held { job_id: Text, job: Job, lease: Lease }
 
 // Leases the job that has been ready longest to the caller. Returns none if no job is ready.
 pub fn State.lease_next(edit self, edit tx: Tx) -> Held? {
+  // If any job is ready, the caller gets one, and none has been ready for longer than that one.
+  claim every id: Text {
+    if (old self).ready_time(id) is some(time) and time <= tx.now {
+      result is some(held) and (old self).ready_time(held.job_id) is some(first) and first <= time
+    }
+  }
+
+  claim if result is some(held) {
+    (old self).ready_time(held.job_id) is some(time) and time <= tx.now
+  }
+
   ready = @jobs.all_by(it => it.ready_at).through(tx.now).limit(1).keys()
   job_id = try ready.first()
   var job = @jobs.get(job_id) else panic("an indexed job is stored")
@@ -202,6 +213,11 @@ pub spec fn State.is_live(self, lease_id: Str, worker: Str, now: Moment) -> Bool
     and lease.id == lease_id
     and lease.worker == worker
     and now < lease.expires_at
+}
+
+// When the job may be leased, if it's queued.
+spec fn State.ready_time(self, job_id: Str) -> Moment? {
+  if @jobs.row(job_id)?.stage is some(:queued(time)) { time } else { none }
 }
 
 spec fn State.available_to(self, publisher: Str) -> Int {

@@ -33,6 +33,19 @@ test "jobs are leased oldest first, and only to workers" with scenarios {
   })
 }
 
+test "a retried job goes behind those that were ready before it, and ahead of the rest"
+    with scenarios {
+  with_job(cast => {
+    expect give_up(cast.wes, take_lease(cast.wes)).status() == 204
+    wait(20s)
+    earlier = submit(cast.ann, "poems", book(1)).text_at("id")
+    wait(20s)
+    later = submit(cast.ann, "essays", book(1)).text_at("id")
+
+    for job in [earlier, cast.job, later] { expect ask_for_job(cast.will).text_at("job") == job }
+  })
+}
+
 test "a lease lasts 10 minutes, and can be used until just the time that it gives" with scenarios {
   (time_left, fetched, uploaded) = each((1s, 200, 201), (0s, 409, 409))
   with_job(cast => {
