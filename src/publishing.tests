@@ -1,5 +1,5 @@
 import tasks
-import server/scenarios { day, wait }
+import server/scenarios { TestClient, day, wait }
 import ./clients {
   admin, balance, book, is_refusal, new_publisher, new_user, server_settings, submit,
 }
@@ -69,5 +69,46 @@ test "a publisher sees only their own jobs, and an administrator sees all" with 
     expect listed.int_at("items.size") == 2 and listed.text_at("items.0.id") == ids[2]
     expect admin().get("/admin/jobs").int_at("items.size") == 3
     expect ann.client.get("/admin/jobs").status() == 403
+  })
+}
+
+// Follows `next` to the end of a list of jobs, and returns the references on each page.
+fn pages_of(client: TestClient, path: Str, limit: Int) -> List<Text> {
+  var pages = List<Text>(), from = ""
+  loop {
+    page = client.get("{path}?limit={limit}&from={from}")
+    references = List.filled_by(page.int_at("items.size"), i => page.text_at("items.{i}.reference"))
+    listed = references.join(" ")
+    expect not pages.has(listed)
+    pages.push(listed)
+    if page.json_at("next") == "null" { return pages }
+    from = page.text_at("next")
+  }
+}
+
+test "jobs are listed in pages, newest first, with each on one page" with scenarios {
+  with_server(() => {
+    (ann, bo) = (new_publisher("ann", 9), new_publisher("bo", 9))
+    expect pages_of(ann.client, "/jobs", 2) == [""]
+    for (who, name) in [(ann, "c"), (bo, "x"), (ann, "a"), (ann, "d"), (bo, "y"), (ann, "b")] {
+      expect submit(who, name, book(1)).status() == 201
+    }
+
+    expect pages_of(ann.client, "/jobs", 1) == ["b", "d", "a", "c"]
+    expect pages_of(ann.client, "/jobs", 2) == ["b d", "a c"]
+    expect pages_of(ann.client, "/jobs", 3) == ["b d a", "c"]
+    expect pages_of(bo.client, "/jobs", 200) == ["y x"]
+    expect pages_of(admin(), "/admin/jobs", 4) == ["b y d a", "x c"]
+    for limit in [0, 201] { expect ann.client.get("/jobs?limit={limit}").status() == 400 }
+  })
+}
+
+test "a job that's submitted between two pages doesn't shift the second" with scenarios {
+  with_server(() => {
+    ann = new_publisher("ann", 9)
+    for name in ["a", "b"] { _ = submit(ann, name, book(1)) }
+    next = ann.client.get("/jobs?limit=1").text_at("next")
+    _ = submit(ann, "c", book(1))
+    expect ann.client.get("/jobs?limit=1&from={next}").text_at("items.0.reference") == "a"
   })
 }
