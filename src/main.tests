@@ -96,6 +96,48 @@ test "only an administrator adds credits, to a publisher, and within the limit" 
   })
 }
 
+// Two documents of 500 bytes fill this quota, and so do three of any size.
+fn serve_small_quota() -> u8 {
+  quota = attachments.Options { max_bytes_per_owner: 1_000, max_files_per_owner: 3 }
+  serve(quota) catch e { panic("{e}") }
+  0
+}
+
+fn with_small_quota(scene: fn()) {
+  scenarios.run(serve_small_quota, settings: server_settings, scene)
+}
+
+test "a publisher's unfinished manuscripts are limited, in bytes and in number" with scenarios {
+  (count, size) = each((2, 500), (3, 1))
+  with_small_quota(() => {
+    (ann, bo, wes) = (new_publisher("ann", 9), new_publisher("bo", 9), new_user("wes", "worker"))
+    manuscript = "m".repeat(size)
+    for i in 0..count { expect submit(ann, "job{i}", manuscript).status() == 201 }
+    expect is_refusal(submit(ann, "more", "m"), 403, "over_quota")
+    expect balance(ann) == (9 - count, count, 0)
+
+    // It doesn't stop a repeat, or another publisher.
+    expect submit(ann, "job0", manuscript).status() == 200
+    expect submit(bo, "job0", manuscript).status() == 201
+
+    // A finished job makes room, and its output takes none of it.
+    expect upload(wes, take_lease(wes), "o".repeat(1_000)).status() == 201
+    expect submit(ann, "more", manuscript).status() == 201
+  })
+}
+
+test "finished work is never refused for the outputs that came before it" with scenarios {
+  with_small_quota(() => {
+    (ann, wes) = (new_publisher("ann", 9), new_user("wes", "worker"))
+    for i in 0..5 {
+      job = submit(ann, "job{i}", book(1)).text_at("id")
+      output = "{i}".repeat(1_000)
+      expect upload(wes, take_lease(wes), output).status() == 201
+      expect download(ann, job).body == output
+    }
+  })
+}
+
 // Each run has a different fault inside `simulate`, such as a crash, a power loss or a full disk.
 test "whatever fails, a retried submission makes one job and one reservation" with scenarios {
   with_server(() => {
