@@ -180,6 +180,12 @@ pub fn State.deliver(
 
 // Ends the caller's lease, since they can't convert the manuscript.
 pub fn State.give_up(edit self, tx: Tx, lease_id: Str, reason: Str) {
+  claim succeeds == (old self).is_live(lease_id, tx.user_id, tx.now)
+  claim if succeeds {
+    @grants.row(lease_id) is some(grant)
+      and @jobs.row(grant.job_id)?.stage is some(:queued(_) | :failed)
+  }
+
   held = @held(lease_id, tx.user_id, tx.now)
   @end_attempt(held.job_id, held.job, :reported(reason), tx.now)
 }
@@ -187,6 +193,11 @@ pub fn State.give_up(edit self, tx: Tx, lease_id: Str, reason: Str) {
 // The step that runs when a job's lease is due to end. It may run late, so nothing relies on it to
 // stop the worker.
 pub fn expire_lease(edit state: State, edit tx: Tx, job_id: Str) {
+  claim if (old state).jobs.row(job_id)?.stage is some(:leased(lease))
+      and lease.expires_at <= tx.now {
+    state.jobs.row(job_id)?.stage is some(:queued(_) | :failed)
+  }
+
   job = state.jobs.get(job_id) else panic("a job is never removed")
   if job.stage is :leased(lease) and tx.now >= lease.expires_at {
     state.end_attempt(job_id, job, :lease_expired, tx.now)

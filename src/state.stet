@@ -217,6 +217,21 @@ pub State is saved_state.Stored {
     kept_charges_add_up =
       tx.keeps_rule("spent credits are the sum of done jobs' charges", charges_add_up)
     proved require kept_charges_add_up
+
+    attempts_are_counted = jobs.all_changes(before.jobs, (_, was, job) => counts_attempts(was, job))
+    kept_attempts_are_counted =
+      tx.keeps_rule("each lease is one attempt, and nothing else is", attempts_are_counted)
+    proved require kept_attempts_are_counted
+
+    gets_three_tries = jobs.all_changes(before.jobs, (_, was, job) => fails_on_third_try(was, job))
+    kept_gets_three_tries =
+      tx.keeps_rule("a job fails just when its third attempt has no output", gets_three_tries)
+    proved require kept_gets_three_tries
+
+    waits_its_turn = jobs.all_changes(before.jobs, (_, was, job) => is_ready_on_time(was, job, tx))
+    kept_waits_its_turn =
+      tx.keeps_rule("a new job is ready at once, and a retry after 30 seconds", waits_its_turn)
+    proved require kept_waits_its_turn
   }
 }
 
@@ -236,7 +251,7 @@ fn is_leased_fairly(before: Job?, after: Job?, tx: Tx) -> Bool {
   some(:leased(lease)) = after?.stage else return true
   before?.stage is some(:queued(_))
     and lease.worker == tx.user_id
-    and lease.expires_at - tx.now == lease_length
+    and lease.expires_at - tx.now == 10m
 }
 
 fn respects_lease(before: Job?, tx: Tx) -> Bool {
@@ -256,4 +271,28 @@ fn is_charged_fairly(after: Job?) -> Bool {
   job = after else return true
   :done(delivery) = job.stage else return true
   delivery.charged == if delivery.pages <= job.estimate { delivery.pages } else { job.estimate }
+}
+
+fn counts_attempts(before: Job?, after: Job?) -> Bool {
+  job = after else return true
+  added = job.attempts - (before?.attempts else 0)
+  added == if job.stage is :leased(_) { 1 } else { 0 }
+}
+
+fn fails_on_third_try(before: Job?, after: Job?) -> Bool {
+  job = after else return true
+  match job.stage {
+    :queued(_) => job.attempts < 3
+    :failed => job.attempts >= 3 and before?.stage is some(:leased(_))
+    :leased(_) | :done(_) => true
+  }
+}
+
+fn is_ready_on_time(before: Job?, after: Job?, tx: Tx) -> Bool {
+  some(:queued(ready_at)) = after?.stage else return true
+  match before?.stage {
+    none => ready_at == tx.now
+    some(:queued(was_ready_at)) => ready_at == was_ready_at
+    some(_) => ready_at - tx.now == 30s
+  }
 }

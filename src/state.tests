@@ -136,14 +136,14 @@ test "only a worker takes a lease" {
     == "only a worker takes a lease"
 }
 
-fn requeue(edit state: State) {
-  edit_job(edit state, job => job.stage = :queued(Moment.epoch()))
+fn requeue(edit state: State, now: Moment = Moment.epoch()) {
+  edit_job(edit state, job => job.stage = :queued(now + 30s))
 }
 
 test "until a lease expires, only its worker changes the job" {
   expiry = Moment.epoch() + 10m
   expect broken_rule(with_lease(), tx_of("wes"), state => requeue(edit state)) == ""
-  expect broken_rule(with_lease(), tx_of("", expiry), state => requeue(edit state)) == ""
+  expect broken_rule(with_lease(), tx_of("", expiry), state => requeue(edit state, expiry)) == ""
   expect broken_rule(with_lease(), tx_of("will", expiry - 1ms), state => requeue(edit state))
     == "until a lease expires, only its worker changes the job"
 }
@@ -207,4 +207,53 @@ test "spent credits are the sum of done jobs' charges" {
     with_output().balance_of("ann").reserving(2)?.settling(2, 2) else panic("she has 8")
   expect broken_rule(with_output(), tx_of("wes"), state => state.balances.put("ann", charged_twice))
     == "spent credits are the sum of done jobs' charges"
+}
+
+test "each lease is one attempt, and nothing else is" {
+  rule = "each lease is one attempt, and nothing else is"
+  for attempts in [0, 2] {
+    expect broken_rule(with_job(), tx_of("wes"), state => {
+      lease(edit state, "wes")
+      edit_job(edit state, job => job.attempts = attempts)
+    }) == rule
+
+    expect broken_rule(with_lease(), tx_of("wes"), state => {
+      requeue(edit state)
+      edit_job(edit state, job => job.attempts = attempts)
+    }) == rule
+  }
+}
+
+// Wes has the lease on Ann's job, and it's that attempt.
+fn on_attempt(attempts: Size) -> State {
+  var state = with_lease()
+  edit_job(edit state, job => job.attempts = attempts)
+  state
+}
+
+fn fail_job(edit state: State) {
+  edit_job(edit state, job => job.stage = :failed)
+  state.balances.put("ann", funded().balance_of("ann"))
+  state.manuscripts.remove(state.job_id())
+}
+
+test "a job fails just when its third attempt has no output" {
+  rule = "a job fails just when its third attempt has no output"
+  expect broken_rule(on_attempt(2), tx_of("wes"), state => requeue(edit state)) == ""
+  expect broken_rule(on_attempt(2), tx_of("wes"), state => fail_job(edit state)) == rule
+  expect broken_rule(on_attempt(3), tx_of("wes"), state => requeue(edit state)) == rule
+  expect broken_rule(on_attempt(3), tx_of("wes"), state => fail_job(edit state)) == ""
+  expect broken_rule(with_job(), tx_of("ann"), state => fail_job(edit state)) == rule
+}
+
+test "a new job is ready at once, and a retry after 30 seconds" {
+  rule = "a new job is ready at once, and a retry after 30 seconds"
+  for now in [Moment.epoch() - 1ms, Moment.epoch() + 1ms] {
+    expect broken_rule(funded(), tx_of("ann", now), state => { _ = submit(edit state, "ann", "a") })
+      == rule
+    expect broken_rule(with_lease(), tx_of("wes", now), state => requeue(edit state)) == rule
+  }
+
+  // Nor can a job that's waiting be moved in the queue.
+  expect broken_rule(with_job(), tx_of("ann"), state => requeue(edit state)) == rule
 }
