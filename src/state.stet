@@ -108,7 +108,7 @@ pub State is saved_state.Stored {
 
   fn rules(before: State, after: State, edit tx: Tx) {
     // A new table won't compile until it's listed here.
-    State { accounts, balances, top_ups, jobs, grants: _, manuscripts: _, outputs } = after
+    State { accounts, balances, top_ups, jobs, grants, manuscripts, outputs } = after
     is_admin = tx.role == admin_rank
 
     accounts_by_admin = accounts.all_changes(before.accounts, (_, _, _) => is_admin)
@@ -232,6 +232,36 @@ pub State is saved_state.Stored {
     kept_waits_its_turn =
       tx.keeps_rule("a new job is ready at once, and a retry after 30 seconds", waits_its_turn)
     proved require kept_waits_its_turn
+
+    // A change to either table could part a job from its manuscript, so this looks at both.
+    manuscripts_follow_jobs = jobs.all_changes(before.jobs, (id, was, job) => {
+      is_unfinished(was) == is_unfinished(job) or manuscripts.has(id) == is_unfinished(job)
+    })
+      and manuscripts.all_changes(before.manuscripts, (id, _, file) => {
+        if file is none {
+          not is_unfinished(jobs.get(id))
+        } else {
+          not before.jobs.has(id) and file?.sha256 == jobs.get(id)?.manuscript_sha256
+        }
+      })
+
+    kept_manuscripts_follow_jobs = tx.keeps_rule(
+      "a manuscript comes with its job, and is kept unchanged just until that's finished",
+      manuscripts_follow_jobs,
+    )
+    proved require kept_manuscripts_follow_jobs
+
+    grants_follow_leases = jobs.all_changes(before.jobs, (id, _, job) => {
+      some(:leased(lease)) = job?.stage else return true
+      grants.get(lease.id)?.job_id == id and not before.grants.has(lease.id)
+    })
+      and grants.all_changes(before.grants, (lease_id, was, grant) => {
+        was is none and grant is some(new) and is_grant_of(lease_id, new, jobs.get(new.job_id))
+      })
+
+    kept_grants_follow_leases =
+      tx.keeps_rule("each lease has a new grant of its own, which is final", grants_follow_leases)
+    proved require kept_grants_follow_leases
   }
 }
 
@@ -295,4 +325,10 @@ fn is_ready_on_time(before: Job?, after: Job?, tx: Tx) -> Bool {
     some(:queued(was_ready_at)) => ready_at == was_ready_at
     some(_) => ready_at - tx.now == 30s
   }
+}
+
+fn is_unfinished(job: Job?) -> Bool { job?.stage is some(:queued(_) | :leased(_)) }
+
+fn is_grant_of(lease_id: Str, grant: Grant, after: Job?) -> Bool {
+  after?.stage is some(:leased(lease)) and lease.id == lease_id and lease.worker == grant.worker
 }

@@ -99,6 +99,8 @@ fn with_lease() -> State {
 
 fn State.job_id(self) -> Text { @jobs.all().keys()[0] }
 
+fn State.lease_id(self) -> Text { @grants.all().keys()[0] }
+
 fn edit_job(edit state: State, make_edit: fn(edit Job)) {
   expect state.jobs.update(state.job_id(), make_edit)
 }
@@ -158,9 +160,7 @@ test "a failed job never changes" {
 // Has Wes deliver 2 pages, in time.
 fn deliver(edit state: State) {
   (output, file) = document(2)
-  _ = state.deliver(tx_of("wes"), state.grants.all().keys()[0], output, file) catch e {
-    panic("{e}")
-  }
+  _ = state.deliver(tx_of("wes"), state.lease_id(), output, file) catch e { panic("{e}") }
 }
 
 fn with_output() -> State {
@@ -256,4 +256,68 @@ test "a new job is ready at once, and a retry after 30 seconds" {
 
   // Nor can a job that's waiting be moved in the queue.
   expect broken_rule(with_job(), tx_of("ann"), state => requeue(edit state)) == rule
+}
+
+test "a manuscript comes with its job, and is kept unchanged just until that's finished" {
+  rule = "a manuscript comes with its job, and is kept unchanged just until that's finished"
+  (manuscript, other) = (document(3).1, attachments.fake_file("other"))
+  for file in [none, some(other)] {
+    expect broken_rule(funded(), tx_of("ann"), state => {
+      _ = submit(edit state, "ann", "a")
+      set_manuscript(edit state, file)
+    }) == rule
+
+    for before in [with_job(), with_lease()] {
+      expect broken_rule(before, tx_of("ann"), state => set_manuscript(edit state, file)) == rule
+    }
+  }
+
+  expect broken_rule(funded(), tx_of("ann"), state => state.manuscripts.put("a", other)) == rule
+  expect broken_rule(with_output(), tx_of("ann"), state => set_manuscript(edit state, manuscript))
+    == rule
+  expect broken_rule(with_lease(), tx_of("wes"), state => {
+    kept = state.manuscripts.get(state.job_id())
+    deliver(edit state)
+    set_manuscript(edit state, kept)
+  }) == rule
+}
+
+fn set_manuscript(edit state: State, manuscript: File?) {
+  match manuscript {
+    some(file) => state.manuscripts.put(state.job_id(), file)
+    none => state.manuscripts.remove(state.job_id())
+  }
+}
+
+fn grant_to(edit state: State, lease_id: Str, worker: Str) {
+  state.grants.put(lease_id, Grant { job_id: state.job_id(), worker })
+}
+
+test "each lease has a new grant of its own, which is final" {
+  rule = "each lease has a new grant of its own, which is final"
+  expect broken_rule(with_job(), tx_of("wes"), state => {
+    lease(edit state, "wes")
+    state.grants.remove(state.lease_id())
+  }) == rule
+
+  expect broken_rule(with_job(), tx_of("wes"), state => {
+    lease(edit state, "wes")
+    grant_to(edit state, state.lease_id(), "will")
+  }) == rule
+
+  for before in [with_lease(), with_output()] {
+    id = before.lease_id()
+    expect broken_rule(before, tx_of("wes"), state => state.grants.remove(id)) == rule
+    expect broken_rule(before, tx_of("wes"), state => grant_to(edit state, id, "will")) == rule
+    expect broken_rule(before, tx_of("wes"), state => grant_to(edit state, "l", "wes")) == rule
+  }
+
+  // If a lease's id were used again, a stale upload could pass for the new attempt's.
+  var retried = with_lease()
+  requeue(edit retried)
+  again = Lease { id: retried.lease_id(), worker: "wes", expires_at: Moment.epoch() + 10m }
+  expect broken_rule(retried, tx_of("wes"), state => edit_job(edit state, job => {
+    job.stage = :leased(again)
+    job.attempts += 1
+  })) == rule
 }
