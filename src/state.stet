@@ -1,5 +1,5 @@
 // The stored data, and the rules that every change to it has to follow.
-part queue
+part queue, validity
 
 import error
 import server/attachments { File }
@@ -262,6 +262,11 @@ pub State is saved_state.Stored {
     kept_grants_follow_leases =
       tx.keeps_rule("each lease has a new grant of its own, which is final", grants_follow_leases)
     proved require kept_grants_follow_leases
+
+    // Only the tests that break a rule on purpose skip this. package.stet lets nothing else.
+    if not tx.skips_proof {
+      proved require if before.is_valid() { after.is_valid() }
+    }
   }
 }
 

@@ -1,0 +1,55 @@
+// What's true of all the stored rows together. The rules only look at the rows that a change edits.
+// These proofs show what that adds up to: a new store is valid, `State.rules` ends by proving that
+// every change keeps it so, and in a valid one no lookup reaches its panic. None of this runs.
+part of state
+
+spec fn State.is_valid(self) -> Bool {
+  @has_right_documents() and @has_right_grants() and @has_right_attempts()
+}
+
+// An unfinished job has its manuscript, and a done one its output. No other document is stored.
+spec fn State.has_right_documents(self) -> Bool {
+  every id: Text {
+    match @jobs.row(id)?.stage {
+      some(:queued(_) | :leased(_)) => @outputs.row(id) is none
+        and @manuscripts.row(id)?.sha256 == @jobs.row(id)?.manuscript_sha256
+      some(:done(delivery)) =>
+        @manuscripts.row(id) is none and @outputs.row(id)?.sha256 == some(delivery.output_sha256)
+      some(:failed) | none => @manuscripts.row(id) is none and @outputs.row(id) is none
+    }
+  }
+}
+
+// Every grant's job is stored, and a job's lease can be found by its grant.
+spec fn State.has_right_grants(self) -> Bool {
+  every id: Text {
+    (if @grants.row(id) is some(grant) { @jobs.row(grant.job_id) is not none })
+      and (if @jobs.row(id)?.stage is some(:leased(lease)) {
+        @grants.row(lease.id) is some(grant) and grant.job_id == id and grant.worker == lease.worker
+      })
+  }
+}
+
+// No job is tried more than three times, and none has failed after fewer.
+spec fn State.has_right_attempts(self) -> Bool {
+  every id: Text {
+    if @jobs.row(id) is some(job) {
+      match job.stage {
+        :queued(_) => job.attempts < 3
+        :leased(_) | :done(_) => 1 <= job.attempts <= 3
+        :failed => job.attempts == 3
+      }
+    }
+  }
+}
+
+pub proof fn new_state_is_valid() { claim State {}.is_valid() }
+
+// Nothing calls this. It makes each lookup that would panic if a row or a document were missing.
+pub fn lookups_find_their_rows(state: State, caller: Str, id: Str, now: Moment) {
+  proved require state.is_valid()
+  claim never panics
+
+  _ = state.own_output(caller, id)
+  _ = state.leased_manuscript(id, caller, now)
+}
