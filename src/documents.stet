@@ -27,6 +27,21 @@ pub fn examine(bytes: [u8]) -> Examined {
     result.pages == bytes.split(0x0c).list().count(page => page.any(byte => not byte.is_space()))
   }
 
+  claim if succeeds {
+    result.estimate == bytes.split(0x0c).list().sum(page => estimate_of(page))
+  }
+
+  // The estimate covers an output with as many pages as the manuscript. However those are cut, it's
+  // no more than a credit for each of them, and one for each 2,000 bytes.
+  claim if succeeds {
+    result.pages <= result.estimate <= result.pages + bytes.size / 2_000
+  }
+
+  claim succeeds
+    == (bytes.size <= 16_777_216
+      and bytes.utf8() is not none
+      and bytes.split(0x0c).list().any(page => page.any(byte => not byte.is_space())))
+
   if bytes.size > max_bytes {
     fail error.new(413, "The document is too large.", code: "too_large")
   }
@@ -37,6 +52,11 @@ pub fn examine(bytes: [u8]) -> Examined {
 
   var pages = 0, estimate = 0
   for page in bytes.split(page_break) {
+    invariant estimate + _rest.remaining().sum(left => estimate_of(left))
+      == bytes.split(0x0c).list().sum(any_page => estimate_of(any_page))
+    invariant pages <= estimate
+    invariant (estimate - pages) * 2_000 + _rest.remaining().sum(left => left.size) <= bytes.size
+
     if page.all(byte => byte.is_space()) { continue }
     pages += 1
     estimate += page.size.ceil_div(bytes_per_page)
@@ -47,4 +67,9 @@ pub fn examine(bytes: [u8]) -> Examined {
   }
 
   Examined { sha256: codec.hex(sha256.sha256(bytes)), pages, estimate }
+}
+
+// A page that isn't blank takes a credit for each 2,000 bytes, or part of that.
+spec fn estimate_of(page: [u8]) -> Int {
+  if page.any(byte => not byte.is_space()) { (page.size + 1_999) / 2_000 } else { 0 }
 }
