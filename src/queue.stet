@@ -9,6 +9,21 @@ pub fn State.earlier_submission(
   reference: Str,
   manuscript: Examined,
 ) -> (Text, Job)? {
+  // A reference that the publisher hasn't used is free, whoever else has.
+  claim if every id: Text { not @is_named(id, publisher, reference) } {
+    succeeds and result is none
+  }
+
+  claim every id: Text {
+    if @is_named(id, publisher, reference) {
+      if @jobs.row(id)?.manuscript_sha256 == some(manuscript.sha256) {
+        succeeds and result is some((found, job)) and found == id and @jobs.row(id) == some(job)
+      } else {
+        fails
+      }
+    }
+  }
+
   (id, job) = try @jobs.find(it => it.reference, (publisher, reference))
   if job.manuscript_sha256 != manuscript.sha256 {
     fail error.conflict("Another manuscript has that reference.", code: "reference_taken")
@@ -26,6 +41,21 @@ pub fn State.submit(
   take file: File,
 ) -> (Text, Job) {
   require file.sha256 == manuscript.sha256
+
+  // It's refused only if it can't be paid for.
+  claim succeeds == (manuscript.estimate <= (old self).available_to(tx.user_id))
+  claim if succeeds {
+    @available_to(tx.user_id) == (old self).available_to(tx.user_id) - manuscript.estimate
+  }
+
+  claim if succeeds {
+    (id, job) = result
+    @jobs.row(id) == some(job)
+      and @ready_time(id) == some(tx.now)
+      and job.publisher == tx.user_id
+      and job.reference == reference
+      and job.estimate == manuscript.estimate
+  }
 
   balance = @balance_of(tx.user_id)
   reserved = balance.reserving(manuscript.estimate) else fail error.new(
@@ -224,6 +254,10 @@ pub spec fn State.is_live(self, lease_id: Str, worker: Str, now: Moment) -> Bool
     and lease.id == lease_id
     and lease.worker == worker
     and now < lease.expires_at
+}
+
+spec fn State.is_named(self, job_id: Str, publisher: Str, reference: Str) -> Bool {
+  @jobs.row(job_id) is some(job) and job.publisher == publisher and job.reference == reference
 }
 
 // When the job may be leased, if it's queued.

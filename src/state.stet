@@ -84,6 +84,17 @@ pub fn State.balance_of(self, publisher: Str) -> Balance {
 
 // Credits a payment. Returns false, and changes nothing, if it has been credited already.
 pub fn State.top_up(edit self, reference: Str, take top_up: TopUp) -> Bool {
+  claim if (old self).has_role(top_up.publisher, :publisher)
+      and (old @top_ups).row(reference) is none
+      and (old self).balance_of(top_up.publisher).purchased + top_up.credits <= 1_000_000_000_000 {
+    succeeds
+      and result
+      and @available_to(top_up.publisher)
+        == (old self).available_to(top_up.publisher) + top_up.credits
+  }
+
+  claim if (old @top_ups).row(reference) is not none { identical(self, old self) }
+
   if not @has_role(top_up.publisher, :publisher) { fail error.not_found() }
   if @top_ups.get(reference) is some(earlier) {
     if earlier == top_up { return false }
