@@ -6,6 +6,7 @@ import server/auth
 import server/http { Request, Response }
 import server/verbs { Verbs }
 import ./access { Admin }
+import ./ids
 import ./paging { Page, Wanted }
 import ./state { Account, Label, Role, database }
 
@@ -32,7 +33,7 @@ data NewAccount is Json { name: Label, role: Role }
 fn create(admin: Admin, request: Request, new: NewAccount) -> Response {
   token = auth.new_token()
   database.write(request, admin, (state, tx) => {
-    id = tx.new_id()
+    id = ids.after(state.accounts.all().reversed().limit(1).keys().first(), tx.now)
     account = Account { name: new.name, role: new.role, token_hash: codec.hex(token.hash) }
     if state.accounts.has_conflict(id, account) {
       fail error.conflict("Another account has that name.", code: "name_taken")

@@ -2,7 +2,10 @@
 import tasks
 import server/access_test { Customer }
 import server/request_search
-import server/scenarios { TestClient, power_loss, start, wait, anonymous, count_writes_containing }
+import server/scenarios {
+  TestClient, move_clock, power_loss, start, wait, anonymous, count_writes_containing,
+}
+import server/two_worlds
 import ./clients {
   book, download, give_up, show_job, submit, take_lease, upload, admin, balance, create_account,
   is_refusal, new_publisher, new_user, server_settings, top_up, with_token,
@@ -221,6 +224,68 @@ test "each route keeps publishers apart, and refuses the other roles" with scena
     },
     [:shared_reply("GET /balance"), :shared_reply("GET /jobs")],
   )
+}
+
+// `two_worlds` can't make up these requests by itself.
+fn try_token_routes(outsider: TestClient, account: Str) {
+  for method in ["POST", "DELETE"] {
+    expect outsider.call(method, "/admin/accounts/{account}/token", "").status() == 403
+  }
+}
+
+// This plays a scene with Ann's secret and without it, and compares what Bo is sent by every route,
+// byte for byte.
+test "a publisher can't tell that another has a job, an output or more credits" with scenarios {
+  set_time_limit(5m)
+  secret = each("job", "output", "credits")
+  two_worlds.run(with_server, worlds => {
+    (ann, bo, wes) = (new_publisher("ann", 9), new_publisher("bo", 9), new_user("wes", "worker"))
+    expect submit(bo, "done", book(2)).status() == 201
+    expect upload(wes, take_lease(wes), book(1)).status() == 201
+    job = submit(ann, "leased", book(2)).text_at("id")
+    lease = take_lease(wes)
+    expect submit(bo, "queued", book(2)).status() == 201
+
+    _ = worlds.secretly(owner: ann.client, outsiders: [bo.client, anonymous()], () => match secret {
+      "job" => submit(ann, "novel", book(3))
+      "output" => upload(wes, lease, book(1))
+      else => top_up(admin(), ann.id, "invoice", 50)
+    })
+
+    expect submit(bo, "long", book(20)).status() == 402
+    expect submit(bo, "novel", book(3)).status() == 201
+    expect download(bo, job).status() == 404
+    try_token_routes(bo.client, ann.id)
+    worlds.also_get(["/jobs?limit=1", "/jobs?limit=3"])
+  })
+}
+
+// An id that shows the time has to count instead whenever the clock doesn't move on.
+test "a job's id doesn't count other publishers' jobs" with scenarios {
+  set_time_limit(5m)
+  two_worlds.run(with_server, worlds => {
+    (ann, bo, wes) = (new_publisher("ann", 9), new_publisher("bo", 9), new_user("wes", "worker"))
+    job = submit(bo, "a", book(1)).text_at("id")
+    lease = take_lease(wes)
+    move_clock(-1h)
+    _ = worlds.secretly(owner: ann.client, outsiders: [bo.client], () => submit(ann, "a", book(1)))
+
+    expect submit(bo, "b", book(1)).status() == 201
+    expect bo.client.get("/jobs").text_at("items.0.reference") == "b"
+    expect upload(wes, lease, book(1)).status() == 201 and download(bo, job).status() == 200
+    try_token_routes(bo.client, ann.id)
+  })
+}
+
+// A publisher's jobs show their account's id.
+test "an account's id doesn't count the jobs before it" with scenarios {
+  with_server(() => {
+    ann = new_publisher("ann", 9)
+    move_clock(-1h)
+    for i in 0..each(0, 3) { expect submit(ann, "job{i}", book(1)).status() == 201 }
+    (first, second) = (ann.id, new_user("bo", "publisher").id)
+    expect second[..14].parse_digits(16) == first[..14].parse_digits(16).map(time => time + 1)
+  })
 }
 
 test "no sequence of requests breaks a rule" (seed: request_search.Seed) with scenarios {

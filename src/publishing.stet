@@ -78,7 +78,7 @@ fn create(publisher: Publisher, request: Request, sent: Submission, body: http.B
       return http.json_of(200, view(id, job))
     }
 
-    (id, job) = state.submit(edit tx, sent.reference, manuscript, file)
+    (id, job) = state.submit(tx, sent.reference, manuscript, file)
     http.json_of(201, view(id, job))
   })
 }

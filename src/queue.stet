@@ -35,7 +35,7 @@ pub fn State.earlier_submission(
 // Queues a job for the caller, and reserves its estimate.
 pub fn State.submit(
   edit self,
-  edit tx: Tx,
+  tx: Tx,
   reference: Str,
   manuscript: Examined,
   take file: File,
@@ -64,7 +64,8 @@ pub fn State.submit(
     code: "not_enough_credits",
   )
 
-  id = tx.new_id()
+  newest = @jobs.all_with_key(it => it.publisher, tx.user_id).reversed().limit(1).keys()
+  id = ids.after(newest.first(), tx.now)
   job = Job {
     publisher: tx.user_id,
     reference,

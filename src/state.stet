@@ -7,6 +7,7 @@ import server/saved_state { Tx }
 import server/store
 import ./credits { Balance, Credits }
 import ./documents { Examined }
+import ./ids
 import ./job { Delivery, Job, Lease, Setback, lease_length }
 
 // `rank` is the number that the server library knows a role by.

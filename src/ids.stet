@@ -1,0 +1,31 @@
+// The ids that publishers see. The library's `tx.new_id()` won't do for those: whenever the clock
+// doesn't move on, it counts up, so a publisher could read from it how many jobs others submit.
+import codec
+
+const time_digits = 14
+
+// Returns an id that sorts after `previous`, and shows nothing but that and the time. Like the
+// library's, which older rows have, it's the microsecond in hex and then 18 random digits.
+pub fn after(previous: Str?, now: Moment) -> Text {
+  earliest = if previous is some(id) { time_of(id) + 1 } else { 0 }
+  max(now.micros(), earliest).hex(time_digits) + codec.hex(Random.bytes(9))
+}
+
+fn time_of(id: Str) -> Int {
+  Int(id.first_bytes(time_digits).parse_digits(16) else panic("an id starts with its time"))
+}
+
+test "ids are in order, whatever the clock does" (seconds: List<i32>) {
+  var previous: Text? = none
+  for second in seconds {
+    id = after(previous, Moment.from_seconds(second))
+    expect id.size == 32 and id > (previous else "")
+    previous = id
+  }
+}
+
+test "an id follows one that the library made" {
+  older = "0668a13e09f031c3c5f49b000edc49dc"
+  expect after(older, Moment.from_ms(1_803_891_600_126)).starts_with("0668a13e09f032")
+  expect after(older, Moment.from_ms(1_803_891_600_127)).starts_with("0668a13e09f418")
+}
