@@ -2,6 +2,7 @@
 // doesn't move on, it counts up, so a publisher could read from it how many jobs others submit.
 import codec
 
+pub const size = 32
 const time_digits = 14
 
 // Returns an id that sorts after `previous`, and shows nothing but that and the time. Like the
@@ -19,7 +20,7 @@ test "ids are in order, whatever the clock does" (seconds: List<i32>) {
   var previous: Text? = none
   for second in seconds {
     id = after(previous, Moment.from_seconds(second))
-    expect id.size == 32 and id > (previous else "")
+    expect id.size == size and id > (previous else "")
     previous = id
   }
 }

@@ -5,9 +5,10 @@ import server/http { Request, Response }
 import server/verbs { Verbs }
 import ./access { Admin, Publisher }
 import ./documents
+import ./ids
 import ./job { Job }
-import ./paging { Page, Wanted }
-import ./state { Label, database }
+import ./paging { Page, PageSize, Wanted }
+import ./state { Label, Place, State, database }
 import ./uploads
 
 pub fn add_routes(edit router: http.Router<Text>) {
@@ -100,11 +101,19 @@ fn download_output(publisher: Publisher, edit out: http.Stream, request: Request
 }
 
 fn list_own(publisher: Publisher, request: Request, wanted: Wanted) -> Page<JobView> {
-  database.read(request, state => {
-    jobs = state.jobs.all_with_key(it => it.publisher, publisher.caller.id).reversed()
-    page = jobs.page(wanted.from, wanted.limit, (id, job) => view(id, job))
-    Page { items: page.items, next: page.next }
-  })
+  // As in the library's lists, anything but a cursor gets the first page.
+  before: Place? = if wanted.from.size == ids.size { wanted.from } else { none }
+  database.read(request, state => own_page(state, publisher.caller.id, before, wanted.limit))
+}
+
+// This doesn't use the library's `page`, since a proof can't tell which rows that gives.
+fn own_page(state: State, publisher: Str, before: Place?, limit: PageSize) -> Page<JobView> {
+  found = state.own_job_ids(publisher, before, limit + 1)
+  Page {
+    items: found.first_items(limit)
+      .map(id => view(id, state.jobs.get(id) else panic("it's listed"))),
+    next: if found.size > limit { found[limit - 1] } else { none },
+  }
 }
 
 fn list_all(_: Admin, request: Request, wanted: Wanted) -> Page<JobView> {

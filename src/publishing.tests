@@ -99,6 +99,7 @@ test "jobs are listed in pages, newest first, with each on one page" with scenar
     expect pages_of(ann.client, "/jobs", 3) == ["b d a", "c"]
     expect pages_of(bo.client, "/jobs", 200) == ["y x"]
     expect pages_of(admin(), "/admin/jobs", 4) == ["b y d a", "x c"]
+    expect ann.client.get("/jobs?from=0").int_at("items.size") == 4
     for limit in [0, 201] { expect ann.client.get("/jobs?limit={limit}").status() == 400 }
   })
 }

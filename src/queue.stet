@@ -64,8 +64,7 @@ pub fn State.submit(
     code: "not_enough_credits",
   )
 
-  newest = @jobs.all_with_key(it => it.publisher, tx.user_id).reversed().limit(1).keys()
-  id = ids.after(newest.first(), tx.now)
+  id = ids.after(@own_job_ids(tx.user_id, before: none, limit: 1).first(), tx.now)
   job = Job {
     publisher: tx.user_id,
     reference,
@@ -88,6 +87,31 @@ pub fn State.own_job(self, publisher: Str, id: Str) -> Job {
   job = error.found(@jobs.get(id))
   if job.publisher != publisher { fail error.not_found() }
   job
+}
+
+// A place in a list of jobs, which any id converts to.
+pub type Place = store.Prefix<Text>
+
+// Returns the ids of the publisher's newest jobs before that place, newest first.
+pub fn State.own_job_ids(self, publisher: Str, before: Place?, limit: Size) -> List<Text> {
+  claim result.size <= limit
+  claim every id in result { @jobs.row(id)?.publisher == some(publisher) }
+  claim every id in result {
+    if before is some(place) { place.follows(id) }
+  }
+
+  claim every i in 1..result.size { result[i] < result[i - 1] }
+
+  // A job is left out only if the list is full of newer ones.
+  claim every id: Text {
+    if @jobs.row(id)?.publisher == some(publisher)
+        and (if before is some(place) { place.follows(id) })
+        and not result.has(id) {
+      result.size == limit and every listed in result { id < listed }
+    }
+  }
+
+  @jobs.all_with_key(it => it.publisher, publisher).reversed().before(before).limit(limit).keys()
 }
 
 pub fn State.own_output(self, publisher: Str, id: Str) -> File {
