@@ -33,7 +33,8 @@ data NewAccount is Json { name: Label, role: Role }
 fn create(admin: Admin, request: Request, new: NewAccount) -> Response {
   token = auth.new_token()
   database.write(request, admin, (state, tx) => {
-    id = ids.after(state.accounts.all().reversed().limit(1).keys().first(), tx.now)
+    newest = state.accounts.all().reversed().limit(1).keys()
+    id = ids.after(newest.first(), tx.now, ids.new_salt())
     account = Account { name: new.name, role: new.role, token_hash: codec.hex(token.hash) }
     if state.accounts.has_conflict(id, account) {
       fail error.conflict("Another account has that name.", code: "name_taken")

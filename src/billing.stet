@@ -4,8 +4,7 @@ import json { Json }
 import server/http { Request, Response }
 import server/verbs { Verbs }
 import ./access { Admin, Publisher }
-import ./credits { Balance }
-import ./state { Label, Purchase, TopUp, database }
+import ./state { Label, Purchase, State, TopUp, database }
 
 pub fn add_routes(edit router: http.Router<Text>) {
   router.read("GET /balance", own_balance)
@@ -13,9 +12,10 @@ pub fn add_routes(edit router: http.Router<Text>) {
   router.write("POST /admin/accounts/:id/top-ups", top_up)
 }
 
-data BalanceView is Json { available: Int, reserved: Int, spent: Int, purchased: Int }
+pub data BalanceView is Json { available: Int, reserved: Int, spent: Int, purchased: Int }
 
-fn view(balance: Balance) -> BalanceView {
+pub fn view(state: State, publisher: Str) -> BalanceView {
+  balance = state.balance_of(publisher)
   BalanceView {
     available: balance.available(),
     reserved: balance.reserved,
@@ -25,13 +25,13 @@ fn view(balance: Balance) -> BalanceView {
 }
 
 fn own_balance(publisher: Publisher, request: Request) -> BalanceView {
-  database.read(request, state => view(state.balance_of(publisher.caller.id)))
+  database.read(request, state => view(state, publisher.caller.id))
 }
 
 fn any_balance(_: Admin, request: Request, id: Str) -> BalanceView {
   database.read(request, state => {
     if not state.has_role(id, :publisher) { fail error.not_found() }
-    view(state.balance_of(id))
+    view(state, id)
   })
 }
 
@@ -41,6 +41,6 @@ data Payment is Json { reference: Label, credits: Purchase }
 fn top_up(admin: Admin, request: Request, id: Str, payment: Payment) -> Response {
   database.write(request, admin, (state, _) => {
     is_new = state.top_up(payment.reference, TopUp { publisher: id, credits: payment.credits })
-    http.json_of(if is_new { 201 } else { 200 }, view(state.balance_of(id)))
+    http.json_of(if is_new { 201 } else { 200 }, view(state, id))
   })
 }

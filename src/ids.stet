@@ -5,11 +5,14 @@ import codec
 pub const size = 32
 const time_digits = 14
 
+// The random part of an id. It's made apart from the rest, so that a proof can compare two replies.
+pub fn new_salt() -> Text { codec.hex(Random.bytes(9)) }
+
 // Returns an id that sorts after `previous`, and shows nothing but that and the time. Like the
 // library's, which older rows have, it's the microsecond in hex and then 18 random digits.
-pub fn after(previous: Str?, now: Moment) -> Text {
+pub fn after(previous: Str?, now: Moment, salt: Str) -> Text {
   earliest = if previous is some(id) { time_of(id) + 1 } else { 0 }
-  max(now.micros(), earliest).hex(time_digits) + codec.hex(Random.bytes(9))
+  max(now.micros(), earliest).hex(time_digits) + salt
 }
 
 fn time_of(id: Str) -> Int {
@@ -19,7 +22,7 @@ fn time_of(id: Str) -> Int {
 test "ids are in order, whatever the clock does" (seconds: List<i32>) {
   var previous: Text? = none
   for second in seconds {
-    id = after(previous, Moment.from_seconds(second))
+    id = after(previous, Moment.from_seconds(second), new_salt())
     expect id.size == size and id > (previous else "")
     previous = id
   }
@@ -27,6 +30,8 @@ test "ids are in order, whatever the clock does" (seconds: List<i32>) {
 
 test "an id follows one that the library made" {
   older = "0668a13e09f031c3c5f49b000edc49dc"
-  expect after(older, Moment.from_ms(1_803_891_600_126)).starts_with("0668a13e09f032")
-  expect after(older, Moment.from_ms(1_803_891_600_127)).starts_with("0668a13e09f418")
+  expect after(older, Moment.from_ms(1_803_891_600_126), "ab") == "0668a13e09f032ab"
+  expect after(older, Moment.from_ms(1_803_891_600_127), "ab") == "0668a13e09f418ab"
 }
+
+expect new_salt() != new_salt()

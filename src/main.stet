@@ -11,6 +11,7 @@ import server/saved_state
 import ./access
 import ./accounts
 import ./billing
+import ./privacy
 import ./publishing
 import ./state { admin_rank, database }
 import ./uploads

@@ -1,10 +1,13 @@
 // The routes by which publishers submit and follow their jobs, and administrators oversee them.
+// A publisher's replies are made by the `pub` functions here, which privacy.stet's proofs cover. So
+// put any new logic in those, and not in a handler.
 import json { Json }
-import server/attachments
+import server/attachments { File }
 import server/http { Request, Response }
+import server/saved_state { Tx }
 import server/verbs { Verbs }
 import ./access { Admin, Publisher }
-import ./documents
+import ./documents { Examined }
 import ./ids
 import ./job { Job }
 import ./paging { Page, PageSize, Wanted }
@@ -19,9 +22,9 @@ pub fn add_routes(edit router: http.Router<Text>) {
   router.read("GET /admin/jobs", list_all)
 }
 
-type Status = queued | leased | done | failed
+pub type Status = queued | leased | done | failed
 
-data JobView {
+pub data JobView {
   id: Text,
   publisher: Text,
   reference: Text,
@@ -70,22 +73,45 @@ fn create(publisher: Publisher, request: Request, sent: Submission, body: http.B
 
   // A repeat is answered before its file is written, so that it works even when there's no room.
   earlier =
-    database.read(request, state => state.earlier_submission(owner, sent.reference, manuscript))
-  if earlier is some((id, job)) { return http.json_of(200, view(id, job)) }
+    database.read(request, state => reply_to_repeat(state, owner, sent.reference, manuscript))
+  if earlier is some(reply) { return reply }
 
   uploads.save(publisher.caller, owner, body, (state, tx, file) => {
-    // Its twin may have been saved meanwhile.
-    if state.earlier_submission(owner, sent.reference, manuscript) is some((id, job)) {
-      return http.json_of(200, view(id, job))
-    }
-
-    (id, job) = state.submit(tx, sent.reference, manuscript, file)
-    http.json_of(201, view(id, job))
+    accept(edit state, tx, sent.reference, manuscript, file, ids.new_salt())
   })
 }
 
+fn reply_to_repeat(
+  state: State,
+  publisher: Str,
+  reference: Str,
+  manuscript: Examined,
+) -> Response? {
+  (id, job) = try state.earlier_submission(publisher, reference, manuscript)
+  http.json_of(200, view(id, job))
+}
+
+pub fn accept(
+  edit state: State,
+  tx: Tx,
+  reference: Str,
+  manuscript: Examined,
+  take file: File,
+  salt: Str,
+) -> Response {
+  // Its twin may have been saved while its file was written.
+  if reply_to_repeat(state, tx.user_id, reference, manuscript) is some(reply) { return reply }
+
+  (id, job) = state.submit(tx, reference, manuscript, file, salt)
+  http.json_of(201, view(id, job))
+}
+
 fn show(publisher: Publisher, request: Request, id: Str) -> JobView {
-  database.read(request, state => view(id, state.own_job(publisher.caller.id, id)))
+  database.read(request, state => own_view(state, publisher.caller.id, id))
+}
+
+pub fn own_view(state: State, publisher: Str, id: Str) -> JobView {
+  view(id, state.own_job(publisher, id))
 }
 
 fn download_output(publisher: Publisher, edit out: http.Stream, request: Request, id: Str) {
@@ -107,7 +133,7 @@ fn list_own(publisher: Publisher, request: Request, wanted: Wanted) -> Page<JobV
 }
 
 // This doesn't use the library's `page`, since a proof can't tell which rows that gives.
-fn own_page(state: State, publisher: Str, before: Place?, limit: PageSize) -> Page<JobView> {
+pub fn own_page(state: State, publisher: Str, before: Place?, limit: PageSize) -> Page<JobView> {
   found = state.own_job_ids(publisher, before, limit + 1)
   Page {
     items: found.first_items(limit)

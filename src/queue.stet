@@ -32,13 +32,14 @@ pub fn State.earlier_submission(
   (id, job)
 }
 
-// Queues a job for the caller, and reserves its estimate.
+// Queues a job for the caller, and reserves its estimate. `salt` is for the job's id.
 pub fn State.submit(
   edit self,
   tx: Tx,
   reference: Str,
   manuscript: Examined,
   take file: File,
+  salt: Str,
 ) -> (Text, Job) {
   require file.sha256 == manuscript.sha256
 
@@ -64,7 +65,7 @@ pub fn State.submit(
     code: "not_enough_credits",
   )
 
-  id = ids.after(@own_job_ids(tx.user_id, before: none, limit: 1).first(), tx.now)
+  id = ids.after(@own_job_ids(tx.user_id, before: none, limit: 1).first(), tx.now, salt)
   job = Job {
     publisher: tx.user_id,
     reference,
@@ -100,7 +101,9 @@ pub fn State.own_job_ids(self, publisher: Str, before: Place?, limit: Size) -> L
     if before is some(place) { place.follows(id) }
   }
 
-  claim every i in 1..result.size { result[i] < result[i - 1] }
+  claim every i in 0..result.size {
+    every j in 0..i { result[i] < result[j] }
+  }
 
   // A job is left out only if the list is full of newer ones.
   claim every id: Text {
@@ -293,4 +296,15 @@ spec fn State.ready_time(self, job_id: Str) -> Moment? {
 spec fn State.available_to(self, publisher: Str) -> Int {
   balance = @balances.row(publisher) else return 0
   balance.purchased - balance.reserved - balance.spent
+}
+
+// Whether two stores have the same balance, jobs and outputs for this publisher.
+pub spec fn State.has_same_rows_of(self, publisher: Str, other: State) -> Bool {
+  identical(@balances.row(publisher), other.balances.row(publisher)) and every id: Text {
+    if @jobs.row(id)?.publisher == some(publisher)
+        or other.jobs.row(id)?.publisher == some(publisher) {
+      identical(@jobs.row(id), other.jobs.row(id))
+        and identical(@outputs.row(id), other.outputs.row(id))
+    }
+  }
 }

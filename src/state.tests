@@ -62,7 +62,9 @@ fn document(pages: Int) -> (Examined, File) {
 // Submits a job of 3 pages, and returns its id.
 fn submit(edit state: State, publisher: Str, reference: Str) -> Text {
   (manuscript, file) = document(3)
-  (state.submit(tx_of(publisher), reference, manuscript, file) catch e { panic("{e}") }).0
+  (state.submit(tx_of(publisher), reference, manuscript, file, ids.new_salt()) catch e {
+    panic("{e}")
+  }).0
 }
 
 test "only a publisher submits a job, and at their own expense" {
