@@ -51,10 +51,24 @@ test "a token that's replaced or revoked no longer signs in" with scenarios {
     expect ann.client.get("/admin/accounts").status() == 401
     expect renewed.get("/admin/accounts").status() == 403
 
+    expect admin().get("/admin/accounts").json_at("items.0.has_token") == "true"
     expect admin().delete(path).status() == 204
     expect renewed.get("/admin/accounts").status() == 401
     expect admin().get("/admin/accounts").json_at("items.0.has_token") == "false"
     expect admin().delete("/admin/accounts/nobody/token").status() == 404
+  })
+}
+
+test "revoking a token ends no lease, and withdraws no job" with scenarios {
+  with_server(() => {
+    (ann, wes) = (new_publisher("ann", 9), new_user("wes", "worker"))
+    expect submit(ann, "a", book(2)).status() == 201
+    expect admin().delete("/admin/accounts/{ann.id}/token").status() == 204
+    lease = take_lease(wes)
+    expect admin().delete("/admin/accounts/{wes.id}/token").status() == 204
+
+    token = admin().post("/admin/accounts/{wes.id}/token", "").text_at("token")
+    expect with_token("wes", token).put("/leases/{lease}/output", book(1), :text).status() == 201
   })
 }
 
@@ -89,6 +103,7 @@ test "only an administrator adds credits, to a publisher, and within the limit" 
     (ann, wes) = (new_publisher("ann", 1), new_user("wes", "worker"))
     expect top_up(ann.client, ann.id, "a", 5).status() == 403
     expect top_up(admin(), wes.id, "a", 5).status() == 404
+    expect admin().get("/admin/accounts/{wes.id}/balance").status() == 404
     for credits in [0, -5, 1_000_000_000_001] {
       expect top_up(admin(), ann.id, "a", credits).status() == 400
     }

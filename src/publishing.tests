@@ -1,7 +1,8 @@
 import tasks
+import time
 import server/scenarios { TestClient, day, wait }
 import ./clients {
-  admin, balance, book, is_refusal, new_publisher, new_user, server_settings, submit,
+  admin, balance, book, is_refusal, new_publisher, new_user, server_settings, server_time, submit,
 }
 import ./main
 
@@ -16,6 +17,18 @@ test "submitting reserves the estimate, if there are enough credits" with scenar
     expect balance(ann) == (6, 4, 0)
     expect submit(ann, "b", "x".repeat(12_000)).int_at("estimated_pages") == 6
     expect balance(ann) == (0, 10, 0)
+  })
+}
+
+test "a job shows whose it is, and when it was submitted" with scenarios {
+  with_server(() => {
+    ann = new_publisher("ann", 10)
+    sent_at = server_time()
+    job = submit(ann, "a", book(4))
+    submitted_at = time.parse(job.text_at("submitted_at")) else panic("it isn't a time")
+    expect sent_at <= submitted_at <= server_time() and job.text_at("publisher") == ann.id
+    expect job.json_at("verified_pages") == "null" and job.json_at("last_failure") == "null"
+    expect admin().get("/admin/jobs").json_at("items.0") == job.body
   })
 }
 

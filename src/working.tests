@@ -1,3 +1,4 @@
+import json
 import tasks
 import time
 import server/scenarios { count_files_containing, kill, move_clock, set_disk_fault, start, wait }
@@ -75,6 +76,10 @@ test "a request that repeats its idempotency key gets the same lease" with scena
     wes = User { ..cast.wes, client: cast.wes.client.with_header("idempotency-key", "k") }
     lease = take_lease(wes)
     expect take_lease(wes) == lease
+
+    // A key is its worker's own.
+    will = User { ..cast.will, client: cast.will.client.with_header("idempotency-key", "k") }
+    expect ask_for_job(will).text_at("job") != cast.job
   })
 }
 
@@ -104,6 +109,16 @@ test "a job that a worker gives up is offered again after 30 seconds" with scena
     // A late repeat of the report doesn't end the same worker's new lease.
     expect is_refusal(give_up(cast.wes, lease), 409, "lease_over")
     expect show_job(cast.ann, cast.job).text_at("status") == "leased"
+  })
+}
+
+test "a reason for giving up has 1 to 1,000 bytes" with scenarios {
+  with_job(cast => {
+    path = "/leases/{take_lease(cast.wes)}/failure"
+    for (size, status) in [(0, 400), (1_001, 400), (1_000, 204)] {
+      failure = json.object().put("reason", "r".repeat(size)).finish()
+      expect cast.wes.client.post(path, failure).status() == status
+    }
   })
 }
 
@@ -149,6 +164,16 @@ test "an output is charged for its pages, up to the 6 that were reserved" with s
     expect job.int_at("charged") == charge and job.int_at("reserved") == 0
     expect balance(cast.ann) == (10 - charge, 0, charge)
     expect download(cast.ann, cast.job).body == output
+  })
+}
+
+test "a receipt has the output's SHA-256, and a repeat gets the same one" with scenarios {
+  with_job(cast => {
+    lease = take_lease(cast.wes)
+    receipt = upload(cast.wes, lease, "abc")
+    expect receipt.text_at("sha256")
+      == "ba7816bf8f01cfea414140de5dae2223b00361a396177a9cb410ff61f20015ad"
+    expect upload(cast.wes, lease, "abc").body == receipt.body
   })
 }
 
