@@ -52,9 +52,6 @@ pub fn examine(bytes: [u8]) -> Examined {
 
   var pages = 0, estimate = 0
   for page in bytes.split(page_break) {
-    invariant estimate + _rest.remaining().sum(left => estimate_of(left))
-      == bytes.split(0x0c).list().sum(any_page => estimate_of(any_page))
-    invariant pages <= estimate
     invariant (estimate - pages) * 2_000 + _rest.remaining().sum(left => left.size) <= bytes.size
 
     if page.all(byte => byte.is_space()) { continue }

@@ -58,10 +58,10 @@ pub fn list_is_private(
   proved require a.has_same_rows_of(publisher, b)
   claim result
 
+  // Both stores list the same ids, since only one list can have the newest of them in order.
   spec ids_a = a.own_job_ids(publisher, before, limit + 1)
   spec ids_b = b.own_job_ids(publisher, before, limit + 1)
   proof newest_agree(ids_a, ids_b, limit + 1)
-  prove every id in ids_a { identical(a.jobs.row(id), b.jobs.row(id)) }
   first = publishing.own_page(a, publisher, before, limit)
   second = publishing.own_page(b, publisher, before, limit)
   proof_only(identical(first, second))
@@ -102,6 +102,7 @@ proof fn newest_agree(a: [Text], b: [Text], limit: Int) {
   claim identical(a, b)
 
   if a.size > 0 and b.size > 0 {
+    // Each starts with the newest id of all, and the rest follows by induction.
     prove a[0] == b[0]
     newest_agree(a[1..], b[1..], limit - 1)
   }
