@@ -99,6 +99,15 @@ pub fn accept(
   take file: File,
   salt: Str,
 ) -> Response {
+  // A new reference is accepted just if it can be paid for.
+  claim if every id: Text { not (old state).is_named(id, tx.user_id, reference) } {
+    if manuscript.estimate <= (old state).available_to(tx.user_id) {
+      succeeds and result.status == 201
+    } else {
+      fails
+    }
+  }
+
   // Its twin may have been saved while its file was written.
   if reply_to_repeat(state, tx.user_id, reference, manuscript) is some(reply) { return reply }
 
@@ -127,7 +136,7 @@ fn download_output(publisher: Publisher, edit out: http.Stream, request: Request
 }
 
 fn list_own(publisher: Publisher, request: Request, wanted: Wanted) -> Page<JobView> {
-  // As in the library's lists, anything but a cursor gets the first page.
+  // As in the library's lists, text that can't be a cursor gets the first page.
   before: Place? = if wanted.from.size == ids.size { wanted.from } else { none }
   database.read(request, state => own_page(state, publisher.caller.id, before, wanted.limit))
 }

@@ -284,16 +284,16 @@ pub spec fn State.is_live(self, lease_id: Str, worker: Str, now: Moment) -> Bool
     and now < lease.expires_at
 }
 
-spec fn State.is_named(self, job_id: Str, publisher: Str, reference: Str) -> Bool {
+pub spec fn State.is_named(self, job_id: Str, publisher: Str, reference: Str) -> Bool {
   @jobs.row(job_id) is some(job) and job.publisher == publisher and job.reference == reference
 }
 
 // When the job may be leased, if it's queued.
-spec fn State.ready_time(self, job_id: Str) -> Moment? {
+pub spec fn State.ready_time(self, job_id: Str) -> Moment? {
   if @jobs.row(job_id)?.stage is some(:queued(time)) { time } else { none }
 }
 
-spec fn State.available_to(self, publisher: Str) -> Int {
+pub spec fn State.available_to(self, publisher: Str) -> Int {
   balance = @balances.row(publisher) else return 0
   balance.purchased - balance.reserved - balance.spent
 }

@@ -1,6 +1,6 @@
 // What's true of all the stored rows together. The rules only look at the rows that a change edits.
 // These proofs show what that adds up to: a new store is valid, `State.rules` ends by proving that
-// every change keeps it so, and in a valid one no lookup reaches its panic. None of this runs.
+// every change keeps it so, and in a valid one no download reaches its panic. None of this runs.
 part of state
 
 spec fn State.is_valid(self) -> Bool {

@@ -37,6 +37,10 @@ fn take_job(worker: Worker, request: Request) -> Response {
 }
 
 fn offer_job(edit state: State, edit tx: Tx) -> LeaseView? {
+  claim every id: Text {
+    if (old state).ready_time(id) is some(time) and time <= tx.now { result is not none }
+  }
+
   // A worker can trust `expires_at`: its lease is live before that time, and never from then on.
   claim if result is some(lease) {
     every now: Moment {
