@@ -10,6 +10,8 @@
   payment. There are no refunds, and no way to correct a top-up of the wrong amount.
 - **May a publisher cancel a job, or delete an output?** The spec doesn't say so, and they can't. A
   job that no worker takes keeps its credits reserved, and outputs are kept for good.
+- **May a publisher tell that the service is busy?** All publishers share one queue, so the time that
+  a job waits shows that others are ahead of it, though not whose they are.
 
 ## Rules that must always hold
 1. I'm charged once at most for a job, however often a request is repeated or the work is retried.
@@ -19,15 +21,21 @@
    unfinished job or spent on a finished one.
 5. Only one worker at a time has the right to work on a job. Once its lease has expired it can never
    publish output, even if nobody has taken over.
-6. No other publisher sees my jobs, my outputs or my balance, and a worker can fetch my manuscript
-   only while it holds the lease.
+6. No other publisher sees my jobs, my outputs or my balance, or gets a reply that depends on them.
+   A worker can fetch my manuscript only while it holds the lease.
 7. Only an administrator makes accounts or adds credits, and a payment is credited once.
+8. If I can pay for a job and am within my quota, it's accepted. It gets three attempts before it
+   fails, and no job that became ready later is leased ahead of it.
+9. My manuscript is kept unchanged until its job is finished, and a done job always has its output.
 
 ## Other rules that a user would notice
 - A lease is over at the instant of `expires_at`. An upload has to be received, examined and accepted
   before then, so one that only started in time is refused.
 - Time is the server's clock. While the server runs and can write, an expiry is saved within seconds,
   and from then on setting the clock back doesn't undo it.
+- Different publishers' jobs that become ready in the same millisecond are leased in no set order.
+  The administrator's list goes by the clock too, so it's out of order if that was set back. A
+  publisher's own list is always in the order of submission.
 - An upload that's refused with 422 doesn't end the lease or use an attempt.
 - Once a lease has published, the same bytes get their receipt again even after `expires_at`. Other
   bytes get 409 `lease_over`, and so does a repeated report of failure.

@@ -71,25 +71,51 @@ gets 409 `reference_taken`. `POST /leases` takes another job each time, unless i
 `Idempotency-Key` header from the last day.
 
 ## What's proved, and what isn't
-**Proved,** trusting the library that stores the rows. Those about stored data hold for every route
-and background task:
+The proofs trust the library that stores the rows. They're about calls that return, so they don't rule
+out a panic. A change that panics saves nothing.
+
+**Proved for every route and background task** (`State.rules`, which also checks each change):
 - A job that's done or has failed never changes and is never removed, and a publisher's spent credits
   are the sum of their done jobs' charges. So a job is charged once at most, and a failed one is free.
 - Reserved credits are the sum of unfinished jobs' estimates, purchased credits are the sum of
   top-ups, and a top-up is final. Available credits are what's left, and are never negative.
-- A document's count is its number of pages that aren't blank. Accepting an output charges its count,
-  or the job's estimate if that's less, and never lowers anyone's available credits.
-- Only a queued job is leased. Until that lease expires, nobody but its worker changes the job.
+- Only a queued job is leased, for 10 minutes, under an id that was never used before. Until that
+  lease expires, nobody but its worker changes the job.
 - An output is published once, by the job's current leaseholder, before the lease expires by the
   server's clock.
-- The lookups behind the downloads give a manuscript only to a live lease's worker, and an output only
-  to its publisher. That the routes pass them the real caller and time is only tested.
+- Each lease is one attempt. A job gets three at most, and fails only when the third ends with no
+  output. A new job is ready at once, and a retry 30 seconds after its attempt's end was saved.
+- An unfinished job has the manuscript that was submitted, a done one has its output, and no other
+  document is kept. So no download looks for a row that's missing. That the file behind a row
+  survives a crash is only tested.
+
+**Proved of the functions that the routes call.** That a route passes them the real caller, time and
+request, and sends what they return, is only tested.
+- A document is accepted if it's UTF-8, fits in 16 MiB and has a page that isn't blank. Its count is
+  the number of those pages, and its estimate is a credit for each 2,000 bytes, or part of that, of
+  each. So the estimate is at least the count, and at most the count plus one for each 2,000 bytes.
+- A submission under a new reference is queued if its estimate can be paid for, and reserves just
+  that. A repeat finds the job that it made before. The quota or a full disk can still refuse one.
+- A new payment within the limit adds its credits, and a repeat changes nothing.
+- If any job is ready, a worker who asks gets the one that has been ready longest. The lease is live
+  until exactly the `expires_at` that the worker is given, unless the worker ends it.
+- An output is accepted just when its lease is live. That charges its count, or the job's estimate if
+  that's less, and never lowers anyone's available credits.
+- Giving up a live lease queues the job again or fails it, and so does the step that ends an expired
+  one. That this step is run on time is only tested.
+- A manuscript is given only to a live lease's worker, and an output only to its publisher.
+- A publisher's list has just their own jobs, in the order of their ids, with none skipped. That this
+  puts the newest first, and that each page's `next` leads to the following one, is only tested.
+- No reply to a publisher depends on another's jobs, documents or balance. That covers all five of a
+  publisher's routes, with their refusals and a new job's id (src/privacy.stet). It leaves out how
+  long a reply takes, and what the library answers, such as the quota's refusal or a download's
+  headers. Nor does it hide how long a job waits, since all publishers share one queue.
 
 **Checked on every change,** and tested: only an administrator changes accounts or adds credits, only
 a publisher submits and at their own expense, only a worker takes a lease, a publisher uses a
 reference for one job, and a stored document is the one that was counted.
 
-**Only tested:** sign-in and revocation, who sees which job or balance, the estimate, the replies to
-repeats, the order of the queue, and that expired jobs are retried and then failed. The tests include
-requests that race, crashes and disk faults, a plain model of the rules, and the largest documents on
-the built server.
+**Only tested:** sign-in and revocation, which role may call each route, the replies to repeats, the
+administrator's lists, and the quotas, which the tests fill at a small size. The tests include requests
+that race, crashes and disk faults, a plain model of the rules, scenes that compare all that a
+publisher is sent with and without another's data, and the largest documents on the built server.
