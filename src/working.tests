@@ -202,6 +202,17 @@ test "an upload that can't be verified costs nothing, and leaves the lease live"
   })
 }
 
+// This is what `curl -C 8 -T` sends to resume an upload that was cut off.
+test "the rest of an interrupted upload isn't published as the whole output" with scenarios {
+  with_job(cast => {
+    lease = take_lease(cast.wes)
+    resuming = cast.wes.client.with_header("content-range", "bytes 8-12/13")
+    expect resuming.put("/leases/{lease}/output", "three", :text).status() == 400
+    expect balance(cast.ann) == (4, 6, 0)
+    expect upload(cast.wes, lease, "one\u{c}two\u{c}three").int_at("verified_pages") == 3
+  })
+}
+
 test "an expired lease can't publish, whether or not the job has been taken over" with scenarios {
   with_job(cast => {
     stale = take_lease(cast.wes)
