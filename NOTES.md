@@ -36,7 +36,7 @@
 - Different publishers' jobs that become ready in the same millisecond are leased in no set order.
   The administrator's list goes by the clock too, so it's out of order if that was set back. A
   publisher's own list is always in the order of submission.
-- An upload that's refused with 422 doesn't end the lease or use an attempt.
+- An upload that's refused with 400, 415 or 422 doesn't end the lease or use an attempt.
 - Once a lease has published, the same bytes get their receipt again even after `expires_at`. Other
   bytes get 409 `lease_over`, and so does a repeated report of failure.
 - Someone else's job or lease gets 404, as if it didn't exist.

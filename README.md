@@ -34,7 +34,8 @@ Once it's listening, this takes a job from start to finish:
 
 ## How it works
 - **Documents** are UTF-8 text of up to 16 MiB, with a form feed between pages. A page with only
-  ASCII white space isn't counted.
+  ASCII white space isn't counted. Send the whole document as the body. A part of one
+  (`Content-Range`) gets 400, and a multipart form or a `Content-Encoding` gets 415.
 - **The estimate** is one credit for each 2,000 bytes, or part of that, of each page of the manuscript.
 - **The charge** is one credit for each page of the output, up to the estimate. Further pages are free.
 - **A lease** lasts 10 minutes, and can't be renewed. The job that has been ready longest goes first.

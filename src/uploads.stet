@@ -16,7 +16,22 @@ pub const quota = attachments.Options { max_bytes_per_owner: 1 << 30, max_files_
 const chunk_size = 256 << 10
 
 pub fn examine(request: Request, body: http.Body) -> Examined {
+  require_plain_body(request)
   request.compute(() => documents.examine(body.bytes))
+}
+
+// A part of a document, or one in a wrapper, can be valid text too. Only the headers tell.
+fn require_plain_body(request: Request) {
+  if request.header("content-range") is not none {
+    fail error.new(400, "Send the whole document in one request.", code: "partial_document")
+  }
+
+  is_multipart = request.media_type() is some(name) and name.starts_with("multipart/")
+  is_encoded =
+    request.header("content-encoding") is some(name) and not name.equals_no_case_ascii("identity")
+  if is_multipart or is_encoded {
+    fail error.new(415, "Send the document itself as the body.", code: "wrapped_document")
+  }
 }
 
 // Writes the body to a file that counts against `owner`'s quota, and then makes the change. The
