@@ -4,7 +4,6 @@
 import cores
 import settings
 import system
-import server/attachments
 import server/config
 import server/http
 import server/saved_state
@@ -27,15 +26,16 @@ fn add_routes(edit router: http.Router<Text>) {
 
 fn main() {
   // No test fills the real quota, so only this would notice if it changed.
-  claim before serve(quota) {
-    quota.max_bytes_per_owner == 1_073_741_824 and quota.max_files_per_owner == 100_000
+  claim before serve(limits) {
+    limits.files.max_bytes_per_owner == 1_073_741_824
+      and limits.files.max_files_per_owner == 100_000
   }
 
-  serve(uploads.quota)
+  serve(saved_state.Options { files: uploads.quota })
 }
 
-// The quota is a parameter so that a test can fill a small one.
-fn serve(quota: attachments.Options) {
+// The limits are a parameter so that a test can reach small ones.
+fn serve(limits: saved_state.Options) {
   system.private_file_modes()  // so that this machine's other users can't read what it saves
   host = settings.host("HOST") else "127.0.0.1"
   port = settings.port("PORT") else 8080
@@ -44,7 +44,7 @@ fn serve(quota: attachments.Options) {
 
   // Check the settings first, since opening the data may upgrade it, and that can't be undone.
   http_config.validate(host)
-  with saved_state.Store = database.open(saved_state.Options { files: quota }) {
+  with saved_state.Store = database.open(limits) {
     cores.each(config.core_count(port), _ => {
       http.serve(
         host,

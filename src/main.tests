@@ -1,14 +1,15 @@
 // Scenes about the server as a whole.
 import tasks
 import server/access_test { Customer }
+import server/attachments
 import server/request_search
 import server/scenarios {
   TestClient, move_clock, power_loss, start, wait, anonymous, count_writes_containing,
 }
 import server/two_worlds
 import ./clients {
-  book, download, give_up, show_job, submit, take_lease, upload, admin, balance, create_account,
-  is_refusal, new_publisher, new_user, server_settings, top_up, with_token,
+  User, ask_for_job, book, download, give_up, show_job, submit, take_lease, upload, admin, balance,
+  create_account, is_refusal, new_publisher, new_user, server_settings, top_up, with_token,
 }
 
 fn with_server(scene: fn()) { scenarios.run(main, settings: server_settings, scene) }
@@ -117,7 +118,7 @@ test "only an administrator adds credits, to a publisher, and within the limit" 
 // Two documents of 500 bytes fill this quota, and so do three of any size.
 fn serve_small_quota() -> u8 {
   quota = attachments.Options { max_bytes_per_owner: 1_000, max_files_per_owner: 3 }
-  serve(quota) catch e { panic("{e}") }
+  serve(saved_state.Options { files: quota }) catch e { panic("{e}") }
   0
 }
 
@@ -153,6 +154,28 @@ test "finished work is never refused for the outputs that came before it" with s
       expect upload(wes, take_lease(wes), output).status() == 201
       expect download(ann, job).body == output
     }
+  })
+}
+
+// A caller may use 5 idempotency keys a day here, in place of 100,000.
+fn serve_few_keys() -> u8 {
+  serve(saved_state.Options { max_idempotency_keys_per_caller: 5 }) catch e { panic("{e}") }
+  0
+}
+
+fn with_key(user: User, key: Str) -> User {
+  User { ..user, client: user.client.with_header("idempotency-key", key) }
+}
+
+test "a worker that keeps asking while there's no work still gets the next job" with scenarios {
+  scenarios.run(serve_few_keys, settings: server_settings, () => {
+    (ann, wes) = (new_publisher("ann", 9), new_user("wes", "worker"))
+    for i in 0..5 {
+      expect ask_for_job(with_key(wes, "poll {i}")).status() == 204
+    }
+
+    expect submit(ann, "a", book(1)).status() == 201
+    expect ask_for_job(with_key(wes, "one more")).status() == 201
   })
 }
 
