@@ -179,6 +179,40 @@ test "a worker that keeps asking while there's no work still gets the next job" 
   })
 }
 
+type IdleRequest = poll | old_payment | old_submission | old_upload | late_failure | unpaid_job
+
+test "requests that change nothing don't use up a caller's keys" (requests: List<IdleRequest>)
+    with scenarios {
+  scenarios.run(serve_few_keys, settings: server_settings, () => {
+    (ann, wes) = (new_publisher("ann", 9), new_user("wes", "worker"))
+    root = User { id: "root", client: admin() }
+    expect submit(ann, "a", book(1)).status() == 201
+    lease = take_lease(wes)
+    expect upload(wes, lease, book(1)).status() == 201
+
+    for i, request in requests {
+      key = "idle {i}"
+      (reply, status) = match request {
+        :poll => (ask_for_job(with_key(wes, key)), 204)
+        :old_payment => (top_up(with_key(root, key).client, ann.id, "payment by ann", 9), 200)
+        :old_submission => (submit(with_key(ann, key), "a", book(1)), 200)
+        :old_upload => (upload(with_key(wes, key), lease, book(1)), 200)
+        :late_failure => (give_up(with_key(wes, key), lease), 409)
+        :unpaid_job => (submit(with_key(ann, key), "long", book(9)), 402)
+      }
+
+      expect reply.status() == status
+    }
+
+    for i in 0..5 {
+      key = "real {i}"
+      expect top_up(with_key(root, key).client, ann.id, key, 1).status() == 201
+      expect submit(with_key(ann, key), "job{i}", book(1)).status() == 201
+      expect ask_for_job(with_key(wes, key)).status() == 201
+    }
+  })
+}
+
 // Each run has a different fault inside `simulate`, such as a crash, a power loss or a full disk.
 test "whatever fails, a retried submission makes one job and one reservation" with scenarios {
   with_server(() => {
