@@ -48,6 +48,8 @@
 - A publisher may have 1 GiB or 100,000 manuscripts unfinished, and then gets 403 `over_quota`.
   Outputs don't count against that.
 - A publisher may purchase 1,000,000,000,000 credits in all, and then gets 409 `too_many_credits`.
+- A caller may use 100,000 idempotency keys in a day, and then a new one gets 429. A request for
+  work that gets none doesn't use one, and nor does a repeat or a refusal.
 - Revoking a token doesn't end the account's leases or withdraw its jobs. The leases run out, and the
   jobs go on.
 - An administrator can't read manuscripts or outputs with their own token, but can issue a token for

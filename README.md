@@ -68,8 +68,9 @@ An error is `{"error": CODE, "message": TEXT}`. A lease that has expired or ende
 
 **Repeating a request is safe.** A submission, an upload or a top-up gets 201 the first time, and 200
 with no further effect however much later it's repeated. The same `reference` with other contents
-gets 409 `reference_taken`. `POST /leases` takes another job each time, unless it repeats an
-`Idempotency-Key` header from the last day.
+gets 409 `reference_taken`. `POST /leases` takes another job each time, so send it with an
+`Idempotency-Key` header. For a day, a key that got a lease gets the same one again, and a key that
+made a top-up gets the same 201. A key that got 204 is still unused.
 
 ## What's proved, and what isn't
 The proofs trust the library that stores the rows. They're about calls that return, so they don't rule

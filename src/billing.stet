@@ -39,8 +39,9 @@ fn any_balance(_: Admin, request: Request, id: Str) -> BalanceView {
 data Payment is Json { reference: Label, credits: Purchase }
 
 fn top_up(admin: Admin, request: Request, id: Str, payment: Payment) -> Response {
-  database.write(request, admin, (state, _) => {
+  database.write(request, admin, (state, tx) => {
     is_new = state.top_up(payment.reference, TopUp { publisher: id, credits: payment.credits })
+    if not is_new { tx.rollback() }  // so that a repeat doesn't use up an idempotency key
     http.json_of(if is_new { 201 } else { 200 }, view(state, id))
   })
 }

@@ -229,6 +229,19 @@ test "whatever fails, a retried submission makes one job and one reservation" wi
   })
 }
 
+// A repeat saves nothing itself, so it has to wait until the payment that it found is on disk.
+test "whatever fails, a payment that either of two callers saw credited is kept" with scenarios {
+  with_server(() => {
+    ann = new_user("ann", "publisher")
+    replies = simulate(() => tasks.map_index(2, _ => top_up(admin(), ann.id, "invoice", 50)))
+
+    power_loss()
+    start([])
+    if replies.any(reply => reply.end is :status(200 | 201)) { expect balance(ann) == (50, 0, 0) }
+    expect top_up(admin(), ann.id, "invoice", 50).int_at("purchased") == 50
+  })
+}
+
 test "whatever fails, an output and its charge are saved together, and once" with scenarios {
   with_server(() => {
     (ann, wes) = (new_publisher("ann", 10), new_user("wes", "worker"))

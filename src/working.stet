@@ -31,7 +31,11 @@ data LeaseView is Json {
 
 fn take_job(worker: Worker, request: Request) -> Response {
   database.write(request, worker.caller, (state, tx) => {
-    lease = offer_job(edit state, edit tx) else return http.empty(204)
+    lease = offer_job(edit state, edit tx) else {
+      tx.rollback()  // so that an idle worker doesn't use up its day's idempotency keys
+      return http.empty(204)
+    }
+
     http.json_of(201, lease)
   })
 }
