@@ -47,6 +47,13 @@ test "a retried job goes behind those that were ready before it, and ahead of th
   })
 }
 
+test "a job that was queued before the clock was set back is still the next one" with scenarios {
+  with_job(cast => {
+    move_clock(-1h)
+    expect ask_for_job(cast.wes).text_at("job") == cast.job
+  })
+}
+
 test "a lease lasts 10 minutes, and can be used until just the time that it gives" with scenarios {
   (time_left, fetched, uploaded) = each((1s, 200, 201), (0s, 409, 409))
   with_job(cast => {
