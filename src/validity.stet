@@ -53,3 +53,14 @@ pub fn lookups_find_their_rows(state: State, caller: Str, id: Str, now: Moment) 
   _ = state.own_output(caller, id)
   _ = state.leased_manuscript(id, caller, now)
 }
+
+// Nothing calls this either. Whatever the time is, a worker who asks isn't turned away while a job
+// waits for its first attempt.
+pub fn no_new_job_is_stranded(edit state: State, edit tx: Tx, id: Str) -> Held? {
+  proved require state.is_valid()
+  claim if (old state).jobs.row(id) is some(job) and job.stage is :queued(_) and job.attempts == 0 {
+    result is not none
+  }
+
+  state.lease_next(edit tx)
+}

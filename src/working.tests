@@ -1,7 +1,9 @@
 import json
 import tasks
 import time
-import server/scenarios { count_files_containing, kill, move_clock, set_disk_fault, start, wait }
+import server/scenarios {
+  becomes_true, count_files_containing, kill, move_clock, set_disk_fault, start, wait,
+}
 import ./clients {
   User, admin, ask_for_job, balance, download, upload, give_up, book, is_refusal, new_publisher,
   new_user, server_settings, server_time, show_job, submit, take_lease,
@@ -51,6 +53,60 @@ test "a job that was queued before the clock was set back is still the next one"
   with_job(cast => {
     move_clock(-1h)
     expect ask_for_job(cast.wes).text_at("job") == cast.job
+  })
+}
+
+// The store's time stands still through a step back of under a minute, and follows a longer one.
+table ClockStep | by: Duration {
+  little_back   | -20s
+  far_back      | -48h
+  little_ahead  | 20s
+  far_ahead     | 48h
+}
+
+type QueueStep = from_bo | from_cy | work | set_clock(ClockStep) | restart
+
+test "jobs are leased in the order that they came, whatever the clock does" (steps: List<QueueStep>)
+    with scenarios {
+  set_time_limit(120s)
+  with_job(cast => {
+    (cy, bo) = (new_publisher("cy", 9_999), new_publisher("bo", 9_999))
+    var waiting: List<Text> = [cast.job]
+    for i, step in steps {
+      match step {
+        :from_cy => waiting.push(submit(cy, "job{i}", book(1)).text_at("id"))
+        :from_bo => waiting.push(submit(bo, "job{i}", book(1)).text_at("id"))
+        :work => if waiting.is_empty() {
+          expect ask_for_job(cast.wes).status() == 204
+        } else {
+          expect finish_next_job(cast.wes) == waiting.remove(0)
+        }
+        :set_clock(change) => move_clock(change.by)
+        :restart => {
+          kill()
+          start([])
+        }
+      }
+    }
+
+    for job in waiting { expect finish_next_job(cast.wes) == job }
+  })
+}
+
+// Returns the job's id.
+fn finish_next_job(worker: User) -> Text {
+  lease = ask_for_job(worker)
+  expect lease.status() == 201
+  expect upload(worker, lease.text_at("id"), book(1)).status() == 201
+  lease.text_at("job")
+}
+
+// The half minute may start only once the store's time moves again.
+test "a retry is offered within a minute, whatever the clock does" with scenarios {
+  with_job(cast => {
+    expect give_up(cast.wes, take_lease(cast.wes)).status() == 204
+    move_clock(each(ClockStep.all).by)
+    expect becomes_true(1m, () => ask_for_job(cast.will).status() == 201)
   })
 }
 
