@@ -33,8 +33,9 @@
   before then, so one that only started in time is refused.
 - Time is the server's clock. While the server runs and can write, an expiry is saved within seconds,
   and from then on setting the clock back doesn't undo it.
-- Different publishers' jobs that become ready in the same millisecond are leased in no set order.
-  The administrator's list goes by the clock too, so it's out of order if that was set back. A
+- New jobs are leased in the order that they were accepted, whatever the clock does. Setting it back
+  may cut a retry's 30 seconds short, or add up to a minute to them.
+- The administrator's list goes by the clock, so it's out of order if that was set back. A
   publisher's own list is always in the order of submission.
 - An upload that's refused with 400, 415 or 422 doesn't end the lease or use an attempt.
 - Once a lease has published, the same bytes get their receipt again even after `expires_at`. Other

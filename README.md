@@ -86,7 +86,9 @@ out a panic. A change that panics saves nothing.
 - An output is published once, by the job's current leaseholder, before the lease expires by the
   server's clock.
 - Each lease is one attempt. A job gets three at most, and fails only when the third ends with no
-  output. A new job is ready at once, and a retry 30 seconds after its attempt's end was saved.
+  output.
+- A new job is ready at once, and stays so even if the server's clock is set back. A retry is ready
+  30 seconds after its attempt's end was saved, or sooner if the clock is found to have gone back.
 - An unfinished job has the manuscript that was submitted, a done one has its output, and no other
   document is kept. So no download looks for a row that's missing. That the file behind a row
   survives a crash is only tested.

@@ -5,12 +5,13 @@ pub const lease_length = 10m
 const max_attempts = 3
 
 // Without a pause, one broken worker could use up a job's attempts before another got to ask.
-const retry_delay = 30s
+pub const retry_delay = 30s
 
 pub data Lease { id: Text, worker: Text, expires_at: Moment }
 
 pub data Delivery { lease_id: Text, output_sha256: Text, pages: Pages, charged: Pages }
 
+// `ready_at` is by the queue's own clock, and every other time by the server's.
 pub type Stage = queued(ready_at: Moment) | leased(Lease) | done(Delivery) | failed
 
 // Why an attempt ended with no output.
@@ -57,10 +58,10 @@ pub fn Job.live_lease(self, lease_id: Str, worker: Str, now: Moment) -> Lease? {
 
 // Returns the job once its attempt has ended with no output. It's queued again, or has finally
 // failed.
-pub fn Job.after_setback(self, take setback: Setback, now: Moment) -> Job {
+pub fn Job.after_setback(self, take setback: Setback, queue_time: Moment) -> Job {
   claim if @attempts >= 3 { result.stage is :failed } else { result.stage is :queued(_) }
 
-  stage: Stage = if @attempts < max_attempts { :queued(now + retry_delay) } else { :failed }
+  stage: Stage = if @attempts < max_attempts { :queued(queue_time + retry_delay) } else { :failed }
   Job { ..self, stage, last_setback: setback }
 }
 

@@ -52,7 +52,7 @@ pub fn State.submit(
   claim if succeeds {
     (id, job) = result
     @jobs.row(id) == some(job)
-      and @ready_time(id) == some(tx.now)
+      and @ready_time(id) == some(@clock.time)
       and job.publisher == tx.user_id
       and job.reference == reference
       and job.estimate == manuscript.estimate
@@ -65,6 +65,7 @@ pub fn State.submit(
     code: "not_enough_credits",
   )
 
+  @clock.tick(tx.now)
   id = ids.after(@own_job_ids(tx.user_id, before: none, limit: 1).first(), tx.now, salt)
   job = Job {
     publisher: tx.user_id,
@@ -72,7 +73,7 @@ pub fn State.submit(
     manuscript_sha256: manuscript.sha256,
     estimate: manuscript.estimate,
     submitted_at: tx.now,
-    stage: :queued(tx.now),
+    stage: :queued(@clock.time),
   }
 
   @balances.put(tx.user_id, reserved)
@@ -133,18 +134,21 @@ pub data Held { job_id: Text, job: Job, lease: Lease }
 
 // Leases the job that has been ready longest to the caller. Returns none if no job is ready.
 pub fn State.lease_next(edit self, edit tx: Tx) -> Held? {
+  claim is_one_tick(old @clock, @clock, tx.now)
+
   // If any job is ready, the caller gets one, and none has been ready for longer than that one.
   claim every id: Text {
-    if (old self).ready_time(id) is some(time) and time <= tx.now {
+    if (old self).ready_time(id) is some(time) and time <= @clock.time {
       result is some(held) and (old self).ready_time(held.job_id) is some(first) and first <= time
     }
   }
 
   claim if result is some(held) {
-    (old self).ready_time(held.job_id) is some(time) and time <= tx.now
+    (old self).ready_time(held.job_id) is some(time) and time <= @clock.time
   }
 
-  ready = @jobs.all_by(it => it.ready_at).through(tx.now).limit(1).keys()
+  @clock.tick(tx.now)
+  ready = @jobs.all_by(it => it.ready_at).through(@clock.time).limit(1).keys()
   job_id = try ready.first()
   var job = @jobs.get(job_id) else panic("an indexed job is stored")
   if job.stage is not :queued(_) { panic("only queued jobs are in the index") }
@@ -263,7 +267,8 @@ pub fn expire_lease(edit state: State, edit tx: Tx, job_id: Str) {
 }
 
 fn State.end_attempt(edit self, job_id: Str, leased: Job, take setback: Setback, now: Moment) {
-  job = leased.after_setback(setback, now)
+  @clock.tick(now)
+  job = leased.after_setback(setback, @clock.time)
   if job.stage is :failed { @settle(job_id, job, charge: 0) }
   @jobs.put(job_id, job)
 }
@@ -288,7 +293,7 @@ pub spec fn State.is_named(self, job_id: Str, publisher: Str, reference: Str) ->
   @jobs.row(job_id) is some(job) and job.publisher == publisher and job.reference == reference
 }
 
-// When the job may be leased, if it's queued.
+// When the job may be leased, by the queue's clock, if it's queued.
 pub spec fn State.ready_time(self, job_id: Str) -> Moment? {
   if @jobs.row(job_id)?.stage is some(:queued(time)) { time } else { none }
 }

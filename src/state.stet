@@ -9,6 +9,7 @@ import ./credits { Balance, Credits }
 import ./documents { Examined }
 import ./ids
 import ./job { Delivery, Job, Lease, Setback, lease_length }
+import ./queue_clock { QueueClock }
 
 // `rank` is the number that the server library knows a role by.
 pub table Role | rank: Int {
@@ -64,6 +65,7 @@ pub type State {
   grants: store.Table<Text, Grant> = store.Table(),      // by lease
   manuscripts: store.Table<Text, File> = store.Table(),  // by job
   outputs: store.Table<Text, File> = store.Table(),      // by job
+  pub readonly clock: QueueClock = QueueClock.new(),
 }
 
 pub State is store.Tables
@@ -120,7 +122,7 @@ pub State is saved_state.Stored {
 
   fn rules(before: State, after: State, edit tx: Tx) {
     // A new table won't compile until it's listed here.
-    State { accounts, balances, top_ups, jobs, grants, manuscripts, outputs } = after
+    State { accounts, balances, top_ups, jobs, grants, manuscripts, outputs, clock } = after
     is_admin = tx.role == admin_rank
 
     accounts_by_admin = accounts.all_changes(before.accounts, (_, _, _) => is_admin)
@@ -240,7 +242,17 @@ pub State is saved_state.Stored {
       tx.keeps_rule("a job fails just when its third attempt has no output", gets_three_tries)
     proved require kept_gets_three_tries
 
-    waits_its_turn = jobs.all_changes(before.jobs, (_, was, job) => is_ready_on_time(was, job, tx))
+    has_ticked = is_one_tick(before.clock, clock, tx.now)
+    kept_clock_keeps_pace = tx.keeps_rule(
+      "the queue's clock keeps pace with the server's, and never goes back",
+      has_ticked or clock == before.clock,
+    )
+    proved require kept_clock_keeps_pace
+
+    waits_its_turn = jobs.all_changes(before.jobs, (_, was, job) => {
+      is_ready_on_time(was, job, if has_ticked { clock.time } else { none })
+    })
+
     kept_waits_its_turn =
       tx.keeps_rule("a new job is ready at once, and a retry after 30 seconds", waits_its_turn)
     proved require kept_waits_its_turn
@@ -280,6 +292,12 @@ pub State is saved_state.Stored {
       proved require if before.is_valid() { after.is_valid() }
     }
   }
+}
+
+fn is_one_tick(before: QueueClock, after: QueueClock, now: Moment) -> Bool {
+  passed = now - before.server_time
+  after.server_time == now
+    and after.time == before.time + if passed < 0s { 30s } else { max(passed, 1us) }
 }
 
 // The rules below are each given a job as it was before a change, and as it is after. They don't
@@ -335,12 +353,13 @@ fn fails_on_third_try(before: Job?, after: Job?) -> Bool {
   }
 }
 
-fn is_ready_on_time(before: Job?, after: Job?, tx: Tx) -> Bool {
+// `queue_time` is none unless the change brought the queue's clock up to date.
+fn is_ready_on_time(before: Job?, after: Job?, queue_time: Moment?) -> Bool {
   some(:queued(ready_at)) = after?.stage else return true
   match before?.stage {
-    none => ready_at == tx.now
+    none => queue_time is some(now) and ready_at == now
     some(:queued(was_ready_at)) => ready_at == was_ready_at
-    some(_) => ready_at - tx.now == 30s
+    some(_) => queue_time is some(now) and ready_at == now + 30s
   }
 }
 

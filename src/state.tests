@@ -140,7 +140,12 @@ test "only a worker takes a lease" {
 }
 
 fn requeue(edit state: State, now: Moment = Moment.epoch()) {
-  edit_job(edit state, job => job.stage = :queued(now + 30s))
+  state.clock.tick(now)
+  queue_for(edit state, state.clock.time + 30s)
+}
+
+fn queue_for(edit state: State, ready_at: Moment) {
+  edit_job(edit state, job => job.stage = :queued(ready_at))
 }
 
 test "until a lease expires, only its worker changes the job" {
@@ -247,13 +252,32 @@ test "a job fails just when its third attempt has no output" {
   expect broken_rule(with_job(), tx_of("ann"), state => fail_job(edit state)) == rule
 }
 
+test "the queue's clock keeps pace with the server's, and never goes back" {
+  rule = "the queue's clock keeps pace with the server's, and never goes back"
+  now = Moment.epoch() + each(-1h, 0s, 1h)
+  expect broken_rule(with_job(), tx_of("wes", now), state => state.clock.tick(now)) == ""
+  expect broken_rule(with_job(), tx_of("wes", now), state => state.clock.tick(now + 1ms)) == rule
+  expect broken_rule(with_job(), tx_of("wes", now), state => state.clock = QueueClock.new()) == rule
+}
+
 test "a new job is ready at once, and a retry after 30 seconds" {
   rule = "a new job is ready at once, and a retry after 30 seconds"
-  for now in [Moment.epoch() - 1ms, Moment.epoch() + 1ms] {
-    expect broken_rule(funded(), tx_of("ann", now), state => { _ = submit(edit state, "ann", "a") })
-      == rule
-    expect broken_rule(with_lease(), tx_of("wes", now), state => requeue(edit state)) == rule
+  for offset in [-1us, 1us] {
+    expect broken_rule(funded(), tx_of("ann"), state => {
+      _ = submit(edit state, "ann", "a")
+      queue_for(edit state, state.clock.time + offset)
+    }) == rule
+
+    expect broken_rule(with_lease(), tx_of("wes"), state => {
+      requeue(edit state)
+      queue_for(edit state, state.clock.time + 30s + offset)
+    }) == rule
   }
+
+  // A retry's wait would be cut short if it began at the clock's last tick.
+  expect broken_rule(with_lease(), tx_of("wes"), state => {
+    queue_for(edit state, state.clock.time + 30s)
+  }) == rule
 
   // Nor can a job that's waiting be moved in the queue.
   expect broken_rule(with_job(), tx_of("ann"), state => requeue(edit state)) == rule

@@ -4,7 +4,7 @@
 part of state
 
 spec fn State.is_valid(self) -> Bool {
-  @has_right_documents() and @has_right_grants() and @has_right_attempts()
+  @has_right_documents() and @has_right_grants() and @has_right_attempts() and @has_right_waits()
 }
 
 // An unfinished job has its manuscript, and a done one its output. No other document is stored.
@@ -43,6 +43,15 @@ spec fn State.has_right_attempts(self) -> Bool {
   }
 }
 
+// A job is ready for its first attempt already, and for a retry within 30 seconds.
+spec fn State.has_right_waits(self) -> Bool {
+  every id: Text {
+    if @jobs.row(id) is some(job) and job.stage is :queued(ready_at) {
+      ready_at <= if job.attempts == 0 { @clock.time } else { @clock.time + 30s }
+    }
+  }
+}
+
 pub proof fn new_state_is_valid() { claim State {}.is_valid() }
 
 // Nothing calls this. It makes each lookup that would panic if a row or a document were missing.
@@ -55,10 +64,15 @@ pub fn lookups_find_their_rows(state: State, caller: Str, id: Str, now: Moment) 
 }
 
 // Nothing calls this either. Whatever the time is, a worker who asks isn't turned away while a job
-// waits for its first attempt.
-pub fn no_new_job_is_stranded(edit state: State, edit tx: Tx, id: Str) -> Held? {
+// waits for its first attempt. Nor is it once any job has waited 30 seconds since the last tick.
+pub fn no_job_is_stranded(edit state: State, edit tx: Tx, id: Str) -> Held? {
   proved require state.is_valid()
   claim if (old state).jobs.row(id) is some(job) and job.stage is :queued(_) and job.attempts == 0 {
+    result is not none
+  }
+
+  claim if (old state).ready_time(id) is not none
+      and not (0s <= tx.now - (old state).clock.server_time < 30s) {
     result is not none
   }
 

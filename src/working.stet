@@ -41,8 +41,9 @@ fn take_job(worker: Worker, request: Request) -> Response {
 }
 
 fn offer_job(edit state: State, edit tx: Tx) -> LeaseView? {
+  claim state.clock.server_time == tx.now
   claim every id: Text {
-    if (old state).ready_time(id) is some(time) and time <= tx.now { result is not none }
+    if (old state).ready_time(id) is some(time) and time <= state.clock.time { result is not none }
   }
 
   // A worker can trust `expires_at`: its lease is live before that time, and never from then on.

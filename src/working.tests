@@ -101,7 +101,7 @@ fn finish_next_job(worker: User) -> Text {
   lease.text_at("job")
 }
 
-// The half minute may start only once the store's time moves again.
+// The wait's 30 seconds are longer by as much as the store's time stands still.
 test "a retry is offered within a minute, whatever the clock does" with scenarios {
   with_job(cast => {
     expect give_up(cast.wes, take_lease(cast.wes)).status() == 204
