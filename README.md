@@ -107,9 +107,11 @@ request, and sends what they return, is only tested.
   that's less, and never lowers anyone's available credits.
 - Giving up a live lease queues the job again or fails it, and so does the step that ends an expired
   one. That this step is run on time is only tested.
-- A manuscript is given only to a live lease's worker, and an output only to its publisher.
-- A publisher's list has just their own jobs, in the order of their ids, with none skipped. That this
-  puts the newest first, and that each page's `next` leads to the following one, is only tested.
+- A manuscript is given just to a live lease's worker. A publisher is given each of their own jobs,
+  and each done one's output, and nobody else's.
+- A page of a publisher's list has just their own jobs, in the order of their ids. It leaves out only
+  those that come after its `next`, which is its last id. That this order puts the newest first, and
+  that `?from=` is read as that place, is only tested.
 - No reply to a publisher depends on another's jobs, documents or balance. That covers all five of a
   publisher's routes, with their refusals and a new job's id (src/privacy.stet). It leaves out how
   long a reply takes, and what the library answers, such as the quota's refusal or a download's

@@ -143,6 +143,28 @@ fn list_own(publisher: Publisher, request: Request, wanted: Wanted) -> Page<JobV
 
 // This doesn't use the library's `page`, since a proof can't tell which rows that gives.
 pub fn own_page(state: State, publisher: Str, before: Place?, limit: PageSize) -> Page<JobView> {
+  claim result.items.size <= limit
+  claim every item in result.items {
+    state.jobs.row(item.id)?.publisher == some(publisher)
+      and (if before is some(place) { place.follows(item.id) })
+  }
+
+  claim every i in 0..result.items.size {
+    every j in 0..i { result.items[i].id < result.items[j].id }
+  }
+
+  claim if result.next is some(next) {
+    result.items.size == limit and next == result.items[limit - 1].id
+  }
+
+  // A job is left out only if it belongs on a later page.
+  claim every id: Text {
+    if state.jobs.row(id)?.publisher == some(publisher)
+        and (if before is some(place) { place.follows(id) }) {
+      result.items.any(item => item.id == id) or (result.next is some(next) and id < next)
+    }
+  }
+
   found = state.own_job_ids(publisher, before, limit + 1)
   Page {
     items: found.first_items(limit)

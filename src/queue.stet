@@ -84,7 +84,8 @@ pub fn State.submit(
 
 // Another publisher's job gets 404, as if it didn't exist.
 pub fn State.own_job(self, publisher: Str, id: Str) -> Job {
-  claim if succeeds { result.publisher == publisher }
+  claim succeeds == (@jobs.row(id)?.publisher == some(publisher))
+  claim if succeeds { @jobs.row(id) == some(result) }
 
   job = error.found(@jobs.get(id))
   if job.publisher != publisher { fail error.not_found() }
@@ -119,7 +120,8 @@ pub fn State.own_job_ids(self, publisher: Str, before: Place?, limit: Size) -> L
 }
 
 pub fn State.own_output(self, publisher: Str, id: Str) -> File {
-  claim if succeeds { @jobs.row(id)?.publisher == some(publisher) }
+  claim succeeds
+    == (@jobs.row(id) is some(job) and job.publisher == publisher and job.stage is :done(_))
   claim if succeeds { @outputs.row(id) == some(result) }
 
   if @own_job(publisher, id).stage is not :done(_) {
