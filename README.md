@@ -104,7 +104,8 @@ request, and sends what they return, is only tested.
 - If any job is ready, a worker who asks gets the one that has been ready longest. The lease is live
   until exactly the `expires_at` that the worker is given, unless the worker ends it.
 - An output is accepted just when its lease is live. That charges its count, or the job's estimate if
-  that's less, and never lowers anyone's available credits.
+  that's less, and never lowers anyone's available credits. Any other upload changes nothing, and
+  gets a receipt just if that worker published the same bytes under that lease.
 - Giving up a live lease queues the job again or fails it, and so does the step that ends an expired
   one. That this step is run on time is only tested.
 - A manuscript is given just to a live lease's worker. A publisher is given each of their own jobs,

@@ -198,6 +198,15 @@ pub fn State.earlier_delivery(
   output: Examined,
   now: Moment,
 ) -> Delivery? {
+  // Every upload gets here before `deliver`, so this mustn't turn a live lease away.
+  claim (succeeds and result is none) == @is_live(lease_id, worker, now)
+  claim if @published_by(lease_id, worker) is some(delivery)
+      and delivery.output_sha256 == output.sha256 {
+    succeeds and result == some(delivery)
+  } else {
+    fails or result is none
+  }
+
   (_, job) = @granted_job(lease_id, worker)
   if job.stage is :done(delivery)
       and delivery.lease_id == lease_id
@@ -225,9 +234,7 @@ pub fn State.deliver(
     result.pages == output.pages and result.output_sha256 == output.sha256
   }
 
-  claim if succeeds {
-    @grants.row(lease_id) is some(grant) and @jobs.row(grant.job_id)?.stage == some(:done(result))
-  }
+  claim if succeeds { @published_by(lease_id, tx.user_id) == some(result) }
 
   // Whatever a worker uploads, nobody has fewer credits available afterward.
   claim every publisher: Text {
@@ -289,6 +296,13 @@ pub spec fn State.is_live(self, lease_id: Str, worker: Str, now: Moment) -> Bool
     and lease.id == lease_id
     and lease.worker == worker
     and now < lease.expires_at
+}
+
+// What this worker delivered under this lease, if that's what finished its job.
+pub spec fn State.published_by(self, lease_id: Str, worker: Str) -> Delivery? {
+  grant = try @grants.row(lease_id)
+  some(:done(delivery)) = @jobs.row(grant.job_id)?.stage else return none
+  if grant.worker == worker and delivery.lease_id == lease_id { delivery } else { none }
 }
 
 pub spec fn State.is_named(self, job_id: Str, publisher: Str, reference: Str) -> Bool {

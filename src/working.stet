@@ -1,12 +1,12 @@
 // The routes by which workers take jobs and work on them.
 import json { Json }
-import server/attachments
+import server/attachments { File }
 import server/http { Request, Response }
 import server/jobs
 import server/saved_state { Tx }
 import server/verbs { Verbs }
 import ./access { Worker }
-import ./documents
+import ./documents { Examined }
 import ./job { Delivery }
 import ./state { State, database, expire_lease }
 import ./uploads
@@ -95,13 +95,25 @@ fn upload_output(worker: Worker, request: Request, id: Str, body: http.Body) -> 
 
   // Each output has a quota of its own, so that finished work is never refused for a full one.
   uploads.save(worker.caller, "output:{id}", body, (state, tx, file) => {
-    // While the file was written, its twin may have been saved, or the lease may have expired.
-    if state.earlier_delivery(id, tx.user_id, output, tx.now) is some(delivery) {
-      return receipt(200, delivery)
-    }
-
-    receipt(201, state.deliver(tx, id, output, file))
+    publish(edit state, tx, id, output, file)
   })
+}
+
+fn publish(edit state: State, tx: Tx, id: Str, output: Examined, take file: File) -> Response {
+  claim (succeeds and result.status == 201) == (old state).is_live(id, tx.user_id, tx.now)
+  claim if not (old state).is_live(id, tx.user_id, tx.now) { identical(state, old state) }
+
+  // A worker is never told that its output was taken unless that's the one that was published.
+  claim if succeeds {
+    state.published_by(id, tx.user_id)?.output_sha256 == some(output.sha256)
+  }
+
+  // While the file was written, its twin may have been saved, or the lease may have expired.
+  if state.earlier_delivery(id, tx.user_id, output, tx.now) is some(delivery) {
+    return receipt(200, delivery)
+  }
+
+  receipt(201, state.deliver(tx, id, output, file))
 }
 
 type Reason = Text where not it.is_blank() and it.size <= 1_000, "must have 1 to 1,000 bytes"
