@@ -99,8 +99,10 @@ request, and sends what they return, is only tested.
   the number of those pages, and its estimate is a credit for each 2,000 bytes, or part of that, of
   each. So the estimate is at least the count, and at most the count plus one for each 2,000 bytes.
 - A submission under a new reference is queued if its estimate can be paid for, and reserves just
-  that. A repeat finds the job that it made before. The quota or a full disk can still refuse one.
-- A new payment within the limit adds its credits, and a repeat changes nothing.
+  that. A repeat finds the job that it made before, and changes nothing. The quota, or a full disk or
+  memory, can still refuse one.
+- A new payment within the limit adds its credits, and a repeat changes nothing. One is confirmed only
+  if its reference is recorded for that publisher and that amount.
 - If any job is ready, a worker who asks gets the one that has been ready longest. The lease is live
   until exactly the `expires_at` that the worker is given, unless the worker ends it.
 - An output is accepted just when its lease is live. That charges its count, or the job's estimate if

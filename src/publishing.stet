@@ -100,13 +100,25 @@ pub fn accept(
   salt: Str,
 ) -> Response {
   // A new reference is accepted just if it can be paid for.
-  claim if every id: Text { not (old state).is_named(id, tx.user_id, reference) } {
+  claim if (old state).is_unused(tx.user_id, reference) {
     if manuscript.estimate <= (old state).available_to(tx.user_id) {
       succeeds and result.status == 201
     } else {
       fails
     }
   }
+
+  // One that's accepted is queued under its reference, and reserves its estimate.
+  claim if succeeds and result.status == 201 {
+    state.available_to(tx.user_id) == (old state).available_to(tx.user_id) - manuscript.estimate
+      and not state.is_unused(tx.user_id, reference)
+      and every id: Text {
+        if state.is_named(id, tx.user_id, reference) { state.ready_time(id) is not none }
+      }
+  }
+
+  // So however often it's sent again, nothing more is queued or reserved.
+  claim if not (old state).is_unused(tx.user_id, reference) { identical(state, old state) }
 
   // Its twin may have been saved while its file was written.
   if reply_to_repeat(state, tx.user_id, reference, manuscript) is some(reply) { return reply }

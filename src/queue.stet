@@ -10,9 +10,7 @@ pub fn State.earlier_submission(
   manuscript: Examined,
 ) -> (Text, Job)? {
   // A reference that the publisher hasn't used is free, whoever else has.
-  claim if every id: Text { not @is_named(id, publisher, reference) } {
-    succeeds and result is none
-  }
+  claim if @is_unused(publisher, reference) { succeeds and result is none }
 
   claim every id: Text {
     if @is_named(id, publisher, reference) {
@@ -307,6 +305,10 @@ pub spec fn State.published_by(self, lease_id: Str, worker: Str) -> Delivery? {
 
 pub spec fn State.is_named(self, job_id: Str, publisher: Str, reference: Str) -> Bool {
   @jobs.row(job_id) is some(job) and job.publisher == publisher and job.reference == reference
+}
+
+pub spec fn State.is_unused(self, publisher: Str, reference: Str) -> Bool {
+  every id: Text { not @is_named(id, publisher, reference) }
 }
 
 // When the job may be leased, by the queue's clock, if it's queued.

@@ -98,6 +98,9 @@ pub fn State.top_up(edit self, reference: Str, take top_up: TopUp) -> Bool {
 
   claim if (old @top_ups).row(reference) is not none { identical(self, old self) }
 
+  // A payment is never confirmed unless it's the one that's recorded under its reference.
+  claim if succeeds { @top_ups.row(reference) == some(old top_up) }
+
   if not @has_role(top_up.publisher, :publisher) { fail error.not_found() }
   if @top_ups.get(reference) is some(earlier) {
     if earlier == top_up { return false }
