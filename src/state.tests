@@ -1,5 +1,10 @@
 // These tests break each rule in `State.rules` on purpose. The routes never do, so nothing else
-// would notice if a rule were weakened or removed.
+// would notice if a rule were weakened or removed. The last one needs a real store.
+import system { FakeDisk }
+import tasks
+import server/http
+import server/jobs
+import server/rules
 
 fn tx_of(user_id: Str, now: Moment = Moment.epoch()) -> Tx {
   saved_state.fake_tx(user_id, now, role: if user_id == "root" { admin_rank } else { 0 })
@@ -345,4 +350,48 @@ test "each lease has a new grant of its own, which is final" {
     job.stage = :leased(again)
     job.attempts += 1
   })) == rule
+}
+
+fn change_as(user_id: Str, make_edit: fn(edit State, edit Tx) fails error.Error) {
+  database.change(rules.no_caller(), (state, tx) => {
+    saved_state.act_as(edit tx, user_id)
+    make_edit(edit state, edit tx)
+  })
+}
+
+fn run_expiries_for(duration: Duration) {
+  tasks.race(
+    () => jobs.when_due(database, state => state.jobs.times(it => it.lease_ends), expire_lease),
+    () => { _ = tasks.sleep(duration) },
+  )
+}
+
+// This isn't a scene, because a scene's full disk refuses even the store's reserved space.
+test "a lease's expiry is saved even when the disk is full"
+    with Fs, Disk, FileInfo, FileControl = FakeDisk.new() {
+  (attempt, reserved) = each((1, 3), (3, 0))
+  with saved_state.Store = database.open_in("data") {
+    http.as_staff(admin_rank, root => database.change(root, (state, _) => {
+      add_account(edit state, "ann", :publisher)
+      add_account(edit state, "wes", :worker)
+      pay(edit state, "first")
+    }))
+
+    (manuscript, file) = document(3)
+    change_as("ann", (state, tx) => { _ = state.submit(tx, "a", manuscript, file, ids.new_salt()) })
+    for i in 1..=attempt {
+      change_as("wes", (state, tx) => { _ = state.lease_next(edit tx) })
+      if i == attempt { Fs.free_bytes = 0 }
+      run_expiries_for(11m)
+    }
+
+    job = database.state().jobs.all().values()[0]
+    expect job.attempts == attempt and job.stage is :queued(_) | :failed
+    expect database.state().balance_of("ann").reserved == reserved
+
+    // Other changes are still refused.
+    expect change_as("ann", (state, tx) => {
+      _ = state.submit(tx, "b", manuscript, file, ids.new_salt())
+    }) fails error.Error { status: 507, .. }
+  }
 }
