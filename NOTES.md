@@ -31,8 +31,9 @@
 ## Other rules that a user would notice
 - A lease is over at the instant of `expires_at`. An upload has to be received, examined and accepted
   before then, so one that only started in time is refused.
-- Time is the server's clock. While the server runs and can write, an expiry is saved within seconds,
-  and from then on setting the clock back doesn't undo it.
+- Time is the server's clock. While the server runs, an expiry is saved within seconds, and from then
+  on setting the clock back doesn't undo it. On a full disk that uses the store's reserve of about
+  1 MB, which revoking a token also needs.
 - New jobs are leased in the order that they were accepted, whatever the clock does. Setting it back
   may cut a retry's 30 seconds short, or add up to a minute to them.
 - The administrator's list goes by the clock, so it's out of order if that was set back. A

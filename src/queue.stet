@@ -269,6 +269,7 @@ pub fn expire_lease(edit state: State, edit tx: Tx, job_id: Str) {
 
   job = state.jobs.get(job_id) else panic("a job is never removed")
   if job.stage is :leased(lease) and tx.now >= lease.expires_at {
+    tx.allow_when_full()  // An expiry is only final once it's saved.
     state.end_attempt(job_id, job, :lease_expired, tx.now)
   }
 }
