@@ -1,6 +1,20 @@
 # Notes
 
 ## Open questions
+- **Should a lease end after 10 real minutes, even if the clock is set back?** It ends when the
+  server's clock reaches the `expires_at` that its worker was given. So setting the clock back an hour
+  adds an hour to each live lease, and revives one whose expiry wasn't saved yet. Timing leases by
+  elapsed time would stop most of that, but a lease could then end before its `expires_at`.
+- **May one worker use all three of a job's attempts?** It may, and it may hold any number of leases.
+  So one that gives up at once can fail nearly the whole queue in a minute, while healthy workers are
+  busy. Publishers pay nothing, but have to submit again. Giving each retry to another worker would
+  stop that, but would strand a job if there's only one.
+- **Is a page with only invisible characters a page?** It's counted and charged, unless they're all
+  spaces, tabs or line ends. So an output that's just a byte order mark finishes its job, for one
+  credit. The alternative is to treat all of Unicode's invisible characters as blank.
+- **How long are finished jobs kept?** For good, in memory, and a job takes up to about 1.3 KB. Once
+  memory is three quarters full, submissions and requests for work get 507. The alternatives are to
+  keep jobs on disk, or to remove old ones, whose references could then be charged again.
 - **Who pays for pages beyond the reservation?** The spec leaves it to the builder. The publisher
   gets the output and pays only what was reserved, so an outside worker can't run up a bill. The
   service bears the difference.
@@ -22,7 +36,7 @@
 5. Only one worker at a time has the right to work on a job. Once its lease has expired it can never
    publish output, even if nobody has taken over.
 6. No other publisher sees my jobs, my outputs or my balance, or gets a reply that depends on them.
-   A worker can fetch my manuscript only while it holds the lease.
+   A worker can start to fetch my manuscript only while it holds the lease.
 7. Only an administrator makes accounts or adds credits, and a payment is credited once.
 8. If I can pay for a job and am within my quota, it's accepted. It gets three attempts before it
    fails, and no job that became ready later is leased ahead of it.
@@ -38,6 +52,7 @@
   may cut a retry's 30 seconds short, or add up to a minute to them.
 - The administrator's list goes by the clock, so it's out of order if that was set back. A
   publisher's own list is always in the order of submission.
+- A manuscript's download that began under a live lease goes on after the lease has ended.
 - An upload that's refused with 400, 415 or 422 doesn't end the lease or use an attempt.
 - Once a lease has published, the same bytes get their receipt again even after `expires_at`. Other
   bytes get 409 `lease_over`, and so does a repeated report of failure.

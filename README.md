@@ -34,7 +34,7 @@ Once it's listening, this takes a job from start to finish:
 
 ## How it works
 - **Documents** are UTF-8 text of up to 16 MiB, with a form feed between pages. A page with only
-  ASCII white space isn't counted. Send the whole document as the body. A part of one
+  spaces, tabs and line ends isn't counted. Send the whole document as the body. A part of one
   (`Content-Range`) gets 400, and a multipart form or a `Content-Encoding` gets 415.
 - **The estimate** is one credit for each 2,000 bytes, or part of that, of each page of the manuscript.
 - **The charge** is one credit for each page of the output, up to the estimate. Further pages are free.
@@ -88,7 +88,8 @@ out a panic. A change that panics saves nothing.
 - Each lease is one attempt. A job gets three at most, and fails only when the third ends with no
   output.
 - A new job is ready at once, and stays so even if the server's clock is set back. A retry is ready
-  30 seconds after its attempt's end was saved, or sooner if the clock is found to have gone back.
+  30 seconds after its attempt's end was saved, by the queue's own clock. That follows the server's,
+  but gains a microsecond on a tie, and skips 30 seconds if it finds that the server's went back.
 - An unfinished job has the manuscript that was submitted, a done one has its output, and no other
   document is kept. So no download looks for a row that's missing. That the file behind a row
   survives a crash is only tested.

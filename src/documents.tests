@@ -5,6 +5,10 @@ expect examined("one").pages == 1
 expect examined("one|two|três").pages == 3
 expect examined("|one|| \t\r\n|two\n|\n").pages == 2
 
+// Only spaces, tabs and line ends are blank. The claims take that from the same library as the
+// code.
+expect examined("\u{b}|\u{a0}|\u{feff}|\u{0}").pages == 4
+
 expect examined("") fails error.Error { code: "no_pages", .. }
 expect examined("| \n|") fails error.Error { code: "no_pages", .. }
 expect examine([0xff, 0xfe]) fails error.Error { code: "not_text", .. }
