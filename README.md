@@ -64,7 +64,8 @@ from the others. Anyone may call `GET /healthz`.
 
 An error is `{"error": CODE, "message": TEXT}`. A lease that has expired or ended gets 409
 `lease_over`, and a document that can't be counted gets 422 `not_text` or `no_pages`. A list is
-`{"items", "next"}`, and takes `?limit=` (up to 200) and `?from=`, which is the last page's `next`.
+`{"items", "next"}`, and takes `?limit=` (up to 200, and 50 without it) and `?from=`, which is the
+last page's `next`.
 
 **Repeating a request is safe.** A submission, an upload or a top-up gets 201 the first time, and 200
 with no further effect however much later it's repeated. The same `reference` with other contents

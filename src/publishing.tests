@@ -126,3 +126,17 @@ test "a job that's submitted between two pages doesn't shift the second" with sc
     expect ann.client.get("/jobs?limit=1&from={next}").text_at("items.0.reference") == "a"
   })
 }
+
+test "a list has 50 items unless it's given a limit" with scenarios {
+  with_server(() => {
+    ann = new_publisher("ann", 100)
+    ids = List.filled_by(51, i => submit(ann, "job{i}", book(1)).text_at("id"))
+    for (client, path) in [(ann.client, "/jobs"), (admin(), "/admin/jobs")] {
+      first = client.get(path)
+      expect first.int_at("items.size") == 50
+      rest = client.get("{path}?from={first.text_at("next")}")
+      expect rest.int_at("items.size") == 1 and rest.text_at("items.0.id") == ids[0]
+      expect rest.json_at("next") == "null"
+    }
+  })
+}
