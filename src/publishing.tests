@@ -140,3 +140,13 @@ test "a list has 50 items unless it's given a limit" with scenarios {
     }
   })
 }
+
+test "a page with nothing to see reserves nothing, and any other is estimated whole"
+    with scenarios {
+  with_server(() => {
+    ann = new_publisher("ann", 100)
+    blank = "\u{3000}\u{200b}\u{b}\u{0}"
+    expect is_refusal(submit(ann, "a", blank), 422, "no_pages")
+    expect submit(ann, "a", "{blank}\u{c}\u{feff}{"a".repeat(1_998)}").int_at("reserved") == 2
+  })
+}

@@ -328,3 +328,18 @@ test "a worker whose token is revoked during an upload can't publish" with scena
     expect reply.status() == 401 and balance(cast.ann) == (4, 6, 0)
   })
 }
+
+test "pages with nothing to see are neither published as a book nor charged" with scenarios {
+  scenarios.run(main.main, settings: server_settings, () => {
+    (ann, wes) = (new_publisher("ann", 100), new_user("wes", "worker"))
+    job = submit(ann, "a", "one\u{c}two\u{c}three").text_at("id")
+    lease = take_lease(wes)
+    expect is_refusal(upload(wes, lease, "\u{feff}"), 422, "no_pages")
+    expect balance(ann) == (97, 3, 0)
+
+    output = "\u{feff}\u{c}one\u{c}\u{a0}\n\u{c}two"
+    receipt = upload(wes, lease, output)
+    expect receipt.status() == 201 and receipt.int_at("verified_pages") == 2
+    expect balance(ann) == (98, 0, 2) and download(ann, job).body == output
+  })
+}
