@@ -9,9 +9,6 @@
   So one that gives up at once can fail nearly the whole queue in a minute, while healthy workers are
   busy. Publishers pay nothing, but have to submit again. Giving each retry to another worker would
   stop that, but would strand a job if there's only one.
-- **Is a page with only invisible characters a page?** It's counted and charged, unless they're all
-  spaces, tabs or line ends. So an output that's just a byte order mark finishes its job, for one
-  credit. The alternative is to treat all of Unicode's invisible characters as blank.
 - **How long are finished jobs kept?** For good, in memory, and a job takes up to about 1.3 KB. Once
   memory is three quarters full, submissions and requests for work get 507. The alternatives are to
   keep jobs on disk, or to remove old ones, whose references could then be charged again.
@@ -31,6 +28,7 @@
 1. I'm charged once at most for a job, however often a request is repeated or the work is retried.
 2. A job that finally fails costs me nothing, and I get its reserved credits back.
 3. I pay for the pages that the service counted in the output, and never more than was reserved.
+   I'm never charged for a blank page.
 4. My balance never goes negative, and each credit that I bought is available, reserved for an
    unfinished job or spent on a finished one.
 5. Only one worker at a time has the right to work on a job. Once its lease has expired it can never

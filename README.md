@@ -33,10 +33,14 @@ Once it's listening, this takes a job from start to finish:
     call $PUBLISHER /balance    # {"available":98,"reserved":0,"spent":2,"purchased":100}
 
 ## How it works
-- **Documents** are UTF-8 text of up to 16 MiB, with a form feed between pages. A page with only
-  spaces, tabs and line ends isn't counted. Send the whole document as the body. A part of one
-  (`Content-Range`) gets 400, and a multipart form or a `Content-Encoding` gets 415.
-- **The estimate** is one credit for each 2,000 bytes, or part of that, of each page of the manuscript.
+- **Documents** are UTF-8 text of up to 16 MiB, with a form feed between pages. They're stored
+  unchanged. Send the whole document as the body. A part of one (`Content-Range`) gets 400, and a
+  multipart form or a `Content-Encoding` gets 415.
+- **A blank page** is neither estimated nor charged. It's one with only these characters: U+0000 to
+  U+0020, U+007F to U+00A0, U+00AD, U+1680, U+2000 to U+200F, U+2028, U+2029, U+202F, U+205F, U+2060,
+  U+3000 and U+FEFF.
+- **The estimate** is one credit for each 2,000 bytes, or part of that, of each of the manuscript's
+  other pages. All of such a page's bytes count.
 - **The charge** is one credit for each page of the output, up to the estimate. Further pages are free.
 - **A lease** lasts 10 minutes, and can't be renewed. The job that has been ready longest goes first.
 - **Retries.** If a lease expires or its worker gives up, the job is offered again 30 seconds later.
@@ -100,6 +104,7 @@ request, and sends what they return, is only tested.
 - A document is accepted if it's UTF-8, fits in 16 MiB and has a page that isn't blank. Its count is
   the number of those pages, and its estimate is a credit for each 2,000 bytes, or part of that, of
   each. So the estimate is at least the count, and at most the count plus one for each 2,000 bytes.
+  Which characters count as blank is only tested, though with every one in Unicode.
 - A submission under a new reference is queued if its estimate can be paid for, and reserves just
   that. A repeat finds the job that it made before, and changes nothing. The quota, or a full disk or
   memory, can still refuse one.

@@ -24,7 +24,7 @@ pub type Examined {
 // Blank pages don't count, so a final form feed or a run of them costs nothing.
 pub fn examine(bytes: [u8]) -> Examined {
   claim if succeeds {
-    result.pages == bytes.split(0x0c).list().count(page => page.any(byte => not byte.is_space()))
+    result.pages == bytes.split(0x0c).list().count(page => has_ink(page))
   }
 
   claim if succeeds {
@@ -40,7 +40,7 @@ pub fn examine(bytes: [u8]) -> Examined {
   claim succeeds
     == (bytes.size <= 16_777_216
       and bytes.utf8() is not none
-      and bytes.split(0x0c).list().any(page => page.any(byte => not byte.is_space())))
+      and bytes.split(0x0c).list().any(page => has_ink(page)))
 
   if bytes.size > max_bytes {
     fail error.new(413, "The document is too large.", code: "too_large")
@@ -54,7 +54,7 @@ pub fn examine(bytes: [u8]) -> Examined {
   for page in bytes.split(page_break) {
     invariant (estimate - pages) * 2_000 + _rest.remaining().sum(left => left.size) <= bytes.size
 
-    if page.all(byte => byte.is_space()) { continue }
+    if is_blank(page) { continue }
     pages += 1
     estimate += page.size.ceil_div(bytes_per_page)
   }
@@ -66,7 +66,26 @@ pub fn examine(bytes: [u8]) -> Examined {
   Examined { sha256: codec.hex(sha256.sha256(bytes)), pages, estimate }
 }
 
+fn is_blank(page: [u8]) -> Bool { page.utf8() is some(text) and text.chars.all(is_invisible) }
+
+// Controls, spaces and marks of no width. README.md has this list too.
+table is_invisible(character: Char) -> Bool {
+  '\u{0}'..='\u{20}'                     => true
+  '\u{7f}'..='\u{a0}'                    => true
+  '\u{ad}' or '\u{1680}'                 => true
+  '\u{2000}'..='\u{200f}'                => true
+  '\u{2028}' or '\u{2029}' or '\u{202f}' => true
+  '\u{205f}' or '\u{2060}'               => true
+  '\u{3000}' or '\u{feff}'               => true
+  else                                   => false
+}
+
 // A page that isn't blank takes a credit for each 2,000 bytes, or part of that.
 spec fn estimate_of(page: [u8]) -> Int {
-  if page.any(byte => not byte.is_space()) { (page.size + 1_999) / 2_000 } else { 0 }
+  if has_ink(page) { (page.size + 1_999) / 2_000 } else { 0 }
+}
+
+spec fn has_ink(page: [u8]) -> Bool {
+  text = page.utf8() else return true
+  text.char_list().any(character => not is_invisible(character))
 }
