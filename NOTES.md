@@ -54,6 +54,8 @@
 - An upload that's refused with 400, 415 or 422 doesn't end the lease or use an attempt.
 - Once a lease has published, the same bytes get their receipt again even after `expires_at`. Other
   bytes get 409 `lease_over`, and so does a repeated report of failure.
+- A job from when invisible pages counted keeps its estimate and its charge, and a repeat of its
+  submission or its upload still gets 200.
 - Someone else's job or lease gets 404, as if it didn't exist.
 - A job's reference is its publisher's own, and stays used even if the job fails. To try that
   manuscript again, submit it under a new reference.

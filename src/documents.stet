@@ -63,8 +63,10 @@ pub fn examine(bytes: [u8]) -> Examined {
     fail error.new(422, "The document has only blank pages.", code: "no_pages")
   }
 
-  Examined { sha256: codec.hex(sha256.sha256(bytes)), pages, estimate }
+  Examined { sha256: hash(bytes), pages, estimate }
 }
+
+pub fn hash(bytes: [u8]) -> Text { codec.hex(sha256.sha256(bytes)) }
 
 fn is_blank(page: [u8]) -> Bool { page.utf8() is some(text) and text.chars.all(is_invisible) }
 

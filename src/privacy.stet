@@ -85,6 +85,22 @@ pub fn submission_is_private(
   proof_only(identical(first, second))
 }
 
+// POST /jobs, with a manuscript that has no pages
+pub fn blank_submission_is_private(
+  a: State,
+  b: State,
+  publisher: Str,
+  reference: Str,
+  sha256: Str,
+) -> ProofOnly<Bool> fails nothing {
+  proved require a.has_same_rows_of(publisher, b)
+  claim result
+
+  first = publishing.reply_to_blank(a, publisher, reference, sha256)
+  second = publishing.reply_to_blank(b, publisher, reference, sha256)
+  proof_only(identical(first, second))
+}
+
 // Whether `ids` is in descending order, and leaves out one of `others` only if it's full of newer
 // ids.
 spec fn has_newest_of(ids: [Text], others: [Text], limit: Int) -> Bool {

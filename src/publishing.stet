@@ -68,12 +68,18 @@ fn view(id: Str, job: Job) -> JobView {
 data Submission is http.Query { reference: Label }
 
 fn create(publisher: Publisher, request: Request, sent: Submission, body: http.Body) -> Response {
-  manuscript = uploads.examine(request, body)
   owner = publisher.caller.id
+  manuscript = uploads.examine(request, body) catch refusal {
+    return uploads.answer_refused(request, body, refusal, (state, sha256) => {
+      reply_to_blank(state, owner, sent.reference, sha256)
+    })
+  }
 
   // A repeat is answered before its file is written, so that it works even when there's no room.
-  earlier =
-    database.read(request, state => reply_to_repeat(state, owner, sent.reference, manuscript))
+  earlier = database.read(
+    request,
+    state => reply_to_repeat(state, owner, sent.reference, manuscript.sha256),
+  )
   if earlier is some(reply) { return reply }
 
   uploads.save(publisher.caller, owner, body, (state, tx, file) => {
@@ -81,14 +87,14 @@ fn create(publisher: Publisher, request: Request, sent: Submission, body: http.B
   })
 }
 
-fn reply_to_repeat(
-  state: State,
-  publisher: Str,
-  reference: Str,
-  manuscript: Examined,
-) -> Response? {
-  (id, job) = try state.earlier_submission(publisher, reference, manuscript)
+fn reply_to_repeat(state: State, publisher: Str, reference: Str, sha256: Str) -> Response? {
+  (id, job) = try state.earlier_submission(publisher, reference, sha256)
   http.json_of(200, view(id, job))
+}
+
+// Unless it's a repeat, a blank manuscript is refused as blank, even if its reference is taken.
+pub fn reply_to_blank(state: State, publisher: Str, reference: Str, sha256: Str) -> Response? {
+  reply_to_repeat(state, publisher, reference, sha256) catch _ { none }
 }
 
 pub fn accept(
@@ -121,7 +127,9 @@ pub fn accept(
   claim if not (old state).is_unused(tx.user_id, reference) { identical(state, old state) }
 
   // Its twin may have been saved while its file was written.
-  if reply_to_repeat(state, tx.user_id, reference, manuscript) is some(reply) { return reply }
+  if reply_to_repeat(state, tx.user_id, reference, manuscript.sha256) is some(reply) {
+    return reply
+  }
 
   (id, job) = state.submit(tx, reference, manuscript, file, salt)
   http.json_of(201, view(id, job))

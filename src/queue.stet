@@ -3,18 +3,13 @@
 part of state
 
 // Returns the job that this same submission made earlier, if it's a repeat.
-pub fn State.earlier_submission(
-  self,
-  publisher: Str,
-  reference: Str,
-  manuscript: Examined,
-) -> (Text, Job)? {
+pub fn State.earlier_submission(self, publisher: Str, reference: Str, sha256: Str) -> (Text, Job)? {
   // A reference that the publisher hasn't used is free, whoever else has.
   claim if @is_unused(publisher, reference) { succeeds and result is none }
 
   claim every id: Text {
     if @is_named(id, publisher, reference) {
-      if @jobs.row(id)?.manuscript_sha256 == some(manuscript.sha256) {
+      if @jobs.row(id)?.manuscript_sha256 == some(sha256) {
         succeeds and result is some((found, job)) and found == id and @jobs.row(id) == some(job)
       } else {
         fails
@@ -23,7 +18,7 @@ pub fn State.earlier_submission(
   }
 
   (id, job) = try @jobs.find(it => it.reference, (publisher, reference))
-  if job.manuscript_sha256 != manuscript.sha256 {
+  if job.manuscript_sha256 != sha256 {
     fail error.conflict("Another manuscript has that reference.", code: "reference_taken")
   }
 
@@ -205,15 +200,22 @@ pub fn State.earlier_delivery(
     fails or result is none
   }
 
-  (_, job) = @granted_job(lease_id, worker)
-  if job.stage is :done(delivery)
-      and delivery.lease_id == lease_id
-      and delivery.output_sha256 == output.sha256 {
-    return delivery
-  }
-
+  if @delivery_of(lease_id, worker, output.sha256) is some(delivery) { return delivery }
   _ = @held(lease_id, worker, now)
   none
+}
+
+// Returns what this worker delivered under this lease, if that had this SHA-256.
+pub fn State.delivery_of(self, lease_id: Str, worker: Str, sha256: Str) -> Delivery? {
+  claim if @published_by(lease_id, worker) is some(delivery) and delivery.output_sha256 == sha256 {
+    result == some(delivery)
+  } else {
+    result is none
+  }
+
+  (_, job) = @granted_job(lease_id, worker) catch _ { return none }
+  :done(delivery) = job.stage else return none
+  if delivery.lease_id == lease_id and delivery.output_sha256 == sha256 { delivery } else { none }
 }
 
 // Publishes the caller's output, charges for it and releases the rest of the reservation.

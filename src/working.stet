@@ -85,7 +85,11 @@ fn receipt(status: http.Success, delivery: Delivery) -> Response {
 }
 
 fn upload_output(worker: Worker, request: Request, id: Str, body: http.Body) -> Response {
-  output = uploads.examine(request, body)
+  output = uploads.examine(request, body) catch refusal {
+    return uploads.answer_refused(request, body, refusal, (state, sha256) => {
+      receipt(200, try state.delivery_of(id, worker.caller.id, sha256))
+    })
+  }
 
   // This saves writing a file for a repeat, or for a lease that's over.
   now = Clock.now()

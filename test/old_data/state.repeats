@@ -1,0 +1,2 @@
+v‰¯%ÃUôaÜÿ`#ˆºyÜ®u
+>\¬š-g‘UÝ¸„Ê
