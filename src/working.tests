@@ -2,7 +2,7 @@ import json
 import tasks
 import time
 import server/scenarios {
-  becomes_true, count_files_containing, kill, move_clock, set_disk_fault, start, wait,
+  Reply, becomes_true, count_files_containing, kill, move_clock, set_disk_fault, start, wait,
 }
 import ./clients {
   User, admin, ask_for_job, balance, download, upload, give_up, book, is_refusal, new_publisher,
@@ -341,5 +341,36 @@ test "pages with nothing to see are neither published as a book nor charged" wit
     receipt = upload(wes, lease, output)
     expect receipt.status() == 201 and receipt.int_at("verified_pages") == 2
     expect balance(ann) == (98, 0, 2) and download(ann, job).body == output
+  })
+}
+
+fn fetch(worker: User, lease: Str) -> Reply { worker.client.get("/leases/{lease}/manuscript") }
+
+test "a lease ends after 10 real minutes, though the clock was set back" with scenarios {
+  with_job(cast => {
+    lease = take_lease(cast.wes)
+    move_clock(-1h)
+    wait(9m)
+    expect fetch(cast.wes, lease).status() == 200
+    wait(1m)
+    if each(true, false) {
+      expect is_refusal(upload(cast.wes, lease, book(2)), 409, "lease_over")
+    }
+
+    expect balance(cast.ann) == (4, 6, 0)
+    wait(1m)
+    expect ask_for_job(cast.will).int_at("attempt") == 2
+  })
+}
+
+test "a lease that was refused as over stays over when the clock is set back" with scenarios {
+  with_job(cast => {
+    lease = take_lease(cast.wes)
+    move_clock(10m)
+    expect is_refusal(upload(cast.wes, lease, book(2)), 409, "lease_over")
+    move_clock(-5m)
+    expect is_refusal(upload(cast.wes, lease, book(2)), 409, "lease_over")
+    expect is_refusal(fetch(cast.wes, lease), 409, "lease_over")
+    expect is_refusal(give_up(cast.wes, lease), 409, "lease_over")
   })
 }
