@@ -2,7 +2,8 @@ import json
 import tasks
 import time
 import server/scenarios {
-  Reply, becomes_true, count_files_containing, kill, move_clock, set_disk_fault, start, wait,
+  Reply, becomes_true, count_files_containing, kill, move_clock, power_loss, set_disk_fault, start,
+  wait,
 }
 import ./clients {
   User, admin, ask_for_job, balance, download, upload, give_up, book, is_refusal, new_publisher,
@@ -372,5 +373,120 @@ test "a lease that was refused as over stays over when the clock is set back" wi
     expect is_refusal(upload(cast.wes, lease, book(2)), 409, "lease_over")
     expect is_refusal(fetch(cast.wes, lease), 409, "lease_over")
     expect is_refusal(give_up(cast.wes, lease), 409, "lease_over")
+  })
+}
+
+type LeaseUse = download | publish | report
+
+fn LeaseUse.by(self, worker: User, lease: Str) -> Reply {
+  match self {
+    :download => fetch(worker, lease)
+    :publish => upload(worker, lease, book(2))
+    :report => give_up(worker, lease)
+  }
+}
+
+table Shift    | by: Duration {
+  back_an_hour | -1h
+  back_5m      | -5m
+  back_20s     | -20s
+  ahead_5m     | 5m
+  ahead_10m    | 10m
+}
+
+type LeaseStep = pass_3m | set_clock(Shift) | try_to(LeaseUse) | fill_disk | free_disk
+
+// A scene's full disk saves nothing at all, so a lease that's over then is over only in memory.
+test "a lease is live just until the clock or real time first ends it" (steps: List<LeaseStep>)
+    with scenarios {
+  set_time_limit(120s)
+  with_job(cast => {
+    given = ask_for_job(cast.wes)
+    (lease, given_at) = (given.text_at("id"), Clock.monotonic())
+    expires_at = time.parse(given.text_at("expires_at")) else panic("it isn't a time")
+
+    // The server sees the clock when it's asked, or as time passes.
+    var is_over = false
+    for step in steps + [:free_disk, :try_to(:download)] {
+      if step is :pass_3m { wait(3m) }
+      if step is :pass_3m | :try_to(_) {
+        is_over = is_over or server_time() >= expires_at or Clock.monotonic() - given_at >= 10m
+      }
+
+      match step {
+        :pass_3m => {}
+        :set_clock(shift) => move_clock(shift.by)
+        :try_to(action) => if is_over {
+          expect is_refusal(action.by(cast.wes, lease), 409, "lease_over")
+        } else {
+          expect fetch(cast.wes, lease).status() == 200
+        }
+        :fill_disk => set_disk_fault(:full, optional: true)
+        :free_disk => set_disk_fault(:ok)
+      }
+    }
+
+    expect upload(cast.wes, lease, book(2)).status() == if is_over { 409 } else { 201 }
+    wait(3m)
+    expect show_job(cast.ann, cast.job).text_at("status") == if is_over { "queued" } else { "done" }
+    expect balance(cast.ann) == if is_over { (4, 6, 0) } else { (8, 0, 2) }
+  })
+}
+
+test "however a lease was refused, it stays over, on a full disk or after a restart"
+    with scenarios {
+  (first, is_disk_full) = (each(LeaseUse.all), each(true, false))
+  with_job(cast => {
+    lease = take_lease(cast.wes)
+    if is_disk_full { set_disk_fault(:full, optional: true) }
+    move_clock(10m)
+    expect is_refusal(first.by(cast.wes, lease), 409, "lease_over")
+    move_clock(-5m)
+    if is_disk_full {
+      set_disk_fault(:ok)
+    } else {
+      power_loss()
+      start([])
+    }
+
+    for action in LeaseUse.all {
+      expect is_refusal(action.by(cast.wes, lease), 409, "lease_over")
+    }
+  })
+}
+
+test "an upload that's being saved when its lease is refused can't publish" with scenarios {
+  with_job(cast => {
+    lease = take_lease(cast.wes)
+    (uploaded, is_refused_first) = simulate(only: [], () => {
+      tasks.all(
+        () => upload(cast.wes, lease, book(2)),
+        () => {
+          move_clock(10m)
+          status = fetch(cast.wes, lease).status()
+          move_clock(-5m)
+          status == 409 and show_job(cast.ann, cast.job).text_at("status") != "done"
+        },
+      )
+    })
+
+    if is_refused_first { expect is_refusal(uploaded, 409, "lease_over") }
+    expect balance(cast.ann) == if uploaded.status() == 201 { (8, 0, 2) } else { (4, 6, 0) }
+  })
+}
+
+test "after a restart, a lease has what the clock then leaves it, up to 10 minutes" with scenarios {
+  (before_start, left) = each((0s, 6m), (-1h, 10m))
+  with_job(cast => {
+    lease = take_lease(cast.wes)
+    wait(4m)
+    kill()
+    move_clock(before_start)
+    start([])
+    move_clock(-1h)
+    wait(left - 5s)
+    expect fetch(cast.wes, lease).status() == 200
+    wait(5s)
+    expect is_refusal(upload(cast.wes, lease, book(2)), 409, "lease_over")
   })
 }
