@@ -1,10 +1,6 @@
 # Notes
 
 ## Open questions
-- **Should a lease end after 10 real minutes, even if the clock is set back?** It ends when the
-  server's clock reaches the `expires_at` that its worker was given. So setting the clock back an hour
-  adds an hour to each live lease, and revives one whose expiry wasn't saved yet. Timing leases by
-  elapsed time would stop most of that, but a lease could then end before its `expires_at`.
 - **May one worker use all three of a job's attempts?** It may, and it may hold any number of leases.
   So one that gives up at once can fail nearly the whole queue in a minute, while healthy workers are
   busy. Publishers pay nothing, but have to submit again. Giving each retry to another worker would
@@ -32,7 +28,8 @@
 4. My balance never goes negative, and each credit that I bought is available, reserved for an
    unfinished job or spent on a finished one.
 5. Only one worker at a time has the right to work on a job. Once its lease has expired it can never
-   publish output, even if nobody has taken over.
+   publish output, even if nobody has taken over. While the service runs, no setting of the clock
+   lets a lease publish after 10 real minutes, or after it was refused as over.
 6. No other publisher sees my jobs, my outputs or my balance, or gets a reply that depends on them.
    A worker can start to fetch my manuscript only while it holds the lease.
 7. Only an administrator makes accounts or adds credits, and a payment is credited once.
@@ -43,9 +40,12 @@
 ## Other rules that a user would notice
 - A lease is over at the instant of `expires_at`. An upload has to be received, examined and accepted
   before then, so one that only started in time is refused.
-- Time is the server's clock. While the server runs, an expiry is saved within seconds, and from then
-  on setting the clock back doesn't undo it. On a full disk that uses the store's reserve of about
-  1 MB, which revoking a token also needs.
+- The server looks at the clock every second, and at each use of a lease. A lease ends once the clock
+  is seen at its `expires_at`, even if it's then set back.
+- On a full disk, saving an expiry uses the store's reserve of about 1 MB, which revoking a token also
+  needs.
+- If memory is full when the server starts, a lease from before gets 503 and doesn't expire until
+  there's room to time it.
 - New jobs are leased in the order that they were accepted, whatever the clock does. Setting it back
   may cut a retry's 30 seconds short, or add up to a minute to them.
 - The administrator's list goes by the clock, so it's out of order if that was set back. A

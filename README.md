@@ -42,7 +42,12 @@ Once it's listening, this takes a job from start to finish:
 - **The estimate** is one credit for each 2,000 bytes, or part of that, of each of the manuscript's
   other pages. All of such a page's bytes count.
 - **The charge** is one credit for each page of the output, up to the estimate. Further pages are free.
-- **A lease** lasts 10 minutes, and can't be renewed. The job that has been ready longest goes first.
+- **A lease** can't be renewed. It ends when the server's clock reaches its `expires_at`, or 10 real
+  minutes after it was given, whichever is first. Once it has been refused as over, it stays over.
+- **Real time can't be known across a restart.** A lease whose end wasn't saved then has whatever the
+  clock leaves it, up to 10 real minutes. So if the clock was set back, a restart can lengthen a
+  lease, or revive one whose expiry wasn't saved.
+- **The queue.** The job that has been ready longest goes first.
 - **Retries.** If a lease expires or its worker gives up, the job is offered again 30 seconds later.
   After three such attempts it has failed, and costs nothing.
 
@@ -89,7 +94,8 @@ out a panic. A change that panics saves nothing.
 - Only a queued job is leased, for 10 minutes, under an id that was never used before. Until that
   lease expires, nobody but its worker changes the job.
 - An output is published once, by the job's current leaseholder, before the lease expires by the
-  server's clock.
+  server's clock, and before its timer has stopped. A timer stops only once its lease has expired or
+  by its worker's own request, and is never restarted or put back while the server runs.
 - Each lease is one attempt. A job gets three at most, and fails only when the third ends with no
   output.
 - A new job is ready at once, and stays so even if the server's clock is set back. A retry is ready
@@ -99,8 +105,8 @@ out a panic. A change that panics saves nothing.
   document is kept. So no download looks for a row that's missing. That the file behind a row
   survives a crash is only tested.
 
-**Proved of the functions that the routes call.** That a route passes them the real caller, time and
-request, and sends what they return, is only tested.
+**Proved of the functions that the routes call.** That a route passes them the true caller, clock,
+real time and request, and sends what they return, is only tested.
 - A document is accepted if it's UTF-8, fits in 16 MiB and has a page that isn't blank. Its count is
   the number of those pages, and its estimate is a credit for each 2,000 bytes, or part of that, of
   each. So the estimate is at least the count, and at most the count plus one for each 2,000 bytes.
@@ -111,12 +117,15 @@ request, and sends what they return, is only tested.
 - A new payment within the limit adds its credits, and a repeat changes nothing. One is confirmed only
   if its reference is recorded for that publisher and that amount.
 - If any job is ready, a worker who asks gets the one that has been ready longest. The lease is live
-  until exactly the `expires_at` that the worker is given, unless the worker ends it.
+  just while the clock is before the `expires_at` that the worker is given, and 10 real minutes
+  haven't passed, until its timer stops or the worker ends it.
 - An output is accepted just when its lease is live. That charges its count, or the job's estimate if
   that's less, and never lowers anyone's available credits. Any other upload changes nothing, and
   gets a receipt just if that worker published the same bytes under that lease.
-- Giving up a live lease queues the job again or fails it, and so does the step that ends an expired
-  one. That this step is run on time is only tested.
+- After the step that follows a refusal, the lease isn't live at any time. That each route takes this
+  step before it answers `lease_over` is only tested.
+- Giving up a live lease queues the job again or fails it, and so do the steps that stop an expired
+  one's timer and save its expiry. That those are run on time is only tested.
 - A manuscript is given just to a live lease's worker. A publisher is given each of their own jobs,
   and each done one's output, and nobody else's.
 - A page of a publisher's list has just their own jobs, in the order of their ids. It leaves out only

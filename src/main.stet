@@ -10,6 +10,7 @@ import server/saved_state
 import ./access
 import ./accounts
 import ./billing
+import ./expiry
 import ./privacy
 import ./publishing
 import ./state { admin_rank, database }
@@ -45,6 +46,7 @@ fn serve(limits: saved_state.Options) {
   // Check the settings first, since opening the data may upgrade it, and that can't be undone.
   http_config.validate(host)
   with saved_state.Store = database.open(limits) {
+    expiry.resume_timers() catch e { Log.line("some leases have no timers yet: {e}") }
     cores.each(config.core_count(port), _ => {
       http.serve(
         host,

@@ -128,7 +128,7 @@ pub fn State.own_output(self, publisher: Str, id: Str) -> File {
 pub data Held { job_id: Text, job: Job, lease: Lease }
 
 // Leases the job that has been ready longest to the caller. Returns none if no job is ready.
-pub fn State.lease_next(edit self, edit tx: Tx) -> Held? {
+pub fn State.lease_next(edit self, edit tx: Tx, real_time: MonotonicTime) -> Held? {
   claim is_one_tick(old @clock, @clock, tx.now)
 
   // If any job is ready, the caller gets one, and none has been ready for longer than that one.
@@ -153,6 +153,7 @@ pub fn State.lease_next(edit self, edit tx: Tx) -> Held? {
   job.attempts += 1
   @jobs.put(job_id, job)
   @grants.insert(lease.id, Grant { job_id, worker: tx.user_id })
+  @timers.insert(job_id, Timer { expires_at: lease.expires_at, deadline: real_time + lease_length })
   Held { job_id, job, lease }
 }
 
@@ -165,20 +166,30 @@ fn State.granted_job(self, lease_id: Str, worker: Str) -> (Text, Job) {
 }
 
 // Fails with 409 if the lease is over.
-fn State.held(self, lease_id: Str, worker: Str, now: Moment) -> Held {
+fn State.held(self, lease_id: Str, worker: Str, now: Moment, real_time: MonotonicTime) -> Held {
   (job_id, job) = @granted_job(lease_id, worker)
-  lease = job.live_lease(lease_id, worker, now)
-    else fail error.conflict("The lease has expired or ended.", code: "lease_over")
-  Held { job_id, job, lease }
+  if job.live_lease(lease_id, worker, now) is some(lease)
+      and @timers.get(job_id) is some(timer)
+      and timer.has_time_left(now, real_time) {
+    return Held { job_id, job, lease }
+  }
+
+  fail error.conflict("The lease has expired or ended.", code: "lease_over")
 }
 
-pub fn State.leased_manuscript(self, lease_id: Str, worker: Str, now: Moment) -> File {
-  claim succeeds == @is_live(lease_id, worker, now)
+pub fn State.leased_manuscript(
+  self,
+  lease_id: Str,
+  worker: Str,
+  now: Moment,
+  real_time: MonotonicTime,
+) -> File {
+  claim succeeds == @is_live(lease_id, worker, now, real_time)
   claim if succeeds {
     @grants.row(lease_id) is some(grant) and @manuscripts.row(grant.job_id) == some(result)
   }
 
-  @manuscripts.get(@held(lease_id, worker, now).job_id)
+  @manuscripts.get(@held(lease_id, worker, now, real_time).job_id)
     else panic("an unfinished job has its manuscript")
 }
 
@@ -190,9 +201,10 @@ pub fn State.earlier_delivery(
   worker: Str,
   output: Examined,
   now: Moment,
+  real_time: MonotonicTime,
 ) -> Delivery? {
   // Every upload gets here before `deliver`, so this mustn't turn a live lease away.
-  claim (succeeds and result is none) == @is_live(lease_id, worker, now)
+  claim (succeeds and result is none) == @is_live(lease_id, worker, now, real_time)
   claim if @published_by(lease_id, worker) is some(delivery)
       and delivery.output_sha256 == output.sha256 {
     succeeds and result == some(delivery)
@@ -201,7 +213,7 @@ pub fn State.earlier_delivery(
   }
 
   if @delivery_of(lease_id, worker, output.sha256) is some(delivery) { return delivery }
-  _ = @held(lease_id, worker, now)
+  _ = @held(lease_id, worker, now, real_time)
   none
 }
 
@@ -225,11 +237,12 @@ pub fn State.deliver(
   lease_id: Str,
   output: Examined,
   take file: File,
+  real_time: MonotonicTime,
 ) -> Delivery {
   require file.sha256 == output.sha256
 
   // It's refused just when the lease isn't the caller's, or is over.
-  claim succeeds == (old self).is_live(lease_id, tx.user_id, tx.now)
+  claim succeeds == (old self).is_live(lease_id, tx.user_id, tx.now, real_time)
   claim if succeeds {
     result.pages == output.pages and result.output_sha256 == output.sha256
   }
@@ -241,37 +254,38 @@ pub fn State.deliver(
     @available_to(publisher) >= (old self).available_to(publisher)
   }
 
-  Held { job_id, job, lease } = @held(lease_id, tx.user_id, tx.now)
+  Held { job_id, job, lease } = @held(lease_id, tx.user_id, tx.now, real_time)
   delivery = job.delivery_of(lease, output)
   @settle(job_id, job, charge: delivery.charged)
   @jobs.put(job_id, Job { ..job, stage: :done(delivery) })
   @outputs.insert(job_id, file)
+  @timers.remove(job_id)
   delivery
 }
 
 // Ends the caller's lease, since they can't convert the manuscript.
-pub fn State.give_up(edit self, tx: Tx, lease_id: Str, reason: Str) {
-  claim succeeds == (old self).is_live(lease_id, tx.user_id, tx.now)
+pub fn State.give_up(edit self, tx: Tx, lease_id: Str, reason: Str, real_time: MonotonicTime) {
+  claim succeeds == (old self).is_live(lease_id, tx.user_id, tx.now, real_time)
   claim if succeeds {
     @grants.row(lease_id) is some(grant)
       and @jobs.row(grant.job_id)?.stage is some(:queued(_) | :failed)
   }
 
-  held = @held(lease_id, tx.user_id, tx.now)
+  held = @held(lease_id, tx.user_id, tx.now, real_time)
   @end_attempt(held.job_id, held.job, :reported(reason), tx.now)
 }
 
-// The step that runs when a job's lease is due to end. It may run late, so nothing relies on it to
+// The step that runs once a lease's timer has stopped. It may run late, so nothing relies on it to
 // stop the worker.
 pub fn expire_lease(edit state: State, edit tx: Tx, job_id: Str) {
-  claim if (old state).jobs.row(job_id)?.stage is some(:leased(lease))
-      and lease.expires_at <= tx.now {
+  claim if (old state).jobs.row(job_id)?.stage is some(:leased(_))
+      and (old state).is_stopped(job_id) {
     state.jobs.row(job_id)?.stage is some(:queued(_) | :failed)
   }
 
   job = state.jobs.get(job_id) else panic("a job is never removed")
-  if job.stage is :leased(lease) and tx.now >= lease.expires_at {
-    tx.allow_when_full()  // An expiry is only final once it's saved.
+  if job.stage is :leased(_) and state.is_stopped(job_id) {
+    tx.allow_when_full()  // An expiry only outlasts a restart once it's saved.
     state.end_attempt(job_id, job, :lease_expired, tx.now)
   }
 }
@@ -281,6 +295,7 @@ fn State.end_attempt(edit self, job_id: Str, leased: Job, take setback: Setback,
   job = leased.after_setback(setback, @clock.time)
   if job.stage is :failed { @settle(job_id, job, charge: 0) }
   @jobs.put(job_id, job)
+  @timers.remove(job_id)
 }
 
 // Ends a finished job's reservation, and deletes its manuscript.
@@ -289,14 +304,25 @@ fn State.settle(edit self, job_id: Str, job: Job, charge: Credits) {
   @manuscripts.remove(job_id)
 }
 
-// Whether the lease is this worker's, is still the one on its job, and hasn't expired.
-pub spec fn State.is_live(self, lease_id: Str, worker: Str, now: Moment) -> Bool {
+// Whether the lease is this worker's, is still the one on its job, and hasn't expired by the
+// clock or in real time.
+pub spec fn State.is_live(
+  self,
+  lease_id: Str,
+  worker: Str,
+  now: Moment,
+  real_time: MonotonicTime,
+) -> Bool {
   @grants.row(lease_id) is some(grant)
     and grant.worker == worker
     and @jobs.row(grant.job_id)?.stage is some(:leased(lease))
     and lease.id == lease_id
     and lease.worker == worker
     and now < lease.expires_at
+    and @timers.row(grant.job_id) is some(timer)
+    and timer.stopped_at is none
+    and now < timer.expires_at
+    and real_time < timer.deadline
 }
 
 // What this worker delivered under this lease, if that's what finished its job.

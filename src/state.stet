@@ -1,5 +1,5 @@
 // The stored data, and the rules that every change to it has to follow.
-part queue, validity
+part queue, timers, validity
 
 import error
 import server/attachments { File }
@@ -42,7 +42,7 @@ pub data JobIndexes {
   publisher: store.Index<Text>,
   reference: store.Index<(Text, Text)>,
   ready_at: store.Index<Moment>,
-  lease_ends: store.Due,
+  lease_ends: store.Index<Moment>,
 }
 
 pub JobIndexes is store.Indexes<Text, Job> {
@@ -66,6 +66,8 @@ pub type State {
   manuscripts: store.Table<Text, File> = store.Table(),  // by job
   outputs: store.Table<Text, File> = store.Table(),      // by job
   pub readonly clock: QueueClock = QueueClock.new(),
+  // by job
+  pub readonly timers: store.Table<Text, Timer, store.Unsaved, TimerIndexes> = store.Table(),
 }
 
 pub State is store.Tables
@@ -125,7 +127,7 @@ pub State is saved_state.Stored {
 
   fn rules(before: State, after: State, edit tx: Tx) {
     // A new table won't compile until it's listed here.
-    State { accounts, balances, top_ups, jobs, grants, manuscripts, outputs, clock } = after
+    State { accounts, balances, top_ups, jobs, grants, manuscripts, outputs, clock, timers } = after
     is_admin = tx.role == admin_rank
 
     accounts_by_admin = accounts.all_changes(before.accounts, (_, _, _) => is_admin)
@@ -189,7 +191,8 @@ pub State is saved_state.Stored {
 
     tx.guard_rule("only a worker takes a lease", only_workers)
 
-    leases_last = jobs.all_changes(before.jobs, (_, was, _) => respects_lease(was, tx))
+    leases_last =
+      jobs.all_changes(before.jobs, (id, was, _) => respects_lease(was, before.timers.get(id), tx))
     kept_leases_last =
       tx.keeps_rule("until a lease expires, only its worker changes the job", leases_last)
     proved require kept_leases_last
@@ -199,7 +202,8 @@ pub State is saved_state.Stored {
     proved require kept_ends_are_final
 
     done_in_time = jobs.all_changes(before.jobs, (id, was, job) => {
-      job?.stage is not some(:done(_)) or (is_callers_live_lease(was, tx) and outputs.has(id))
+      job?.stage is not some(:done(_))
+        or (is_callers_live_lease(was, before.timers.get(id), tx) and outputs.has(id))
     })
 
     kept_done_in_time = tx.keeps_rule(
@@ -210,7 +214,7 @@ pub State is saved_state.Stored {
 
     published_once = outputs.all_changes(before.outputs, (id, was, file) => {
       was is none
-        and is_callers_live_lease(before.jobs.get(id), tx)
+        and is_callers_live_lease(before.jobs.get(id), before.timers.get(id), tx)
         and is_output_of(file, jobs.get(id))
     })
 
@@ -290,6 +294,20 @@ pub State is saved_state.Stored {
       tx.keeps_rule("each lease has a new grant of its own, which is final", grants_follow_leases)
     proved require kept_grants_follow_leases
 
+    timers_follow_leases = jobs.all_changes(before.jobs, (id, was, job) => {
+      (lease_of(was) is none and lease_of(job) is none)
+        or timers.has(id) == (lease_of(job) is not none)
+    })
+      and timers.all_changes(before.timers, (id, was, timer) => {
+        is_timed_fairly(was, timer, lease_of(jobs.get(id)), tx)
+      })
+
+    kept_timers_follow_leases = tx.keeps_rule(
+      "a lease's timer runs until it expires, and is never restarted or put back",
+      timers_follow_leases,
+    )
+    proved require kept_timers_follow_leases
+
     // Only the tests that break a rule on purpose skip this. package.stet lets nothing else.
     if not tx.skips_proof {
       proved require if before.is_valid() { after.is_valid() }
@@ -322,13 +340,28 @@ fn is_leased_fairly(before: Job?, after: Job?, tx: Tx) -> Bool {
     and lease.expires_at - tx.now == 10m
 }
 
-fn respects_lease(before: Job?, tx: Tx) -> Bool {
+fn respects_lease(before: Job?, timer: Timer?, tx: Tx) -> Bool {
   some(:leased(lease)) = before?.stage else return true
-  lease.worker == tx.user_id or tx.now >= lease.expires_at
+  lease.worker == tx.user_id or (timer is some(known) and known.stopped_at is not none)
 }
 
-fn is_callers_live_lease(before: Job?, tx: Tx) -> Bool {
-  before?.stage is some(:leased(lease)) and lease.worker == tx.user_id and tx.now < lease.expires_at
+fn is_callers_live_lease(before: Job?, timer: Timer?, tx: Tx) -> Bool {
+  some(:leased(lease)) = before?.stage else return false
+  is_running = timer is some(known) and known.stopped_at is none
+  lease.worker == tx.user_id and tx.now < lease.expires_at and is_running
+}
+
+fn lease_of(job: Job?) -> Lease? {
+  if job?.stage is some(:leased(lease)) { lease } else { none }
+}
+
+// This one is given a timer before and after, and the lease that its job has after.
+fn is_timed_fairly(before: Timer?, after: Timer?, lease: Lease?, tx: Tx) -> Bool {
+  timer = after else return lease is none
+  was = before else return lease?.expires_at == some(timer.expires_at) and timer.stopped_at is none
+  stopped_at = timer.stopped_at else return false
+  has_expired = tx.now >= was.expires_at or stopped_at >= was.deadline
+  was == Timer { ..timer, stopped_at: none } and (has_expired or lease?.worker == some(tx.user_id))
 }
 
 fn is_output_of(file: File?, after: Job?) -> Bool {

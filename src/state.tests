@@ -3,8 +3,11 @@
 import system { FakeDisk }
 import tasks
 import server/http
-import server/jobs
 import server/rules
+import ./expiry
+
+// The real time at which these tests do everything, unless they say otherwise.
+const start = MonotonicTime.distant_past() + 1h
 
 fn tx_of(user_id: Str, now: Moment = Moment.epoch()) -> Tx {
   saved_state.fake_tx(user_id, now, role: if user_id == "root" { admin_rank } else { 0 })
@@ -93,7 +96,7 @@ fn with_job() -> State {
 
 fn lease(edit state: State, worker: Str) {
   var tx = tx_of(worker)
-  expect state.lease_next(edit tx) is not none
+  expect state.lease_next(edit tx, start) is not none
 }
 
 // Wes has had the lease on Ann's job since the epoch.
@@ -147,17 +150,29 @@ test "only a worker takes a lease" {
 fn requeue(edit state: State, now: Moment = Moment.epoch()) {
   state.clock.tick(now)
   queue_for(edit state, state.clock.time + 30s)
+  state.timers.clear()
 }
 
 fn queue_for(edit state: State, ready_at: Moment) {
   edit_job(edit state, job => job.stage = :queued(ready_at))
 }
 
+fn edit_timer(edit state: State, make_edit: fn(edit Timer)) {
+  expect state.timers.update(state.job_id(), make_edit)
+}
+
+fn with_stopped_timer() -> State {
+  var state = with_lease()
+  edit_timer(edit state, timer => timer.stopped_at = start)
+  state
+}
+
 test "until a lease expires, only its worker changes the job" {
-  expiry = Moment.epoch() + 10m
+  ends = Moment.epoch() + 10m
   expect broken_rule(with_lease(), tx_of("wes"), state => requeue(edit state)) == ""
-  expect broken_rule(with_lease(), tx_of("", expiry), state => requeue(edit state, expiry)) == ""
-  expect broken_rule(with_lease(), tx_of("will", expiry - 1ms), state => requeue(edit state))
+  expect broken_rule(with_stopped_timer(), tx_of("", ends), state => requeue(edit state, ends))
+    == ""
+  expect broken_rule(with_lease(), tx_of("will", ends - 1ms), state => requeue(edit state))
     == "until a lease expires, only its worker changes the job"
 }
 
@@ -171,7 +186,7 @@ test "a failed job never changes" {
 // Has Wes deliver 2 pages, in time.
 fn deliver(edit state: State) {
   (output, file) = document(2)
-  _ = state.deliver(tx_of("wes"), state.lease_id(), output, file) catch e { panic("{e}") }
+  _ = state.deliver(tx_of("wes"), state.lease_id(), output, file, start) catch e { panic("{e}") }
 }
 
 fn with_output() -> State {
@@ -182,9 +197,14 @@ fn with_output() -> State {
 
 test "a job is done only with an output, under the caller's live lease" {
   rule = "a job is done only with an output, under the caller's live lease"
-  expiry = Moment.epoch() + 10m
-  expect broken_rule(with_lease(), tx_of("wes", expiry - 1ms), state => deliver(edit state)) == ""
-  expect broken_rule(with_lease(), tx_of("wes", expiry), state => deliver(edit state)) == rule
+  ends = Moment.epoch() + 10m
+  expect broken_rule(with_lease(), tx_of("wes", ends - 1ms), state => deliver(edit state)) == ""
+  expect broken_rule(with_lease(), tx_of("wes", ends), state => deliver(edit state)) == rule
+  expect broken_rule(with_stopped_timer(), tx_of("wes"), state => {
+    edit_timer(edit state, timer => timer.stopped_at = none)
+    deliver(edit state)
+  }) == rule
+
   expect broken_rule(with_lease(), tx_of("wes"), state => {
     deliver(edit state)
     state.outputs.remove(state.job_id())
@@ -246,6 +266,7 @@ fn fail_job(edit state: State) {
   edit_job(edit state, job => job.stage = :failed)
   state.balances.put("ann", funded().balance_of("ann"))
   state.manuscripts.remove(state.job_id())
+  state.timers.clear()
 }
 
 test "a job fails just when its third attempt has no output" {
@@ -352,6 +373,43 @@ test "each lease has a new grant of its own, which is final" {
   })) == rule
 }
 
+test "a lease's timer runs until it expires, and is never restarted or put back" {
+  rule = "a lease's timer runs until it expires, and is never restarted or put back"
+  (epoch, ends) = (Moment.epoch(), Moment.epoch() + 10m)
+  for (by, now, real_time, broken) in [
+    ("wes", epoch, start, ""),
+    ("", ends, start, ""),
+    ("", epoch, start + 10m, ""),
+    ("will", ends - 1ms, start + 10m - 1us, rule),
+  ] {
+    expect broken_rule(with_lease(), tx_of(by, now), state => {
+      edit_timer(edit state, timer => timer.stopped_at = real_time)
+    }) == broken
+  }
+
+  expect broken_rule(with_stopped_timer(), tx_of("wes"), state => {
+    edit_timer(edit state, timer => timer.stopped_at = none)
+  }) == rule
+
+  expect broken_rule(with_lease(), tx_of("wes"), state => {
+    edit_timer(edit state, timer => timer.deadline += 1us)
+  }) == rule
+
+  expect broken_rule(with_stopped_timer(), tx_of("wes"), state => state.timers.clear()) == rule
+  expect broken_rule(with_job(), tx_of("wes"), state => {
+    lease(edit state, "wes")
+    state.timers.clear()
+  }) == rule
+}
+
+test "a lease whose timer hasn't been resumed is neither used nor called over" {
+  var state = with_lease()
+  state.timers.clear()
+  id = state.lease_id()
+  expect state.leased_manuscript(id, "wes", Moment.epoch(), start) fails error.Error { .. }
+  expect state.stop_lease(tx_of("wes"), id, start) fails error.Error { status: 503, .. }
+}
+
 fn change_as(user_id: Str, make_edit: fn(edit State, edit Tx) fails error.Error) {
   database.change(rules.no_caller(), (state, tx) => {
     saved_state.act_as(edit tx, user_id)
@@ -361,7 +419,8 @@ fn change_as(user_id: Str, make_edit: fn(edit State, edit Tx) fails error.Error)
 
 fn run_expiries_for(duration: Duration) {
   tasks.race(
-    () => jobs.when_due(database, state => state.jobs.times(it => it.lease_ends), expire_lease),
+    () => expiry.stop_overdue_timers(),
+    () => expiry.save_expiries(),
     () => { _ = tasks.sleep(duration) },
   )
 }
@@ -380,7 +439,7 @@ test "a lease's expiry is saved even when the disk is full"
     (manuscript, file) = document(3)
     change_as("ann", (state, tx) => { _ = state.submit(tx, "a", manuscript, file, ids.new_salt()) })
     for i in 1..=attempt {
-      change_as("wes", (state, tx) => { _ = state.lease_next(edit tx) })
+      change_as("wes", (state, tx) => { _ = state.lease_next(edit tx, Clock.monotonic()) })
       if i == attempt { Fs.free_bytes = 0 }
       run_expiries_for(11m)
     }

@@ -55,17 +55,28 @@ spec fn State.has_right_waits(self) -> Bool {
 pub proof fn new_state_is_valid() { claim State {}.is_valid() }
 
 // Nothing calls this. It makes each lookup that would panic if a row or a document were missing.
-pub fn lookups_find_their_rows(state: State, caller: Str, id: Str, now: Moment) {
+pub fn lookups_find_their_rows(
+  state: State,
+  caller: Str,
+  id: Str,
+  now: Moment,
+  real_time: MonotonicTime,
+) {
   proved require state.is_valid()
   claim never panics
 
   _ = state.own_output(caller, id)
-  _ = state.leased_manuscript(id, caller, now)
+  _ = state.leased_manuscript(id, caller, now, real_time)
 }
 
 // Nothing calls this either. Whatever the time is, a worker who asks isn't turned away while a job
 // waits for its first attempt. Nor is it once any job has waited 30 seconds since the last tick.
-pub fn no_job_is_stranded(edit state: State, edit tx: Tx, id: Str) -> Held? {
+pub fn no_job_is_stranded(
+  edit state: State,
+  edit tx: Tx,
+  id: Str,
+  real_time: MonotonicTime,
+) -> Held? {
   proved require state.is_valid()
   claim if (old state).jobs.row(id) is some(job) and job.stage is :queued(_) and job.attempts == 0 {
     result is not none
@@ -76,5 +87,5 @@ pub fn no_job_is_stranded(edit state: State, edit tx: Tx, id: Str) -> Held? {
     result is not none
   }
 
-  state.lease_next(edit tx)
+  state.lease_next(edit tx, real_time)
 }

@@ -2,23 +2,23 @@
 import json { Json }
 import server/attachments { File }
 import server/http { Request, Response }
-import server/jobs
 import server/saved_state { Tx }
 import server/verbs { Verbs }
 import ./access { Worker }
 import ./documents { Examined }
+import ./expiry { using_lease }
 import ./job { Delivery }
-import ./state { State, database, expire_lease }
+import ./state { State, database }
 import ./uploads
 
 pub fn add_routes(edit router: http.Router<Text>) {
   router.write("POST /leases", take_job)
-  router.stream("GET /leases/:id/manuscript", download_manuscript)
+  router.stream_with_access("GET /leases/:id/manuscript", download_manuscript)
   router.with(uploads.options, group => group.write("PUT /leases/:id/output", upload_output))
   router.write("POST /leases/:id/failure", report_failure)
-  router.background(
-    () => jobs.when_due(database, state => state.jobs.times(it => it.lease_ends), expire_lease)
-  )
+  router.background(expiry.resume_timers)
+  router.background(expiry.stop_overdue_timers)
+  router.background(expiry.save_expiries)
 }
 
 data LeaseView is Json {
@@ -31,7 +31,7 @@ data LeaseView is Json {
 
 fn take_job(worker: Worker, request: Request) -> Response {
   database.write(request, worker.caller, (state, tx) => {
-    lease = offer_job(edit state, edit tx) else {
+    lease = offer_job(edit state, edit tx, Clock.monotonic()) else {
       tx.rollback()  // so that an idle worker doesn't use up its day's idempotency keys
       return http.empty(204)
     }
@@ -40,22 +40,25 @@ fn take_job(worker: Worker, request: Request) -> Response {
   })
 }
 
-fn offer_job(edit state: State, edit tx: Tx) -> LeaseView? {
+fn offer_job(edit state: State, edit tx: Tx, real_time: MonotonicTime) -> LeaseView? {
   claim state.clock.server_time == tx.now
   claim every id: Text {
     if (old state).ready_time(id) is some(time) and time <= state.clock.time { result is not none }
   }
 
-  // A worker can trust `expires_at`: its lease is live before that time, and never from then on.
+  // The lease is live until `expires_at` or for 10 real minutes, and never after either.
   claim if result is some(lease) {
     every now: Moment {
-      state.is_live(lease.id, tx.user_id, now) == (now < lease.expires_at)
+      every later: MonotonicTime {
+        state.is_live(lease.id, tx.user_id, now, later)
+          == (now < lease.expires_at and later < real_time + 10m)
+      }
     }
   }
 
   claim if result is some(lease) { lease.expires_at - tx.now == 10m }
 
-  held = try state.lease_next(edit tx)
+  held = try state.lease_next(edit tx, real_time)
   LeaseView {
     id: held.lease.id,
     job: held.job_id,
@@ -66,8 +69,15 @@ fn offer_job(edit state: State, edit tx: Tx) -> LeaseView? {
 }
 
 fn download_manuscript(worker: Worker, edit out: http.Stream, request: Request, id: Str) {
-  now = Clock.now()
-  file = database.read(request, state => state.leased_manuscript(id, worker.caller.id, now))
+  (now, real_time) = (Clock.now(), Clock.monotonic())
+
+  // A refusal ends the lease for good. No link can set that off, since nobody signs in by cookie.
+  file = http.any_write_in_read(edit out, _ => {
+    using_lease(worker, id, () => {
+      database.read(request, state => state.leased_manuscript(id, worker.caller.id, now, real_time))
+    })
+  })
+
   attachments.send(
     request,
     database.upload_folder(),
@@ -91,21 +101,35 @@ fn upload_output(worker: Worker, request: Request, id: Str, body: http.Body) -> 
     })
   }
 
-  // This saves writing a file for a repeat, or for a lease that's over.
-  now = Clock.now()
-  earlier =
-    database.read(request, state => state.earlier_delivery(id, worker.caller.id, output, now))
-  if earlier is some(delivery) { return receipt(200, delivery) }
+  using_lease(worker, id, () => {
+    // This saves writing a file for a repeat, or for a lease that's over.
+    (now, real_time) = (Clock.now(), Clock.monotonic())
+    earlier = database.read(request, state => {
+      state.earlier_delivery(id, worker.caller.id, output, now, real_time)
+    })
 
-  // Each output has a quota of its own, so that finished work is never refused for a full one.
-  uploads.save(worker.caller, "output:{id}", body, (state, tx, file) => {
-    publish(edit state, tx, id, output, file)
+    if earlier is some(delivery) { return receipt(200, delivery) }
+
+    // Each output has a quota of its own, so that finished work is never refused for a full one.
+    uploads.save(worker.caller, "output:{id}", body, (state, tx, file) => {
+      publish(edit state, tx, id, output, file, Clock.monotonic())
+    })
   })
 }
 
-fn publish(edit state: State, tx: Tx, id: Str, output: Examined, take file: File) -> Response {
-  claim (succeeds and result.status == 201) == (old state).is_live(id, tx.user_id, tx.now)
-  claim if not (old state).is_live(id, tx.user_id, tx.now) { identical(state, old state) }
+fn publish(
+  edit state: State,
+  tx: Tx,
+  id: Str,
+  output: Examined,
+  take file: File,
+  real_time: MonotonicTime,
+) -> Response {
+  claim (succeeds and result.status == 201)
+    == (old state).is_live(id, tx.user_id, tx.now, real_time)
+  claim if not (old state).is_live(id, tx.user_id, tx.now, real_time) {
+    identical(state, old state)
+  }
 
   // A worker is never told that its output was taken unless that's the one that was published.
   claim if succeeds {
@@ -113,19 +137,21 @@ fn publish(edit state: State, tx: Tx, id: Str, output: Examined, take file: File
   }
 
   // While the file was written, its twin may have been saved, or the lease may have expired.
-  if state.earlier_delivery(id, tx.user_id, output, tx.now) is some(delivery) {
+  if state.earlier_delivery(id, tx.user_id, output, tx.now, real_time) is some(delivery) {
     return receipt(200, delivery)
   }
 
-  receipt(201, state.deliver(tx, id, output, file))
+  receipt(201, state.deliver(tx, id, output, file, real_time))
 }
 
 type Reason = Text where not it.is_blank() and it.size <= 1_000, "must have 1 to 1,000 bytes"
 data Failure is Json { reason: Reason }
 
 fn report_failure(worker: Worker, request: Request, id: Str, failure: Failure) -> Response {
-  database.write(request, worker.caller, (state, tx) => {
-    state.give_up(tx, id, failure.reason)
-    http.empty(204)
+  using_lease(worker, id, () => {
+    database.write(request, worker.caller, (state, tx) => {
+      state.give_up(tx, id, failure.reason, Clock.monotonic())
+      http.empty(204)
+    })
   })
 }

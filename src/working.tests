@@ -151,6 +151,7 @@ test "only the lease's holder gets the manuscript, and only while it lasts" with
   with_job(cast => {
     path = "/leases/{take_lease(cast.wes)}/manuscript"
     expect cast.wes.client.get(path).body == book(6)
+    expect cast.wes.client.call("HEAD", path, "").status() == 200
     expect cast.will.client.get(path).status() == 404
     wait(10m)
     expect is_refusal(cast.wes.client.get(path), 409, "lease_over")
@@ -196,6 +197,17 @@ test "a lease outlasts a restart, and its job is offered again once it expires" 
     wait(95s)
     expect show_job(cast.ann, cast.job).text_at("last_failure") == "The lease expired."
     expect ask_for_job(cast.will).int_at("attempt") == 2
+  })
+}
+
+test "an expired lease's job is offered again 30 seconds later" with scenarios {
+  with_job(cast => {
+    _ = take_lease(cast.wes)
+    wait(10m)
+    wait(29s)
+    expect ask_for_job(cast.will).status() == 204
+    wait(2100ms)
+    expect ask_for_job(cast.will).status() == 201
   })
 }
 

@@ -1,0 +1,59 @@
+// The work that ends leases, by stopping their timers and then saving their expiries.
+import error
+import tasks
+import server/jobs
+import server/rules
+import ./access { Worker }
+import ./state { database, expire_lease }
+
+// Call this before serving, since a lease can't be used until it has a timer. It fails if memory is
+// full, so run it in the background too, where it's tried until it works.
+pub fn resume_timers() {
+  leased = database.state().jobs.all_by(it => it.lease_ends).keys()
+  for batch in leased.chunks(1_000) {
+    database.change(rules.no_caller(), (state, tx) => {
+      tx.allow_when_full()
+      for job_id in batch { state.resume_timer(job_id, tx.now, Clock.monotonic()) }
+    })
+  }
+}
+
+pub fn stop_overdue_timers() {
+  loop {
+    overdue = database.state().overdue_timers(Clock.now(), Clock.monotonic())
+    if overdue.is_empty() {
+      if tasks.sleep(1s) is not :woke { return }
+    } else {
+      database.change(rules.no_caller(), (state, tx) => {
+        tx.allow_when_full()
+        for job_id in overdue { state.stop_if_overdue(job_id, tx.now, Clock.monotonic()) }
+      })
+    }
+  }
+}
+
+pub fn save_expiries() {
+  jobs.when_due(database, state => state.timers.times(it => it.stopped), expire_lease)
+}
+
+// Every route that takes a lease works inside this. No worker is told that its lease is over until
+// that's so for good, since the clock may be set back before `stop_overdue_timers` next looks.
+pub fn using_lease<T>(worker: Worker, lease_id: Str, work: fn() -> T fails error.Error) -> T {
+  work() catch refusal {
+    if refusal.code == "lease_over" { end_lease(worker, lease_id) }
+    fail refusal
+  }
+}
+
+fn end_lease(worker: Worker, lease_id: Str) {
+  job_id = database.change(worker.caller, (state, tx) => {
+    tx.allow_when_full()
+    state.stop_lease(tx, lease_id, Clock.monotonic())
+  }) else return
+
+  // This is for a restart. If it can't be saved now, `save_expiries` keeps trying.
+  database.change(
+    rules.no_caller(),
+    (state, tx) => expire_lease(edit state, edit tx, job_id),
+  ) catch _ {}
+}
