@@ -5,9 +5,10 @@
 // - Wes has just given up "dropped".
 // - Wes has just leased "leased".
 import time
-import server/scenarios { move_clock, start }
+import server/scenarios { move_clock, start, wait }
 import ./clients {
-  User, admin, balance, is_refusal, server_settings, server_time, submit, upload, with_token,
+  User, admin, ask_for_job, give_up, balance, is_refusal, server_settings, server_time, submit,
+  upload, with_token,
 }
 import ./main
 
@@ -38,6 +39,16 @@ test "old jobs keep their estimates and charges, and an old lease is still live"
     expect balance(cast.ann) == (5, 4, 1)
     expect upload(cast.wes, live_lease, "a\u{c}\u{a0}\u{c}b").int_at("verified_pages") == 2
     expect balance(cast.ann) == (5, 2, 3)
+  })
+}
+
+test "an old job is held back from the worker that tried it" with scenarios {
+  with_old_data(cast => {
+    expect give_up(cast.wes, live_lease).status() == 204
+    wait(31s)
+    new = submit(cast.ann, "new", "words").text_at("id")
+    expect ask_for_job(cast.wes).text_at("job") == new and ask_for_job(cast.wes).status() == 204
+    for _ in 0..2 { expect ask_for_job(cast.will).int_at("attempt") == 2 }
   })
 }
 

@@ -502,3 +502,75 @@ test "after a restart, a lease has what the clock then leaves it, up to 10 minut
     expect is_refusal(upload(cast.wes, lease, book(2)), 409, "lease_over")
   })
 }
+
+test "a retry waits for a worker that hasn't tried it, until every one has" with scenarios {
+  with_job(cast => {
+    expect give_up(cast.wes, take_lease(cast.wes)).status() == 204
+    wait(31s)
+    expect ask_for_job(cast.wes).status() == 204
+    second = ask_for_job(cast.will)
+    expect second.int_at("attempt") == 2
+    expect give_up(cast.will, second.text_at("id")).status() == 204
+
+    wait(29s)
+    expect ask_for_job(cast.wes).status() == 204 and ask_for_job(cast.will).status() == 204
+    wait(2s)
+    expect ask_for_job(cast.wes).int_at("attempt") == 3
+  })
+}
+
+test "a worker gets a later job in place of one that's held back from it" with scenarios {
+  with_job(cast => {
+    _ = take_lease(cast.wes)
+    wait(10m)
+    wait(1m)
+    later = submit(cast.ann, "poems", book(1)).text_at("id")
+    expect ask_for_job(cast.wes).text_at("job") == later
+    expect ask_for_job(cast.will).text_at("job") == cast.job
+  })
+}
+
+test "a job is held back only until it has been ready for an hour" with scenarios {
+  with_job(cast => {
+    expect give_up(cast.wes, take_lease(cast.wes)).status() == 204
+    wait(60m)
+    expect ask_for_job(cast.wes).status() == 204
+    wait(1m)
+    expect ask_for_job(cast.wes).int_at("attempt") == 2
+  })
+}
+
+test "a job isn't held back for a worker whose token was revoked" with scenarios {
+  with_job(cast => {
+    expect give_up(cast.wes, take_lease(cast.wes)).status() == 204
+    wait(5m)
+    expect ask_for_job(cast.wes).status() == 204
+    expect admin().delete("/admin/accounts/{cast.will.id}/token").status() == 204
+    expect ask_for_job(cast.wes).int_at("attempt") == 2
+  })
+}
+
+test "a worker that gives everything up at once fails no job beside a slow, healthy one"
+    with scenarios {
+  with_job(cast => {
+    bo = new_publisher("bo", 9)
+    for i in 0..9 { expect submit(bo, "job{i}", book(1)).status() == 201 }
+
+    for _ in 0..10 {
+      healthy = take_lease(cast.will)
+      for _ in 0..4 {
+        loop {
+          lease = ask_for_job(cast.wes)
+          if lease.status() == 204 { break }
+          expect give_up(cast.wes, lease.text_at("id")).status() == 204
+        }
+
+        wait(10s)
+      }
+
+      expect upload(cast.will, healthy, book(1)).status() == 201
+    }
+
+    expect balance(cast.ann) == (9, 0, 1) and balance(bo) == (0, 0, 9)
+  })
+}
