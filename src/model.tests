@@ -2,23 +2,27 @@
 // no balances, and works each one out from the jobs.
 import server/scenarios { kill, move_clock, start, wait }
 import ./clients {
-  User, ask_for_job, balance, book, give_up, new_publisher, new_user, server_settings, show_job,
-  submit, upload,
+  User, admin, with_token, ask_for_job, balance, book, give_up, new_publisher, new_user,
+  server_settings, show_job, submit, upload,
 }
 import ./main
 
 type Who = Int where 0 <= it <= 1
+type Whose = Int where 0 <= it <= 2  // a worker
 type Title = Int where 0 <= it <= 3
 type Length = Int where 1 <= it <= 4
 type Recency = Int where 0 <= it <= 2  // Chooses among the latest leases, which may be over.
 
-// A tick is four minutes, so a lease lasts through two, and a retry is ready after one.
+// A tick is four minutes, so a lease lasts through two, and a retry is ready after one. A long
+// one is 28 minutes, so two of those and a tick are just too short to end a hold.
 type Step =
   | send(Who, Title, Length)
-  | ask(Who)
+  | ask(Whose)
   | deliver(Recency, Length)
   | drop(Recency)
   | tick
+  | long_tick
+  | switch_token(Whose)
   | restart
 
 const credits = 8
@@ -48,11 +52,12 @@ fn ModelJob.cost(self) -> Int {
   if @delivered is some((_, pages)) { min(pages, @length) } else { 0 }
 }
 
-data ModelLease { id: Text, worker: Who, job: Int, given_at: Duration }
+data ModelLease { id: Text, worker: Whose, job: Int, given_at: Duration }
 
 data Model {
   publishers: List<User>,
   workers: List<User>,
+  has_token: List<Bool> = [true, true, true],
   jobs: List<ModelJob> = [],
   leases: List<ModelLease> = [],
   now: Duration = 0s,  // Each step takes a millisecond, so that later ones have later times.
@@ -87,9 +92,26 @@ fn Model.send(edit self, who: Who, title: Title, length: Length) {
   }
 }
 
-fn Model.ask(edit self, worker: Who) {
+fn Model.has_tried(self, worker: Int, job: ModelJob) -> Bool {
+  @leases.any(lease => lease.worker == worker and @jobs[lease.job].id == job.id)
+}
+
+fn Model.is_held_back(self, job: ModelJob, worker: Whose) -> Bool {
+  @has_tried(worker, job)
+    and [0, 1, 2].any(other => @has_token[other] and not @has_tried(other, job))
+    and @now - job.ready_at < 1h
+}
+
+fn Model.ask(edit self, worker: Whose) {
   reply = ask_for_job(@workers[worker])
-  ready = @jobs.filter(job => job.status() == "queued" and job.ready_at <= @now)
+  if not @has_token[worker] {
+    expect reply.status() == 401
+    return
+  }
+
+  ready = @jobs
+    .filter(job => job.status() == "queued" and job.ready_at <= @now)
+    .filter(job => not @is_held_back(job, worker))
   expect reply.status() == if ready.is_empty() { 204 } else { 201 }
   if ready.is_empty() { return }
 
@@ -102,6 +124,25 @@ fn Model.ask(edit self, worker: Who) {
   @leases.push(ModelLease { id: reply.text_at("id"), worker, job, given_at: @now })
 }
 
+fn Model.pass(edit self, time: Duration) {
+  move_clock(time - 3s)
+  wait(3s)
+  @now += time
+  for lease in @leases.filter(lease => @now - lease.given_at >= 10m) { _ = @end_lease(lease) }
+}
+
+// Revokes the worker's token, or issues one if it has none.
+fn Model.switch_token(edit self, worker: Whose) {
+  path = "/admin/accounts/{@workers[worker].id}/token"
+  if @has_token[worker] {
+    expect admin().delete(path).status() == 204
+  } else {
+    @workers[worker].client = with_token("worker{worker}", admin().post(path, "").text_at("token"))
+  }
+
+  @has_token[worker] = not @has_token[worker]
+}
+
 fn Model.take_step(edit self, step: Step) {
   @now += 1ms
   match step {
@@ -110,7 +151,9 @@ fn Model.take_step(edit self, step: Step) {
     :deliver(recency, pages) => {
       lease = @recent(recency) else return
       status = upload(@workers[lease.worker], lease.id, book(pages)).status()
-      if @end_lease(lease) {
+      if not @has_token[lease.worker] {
+        expect status == 401
+      } else if @end_lease(lease) {
         expect status == 201
         @jobs[lease.job].delivered = (lease.id, pages)
       } else {
@@ -121,14 +164,12 @@ fn Model.take_step(edit self, step: Step) {
     :drop(recency) => {
       lease = @recent(recency) else return
       status = give_up(@workers[lease.worker], lease.id).status()
-      expect status == if @end_lease(lease) { 204 } else { 409 }
+      expect status
+        == if not @has_token[lease.worker] { 401 } else if @end_lease(lease) { 204 } else { 409 }
     }
-    :tick => {
-      move_clock(4m)
-      wait(3s)
-      @now += 4m
-      for lease in @leases.filter(lease => @now - lease.given_at >= 10m) { _ = @end_lease(lease) }
-    }
+    :tick => @pass(4m)
+    :long_tick => @pass(28m)
+    :switch_token(worker) => @switch_token(worker)
     :restart => {
       kill()
       start([])
@@ -145,21 +186,48 @@ const opening: List<Step> = [
   :ask(1),
   :drop(0),
   :tick,
-  :ask(0),
+  :ask(2),
   :tick,
   :send(1, 0, 2),
   :ask(1),
 ]
 
+// Three jobs have waited for 56 minutes. Workers 0 and 1 have each tried one, and both the third.
+const opening_with_retries: List<Step> = [
+  :send(0, 0, 1),
+  :ask(1),
+  :drop(0),
+  :tick,
+  :ask(0),
+  :send(0, 1, 1),
+  :ask(0),
+  :send(1, 0, 1),
+  :ask(1),
+  :drop(2),
+  :drop(1),
+  :drop(0),
+  :long_tick,
+  :long_tick,
+]
+
 test "the server agrees with a plain model" (steps: List<Step>) with scenarios {
   set_time_limit(120s)
+  play(opening + steps)
+}
+
+test "it agrees on which worker gets which retry" (steps: List<Step>) with scenarios {
+  set_time_limit(120s)
+  play(opening_with_retries + steps + [:ask(0), :ask(1), :ask(2)])
+}
+
+fn play(steps: [Step]) {
   scenarios.run(main.main, settings: server_settings, () => {
     var model = Model {
       publishers: ["ann", "bo"].map(name => new_publisher(name, credits)),
-      workers: ["wes", "will"].map(name => new_user(name, "worker")),
+      workers: ["wes", "will", "wyn"].map(name => new_user(name, "worker")),
     }
 
-    for step in opening + steps {
+    for step in steps {
       model.take_step(step)
       for who in 0..2 { expect balance(model.publishers[who]) == model.balance(who) }
       for job in model.jobs {
