@@ -1,10 +1,6 @@
 # Notes
 
 ## Open questions
-- **May one worker use all three of a job's attempts?** It may, and it may hold any number of leases.
-  So one that gives up at once can fail nearly the whole queue in a minute, while healthy workers are
-  busy. Publishers pay nothing, but have to submit again. Giving each retry to another worker would
-  stop that, but would strand a job if there's only one.
 - **How long are finished jobs kept?** For good, in memory, and a job takes up to about 1.3 KB. Once
   memory is three quarters full, submissions and requests for work get 507. The alternatives are to
   keep jobs on disk, or to remove old ones, whose references could then be charged again.
@@ -34,8 +30,11 @@
    A worker can start to fetch my manuscript only while it holds the lease.
 7. Only an administrator makes accounts or adds credits, and a payment is credited once.
 8. If I can pay for a job and am within my quota, it's accepted. It gets three attempts before it
-   fails, and no job that became ready later is leased ahead of it.
+   fails. No job that became ready later is leased ahead of it, except to a worker that it's held back
+   from.
 9. My manuscript is kept unchanged until its job is finished, and a done job always has its output.
+10. A worker gets a job a second time only if every worker with a token has tried it, or it has been
+    ready for an hour.
 
 ## Other rules that a user would notice
 - A lease is over at the instant of `expires_at`. An upload has to be received, examined and accepted
@@ -48,6 +47,8 @@
   there's room to time it.
 - New jobs are leased in the order that they were accepted, whatever the clock does. Setting it back
   may cut a retry's 30 seconds short, or add up to a minute to them.
+- A hold is judged at each request, by who has a token then. So a new worker can put a job on hold
+  again, and replacing a worker's token doesn't make it forget what it tried.
 - The administrator's list goes by the clock, so it's out of order if that was set back. A
   publisher's own list is always in the order of submission.
 - A manuscript's download that began under a live lease goes on after the lease has ended.

@@ -47,9 +47,13 @@ Once it's listening, this takes a job from start to finish:
 - **Real time can't be known across a restart.** A lease whose end wasn't saved then has whatever the
   clock leaves it, up to 10 real minutes. So if the clock was set back, a restart can lengthen a
   lease, or revive one whose expiry wasn't saved.
-- **The queue.** The job that has been ready longest goes first.
+- **The queue.** A worker gets the job that has been ready longest, of those that aren't held back
+  from it.
 - **Retries.** If a lease expires or its worker gives up, the job is offered again 30 seconds later.
   After three such attempts it has failed, and costs nothing.
+- **Holds.** A job is held back from a worker that has ever had a lease on it, as long as some worker
+  with a token hasn't. The hold ends once the job has been ready for an hour since its last attempt.
+  So revoke the token of a worker that's gone, or retries will wait that hour for it.
 
 ## Routes
 Send the token as `Authorization: Bearer TOKEN`. Each role may call only its own routes, and gets 403
@@ -61,7 +65,7 @@ from the others. Anyone may call `GET /healthz`.
 | | `POST /jobs?reference=NAME` | Submits the body as a manuscript. 402 `not_enough_credits` if it can't be reserved |
 | | `GET /jobs`, `GET /jobs/:id` | Shows jobs, newest first. A `status` is `queued`, `leased`, `done` or `failed` |
 | | `GET /jobs/:id/output` | Downloads the output. 409 `not_done` if there's none |
-| Worker | `POST /leases` | Leases a job, and gives the lease's `id` and `expires_at`. 204 if no job is ready |
+| Worker | `POST /leases` | Leases a job, and gives the lease's `id` and `expires_at`. 204 if there's none for this worker |
 | | `GET /leases/:id/manuscript` | Downloads the manuscript |
 | | `PUT /leases/:id/output` | Publishes the body as the output, and gives its `verified_pages` |
 | | `POST /leases/:id/failure` | Gives up, with `{"reason"}`, which the publisher sees |
@@ -98,6 +102,8 @@ out a panic. A change that panics saves nothing.
   by its worker's own request, and is never restarted or put back while the server runs.
 - Each lease is one attempt. A job gets three at most, and fails only when the third ends with no
   output.
+- A worker gets a job again only if every worker with a token has had a lease on it, or it has been
+  ready for an hour by the queue's clock.
 - A new job is ready at once, and stays so even if the server's clock is set back. A retry is ready
   30 seconds after its attempt's end was saved, by the queue's own clock. That follows the server's,
   but gains a microsecond on a tie, and skips 30 seconds if it finds that the server's went back.
@@ -116,8 +122,9 @@ real time and request, and sends what they return, is only tested.
   memory, can still refuse one.
 - A new payment within the limit adds its credits, and a repeat changes nothing. One is confirmed only
   if its reference is recorded for that publisher and that amount.
-- If any job is ready, a worker who asks gets the one that has been ready longest. The lease is live
-  just while the clock is before the `expires_at` that the worker is given, and 10 real minutes
+- If any job is ready and isn't held back from a worker who asks, it gets the one of those that has been
+  ready longest. That this is quick when thousands are held back is only tested.
+- A new lease is live just while the clock is before the `expires_at` that the worker is given, and 10 real minutes
   haven't passed, until its timer stops or the worker ends it.
 - An output is accepted just when its lease is live. That charges its count, or the job's estimate if
   that's less, and never lowers anyone's available credits. Any other upload changes nothing, and

@@ -4,7 +4,7 @@ import ./documents { Examined, Pages }
 pub const lease_length = 10m
 const max_attempts = 3
 
-// Without a pause, one broken worker could use up a job's attempts before another got to ask.
+// Without a pause, a passing fault could use up all of a job's attempts at once.
 pub const retry_delay = 30s
 
 pub data Lease { id: Text, worker: Text, expires_at: Moment }
@@ -26,6 +26,9 @@ pub data Job {
   stage: Stage,
   attempts: Size = 0,  // How many leases have been given.
   last_setback: Setback? = none,
+
+  // For a retry, a copy of who its grants name. It's empty in one that an older release queued.
+  tried_by: List<Text> = [],
 }
 
 // The credits that the job holds now.

@@ -5,7 +5,7 @@
 // - Wes has just given up "dropped".
 // - Wes has just leased "leased".
 import time
-import server/scenarios { move_clock, start, wait }
+import server/scenarios { move_clock, start, stored_rows, wait }
 import ./clients {
   User, admin, ask_for_job, give_up, balance, is_refusal, server_settings, server_time, submit,
   upload, with_token,
@@ -44,6 +44,10 @@ test "old jobs keep their estimates and charges, and an old lease is still live"
 
 test "an old job is held back from the worker that tried it" with scenarios {
   with_old_data(cast => {
+    wait(1s)
+
+    // sorted
+    expect stored_rows("jobs").count(row => row.value.contains("[\"{cast.wes.id}\"]")) == 1
     expect give_up(cast.wes, live_lease).status() == 204
     wait(31s)
     new = submit(cast.ann, "new", "words").text_at("id")

@@ -127,24 +127,24 @@ pub fn State.own_output(self, publisher: Str, id: Str) -> File {
 // A job, and the lease that's live on it.
 pub data Held { job_id: Text, job: Job, lease: Lease }
 
-// Leases the job that has been ready longest to the caller. Returns none if no job is ready.
+// Leases the job that has been ready longest to the caller, of those that aren't held back from
+// them. Returns none if there's no such job.
 pub fn State.lease_next(edit self, edit tx: Tx, real_time: MonotonicTime) -> Held? {
   claim is_one_tick(old @clock, @clock, tx.now)
 
-  // If any job is ready, the caller gets one, and none has been ready for longer than that one.
-  claim every id: Text {
-    if (old self).ready_time(id) is some(time) and time <= @clock.time {
-      result is some(held) and (old self).ready_time(held.job_id) is some(first) and first <= time
+  // If any job is on offer, the caller gets one, and none has been ready for longer than that one.
+  claim if (old self).has_right_tries() {
+    every id: Text {
+      if (old self).is_on_offer(id, tx.user_id, @clock.time) {
+        result is some(held) and (old self).is_ready_by(held.job_id, id)
+      }
     }
   }
 
-  claim if result is some(held) {
-    (old self).ready_time(held.job_id) is some(time) and time <= @clock.time
-  }
+  claim if result is some(held) { (old self).is_on_offer(held.job_id, tx.user_id, @clock.time) }
 
   @clock.tick(tx.now)
-  ready = @jobs.all_by(it => it.ready_at).through(@clock.time).limit(1).keys()
-  job_id = try ready.first()
+  job_id = try @next_job_for(tx.user_id)
   var job = @jobs.get(job_id) else panic("an indexed job is stored")
   if job.stage is not :queued(_) { panic("only queued jobs are in the index") }
 
@@ -294,7 +294,7 @@ fn State.end_attempt(edit self, job_id: Str, leased: Job, take setback: Setback,
   @clock.tick(now)
   job = leased.after_setback(setback, @clock.time)
   if job.stage is :failed { @settle(job_id, job, charge: 0) }
-  @jobs.put(job_id, job)
+  @jobs.put(job_id, Job { ..job, tried_by: @workers_of(job_id) })
   @timers.remove(job_id)
 }
 

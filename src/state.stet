@@ -1,5 +1,5 @@
 // The stored data, and the rules that every change to it has to follow.
-part queue, timers, validity
+part holds, queue, timers, validity
 
 import error
 import server/attachments { File }
@@ -25,12 +25,19 @@ pub type Label = Text where not it.is_blank() and it.size <= 200, "must have 1 t
 
 pub data Account { name: Label, role: Role, token_hash: Text? }
 
-pub data AccountIndexes { name: store.Index<Text>, token_hash: store.Index<Text> }
+pub data AccountIndexes {
+  name: store.Index<Text>,
+  token_hash: store.Index<Text>,
+  role_with_token: store.Index<Text>,
+}
 
 pub AccountIndexes is store.Indexes<Text, Account> {
   fn add_keys(edit self, _id: Text, account: Account) {
     @name.add_unique(account.name)
-    if account.token_hash is some(hash) { @token_hash.add_unique(hash) }
+    if account.token_hash is some(hash) {
+      @token_hash.add_unique(hash)
+      @role_with_token.add(account.role.name)
+    }
   }
 }
 
@@ -42,14 +49,19 @@ pub data JobIndexes {
   publisher: store.Index<Text>,
   reference: store.Index<(Text, Text)>,
   ready_at: store.Index<Moment>,
+  line: store.Index<(Text, Moment)>,
   lease_ends: store.Index<Moment>,
 }
 
 pub JobIndexes is store.Indexes<Text, Job> {
-  fn add_keys(edit self, _id: Text, job: Job) {
+  fn add_keys(edit self, id: Text, job: Job) {
     @publisher.add(job.publisher)
     @reference.add_unique((job.publisher, job.reference))
-    if job.stage is :queued(ready_at) { @ready_at.add(ready_at) }
+    if job.stage is :queued(ready_at) {
+      @ready_at.add(ready_at)
+      @line.add((line_of(id, job), ready_at))
+    }
+
     if job.stage is :leased(lease) { @lease_ends.add(lease.expires_at) }
   }
 }
@@ -57,14 +69,20 @@ pub JobIndexes is store.Indexes<Text, Job> {
 // A record of who was given a lease, which outlasts it. Only the job says whether it still holds.
 pub data Grant { job_id: Text, worker: Text }
 
+pub data GrantIndexes { job: store.Index<Text> }
+
+pub GrantIndexes is store.Indexes<Text, Grant> {
+  fn add_keys(edit self, _lease_id: Text, grant: Grant) { @job.add(grant.job_id) }
+}
+
 pub type State {
   pub accounts: store.Table<Text, Account, store.InMemory, AccountIndexes> = store.Table(),
   balances: store.Table<Text, Balance> = store.Table(),  // by publisher
   top_ups: store.Table<Text, TopUp> = store.Table(),     // by the payment's reference
   pub readonly jobs: store.Table<Text, Job, store.InMemory, JobIndexes> = store.Table(),
-  grants: store.Table<Text, Grant> = store.Table(),      // by lease
-  manuscripts: store.Table<Text, File> = store.Table(),  // by job
-  outputs: store.Table<Text, File> = store.Table(),      // by job
+  grants: store.Table<Text, Grant, store.InMemory, GrantIndexes> = store.Table(),  // by lease
+  manuscripts: store.Table<Text, File> = store.Table(),                            // by job
+  outputs: store.Table<Text, File> = store.Table(),                                // by job
   pub readonly clock: QueueClock = QueueClock.new(),
   // by job
   pub readonly timers: store.Table<Text, Timer, store.Unsaved, TimerIndexes> = store.Table(),
@@ -263,6 +281,17 @@ pub State is saved_state.Stored {
     kept_waits_its_turn =
       tx.keeps_rule("a new job is ready at once, and a retry after 30 seconds", waits_its_turn)
     proved require kept_waits_its_turn
+
+    others_go_first = jobs.all_changes(before.jobs, (id, _, job) => {
+      lease = lease_of(job) else return true
+      not before.is_held_back(id, lease.worker, clock.time)
+    })
+
+    kept_others_go_first = tx.keeps_rule(
+      "a worker gets a job again only once all have tried it, or it has been ready for an hour",
+      others_go_first,
+    )
+    proved require kept_others_go_first
 
     // A change to either table could part a job from its manuscript, so this looks at both.
     manuscripts_follow_jobs = jobs.all_changes(before.jobs, (id, was, job) => {

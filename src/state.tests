@@ -309,6 +309,116 @@ test "a new job is ready at once, and a retry after 30 seconds" {
   expect broken_rule(with_job(), tx_of("ann"), state => requeue(edit state)) == rule
 }
 
+fn issue_token(edit state: State, worker: Str) {
+  state.accounts.put(worker, Account {
+    name: "name of {worker}",
+    role: :worker,
+    token_hash: worker,
+  })
+}
+
+fn ask(edit state: State, worker: Str, now: Moment) -> Held? {
+  var tx = tx_of(worker, now)
+  state.lease_next(edit tx, start)
+}
+
+fn drop(edit state: State, held: Held, now: Moment) {
+  state.give_up(tx_of(held.lease.worker, now), held.lease.id, "broken", start) catch e {
+    panic("{e}")
+  }
+}
+
+test "a worker gets a job again only once all have tried it, or it has been ready for an hour" {
+  rule = "a worker gets a job again only once all have tried it, or it has been ready for an hour"
+  var tried = with_job()
+  drop(edit tried, ask(edit tried, "wes", Moment.epoch()) else panic("it's ready"), Moment.epoch())
+  var awaited = copy tried
+  issue_token(edit awaited, "will")
+
+  for (before, worker, waited, broken) in [
+    (copy tried, "wes", 30s, ""),
+    (copy awaited, "will", 30s, ""),
+    (copy awaited, "wes", 1h + 30s, ""),
+    (copy awaited, "wes", 1h + 30s - 1ms, rule),
+  ] {
+    now = Moment.epoch() + waited
+    expect broken_rule(before, tx_of(worker, now), state => {
+      add_account(edit state, "will", :worker)  // so that the code sees no reason to hold it back
+      expect ask(edit state, worker, now) is not none
+      if before.accounts.get("will")?.token_hash is not none { issue_token(edit state, "will") }
+    }) == broken
+  }
+}
+
+// Ann has that many jobs queued, and that many workers have tokens.
+fn with_backlog(job_count: Size, worker_count: Size) -> State {
+  var state = funded()
+  _ = state.top_up("more", TopUp { publisher: "ann", credits: 99_999 }) catch e { panic("{e}") }
+  for i in 0..job_count { _ = submit(edit state, "ann", "job{i}") }
+  for i in 0..worker_count { issue_token(edit state, "w{i}") }
+  state
+}
+
+type Small = Int where 0 <= it <= 3
+
+// Makes each retry look like one from a release that didn't keep `tried_by`.
+fn forget_tries(edit state: State) {
+  for id in state.jobs.all().keys() { _ = state.jobs.update(id, job => job.tried_by = []) }
+}
+
+type Turn = fail_one(Small) | pass_40s | pass_35m | revoke(Small) | forget | sort
+
+test "looking at the first job of each line finds what looking at every job would" (
+  turns: List<Turn>,
+) {
+  var state = with_backlog(6, 4), now = Moment.epoch() + 1s
+  var tried = Set<(Text, Text)>(), with_tokens: List<Text> = ["w0", "w1", "w2", "w3"]
+  for turn in [:fail_one(0), :fail_one(1), :fail_one(0), :fail_one(2)] + turns + turns {
+    now += 1s
+    match turn {
+      :pass_40s => now += 40s
+      :pass_35m => now += 35m
+      :revoke(n) => {
+        add_account(edit state, "w{n}", :worker)
+        with_tokens.retain(worker => worker != "w{n}")
+      }
+      :forget => forget_tries(edit state)
+      :sort => for id in state.unsorted_retries() { state.sort_into_line(id) }
+      :fail_one(n) => {
+        (worker, jobs) = ("w{n}", state.jobs.all().to_list())
+        given = ask(edit state, worker, now)
+        on_offer = jobs.filter_map(((id, job)) => {
+          :queued(ready_at) = job.stage else return none
+          is_held_back = tried.has((id, worker))
+            and with_tokens.any(other => not tried.has((id, other)))
+            and state.clock.time < ready_at + 1h
+          if ready_at <= state.clock.time and not is_held_back { (ready_at, id) } else { none }
+        })
+
+        expect given?.job_id == on_offer.sorted().first()?.1
+        held = given else continue
+        tried.add((held.job_id, worker))
+        drop(edit state, held, now + 1ms)
+      }
+    }
+  }
+}
+
+// If each request looked at every job, this would run far past a test's time limit.
+test "asking stays quick when thousands of jobs are held back" {
+  var state = with_backlog(5_000, 2)
+  var tx = tx_of("w0")  // Only the ids of one fake `Tx` are sure to differ.
+  while state.lease_next(edit tx, start) is some(held) { drop(edit state, held, Moment.epoch()) }
+  if each(true, false) {
+    forget_tries(edit state)
+    for id in state.unsorted_retries() { state.sort_into_line(id) }
+  }
+
+  later = Moment.epoch() + 1m
+  for _ in 0..20_000 { expect ask(edit state, "w0", later) is none }
+  expect ask(edit state, "w1", later)?.job.attempts == some(2)
+}
+
 test "a manuscript comes with its job, and is kept unchanged just until that's finished" {
   rule = "a manuscript comes with its job, and is kept unchanged just until that's finished"
   (manuscript, other) = (document(3).1, attachments.fake_file("other"))

@@ -4,7 +4,11 @@
 part of state
 
 spec fn State.is_valid(self) -> Bool {
-  @has_right_documents() and @has_right_grants() and @has_right_attempts() and @has_right_waits()
+  @has_right_documents()
+    and @has_right_grants()
+    and @has_right_attempts()
+    and @has_right_waits()
+    and @has_right_tries()
 }
 
 // An unfinished job has its manuscript, and a done one its output. No other document is stored.
@@ -52,6 +56,18 @@ spec fn State.has_right_waits(self) -> Bool {
   }
 }
 
+// A queued job's `tried_by` agrees with the grants, unless it's a retry that has none yet.
+pub spec fn State.has_right_tries(self) -> Bool {
+  every id: Text {
+    if @jobs.row(id) is some(job) and job.stage is :queued(_) {
+      (job.attempts > 0 or job.tried_by.is_empty())
+        and if job.attempts == 0 or not job.tried_by.is_empty() {
+          every worker: Text { @has_tried(id, worker) == job.tried_by.has(worker) }
+        }
+    }
+  }
+}
+
 pub proof fn new_state_is_valid() { claim State {}.is_valid() }
 
 // Nothing calls this. It makes each lookup that would panic if a row or a document were missing.
@@ -70,7 +86,8 @@ pub fn lookups_find_their_rows(
 }
 
 // Nothing calls this either. Whatever the time is, a worker who asks isn't turned away while a job
-// waits for its first attempt. Nor is it once any job has waited 30 seconds since the last tick.
+// waits for its first attempt. Nor is it once a job that it hasn't tried has waited 30 seconds
+// since the last tick, or any job has been ready for an hour.
 pub fn no_job_is_stranded(
   edit state: State,
   edit tx: Tx,
@@ -83,7 +100,12 @@ pub fn no_job_is_stranded(
   }
 
   claim if (old state).ready_time(id) is not none
+      and not (old state).has_tried(id, tx.user_id)
       and not (0s <= tx.now - (old state).clock.server_time < 30s) {
+    result is not none
+  }
+
+  claim if (old state).ready_time(id) is some(time) and state.clock.time - time >= 1h {
     result is not none
   }
 

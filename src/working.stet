@@ -2,6 +2,7 @@
 import json { Json }
 import server/attachments { File }
 import server/http { Request, Response }
+import server/rules
 import server/saved_state { Tx }
 import server/verbs { Verbs }
 import ./access { Worker }
@@ -19,6 +20,17 @@ pub fn add_routes(edit router: http.Router<Text>) {
   router.background(expiry.resume_timers)
   router.background(expiry.stop_overdue_timers)
   router.background(expiry.save_expiries)
+  router.background(sort_old_retries)
+}
+
+// This only makes asking for work quick. The answers are the same before it has run.
+fn sort_old_retries() {
+  unsorted = database.state().unsorted_retries()
+  for batch in unsorted.chunks(1_000) {
+    database.change(rules.no_caller(), (state, _) => {
+      for job_id in batch { state.sort_into_line(job_id) }
+    })
+  }
 }
 
 data LeaseView is Json {
@@ -42,8 +54,10 @@ fn take_job(worker: Worker, request: Request) -> Response {
 
 fn offer_job(edit state: State, edit tx: Tx, real_time: MonotonicTime) -> LeaseView? {
   claim state.clock.server_time == tx.now
-  claim every id: Text {
-    if (old state).ready_time(id) is some(time) and time <= state.clock.time { result is not none }
+  claim if (old state).has_right_tries() {
+    every id: Text {
+      if (old state).is_on_offer(id, tx.user_id, state.clock.time) { result is not none }
+    }
   }
 
   // The lease is live until `expires_at` or for 10 real minutes, and never after either.

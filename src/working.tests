@@ -22,6 +22,11 @@ fn with_job(scene: fn(Cast)) {
   })
 }
 
+// Nothing is held back from Wes after this, since no other worker has a token.
+fn leave_wes_alone(cast: Cast) {
+  expect admin().delete("/admin/accounts/{cast.will.id}/token").status() == 204
+}
+
 test "jobs are leased oldest first, and only to workers" with scenarios {
   with_job(cast => {
     later = submit(cast.ann, "poems", book(1)).text_at("id")
@@ -168,6 +173,8 @@ test "a job that a worker gives up is offered again after 30 seconds" with scena
 
     wait(29s)
     expect ask_for_job(cast.will).status() == 204
+    leave_wes_alone(cast)
+    expect ask_for_job(cast.wes).status() == 204
     wait(1s)
     expect ask_for_job(cast.wes).int_at("attempt") == 2
 
@@ -214,6 +221,7 @@ test "an expired lease's job is offered again 30 seconds later" with scenarios {
 test "a job fails after three attempts, costs nothing and loses its manuscript" with scenarios {
   with_job(cast => {
     expect count_files_containing("words on page 5") == 1
+    leave_wes_alone(cast)
     for is_reported in [true, false, each(true, false)] {
       lease = take_lease(cast.wes)
       if is_reported { expect give_up(cast.wes, lease).status() == 204 }
@@ -223,7 +231,7 @@ test "a job fails after three attempts, costs nothing and loses its manuscript" 
     job = show_job(cast.ann, cast.job)
     expect job.text_at("status") == "failed" and job.int_at("attempts") == 3
     expect balance(cast.ann) == (10, 0, 0)
-    expect ask_for_job(cast.will).status() == 204
+    expect ask_for_job(new_user("wyn", "worker")).status() == 204
     expect count_files_containing("words on page 5") == 0
   })
 }
@@ -299,6 +307,7 @@ test "an expired lease can't publish, whether or not the job has been taken over
     wait(1m)
     expect is_refusal(upload(cast.wes, stale, book(2)), 409, "lease_over")
     successor = each(cast.wes, cast.will)
+    if successor.id == cast.wes.id { leave_wes_alone(cast) }
     lease = take_lease(successor)
     expect is_refusal(upload(cast.wes, stale, book(2)), 409, "lease_over")
     expect upload(successor, lease, book(2)).status() == 201
@@ -545,8 +554,19 @@ test "a job isn't held back for a worker whose token was revoked" with scenarios
     expect give_up(cast.wes, take_lease(cast.wes)).status() == 204
     wait(5m)
     expect ask_for_job(cast.wes).status() == 204
-    expect admin().delete("/admin/accounts/{cast.will.id}/token").status() == 204
+    leave_wes_alone(cast)
     expect ask_for_job(cast.wes).int_at("attempt") == 2
+  })
+}
+
+test "when workers ask at the same time, a retry goes to the one that hasn't tried it"
+    with scenarios {
+  with_job(cast => {
+    expect give_up(cast.wes, take_lease(cast.wes)).status() == 204
+    wait(31s)
+    workers = [cast.wes, cast.will, cast.wes]
+    statuses = simulate(only: [], () => tasks.map_index(3, i => ask_for_job(workers[i]).status()))
+    expect statuses == [204, 201, 204]
   })
 }
 

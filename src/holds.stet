@@ -1,0 +1,178 @@
+// Which job a worker gets. A retry is held back from a worker that has tried it, so that one broken
+// worker can't use up its attempts.
+part of state
+
+// A hold ends once the job has been ready for this long, since the other workers may be dead.
+const longest_hold = 1h
+
+// Names the line that a queued job waits in. The jobs in one line have been tried by the same
+// workers. So if its first job is held back from a worker, all are, and a search can skip the rest.
+fn line_of(job_id: Str, job: Job) -> Text {
+  match job.tried_by {
+    [] if job.attempts == 0 => "0"
+    [first] => "1 {first}"
+    [first, second] => "2 {first.size} {first}{second}"
+    else => "? {job_id}"  // An older release's retry has a line to itself, until it's sorted.
+  }
+}
+
+// Returns the ids of the retries that have a line to themselves.
+pub fn State.unsorted_retries(self) -> List<Text> { @jobs.all_by(it => it.line).from("?").keys() }
+
+pub fn State.sort_into_line(edit self, job_id: Str) {
+  claim if (old self).has_right_tries() { @has_right_tries() }
+
+  job = @jobs.get(job_id) else panic("a job is never removed")
+  if job.stage is :queued(_) and job.attempts is 1 | 2 {
+    @jobs.put(job_id, Job { ..job, tried_by: @workers_of(job_id) })
+  }
+}
+
+// Returns the job that has been ready longest among those that aren't held back from the worker.
+fn State.next_job_for(self, worker: Str) -> Text? {
+  claim if result is some(id) { @is_on_offer(id, worker, @clock.time) }
+  claim if @has_right_tries() {
+    every id: Text {
+      if @is_on_offer(id, worker, @clock.time) {
+        result is some(chosen) and @is_ready_by(chosen, id)
+      }
+    }
+  }
+
+  oldest = try @longest_ready()
+  if not @is_held_back(oldest, worker, @clock.time) { return oldest }
+
+  var best: Waiting? = none, line = ""
+  while @head_of_line_after(line) is some(head) {
+    invariant if best is some(found) {
+      @ready_time(found.job_id) == some(found.ready_at)
+        and @is_on_offer(found.job_id, worker, @clock.time)
+    }
+
+    invariant if @has_right_tries() {
+      every id: Text {
+        if @jobs.row(id) is some(job)
+            and line_of(id, job) <= line
+            and @is_on_offer(id, worker, @clock.time) {
+          best is some(found) and @is_ready_by(found.job_id, id)
+        }
+      }
+    }
+
+    proof head_is_offered_first(self, head.job_id, worker)
+    is_earliest = if best is some(found) {
+      head.ready_at < found.ready_at
+    } else {
+      head.ready_at <= @clock.time
+    }
+
+    line = head.line
+    if is_earliest and not @is_held_back(head.job_id, worker, @clock.time) { best = head }
+  }
+
+  best?.job_id
+}
+
+fn State.longest_ready(self) -> Text? {
+  claim if result is some(id) { @ready_time(id) is some(time) and time <= @clock.time }
+  claim every id: Text {
+    if @ready_time(id) is some(time) and time <= @clock.time {
+      result is some(oldest) and @is_ready_by(oldest, id)
+    }
+  }
+
+  @jobs.all_by(it => it.ready_at).through(@clock.time).limit(1).keys().first()
+}
+
+data Waiting { job_id: Text, ready_at: Moment, line: Text }
+
+// Returns the first job of the next line that has any.
+fn State.head_of_line_after(self, line: Str) -> Waiting? {
+  claim if result is some(head) {
+    @ready_time(head.job_id) == some(head.ready_at)
+      and @jobs.row(head.job_id) is some(job)
+      and line_of(head.job_id, job) == head.line
+  }
+
+  claim every id: Text {
+    if @jobs.row(id) is some(job) and job.stage is :queued(time) and line_of(id, job) > line {
+      result is some(head)
+        and (head.line < line_of(id, job)
+          or (head.line == line_of(id, job) and head.ready_at <= time))
+    }
+  }
+
+  job_id = try @jobs.all_by(it => it.line).after(line).limit(1).keys().first()
+  job = @jobs.get(job_id) else panic("an indexed job is stored")
+  :queued(ready_at) = job.stage else panic("only queued jobs are in the index")
+  Waiting { job_id, ready_at, line: line_of(job_id, job) }
+}
+
+// If a job is on offer to a worker, so is any job that's ahead of it in its line.
+proof fn head_is_offered_first(state: State, head_id: Text, worker: Str) {
+  claim every id: Text {
+    if state.has_right_tries()
+        and state.jobs.row(head_id) is some(head)
+        and state.jobs.row(id) is some(job)
+        and line_of(head_id, head) == line_of(id, job)
+        and state.is_ready_by(head_id, id)
+        and state.is_on_offer(id, worker, state.clock.time) {
+      state.is_on_offer(head_id, worker, state.clock.time)
+    }
+  }
+}
+
+// This goes by the grants, so it's right for a job of any age.
+fn State.is_held_back(self, job_id: Str, worker: Str, queue_time: Moment) -> Bool {
+  claim result == @must_leave_to_others(job_id, worker, queue_time)
+
+  some(:queued(ready_at)) = @jobs.get(job_id)?.stage else return false
+  tried_by = @workers_of(job_id)
+  if queue_time - ready_at >= longest_hold or not tried_by.has(worker) { return false }
+
+  // A queued job has had two attempts at most, so this looks at three workers at most.
+  @accounts
+    .all_with_key(it => it.role_with_token, "worker")
+    .any(other => not tried_by.has(other.key()))
+}
+
+// Returns the worker of each lease that the job has had.
+fn State.workers_of(self, job_id: Str) -> List<Text> {
+  claim every worker: Text { result.has(worker) == @has_tried(job_id, worker) }
+
+  @grants
+    .all_with_key(it => it.job, job_id)
+    .keys()
+    .map(lease_id => (@grants.get(lease_id) else panic("an indexed grant is stored")).worker)
+}
+
+// Whether the worker has ever held a lease on the job.
+spec fn State.has_tried(self, job_id: Str, worker: Str) -> Bool {
+  any lease_id: Text {
+    @grants.row(lease_id) is some(grant) and grant.job_id == job_id and grant.worker == worker
+  }
+}
+
+spec fn State.must_leave_to_others(self, job_id: Str, worker: Str, queue_time: Moment) -> Bool {
+  @ready_time(job_id) is some(time)
+    and queue_time - time < 1h
+    and @has_tried(job_id, worker)
+    and any other: Text {
+      @accounts.row(other) is some(account)
+        and account.role == :worker
+        and account.token_hash is not none
+        and not @has_tried(job_id, other)
+    }
+}
+
+// Whether the job is ready, and isn't held back from the worker.
+pub spec fn State.is_on_offer(self, job_id: Str, worker: Str, queue_time: Moment) -> Bool {
+  @ready_time(job_id) is some(time)
+    and time <= queue_time
+    and not @must_leave_to_others(job_id, worker, queue_time)
+}
+
+// Whether both jobs are queued, and the first is ready no later than the other.
+spec fn State.is_ready_by(self, job_id: Str, other_id: Str) -> Bool {
+  @ready_time(job_id) is some(time) and @ready_time(other_id) is some(other) and time <= other
+}
