@@ -594,3 +594,29 @@ test "a worker that gives everything up at once fails no job beside a slow, heal
     expect balance(cast.ann) == (9, 0, 1) and balance(bo) == (0, 0, 9)
   })
 }
+
+test "setting the clock back neither lengthens a hold nor ends it" with scenarios {
+  (after, step) = (each(1s, 30m), each(-20s, -10m, -48h))
+  with_job(cast => {
+    expect give_up(cast.wes, take_lease(cast.wes)).status() == 204
+    wait(after)
+    move_clock(step)
+    wait(60m - after)
+    expect ask_for_job(cast.wes).status() == 204
+    wait(1m)
+    expect ask_for_job(cast.wes).status() == 201
+  })
+}
+
+test "a hold ends within an hour of a restart, though the clock was set back" with scenarios {
+  with_job(cast => {
+    expect give_up(cast.wes, take_lease(cast.wes)).status() == 204
+    kill()
+    move_clock(-48h)
+    start([])
+    wait(60m)
+    expect ask_for_job(cast.wes).status() == 204
+    wait(1m)
+    expect ask_for_job(cast.wes).status() == 201
+  })
+}
