@@ -46,7 +46,9 @@
 - If memory is full when the server starts, a lease from before gets 503 and doesn't expire until
   there's room to time it.
 - New jobs are leased in the order that they were accepted, whatever the clock does. Setting it back
-  may cut a retry's 30 seconds short, or add up to a minute to them.
+  may cut a retry's 30 seconds short, or add up to a minute to them, and does the same to a hold's
+  hour. Setting it ahead counts as time that has passed. A hold also loses the time that it had run if
+  the clock is set back and the server restarts before the queue next changes.
 - A hold is judged at each request, by who has a token then. So a new worker can put a job on hold
   again, and replacing a worker's token doesn't make it forget what it tried.
 - The administrator's list goes by the clock, so it's out of order if that was set back. A

@@ -106,7 +106,8 @@ out a panic. A change that panics saves nothing.
   ready for an hour by the queue's clock.
 - A new job is ready at once, and stays so even if the server's clock is set back. A retry is ready
   30 seconds after its attempt's end was saved, by the queue's own clock. That follows the server's,
-  but gains a microsecond on a tie, and skips 30 seconds if it finds that the server's went back.
+  but gains a microsecond on a tie, and skips 30 seconds if it finds that the server's went back. If
+  over a second more than that has really passed, it follows real time.
 - An unfinished job has the manuscript that was submitted, a done one has its output, and no other
   document is kept. So no download looks for a row that's missing. That the file behind a row
   survives a crash is only tested.

@@ -9,6 +9,11 @@ import ./state { database, expire_lease }
 // Call this before serving, since a lease can't be used until it has a timer. It fails if memory is
 // full, so run it in the background too, where it's tried until it works.
 pub fn resume_timers() {
+  database.change(rules.no_caller(), (state, tx) => {
+    tx.allow_when_full()
+    state.resume_clock()
+  })
+
   leased = database.state().jobs.all_by(it => it.lease_ends).keys()
   for batch in leased.chunks(1_000) {
     database.change(rules.no_caller(), (state, tx) => {

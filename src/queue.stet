@@ -2,6 +2,19 @@
 // its documents together.
 part of state
 
+// Brings the queue's clock up to date. Real time keeps a hold to its hour if the server's is set
+// back.
+fn State.tick(edit self, now: Moment) {
+  real_time = Clock.monotonic()
+  @clock.tick(now, really_passed: real_time - (@last_tick.get(0) else real_time))
+  @last_tick.put(0, real_time)
+}
+
+// After a restart, real time is counted from here.
+pub fn State.resume_clock(edit self) {
+  if not @last_tick.has(0) { @last_tick.put(0, Clock.monotonic()) }
+}
+
 // Returns the job that this same submission made earlier, if it's a repeat.
 pub fn State.earlier_submission(self, publisher: Str, reference: Str, sha256: Str) -> (Text, Job)? {
   // A reference that the publisher hasn't used is free, whoever else has.
@@ -58,7 +71,7 @@ pub fn State.submit(
     code: "not_enough_credits",
   )
 
-  @clock.tick(tx.now)
+  @tick(tx.now)
   id = ids.after(@own_job_ids(tx.user_id, before: none, limit: 1).first(), tx.now, salt)
   job = Job {
     publisher: tx.user_id,
@@ -130,7 +143,7 @@ pub data Held { job_id: Text, job: Job, lease: Lease }
 // Leases the job that has been ready longest to the caller, of those that aren't held back from
 // them. Returns none if there's no such job.
 pub fn State.lease_next(edit self, edit tx: Tx, real_time: MonotonicTime) -> Held? {
-  claim is_one_tick(old @clock, @clock, tx.now)
+  claim is_one_tick(old self, self, tx.now)
 
   // If any job is on offer, the caller gets one, and none has been ready for longer than that one.
   claim if (old self).has_right_tries() {
@@ -143,7 +156,7 @@ pub fn State.lease_next(edit self, edit tx: Tx, real_time: MonotonicTime) -> Hel
 
   claim if result is some(held) { (old self).is_on_offer(held.job_id, tx.user_id, @clock.time) }
 
-  @clock.tick(tx.now)
+  @tick(tx.now)
   job_id = try @next_job_for(tx.user_id)
   var job = @jobs.get(job_id) else panic("an indexed job is stored")
   if job.stage is not :queued(_) { panic("only queued jobs are in the index") }
@@ -291,7 +304,7 @@ pub fn expire_lease(edit state: State, edit tx: Tx, job_id: Str) {
 }
 
 fn State.end_attempt(edit self, job_id: Str, leased: Job, take setback: Setback, now: Moment) {
-  @clock.tick(now)
+  @tick(now)
   job = leased.after_setback(setback, @clock.time)
   if job.stage is :failed { @settle(job_id, job, charge: 0) }
   @jobs.put(job_id, Job { ..job, tried_by: @workers_of(job_id) })

@@ -84,6 +84,7 @@ pub type State {
   manuscripts: store.Table<Text, File> = store.Table(),                            // by job
   outputs: store.Table<Text, File> = store.Table(),                                // by job
   pub readonly clock: QueueClock = QueueClock.new(),
+  last_tick: store.Table<Int, MonotonicTime, store.Unsaved> = store.Table(),  // one row, at 0
   // by job
   pub readonly timers: store.Table<Text, Timer, store.Unsaved, TimerIndexes> = store.Table(),
 }
@@ -145,7 +146,19 @@ pub State is saved_state.Stored {
 
   fn rules(before: State, after: State, edit tx: Tx) {
     // A new table won't compile until it's listed here.
-    State { accounts, balances, top_ups, jobs, grants, manuscripts, outputs, clock, timers } = after
+    State {
+      accounts,
+      balances,
+      top_ups,
+      jobs,
+      grants,
+      manuscripts,
+      outputs,
+      clock,
+      last_tick,
+      timers,
+    } = after
+
     is_admin = tx.role == admin_rank
 
     accounts_by_admin = accounts.all_changes(before.accounts, (_, _, _) => is_admin)
@@ -267,10 +280,12 @@ pub State is saved_state.Stored {
       tx.keeps_rule("a job fails just when its third attempt has no output", gets_three_tries)
     proved require kept_gets_three_tries
 
-    has_ticked = is_one_tick(before.clock, clock, tx.now)
+    has_ticked = is_one_tick(before, after, tx.now)
+    is_still =
+      clock == before.clock and last_tick.all_changes(before.last_tick, (_, was, _) => was is none)
     kept_clock_keeps_pace = tx.keeps_rule(
       "the queue's clock keeps pace with the server's, and never goes back",
-      has_ticked or clock == before.clock,
+      has_ticked or is_still,
     )
     proved require kept_clock_keeps_pace
 
@@ -344,10 +359,14 @@ pub State is saved_state.Stored {
   }
 }
 
-fn is_one_tick(before: QueueClock, after: QueueClock, now: Moment) -> Bool {
-  passed = now - before.server_time
-  after.server_time == now
-    and after.time == before.time + if passed < 0s { 30s } else { max(passed, 1us) }
+fn is_one_tick(before: State, after: State, now: Moment) -> Bool {
+  passed = now - before.clock.server_time
+  by_clock = if passed < 0s { 30s } else { max(passed, 1us) }
+  real_time = after.last_tick.get(0) else return false
+  really = real_time - (before.last_tick.get(0) else real_time)
+  after.clock.server_time == now
+    and after.clock.time
+      == before.clock.time + if really > by_clock + 1s { really } else { by_clock }
 }
 
 // The rules below are each given a job as it was before a change, and as it is after. They don't

@@ -148,7 +148,7 @@ test "only a worker takes a lease" {
 }
 
 fn requeue(edit state: State, now: Moment = Moment.epoch()) {
-  state.clock.tick(now)
+  state.tick(now)
   queue_for(edit state, state.clock.time + 30s)
   state.timers.clear()
 }
@@ -281,9 +281,11 @@ test "a job fails just when its third attempt has no output" {
 test "the queue's clock keeps pace with the server's, and never goes back" {
   rule = "the queue's clock keeps pace with the server's, and never goes back"
   now = Moment.epoch() + each(-1h, 0s, 1h)
-  expect broken_rule(with_job(), tx_of("wes", now), state => state.clock.tick(now)) == ""
-  expect broken_rule(with_job(), tx_of("wes", now), state => state.clock.tick(now + 1ms)) == rule
+  expect broken_rule(with_job(), tx_of("wes", now), state => state.tick(now)) == ""
+  expect broken_rule(with_job(), tx_of("wes", now), state => state.tick(now + 1ms)) == rule
   expect broken_rule(with_job(), tx_of("wes", now), state => state.clock = QueueClock.new()) == rule
+  expect broken_rule(with_job(), tx_of("wes", now), state => state.clock.tick(now, 2h)) == rule
+  expect broken_rule(with_job(), tx_of("wes", now), state => state.last_tick.put(0, start)) == rule
 }
 
 test "a new job is ready at once, and a retry after 30 seconds" {
