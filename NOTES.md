@@ -1,20 +1,7 @@
 # Notes
 
 ## Open questions
-- **How long are finished jobs kept?** For good, in memory, and a job takes up to about 1.3 KB. Once
-  memory is three quarters full, submissions and requests for work get 507. The alternatives are to
-  keep jobs on disk, or to remove old ones, whose references could then be charged again.
-- **Who pays for pages beyond the reservation?** The spec leaves it to the builder. The publisher
-  gets the output and pays only what was reserved, so an outside worker can't run up a bill. The
-  service bears the difference.
-- **Who estimates a manuscript's length?** The service does, from the text. Since the estimate is
-  also the most that a job can cost, a publisher can't be left to name it.
-- **How are credits bought?** The spec names no payment provider, so an administrator records each
-  payment. There are no refunds, and no way to correct a top-up of the wrong amount.
-- **May a publisher cancel a job, or delete an output?** The spec doesn't say so, and they can't. A
-  job that no worker takes keeps its credits reserved, and outputs are kept for good.
-- **May a publisher tell that the service is busy?** All publishers share one queue, so the time that
-  a job waits shows that others are ahead of it, though not whose they are.
+None.
 
 ## Rules that must always hold
 1. I'm charged once at most for a job, however often a request is repeated or the work is retried.
@@ -41,8 +28,6 @@
   before then, so one that only started in time is refused.
 - The server looks at the clock every second, and at each use of a lease. A lease ends once the clock
   is seen at its `expires_at`, even if it's then set back.
-- On a full disk, saving an expiry uses the store's reserve of about 1 MB, which revoking a token also
-  needs.
 - If memory is full when the server starts, a lease from before gets 503 and doesn't expire until
   there's room to time it.
 - New jobs are leased in the order that they were accepted, whatever the clock does. Setting it back
@@ -64,6 +49,8 @@
   manuscript again, submit it under a new reference.
 - A payment's reference is unique across all publishers, and an account's name across all accounts.
   Names and references have 1 to 200 bytes and are compared exactly. A reason has up to 1,000.
+- A job can't be canceled, an output can't be deleted, and a payment can't be refunded or corrected. A
+  job that no worker takes keeps its credits reserved.
 - A manuscript is deleted once its job is done or has failed.
 - A publisher may have 1 GiB or 100,000 manuscripts unfinished, and then gets 403 `over_quota`.
   Outputs don't count against that.

@@ -54,6 +54,12 @@ Once it's listening, this takes a job from start to finish:
 - **Holds.** A job is held back from a worker that has ever had a lease on it, as long as some worker
   with a token hasn't. The hold ends once the job has been ready for an hour since its last attempt.
   So revoke the token of a worker that's gone, or retries will wait that hour for it.
+- **Finished jobs are kept for good,** in memory, and each takes about 1.6 KB. That's nearer 2 KB after
+  retries, and more with a long reference or reason, so allow 2 GB for a million. Once memory is three
+  quarters full, submissions and requests for work get 507. Documents are on disk.
+- **A full disk saves only so many expiries.** They use the store's reserve of about 1 MB, which
+  revoking a token also needs. Of 5,000 at once, about 3,700 were saved. The other leases are over too,
+  but their jobs aren't retried or failed until there's room.
 
 ## Routes
 Send the token as `Authorization: Bearer TOKEN`. Each role may call only its own routes, and gets 403
@@ -150,5 +156,5 @@ reference for one job, and a stored document is the one that was counted.
 
 **Only tested:** sign-in and revocation, which role may call each route, the replies to repeats, the
 administrator's lists, and the quotas, which the tests fill at a small size. The tests include requests
-that race, crashes and disk faults, a plain model of the rules, scenes that compare all that a
+that race, crashes and disk faults, settings of the clock, data from the last release, a plain model of the rules, scenes that compare all that a
 publisher is sent with and without another's data, and the largest documents on the built server.
