@@ -1,7 +1,9 @@
 # Notes
 
 ## Open questions
-None.
+- **Should a hold's hour be real time only?** Like a retry's 30 seconds, it counts the clock being set
+  ahead as time that has passed, and each step back as up to 30 seconds. So setting the clock can end
+  a hold early. Counting only real time would stop that, except across a restart.
 
 ## Rules that must always hold
 1. I'm charged once at most for a job, however often a request is repeated or the work is retried.
@@ -31,9 +33,8 @@ None.
 - If memory is full when the server starts, a lease from before gets 503 and doesn't expire until
   there's room to time it.
 - New jobs are leased in the order that they were accepted, whatever the clock does. Setting it back
-  may cut a retry's 30 seconds short, or add up to a minute to them, and does the same to a hold's
-  hour. Setting it ahead counts as time that has passed. A hold also loses the time that it had run if
-  the clock is set back and the server restarts before the queue next changes.
+  may cut a retry's 30 seconds short, or add up to a minute to them or to a hold's hour. A hold can
+  last longer if the server also restarts.
 - A hold is judged at each request, by who has a token then. So a new worker can put a job on hold
   again, and replacing a worker's token doesn't make it forget what it tried.
 - The administrator's list goes by the clock, so it's out of order if that was set back. A

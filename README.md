@@ -104,8 +104,9 @@ out a panic. A change that panics saves nothing.
 - Only a queued job is leased, for 10 minutes, under an id that was never used before. Until that
   lease expires, nobody but its worker changes the job.
 - An output is published once, by the job's current leaseholder, before the lease expires by the
-  server's clock, and before its timer has stopped. A timer stops only once its lease has expired or
-  by its worker's own request, and is never restarted or put back while the server runs.
+  server's clock, and before its timer has stopped. A timer stops only at `expires_at`, at its
+  deadline in real time or by its worker's own request. It's never restarted, and its deadline never
+  moves, while the server runs.
 - Each lease is one attempt. A job gets three at most, and fails only when the third ends with no
   output.
 - A worker gets a job again only if every worker with a token has had a lease on it, or it has been
@@ -131,11 +132,12 @@ real time and request, and sends what they return, is only tested.
   if its reference is recorded for that publisher and that amount.
 - If any job is ready and isn't held back from a worker who asks, it gets the one of those that has been
   ready longest. That this is quick when thousands are held back is only tested.
-- A new lease is live just while the clock is before the `expires_at` that the worker is given, and 10 real minutes
-  haven't passed, until its timer stops or the worker ends it.
+- A new lease's deadline is 10 real minutes away. It's live just before that and before the
+  `expires_at` that the worker is given, until its timer stops or the worker ends it. After a restart,
+  the deadline is what the clock leaves it, up to 10 minutes.
 - An output is accepted just when its lease is live. That charges its count, or the job's estimate if
-  that's less, and never lowers anyone's available credits. Any other upload changes nothing, and
-  gets a receipt just if that worker published the same bytes under that lease.
+  that's less, and never lowers anyone's available credits. Any other upload publishes and charges
+  nothing, and gets a receipt just if that worker published the same bytes under that lease.
 - After the step that follows a refusal, the lease isn't live at any time. That each route takes this
   step before it answers `lease_over` is only tested.
 - Giving up a live lease queues the job again or fails it, and so do the steps that stop an expired
@@ -156,5 +158,6 @@ reference for one job, and a stored document is the one that was counted.
 
 **Only tested:** sign-in and revocation, which role may call each route, the replies to repeats, the
 administrator's lists, and the quotas, which the tests fill at a small size. The tests include requests
-that race, crashes and disk faults, settings of the clock, data from the last release, a plain model of the rules, scenes that compare all that a
-publisher is sent with and without another's data, and the largest documents on the built server.
+that race, crashes and disk faults, settings of the clock, data from the last release, a plain model
+of the rules, scenes that compare all that a publisher is sent with and without another's data, and
+the largest documents on the built server.
