@@ -71,3 +71,17 @@ pub fn upload(worker: User, lease: Str, output: Str) -> Reply {
 }
 
 pub fn download(publisher: User, job: Str) -> Reply { publisher.client.get("/jobs/{job}/output") }
+
+// Returns a junk output with that many pages.
+pub fn dots(pages: Int) -> Text { ".\u{c}".repeat(pages) }
+
+pub fn dispute(
+  publisher: User,
+  job: Str,
+  manuscript: Str,
+  attempt: Int = 1,
+  reason: Str = "only dots",
+) -> Reply {
+  path = "/jobs/{job}/disputes?attempt={attempt}&reason={reason.percent_encode()}"
+  publisher.client.post(path, manuscript, :text)
+}

@@ -29,6 +29,7 @@ pub data Job {
 
   // For a retry, a copy of who its grants name. It's empty in one that an older release queued.
   tried_by: List<Text> = [],
+  dispute_id: Text? = none,  // of its latest dispute
 }
 
 // The credits that the job holds now.

@@ -9,7 +9,7 @@ import server/scenarios {
 import server/two_worlds
 import ./clients {
   User, ask_for_job, book, download, give_up, show_job, submit, take_lease, upload, admin, balance,
-  create_account, is_refusal, new_publisher, new_user, server_settings, top_up, with_token,
+  create_account, dispute, is_refusal, new_publisher, new_user, server_settings, top_up, with_token,
 }
 
 fn with_server(scene: fn()) { scenarios.run(main, settings: server_settings, scene) }
@@ -262,14 +262,20 @@ test "whatever fails, an output and its charge are saved together, and once" wit
 }
 
 // Returns a publisher, and a worker that has finished one of their jobs, given one up and has a
-// lease on a third.
+// lease on a third. The finished one is disputed.
 fn set_up_jobs(name: Str) -> (TestClient, TestClient) {
   (publisher, worker) = (new_publisher(name, 20), new_user("{name}-worker", "worker"))
-  for title in ["done", "dropped", "leased"] {
+  done = submit(publisher, "{name}-done", book(2, name)).text_at("id")
+  for title in ["dropped", "leased"] {
     expect submit(publisher, "{name}-{title}", book(2, name)).status() == 201
   }
 
-  expect upload(worker, take_lease(worker), book(1, name)).status() == 201
+  // Another publisher's jobs may be ahead of it.
+  while show_job(publisher, done).text_at("status") != "done" {
+    expect upload(worker, take_lease(worker), book(1, name)).status() == 201
+  }
+
+  expect dispute(publisher, done, book(2, name), reason: "{name}-reason").status() == 201
   expect give_up(worker, take_lease(worker)).status() == 204
   expect worker.client.get("/leases/{take_lease(worker)}/manuscript").status() == 200
   (publisher.client, worker.client)
@@ -284,7 +290,11 @@ test "no publisher's requests show in another's balance or jobs" with scenarios 
       expect submit(publisher, "{name}-novel", book(2, name)).status() == 201
       Customer { people: [publisher.client], staff: [admin()], staff_only: ["/admin/*"] }
     },
-    [:untested("/leases/*"), :untested("GET /jobs/:id/output")],
+    [
+      :untested("/leases/*"),
+      :untested("GET /jobs/:id/output"),
+      :untested("POST /jobs/:id/disputes"),
+    ],
   )
 }
 

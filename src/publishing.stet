@@ -1,4 +1,4 @@
-// The routes by which publishers submit and follow their jobs, and administrators oversee them.
+// The routes by which publishers submit, follow and dispute jobs, and administrators oversee them.
 // A publisher's replies are made by the `pub` functions here, which privacy.stet's proofs cover. So
 // put any new logic in those, and not in a handler.
 import json { Json }
@@ -11,7 +11,7 @@ import ./documents { Examined }
 import ./ids
 import ./job { Job }
 import ./paging { Page, PageSize, Wanted }
-import ./state { Label, Place, State, database }
+import ./state { Complaint, Decision, Dispute, Label, Place, Reason, State, database }
 import ./uploads
 
 pub fn add_routes(edit router: http.Router<Text>) {
@@ -19,6 +19,7 @@ pub fn add_routes(edit router: http.Router<Text>) {
   router.read("GET /jobs", list_own)
   router.read("GET /jobs/:id", show)
   router.stream("GET /jobs/:id/output", download_output)
+  router.with(uploads.options, group => group.write("POST /jobs/:id/disputes", dispute_output))
   router.read("GET /admin/jobs", list_all)
 }
 
@@ -36,11 +37,12 @@ pub data JobView {
   verified_pages: Int?,
   reserved: Int,
   charged: Int,
+  dispute: DisputeView?,
 }
 
 JobView is Json { writes_null = true }
 
-fn view(id: Str, job: Job) -> JobView {
+fn view(state: State, id: Str, job: Job) -> JobView {
   JobView {
     id,
     publisher: job.publisher,
@@ -62,6 +64,30 @@ fn view(id: Str, job: Job) -> JobView {
     verified_pages: if job.stage is :done(delivery) { delivery.pages } else { none },
     reserved: job.reserved(),
     charged: job.charged(),
+    dispute: state.latest_dispute(job)
+      .map(((dispute_id, dispute)) => dispute_view(dispute_id, dispute)),
+  }
+}
+
+pub data DisputeView {
+  id: Text,
+  job: Text,
+  attempt: Int,
+  reason: Text,
+  decision: Decision?,
+  note: Text?,
+}
+
+pub DisputeView is Json { writes_null = true }
+
+pub fn dispute_view(id: Str, dispute: Dispute) -> DisputeView {
+  DisputeView {
+    id,
+    job: dispute.job_id,
+    attempt: dispute.attempt,
+    reason: dispute.reason,
+    decision: dispute.ruling?.decision,
+    note: dispute.ruling?.note,
   }
 }
 
@@ -89,7 +115,7 @@ fn create(publisher: Publisher, request: Request, sent: Submission, body: http.B
 
 fn reply_to_repeat(state: State, publisher: Str, reference: Str, sha256: Str) -> Response? {
   (id, job) = try state.earlier_submission(publisher, reference, sha256)
-  http.json_of(200, view(id, job))
+  http.json_of(200, view(state, id, job))
 }
 
 // Unless it's a repeat, a blank manuscript is refused as blank, even if its reference is taken.
@@ -132,7 +158,7 @@ pub fn accept(
   }
 
   (id, job) = state.submit(tx, reference, manuscript, file, salt)
-  http.json_of(201, view(id, job))
+  http.json_of(201, view(state, id, job))
 }
 
 fn show(publisher: Publisher, request: Request, id: Str) -> JobView {
@@ -140,7 +166,7 @@ fn show(publisher: Publisher, request: Request, id: Str) -> JobView {
 }
 
 pub fn own_view(state: State, publisher: Str, id: Str) -> JobView {
-  view(id, state.own_job(publisher, id))
+  view(state, id, state.own_job(publisher, id))
 }
 
 fn download_output(publisher: Publisher, edit out: http.Stream, request: Request, id: Str) {
@@ -153,6 +179,51 @@ fn download_output(publisher: Publisher, edit out: http.Stream, request: Request
     "output.txt",
     edit out,
   )
+}
+
+data Objection is http.Query { attempt: Int, reason: Reason }
+
+fn dispute_output(
+  publisher: Publisher,
+  request: Request,
+  id: Str,
+  sent: Objection,
+  body: http.Body,
+) -> Response {
+  owner = publisher.caller.id
+  complaint = Complaint {
+    job_id: id,
+    attempt: sent.attempt,
+    reason: sent.reason,
+    manuscript_sha256: uploads.hash(request, body),
+  }
+
+  // As with a submission, a repeat or a refusal needs no room for the file.
+  earlier = database.read(request, state => reply_to_repeated_dispute(state, owner, complaint))
+  if earlier is some(reply) { return reply }
+
+  uploads.save(publisher.caller, owner, body, (state, tx, file) => {
+    accept_dispute(edit state, tx, complaint, file, ids.new_salt())
+  })
+}
+
+fn reply_to_repeated_dispute(state: State, publisher: Str, complaint: Complaint) -> Response? {
+  (id, dispute) = try state.earlier_dispute(publisher, complaint)
+  http.json_of(200, dispute_view(id, dispute))
+}
+
+pub fn accept_dispute(
+  edit state: State,
+  tx: Tx,
+  complaint: Complaint,
+  take file: File,
+  salt: Str,
+) -> Response {
+  // Its twin may have been saved while its file was written.
+  if reply_to_repeated_dispute(state, tx.user_id, complaint) is some(reply) { return reply }
+
+  (id, dispute) = state.open_dispute(tx, complaint, file, salt)
+  http.json_of(201, dispute_view(id, dispute))
 }
 
 fn list_own(publisher: Publisher, request: Request, wanted: Wanted) -> Page<JobView> {
@@ -188,14 +259,15 @@ pub fn own_page(state: State, publisher: Str, before: Place?, limit: PageSize) -
   found = state.own_job_ids(publisher, before, limit + 1)
   Page {
     items: found.first_items(limit)
-      .map(id => view(id, state.jobs.get(id) else panic("it's listed"))),
+      .map(id => view(state, id, state.jobs.get(id) else panic("it's listed"))),
     next: if found.size > limit { found[limit - 1] } else { none },
   }
 }
 
 fn list_all(_: Admin, request: Request, wanted: Wanted) -> Page<JobView> {
   database.read(request, state => {
-    page = state.jobs.all().reversed().page(wanted.from, wanted.limit, (id, job) => view(id, job))
+    page =
+      state.jobs.all().reversed().page(wanted.from, wanted.limit, (id, job) => view(state, id, job))
     Page { items: page.items, next: page.next }
   })
 }

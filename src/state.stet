@@ -1,5 +1,5 @@
 // The stored data, and the rules that every change to it has to follow.
-part holds, queue, timers, validity
+part disputes, holds, queue, timers, validity
 
 import error
 import server/attachments { File }
@@ -22,6 +22,9 @@ pub const admin_rank = 3
 
 // A name or a reference that a client chooses.
 pub type Label = Text where not it.is_blank() and it.size <= 200, "must have 1 to 200 bytes"
+
+// What a client writes to explain itself.
+pub type Reason = Text where not it.is_blank() and it.size <= 1_000, "must have 1 to 1,000 bytes"
 
 pub data Account { name: Label, role: Role, token_hash: Text? }
 
@@ -83,6 +86,7 @@ pub type State {
   grants: store.Table<Text, Grant, store.InMemory, GrantIndexes> = store.Table(),  // by lease
   manuscripts: store.Table<Text, File> = store.Table(),                            // by job
   outputs: store.Table<Text, File> = store.Table(),                                // by job
+  pub readonly disputes: store.Table<Text, Dispute, store.InMemory, DisputeIndexes> = store.Table(),
   pub readonly clock: QueueClock = QueueClock.new(),
   last_tick: store.Table<Int, MonotonicTime, store.Unsaved> = store.Table(),  // one row, at 0
   // by job
@@ -154,6 +158,7 @@ pub State is saved_state.Stored {
       grants,
       manuscripts,
       outputs,
+      disputes,
       clock,
       last_tick,
       timers,
@@ -228,12 +233,16 @@ pub State is saved_state.Stored {
       tx.keeps_rule("until a lease expires, only its worker changes the job", leases_last)
     proved require kept_leases_last
 
-    ends_are_final = jobs.all_old_rows(before.jobs, job => job.stage is :queued(_) | :leased(_))
-    kept_ends_are_final = tx.keeps_rule("a finished job never changes", ends_are_final)
+    ends_are_final = jobs.all_changes(before.jobs, (id, was, _) => {
+      was is none or is_unfinished(was) or is_newly_disputed(before, after, id)
+    })
+
+    kept_ends_are_final = tx.keeps_rule("only a dispute changes a finished job", ends_are_final)
     proved require kept_ends_are_final
 
     done_in_time = jobs.all_changes(before.jobs, (id, was, job) => {
       job?.stage is not some(:done(_))
+        or job?.stage == was?.stage
         or (is_callers_live_lease(was, before.timers.get(id), tx) and outputs.has(id))
     })
 
@@ -308,20 +317,35 @@ pub State is saved_state.Stored {
     )
     proved require kept_others_go_first
 
-    // A change to either table could part a job from its manuscript, so this looks at both.
-    manuscripts_follow_jobs = jobs.all_changes(before.jobs, (id, was, job) => {
-      is_unfinished(was) == is_unfinished(job) or manuscripts.has(id) == is_unfinished(job)
+    disputes_are_fair = disputes.all_changes(before.disputes, (id, was, dispute) => {
+      new = dispute else return false
+      was is none and is_opened_fairly(before, after, id, new, tx)
     })
+
+    kept_disputes_are_fair =
+      tx.keeps_rule("only its publisher disputes a done job's output", disputes_are_fair)
+    proved require kept_disputes_are_fair
+
+    // A change to any of these tables could part a job from its manuscript, so this looks at each.
+    manuscripts_follow_jobs = jobs.all_changes(
+      before.jobs,
+      (id, _, _) => manuscript_follows(before, after, id),
+    )
+      and disputes.all_changes(before.disputes, (_, _, dispute) => {
+        manuscript_follows(before, after, dispute?.job_id else return true)
+      })
       and manuscripts.all_changes(before.manuscripts, (id, _, file) => {
         if file is none {
-          not is_unfinished(jobs.get(id))
+          not needs_manuscript(after, id)
         } else {
-          not before.jobs.has(id) and file?.sha256 == jobs.get(id)?.manuscript_sha256
+          not needs_manuscript(before, id)
+            and needs_manuscript(after, id)
+            and file?.sha256 == jobs.get(id)?.manuscript_sha256
         }
       })
 
     kept_manuscripts_follow_jobs = tx.keeps_rule(
-      "a manuscript comes with its job, and is kept unchanged just until that's finished",
+      "a manuscript is kept unchanged just while its job is unfinished or disputed",
       manuscripts_follow_jobs,
     )
     proved require kept_manuscripts_follow_jobs
@@ -367,6 +391,38 @@ fn is_one_tick(before: State, after: State, now: Moment) -> Bool {
   after.clock.server_time == now
     and after.clock.time
       == before.clock.time + if really > by_clock + 1s { really } else { by_clock }
+}
+
+// Whether all that happened to the job is that it was given a new dispute.
+fn is_newly_disputed(before: State, after: State, job_id: Str) -> Bool {
+  was = before.jobs.get(job_id) else return false
+  job = after.jobs.get(job_id) else return false
+  id = job.dispute_id else return false
+  job == Job { ..was, dispute_id: id }
+    and not before.disputes.has(id)
+    and after.disputes.get(id)?.job_id == some(job_id)
+}
+
+fn is_opened_fairly(before: State, after: State, id: Str, dispute: Dispute, tx: Tx) -> Bool {
+  job = before.jobs.get(dispute.job_id) else return false
+  job.publisher == tx.user_id
+    and job.stage == :done(dispute.delivery)
+    and job.attempts == dispute.attempt
+    and dispute.ruling is none
+    and after.jobs.get(dispute.job_id)?.dispute_id == some(id)
+}
+
+fn needs_manuscript(state: State, job_id: Str) -> Bool {
+  job = state.jobs.get(job_id)
+  is_unfinished(job)
+    or (job?.dispute_id is some(id)
+      and state.disputes.get(id) is some(dispute)
+      and dispute.ruling is none)
+}
+
+fn manuscript_follows(before: State, after: State, job_id: Str) -> Bool {
+  is_needed = needs_manuscript(after, job_id)
+  is_needed == needs_manuscript(before, job_id) or after.manuscripts.has(job_id) == is_needed
 }
 
 // The rules below are each given a job as it was before a change, and as it is after. They don't

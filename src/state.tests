@@ -180,7 +180,7 @@ test "a failed job never changes" {
   var failed = with_job()
   edit_job(edit failed, job => job.stage = :failed)
   expect broken_rule(failed, tx_of("root"), state => edit_job(edit state, job => job.attempts = 9))
-    == "a finished job never changes"
+    == "only a dispute changes a finished job"
 }
 
 // Has Wes deliver 2 pages, in time.
@@ -223,7 +223,7 @@ test "a done job can't be queued again" {
   expect broken_rule(with_output(), tx_of("wes"), state => {
     requeue(edit state)
     state.balances.put("ann", with_job().balance_of("ann"))
-  }) == "a finished job never changes"
+  }) == "only a dispute changes a finished job"
 }
 
 test "a job is charged for its verified pages, up to its estimate" {
@@ -421,8 +421,8 @@ test "asking stays quick when thousands of jobs are held back" {
   expect ask(edit state, "w1", later)?.job.attempts == some(2)
 }
 
-test "a manuscript comes with its job, and is kept unchanged just until that's finished" {
-  rule = "a manuscript comes with its job, and is kept unchanged just until that's finished"
+test "a manuscript is kept unchanged just while its job is unfinished or disputed" {
+  rule = "a manuscript is kept unchanged just while its job is unfinished or disputed"
   (manuscript, other) = (document(3).1, attachments.fake_file("other"))
   for file in [none, some(other)] {
     expect broken_rule(funded(), tx_of("ann"), state => {
@@ -520,6 +520,62 @@ test "a lease whose timer hasn't been resumed is neither used nor called over" {
   id = state.lease_id()
   expect state.leased_manuscript(id, "wes", Moment.epoch(), start) fails error.Error { .. }
   expect state.stop_lease(tx_of("wes"), id, start) fails error.Error { status: 503, .. }
+}
+
+// Has Ann dispute her job's output.
+fn complain(edit state: State) {
+  (manuscript, file) = document(3)
+  complaint = Complaint {
+    job_id: state.job_id(),
+    attempt: state.jobs.all().values()[0].attempts,
+    reason: "junk",
+    manuscript_sha256: manuscript.sha256,
+  }
+
+  _ = state.open_dispute(tx_of("ann"), complaint, file, ids.new_salt()) catch e { panic("{e}") }
+}
+
+fn with_dispute() -> State {
+  var state = with_output()
+  complain(edit state)
+  state
+}
+
+fn State.dispute_id(self) -> Text { @disputes.all().keys()[0] }
+
+fn edit_dispute(edit state: State, make_edit: fn(edit Dispute)) {
+  expect state.disputes.update(state.dispute_id(), make_edit)
+}
+
+test "only its publisher disputes a done job's output" {
+  rule = "only its publisher disputes a done job's output"
+  expect broken_rule(with_output(), tx_of("ann"), state => complain(edit state)) == ""
+  expect broken_rule(with_output(), tx_of("root"), state => complain(edit state)) == rule
+  expect broken_rule(with_output(), tx_of("ann"), state => {
+    complain(edit state)
+    edit_dispute(edit state, dispute => match each("attempt", "lease", "ruling") {
+      "attempt" => dispute.attempt = 2
+      "lease" => dispute.delivery.lease_id = "other"
+      else => dispute.ruling = Ruling { decision: :refund, note: "mine" }
+    })
+  }) == rule
+}
+
+test "opening a dispute changes nothing else about its job, and needs the manuscript" {
+  expect broken_rule(with_output(), tx_of("ann"), state => {
+    complain(edit state)
+    edit_job(edit state, job => job.last_setback = :lease_expired)
+  }) == "only a dispute changes a finished job"
+
+  rule = "a manuscript is kept unchanged just while its job is unfinished or disputed"
+  for file in [none, some(attachments.fake_file("other"))] {
+    expect broken_rule(with_dispute(), tx_of("ann"), state => set_manuscript(edit state, file))
+      == rule
+    expect broken_rule(with_output(), tx_of("ann"), state => {
+      complain(edit state)
+      set_manuscript(edit state, file)
+    }) == rule
+  }
 }
 
 fn change_as(user_id: Str, make_edit: fn(edit State, edit Tx) fails error.Error) {

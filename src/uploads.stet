@@ -9,7 +9,7 @@ import ./state { State, database }
 
 pub const options = http.Options { max_body: documents.max_bytes }
 
-// What one publisher's unfinished manuscripts may add up to.
+// What one publisher's stored manuscripts may add up to.
 pub const quota = attachments.Options { max_bytes_per_owner: 1 << 30, max_files_per_owner: 100_000 }
 
 // A body is written in chunks, so that it's never in memory twice.
@@ -18,6 +18,13 @@ const chunk_size = 256 << 10
 pub fn examine(request: Request, body: http.Body) -> Examined {
   require_plain_body(request)
   request.compute(() => documents.examine(body.bytes))
+}
+
+// Returns the SHA-256 of a document that only has to match an earlier one. It isn't examined, since
+// an older release accepted some that this one wouldn't.
+pub fn hash(request: Request, body: http.Body) -> Text {
+  require_plain_body(request)
+  request.compute(() => documents.hash(body.bytes))
 }
 
 // Answers a document that `examine` refused. Invisible pages used to count, so one with no pages
@@ -29,7 +36,7 @@ pub fn answer_refused(
   find_repeat: pure fn(State, Str) -> Response?,
 ) -> Response {
   if refusal.code != "no_pages" { fail refusal }
-  sha256 = request.compute(() => documents.hash(body.bytes))
+  sha256 = hash(request, body)
   database.read(request, state => find_repeat(state, sha256)) else fail refusal
 }
 

@@ -9,7 +9,7 @@ import ./access { Worker }
 import ./documents { Examined }
 import ./expiry { using_lease }
 import ./job { Delivery }
-import ./state { State, database }
+import ./state { Reason, State, database }
 import ./uploads
 
 pub fn add_routes(edit router: http.Router<Text>) {
@@ -158,7 +158,6 @@ fn publish(
   receipt(201, state.deliver(tx, id, output, file, real_time))
 }
 
-type Reason = Text where not it.is_blank() and it.size <= 1_000, "must have 1 to 1,000 bytes"
 data Failure is Json { reason: Reason }
 
 fn report_failure(worker: Worker, request: Request, id: Str, failure: Failure) -> Response {

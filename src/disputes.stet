@@ -1,0 +1,81 @@
+// The changes that open a dispute about an output, and that close it.
+part of state
+
+pub type Decision = reject | refund
+
+pub data Ruling { decision: Decision, note: Reason }
+
+pub data Dispute {
+  job_id: Text,
+  attempt: Size,
+  delivery: Delivery,  // of the disputed output
+  reason: Reason,
+  ruling: Ruling? = none,
+
+  // How many disputes came before it. That counts every publisher's, so none of them is shown it.
+  position: Size,
+}
+
+pub data DisputeIndexes { attempt: store.Index<(Text, Int)> }
+
+pub DisputeIndexes is store.Indexes<Text, Dispute> {
+  fn add_keys(edit self, _id: Text, dispute: Dispute) {
+    @attempt.add_unique((dispute.job_id, dispute.attempt))
+  }
+}
+
+// What a publisher sends to dispute an output.
+pub data Complaint { job_id: Text, attempt: Int, reason: Reason, manuscript_sha256: Text }
+
+// Returns the dispute that this same complaint opened earlier, if it's a repeat. Otherwise it fails
+// unless the complaint can open one.
+pub fn State.earlier_dispute(self, publisher: Str, complaint: Complaint) -> (Text, Dispute)? {
+  job = @own_job(publisher, complaint.job_id)
+  if complaint.manuscript_sha256 != job.manuscript_sha256 {
+    fail error.new(422, "That isn't the job's manuscript.", code: "wrong_manuscript")
+  }
+
+  if @disputes.find(it => it.attempt, (complaint.job_id, complaint.attempt))
+      is some((id, dispute)) {
+    if dispute.reason == complaint.reason { return (id, dispute) }
+    fail error.conflict("That output was disputed for another reason.", code: "already_disputed")
+  }
+
+  if job.stage is not :done(_) or job.attempts != complaint.attempt {
+    fail error.conflict("The job has no output from that attempt.", code: "not_done")
+  }
+
+  none
+}
+
+// Opens a dispute that `earlier_dispute` has let through. `salt` is for its id.
+pub fn State.open_dispute(
+  edit self,
+  tx: Tx,
+  complaint: Complaint,
+  take manuscript: File,
+  salt: Str,
+) -> (Text, Dispute) {
+  require manuscript.sha256 == complaint.manuscript_sha256
+
+  job = @own_job(tx.user_id, complaint.job_id)
+  :done(delivery) = job.stage else panic("only a done job is disputed")
+  id = ids.after(none, tx.now, salt)
+  dispute = Dispute {
+    job_id: complaint.job_id,
+    attempt: job.attempts,
+    delivery,
+    reason: complaint.reason,
+    position: @disputes.size(),
+  }
+
+  @disputes.insert(id, dispute)
+  @jobs.put(complaint.job_id, Job { ..job, dispute_id: id })
+  @manuscripts.insert(complaint.job_id, manuscript)
+  (id, dispute)
+}
+
+pub fn State.latest_dispute(self, job: Job) -> (Text, Dispute)? {
+  id = try job.dispute_id
+  (id, @disputes.get(id) else panic("a dispute is never removed"))
+}
