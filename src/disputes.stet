@@ -16,11 +16,17 @@ pub data Dispute {
   position: Size,
 }
 
-pub data DisputeIndexes { attempt: store.Index<(Text, Int)> }
+pub data DisputeIndexes {
+  attempt: store.Index<(Text, Int)>,
+  position: store.Index<Int>,
+  open: store.Index<Int>,
+}
 
 pub DisputeIndexes is store.Indexes<Text, Dispute> {
   fn add_keys(edit self, _id: Text, dispute: Dispute) {
     @attempt.add_unique((dispute.job_id, dispute.attempt))
+    @position.add(dispute.position)
+    if dispute.ruling is none { @open.add(dispute.position) }
   }
 }
 
@@ -78,4 +84,24 @@ pub fn State.open_dispute(
 pub fn State.latest_dispute(self, job: Job) -> (Text, Dispute)? {
   id = try job.dispute_id
   (id, @disputes.get(id) else panic("a dispute is never removed"))
+}
+
+// Returns the worker that made an output.
+pub fn State.maker_of(self, delivery: Delivery) -> Text {
+  (@grants.get(delivery.lease_id) else panic("a grant is never removed")).worker
+}
+
+pub data Evidence { manuscript: File, output: File }
+
+pub fn State.evidence(self, dispute_id: Str) -> Evidence {
+  dispute = error.found(@disputes.get(dispute_id))
+  if dispute.ruling is not none { fail dispute_closed() }
+  Evidence {
+    manuscript: @manuscripts.get(dispute.job_id) else panic("an open dispute has its manuscript"),
+    output: @outputs.get(dispute.job_id) else panic("an open dispute has its output"),
+  }
+}
+
+fn dispute_closed() -> error.Error {
+  error.conflict("The dispute has been ruled on.", code: "dispute_closed")
 }

@@ -1,6 +1,6 @@
 // Scenes in which an output is disputed, and the dispute is judged.
 import tasks
-import server/scenarios { Reply, count_files_containing }
+import server/scenarios { Reply, count_files_containing, kill, move_clock, start }
 import ./clients {
   User, admin, balance, book, dispute, dots, download, is_refusal, new_publisher, new_user,
   server_settings, show_job, submit, take_lease, upload,
@@ -25,6 +25,17 @@ fn Cast.dispute(self, attempt: Int = 1, reason: Str = "only dots") -> Reply {
 }
 
 fn Cast.shown(self) -> Reply { show_job(@ann, @job) }
+
+// Follows `next` to the end of the administrator's list.
+fn listed_ids(query: Str) -> List<Text> {
+  var ids = List<Text>(), from = ""
+  loop {
+    page = admin().get("/admin/disputes?from={from}&{query}")
+    for i in 0..page.int_at("items.size") { ids.push(page.text_at("items.{i}.id")) }
+    if page.json_at("next") == "null" { return ids }
+    from = page.text_at("next")
+  }
+}
 
 fn stored_manuscripts() -> Int { count_files_containing("words on page 9") }
 
@@ -63,6 +74,7 @@ test "a dispute needs the job's publisher, its manuscript and its output's attem
     _ = take_lease(cast.will)
     expect is_refusal(dispute(cast.ann, second, book(2)), 409, "not_done")
     expect cast.shown().json_at("dispute") == "null" and stored_manuscripts() == 0
+    expect listed_ids("").is_empty()
   })
 }
 
@@ -113,5 +125,49 @@ test "two disputes at the same moment open one" with scenarios {
     replies = simulate(only: [], () => tasks.map_index(2, _ => cast.dispute()))
     expect replies.map(reply => reply.status()).sorted() == [200, 201]
     expect replies[0].body == replies[1].body and stored_manuscripts() == 1
+  })
+}
+
+test "an administrator sees who made a disputed output, and downloads both documents"
+    with scenarios {
+  with_junk(cast => {
+    opened = cast.dispute()
+    names = `,"publisher":"` + cast.ann.id + `","worker":"` + cast.wes.id + `"}`
+    expect admin().get("/admin/disputes?open=true").json_at("items")
+      == "[{opened.body.replace("}", names)}]"
+
+    path = "/admin/disputes/{opened.text_at("id")}"
+    for (name, document) in [("manuscript", book(10)), ("output", dots(8))] {
+      expect admin().get("{path}/{name}").body == document
+      expect admin().get("/admin/disputes/unknown/{name}").status() == 404
+      for other in [cast.ann, cast.wes] { expect other.client.get("{path}/{name}").status() == 403 }
+    }
+
+    expect cast.ann.client.get("/admin/disputes").status() == 403
+    expect not cast.shown().contains(cast.wes.id)
+  })
+}
+
+test "disputes are listed in pages, oldest first, whatever the clock does" with scenarios {
+  with_junk(cast => {
+    bo = new_publisher("bo", 9)
+    jobs = List.filled_by(3, i => submit(bo, "job{i}", book(1)).text_at("id"))
+    for _ in jobs {
+      expect upload(cast.wes, take_lease(cast.wes), dots(1)).status() == 201
+    }
+
+    var ids: List<Text> = [cast.dispute().text_at("id")]
+    for job in reverse jobs {
+      kill()
+      move_clock(-1h)
+      start([])
+      ids.push(dispute(bo, job, book(1)).text_at("id"))
+    }
+
+    for query in ["", "limit=1", "open=true&limit=3"] { expect listed_ids(query) == ids }
+    expect admin().get("/admin/disputes?limit=3").int_at("items.size") == 3
+    for query in ["limit=0", "limit=201", "open=maybe"] {
+      expect admin().get("/admin/disputes?{query}").status() == 400
+    }
   })
 }

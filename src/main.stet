@@ -11,6 +11,7 @@ import ./access
 import ./accounts
 import ./billing
 import ./expiry
+import ./judging
 import ./privacy
 import ./publishing
 import ./state { admin_rank, database }
@@ -20,6 +21,7 @@ import ./working
 fn add_routes(edit router: http.Router<Text>) {
   accounts.add_routes(edit router)
   billing.add_routes(edit router)
+  judging.add_routes(edit router)
   publishing.add_routes(edit router)
   working.add_routes(edit router)
   router.health("/healthz", () => true)

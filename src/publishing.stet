@@ -171,14 +171,7 @@ pub fn own_view(state: State, publisher: Str, id: Str) -> JobView {
 
 fn download_output(publisher: Publisher, edit out: http.Stream, request: Request, id: Str) {
   file = database.read(request, state => state.own_output(publisher.caller.id, id))
-  attachments.send(
-    request,
-    database.upload_folder(),
-    file,
-    documents.media_type,
-    "output.txt",
-    edit out,
-  )
+  uploads.send(request, file, "output.txt", edit out)
 }
 
 data Objection is http.Query { attempt: Int, reason: Reason }

@@ -1,5 +1,5 @@
-// Receiving a document. It's held in memory, so that the bytes that are stored are the same ones
-// that were examined.
+// Receiving a document, and sending it back. An upload is held in memory, so that the bytes that
+// are stored are the same ones that were examined.
 import error
 import server/attachments { File }
 import server/http { Request, Response, SignedIn }
@@ -76,4 +76,8 @@ pub fn save(
     // The library's 507 would blame the server, and invite a retry.
     fail error.new(403, "Too many documents are stored.", code: "over_quota")
   }
+}
+
+pub fn send(request: Request, file: File, name: Str, edit out: http.Stream) {
+  attachments.send(request, database.upload_folder(), file, documents.media_type, name, edit out)
 }

@@ -92,14 +92,7 @@ fn download_manuscript(worker: Worker, edit out: http.Stream, request: Request, 
     })
   })
 
-  attachments.send(
-    request,
-    database.upload_folder(),
-    file,
-    documents.media_type,
-    "manuscript.txt",
-    edit out,
-  )
+  uploads.send(request, file, "manuscript.txt", edit out)
 }
 
 data Receipt is Json { verified_pages: Int, sha256: Text }
