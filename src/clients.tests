@@ -85,3 +85,13 @@ pub fn dispute(
   path = "/jobs/{job}/disputes?attempt={attempt}&reason={reason.percent_encode()}"
   publisher.client.post(path, manuscript, :text)
 }
+
+pub fn rule(
+  dispute_id: Str,
+  decision: Str,
+  note: Str = "agreed",
+  by: TestClient = admin(),
+) -> Reply {
+  ruling = json.object().put("decision", decision).put("note", note).finish()
+  by.post("/admin/disputes/{dispute_id}/ruling", ruling)
+}

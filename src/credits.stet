@@ -45,3 +45,10 @@ pub fn Balance.settling(self, reservation: Credits, charge: Credits) -> Balance 
 
   Balance { ..self, reserved: @reserved - reservation, spent: @spent + charge }
 }
+
+// Makes credits that were spent available again.
+pub fn Balance.giving_back(self, credits: Credits) -> Balance {
+  require credits <= @spent
+
+  Balance { ..self, spent: @spent - credits }
+}

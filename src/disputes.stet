@@ -3,7 +3,7 @@ part of state
 
 pub type Decision = reject | refund
 
-pub data Ruling { decision: Decision, note: Reason }
+pub data Ruling is Json { decision: Decision, note: Reason }
 
 pub data Dispute {
   job_id: Text,
@@ -100,6 +100,37 @@ pub fn State.evidence(self, dispute_id: Str) -> Evidence {
     manuscript: @manuscripts.get(dispute.job_id) else panic("an open dispute has its manuscript"),
     output: @outputs.get(dispute.job_id) else panic("an open dispute has its output"),
   }
+}
+
+// Closes a dispute, and carries out the decision. Returns the dispute, and false if it had that
+// ruling already.
+pub fn State.rule_on(edit self, id: Str, ruling: Ruling) -> (Dispute, Bool) {
+  var dispute = error.found(@disputes.get(id))
+  if dispute.ruling is some(earlier) {
+    if earlier == ruling { return (dispute, false) }
+    fail dispute_closed()
+  }
+
+  job = @jobs.get(dispute.job_id) else panic("a job is never removed")
+  if job.dispute_id != some(id) or job.stage != :done(dispute.delivery) {
+    panic("an open dispute is about its job's present output")
+  }
+
+  match ruling.decision {
+    :reject => @manuscripts.remove(dispute.job_id)
+    :refund => @refund(dispute.job_id, job)
+  }
+
+  dispute.ruling = ruling
+  @disputes.put(id, dispute)
+  (dispute, true)
+}
+
+fn State.refund(edit self, job_id: Str, job: Job) {
+  @balances.put(job.publisher, @balance_of(job.publisher).giving_back(job.charged()))
+  @jobs.put(job_id, Job { ..job, stage: :refunded })
+  @manuscripts.remove(job_id)
+  @outputs.remove(job_id)
 }
 
 fn dispute_closed() -> error.Error {

@@ -2,7 +2,7 @@
 import tasks
 import server/scenarios { Reply, count_files_containing, kill, move_clock, start }
 import ./clients {
-  User, admin, balance, book, dispute, dots, download, is_refusal, new_publisher, new_user,
+  User, admin, balance, book, dispute, dots, download, is_refusal, new_publisher, new_user, rule,
   server_settings, show_job, submit, take_lease, upload,
 }
 import ./main
@@ -169,5 +169,81 @@ test "disputes are listed in pages, oldest first, whatever the clock does" with 
     for query in ["limit=0", "limit=201", "open=maybe"] {
       expect admin().get("/admin/disputes?{query}").status() == 400
     }
+  })
+}
+
+test "a rejected dispute leaves the output and the charge, and can't be opened again"
+    with scenarios {
+  with_junk(cast => {
+    id = cast.dispute().text_at("id")
+    ruled = rule(id, "reject", "looks right")
+    expect ruled.status() == 201 and cast.shown().json_at("dispute") == ruled.body
+    expect ruled.text_at("decision") == "reject" and ruled.text_at("note") == "looks right"
+    expect listed_ids("open=true").is_empty() and listed_ids("open=false") == [id]
+    for name in ["manuscript", "output"] {
+      expect is_refusal(admin().get("/admin/disputes/{id}/{name}"), 409, "dispute_closed")
+    }
+
+    expect cast.shown().text_at("status") == "done" and stored_manuscripts() == 0
+    expect balance(cast.ann) == (92, 0, 8) and download(cast.ann, cast.job).body == dots(8)
+
+    again = cast.dispute()
+    expect again.status() == 200 and again.body == ruled.body
+    expect is_refusal(cast.dispute(reason: "really"), 409, "already_disputed")
+    expect upload(cast.wes, cast.lease, dots(8)).status() == 200 and stored_manuscripts() == 0
+  })
+}
+
+test "a refund withdraws the output, and gives the charge back once" with scenarios {
+  with_junk(cast => {
+    id = cast.dispute().text_at("id")
+    expect rule(id, "refund", by: cast.ann.client).status() == 403
+    expect count_files_containing(dots(8)) == 1
+    expect rule(id, "refund").status() == 201
+
+    job = cast.shown()
+    expect job.text_at("status") == "refunded" and job.int_at("charged") == 0
+    expect job.json_at("verified_pages") == "null" and balance(cast.ann) == (100, 0, 0)
+    expect cast.ann.client.get("/balance").int_at("purchased") == 100
+    expect is_refusal(download(cast.ann, cast.job), 409, "not_done")
+    expect is_refusal(upload(cast.wes, cast.lease, dots(8)), 409, "lease_over")
+    expect count_files_containing(dots(8)) == 0 and stored_manuscripts() == 0
+
+    move_clock(48h)
+    expect rule(id, "refund").status() == 200
+    expect is_refusal(rule(id, "reject"), 409, "dispute_closed")
+    expect is_refusal(rule(id, "refund", "another note"), 409, "dispute_closed")
+    again = submit(cast.ann, "novel", book(10))
+    expect again.status() == 200 and again.body == job.body
+    expect cast.dispute().status() == 200 and balance(cast.ann) == (100, 0, 0)
+  })
+}
+
+test "a ruling needs a dispute, a decision and a note of 1 to 1,000 bytes" with scenarios {
+  with_junk(cast => {
+    id = cast.dispute().text_at("id")
+    longest = "é".repeat(500)
+    expect rule("unknown", "reject").status() == 404 and rule(id, "ignore").status() == 400
+    for note in ["", " ", longest + "a"] { expect rule(id, "reject", note).status() == 400 }
+    for body in ["", `{"note":"a"}`, `{"decision":"reject"}`, `{"decision":"reject","note":null}`] {
+      expect admin().post("/admin/disputes/{id}/ruling", body).status() == 400
+    }
+
+    expect rule(id, "reject", longest).status() == 201
+  })
+}
+
+test "a download at the moment of a refund gets the whole document, or its refusal" with scenarios {
+  with_junk(cast => {
+    id = cast.dispute().text_at("id")
+    (client, path, document, code) = each(
+      (cast.ann.client, "/jobs/{cast.job}/output", dots(8), "not_done"),
+      (admin(), "/admin/disputes/{id}/output", dots(8), "dispute_closed"),
+      (admin(), "/admin/disputes/{id}/manuscript", book(10), "dispute_closed"),
+    )
+
+    (_, reply) =
+      simulate(only: [], () => tasks.all(() => rule(id, "refund"), () => client.get(path)))
+    expect reply.body == document or is_refusal(reply, 409, code)
   })
 }

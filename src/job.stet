@@ -12,7 +12,7 @@ pub data Lease { id: Text, worker: Text, expires_at: Moment }
 pub data Delivery { lease_id: Text, output_sha256: Text, pages: Pages, charged: Pages }
 
 // `ready_at` is by the queue's own clock, and every other time by the server's.
-pub type Stage = queued(ready_at: Moment) | leased(Lease) | done(Delivery) | failed
+pub type Stage = queued(ready_at: Moment) | leased(Lease) | done(Delivery) | failed | refunded
 
 // Why an attempt ended with no output.
 pub type Setback = lease_expired | reported(Text)
@@ -35,11 +35,11 @@ pub data Job {
 // The credits that the job holds now.
 pub fn Job.reserved(self) -> Int {
   // The rules on balances add up this and `charged`, so only their claims would notice a slip.
-  claim result == if @stage is :done(_) | :failed { 0 } else { @estimate }
+  claim result == if @stage is :done(_) | :failed | :refunded { 0 } else { @estimate }
 
   match @stage {
     :queued(_) | :leased(_) => @estimate
-    :done(_) | :failed => 0
+    :done(_) | :failed | :refunded => 0
   }
 }
 

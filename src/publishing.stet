@@ -23,7 +23,7 @@ pub fn add_routes(edit router: http.Router<Text>) {
   router.read("GET /admin/jobs", list_all)
 }
 
-pub type Status = queued | leased | done | failed
+pub type Status = queued | leased | done | failed | refunded
 
 pub data JobView {
   id: Text,
@@ -53,6 +53,7 @@ fn view(state: State, id: Str, job: Job) -> JobView {
       :leased(_) => :leased
       :done(_) => :done
       :failed => :failed
+      :refunded => :refunded
     },
     attempts: job.attempts,
     last_failure: match job.last_setback {
@@ -170,8 +171,12 @@ pub fn own_view(state: State, publisher: Str, id: Str) -> JobView {
 }
 
 fn download_output(publisher: Publisher, edit out: http.Stream, request: Request, id: Str) {
-  file = database.read(request, state => state.own_output(publisher.caller.id, id))
-  uploads.send(request, file, "output.txt", edit out)
+  uploads.find_and_send(
+    request,
+    "output.txt",
+    edit out,
+    state => state.own_output(publisher.caller.id, id),
+  )
 }
 
 data Objection is http.Query { attempt: Int, reason: Reason }

@@ -2,6 +2,7 @@
 part disputes, holds, queue, timers, validity
 
 import error
+import json { Json }
 import server/attachments { File }
 import server/saved_state { Tx }
 import server/store
@@ -234,7 +235,10 @@ pub State is saved_state.Stored {
     proved require kept_leases_last
 
     ends_are_final = jobs.all_changes(before.jobs, (id, was, _) => {
-      was is none or is_unfinished(was) or is_newly_disputed(before, after, id)
+      was is none
+        or is_unfinished(was)
+        or is_newly_disputed(before, after, id)
+        or is_withdrawn(before, after, id)
     })
 
     kept_ends_are_final = tx.keeps_rule("only a dispute changes a finished job", ends_are_final)
@@ -253,13 +257,16 @@ pub State is saved_state.Stored {
     proved require kept_done_in_time
 
     published_once = outputs.all_changes(before.outputs, (id, was, file) => {
+      if file is none { return is_withdrawn(before, after, id) }
       was is none
         and is_callers_live_lease(before.jobs.get(id), before.timers.get(id), tx)
         and is_output_of(file, jobs.get(id))
     })
 
-    kept_published_once =
-      tx.keeps_rule("an output is published once, under the caller's live lease", published_once)
+    kept_published_once = tx.keeps_rule(
+      "an output is published under the caller's live lease, and only a ruling withdraws it",
+      published_once,
+    )
     proved require kept_published_once
 
     charges_are_fair = jobs.all_changes(before.jobs, (_, _, job) => is_charged_fairly(job))
@@ -318,13 +325,26 @@ pub State is saved_state.Stored {
     proved require kept_others_go_first
 
     disputes_are_fair = disputes.all_changes(before.disputes, (id, was, dispute) => {
-      new = dispute else return false
-      was is none and is_opened_fairly(before, after, id, new, tx)
+      new = dispute else return true
+      was is not none or is_opened_fairly(before, after, id, new, tx)
     })
 
     kept_disputes_are_fair =
       tx.keeps_rule("only its publisher disputes a done job's output", disputes_are_fair)
     proved require kept_disputes_are_fair
+
+    rulings_by_admin = disputes.all_old_rows(before.disputes, _ => is_admin)
+    tx.guard_rule("only an administrator rules on a dispute", rulings_by_admin)
+
+    rulings_hold = disputes.all_changes(before.disputes, (id, was, dispute) => {
+      open = was else return true
+      closed = dispute else return false
+      open == Dispute { ..closed, ruling: none } and is_carried_out(before, after, id, closed)
+    })
+
+    kept_rulings_hold =
+      tx.keeps_rule("a dispute gets one ruling, which is carried out", rulings_hold)
+    proved require kept_rulings_hold
 
     // A change to any of these tables could part a job from its manuscript, so this looks at each.
     manuscripts_follow_jobs = jobs.all_changes(
@@ -412,6 +432,28 @@ fn is_opened_fairly(before: State, after: State, id: Str, dispute: Dispute, tx: 
     and after.jobs.get(dispute.job_id)?.dispute_id == some(id)
 }
 
+// Whether the job's dispute has just been decided against its output.
+fn is_withdrawn(before: State, after: State, job_id: Str) -> Bool {
+  id = before.jobs.get(job_id)?.dispute_id else return false
+  was = before.disputes.get(id) else return false
+  was.job_id == job_id
+    and was.ruling is none
+    and after.disputes.get(id)?.ruling is some(ruling)
+    and ruling.decision != :reject
+}
+
+// Whether the disputed job has changed just as the ruling says.
+fn is_carried_out(before: State, after: State, id: Str, dispute: Dispute) -> Bool {
+  was = before.jobs.get(dispute.job_id) else return false
+  job = after.jobs.get(dispute.job_id) else return false
+  ruling = dispute.ruling else return false
+  if was.dispute_id != some(id) or was.stage != :done(dispute.delivery) { return false }
+  match ruling.decision {
+    :reject => job == was
+    :refund => job == Job { ..was, stage: :refunded } and not after.outputs.has(dispute.job_id)
+  }
+}
+
 fn needs_manuscript(state: State, job_id: Str) -> Bool {
   job = state.jobs.get(job_id)
   is_unfinished(job)
@@ -489,7 +531,7 @@ fn fails_on_third_try(before: Job?, after: Job?) -> Bool {
   match job.stage {
     :queued(_) => job.attempts < 3
     :failed => job.attempts >= 3 and before?.stage is some(:leased(_))
-    :leased(_) | :done(_) => true
+    :leased(_) | :done(_) | :refunded => true
   }
 }
 

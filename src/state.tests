@@ -211,11 +211,11 @@ test "a job is done only with an output, under the caller's live lease" {
   }) == rule
 }
 
-test "an output is published once, under the caller's live lease" {
+test "an output is published under the caller's live lease, and only a ruling withdraws it" {
   other = attachments.fake_file("other")
   for before in [with_job(), with_lease(), with_output()] {
     expect broken_rule(before, tx_of("wes"), state => state.outputs.put(state.job_id(), other))
-      == "an output is published once, under the caller's live lease"
+      == "an output is published under the caller's live lease, and only a ruling withdraws it"
   }
 }
 
@@ -576,6 +576,60 @@ test "opening a dispute changes nothing else about its job, and needs the manusc
       set_manuscript(edit state, file)
     }) == rule
   }
+}
+
+fn decide(edit state: State, decision: Decision) {
+  _ = state.rule_on(state.dispute_id(), Ruling { decision, note: "so" }) catch e { panic("{e}") }
+}
+
+fn with_ruling(decision: Decision) -> State {
+  var state = with_dispute()
+  decide(edit state, decision)
+  state
+}
+
+test "only an administrator rules on a dispute" {
+  decision = each(Decision.all)
+  expect broken_rule(with_dispute(), tx_of("root"), state => decide(edit state, decision)) == ""
+  expect broken_rule(with_dispute(), tx_of("ann"), state => decide(edit state, decision))
+    == "only an administrator rules on a dispute"
+}
+
+test "nothing but a new ruling against an output withdraws it" {
+  for before in [with_output(), with_dispute(), with_ruling(:reject)] {
+    (id, job) = before.jobs.all().to_list()[0]
+    expect broken_rule(before, tx_of("root"), state => state.refund(id, job))
+      == "only a dispute changes a finished job"
+    expect broken_rule(before, tx_of("root"), state => state.outputs.remove(id))
+      == "an output is published under the caller's live lease, and only a ruling withdraws it"
+  }
+}
+
+test "a refunded job never changes" {
+  expect broken_rule(with_ruling(:refund), tx_of("root"), state => {
+    edit_job(edit state, job => job.stage = :failed)
+  }) == "only a dispute changes a finished job"
+}
+
+test "a dispute gets one ruling, which is carried out" {
+  rule = "a dispute gets one ruling, which is carried out"
+  for before in [with_dispute(), with_ruling(:reject)] {
+    expect broken_rule(before, tx_of("root"), state => state.disputes.clear()) == rule
+    expect broken_rule(before, tx_of("root"), state => {
+      edit_dispute(edit state, dispute => dispute.ruling = Ruling { decision: :refund, note: "so" })
+    }) == rule
+  }
+
+  for ruling in [none, some(Ruling { decision: :reject, note: "other" })] {
+    expect broken_rule(with_ruling(:reject), tx_of("root"), state => {
+      edit_dispute(edit state, dispute => dispute.ruling = ruling)
+    }) == rule
+  }
+
+  expect broken_rule(with_dispute(), tx_of("root"), state => {
+    decide(edit state, :reject)
+    edit_dispute(edit state, dispute => dispute.reason = "other")
+  }) == rule
 }
 
 fn change_as(user_id: Str, make_edit: fn(edit State, edit Tx) fails error.Error) {

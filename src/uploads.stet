@@ -81,3 +81,18 @@ pub fn save(
 pub fn send(request: Request, file: File, name: Str, edit out: http.Stream) {
   attachments.send(request, database.upload_folder(), file, documents.media_type, name, edit out)
 }
+
+// Sends the document that `find` gives. A ruling may delete it before it's opened, and the caller
+// then gets `find`'s refusal, in place of the library's 503.
+pub fn find_and_send(
+  request: Request,
+  name: Str,
+  edit out: http.Stream,
+  find: pure fn(State) -> File fails error.Error,
+) {
+  file = database.read(request, state => find(state))
+  send(request, file, name, edit out) catch failure {
+    _ = database.read(request, state => find(state))
+    fail failure
+  }
+}

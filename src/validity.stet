@@ -19,7 +19,7 @@ spec fn State.has_right_documents(self) -> Bool {
         and @manuscripts.row(id)?.sha256 == @jobs.row(id)?.manuscript_sha256
       some(:done(delivery)) =>
         @manuscripts.row(id) is none and @outputs.row(id)?.sha256 == some(delivery.output_sha256)
-      some(:failed) | none => @manuscripts.row(id) is none and @outputs.row(id) is none
+      some(:failed | :refunded) | none => @manuscripts.row(id) is none and @outputs.row(id) is none
     }
   }
 }
@@ -40,7 +40,7 @@ spec fn State.has_right_attempts(self) -> Bool {
     if @jobs.row(id) is some(job) {
       match job.stage {
         :queued(_) => job.attempts < 3
-        :leased(_) | :done(_) => 1 <= job.attempts <= 3
+        :leased(_) | :done(_) | :refunded => 1 <= job.attempts <= 3
         :failed => job.attempts == 3
       }
     }
