@@ -1,7 +1,7 @@
 // The changes that open a dispute about an output, and that close it.
 part of state
 
-pub type Decision = reject | refund
+pub type Decision = reject | refund | redo
 
 pub data Ruling is Json { decision: Decision, note: Reason }
 
@@ -104,7 +104,7 @@ pub fn State.evidence(self, dispute_id: Str) -> Evidence {
 
 // Closes a dispute, and carries out the decision. Returns the dispute, and false if it had that
 // ruling already.
-pub fn State.rule_on(edit self, id: Str, ruling: Ruling) -> (Dispute, Bool) {
+pub fn State.rule_on(edit self, id: Str, ruling: Ruling, now: Moment) -> (Dispute, Bool) {
   var dispute = error.found(@disputes.get(id))
   if dispute.ruling is some(earlier) {
     if earlier == ruling { return (dispute, false) }
@@ -119,6 +119,7 @@ pub fn State.rule_on(edit self, id: Str, ruling: Ruling) -> (Dispute, Bool) {
   match ruling.decision {
     :reject => @manuscripts.remove(dispute.job_id)
     :refund => @refund(dispute.job_id, job)
+    :redo => @queue_redo(dispute.job_id, job, dispute.delivery, now)
   }
 
   dispute.ruling = ruling
@@ -130,6 +131,18 @@ fn State.refund(edit self, job_id: Str, job: Job) {
   @balances.put(job.publisher, @balance_of(job.publisher).giving_back(job.charged()))
   @jobs.put(job_id, Job { ..job, stage: :refunded })
   @manuscripts.remove(job_id)
+  @outputs.remove(job_id)
+}
+
+fn State.queue_redo(edit self, job_id: Str, job: Job, withdrawn: Delivery, now: Moment) {
+  barred = (job.redo?.barred else []) + [@maker_of(withdrawn)]
+  if not @has_worker_besides(barred) {
+    fail error.conflict("No worker with a token may redo the job.", code: "no_other_worker")
+  }
+
+  @tick(now)
+  redo = Redo { charged: withdrawn.charged, earlier_attempts: job.attempts, barred }
+  @jobs.put(job_id, Job { ..job, stage: :queued(@clock.time), tried_by: @workers_of(job_id), redo })
   @outputs.remove(job_id)
 }
 

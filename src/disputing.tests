@@ -1,9 +1,9 @@
 // Scenes in which an output is disputed, and the dispute is judged.
 import tasks
-import server/scenarios { Reply, count_files_containing, kill, move_clock, start }
+import server/scenarios { Reply, count_files_containing, kill, move_clock, start, wait }
 import ./clients {
-  User, admin, balance, book, dispute, dots, download, is_refusal, new_publisher, new_user, rule,
-  server_settings, show_job, submit, take_lease, upload,
+  User, admin, ask_for_job, give_up, balance, book, dispute, dots, download, is_refusal,
+  new_publisher, new_user, rule, server_settings, show_job, submit, take_lease, upload,
 }
 import ./main
 
@@ -211,7 +211,7 @@ test "a refund withdraws the output, and gives the charge back once" with scenar
 
     move_clock(48h)
     expect rule(id, "refund").status() == 200
-    expect is_refusal(rule(id, "reject"), 409, "dispute_closed")
+    for other in ["reject", "redo"] { expect is_refusal(rule(id, other), 409, "dispute_closed") }
     expect is_refusal(rule(id, "refund", "another note"), 409, "dispute_closed")
     again = submit(cast.ann, "novel", book(10))
     expect again.status() == 200 and again.body == job.body
@@ -245,5 +245,120 @@ test "a download at the moment of a refund gets the whole document, or its refus
     (_, reply) =
       simulate(only: [], () => tasks.all(() => rule(id, "refund"), () => client.get(path)))
     expect reply.body == document or is_refusal(reply, 409, code)
+  })
+}
+
+// Disputes the first output and has it redone. Returns the dispute's id.
+fn Cast.redo(self) -> Text {
+  id = @dispute().text_at("id")
+  expect rule(id, "redo").status() == 201
+  id
+}
+
+test "a redo takes its turn in the queue, reserves nothing and is never charged" with scenarios {
+  with_junk(cast => {
+    second = submit(cast.ann, "long", book(92, "more")).text_at("id")
+    _ = cast.redo()
+    queued = cast.shown()
+    expect queued.text_at("status") == "queued" and queued.json_at("verified_pages") == "null"
+    expect queued.int_at("reserved") == 0 and queued.int_at("charged") == 8
+    expect is_refusal(download(cast.ann, cast.job), 409, "not_done")
+    expect balance(cast.ann) == (0, 92, 8) and count_files_containing(dots(8)) == 0
+
+    kill()
+    start([])
+    expect ask_for_job(cast.will).text_at("job") == second
+    lease = ask_for_job(cast.will)
+    expect lease.text_at("job") == cast.job and lease.int_at("attempt") == 2
+    expect is_refusal(upload(cast.wes, cast.lease, dots(8)), 409, "lease_over")
+    expect cast.will.client.get("/leases/{lease.text_at("id")}/manuscript").body == book(10)
+    expect upload(cast.will, lease.text_at("id"), book(10, "better")).status() == 201
+
+    done = cast.shown()
+    expect done.text_at("status") == "done" and done.int_at("verified_pages") == 10
+    expect done.int_at("charged") == 8 and balance(cast.ann) == (0, 92, 8)
+    expect download(cast.ann, cast.job).body == book(10, "better") and stored_manuscripts() == 0
+  })
+}
+
+test "a redo gets three attempts, none by the first worker, and costs nothing if it fails"
+    with scenarios {
+  is_reported = each(true, false)
+  with_junk(cast => {
+    _ = cast.redo()
+    expect ask_for_job(cast.wes).status() == 204
+    wait(2h, jumps: 10)
+    for attempt in 2..=4 {
+      expect ask_for_job(cast.wes).status() == 204 and balance(cast.ann) == (92, 0, 8)
+      lease = ask_for_job(cast.will)
+      expect lease.int_at("attempt") == attempt
+      if is_reported {
+        expect give_up(cast.will, lease.text_at("id")).status() == 204
+      } else {
+        wait(601s)
+      }
+
+      expect ask_for_job(cast.will).status() == 204
+      wait(31s)
+    }
+
+    job = cast.shown()
+    expect job.text_at("status") == "failed" and job.int_at("attempts") == 4
+    expect job.int_at("charged") == 0 and balance(cast.ann) == (100, 0, 0)
+    expect stored_manuscripts() == 0
+  })
+}
+
+test "a shorter redo gives the difference back, and can be disputed in its turn" with scenarios {
+  with_junk(cast => {
+    first = cast.redo()
+    expect upload(cast.will, take_lease(cast.will), dots(6)).status() == 201
+    expect balance(cast.ann) == (94, 0, 6)
+    expect cast.dispute().status() == 200 and listed_ids("") == [first]
+
+    opened = cast.dispute(2)
+    second = opened.text_at("id")
+    listed = admin().get("/admin/disputes")
+    expect opened.status() == 201 and listed.text_at("items.1.worker") == cast.will.id
+    expect listed.text_at("items.0.worker") == cast.wes.id
+    expect is_refusal(admin().get("/admin/disputes/{first}/output"), 409, "dispute_closed")
+
+    expect rule(first, "redo").status() == 200
+    expect is_refusal(rule(second, "redo"), 409, "no_other_worker")
+    expect cast.shown().text_at("status") == "done" and listed_ids("open=true") == [second]
+    expect cast.shown().json_at("dispute") == opened.body
+    expect rule(second, "refund").status() == 201 and balance(cast.ann) == (100, 0, 0)
+  })
+}
+
+test "of two rulings at the same moment, just one takes effect" with scenarios {
+  with_junk(cast => {
+    id = cast.dispute().text_at("id")
+    (refund, redo) =
+      simulate(only: [], () => tasks.all(() => rule(id, "refund"), () => rule(id, "redo")))
+    status = cast.shown().text_at("status")
+    if refund.status() == 201 {
+      expect is_refusal(redo, 409, "dispute_closed")
+      expect status == "refunded" and balance(cast.ann) == (100, 0, 0)
+    } else {
+      expect redo.status() == 201 and is_refusal(refund, 409, "dispute_closed")
+      expect status == "queued" and balance(cast.ann) == (92, 0, 8)
+    }
+  })
+}
+
+test "a lease from before a redo still counts as a try" with scenarios {
+  with_junk(cast => {
+    _ = new_user("wyn", "worker")
+    job = submit(cast.ann, "poems", book(1)).text_at("id")
+    expect give_up(cast.will, take_lease(cast.will)).status() == 204
+    wait(2h, jumps: 10)
+    expect upload(cast.wes, take_lease(cast.wes), dots(1)).status() == 201
+    expect rule(dispute(cast.ann, job, book(1), 2).text_at("id"), "redo").status() == 201
+
+    wait(59m, jumps: 10)
+    expect ask_for_job(cast.will).status() == 204
+    wait(1m)
+    expect ask_for_job(cast.wes).status() == 204 and ask_for_job(cast.will).int_at("attempt") == 3
   })
 }

@@ -1,5 +1,5 @@
 // Which job a worker gets. A retry is held back from a worker that has tried it, so that one broken
-// worker can't use up its attempts.
+// worker can't use up its attempts. A redo is held back for good from the workers that it bars.
 part of state
 
 // A hold ends once the job has been ready for this long, since the other workers may be dead.
@@ -8,6 +8,7 @@ const longest_hold = 1h
 // Names the line that a queued job waits in. The jobs in one line have been tried by the same
 // workers. So if its first job is held back from a worker, all are, and a search can skip the rest.
 fn line_of(job_id: Str, job: Job) -> Text {
+  if job.redo is not none { return "! {job_id}" }
   match job.tried_by {
     [] if job.attempts == 0 => "0"
     [first] => "1 {first}"
@@ -124,16 +125,25 @@ proof fn head_is_offered_first(state: State, head_id: Text, worker: Str) {
 
 // This goes by the grants, so it's right for a job of any age.
 fn State.is_held_back(self, job_id: Str, worker: Str, queue_time: Moment) -> Bool {
-  claim result == @must_leave_to_others(job_id, worker, queue_time)
+  claim result == (@is_barred(job_id, worker) or @must_leave_to_others(job_id, worker, queue_time))
 
-  some(:queued(ready_at)) = @jobs.get(job_id)?.stage else return false
+  job = @jobs.get(job_id) else return false
+  if job.bars(worker) { return true }
+  :queued(ready_at) = job.stage else return false
   tried_by = @workers_of(job_id)
   if queue_time - ready_at >= longest_hold or not tried_by.has(worker) { return false }
 
-  // A queued job has had two attempts at most, so this looks at three workers at most.
+  @has_worker_besides(tried_by)
+}
+
+// Whether any other worker has a token. It stops at the first, so it's quick however many there
+// are.
+fn State.has_worker_besides(self, workers: [Text]) -> Bool {
+  claim result == any other: Text { @can_work(other) and not workers.has(other) }
+
   @accounts
     .all_with_key(it => it.role_with_token, "worker")
-    .any(other => not tried_by.has(other.key()))
+    .any(other => not workers.has(other.key()))
 }
 
 // Returns the worker of each lease that the job has had.
@@ -157,18 +167,22 @@ spec fn State.must_leave_to_others(self, job_id: Str, worker: Str, queue_time: M
   @ready_time(job_id) is some(time)
     and queue_time - time < 1h
     and @has_tried(job_id, worker)
-    and any other: Text {
-      @accounts.row(other) is some(account)
-        and account.role == :worker
-        and account.token_hash is not none
-        and not @has_tried(job_id, other)
-    }
+    and any other: Text { @can_work(other) and not @has_tried(job_id, other) }
+}
+
+spec fn State.can_work(self, id: Str) -> Bool {
+  @accounts.row(id) is some(account) and account.role == :worker and account.token_hash is not none
+}
+
+spec fn State.is_barred(self, job_id: Str, worker: Str) -> Bool {
+  @jobs.row(job_id)?.redo is some(redo) and redo.barred.has(worker)
 }
 
 // Whether the job is ready, and isn't held back from the worker.
 pub spec fn State.is_on_offer(self, job_id: Str, worker: Str, queue_time: Moment) -> Bool {
   @ready_time(job_id) is some(time)
     and time <= queue_time
+    and not @is_barred(job_id, worker)
     and not @must_leave_to_others(job_id, worker, queue_time)
 }
 

@@ -17,6 +17,13 @@ pub type Stage = queued(ready_at: Moment) | leased(Lease) | done(Delivery) | fai
 // Why an attempt ended with no output.
 pub type Setback = lease_expired | reported(Text)
 
+// The terms on which a job is done again, once a ruling has withdrawn its output.
+pub data Redo {
+  charged: Pages,  // for that output, which stands until the redo ends
+  earlier_attempts: Size,
+  barred: List<Text>,  // Each worker whose output for the job was ever withdrawn.
+}
+
 pub data Job {
   publisher: Text,
   reference: Text,  // The publisher's own name for it, by which a repeated submission is known.
@@ -30,25 +37,36 @@ pub data Job {
   // For a retry, a copy of who its grants name. It's empty in one that an older release queued.
   tried_by: List<Text> = [],
   dispute_id: Text? = none,  // of its latest dispute
+  redo: Redo? = none,        // its latest
 }
 
 // The credits that the job holds now.
 pub fn Job.reserved(self) -> Int {
   // The rules on balances add up this and `charged`, so only their claims would notice a slip.
-  claim result == if @stage is :done(_) | :failed | :refunded { 0 } else { @estimate }
+  claim result
+    == if @stage is :done(_) | :failed | :refunded or @redo is not none { 0 } else { @estimate }
 
   match @stage {
-    :queued(_) | :leased(_) => @estimate
+    :queued(_) | :leased(_) => if @redo is none { @estimate } else { 0 }
     :done(_) | :failed | :refunded => 0
   }
 }
 
 // The credits that the job has cost.
 pub fn Job.charged(self) -> Int {
-  claim if @stage is :done(delivery) { result == delivery.charged } else { result == 0 }
+  claim if @stage is :done(delivery) { result == delivery.charged }
+  claim if @stage is :queued(_) | :leased(_) { result == (@redo?.charged else 0) }
+  claim if @stage is :failed | :refunded { result == 0 }
 
-  if @stage is :done(delivery) { delivery.charged } else { 0 }
+  match @stage {
+    :done(delivery) => delivery.charged
+    :queued(_) | :leased(_) => @redo?.charged else 0
+    :failed | :refunded => 0
+  }
 }
+
+// Whether the worker may never have this job again.
+pub fn Job.bars(self, worker: Str) -> Bool { @redo is some(redo) and redo.barred.has(worker) }
 
 // Returns the lease with this id, if it gives `worker` the right to work on the job at this time.
 pub fn Job.live_lease(self, lease_id: Str, worker: Str, now: Moment) -> Lease? {
@@ -63,19 +81,24 @@ pub fn Job.live_lease(self, lease_id: Str, worker: Str, now: Moment) -> Lease? {
 // Returns the job once its attempt has ended with no output. It's queued again, or has finally
 // failed.
 pub fn Job.after_setback(self, take setback: Setback, queue_time: Moment) -> Job {
-  claim if @attempts >= 3 { result.stage is :failed } else { result.stage is :queued(_) }
+  claim if @attempts >= (@redo?.earlier_attempts else 0) + 3 {
+    result.stage is :failed
+  } else {
+    result.stage is :queued(_)
+  }
 
-  stage: Stage = if @attempts < max_attempts { :queued(queue_time + retry_delay) } else { :failed }
+  tries = @attempts - (@redo?.earlier_attempts else 0)
+  stage: Stage = if tries < max_attempts { :queued(queue_time + retry_delay) } else { :failed }
   Job { ..self, stage, last_setback: setback }
 }
 
 // Prices an output. Pages beyond the estimate are free, since otherwise a worker could spend
-// credits that the publisher never set aside.
+// credits that the publisher never set aside. For a redo, so are those beyond the earlier charge.
 pub fn Job.delivery_of(self, lease: Lease, output: Examined) -> Delivery {
   Delivery {
     lease_id: lease.id,
     output_sha256: output.sha256,
     pages: output.pages,
-    charged: min(output.pages, @estimate),
+    charged: min(output.pages, @redo?.charged else @estimate),
   }
 }

@@ -53,7 +53,7 @@ fn download_output(_: Admin, edit out: http.Stream, request: Request, id: Str) {
 
 fn rule(admin: Admin, request: Request, id: Str, ruling: Ruling) -> Response {
   database.write(request, admin, (state, tx) => {
-    (dispute, is_new) = state.rule_on(id, ruling)
+    (dispute, is_new) = state.rule_on(id, ruling, tx.now)
     if not is_new { tx.rollback() }  // so that a repeat doesn't use up an idempotency key
     http.json_of(if is_new { 201 } else { 200 }, dispute_view(id, dispute))
   })

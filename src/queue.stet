@@ -311,9 +311,16 @@ fn State.end_attempt(edit self, job_id: Str, leased: Job, take setback: Setback,
   @timers.remove(job_id)
 }
 
-// Ends a finished job's reservation, and deletes its manuscript.
+// Ends a finished job's reservation, or gives back what a redo doesn't cost, and deletes its
+// manuscript.
 fn State.settle(edit self, job_id: Str, job: Job, charge: Credits) {
-  @balances.put(job.publisher, @balance_of(job.publisher).settling(job.estimate, charge))
+  balance = @balance_of(job.publisher)
+  settled = match job.redo {
+    none => balance.settling(job.estimate, charge)
+    some(redo) => balance.giving_back(redo.charged - charge)
+  }
+
+  @balances.put(job.publisher, settled)
   @manuscripts.remove(job_id)
 }
 

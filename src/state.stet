@@ -9,7 +9,7 @@ import server/store
 import ./credits { Balance, Credits }
 import ./documents { Examined }
 import ./ids
-import ./job { Delivery, Job, Lease, Setback, lease_length }
+import ./job { Delivery, Job, Lease, Redo, Setback, lease_length }
 import ./queue_clock { QueueClock }
 
 // `rank` is the number that the server library knows a role by.
@@ -260,7 +260,7 @@ pub State is saved_state.Stored {
       if file is none { return is_withdrawn(before, after, id) }
       was is none
         and is_callers_live_lease(before.jobs.get(id), before.timers.get(id), tx)
-        and is_output_of(file, jobs.get(id))
+        and is_output_of(file, before.jobs.get(id), jobs.get(id))
     })
 
     kept_published_once = tx.keeps_rule(
@@ -268,6 +268,15 @@ pub State is saved_state.Stored {
       published_once,
     )
     proved require kept_published_once
+
+    charges_only_fall = jobs.all_changes(before.jobs, (_, was, job) => {
+      is_first_conversion = was?.stage is some(:leased(_)) and was?.redo is none
+      is_first_conversion or (job?.charged() else 0) <= (was?.charged() else 0)
+    })
+
+    kept_charges_only_fall =
+      tx.keeps_rule("a job's charge never rises after its first output", charges_only_fall)
+    proved require kept_charges_only_fall
 
     charges_are_fair = jobs.all_changes(before.jobs, (_, _, job) => is_charged_fairly(job))
     kept_charges_are_fair =
@@ -283,7 +292,7 @@ pub State is saved_state.Stored {
       total: balance => balance.spent,
     )
     kept_charges_add_up =
-      tx.keeps_rule("spent credits are the sum of done jobs' charges", charges_add_up)
+      tx.keeps_rule("spent credits are the sum of jobs' charges", charges_add_up)
     proved require kept_charges_add_up
 
     attempts_are_counted = jobs.all_changes(before.jobs, (_, was, job) => counts_attempts(was, job))
@@ -312,6 +321,18 @@ pub State is saved_state.Stored {
     kept_waits_its_turn =
       tx.keeps_rule("a new job is ready at once, and a retry after 30 seconds", waits_its_turn)
     proved require kept_waits_its_turn
+
+    redos_by_ruling = jobs.all_changes(before.jobs, (id, was, job) => {
+      job?.redo == was?.redo or is_withdrawn(before, after, id)
+    })
+
+    kept_redos_by_ruling = tx.keeps_rule("only a ruling sets the terms of a redo", redos_by_ruling)
+    proved require kept_redos_by_ruling
+
+    bars_hold = jobs.all_changes(before.jobs, (_, _, job) => respects_bars(job))
+    kept_bars_hold =
+      tx.keeps_rule("a worker never gets a job once its output for it was withdrawn", bars_hold)
+    proved require kept_bars_hold
 
     others_go_first = jobs.all_changes(before.jobs, (id, _, job) => {
       lease = lease_of(job) else return true
@@ -451,6 +472,13 @@ fn is_carried_out(before: State, after: State, id: Str, dispute: Dispute) -> Boo
   match ruling.decision {
     :reject => job == was
     :refund => job == Job { ..was, stage: :refunded } and not after.outputs.has(dispute.job_id)
+    :redo => job.stage is :queued(_)
+      and not after.outputs.has(dispute.job_id)
+      and before.grants.get(dispute.delivery.lease_id) is some(grant)
+      and job.redo is some(redo)
+      and redo.charged == dispute.delivery.charged
+      and redo.earlier_attempts == was.attempts
+      and redo.barred == (was.redo?.barred else []) + [grant.worker]
   }
 }
 
@@ -491,6 +519,12 @@ fn respects_lease(before: Job?, timer: Timer?, tx: Tx) -> Bool {
   lease.worker == tx.user_id or (timer is some(known) and known.stopped_at is not none)
 }
 
+fn respects_bars(after: Job?) -> Bool {
+  lease = lease_of(after) else return true
+  redo = after?.redo else return true
+  not redo.barred.has(lease.worker)
+}
+
 fn is_callers_live_lease(before: Job?, timer: Timer?, tx: Tx) -> Bool {
   some(:leased(lease)) = before?.stage else return false
   is_running = timer is some(known) and known.stopped_at is none
@@ -510,14 +544,17 @@ fn is_timed_fairly(before: Timer?, after: Timer?, lease: Lease?, tx: Tx) -> Bool
   was == Timer { ..timer, stopped_at: none } and (has_expired or lease?.worker == some(tx.user_id))
 }
 
-fn is_output_of(file: File?, after: Job?) -> Bool {
-  after?.stage is some(:done(delivery)) and file?.sha256 == delivery.output_sha256
+fn is_output_of(file: File?, before: Job?, after: Job?) -> Bool {
+  after?.stage is some(:done(delivery))
+    and file?.sha256 == delivery.output_sha256
+    and lease_of(before)?.id == some(delivery.lease_id)
 }
 
 fn is_charged_fairly(after: Job?) -> Bool {
   job = after else return true
   :done(delivery) = job.stage else return true
-  delivery.charged == if delivery.pages <= job.estimate { delivery.pages } else { job.estimate }
+  limit = if job.redo is some(redo) { redo.charged } else { job.estimate }
+  delivery.charged == if delivery.pages <= limit { delivery.pages } else { limit }
 }
 
 fn counts_attempts(before: Job?, after: Job?) -> Bool {
@@ -528,10 +565,12 @@ fn counts_attempts(before: Job?, after: Job?) -> Bool {
 
 fn fails_on_third_try(before: Job?, after: Job?) -> Bool {
   job = after else return true
+  last_attempt = if job.redo is some(redo) { redo.earlier_attempts + 3 } else { 3 }
   match job.stage {
-    :queued(_) => job.attempts < 3
-    :failed => job.attempts >= 3 and before?.stage is some(:leased(_))
-    :leased(_) | :done(_) | :refunded => true
+    :queued(_) => job.attempts < last_attempt
+    :failed => job.attempts >= last_attempt and before?.stage is some(:leased(_))
+    :refunded => before?.stage is some(:done(_))
+    :leased(_) | :done(_) => true
   }
 }
 
@@ -539,7 +578,7 @@ fn fails_on_third_try(before: Job?, after: Job?) -> Bool {
 fn is_ready_on_time(before: Job?, after: Job?, queue_time: Moment?) -> Bool {
   some(:queued(ready_at)) = after?.stage else return true
   match before?.stage {
-    none => queue_time is some(now) and ready_at == now
+    none | some(:done(_)) => queue_time is some(now) and ready_at == now
     some(:queued(was_ready_at)) => ready_at == was_ready_at
     some(_) => queue_time is some(now) and ready_at == now + 30s
   }

@@ -233,11 +233,11 @@ test "a job is charged for its verified pages, up to its estimate" {
   }) == "a job is charged for its verified pages, up to its estimate"
 }
 
-test "spent credits are the sum of done jobs' charges" {
+test "spent credits are the sum of jobs' charges" {
   charged_twice =
     with_output().balance_of("ann").reserving(2)?.settling(2, 2) else panic("she has 8")
   expect broken_rule(with_output(), tx_of("wes"), state => state.balances.put("ann", charged_twice))
-    == "spent credits are the sum of done jobs' charges"
+    == "spent credits are the sum of jobs' charges"
 }
 
 test "each lease is one attempt, and nothing else is" {
@@ -537,6 +537,7 @@ fn complain(edit state: State) {
 
 fn with_dispute() -> State {
   var state = with_output()
+  issue_token(edit state, "will")  // so that it can be redone
   complain(edit state)
   state
 }
@@ -579,7 +580,9 @@ test "opening a dispute changes nothing else about its job, and needs the manusc
 }
 
 fn decide(edit state: State, decision: Decision) {
-  _ = state.rule_on(state.dispute_id(), Ruling { decision, note: "so" }) catch e { panic("{e}") }
+  _ = state.rule_on(state.dispute_id(), Ruling { decision, note: "so" }, Moment.epoch()) catch e {
+    panic("{e}")
+  }
 }
 
 fn with_ruling(decision: Decision) -> State {
@@ -630,6 +633,52 @@ test "a dispute gets one ruling, which is carried out" {
     decide(edit state, :reject)
     edit_dispute(edit state, dispute => dispute.reason = "other")
   }) == rule
+}
+
+fn edit_redo(edit state: State, make_edit: fn(edit Redo)) {
+  edit_job(edit state, job => if edit job.redo is some(redo) { make_edit(edit redo) })
+}
+
+test "only a ruling sets the terms of a redo, which count on and bar the output's worker" {
+  term = each("barred", "attempts")
+  for (before, broken) in [
+    (with_dispute(), "a dispute gets one ruling, which is carried out"),
+    (with_ruling(:redo), "only a ruling sets the terms of a redo"),
+  ] {
+    expect broken_rule(before, tx_of("root"), state => {
+      decide(edit state, :redo)
+      edit_redo(edit state, redo => if term == "barred" {
+        redo.barred = []
+      } else {
+        redo.earlier_attempts = 0
+      })
+    }) == broken
+  }
+}
+
+test "a worker never gets a job once its output for it was withdrawn" {
+  rule = "a worker never gets a job once its output for it was withdrawn"
+  (worker, broken) = each(("will", ""), ("wes", rule))
+  now = Moment.epoch() + 2h
+  expect broken_rule(with_ruling(:redo), tx_of(worker, now), state => {
+    edit_redo(edit state, redo => redo.barred = [])  // so that the code sees no reason to refuse
+    expect ask(edit state, worker, now) is not none
+    edit_redo(edit state, redo => redo.barred = ["wes"])
+  }) == broken
+}
+
+test "a job's charge never rises after its first output" {
+  var redoing = with_ruling(:redo)
+  held = ask(edit redoing, "will", Moment.epoch() + 1s) else panic("it's ready")
+  for (charged, broken) in [(2, ""), (3, "a job's charge never rises after its first output")] {
+    expect broken_rule(redoing, tx_of("will"), state => {
+      (output, file) = document(3)
+      _ = state.deliver(tx_of("will"), held.lease.id, output, file, start) catch e { panic("{e}") }
+      edit_job(edit state, job => if edit job.stage is :done(delivery) {
+        delivery.charged = charged
+      })
+    }) == broken
+  }
 }
 
 fn change_as(user_id: Str, make_edit: fn(edit State, edit Tx) fails error.Error) {
