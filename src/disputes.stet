@@ -91,6 +91,16 @@ pub fn State.maker_of(self, delivery: Delivery) -> Text {
   (@grants.get(delivery.lease_id) else panic("a grant is never removed")).worker
 }
 
+// Whether this worker published these bytes under this lease, and a ruling has withdrawn them.
+pub fn State.was_withdrawn(self, lease_id: Str, worker: Str, sha256: Str) -> Bool {
+  (job_id, _) = @granted_job(lease_id, worker) catch _ { return false }
+  @disputes.all_by(it => it.attempt).under(job_id).values().any(dispute => {
+    dispute.delivery.lease_id == lease_id
+      and dispute.delivery.output_sha256 == sha256
+      and dispute.ruling?.decision is some(:refund | :redo)
+  })
+}
+
 pub data Evidence { manuscript: File, output: File }
 
 pub fn State.evidence(self, dispute_id: Str) -> Evidence {

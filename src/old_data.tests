@@ -4,16 +4,19 @@
 // - "blank" has only invisible pages. Wes published a byte order mark for it, which cost a credit.
 // - Wes has just given up "dropped".
 // - Wes has just leased "leased".
+//
+// test/junk_data was written by the release before disputes, and has the same people. Ann bought
+// 100 credits and submitted 10 pages, for which Wes published 8 pages of dots.
 import time
 import server/scenarios { move_clock, start, stored_rows, wait }
 import ./clients {
   User, admin, ask_for_job, give_up, balance, is_refusal, server_settings, server_time, submit,
-  upload, with_token,
+  upload, with_token, book, dispute, rule,
 }
 import ./main
 
-const saved_files = embed "../test/old_data/"
-const saved_at = "2027-01-06T14:31:13Z"
+const old_files = embed "../test/old_data/"
+const junk_files = embed "../test/junk_data/"
 const finished_lease = "066467931978681a7b673902402e03ae"
 const live_lease = "06646793199b904d89fcf23e0d86b93f"
 
@@ -25,7 +28,11 @@ fn sign_in_again(position: Int) -> User {
   User { id, client: with_token(account.text_at("name"), account.text_at("token")) }
 }
 
-fn with_old_data(scene: fn(Cast)) {
+fn with_old_data(scene: fn(Cast)) { with_data(old_files, "2027-01-06T14:31:13Z", scene) }
+
+fn with_junk_data(scene: fn(Cast)) { with_data(junk_files, "2027-01-06T16:19:31Z", scene) }
+
+fn with_data(saved_files: [(Str, [u8])], saved_at: Str, scene: fn(Cast)) {
   scenarios.run(main.main, autostart: false, settings: server_settings, () => {
     for (name, contents) in saved_files { scenarios.write_file("data/{name}", contents) }
     move_clock((time.parse(saved_at) else panic("it isn't a time")) - server_time())
@@ -72,5 +79,36 @@ test "a blank document that was once accepted can still be sent again" with scen
     }
 
     expect balance(cast.ann) == (5, 4, 1)
+  })
+}
+
+test "a job that an earlier release finished is disputed, and redone by another worker"
+    with scenarios {
+  with_junk_data(cast => {
+    jobs = cast.ann.client.get("/jobs")
+    expect jobs.json_at("items.0.dispute") == "null" and balance(cast.ann) == (92, 0, 8)
+    id = dispute(cast.ann, jobs.text_at("items.0.id"), book(10)).text_at("id")
+    expect admin().get("/admin/disputes").text_at("items.0.worker") == cast.wes.id
+
+    expect admin().delete("/admin/accounts/{cast.will.id}/token").status() == 204
+    expect is_refusal(rule(id, "redo"), 409, "no_other_worker")
+    will = sign_in_again(2)
+    expect rule(id, "redo").status() == 201
+    expect ask_for_job(cast.wes).status() == 204 and ask_for_job(will).int_at("attempt") == 2
+  })
+}
+
+test "a blank job that was once accepted can be refunded, and its upload is then over"
+    with scenarios {
+  with_old_data(cast => {
+    manuscript = "\u{feff}\u{c}\u{a0}"
+    job = submit(cast.ann, "blank", manuscript).text_at("id")
+    id = dispute(cast.ann, job, manuscript).text_at("id")
+    expect upload(cast.wes, finished_lease, "\u{feff}").status() == 200
+
+    expect rule(id, "refund").status() == 201 and balance(cast.ann) == (6, 4, 0)
+    expect is_refusal(upload(cast.wes, finished_lease, "\u{feff}"), 409, "lease_over")
+    expect is_refusal(upload(cast.wes, finished_lease, "\u{a0}"), 422, "no_pages")
+    expect is_refusal(upload(cast.will, finished_lease, "\u{feff}"), 422, "no_pages")
   })
 }

@@ -187,7 +187,11 @@ fn State.held(self, lease_id: Str, worker: Str, now: Moment, real_time: Monotoni
     return Held { job_id, job, lease }
   }
 
-  fail error.conflict("The lease has expired or ended.", code: "lease_over")
+  fail lease_over()
+}
+
+pub fn lease_over() -> error.Error {
+  error.conflict("The lease has expired or ended.", code: "lease_over")
 }
 
 pub fn State.leased_manuscript(

@@ -33,7 +33,7 @@ pub fn answer_refused(
   request: Request,
   body: http.Body,
   take refusal: error.Error,
-  find_repeat: pure fn(State, Str) -> Response?,
+  find_repeat: pure fn(State, Str) -> Response? fails error.Error,
 ) -> Response {
   if refusal.code != "no_pages" { fail refusal }
   sha256 = hash(request, body)

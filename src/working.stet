@@ -9,7 +9,7 @@ import ./access { Worker }
 import ./documents { Examined }
 import ./expiry { using_lease }
 import ./job { Delivery }
-import ./state { Reason, State, database }
+import ./state { Reason, State, database, lease_over }
 import ./uploads
 
 pub fn add_routes(edit router: http.Router<Text>) {
@@ -104,6 +104,7 @@ fn receipt(status: http.Success, delivery: Delivery) -> Response {
 fn upload_output(worker: Worker, request: Request, id: Str, body: http.Body) -> Response {
   output = uploads.examine(request, body) catch refusal {
     return uploads.answer_refused(request, body, refusal, (state, sha256) => {
+      if state.was_withdrawn(id, worker.caller.id, sha256) { fail lease_over() }
       receipt(200, try state.delivery_of(id, worker.caller.id, sha256))
     })
   }

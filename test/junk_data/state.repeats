@@ -1,0 +1,1 @@
+Э6╓╒Ў▒Ж╚юЎ┌Ml▄№цНmtде╧═/Eк3╤8t0ЁХ╘
