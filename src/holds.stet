@@ -5,10 +5,18 @@ part of state
 // A hold ends once the job has been ready for this long, since the other workers may be dead.
 const longest_hold = 1h
 
+// An index's keys are limited in size, so a job that has had hundreds of leases waits alone.
+const longest_line_name = 8_000
+
 // Names the line that a queued job waits in. The jobs in one line have been tried by the same
-// workers. So if its first job is held back from a worker, all are, and a search can skip the rest.
+// workers, and bar the same ones. So if its first job is held back from a worker, all are, and a
+// search can skip the rest.
 fn line_of(job_id: Str, job: Job) -> Text {
-  if job.redo is not none { return "! {job_id}" }
+  if job.redo is some(redo) {
+    name = "redo {redo.barred.size} {listing(redo.barred + job.tried_by)}"
+    return if name.size <= longest_line_name { name } else { "alone {job_id}" }
+  }
+
   match job.tried_by {
     [] if job.attempts == 0 => "0"
     [first] => "1 {first}"
@@ -17,8 +25,16 @@ fn line_of(job_id: Str, job: Job) -> Text {
   }
 }
 
-// Returns the ids of the retries that have a line to themselves.
-pub fn State.unsorted_retries(self) -> List<Text> { @jobs.all_by(it => it.line).from("?").keys() }
+// Spells out a list, in a way that no other list is.
+fn listing(workers: [Text]) -> Text {
+  first = workers.first() else return ""
+  "{first.size} {first}{listing(workers[1..])}"
+}
+
+// Returns the ids of the older release's retries that have a line to themselves.
+pub fn State.unsorted_retries(self) -> List<Text> {
+  @jobs.all_by(it => it.line).from("?").before("@").keys()
+}
 
 pub fn State.sort_into_line(edit self, job_id: Str) {
   claim if (old self).has_right_tries() { @has_right_tries() }

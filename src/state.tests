@@ -681,6 +681,52 @@ test "a job's charge never rises after its first output" {
   }
 }
 
+// Has the worker publish an output for each job that it's offered, and has each of those redone.
+fn spoil_all(edit state: State, worker: Str, now: Moment) {
+  var tx = tx_of(worker, now)
+  ((manuscript, manuscript_file), (output, output_file)) = (document(3), document(2))
+  while state.lease_next(edit tx, start) is some(held) {
+    complaint = Complaint {
+      job_id: held.job_id,
+      attempt: held.job.attempts,
+      reason: "junk",
+      manuscript_sha256: manuscript.sha256,
+    }
+
+    _ = state.deliver(tx, held.lease.id, output, output_file, start)
+    (id, _) = state.open_dispute(tx_of("ann"), complaint, manuscript_file, ids.new_salt())
+    _ = state.rule_on(id, Ruling { decision: :redo, note: "so" }, now)
+  }
+}
+
+// Like the test of holds, this would run far past its time limit if each request looked at every
+// job.
+test "asking stays quick for a worker that thousands of redos bar" {
+  var state = with_backlog(3_000, 4), now = Moment.epoch()
+  for round in 0..3 {
+    now += 2h
+    spoil_all(edit state, "w{round}", now)
+    expect state.disputes.size() == 3_000 * (round + 1) and state.unsorted_retries().is_empty()
+    for _ in 0..10_000 { expect ask(edit state, "w0", now) is none }
+  }
+
+  expect ask(edit state, "w3", now + 1s)?.job.attempts == some(4)
+}
+
+test "a job can be redone until its workers' names wouldn't fit in an index's key" {
+  var state = with_backlog(1, 1)
+  workers = List.filled_by(40, i => "{i}".pad_start(1_000))
+  for i, worker in workers {
+    state.accounts.put(worker, Account { name: "{i}", role: :worker, token_hash: worker })
+    spoil_all(edit state, worker, Moment.from_seconds(i))
+  }
+
+  later = Moment.epoch() + 2h
+  expect state.jobs.all().to_list().all(((id, job)) => line_of(id, job).size < 32_000)
+  for worker in workers { expect ask(edit state, worker, later) is none }
+  expect ask(edit state, "w0", later)?.job.attempts == some(41)
+}
+
 fn change_as(user_id: Str, make_edit: fn(edit State, edit Tx) fails error.Error) {
   database.change(rules.no_caller(), (state, tx) => {
     saved_state.act_as(edit tx, user_id)
