@@ -3,7 +3,7 @@
 import server/scenarios { kill, move_clock, start, wait }
 import ./clients {
   User, admin, with_token, ask_for_job, balance, book, give_up, new_publisher, new_user,
-  server_settings, show_job, submit, upload,
+  server_settings, dispute, rule, show_job, submit, upload,
 }
 import ./main
 
@@ -11,7 +11,8 @@ type Who = Int where 0 <= it <= 1
 type Whose = Int where 0 <= it <= 2  // a worker
 type Title = Int where 0 <= it <= 3
 type Length = Int where 1 <= it <= 4
-type Recency = Int where 0 <= it <= 2  // Chooses among the latest leases, which may be over.
+type Recency = Int where 0 <= it <= 2  // Chooses among the latest leases or disputes.
+type Verdict = reject | refund | redo
 
 // A tick is four minutes, so a lease lasts through two, and a retry is ready after one. A long
 // one is 28 minutes, so two of those and a tick are just too short to end a hold.
@@ -20,6 +21,8 @@ type Step =
   | ask(Whose)
   | deliver(Recency, Length)
   | drop(Recency)
+  | complain(Recency)
+  | judge(Recency, Verdict)
   | tick
   | long_tick
   | switch_token(Whose)
@@ -36,23 +39,29 @@ data ModelJob {
   attempts: Int = 0,
   lease: Text? = none,
   delivered: (Text, Int)? = none,  // the lease, and the pages
+  last_attempt: Int = 3,
+  page_counts: List<Int> = [],  // of every output that it has had
+  is_refunded: Bool = false,
 }
 
 fn ModelJob.status(self) -> Str {
+  if @is_refunded { return "refunded" }
   if @delivered is not none { return "done" }
   if @lease is not none { return "leased" }
-  if @attempts == 3 { "failed" } else { "queued" }
+  if @attempts == @last_attempt { "failed" } else { "queued" }
 }
 
 fn ModelJob.held(self) -> Int {
-  if @status() is "queued" | "leased" { @length } else { 0 }
+  if @status() is "queued" | "leased" and @page_counts.is_empty() { @length } else { 0 }
 }
 
 fn ModelJob.cost(self) -> Int {
-  if @delivered is some((_, pages)) { min(pages, @length) } else { 0 }
+  if @status() is "failed" | "refunded" { 0 } else { min(@page_counts.min() else 0, @length) }
 }
 
-data ModelLease { id: Text, worker: Whose, job: Int, given_at: Duration }
+data ModelLease { id: Text, worker: Whose, job: Int, attempt: Int, given_at: Duration }
+
+data ModelDispute { id: Text, lease: ModelLease, verdict: Verdict? = none }
 
 data Model {
   publishers: List<User>,
@@ -60,6 +69,7 @@ data Model {
   has_token: List<Bool> = [true, true, true],
   jobs: List<ModelJob> = [],
   leases: List<ModelLease> = [],
+  disputes: List<ModelDispute> = [],
   now: Duration = 0s,  // Each step takes a millisecond, so that later ones have later times.
 }
 
@@ -102,6 +112,14 @@ fn Model.is_held_back(self, job: ModelJob, worker: Whose) -> Bool {
     and @now - job.ready_at < 1h
 }
 
+fn Model.is_barred(self, job: ModelJob, worker: Int) -> Bool {
+  @disputes.any(disputed => {
+    disputed.lease.worker == worker
+      and @jobs[disputed.lease.job].id == job.id
+      and disputed.verdict is some(:refund | :redo)
+  })
+}
+
 fn Model.ask(edit self, worker: Whose) {
   reply = ask_for_job(@workers[worker])
   if not @has_token[worker] {
@@ -111,7 +129,7 @@ fn Model.ask(edit self, worker: Whose) {
 
   ready = @jobs
     .filter(job => job.status() == "queued" and job.ready_at <= @now)
-    .filter(job => not @is_held_back(job, worker))
+    .filter(job => not @is_held_back(job, worker) and not @is_barred(job, worker))
   expect reply.status() == if ready.is_empty() { 204 } else { 201 }
   if ready.is_empty() { return }
 
@@ -121,7 +139,53 @@ fn Model.ask(edit self, worker: Whose) {
   @jobs[job].lease = reply.text_at("id")
   @jobs[job].attempts += 1
   expect reply.int_at("attempt") == @jobs[job].attempts
-  @leases.push(ModelLease { id: reply.text_at("id"), worker, job, given_at: @now })
+  @leases.push(ModelLease {
+    id: reply.text_at("id"),
+    worker,
+    job,
+    attempt: @jobs[job].attempts,
+    given_at: @now,
+  })
+}
+
+// Disputes whatever came of that lease.
+fn Model.complain(edit self, lease: ModelLease) {
+  job = @jobs[lease.job]
+  reply = dispute(@publishers[job.publisher], job.id, book(job.length), lease.attempt)
+  if @disputes.first_where(earlier => earlier.lease.id == lease.id) is some(earlier) {
+    expect reply.status() == 200 and reply.text_at("id") == earlier.id
+  } else if job.status() != "done" or job.attempts != lease.attempt {
+    expect reply.text_at("error") == "not_done"
+  } else {
+    expect reply.status() == 201
+    @disputes.push(ModelDispute { id: reply.text_at("id"), lease })
+  }
+}
+
+fn Model.judge(edit self, recency: Recency, verdict: Verdict) {
+  at = @disputes.size - 1 - recency
+  disputed = @disputes.get(at) else return
+  (reply, lease) = (rule(disputed.id, verdict.name), disputed.lease)
+  has_other_worker = [0, 1, 2].any(other => {
+    @has_token[other] and other != lease.worker and not @is_barred(@jobs[lease.job], other)
+  })
+
+  if disputed.verdict == some(verdict) {
+    expect reply.status() == 200
+  } else if disputed.verdict is not none {
+    expect reply.text_at("error") == "dispute_closed"
+  } else if verdict == :redo and not has_other_worker {
+    expect reply.text_at("error") == "no_other_worker"
+  } else {
+    expect reply.status() == 201
+    @disputes[at].verdict = verdict
+    if verdict == :reject { return }
+    edit job = @jobs[lease.job]
+    job.delivered = none
+    job.is_refunded = verdict == :refund
+    job.last_attempt = job.attempts + 3
+    job.ready_at = @now
+  }
 }
 
 fn Model.pass(edit self, time: Duration) {
@@ -156,6 +220,7 @@ fn Model.take_step(edit self, step: Step) {
       } else if @end_lease(lease) {
         expect status == 201
         @jobs[lease.job].delivered = (lease.id, pages)
+        @jobs[lease.job].page_counts.push(pages)
       } else {
         expect status
           == if @jobs[lease.job].delivered == some((lease.id, pages)) { 200 } else { 409 }
@@ -167,6 +232,8 @@ fn Model.take_step(edit self, step: Step) {
       expect status
         == if not @has_token[lease.worker] { 401 } else if @end_lease(lease) { 204 } else { 409 }
     }
+    :complain(recency) => @complain(@recent(recency) else return)
+    :judge(recency, verdict) => @judge(recency, verdict)
     :tick => @pass(4m)
     :long_tick => @pass(28m)
     :switch_token(worker) => @switch_token(worker)
@@ -210,6 +277,32 @@ const opening_with_retries: List<Step> = [
   :long_tick,
 ]
 
+// One job has been redone once, and another not yet, and both are disputed. A third is on its
+// redo's second attempt.
+const opening_with_disputes: List<Step> = [
+  :send(0, 0, 4),
+  :ask(0),
+  :deliver(0, 3),
+  :complain(0),
+  :judge(0, :redo),
+  :ask(1),
+  :deliver(0, 4),
+  :complain(0),
+  :send(1, 0, 3),
+  :ask(1),
+  :deliver(0, 3),
+  :complain(0),
+  :judge(0, :redo),
+  :ask(0),
+  :drop(0),
+  :tick,
+  :ask(2),
+  :send(0, 1, 2),
+  :ask(2),
+  :deliver(0, 4),
+  :complain(0),
+]
+
 test "the server agrees with a plain model" (steps: List<Step>) with scenarios {
   set_time_limit(120s)
   play(opening + steps)
@@ -218,6 +311,19 @@ test "the server agrees with a plain model" (steps: List<Step>) with scenarios {
 test "it agrees on which worker gets which retry" (steps: List<Step>) with scenarios {
   set_time_limit(120s)
   play(opening_with_retries + steps + [:ask(0), :ask(1), :ask(2)])
+}
+
+test "it agrees on disputes, refunds and redos" (steps: List<Step>, pages: Length) with scenarios {
+  set_time_limit(120s)
+  ending: List<Step> = [
+    :judge(0, :redo),
+    :judge(2, :redo),
+    :ask(0),
+    :ask(1),
+    :ask(2),
+    :deliver(0, pages),
+  ]
+  play(opening_with_disputes + steps + ending)
 }
 
 fn play(steps: [Step]) {
