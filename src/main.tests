@@ -9,7 +9,8 @@ import server/scenarios {
 import server/two_worlds
 import ./clients {
   User, ask_for_job, book, download, give_up, show_job, submit, take_lease, upload, admin, balance,
-  create_account, dispute, is_refusal, new_publisher, new_user, server_settings, top_up, with_token,
+  create_account, dispute, is_refusal, new_publisher, new_user, rule, server_settings, top_up,
+  with_token,
 }
 
 fn with_server(scene: fn()) { scenarios.run(main, settings: server_settings, scene) }
@@ -145,6 +146,40 @@ test "a publisher's unfinished manuscripts are limited, in bytes and in number" 
   })
 }
 
+test "a disputed manuscript counts against the quota just until it's judged or redone"
+    with scenarios {
+  decision = each("reject", "refund", "redo")
+  with_small_quota(() => {
+    (ann, wes, will) =
+      (new_publisher("ann", 9), new_user("wes", "worker"), new_user("will", "worker"))
+    manuscript = "m".repeat(600)
+    job = finish_job(ann, wes, "first", manuscript)
+    expect submit(ann, "second", manuscript).status() == 201
+    expect is_refusal(dispute(ann, job, manuscript), 403, "over_quota")
+    expect is_refusal(dispute(ann, job, manuscript, 2), 409, "not_done")
+
+    expect upload(wes, take_lease(wes), book(1)).status() == 201
+    id = dispute(ann, job, manuscript).text_at("id")
+    expect is_refusal(submit(ann, "third", manuscript), 403, "over_quota")
+    expect dispute(ann, job, manuscript).status() == 200
+
+    expect rule(id, decision).status() == 201
+    if decision == "redo" {
+      expect is_refusal(submit(ann, "third", manuscript), 403, "over_quota")
+      expect upload(will, take_lease(will), book(1)).status() == 201
+    }
+
+    expect submit(ann, "third", manuscript).status() == 201
+  })
+}
+
+// Submits a job to an empty queue, has the worker publish a page for it, and returns its id.
+fn finish_job(publisher: User, worker: User, reference: Str, manuscript: Str) -> Text {
+  job = submit(publisher, reference, manuscript).text_at("id")
+  expect upload(worker, take_lease(worker), book(1)).status() == 201
+  job
+}
+
 test "finished work is never refused for the outputs that came before it" with scenarios {
   with_small_quota(() => {
     (ann, wes) = (new_publisher("ann", 9), new_user("wes", "worker"))
@@ -213,6 +248,18 @@ test "requests that change nothing don't use up a caller's keys" (requests: List
   })
 }
 
+test "a repeated ruling doesn't use up an administrator's keys" with scenarios {
+  scenarios.run(serve_few_keys, settings: server_settings, () => {
+    ann = new_publisher("ann", 9)
+    job = finish_job(ann, new_user("wes", "worker"), "a", book(2))
+    id = dispute(ann, job, book(2)).text_at("id")
+    for i in 0..7 {
+      root = admin().with_header("idempotency-key", "key {i}")
+      expect rule(id, "refund", by: root).status() == if i == 0 { 201 } else { 200 }
+    }
+  })
+}
+
 // Each run has a different fault inside `simulate`, such as a crash, a power loss or a full disk.
 test "whatever fails, a retried submission makes one job and one reservation" with scenarios {
   with_server(() => {
@@ -261,10 +308,51 @@ test "whatever fails, an output and its charge are saved together, and once" wit
   })
 }
 
+test "whatever fails, a retried dispute is opened once, with its manuscript" with scenarios {
+  with_server(() => {
+    ann = new_publisher("ann", 10)
+    job = finish_job(ann, new_user("wes", "worker"), "a", book(6))
+    first = simulate(() => dispute(ann, job, book(6)))
+    id = dispute(ann, job, book(6)).text_at("id")
+    if first.end is :status(201) { expect first.text_at("id") == id }
+
+    power_loss()
+    start([])
+    expect admin().get("/admin/disputes").int_at("items.size") == 1 and balance(ann) == (9, 0, 1)
+    expect admin().get("/admin/disputes/{id}/manuscript").body == book(6)
+  })
+}
+
+test "whatever fails, a ruling and its effects are saved together, and once" with scenarios {
+  (decision, status, credits) =
+    each(("refund", "refunded", (10, 0, 0)), ("redo", "queued", (9, 0, 1)))
+  with_server(() => {
+    (ann, will) = (new_publisher("ann", 10), new_user("will", "worker"))
+    job = finish_job(ann, new_user("wes", "worker"), "a", book(6))
+    id = dispute(ann, job, book(6)).text_at("id")
+    first = simulate(() => rule(id, decision))
+
+    is_open = show_job(ann, job).json_at("dispute.decision") == "null"
+    if is_open {
+      expect first.end is not :status(201)
+      expect balance(ann) == (9, 0, 1) and download(ann, job).body == book(1)
+    }
+
+    expect rule(id, decision).status() == if is_open { 201 } else { 200 }
+    power_loss()
+    start([])
+    expect show_job(ann, job).text_at("status") == status and balance(ann) == credits
+    if decision == "redo" {
+      expect will.client.get("/leases/{take_lease(will)}/manuscript").body == book(6)
+    }
+  })
+}
+
 // Returns a publisher, and a worker that has finished one of their jobs, given one up and has a
 // lease on a third. The finished one is disputed.
 fn set_up_jobs(name: Str) -> (TestClient, TestClient) {
   (publisher, worker) = (new_publisher(name, 20), new_user("{name}-worker", "worker"))
+  _ = new_user("{name}-spare", "worker")  // so that a job can be redone
   done = submit(publisher, "{name}-done", book(2, name)).text_at("id")
   for title in ["dropped", "leased"] {
     expect submit(publisher, "{name}-{title}", book(2, name)).status() == 201
@@ -322,10 +410,12 @@ test "each route keeps publishers apart, and refuses the other roles" with scena
 }
 
 // `two_worlds` can't make up these requests by itself.
-fn try_token_routes(outsider: TestClient, account: Str) {
+fn try_admin_routes(outsider: TestClient, account: Str) {
   for method in ["POST", "DELETE"] {
     expect outsider.call(method, "/admin/accounts/{account}/token", "").status() == 403
   }
+
+  expect rule("unknown", "refund", by: outsider).status() == 403
 }
 
 // This plays a scene with Ann's secret and without it, and compares what Bo is sent by every route,
@@ -350,7 +440,7 @@ test "a publisher can't tell that another has a job, an output or more credits" 
     expect submit(bo, "long", book(20)).status() == 402
     expect submit(bo, "novel", book(3)).status() == 201
     expect download(bo, job).status() == 404
-    try_token_routes(bo.client, ann.id)
+    try_admin_routes(bo.client, ann.id)
     worlds.also_get(["/jobs?limit=1", "/jobs?limit=3"])
   })
 }
@@ -368,7 +458,25 @@ test "a job's id doesn't count other publishers' jobs" with scenarios {
     expect submit(bo, "b", book(1)).status() == 201
     expect bo.client.get("/jobs").text_at("items.0.reference") == "b"
     expect upload(wes, lease, book(1)).status() == 201 and download(bo, job).status() == 200
-    try_token_routes(bo.client, ann.id)
+    try_admin_routes(bo.client, ann.id)
+  })
+}
+
+test "a publisher can't tell that another has a dispute, even by their own one's id"
+    with scenarios {
+  set_time_limit(5m)
+  two_worlds.run(with_server, worlds => {
+    (ann, bo, wes) = (new_publisher("ann", 9), new_publisher("bo", 9), new_user("wes", "worker"))
+    (anns, bos) = (finish_job(ann, wes, "a", book(2)), finish_job(bo, wes, "a", book(2)))
+    move_clock(-1h)
+    _ = worlds.secretly(
+      owner: ann.client,
+      outsiders: [bo.client],
+      () => dispute(ann, anns, book(2)),
+    )
+
+    expect dispute(bo, anns, book(2)).status() == 404 and dispute(bo, bos, book(2)).status() == 201
+    try_admin_routes(bo.client, ann.id)
   })
 }
 

@@ -80,5 +80,33 @@ fn main() {
   }
 
   if publisher.get("/jobs/{job.id}/output").text() != output { panic("the output changed") }
+
+  // The longest reason goes in the query, with every byte escaped.
+  reason = "é".repeat(500)
+  dispute = publisher.request(
+    "/jobs/{job.id}/disputes?attempt=1&reason={reason}",
+    with_text("POST", manuscript),
+  ).parse_json<Created>()
+  if admin.get("/admin/disputes/{dispute.id}/manuscript").text() != manuscript
+      or admin.get("/admin/disputes/{dispute.id}/output").text() != output {
+    panic("a disputed document changed")
+  }
+
+  // After a crash, another worker redoes the job in one page.
+  other =
+    client(admin.post_json<Account>("/admin/accounts", `{"name":"will","role":"worker"}`).token)
+  _ = admin.post_json<Created>(
+    "/admin/disputes/{dispute.id}/ruling",
+    `{"decision":"redo","note":"junk"}`,
+  )
+  _ = exec.stop(server, :kill, 0s)
+  server = start()
+  redo = other.post("/leases", :empty).parse_json<Created>()
+  if other.get("/leases/{redo.id}/manuscript").text() != manuscript {
+    panic("the redo's manuscript changed")
+  }
+
+  _ = other.request("/leases/{redo.id}/output", with_text("PUT", "c".repeat(largest)))
+  check_balance(publisher, Balance { available: 8_999_999, reserved: 0, spent: 1 })
   if exec.stop(server, :term, 10s) is not :exited(0) { panic("the server didn't stop cleanly") }
 }
