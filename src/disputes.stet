@@ -159,3 +159,20 @@ fn State.queue_redo(edit self, job_id: Str, job: Job, withdrawn: Delivery, now: 
 fn dispute_closed() -> error.Error {
   error.conflict("The dispute has been ruled on.", code: "dispute_closed")
 }
+
+// Whether two stores have the same disputes for this job, apart from their positions.
+spec fn State.has_same_disputes_of(self, job_id: Str, other: State) -> Bool {
+  (if @jobs.row(job_id)?.dispute_id is some(id) { @has_same_dispute(id, other) })
+    and every id: Text {
+      if @disputes.row(id)?.job_id == some(job_id)
+          or other.disputes.row(id)?.job_id == some(job_id) {
+        @has_same_dispute(id, other)
+      }
+    }
+}
+
+spec fn State.has_same_dispute(self, id: Str, other: State) -> Bool {
+  @disputes.row(id) is some(ours)
+    and other.disputes.row(id) is some(theirs)
+    and identical(ours, Dispute { ..theirs, position: ours.position })
+}

@@ -6,15 +6,16 @@ part of state
 const longest_hold = 1h
 
 // An index's keys are limited in size, so a job that has had hundreds of leases waits alone.
-const longest_line_name = 8_000
+const max_workers_in_name = 200
 
 // Names the line that a queued job waits in. The jobs in one line have been tried by the same
 // workers, and bar the same ones. So if its first job is held back from a worker, all are, and a
 // search can skip the rest.
 fn line_of(job_id: Str, job: Job) -> Text {
   if job.redo is some(redo) {
-    name = "redo {redo.barred.size} {listing(redo.barred + job.tried_by)}"
-    return if name.size <= longest_line_name { name } else { "alone {job_id}" }
+    workers = redo.barred + job.tried_by
+    if workers.size > max_workers_in_name { return "alone {job_id}" }
+    return "redo {redo.barred.size} {listing(workers)}"
   }
 
   match job.tried_by {
@@ -27,8 +28,29 @@ fn line_of(job_id: Str, job: Job) -> Text {
 
 // Spells out a list, in a way that no other list is.
 fn listing(workers: [Text]) -> Text {
+  claim terminates
+
   first = workers.first() else return ""
+
+  // allow(deep-input): It's given `max_workers_in_name` at most.
   "{first.size} {first}{listing(workers[1..])}"
+}
+
+proof fn listings_differ(a: [Text], b: [Text]) {
+  claim if listing(a) == listing(b) { a == b }
+
+  if a.size > 0 and b.size > 0 { listings_differ(a[1..], b[1..]) }
+}
+
+proof fn line_has_same_workers(a_id: Str, a: Job, b_id: Str, b: Job) {
+  claim if line_of(a_id, a) == line_of(b_id, b) and a_id != b_id {
+    a.tried_by == b.tried_by and a.redo?.barred == b.redo?.barred
+  }
+
+  if a.redo is some(first) and b.redo is some(second) {
+    (ours, theirs) = (first.barred + a.tried_by, second.barred + b.tried_by)
+    if max(ours.size, theirs.size) <= max_workers_in_name { listings_differ(ours, theirs) }
+  }
 }
 
 // Returns the ids of the older release's retries that have a line to themselves.
@@ -135,6 +157,10 @@ proof fn head_is_offered_first(state: State, head_id: Text, worker: Str) {
         and state.is_ready_by(head_id, id)
         and state.is_on_offer(id, worker, state.clock.time) {
       state.is_on_offer(head_id, worker, state.clock.time)
+    }
+  } by {
+    if state.jobs.row(head_id) is some(head) and state.jobs.row(id) is some(job) {
+      line_has_same_workers(head_id, head, id, job)
     }
   }
 }

@@ -80,8 +80,14 @@ pub fn submission_is_private(
   proved require a.has_same_rows_of(tx.user_id, b)
   claim result
 
+  spec is_new = a.is_unused(tx.user_id, reference)
+  proof newest_agree(a.own_job_ids(tx.user_id, none, 1), b.own_job_ids(tx.user_id, none, 1), 1)
   first = outcome(() => publishing.accept(edit a, tx, reference, manuscript, file, salt))
   second = outcome(() => publishing.accept(edit b, tx, reference, manuscript, file, salt))
+  prove (first is :refused(_)) == (second is :refused(_))
+  prove if is_new and first is :refused(_) { identical(first, second) }
+  prove if not is_new and first is :refused(_) { identical(first, second) }
+  prove if not is_new { identical(first, second) }
   proof_only(identical(first, second))
 }
 

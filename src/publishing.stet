@@ -43,6 +43,11 @@ pub data JobView {
 JobView is Json { writes_null = true }
 
 fn view(state: State, id: Str, job: Job) -> JobView {
+  (dispute_id, dispute) = state.latest_dispute(job) else return job_view(id, job, none)
+  job_view(id, job, dispute_view(dispute_id, dispute))
+}
+
+fn job_view(id: Str, job: Job, take dispute: DisputeView?) -> JobView {
   JobView {
     id,
     publisher: job.publisher,
@@ -65,8 +70,7 @@ fn view(state: State, id: Str, job: Job) -> JobView {
     verified_pages: if job.stage is :done(delivery) { delivery.pages } else { none },
     reserved: job.reserved(),
     charged: job.charged(),
-    dispute: state.latest_dispute(job)
-      .map(((dispute_id, dispute)) => dispute_view(dispute_id, dispute)),
+    dispute,
   }
 }
 

@@ -62,6 +62,7 @@ pub fn State.submit(
       and job.publisher == tx.user_id
       and job.reference == reference
       and job.estimate == manuscript.estimate
+      and job.dispute_id is none
   }
 
   balance = @balance_of(tx.user_id)
@@ -318,6 +319,10 @@ fn State.end_attempt(edit self, job_id: Str, leased: Job, take setback: Setback,
 // Ends a finished job's reservation, or gives back what a redo doesn't cost, and deletes its
 // manuscript.
 fn State.settle(edit self, job_id: Str, job: Job, charge: Credits) {
+  if @latest_dispute(job) is some((_, dispute)) and dispute.ruling is none {
+    panic("only a done job has an open dispute")
+  }
+
   balance = @balance_of(job.publisher)
   settled = match job.redo {
     none => balance.settling(job.estimate, charge)
@@ -374,13 +379,14 @@ pub spec fn State.available_to(self, publisher: Str) -> Int {
   balance.purchased - balance.reserved - balance.spent
 }
 
-// Whether two stores have the same balance, jobs and outputs for this publisher.
+// Whether two stores have the same balance, jobs, outputs and disputes for this publisher.
 pub spec fn State.has_same_rows_of(self, publisher: Str, other: State) -> Bool {
   identical(@balances.row(publisher), other.balances.row(publisher)) and every id: Text {
     if @jobs.row(id)?.publisher == some(publisher)
         or other.jobs.row(id)?.publisher == some(publisher) {
       identical(@jobs.row(id), other.jobs.row(id))
         and identical(@outputs.row(id), other.outputs.row(id))
+        and @has_same_disputes_of(id, other)
     }
   }
 }

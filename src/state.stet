@@ -278,7 +278,10 @@ pub State is saved_state.Stored {
       tx.keeps_rule("a job's charge never rises after its first output", charges_only_fall)
     proved require kept_charges_only_fall
 
-    charges_are_fair = jobs.all_changes(before.jobs, (_, _, job) => is_charged_fairly(job))
+    charges_are_fair = jobs.all_changes(before.jobs, (_, was, job) => {
+      job?.stage == was?.stage or is_charged_fairly(job)
+    })
+
     kept_charges_are_fair =
       tx.keeps_rule("a job is charged for its verified pages, up to its estimate", charges_are_fair)
     proved require kept_charges_are_fair
@@ -375,11 +378,11 @@ pub State is saved_state.Stored {
       and disputes.all_changes(before.disputes, (_, _, dispute) => {
         manuscript_follows(before, after, dispute?.job_id else return true)
       })
-      and manuscripts.all_changes(before.manuscripts, (id, _, file) => {
+      and manuscripts.all_changes(before.manuscripts, (id, was, file) => {
         if file is none {
           not needs_manuscript(after, id)
         } else {
-          not needs_manuscript(before, id)
+          was is none
             and needs_manuscript(after, id)
             and file?.sha256 == jobs.get(id)?.manuscript_sha256
         }

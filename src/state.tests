@@ -715,7 +715,7 @@ test "asking stays quick for a worker that thousands of redos bar" {
 
 test "a job can be redone until its workers' names wouldn't fit in an index's key" {
   var state = with_backlog(1, 1)
-  workers = List.filled_by(40, i => "{i}".pad_start(1_000))
+  workers = List.filled_by(500, i => i.hex(ids.size))
   for i, worker in workers {
     state.accounts.put(worker, Account { name: "{i}", role: :worker, token_hash: worker })
     spoil_all(edit state, worker, Moment.from_seconds(i))
@@ -724,7 +724,7 @@ test "a job can be redone until its workers' names wouldn't fit in an index's ke
   later = Moment.epoch() + 2h
   expect state.jobs.all().to_list().all(((id, job)) => line_of(id, job).size < 32_000)
   for worker in workers { expect ask(edit state, worker, later) is none }
-  expect ask(edit state, "w0", later)?.job.attempts == some(41)
+  expect ask(edit state, "w0", later)?.job.attempts == some(501)
 }
 
 fn change_as(user_id: Str, make_edit: fn(edit State, edit Tx) fails error.Error) {

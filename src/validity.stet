@@ -9,39 +9,59 @@ spec fn State.is_valid(self) -> Bool {
     and @has_right_attempts()
     and @has_right_waits()
     and @has_right_tries()
+    and @has_right_disputes()
+    and @has_right_bars()
 }
 
-// An unfinished job has its manuscript, and a done one its output. No other document is stored.
+// An unfinished or disputed job has its manuscript, and a done one its output. No other document is
+// stored.
 spec fn State.has_right_documents(self) -> Bool {
   every id: Text {
     match @jobs.row(id)?.stage {
       some(:queued(_) | :leased(_)) => @outputs.row(id) is none
         and @manuscripts.row(id)?.sha256 == @jobs.row(id)?.manuscript_sha256
-      some(:done(delivery)) =>
-        @manuscripts.row(id) is none and @outputs.row(id)?.sha256 == some(delivery.output_sha256)
+      some(:done(delivery)) => @outputs.row(id)?.sha256 == some(delivery.output_sha256)
+        and if @has_open_dispute(id) {
+          @manuscripts.row(id)?.sha256 == @jobs.row(id)?.manuscript_sha256
+        } else {
+          @manuscripts.row(id) is none
+        }
       some(:failed | :refunded) | none => @manuscripts.row(id) is none and @outputs.row(id) is none
     }
   }
 }
 
-// Every grant's job is stored, and a job's lease can be found by its grant.
+spec fn State.has_open_dispute(self, job_id: Str) -> Bool {
+  @jobs.row(job_id)?.dispute_id is some(id)
+    and @disputes.row(id) is some(dispute)
+    and dispute.ruling is none
+}
+
+// Every grant's job is stored, and a job's lease, output or barred worker has its grant.
 spec fn State.has_right_grants(self) -> Bool {
   every id: Text {
     (if @grants.row(id) is some(grant) { @jobs.row(grant.job_id) is not none })
       and (if @jobs.row(id)?.stage is some(:leased(lease)) {
         @grants.row(lease.id) is some(grant) and grant.job_id == id and grant.worker == lease.worker
       })
+      and (every worker: Text {
+        if @is_barred(id, worker) { @has_tried(id, worker) }
+      })
+      and (if @jobs.row(id)?.stage is some(:done(delivery)) {
+        @grants.row(delivery.lease_id)?.job_id == some(id)
+      })
   }
 }
 
-// No job is tried more than three times, and none has failed after fewer.
+// No job or redo is tried more than three times, and none has failed after fewer.
 spec fn State.has_right_attempts(self) -> Bool {
   every id: Text {
     if @jobs.row(id) is some(job) {
+      tries = job.attempts - (job.redo?.earlier_attempts else 0)
       match job.stage {
-        :queued(_) => job.attempts < 3
-        :leased(_) | :done(_) | :refunded => 1 <= job.attempts <= 3
-        :failed => job.attempts == 3
+        :queued(_) => 0 <= tries < 3
+        :leased(_) | :done(_) | :refunded => 1 <= tries <= 3
+        :failed => tries == 3
       }
     }
   }
@@ -61,9 +81,35 @@ pub spec fn State.has_right_tries(self) -> Bool {
   every id: Text {
     if @jobs.row(id) is some(job) and job.stage is :queued(_) {
       (job.attempts > 0 or job.tried_by.is_empty())
-        and if job.attempts == 0 or not job.tried_by.is_empty() {
+        and if job.attempts == 0 or job.redo is not none or not job.tried_by.is_empty() {
           every worker: Text { @has_tried(id, worker) == job.tried_by.has(worker) }
         }
+    }
+  }
+}
+
+// A job's latest dispute is stored, and an open dispute is about its job's present output.
+spec fn State.has_right_disputes(self) -> Bool {
+  every id: Text {
+    (if @jobs.row(id)?.dispute_id is some(latest) { @disputes.row(latest)?.job_id == some(id) })
+      and if @disputes.row(id) is some(dispute) {
+        @jobs.row(dispute.job_id) is some(job)
+          and if dispute.ruling is none {
+            job.dispute_id == some(id) and job.stage == :done(dispute.delivery)
+          }
+      }
+  }
+}
+
+// However long ago an output was withdrawn, its job is refunded or bars the worker that made it. So
+// that worker has no lease on it.
+spec fn State.has_right_bars(self) -> Bool {
+  every id: Text {
+    if @disputes.row(id) is some(dispute) and dispute.ruling?.decision is some(:refund | :redo) {
+      @grants.row(dispute.delivery.lease_id) is some(maker)
+        and @jobs.row(dispute.job_id) is some(job)
+        and (job.stage is :refunded or @is_barred(dispute.job_id, maker.worker))
+        and if job.stage is :leased(lease) { lease.worker != maker.worker }
     }
   }
 }
@@ -81,13 +127,15 @@ pub fn lookups_find_their_rows(
   proved require state.is_valid()
   claim never panics
 
-  _ = state.own_output(caller, id)
-  _ = state.leased_manuscript(id, caller, now, real_time)
+  _ = state.own_output(caller, id) catch _ {}
+  _ = state.leased_manuscript(id, caller, now, real_time) catch _ {}
+  _ = state.evidence(id) catch _ {}
+  if state.jobs.get(id) is some(job) { _ = state.latest_dispute(job) }
 }
 
 // Nothing calls this either. Whatever the time is, a worker who asks isn't turned away while a job
 // waits for its first attempt. Nor is it once a job that it hasn't tried has waited 30 seconds
-// since the last tick, or any job has been ready for an hour.
+// since the last tick, or any job that doesn't bar it has been ready for an hour.
 pub fn no_job_is_stranded(
   edit state: State,
   edit tx: Tx,
@@ -105,7 +153,9 @@ pub fn no_job_is_stranded(
     result is not none
   }
 
-  claim if (old state).ready_time(id) is some(time) and state.clock.time - time >= 1h {
+  claim if (old state).ready_time(id) is some(time)
+      and state.clock.time - time >= 1h
+      and not (old state).is_barred(id, tx.user_id) {
     result is not none
   }
 
