@@ -36,6 +36,22 @@ pub data Complaint { job_id: Text, attempt: Int, reason: Reason, manuscript_sha2
 // Returns the dispute that this same complaint opened earlier, if it's a repeat. Otherwise it fails
 // unless the complaint can open one.
 pub fn State.earlier_dispute(self, publisher: Str, complaint: Complaint) -> (Text, Dispute)? {
+  // Every complaint gets here first, so this mustn't turn a good one away.
+  claim (succeeds and result is none) == @may_dispute(publisher, complaint)
+  claim every id: Text {
+    if @is_about(id, complaint) {
+      if @has_own_manuscript(publisher, complaint)
+          and @disputes.row(id)?.reason == some(complaint.reason) {
+        succeeds
+          and result is some((found, dispute))
+          and found == id
+          and @disputes.row(id) == some(dispute)
+      } else {
+        fails
+      }
+    }
+  }
+
   job = @own_job(publisher, complaint.job_id)
   if complaint.manuscript_sha256 != job.manuscript_sha256 {
     fail error.new(422, "That isn't the job's manuscript.", code: "wrong_manuscript")
@@ -104,6 +120,13 @@ pub fn State.was_withdrawn(self, lease_id: Str, worker: Str, sha256: Str) -> Boo
 pub data Evidence { manuscript: File, output: File }
 
 pub fn State.evidence(self, dispute_id: Str) -> Evidence {
+  claim succeeds == (@disputes.row(dispute_id) is some(dispute) and dispute.ruling is none)
+  claim if succeeds {
+    @disputes.row(dispute_id) is some(dispute)
+      and @manuscripts.row(dispute.job_id) == some(result.manuscript)
+      and @outputs.row(dispute.job_id) == some(result.output)
+  }
+
   dispute = error.found(@disputes.get(dispute_id))
   if dispute.ruling is not none { fail dispute_closed() }
   Evidence {
@@ -115,6 +138,39 @@ pub fn State.evidence(self, dispute_id: Str) -> Evidence {
 // Closes a dispute, and carries out the decision. Returns the dispute, and false if it had that
 // ruling already.
 pub fn State.rule_on(edit self, id: Str, ruling: Ruling, now: Moment) -> (Dispute, Bool) {
+  // A ruling is never confirmed unless it's the one that's recorded.
+  claim if succeeds {
+    @disputes.row(id) == some(result.0) and result.0.ruling == some(ruling)
+  }
+
+  claim if fails or not result.1 { identical(self, old self) }
+  claim if (old @disputes).row(id)?.ruling is some(earlier) {
+    if earlier == ruling { succeeds and not result.1 } else { fails }
+  }
+
+  // An open dispute's ruling is refused only if it would queue a job that nobody may have.
+  claim if (old @disputes).row(id) is some(open) and open.ruling is none {
+    if ruling.decision != :redo or (old self).can_be_redone(open) {
+      succeeds and result.1
+    } else {
+      fails
+    }
+  }
+
+  // A refund gives its own publisher just what the job had cost, and nobody else's credits move.
+  claim every publisher: Text {
+    @available_to(publisher) - (old self).available_to(publisher)
+      == if succeeds
+          and result.1
+          and ruling.decision == :refund
+          and (old @jobs).row(result.0.job_id) is some(job)
+          and job.publisher == publisher {
+            job.charged()
+          } else {
+            0
+          }
+  }
+
   var dispute = error.found(@disputes.get(id))
   if dispute.ruling is some(earlier) {
     if earlier == ruling { return (dispute, false) }
@@ -158,6 +214,36 @@ fn State.queue_redo(edit self, job_id: Str, job: Job, withdrawn: Delivery, now: 
 
 fn dispute_closed() -> error.Error {
   error.conflict("The dispute has been ruled on.", code: "dispute_closed")
+}
+
+// Whether that dispute is about the output that the complaint names.
+pub spec fn State.is_about(self, dispute_id: Str, complaint: Complaint) -> Bool {
+  @disputes.row(dispute_id) is some(dispute)
+    and dispute.job_id == complaint.job_id
+    and dispute.attempt == complaint.attempt
+}
+
+spec fn State.has_own_manuscript(self, publisher: Str, complaint: Complaint) -> Bool {
+  @jobs.row(complaint.job_id) is some(job)
+    and job.publisher == publisher
+    and job.manuscript_sha256 == complaint.manuscript_sha256
+}
+
+pub spec fn State.may_dispute(self, publisher: Str, complaint: Complaint) -> Bool {
+  @has_own_manuscript(publisher, complaint)
+    and @jobs.row(complaint.job_id) is some(job)
+    and job.stage is :done(_)
+    and job.attempts == complaint.attempt
+    and every id: Text { not @is_about(id, complaint) }
+}
+
+// Whether some worker with a token neither made the disputed output, nor is barred already.
+spec fn State.can_be_redone(self, dispute: Dispute) -> Bool {
+  any worker: Text {
+    @can_work(worker)
+      and @grants.row(dispute.delivery.lease_id)?.worker != some(worker)
+      and not @is_barred(dispute.job_id, worker)
+  }
 }
 
 // Whether two stores have the same disputes for this job, apart from their positions.

@@ -1,6 +1,6 @@
-// Proves that no reply to a publisher depends on another's jobs, documents or balance. Each proof
-// makes one reply in two stores, which may differ in everything but that publisher's own rows.
-// Nothing calls this code. Add to it for each new route that a publisher may call.
+// Proves that no reply to a publisher depends on another's jobs, disputes, documents or balance.
+// Each proof makes one reply in two stores, which may differ in everything but that publisher's own
+// rows. Nothing calls this code. Add to it for each new route that a publisher may call.
 import error
 import server/attachments { File }
 import server/saved_state { Tx }
@@ -8,7 +8,7 @@ import ./billing
 import ./documents { Examined }
 import ./paging { PageSize }
 import ./publishing
-import ./state { Place, State }
+import ./state { Complaint, Place, State }
 
 // A refusal could give something away too, so those are compared as well.
 type Outcome<T> = replied(T) | refused(error.Error)
@@ -104,6 +104,23 @@ pub fn blank_submission_is_private(
 
   first = publishing.reply_to_blank(a, publisher, reference, sha256)
   second = publishing.reply_to_blank(b, publisher, reference, sha256)
+  proof_only(identical(first, second))
+}
+
+// POST /jobs/:id/disputes
+pub fn dispute_is_private(
+  edit a: State,
+  edit b: State,
+  tx: Tx,
+  complaint: Complaint,
+  file: File,
+  salt: Str,
+) -> ProofOnly<Bool> fails nothing {
+  proved require a.has_same_rows_of(tx.user_id, b)
+  claim result
+
+  first = outcome(() => publishing.accept_dispute(edit a, tx, complaint, file, salt))
+  second = outcome(() => publishing.accept_dispute(edit b, tx, complaint, file, salt))
   proof_only(identical(first, second))
 }
 

@@ -221,6 +221,14 @@ pub fn accept_dispute(
   take file: File,
   salt: Str,
 ) -> Response {
+  claim (succeeds and result.status == 201) == (old state).may_dispute(tx.user_id, complaint)
+  claim if not (old state).may_dispute(tx.user_id, complaint) { identical(state, old state) }
+  claim if succeeds and result.status == 201 {
+    state.jobs.row(complaint.job_id)?.dispute_id is some(id)
+      and state.is_about(id, complaint)
+      and state.disputes.row(id)?.reason == some(complaint.reason)
+  }
+
   // Its twin may have been saved while its file was written.
   if reply_to_repeated_dispute(state, tx.user_id, complaint) is some(reply) { return reply }
 
