@@ -362,3 +362,11 @@ test "a lease from before a redo still counts as a try" with scenarios {
     expect ask_for_job(cast.wes).status() == 204 and ask_for_job(cast.will).int_at("attempt") == 3
   })
 }
+
+test "a dispute and its ruling can be repeated on a full disk" with scenarios {
+  with_junk(cast => {
+    id = cast.redo()
+    scenarios.set_disk_fault(:full, optional: true)
+    expect cast.dispute().status() == 200 and rule(id, "redo").status() == 200
+  })
+}
