@@ -3,7 +3,7 @@
 An HTTP service that queues ebook conversion jobs for outside workers. Publishers prepay in credits,
 one for each page. Submitting a manuscript reserves credits for its estimated length. A worker leases
 the job and uploads the result. The service counts the pages in that upload, charges for them once,
-and releases the rest.
+and releases the rest. A publisher can dispute a bad output, and have it refunded or redone.
 
 ## Running it
 
@@ -55,11 +55,42 @@ Once it's listening, this takes a job from start to finish:
   with a token hasn't. The hold ends once the job has been ready for an hour since its last attempt.
   So revoke the token of a worker that's gone, or retries will wait that hour for it.
 - **Finished jobs are kept for good,** in memory, and each takes about 1.6 KB. That's nearer 2 KB after
-  retries, and more with a long reference or reason, so allow 2 GB for a million. Once memory is three
-  quarters full, submissions and requests for work get 507. Documents are on disk.
+  retries, and more with a long reference or reason, so allow 2 GB for a million. A dispute and its
+  redo add about 1.6 KB, plus the reason and the note. Once memory is three quarters full, submissions,
+  disputes and requests for work get 507. Documents are on disk.
 - **A full disk saves only so many expiries.** They use the store's reserve of about 1 MB, which
   revoking a token also needs. Of 5,000 at once, about 3,700 were saved. The other leases are over too,
   but their jobs aren't retried or failed until there's room.
+
+## Disputes
+**A publisher disputes a done job's output,** at any time, by sending the manuscript again with a
+reason. `attempt` is the job's `attempts`, and names the output. The first of these applies:
+- A body that isn't the job's manuscript, byte for byte, gets 422 `wrong_manuscript`.
+- If that attempt was ever disputed, the same reason gets 200 with the dispute as it now is, and another
+  gets 409 `already_disputed`.
+- If the job isn't done, or that isn't its `attempts`, it gets 409 `not_done`.
+- It gets 201 with `{"id", "job", "attempt", "reason", "decision", "note"}`. The last two are null while
+  the dispute is open.
+
+Each job shows its latest as `dispute`, or null. Opening one changes no status, output or credits. The
+manuscript counts against the quota while the dispute is open or the job is being redone.
+
+**An administrator rules on it once.** A different ruling after that gets 409 `dispute_closed`.
+
+| `decision` | The output | The charge | The job |
+|-|-|-|-|
+| `reject` | stands | stands | stays `done` |
+| `refund` | is withdrawn | is given back | is `refunded`, for good |
+| `redo` | is withdrawn | stands meanwhile | is `queued`, and ready at once |
+
+A withdrawn output is deleted, `verified_pages` becomes null, and repeating its upload gets 409
+`lease_over`. Credits that are given back leave `charged` and `spent`, and become `available`.
+
+**A redo** reserves nothing and is never charged. It gets three attempts of its own, while `attempts`
+counts on, and earlier leases still count for holds. If its output has fewer pages than the job's
+`charged`, the difference is given back, and if it fails, all of it is. The new output can be disputed
+too. A worker whose output for a job was withdrawn never gets that job again. If that would leave no
+worker with a token, the ruling gets 409 `no_other_worker`, and the dispute stays open.
 
 ## Routes
 Send the token as `Authorization: Bearer TOKEN`. Each role may call only its own routes, and gets 403
@@ -69,8 +100,9 @@ from the others. Anyone may call `GET /healthz`.
 |-|-|-|
 | Publisher | `GET /balance` | Shows the credits that are `available`, `reserved`, `spent` and `purchased` |
 | | `POST /jobs?reference=NAME` | Submits the body as a manuscript. 402 `not_enough_credits` if it can't be reserved |
-| | `GET /jobs`, `GET /jobs/:id` | Shows jobs, newest first. A `status` is `queued`, `leased`, `done` or `failed` |
+| | `GET /jobs`, `GET /jobs/:id` | Shows jobs, newest first. A `status` is `queued`, `leased`, `done`, `failed` or `refunded` |
 | | `GET /jobs/:id/output` | Downloads the output. 409 `not_done` if there's none |
+| | `POST /jobs/:id/disputes?attempt=N&reason=TEXT` | Disputes the output. The body is the manuscript |
 | Worker | `POST /leases` | Leases a job, and gives the lease's `id` and `expires_at`. 204 if there's none for this worker |
 | | `GET /leases/:id/manuscript` | Downloads the manuscript |
 | | `PUT /leases/:id/output` | Publishes the body as the output, and gives its `verified_pages` |
@@ -80,44 +112,52 @@ from the others. Anyone may call `GET /healthz`.
 | | `POST` or `DELETE /admin/accounts/:id/token` | Replaces or revokes a token |
 | | `POST /admin/accounts/:id/top-ups` | Credits the payment `{"reference", "credits"}` |
 | | `GET /admin/accounts/:id/balance` | Shows a publisher's balance |
+| | `GET /admin/disputes` | Lists disputes oldest first, with the ids of each one's `publisher` and `worker`. `?open=true` lists only open ones |
+| | `GET /admin/disputes/:id/manuscript`, `GET /admin/disputes/:id/output` | Downloads an open dispute's documents. 409 `dispute_closed` afterward |
+| | `POST /admin/disputes/:id/ruling` | Closes a dispute with `{"decision", "note"}` |
 
 An error is `{"error": CODE, "message": TEXT}`. A lease that has expired or ended gets 409
 `lease_over`, and a document that can't be counted gets 422 `not_text` or `no_pages`. A list is
 `{"items", "next"}`, and takes `?limit=` (up to 200, and 50 without it) and `?from=`, which is the
 last page's `next`.
 
-**Repeating a request is safe.** A submission, an upload or a top-up gets 201 the first time, and 200
-with no further effect however much later it's repeated. The same `reference` with other contents
-gets 409 `reference_taken`. `POST /leases` takes another job each time, so send it with an
-`Idempotency-Key` header. For a day, a key that got a lease gets the same one again, and a key that
-made a top-up gets the same 201. A key that got 204 is still unused.
+**Repeating a request is safe.** A submission, an upload, a top-up, a dispute or a ruling gets 201 the
+first time, and 200 with no further effect however much later it's repeated. The same `reference` with
+other contents gets 409 `reference_taken`. `POST /leases` takes another job each time, so send it with
+an `Idempotency-Key` header. For a day, a key that got a lease gets the same one again, and a key that
+made a top-up or a ruling gets the same 201. A key that got 204 is still unused.
 
 ## What's proved, and what isn't
 The proofs trust the library that stores the rows. They're about calls that return, so they don't rule
 out a panic. A change that panics saves nothing.
 
 **Proved for every route and background task** (`State.rules`, which also checks each change):
-- A job that's done or has failed never changes and is never removed, and a publisher's spent credits
-  are the sum of their done jobs' charges. So a job is charged once at most, and a failed one is free.
-- Reserved credits are the sum of unfinished jobs' estimates, purchased credits are the sum of
-  top-ups, and a top-up is final. Available credits are what's left, and are never negative.
+- A job is charged once at most, for its first output, and its charge never rises after that. A failed
+  or refunded job costs nothing and never changes. No job is removed, and a publisher's spent credits
+  are the sum of their jobs' charges, so nobody gets back more than they paid.
+- A done job changes only when its own publisher disputes it, or that dispute is ruled on. A dispute
+  gets one ruling, which is carried out in the same change, and nothing else withdraws an output.
+- A redo's output costs its pages or the earlier charge, whichever is less.
+- A worker never gets a job again once its output for it was withdrawn.
+- Reserved credits are the sum of unfinished jobs' estimates, leaving out redos. Purchased credits are
+  the sum of top-ups, and a top-up is final. Available credits are what's left, and are never negative.
 - Only a queued job is leased, for 10 minutes, under an id that was never used before. Until that
   lease expires, nobody but its worker changes the job.
 - An output is published once, by the job's current leaseholder, before the lease expires by the
   server's clock, and before its timer has stopped. A timer stops only at `expires_at`, at its
   deadline in real time or by its worker's own request. It's never restarted, and its deadline never
   moves, while the server runs.
-- Each lease is one attempt. A job gets three at most, and fails only when the third ends with no
-  output.
+- Each lease is one attempt. A job gets three at most, as does each redo, and fails only when the third
+  ends with no output.
 - A worker gets a job again only if every worker with a token has had a lease on it, or it has been
   ready for an hour by the queue's clock.
-- A new job is ready at once, and stays so even if the server's clock is set back. A retry is ready
+- A new job or a redo is ready at once, and stays so if the server's clock is set back. A retry is ready
   30 seconds after its attempt's end was saved, by the queue's own clock. That follows the server's,
   but gains a microsecond on a tie, and skips 30 seconds if it finds that the server's went back. If
   over a second more than that has really passed, it follows real time.
-- An unfinished job has the manuscript that was submitted, a done one has its output, and no other
-  document is kept. So no download looks for a row that's missing. That the file behind a row
-  survives a crash is only tested.
+- A job that's unfinished or has an open dispute has the manuscript that was submitted, going by its
+  SHA-256. A done one has its output, and no other document is kept. So no download looks for a row
+  that's missing. That the file behind a row survives a crash, and is deleted with it, is only tested.
 
 **Proved of the functions that the routes call.** That a route passes them the true caller, clock,
 real time and request, and sends what they return, is only tested.
@@ -130,34 +170,42 @@ real time and request, and sends what they return, is only tested.
   memory, can still refuse one.
 - A new payment within the limit adds its credits, and a repeat changes nothing. One is confirmed only
   if its reference is recorded for that publisher and that amount.
-- If any job is ready and isn't held back from a worker who asks, it gets the one of those that has been
-  ready longest. That this is quick when thousands are held back is only tested.
+- If any job is ready, and neither bars a worker who asks nor is held back from it, it gets the one of
+  those that has been ready longest. That it's quick to pass over thousands is only tested.
 - A new lease's deadline is 10 real minutes away. It's live just before that and before the
   `expires_at` that the worker is given, until its timer stops or the worker ends it. After a restart,
   the deadline is what the clock leaves it, up to 10 minutes.
-- An output is accepted just when its lease is live. That charges its count, or the job's estimate if
-  that's less, and never lowers anyone's available credits. Any other upload publishes and charges
-  nothing, and gets a receipt just if that worker published the same bytes under that lease.
+- An output is accepted just when its lease is live. A job's first is charged its count, or the
+  estimate if that's less, and none lowers anyone's available credits. Any other upload publishes and
+  charges nothing, and gets a receipt just if that worker published the same bytes under that lease, and
+  they haven't been withdrawn.
+- A dispute is opened just when its publisher sends a done job's manuscript and `attempts`, and that
+  attempt was never disputed. A repeat finds the earlier dispute, and changes nothing. The quota, or a
+  full disk or memory, can still refuse one. Which error each refusal gets is only tested.
+- A ruling on an open dispute is refused just when it's a redo that no worker with a token may have. A
+  refund adds the job's charge to its publisher's available credits, and no ruling moves anyone else's.
+  A second ruling changes nothing, and is confirmed only if it's the same as the first.
 - After the step that follows a refusal, the lease isn't live at any time. That each route takes this
   step before it answers `lease_over` is only tested.
 - Giving up a live lease queues the job again or fails it, and so do the steps that stop an expired
   one's timer and save its expiry. That those are run on time is only tested.
-- A manuscript is given just to a live lease's worker. A publisher is given each of their own jobs,
-  and each done one's output, and nobody else's.
+- A worker is given a manuscript just under its live lease, and a dispute's documents are given just
+  while it's open. A publisher is given each of their own jobs, and each done one's output, and nobody
+  else's.
 - A page of a publisher's list has just their own jobs, in the order of their ids. It leaves out only
   those that come after its `next`, which is its last id. That this order puts the newest first, and
   that `?from=` is read as that place, is only tested.
-- No reply to a publisher depends on another's jobs, documents or balance. That covers all five of a
-  publisher's routes, with their refusals and a new job's id (src/privacy.stet). It leaves out how
+- No reply to a publisher depends on another's jobs, disputes, documents or balance. That covers all
+  six of a publisher's routes, with their refusals and new ids (src/privacy.stet). It leaves out how
   long a reply takes, and what the library answers, such as the quota's refusal or a download's
   headers. Nor does it hide how long a job waits, since all publishers share one queue.
 
-**Checked on every change,** and tested: only an administrator changes accounts or adds credits, only
-a publisher submits and at their own expense, only a worker takes a lease, a publisher uses a
-reference for one job, and a stored document is the one that was counted.
+**Checked on every change,** and tested: only an administrator changes accounts, adds credits or
+rules on a dispute, only a publisher submits and at their own expense, only a worker takes a lease, a
+publisher uses a reference for one job, and a stored document is the one that was counted.
 
 **Only tested:** sign-in and revocation, which role may call each route, the replies to repeats, the
-administrator's lists, and the quotas, which the tests fill at a small size. The tests include requests
-that race, crashes and disk faults, settings of the clock, data from the last release, a plain model
-of the rules, scenes that compare all that a publisher is sent with and without another's data, and
-the largest documents on the built server.
+administrator's lists, that a publisher isn't shown an output's worker, and the quotas, which the tests
+fill at a small size. The tests include requests that race, crashes and disk faults, settings of the
+clock, data from two earlier releases, a plain model of the rules, scenes that compare all that a
+publisher is sent with and without another's data, and the largest documents on the built server.
