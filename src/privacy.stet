@@ -80,6 +80,7 @@ pub fn submission_is_private(
   proved require a.has_same_rows_of(tx.user_id, b)
   claim result
 
+  // A new id follows the same one in both stores. Refusals and repeats are compared separately.
   spec is_new = a.is_unused(tx.user_id, reference)
   proof newest_agree(a.own_job_ids(tx.user_id, none, 1), b.own_job_ids(tx.user_id, none, 1), 1)
   first = outcome(() => publishing.accept(edit a, tx, reference, manuscript, file, salt))
