@@ -1,7 +1,11 @@
 # Notes
 
 ## Open questions
-None.
+- **Should a lease that has already expired be extendable, if nobody else has the job yet?** The ticket
+  for extensions allows one "so long as nobody else has started on the job", and doesn't list expiry
+  among its refusals. But SPEC.md and rule 5 say that an expired lease can never publish, "even if
+  nobody has taken over". The rule is kept: extending an expired lease gets 409 `lease_over`, as does
+  asking again once the hour is up. So a worker has to ask within its first 10 minutes.
 
 ## Rules that must always hold
 1. I'm charged once at most for a job, however often a request is repeated or the work is retried
@@ -13,7 +17,7 @@ None.
    unfinished job or spent on one that's done or being redone.
 5. Only one worker at a time has the right to work on a job. Once its lease has expired it can never
    publish output, even if nobody has taken over. While the service runs, no setting of the clock
-   lets a lease publish after 10 real minutes, or after it was refused as over.
+   lets a lease publish after 10 real minutes (60 if it was extended), or after it was refused as over.
 6. No other publisher sees my jobs, my outputs or my balance, or gets a reply that depends on them.
    A worker can start to fetch my manuscript only while it holds the lease.
 7. Only an administrator makes accounts or adds credits, and a payment is credited once.
@@ -27,10 +31,14 @@ None.
 11. Only an administrator's one ruling on my own dispute withdraws my output.
 12. A worker never gets a job again once its output for it was withdrawn.
 13. A publisher never sees which worker made an output.
+14. However often a worker asks, its lease never lasts more than an hour while the service runs.
+15. Extending a lease uses no attempt, and moves none of a publisher's credits.
 
 ## Other rules that a user would notice
 - A lease is over at the instant of `expires_at`. An upload has to be received, examined and accepted
-  before then, so one that only started in time is refused.
+  before then, so one that only started in time is refused. An extension has to be accepted in time too.
+- Repeating the idempotency key of a request for work gets its first reply, with the first
+  `expires_at`, even if the lease has been extended since.
 - The server looks at the clock every second, and at each use of a lease. A lease ends once the clock
   is seen at its `expires_at`, even if it's then set back.
 - If memory is full when the server starts, a lease from before gets 503 and doesn't expire until
