@@ -62,6 +62,12 @@ pub fn ask_for_job(worker: User) -> Reply { worker.client.post("/leases", "") }
 // Takes a job that has to be ready, and returns the lease's id.
 pub fn take_lease(worker: User) -> Text { ask_for_job(worker).text_at("id") }
 
+pub fn extend(worker: User, lease: Str) -> Reply {
+  worker.client.post("/leases/{lease}/extension", "")
+}
+
+pub fn fetch(worker: User, lease: Str) -> Reply { worker.client.get("/leases/{lease}/manuscript") }
+
 pub fn give_up(worker: User, lease: Str) -> Reply {
   worker.client.post("/leases/{lease}/failure", `{"reason":"bad fonts"}`)
 }

@@ -2,12 +2,18 @@
 import ./documents { Examined, Pages }
 
 pub const lease_length = 10m
+const extended_length = 1h
+pub const extra_time = extended_length - lease_length
 const max_attempts = 3
 
 // Without a pause, a passing fault could use up all of a job's attempts at once.
 pub const retry_delay = 30s
 
-pub data Lease { id: Text, worker: Text, expires_at: Moment }
+pub data Lease { id: Text, worker: Text, expires_at: Moment, is_extended: Bool = false }
+
+pub fn Lease.length(self) -> Duration {
+  if @is_extended { extended_length } else { lease_length }
+}
 
 pub data Delivery { lease_id: Text, output_sha256: Text, pages: Pages, charged: Pages }
 

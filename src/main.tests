@@ -8,9 +8,9 @@ import server/scenarios {
 }
 import server/two_worlds
 import ./clients {
-  User, ask_for_job, book, download, give_up, show_job, submit, take_lease, upload, admin, balance,
-  create_account, dispute, is_refusal, new_publisher, new_user, rule, server_settings, top_up,
-  with_token,
+  User, ask_for_job, book, download, extend, give_up, show_job, submit, take_lease, upload, admin,
+  balance, create_account, dispute, is_refusal, new_publisher, new_user, rule, server_settings,
+  top_up, with_token,
 }
 
 fn with_server(scene: fn()) { scenarios.run(main, settings: server_settings, scene) }
@@ -349,7 +349,7 @@ test "whatever fails, a ruling and its effects are saved together, and once" wit
 }
 
 // Returns a publisher, and a worker that has finished one of their jobs, given one up and has a
-// lease on a third. The finished one is disputed.
+// lease on a third, which it has extended. The finished one is disputed.
 fn set_up_jobs(name: Str) -> (TestClient, TestClient) {
   (publisher, worker) = (new_publisher(name, 20), new_user("{name}-worker", "worker"))
   _ = new_user("{name}-spare", "worker")  // so that a job can be redone
@@ -365,7 +365,9 @@ fn set_up_jobs(name: Str) -> (TestClient, TestClient) {
 
   expect dispute(publisher, done, book(2, name), reason: "{name}-reason").status() == 201
   expect give_up(worker, take_lease(worker)).status() == 204
-  expect worker.client.get("/leases/{take_lease(worker)}/manuscript").status() == 200
+  lease = take_lease(worker)
+  expect worker.client.get("/leases/{lease}/manuscript").status() == 200
+  expect extend(worker, lease).status() == 201
   (publisher.client, worker.client)
 }
 
@@ -410,12 +412,13 @@ test "each route keeps publishers apart, and refuses the other roles" with scena
 }
 
 // `two_worlds` can't make up these requests by itself.
-fn try_admin_routes(outsider: TestClient, account: Str) {
+fn try_forbidden_routes(outsider: TestClient, account: Str) {
   for method in ["POST", "DELETE"] {
     expect outsider.call(method, "/admin/accounts/{account}/token", "").status() == 403
   }
 
   expect rule("unknown", "refund", by: outsider).status() == 403
+  expect outsider.post("/leases/unknown/extension", "").status() == 403
 }
 
 // This plays a scene with Ann's secret and without it, and compares what Bo is sent by every route,
@@ -440,7 +443,7 @@ test "a publisher can't tell that another has a job, an output or more credits" 
     expect submit(bo, "long", book(20)).status() == 402
     expect submit(bo, "novel", book(3)).status() == 201
     expect download(bo, job).status() == 404
-    try_admin_routes(bo.client, ann.id)
+    try_forbidden_routes(bo.client, ann.id)
     worlds.also_get(["/jobs?limit=1", "/jobs?limit=3"])
   })
 }
@@ -458,7 +461,7 @@ test "a job's id doesn't count other publishers' jobs" with scenarios {
     expect submit(bo, "b", book(1)).status() == 201
     expect bo.client.get("/jobs").text_at("items.0.reference") == "b"
     expect upload(wes, lease, book(1)).status() == 201 and download(bo, job).status() == 200
-    try_admin_routes(bo.client, ann.id)
+    try_forbidden_routes(bo.client, ann.id)
   })
 }
 
@@ -476,7 +479,7 @@ test "a publisher can't tell that another has a dispute, even by their own one's
     )
 
     expect dispute(bo, anns, book(2)).status() == 404 and dispute(bo, bos, book(2)).status() == 201
-    try_admin_routes(bo.client, ann.id)
+    try_forbidden_routes(bo.client, ann.id)
   })
 }
 

@@ -171,6 +171,25 @@ pub fn State.lease_next(edit self, edit tx: Tx, real_time: MonotonicTime) -> Hel
   Held { job_id, job, lease }
 }
 
+// Makes the caller's lease last an hour from when it was given. The Bool is false, and nothing
+// changes, if it has been extended already. One that has expired is refused, even if nobody has
+// taken over, since it could then publish again.
+pub fn State.extend_lease(
+  edit self,
+  tx: Tx,
+  lease_id: Str,
+  real_time: MonotonicTime,
+) -> (Held, Bool) {
+  held = @held(lease_id, tx.user_id, tx.now, real_time)
+  if held.lease.is_extended { return (held, false) }
+
+  lease = Lease { ..held.lease, expires_at: held.lease.expires_at + extra_time, is_extended: true }
+  job = Job { ..held.job, stage: :leased(lease) }
+  @jobs.put(held.job_id, job)
+  @extend_timer(held.job_id)
+  (Held { job_id: held.job_id, job, lease }, true)
+}
+
 // Returns the job that a lease was given on. Another worker's lease gets 404, as if it didn't
 // exist.
 fn State.granted_job(self, lease_id: Str, worker: Str) -> (Text, Job) {

@@ -9,7 +9,7 @@ import server/store
 import ./credits { Balance, Credits }
 import ./documents { Examined }
 import ./ids
-import ./job { Delivery, Job, Lease, Redo, Setback, lease_length }
+import ./job { Delivery, Job, Lease, Redo, Setback, extra_time, lease_length }
 import ./queue_clock { QueueClock }
 
 // `rank` is the number that the server library knows a role by.
@@ -222,6 +222,16 @@ pub State is saved_state.Stored {
     )
     proved require kept_leases_are_sole
 
+    extensions_are_fair = jobs.all_changes(before.jobs, (id, was, job) => {
+      lease_of(was) is none or lease_of(job) is none or is_extended_fairly(before, after, id, tx)
+    })
+
+    kept_extensions_are_fair = tx.keeps_rule(
+      "all that changes in a leased job is that its worker extends a live lease, once, to an hour",
+      extensions_are_fair,
+    )
+    proved require kept_extensions_are_fair
+
     only_workers = jobs.all_changes(before.jobs, (_, _, job) => {
       job?.stage is not some(:leased(_)) or before.has_role(tx.user_id, :worker)
     })
@@ -394,9 +404,10 @@ pub State is saved_state.Stored {
     )
     proved require kept_manuscripts_follow_jobs
 
-    grants_follow_leases = jobs.all_changes(before.jobs, (id, _, job) => {
+    grants_follow_leases = jobs.all_changes(before.jobs, (id, was, job) => {
       some(:leased(lease)) = job?.stage else return true
-      grants.get(lease.id)?.job_id == id and not before.grants.has(lease.id)
+      lease_of(was)?.id == some(lease.id)
+        or (grants.get(lease.id)?.job_id == id and not before.grants.has(lease.id))
     })
       and grants.all_changes(before.grants, (lease_id, was, grant) => {
         was is none and grant is some(new) and is_grant_of(lease_id, new, jobs.get(new.job_id))
@@ -412,10 +423,11 @@ pub State is saved_state.Stored {
     })
       and timers.all_changes(before.timers, (id, was, timer) => {
         is_timed_fairly(was, timer, lease_of(jobs.get(id)), tx)
+          or is_extended_fairly(before, after, id, tx)
       })
 
     kept_timers_follow_leases = tx.keeps_rule(
-      "a lease's timer runs until it expires, and is never restarted or put back",
+      "a lease's timer runs until it expires, is never restarted, and moves only by an extension",
       timers_follow_leases,
     )
     proved require kept_timers_follow_leases
@@ -435,6 +447,20 @@ fn is_one_tick(before: State, after: State, now: Moment) -> Bool {
   after.clock.server_time == now
     and after.clock.time
       == before.clock.time + if really > by_clock + 1s { really } else { by_clock }
+}
+
+// Whether all that happened to the job and its timer is that the caller's live lease went from 10
+// minutes to 60.
+fn is_extended_fairly(before: State, after: State, job_id: Str, tx: Tx) -> Bool {
+  was = before.jobs.get(job_id) else return false
+  lease = lease_of(was) else return false
+  timer = before.timers.get(job_id) else return false
+  longer = Lease { ..lease, expires_at: lease.expires_at + 50m, is_extended: true }
+  later = Timer { expires_at: timer.expires_at + 50m, deadline: timer.deadline + 50m }
+  is_callers_live_lease(was, timer, tx)
+    and not lease.is_extended
+    and after.jobs.get(job_id) == some(Job { ..was, stage: :leased(longer) })
+    and after.timers.get(job_id) == some(later)
 }
 
 // Whether all that happened to the job is that it was given a new dispute.
@@ -512,9 +538,11 @@ fn keeps_terms(before: Job?, after: Job?) -> Bool {
 
 fn is_leased_fairly(before: Job?, after: Job?, tx: Tx) -> Bool {
   some(:leased(lease)) = after?.stage else return true
+  if lease_of(before)?.id == some(lease.id) { return true }  // The rule on extensions judges it.
   before?.stage is some(:queued(_))
     and lease.worker == tx.user_id
     and lease.expires_at - tx.now == 10m
+    and not lease.is_extended
 }
 
 fn respects_lease(before: Job?, timer: Timer?, tx: Tx) -> Bool {
@@ -563,7 +591,7 @@ fn is_charged_fairly(after: Job?) -> Bool {
 fn counts_attempts(before: Job?, after: Job?) -> Bool {
   job = after else return true
   added = job.attempts - (before?.attempts else 0)
-  added == if job.stage is :leased(_) { 1 } else { 0 }
+  added == if job.stage is :leased(_) and lease_of(before) is none { 1 } else { 0 }
 }
 
 fn fails_on_third_try(before: Job?, after: Job?) -> Bool {

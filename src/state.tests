@@ -140,6 +140,57 @@ test "only a queued job is leased, to the caller, for a limited time" {
       state => edit_job(edit state, job => job.stage = :leased(stolen)),
     ) == rule
   }
+
+  expect broken_rule(with_job(), tx_of("wes"), state => {
+    lease(edit state, "wes")
+    edit_lease(edit state, new => new.is_extended = true)
+  }) == rule
+}
+
+fn edit_lease(edit state: State, make_edit: fn(edit Lease)) {
+  edit_job(edit state, job => if edit job.stage is :leased(held) { make_edit(edit held) })
+}
+
+// Extends the lease, without asking whether it may be.
+fn lengthen(edit state: State) {
+  edit_lease(edit state, held => {
+    held.expires_at += 50m
+    held.is_extended = true
+  })
+
+  state.extend_timer(state.job_id())
+}
+
+const extension_rule =
+  "all that changes in a leased job is that its worker extends a live lease, once, to an hour"
+
+test "only its worker extends a lease, while it's live, and once" {
+  var extended = with_lease()
+  lengthen(edit extended)
+  for (before, by, waited, broken) in [
+    (with_lease(), "wes", 10m - 1ms, ""),
+    (with_lease(), "wes", 10m, extension_rule),
+    (with_lease(), "will", 0s, extension_rule),
+    (with_stopped_timer(), "wes", 0s, extension_rule),
+    (extended, "wes", 0s, extension_rule),
+  ] {
+    expect broken_rule(before, tx_of(by, Moment.epoch() + waited), state => {
+      lengthen(edit state)
+      edit_timer(edit state, timer => timer.stopped_at = none)
+    }) == broken
+  }
+}
+
+test "an extension adds just 50 minutes, by the clock and in real time" {
+  expect broken_rule(with_lease(), tx_of("wes"), state => {
+    lengthen(edit state)
+    match each("clock", "real time", "mark", "attempt") {
+      "clock" => edit_lease(edit state, held => held.expires_at += 1ms)
+      "real time" => edit_timer(edit state, timer => timer.deadline += 1us)
+      "mark" => edit_lease(edit state, held => held.is_extended = false)
+      else => edit_job(edit state, job => job.attempts += 1)
+    }
+  }) == extension_rule
 }
 
 test "only a worker takes a lease" {
@@ -485,8 +536,8 @@ test "each lease has a new grant of its own, which is final" {
   })) == rule
 }
 
-test "a lease's timer runs until it expires, and is never restarted or put back" {
-  rule = "a lease's timer runs until it expires, and is never restarted or put back"
+test "a lease's timer runs until it expires, is never restarted, and moves only by an extension" {
+  rule = "a lease's timer runs until it expires, is never restarted, and moves only by an extension"
   (epoch, ends) = (Moment.epoch(), Moment.epoch() + 10m)
   for (by, now, real_time, broken) in [
     ("wes", epoch, start, ""),
@@ -507,6 +558,8 @@ test "a lease's timer runs until it expires, and is never restarted or put back"
     edit_timer(edit state, timer => timer.deadline += 1us)
   }) == rule
 
+  expect broken_rule(with_lease(), tx_of("wes"), state => state.extend_timer(state.job_id()))
+    == rule
   expect broken_rule(with_stopped_timer(), tx_of("wes"), state => state.timers.clear()) == rule
   expect broken_rule(with_job(), tx_of("wes"), state => {
     lease(edit state, "wes")

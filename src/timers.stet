@@ -29,18 +29,26 @@ fn Timer.has_time_left(self, now: Moment, real_time: MonotonicTime) -> Bool {
   @stopped_at is none and now < @expires_at and real_time < @deadline
 }
 
-// Gives a lease from before a restart what the clock leaves it, up to a lease's length.
+// Gives a lease from before a restart what the clock leaves it, up to its length.
 pub fn State.resume_timer(edit self, job_id: Str, now: Moment, real_time: MonotonicTime) {
   claim if (old @timers).row(job_id) is none and @jobs.row(job_id)?.stage is some(:leased(lease)) {
     @timers.row(job_id) is some(timer)
       and timer.stopped_at is none
-      and timer.deadline == real_time + min(lease.expires_at - now, 10m)
+      and timer.deadline
+        == real_time + min(lease.expires_at - now, if lease.is_extended { 1h } else { 10m })
   }
 
   some(:leased(lease)) = @jobs.get(job_id)?.stage else return
   if @timers.has(job_id) { return }
-  deadline = real_time + min(lease.expires_at - now, lease_length)
+  deadline = real_time + min(lease.expires_at - now, lease.length())
   @timers.insert(job_id, Timer { expires_at: lease.expires_at, deadline })
+}
+
+fn State.extend_timer(edit self, job_id: Str) {
+  var timer = @timers.get(job_id) else panic("a live lease has a timer")
+  timer.expires_at += extra_time
+  timer.deadline += extra_time
+  @timers.put(job_id, timer)
 }
 
 // Returns the ids of some jobs whose timers should stop, or of none if there are none.

@@ -9,11 +9,12 @@ import ./access { Worker }
 import ./documents { Examined }
 import ./expiry { using_lease }
 import ./job { Delivery }
-import ./state { Reason, State, database, lease_over }
+import ./state { Held, Reason, State, database, lease_over }
 import ./uploads
 
 pub fn add_routes(edit router: http.Router<Text>) {
   router.write("POST /leases", take_job)
+  router.write("POST /leases/:id/extension", extend_lease)
   router.stream_with_access("GET /leases/:id/manuscript", download_manuscript)
   router.with(uploads.options, group => group.write("PUT /leases/:id/output", upload_output))
   router.write("POST /leases/:id/failure", report_failure)
@@ -39,6 +40,16 @@ data LeaseView is Json {
   attempt: Int,
   estimated_pages: Int,
   expires_at: Moment,
+}
+
+fn view(held: Held) -> LeaseView {
+  LeaseView {
+    id: held.lease.id,
+    job: held.job_id,
+    attempt: held.job.attempts,
+    estimated_pages: held.job.estimate,
+    expires_at: held.lease.expires_at,
+  }
 }
 
 fn take_job(worker: Worker, request: Request) -> Response {
@@ -72,14 +83,17 @@ fn offer_job(edit state: State, edit tx: Tx, real_time: MonotonicTime) -> LeaseV
 
   claim if result is some(lease) { lease.expires_at - tx.now == 10m }
 
-  held = try state.lease_next(edit tx, real_time)
-  LeaseView {
-    id: held.lease.id,
-    job: held.job_id,
-    attempt: held.job.attempts,
-    estimated_pages: held.job.estimate,
-    expires_at: held.lease.expires_at,
-  }
+  view(try state.lease_next(edit tx, real_time))
+}
+
+fn extend_lease(worker: Worker, request: Request, id: Str) -> Response {
+  using_lease(worker, id, () => {
+    database.write(request, worker.caller, (state, tx) => {
+      (held, is_new) = state.extend_lease(tx, id, Clock.monotonic())
+      if not is_new { tx.rollback() }  // so that a repeat doesn't use up an idempotency key
+      http.json_of(if is_new { 201 } else { 200 }, view(held))
+    })
+  })
 }
 
 fn download_manuscript(worker: Worker, edit out: http.Stream, request: Request, id: Str) {

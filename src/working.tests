@@ -6,8 +6,8 @@ import server/scenarios {
   wait,
 }
 import ./clients {
-  User, admin, ask_for_job, balance, download, upload, give_up, book, is_refusal, new_publisher,
-  new_user, server_settings, server_time, show_job, submit, take_lease,
+  User, admin, ask_for_job, balance, download, fetch, upload, give_up, book, is_refusal,
+  new_publisher, new_user, server_settings, server_time, show_job, submit, take_lease,
 }
 import ./main
 
@@ -365,8 +365,6 @@ test "pages with nothing to see are neither published as a book nor charged" wit
     expect balance(ann) == (98, 0, 2) and download(ann, job).body == output
   })
 }
-
-fn fetch(worker: User, lease: Str) -> Reply { worker.client.get("/leases/{lease}/manuscript") }
 
 test "a lease ends after 10 real minutes, though the clock was set back" with scenarios {
   with_job(cast => {
