@@ -1,10 +1,11 @@
 // The work that ends leases, by stopping their timers and then saving their expiries.
 import error
 import tasks
+import server/http { Request }
 import server/jobs
 import server/rules
 import ./access { Worker }
-import ./state { database, expire_lease }
+import ./state { State, database, expire_lease }
 
 // Call this before serving, since a lease can't be used until it has a timer. It fails if memory is
 // full, so run it in the background too, where it's tried until it works.
@@ -47,6 +48,20 @@ pub fn using_lease<T>(worker: Worker, lease_id: Str, work: fn() -> T fails error
   work() catch refusal {
     if refusal.code == "lease_over" { end_lease(worker, lease_id) }
     fail refusal
+  }
+}
+
+// Reads something that takes a live lease. A read sees only what's on disk, so before it calls the
+// lease over, it waits for any extension that was accepted in time and is still being saved.
+pub fn read_under_lease<T: Copy + Owned>(
+  request: Request,
+  look: pure fn(State, Moment, MonotonicTime) -> T fails error.Error,
+) -> T {
+  (now, real_time) = (Clock.now(), Clock.monotonic())
+  database.read(request, state => look(state, now, real_time)) catch refusal {
+    if refusal.code != "lease_over" { fail refusal }
+    database.change(rules.no_caller(), (_, _) => {})  // This returns once earlier ones are saved.
+    database.read(request, state => look(state, now, real_time))
   }
 }
 

@@ -1,7 +1,7 @@
 // Scenes in which a worker extends its lease.
 import tasks
 import time
-import server/scenarios { Reply, kill, move_clock, start, wait }
+import server/scenarios { Reply, kill, move_clock, set_disk_fault, start, wait }
 import ./clients {
   User, admin, ask_for_job, balance, book, dispute, extend, fetch, give_up, is_refusal,
   new_publisher, new_user, rule, server_settings, server_time, show_job, submit, upload,
@@ -190,5 +190,26 @@ test "a redo's lease is extended like any other" with scenarios {
     cast.wait_until(45m)
     expect upload(cast.will, redo.text_at("id"), book(6)).status() == 201
     expect balance(cast.ann) == (94, 0, 6)
+  })
+}
+
+test "a lease isn't ended by a request that comes while its extension is being saved"
+    with scenarios {
+  with_lease(cast => {
+    is_upload = each(false, true)
+    cast.wait_until(10m - 1s)
+    set_disk_fault(:slow(3s))
+    (extended, used) = tasks.all(
+      () => cast.extend(),
+      () => {
+        wait(2s)
+        if is_upload { cast.publish() } else { fetch(cast.wes, cast.lease) }
+      },
+    )
+
+    set_disk_fault(:ok)
+    expect extended.status() == 201 and used.status() == if is_upload { 201 } else { 200 }
+    cast.wait_until(30m)
+    expect cast.publish().status() == if is_upload { 200 } else { 201 }
   })
 }

@@ -7,7 +7,7 @@ import server/saved_state { Tx }
 import server/verbs { Verbs }
 import ./access { Worker }
 import ./documents { Examined }
-import ./expiry { using_lease }
+import ./expiry { read_under_lease, using_lease }
 import ./job { Delivery }
 import ./state { Held, Reason, State, database, lease_over }
 import ./uploads
@@ -97,12 +97,12 @@ fn extend_lease(worker: Worker, request: Request, id: Str) -> Response {
 }
 
 fn download_manuscript(worker: Worker, edit out: http.Stream, request: Request, id: Str) {
-  (now, real_time) = (Clock.now(), Clock.monotonic())
-
   // A refusal ends the lease for good. No link can set that off, since nobody signs in by cookie.
   file = http.any_write_in_read(edit out, _ => {
     using_lease(worker, id, () => {
-      database.read(request, state => state.leased_manuscript(id, worker.caller.id, now, real_time))
+      read_under_lease(request, (state, now, real_time) => {
+        state.leased_manuscript(id, worker.caller.id, now, real_time)
+      })
     })
   })
 
@@ -125,8 +125,7 @@ fn upload_output(worker: Worker, request: Request, id: Str, body: http.Body) -> 
 
   using_lease(worker, id, () => {
     // This saves writing a file for a repeat, or for a lease that's over.
-    (now, real_time) = (Clock.now(), Clock.monotonic())
-    earlier = database.read(request, state => {
+    earlier = read_under_lease(request, (state, now, real_time) => {
       state.earlier_delivery(id, worker.caller.id, output, now, real_time)
     })
 
