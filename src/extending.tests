@@ -213,3 +213,34 @@ test "a lease isn't ended by a request that comes while its extension is being s
     expect cast.publish().status() == if is_upload { 200 } else { 201 }
   })
 }
+
+test "an extension that can't be saved adds no time, and a repeat needs no room" with scenarios {
+  with_lease(cast => {
+    is_saved = each(false, true)
+    if is_saved { expect cast.extend().status() == 201 }
+    set_disk_fault(:full, optional: true)
+    expect cast.extend().status() == if is_saved { 200 } else { 507 }
+    set_disk_fault(:ok)
+    move_clock(-2h)
+    wait(10m)
+    expect cast.publish().status() == if is_saved { 201 } else { 409 }
+  })
+}
+
+test "an extension that races with giving up or publishing doesn't bring the lease back"
+    with scenarios {
+  is_upload = each(false, true)
+  with_lease(cast => {
+    (extended, ended) = simulate(only: [], () => {
+      tasks.all(
+        () => cast.extend(),
+        () => if is_upload { cast.publish() } else { give_up(cast.wes, cast.lease) },
+      )
+    })
+
+    expect extended.status() == 201 or is_over(extended)
+    expect ended.status() == if is_upload { 201 } else { 204 }
+    expect is_over(fetch(cast.wes, cast.lease))
+    expect balance(cast.ann) == if is_upload { (92, 0, 8) } else { (90, 10, 0) }
+  })
+}

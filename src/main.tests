@@ -260,6 +260,19 @@ test "a repeated ruling doesn't use up an administrator's keys" with scenarios {
   })
 }
 
+test "a repeated extension doesn't use up a worker's keys" with scenarios {
+  scenarios.run(serve_few_keys, settings: server_settings, () => {
+    wes = new_user("wes", "worker")
+    expect submit(new_publisher("ann", 9), "a", book(1)).status() == 201
+    lease = take_lease(wes)
+    for i in 0..7 {
+      expect extend(with_key(wes, "key {i}"), lease).status() == if i == 0 { 201 } else { 200 }
+    }
+
+    expect extend(with_key(wes, "key 0"), lease).status() == 201
+  })
+}
+
 // Each run has a different fault inside `simulate`, such as a crash, a power loss or a full disk.
 test "whatever fails, a retried submission makes one job and one reservation" with scenarios {
   with_server(() => {
@@ -305,6 +318,25 @@ test "whatever fails, an output and its charge are saved together, and once" wit
     power_loss()
     start([])
     expect balance(ann) == (6, 0, 4) and download(ann, job).body == book(4)
+  })
+}
+
+test "whatever fails, an extension that either of two requests saw is kept" with scenarios {
+  with_server(() => {
+    (ann, wes) = (new_publisher("ann", 10), new_user("wes", "worker"))
+    expect submit(ann, "a", book(6)).status() == 201
+    lease = take_lease(wes)
+    replies = simulate(() => tasks.map_index(2, _ => extend(wes, lease)))
+
+    power_loss()
+    start([])
+    retry = extend(wes, lease)
+    for reply in replies.filter(reply => reply.end is :status(200 | 201)) {
+      expect retry.status() == 200 and retry.body == reply.body
+    }
+
+    move_clock(30m)
+    expect upload(wes, lease, book(4)).status() == 201 and balance(ann) == (6, 0, 4)
   })
 }
 

@@ -7,16 +7,20 @@
 //
 // test/junk_data was written by the release before disputes, and has the same people. Ann bought
 // 100 credits and submitted 10 pages, for which Wes published 8 pages of dots.
+//
+// test/leased_data was written by the release before extensions. It's the same, but Wes has only
+// leased the job, four minutes before its scene starts.
 import time
-import server/scenarios { move_clock, start, stored_rows, wait }
+import server/scenarios { kill, move_clock, start, stored_rows, wait }
 import ./clients {
   User, admin, ask_for_job, give_up, balance, is_refusal, server_settings, server_time, submit,
-  upload, with_token, book, dispute, rule,
+  upload, with_token, book, dispute, extend, rule,
 }
 import ./main
 
 const old_files = embed "../test/old_data/"
 const junk_files = embed "../test/junk_data/"
+const leased_files = embed "../test/leased_data/"
 const finished_lease = "066467931978681a7b673902402e03ae"
 const live_lease = "06646793199b904d89fcf23e0d86b93f"
 
@@ -110,5 +114,20 @@ test "a blank job that was once accepted can be refunded, and its upload is then
     expect is_refusal(upload(cast.wes, finished_lease, "\u{feff}"), 409, "lease_over")
     expect is_refusal(upload(cast.wes, finished_lease, "\u{a0}"), 422, "no_pages")
     expect is_refusal(upload(cast.will, finished_lease, "\u{feff}"), 422, "no_pages")
+  })
+}
+
+test "a lease that an earlier release gave is extended, and stays so after a restart"
+    with scenarios {
+  lease = "066472a63f1fa04a3f557e32dc05457b"
+  with_data(leased_files, "2027-01-07T03:47:58.468Z", cast => {
+    wait(1m)
+    extended = extend(cast.wes, lease)
+    expect extended.status() == 201 and extended.text_at("expires_at") == "2027-01-07T04:43:58.468Z"
+    wait(15m)
+    kill()
+    start([])
+    wait(30m)
+    expect upload(cast.wes, lease, book(8)).status() == 201 and balance(cast.ann) == (92, 0, 8)
   })
 }

@@ -10,6 +10,7 @@ const largest = 16 << 20
 
 data Account is Json { id: Text, token: Text }
 data Created is Json { id: Text }
+data Lease is Json { id: Text, expires_at: Moment }
 data Balance is Json { available: Int, reserved: Int, spent: Int }
 
 // Starts the server, and waits until it says that it's ready.
@@ -62,7 +63,12 @@ fn main() {
     panic("a manuscript over the limit wasn't refused")
   }
 
-  lease = worker.post("/leases", :empty).parse_json<Created>()
+  lease = worker.post("/leases", :empty).parse_json<Lease>()
+  extended = worker.post("/leases/{lease.id}/extension", :empty).parse_json<Lease>()
+  if extended != (Lease { ..lease, expires_at: lease.expires_at + 50m }) {
+    panic("the lease wasn't extended to an hour")
+  }
+
   if worker.get("/leases/{lease.id}/manuscript").text() != manuscript {
     panic("the manuscript changed")
   }

@@ -1,0 +1,1 @@
+3&≠|ﬁ$Ê¿ñ·4æu±†È%<	ä˜ÖéŒBI $7
