@@ -2,7 +2,7 @@
 // no balances, and works each one out from the jobs.
 import server/scenarios { kill, move_clock, start, wait }
 import ./clients {
-  User, admin, with_token, ask_for_job, balance, book, give_up, new_publisher, new_user,
+  User, admin, with_token, ask_for_job, balance, book, extend, give_up, new_publisher, new_user,
   server_settings, dispute, rule, show_job, submit, upload,
 }
 import ./main
@@ -15,12 +15,14 @@ type Recency = Int where 0 <= it <= 2  // Chooses among the latest leases or dis
 type Verdict = reject | refund | redo
 
 // A tick is four minutes, so a lease lasts through two, and a retry is ready after one. A long
-// one is 28 minutes, so two of those and a tick are just too short to end a hold.
+// one is 28 minutes, so two of those and a tick are just too short to end a hold. They do end
+// an extended lease, and each has a second more so that the server has noticed by then.
 type Step =
   | send(Who, Title, Length)
   | ask(Whose)
   | deliver(Recency, Length)
   | drop(Recency)
+  | prolong(Recency)
   | complain(Recency)
   | judge(Recency, Verdict)
   | tick
@@ -59,7 +61,14 @@ fn ModelJob.cost(self) -> Int {
   if @status() is "failed" | "refunded" { 0 } else { min(@page_counts.min() else 0, @length) }
 }
 
-data ModelLease { id: Text, worker: Whose, job: Int, attempt: Int, given_at: Duration }
+data ModelLease {
+  id: Text,
+  worker: Whose,
+  job: Int,
+  attempt: Int,
+  given_at: Duration,
+  length: Duration = 10m,
+}
 
 data ModelDispute { id: Text, lease: ModelLease, verdict: Verdict? = none }
 
@@ -148,6 +157,20 @@ fn Model.ask(edit self, worker: Whose) {
   })
 }
 
+fn Model.prolong(edit self, recency: Recency) {
+  lease = @recent(recency) else return
+  reply = extend(@workers[lease.worker], lease.id)
+  if not @has_token[lease.worker] {
+    expect reply.status() == 401
+  } else if @jobs[lease.job].lease != some(lease.id) {
+    expect reply.text_at("error") == "lease_over"
+  } else {
+    expect reply.status() == if lease.length == 60m { 200 } else { 201 }
+    expect reply.text_at("id") == lease.id and reply.int_at("attempt") == lease.attempt
+    @leases[@leases.size - 1 - recency].length = 60m
+  }
+}
+
 // Disputes whatever came of that lease.
 fn Model.complain(edit self, lease: ModelLease) {
   job = @jobs[lease.job]
@@ -192,7 +215,9 @@ fn Model.pass(edit self, time: Duration) {
   move_clock(time - 3s)
   wait(3s)
   @now += time
-  for lease in @leases.filter(lease => @now - lease.given_at >= 10m) { _ = @end_lease(lease) }
+  for lease in @leases.filter(lease => @now - lease.given_at >= lease.length) {
+    _ = @end_lease(lease)
+  }
 }
 
 // Revokes the worker's token, or issues one if it has none.
@@ -232,10 +257,11 @@ fn Model.take_step(edit self, step: Step) {
       expect status
         == if not @has_token[lease.worker] { 401 } else if @end_lease(lease) { 204 } else { 409 }
     }
+    :prolong(recency) => @prolong(recency)
     :complain(recency) => @complain(@recent(recency) else return)
     :judge(recency, verdict) => @judge(recency, verdict)
-    :tick => @pass(4m)
-    :long_tick => @pass(28m)
+    :tick => @pass(4m + 1s)
+    :long_tick => @pass(28m + 1s)
     :switch_token(worker) => @switch_token(worker)
     :restart => {
       kill()
@@ -303,6 +329,21 @@ const opening_with_disputes: List<Step> = [
   :complain(0),
 ]
 
+// Three jobs are leased. One lease was extended and has four minutes left, one was extended just
+// now, and the third hasn't been.
+const opening_with_extensions: List<Step> = [
+  :send(0, 0, 3),
+  :ask(0),
+  :prolong(0),
+  :long_tick,
+  :long_tick,
+  :send(1, 0, 2),
+  :ask(1),
+  :prolong(0),
+  :send(0, 1, 2),
+  :ask(2),
+]
+
 test "the server agrees with a plain model" (steps: List<Step>) with scenarios {
   set_time_limit(120s)
   play(opening + steps)
@@ -324,6 +365,12 @@ test "it agrees on disputes, refunds and redos" (steps: List<Step>, pages: Lengt
     :deliver(0, pages),
   ]
   play(opening_with_disputes + steps + ending)
+}
+
+test "it agrees on which leases are extended, and when they end" (steps: List<Step>)
+    with scenarios {
+  set_time_limit(120s)
+  play(opening_with_extensions + steps + [:tick, :prolong(2), :long_tick, :deliver(1, 1)])
 }
 
 fn play(steps: [Step]) {
