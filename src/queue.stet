@@ -180,8 +180,34 @@ pub fn State.extend_lease(
   lease_id: Str,
   real_time: MonotonicTime,
 ) -> (Held, Bool) {
+  claim succeeds == (old self).is_live(lease_id, tx.user_id, tx.now, real_time)
+  claim if fails or not result.1 { identical(self, old self) }
+
+  // It uses no attempt, and moves no credits.
+  claim every id: Text { @jobs.row(id)?.attempts == (old @jobs).row(id)?.attempts }
+  claim identical(@balances, old @balances)
+
+  // The first request adds 50 minutes, by the clock and in real time, and it returns what's stored.
+  claim if succeeds {
+    (Held { job_id, job, lease }, is_new) = result
+    (old @grants).row(lease_id)?.job_id == some(job_id)
+      and (old @jobs).row(job_id)?.stage is some(:leased(was))
+      and (old @timers).row(job_id) is some(timer)
+      and is_new == not was.is_extended
+      and @jobs.row(job_id) == some(job)
+      and job.stage == :leased(lease)
+      and lease.id == lease_id
+      and lease.is_extended
+      and if is_new {
+        lease.expires_at == was.expires_at + 50m
+          and @timers.row(job_id)
+            == some(Timer { expires_at: timer.expires_at + 50m, deadline: timer.deadline + 50m })
+      }
+  }
+
   held = @held(lease_id, tx.user_id, tx.now, real_time)
   if held.lease.is_extended { return (held, false) }
+  if held.job.bars(tx.user_id) { panic("a barred worker has no lease") }
 
   lease = Lease { ..held.lease, expires_at: held.lease.expires_at + extra_time, is_extended: true }
   job = Job { ..held.job, stage: :leased(lease) }

@@ -161,3 +161,35 @@ pub fn no_job_is_stranded(
 
   state.lease_next(edit tx, real_time)
 }
+
+// Nor does anything call this. However often a new lease is extended, by whom and at whatever
+// times, it isn't live an hour after it was given, by the clock or in real time.
+pub fn no_lease_outlasts_an_hour(
+  edit state: State,
+  edit tx: Tx,
+  given_at: MonotonicTime,
+  requests: [(Tx, MonotonicTime)],
+) -> Held? {
+  claim if result is some(held) {
+    every now: Moment {
+      every later: MonotonicTime {
+        if state.is_live(held.lease.id, tx.user_id, now, later) {
+          now < tx.now + 1h and later < given_at + 1h
+        }
+      }
+    }
+  }
+
+  held = try state.lease_next(edit tx, given_at)
+  for (request, real_time) in requests {
+    invariant state.grants.row(held.lease.id)?.job_id == some(held.job_id)
+    invariant state.jobs.row(held.job_id)?.stage is some(:leased(lease))
+      and state.timers.row(held.job_id) is some(timer)
+      and lease.expires_at <= tx.now + lease.length()
+      and timer.deadline <= given_at + lease.length()
+
+    _ = state.extend_lease(request, held.lease.id, real_time) catch _ {}
+  }
+
+  held
+}
