@@ -42,11 +42,13 @@ Once it's listening, this takes a job from start to finish:
 - **The estimate** is one credit for each 2,000 bytes, or part of that, of each of the manuscript's
   other pages. All of such a page's bytes count.
 - **The charge** is one credit for each page of the output, up to the estimate. Further pages are free.
-- **A lease** can't be renewed. It ends when the server's clock reaches its `expires_at`, or 10 real
-  minutes after it was given, whichever is first. Once it has been refused as over, it stays over.
+- **A lease** starts with 10 minutes. It ends when the server's clock reaches its `expires_at`, or when
+  its length has passed in real time, whichever is first. Once it has been refused as over, it stays over.
+- **An extension** makes a lease last 60 minutes from when it was given. Its worker has to ask before it
+  expires, and asking again adds no time. It uses no attempt and no credits, and outlasts a restart.
 - **Real time can't be known across a restart.** A lease whose end wasn't saved then has whatever the
-  clock leaves it, up to 10 real minutes. So if the clock was set back, a restart can lengthen a
-  lease, or revive one whose expiry wasn't saved.
+  clock leaves it, up to 10 real minutes, or 60 if it's extended. So if the clock was set back, a
+  restart can lengthen a lease, or revive one whose expiry wasn't saved.
 - **The queue.** A worker gets the job that has been ready longest, of those that aren't held back
   from it.
 - **Retries.** If a lease expires or its worker gives up, the job is offered again 30 seconds later.
@@ -104,6 +106,7 @@ from the others. Anyone may call `GET /healthz`.
 | | `GET /jobs/:id/output` | Downloads the output. 409 `not_done` if there's none |
 | | `POST /jobs/:id/disputes?attempt=N&reason=TEXT` | Disputes the output. The body is the manuscript |
 | Worker | `POST /leases` | Leases a job, and gives the lease's `id` and `expires_at`. 204 if there's none for this worker |
+| | `POST /leases/:id/extension` | Extends a live lease to an hour, and gives it with its new `expires_at` |
 | | `GET /leases/:id/manuscript` | Downloads the manuscript |
 | | `PUT /leases/:id/output` | Publishes the body as the output, and gives its `verified_pages` |
 | | `POST /leases/:id/failure` | Gives up, with `{"reason"}`, which the publisher sees |
@@ -122,10 +125,11 @@ An error is `{"error": CODE, "message": TEXT}`. A lease that has expired or ende
 last page's `next`.
 
 **Repeating a request is safe.** A submission, an upload, a top-up, a dispute or a ruling gets 201 the
-first time, and 200 with no further effect however much later it's repeated. The same `reference` with
-other contents gets 409 `reference_taken`. `POST /leases` takes another job each time, so send it with
-an `Idempotency-Key` header. For a day, a key that got a lease gets the same one again, and a key that
-made a top-up or a ruling gets the same 201. A key that got 204 is still unused.
+first time, and 200 with no further effect however much later it's repeated. So does an extension, for
+as long as its lease is live. The same `reference` with other contents gets 409 `reference_taken`.
+`POST /leases` takes another job each time, so send it with an `Idempotency-Key` header. For a day, a
+key that got a lease gets the same one again, and a key that made a top-up, an extension or a ruling
+gets the same 201. A key that got 204 is still unused.
 
 ## What's proved, and what isn't
 The proofs trust the library that stores the rows. They're about calls that return, so they don't rule
@@ -143,10 +147,13 @@ out a panic. A change that panics saves nothing.
   the sum of top-ups, and a top-up is final. Available credits are what's left, and are never negative.
 - Only a queued job is leased, for 10 minutes, under an id that was never used before. Until that
   lease expires, nobody but its worker changes the job.
+- A lease is extended once at most, by its own worker, before it expires by the server's clock and
+  before its timer has stopped. That adds 50 minutes to its `expires_at` and its deadline in real time,
+  and changes neither the job's attempts nor its credits.
 - An output is published once, by the job's current leaseholder, before the lease expires by the
   server's clock, and before its timer has stopped. A timer stops only at `expires_at`, at its
-  deadline in real time or by its worker's own request. It's never restarted, and its deadline never
-  moves, while the server runs.
+  deadline in real time or by its worker's own request. While the server runs, it's never restarted,
+  and only that one extension moves its deadline.
 - Each lease is one attempt. A job gets three at most, as does each redo, and fails only when the third
   ends with no output.
 - A worker gets a job again only if every worker with a token has had a lease on it, or it has been
@@ -173,8 +180,11 @@ real time and request, and sends what they return, is only tested.
 - If any job is ready, and neither bars a worker who asks nor is held back from it, it gets the one of
   those that has been ready longest. That it's quick to pass over thousands is only tested.
 - A new lease's deadline is 10 real minutes away. It's live just before that and before the
-  `expires_at` that the worker is given, until its timer stops or the worker ends it. After a restart,
-  the deadline is what the clock leaves it, up to 10 minutes.
+  `expires_at` that the worker is given, until its timer stops or the worker ends or extends it. After a
+  restart, the deadline is what the clock leaves it, up to 10 minutes, or 60 if it's extended.
+- An extension is accepted just when its lease is live, and a repeat changes nothing. However often a
+  new lease is extended, it isn't live an hour after it was given, by the clock or in real time, unless
+  the server has restarted. That no request ends a lease while its extension is being saved is only tested.
 - An output is accepted just when its lease is live. A job's first is charged its count, or the
   estimate if that's less, and none lowers anyone's available credits. Any other upload publishes and
   charges nothing, and gets a receipt just if that worker published the same bytes under that lease, and
@@ -207,5 +217,5 @@ publisher uses a reference for one job, and a stored document is the one that wa
 **Only tested:** sign-in and revocation, which role may call each route, the replies to repeats, the
 administrator's lists, that a publisher isn't shown an output's worker, and the quotas, which the tests
 fill at a small size. The tests include requests that race, crashes and disk faults, settings of the
-clock, data from two earlier releases, a plain model of the rules, scenes that compare all that a
+clock, data from three earlier releases, a plain model of the rules, scenes that compare all that a
 publisher is sent with and without another's data, and the largest documents on the built server.
