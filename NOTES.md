@@ -37,6 +37,7 @@
 ## Other rules that a user would notice
 - A lease is over at the instant of `expires_at`. An upload has to be received, examined and accepted
   before then, so one that only started in time is refused. An extension has to be accepted in time too.
+- An extension that a full disk can't save gets 507, and the lease keeps its 10 minutes.
 - Repeating the idempotency key of a request for work gets its first reply, with the first
   `expires_at`, even if the lease has been extended since.
 - The server looks at the clock every second, and at each use of a lease. A lease ends once the clock
