@@ -80,6 +80,15 @@ test "asking again, at once or later, adds no time, and the next lease has 10 mi
   })
 }
 
+// This is short, so that many more orders are tried than above.
+test "of several extensions at once, just one adds time" with scenarios {
+  with_lease(cast => {
+    replies = simulate(only: [], () => tasks.map_index(3, _ => cast.extend()))
+    expect replies.map(reply => reply.status()).sorted() == [200, 200, 201]
+    expect replies.all(reply => expiry(reply) == cast.given_at + 1h)
+  })
+}
+
 test "nobody but its worker extends a lease" with scenarios {
   with_lease(cast => {
     cast.wait_until(1m)
