@@ -132,79 +132,84 @@ key that got a lease gets the same one again, and a key that made a top-up, an e
 gets the same 201. A key that got 204 is still unused.
 
 ## What's proved, and what isn't
-The proofs trust the library that stores the rows. They're about calls that return, so they don't rule
-out a panic. A change that panics saves nothing.
+These limits apply to all of the proofs:
+- They trust the library that stores the rows, and assume that any data from an earlier release follows
+  today's rules. Nothing checks that data when it's opened.
+- They don't rule out a panic, though a change that panics saves nothing.
+- That the code is given the true caller, clock and real time is only tested.
+- Real time is counted only while the server runs. If the clock was set back, a restart can lengthen a
+  lease, or revive one whose end wasn't saved, even if it was refused as over.
+
+A lease is *live* while its worker may use it. The server times each lease, and ends it when its time is
+up by the clock or in real time. Waits in the queue go by *the queue's clock*, which never goes back. It
+follows the server's, but moves on by at least a microsecond each time it's used. If the server's went
+back, it skips 30 seconds, and if it would lose over a second on real time, it follows that instead.
 
 **Proved for every route and background task** (`State.rules`, which also checks each change):
 - A job is charged once at most, for its first output, and its charge never rises after that. A failed
   or refunded job costs nothing and never changes. No job is removed, and a publisher's spent credits
   are the sum of their jobs' charges, so nobody gets back more than they paid.
-- A done job changes only when its own publisher disputes it, or that dispute is ruled on. A dispute
-  gets one ruling, which is carried out in the same change, and nothing else withdraws an output.
-- A redo's output costs its pages or the earlier charge, whichever is less.
-- A worker never gets a job again once its output for it was withdrawn.
+- A job's first output costs its pages or the estimate, whichever is less. A redo's output costs its
+  pages or the earlier charge, whichever is less.
 - Reserved credits are the sum of unfinished jobs' estimates, leaving out redos. Purchased credits are
   the sum of top-ups, and a top-up is final. Available credits are what's left, and are never negative.
+- A done job changes only when its own publisher disputes it, or that dispute is ruled on. A dispute
+  gets one ruling, which is carried out in the same change, and nothing else withdraws an output.
+- A worker never gets a job again once its output for it was withdrawn.
 - Only a queued job is leased, for 10 minutes, under an id that was never used before. Until that
-  lease expires, nobody but its worker changes the job.
-- A lease is extended once at most, by its own worker, before it expires by the server's clock and
-  before its timer has stopped. That adds 50 minutes to its `expires_at` and its deadline in real time,
-  and changes neither the job's attempts nor its credits.
-- An output is published once, by the job's current leaseholder, before the lease expires by the
-  server's clock, and before its timer has stopped. A timer stops only at `expires_at`, at its
-  deadline in real time or by its worker's own request. While the server runs, it's never restarted,
-  and only that one extension moves its deadline.
+  lease has ended, nobody but its worker changes the job.
+- A lease ends only when its time is up, or on a request from its own worker. While the server runs, it
+  then stays over, and nothing but an extension adds to its time.
+- A lease is extended once at most, by its own worker. That adds 50 minutes, by the clock and in real
+  time, and changes neither the job's attempts nor its credits.
+- A lease publishes one output at most, from its own worker. It can't publish or be extended once the
+  clock has reached its `expires_at`, or the server has ended it.
 - Each lease is one attempt. A job gets three at most, as does each redo, and fails only when the third
   ends with no output.
 - A worker gets a job again only if every worker with a token has had a lease on it, or it has been
-  ready for an hour by the queue's clock.
+  ready for an hour.
 - A new job or a redo is ready at once, and stays so if the server's clock is set back. A retry is ready
-  30 seconds after its attempt's end was saved, by the queue's own clock. That follows the server's,
-  but gains a microsecond on a tie, and skips 30 seconds if it finds that the server's went back. If
-  over a second more than that has really passed, it follows real time.
+  30 seconds after its last attempt's end was saved.
 - A job that's unfinished or has an open dispute has the manuscript that was submitted, going by its
-  SHA-256. A done one has its output, and no other document is kept. So no download looks for a row
-  that's missing. That the file behind a row survives a crash, and is deleted with it, is only tested.
+  SHA-256. A done job has its output, and no other document is kept. This is proved of the records of
+  those documents. That their files survive a crash, and are deleted with them, is only tested.
 
-**Proved of the functions that the routes call.** That a route passes them the true caller, clock,
-real time and request, and sends what they return, is only tested.
-- A document is accepted if it's UTF-8, fits in 16 MiB and has a page that isn't blank. Its count is
+**Proved of the functions that the routes call.** That a route passes on the request as it was sent, and
+that its reply shows the right numbers and status, is only tested. Where a request is "accepted" below,
+it can still be refused for a full or failing disk, full memory, a quota or its idempotency key.
+- A document is accepted just if it's UTF-8, fits in 16 MiB and has a page that isn't blank. Its count is
   the number of those pages, and its estimate is a credit for each 2,000 bytes, or part of that, of
   each. So the estimate is at least the count, and at most the count plus one for each 2,000 bytes.
   Which characters count as blank is only tested, though with every one in Unicode.
-- A submission under a new reference is queued if its estimate can be paid for, and reserves just
-  that. A repeat finds the job that it made before, and changes nothing. The quota, or a full disk or
-  memory, can still refuse one.
-- A new payment within the limit adds its credits, and a repeat changes nothing. One is confirmed only
-  if its reference is recorded for that publisher and that amount.
-- If any job is ready, and neither bars a worker who asks nor is held back from it, it gets the one of
-  those that has been ready longest. That it's quick to pass over thousands is only tested.
-- A new lease's deadline is 10 real minutes away. It's live just before that and before the
-  `expires_at` that the worker is given, until its timer stops or the worker ends or extends it. After a
-  restart, the deadline is what the clock leaves it, up to 10 minutes, or 60 if it's extended.
-- An extension is accepted just when its lease is live, and a repeat changes nothing. However often a
-  new lease is extended, it isn't live an hour after it was given, by the clock or in real time, unless
-  the server has restarted. That no request ends a lease while its extension is being saved is only tested.
-- An output is accepted just when its lease is live. A job's first is charged its count, or the
-  estimate if that's less, and none lowers anyone's available credits. Any other upload publishes and
-  charges nothing, and gets a receipt just if that worker published the same bytes under that lease, and
-  they haven't been withdrawn.
-- A dispute is opened just when its publisher sends a done job's manuscript and `attempts`, and that
-  attempt was never disputed. A repeat finds the earlier dispute, and changes nothing. The quota, or a
-  full disk or memory, can still refuse one. Which error each refusal gets is only tested.
-- A ruling on an open dispute is refused just when it's a redo that no worker with a token may have. A
+- A submission under a new reference is accepted if its estimate can be paid for, and reserves just
+  that. A repeat finds the job that it made before, and changes nothing.
+- A new payment within the limit is accepted and adds its credits, and a repeat changes nothing. One is
+  confirmed only if its reference is recorded for that publisher and that amount.
+- A worker who asks for work gets the job that has been ready longest, of those that it may have. That
+  it's quick to pass over thousands is only tested.
+- A new lease is live for 10 minutes, by the clock and in real time, unless it's ended or extended. After
+  a restart, a lease has what the clock leaves it, up to 10 real minutes, or 60 if it's extended.
+- An extension is accepted just when its lease is live, and a repeat changes nothing. However often its
+  worker asks, a lease isn't live an hour after it was given, by the clock or in real time.
+- An output that can be counted is accepted just when its lease is live, and never lowers anyone's
+  available credits. Any other upload publishes and charges nothing. It gets a receipt just if that
+  worker published the same bytes under that lease, and they haven't been withdrawn.
+- Ending a lease that was refused makes it over for good. That a route does so before it answers
+  `lease_over`, and never to a lease that's live or whose extension is being saved, is only tested.
+- Giving up a live lease queues its job again or fails it, and so does ending an expired one. That
+  expired leases are found, and on time, is only tested.
+- A dispute is accepted just when its publisher sends a done job's manuscript and `attempts`, and that
+  attempt was never disputed. A repeat finds the earlier dispute, and changes nothing. Which error each
+  refusal gets is only tested.
+- A ruling on an open dispute is accepted unless it's a redo that no worker with a token may have. A
   refund adds the job's charge to its publisher's available credits, and no ruling moves anyone else's.
   A second ruling changes nothing, and is confirmed only if it's the same as the first.
-- After the step that follows a refusal, the lease isn't live at any time. That each route takes this
-  step before it answers `lease_over` is only tested.
-- Giving up a live lease queues the job again or fails it, and so do the steps that stop an expired
-  one's timer and save its expiry. That those are run on time is only tested.
 - A worker is given a manuscript just under its live lease, and a dispute's documents are given just
   while it's open. A publisher is given each of their own jobs, and each done one's output, and nobody
   else's.
-- A page of a publisher's list has just their own jobs, in the order of their ids. It leaves out only
-  those that come after its `next`, which is its last id. That this order puts the newest first, and
-  that `?from=` is read as that place, is only tested.
+- A page of a publisher's list has just their own jobs, in the order of their ids, and skips none before
+  its `next`. That this order puts the newest first, and that `?from=` leads to the next page, is only
+  tested.
 - No reply to a publisher depends on another's jobs, disputes, documents or balance. That covers all
   six of a publisher's routes, with their refusals and new ids (src/privacy.stet). It leaves out how
   long a reply takes, and what the library answers, such as the quota's refusal or a download's
