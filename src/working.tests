@@ -7,7 +7,7 @@ import server/scenarios {
 }
 import ./clients {
   User, admin, ask_for_job, balance, download, fetch, upload, give_up, book, is_refusal,
-  new_publisher, new_user, server_settings, server_time, show_job, submit, take_lease,
+  new_publisher, new_user, server_settings, server_time, show_job, submit, take_lease, extend,
 }
 import ./main
 
@@ -615,6 +615,85 @@ test "a hold ends within an hour of a restart, though the clock was set back" wi
     wait(60m)
     expect ask_for_job(cast.wes).status() == 204
     wait(1m)
+    expect ask_for_job(cast.wes).status() == 201
+  })
+}
+
+// Has the worker take each job that it's offered, and give it up. Returns those jobs' ids.
+fn give_up_all(worker: User) -> List<Text> {
+  var jobs = List<Text>()
+  loop {
+    lease = ask_for_job(worker)
+    if lease.status() == 204 { return jobs }
+    expect give_up(worker, lease.text_at("id")).status() == 204
+    jobs.push(lease.text_at("job"))
+  }
+}
+
+test "a worker that gives everything up fails no job while a healthy one is busy with long books"
+    with scenarios {
+  set_time_limit(120s)
+  scenarios.run(main.main, settings: server_settings, () => {
+    (ann, healthy, broken) =
+      (new_publisher("ann", 100), new_user("wes", "worker"), new_user("will", "worker"))
+    jobs = List.filled_by(10, i => submit(ann, "job{i}", book(10)).text_at("id"))
+
+    var dropped = List<Text>()
+    for _ in jobs {
+      lease = take_lease(healthy)
+      expect extend(healthy, lease).status() == 201
+      for minute in 0..=40 {
+        if minute == 40 { expect upload(healthy, lease, book(8)).status() == 201 }
+        dropped += give_up_all(broken)
+        expect dropped == jobs[1..]
+        move_clock(1m)
+      }
+    }
+
+    expect jobs.all(job => show_job(ann, job).text_at("status") == "done")
+    expect balance(ann) == (20, 0, 80)
+  })
+}
+
+test "a job is held back for two hours after another worker's lease, while that has a token"
+    with scenarios {
+  is_revoked = each(false, true)
+  with_job(cast => {
+    second = submit(cast.ann, "poems", book(1)).text_at("id")
+    (noon, lease) = (server_time(), take_lease(cast.will))
+    wait(1m)
+    expect upload(cast.will, lease, book(1)).status() == 201
+    wait(1m)
+    expect give_up_all(cast.wes) == [second]
+    wait(63m)
+    expect ask_for_job(cast.wes).status() == 204
+
+    if is_revoked {
+      wait(5m)
+      leave_wes_alone(cast)
+    } else {
+      wait(25m)
+      kill()
+      start([])
+      wait(noon + 119m - server_time())
+      expect ask_for_job(cast.wes).status() == 204
+      wait(2m)
+    }
+
+    expect ask_for_job(cast.wes).int_at("attempt") == 2
+  })
+}
+
+test "setting the clock back neither lengthens a worker's two hours nor ends them" with scenarios {
+  (after, step) = (each(1s, 90m), each(-20s, -10m, -48h))
+  with_job(cast => {
+    second = submit(cast.ann, "poems", book(1)).text_at("id")
+    expect finish_next_job(cast.will) == cast.job and give_up_all(cast.wes) == [second]
+    wait(after)
+    move_clock(step)
+    wait(119m - after)
+    expect ask_for_job(cast.wes).status() == 204
+    wait(2m)
     expect ask_for_job(cast.wes).status() == 201
   })
 }
