@@ -15,8 +15,8 @@ type Recency = Int where 0 <= it <= 2  // Chooses among the latest leases or dis
 type Verdict = reject | refund | redo
 
 // A tick is four minutes, so a lease lasts through two, and a retry is ready after one. A long
-// one is 28 minutes, so two of those and a tick are just too short to end a hold. They do end
-// an extended lease, and each has a second more so that the server has noticed by then.
+// one is 28 minutes, so two of those and a tick are just short of a hold's first hour. They do
+// end an extended lease, and each has a second more so that the server has noticed by then.
 type Step =
   | send(Who, Title, Length)
   | ask(Whose)
@@ -115,10 +115,13 @@ fn Model.has_tried(self, worker: Int, job: ModelJob) -> Bool {
   @leases.any(lease => lease.worker == worker and @jobs[lease.job].id == job.id)
 }
 
+fn Model.is_active(self, worker: Int) -> Bool {
+  @leases.any(lease => lease.worker == worker and @now - lease.given_at < 2h)
+}
+
 fn Model.is_held_back(self, job: ModelJob, worker: Whose) -> Bool {
-  @has_tried(worker, job)
-    and [0, 1, 2].any(other => @has_token[other] and not @has_tried(other, job))
-    and @now - job.ready_at < 1h
+  awaited = [0, 1, 2].filter(other => @has_token[other] and not @has_tried(other, job))
+  @has_tried(worker, job) and awaited.any(other => @now - job.ready_at < 1h or @is_active(other))
 }
 
 fn Model.is_barred(self, job: ModelJob, worker: Int) -> Bool {
@@ -352,6 +355,11 @@ test "the server agrees with a plain model" (steps: List<Step>) with scenarios {
 test "it agrees on which worker gets which retry" (steps: List<Step>) with scenarios {
   set_time_limit(120s)
   play(opening_with_retries + steps + [:ask(0), :ask(1), :ask(2)])
+}
+
+test "it agrees on holds after their first hour" (steps: List<Step>) with scenarios {
+  set_time_limit(120s)
+  play(opening_with_retries + [:long_tick] + steps + [:ask(0), :ask(0), :ask(1), :ask(2)])
 }
 
 test "it agrees on disputes, refunds and redos" (steps: List<Step>, pages: Length) with scenarios {

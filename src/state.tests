@@ -426,6 +426,7 @@ test "looking at the first job of each line finds what looking at every job woul
 ) {
   var state = with_backlog(6, 4), now = Moment.epoch() + 1s
   var tried = Set<(Text, Text)>(), with_tokens: List<Text> = ["w0", "w1", "w2", "w3"]
+  var active_until = Map<Text, Moment>()
   for turn in [:fail_one(0), :fail_one(1), :fail_one(0), :fail_one(2)] + turns + turns {
     now += 1s
     match turn {
@@ -442,15 +443,18 @@ test "looking at the first job of each line finds what looking at every job woul
         given = ask(edit state, worker, now)
         on_offer = jobs.filter_map(((id, job)) => {
           :queued(ready_at) = job.stage else return none
-          is_held_back = tried.has((id, worker))
-            and with_tokens.any(other => not tried.has((id, other)))
-            and state.clock.time < ready_at + 1h
+          is_held_back = tried.has((id, worker)) and with_tokens.any(other => {
+            is_active = active_until.get(other) is some(until) and state.clock.time < until
+            not tried.has((id, other)) and (is_active or state.clock.time < ready_at + 1h)
+          })
+
           if ready_at <= state.clock.time and not is_held_back { (ready_at, id) } else { none }
         })
 
         expect given?.job_id == on_offer.sorted().first()?.1
         held = given else continue
         tried.add((held.job_id, worker))
+        active_until[worker] = state.clock.time + 2h
         drop(edit state, held, now + 1ms)
       }
     }
