@@ -26,8 +26,8 @@
    worker that it's held back from, or whose output for it was withdrawn.
 9. My manuscript is kept unchanged just while its job is unfinished, is being redone or has an open
    dispute. A done job always has its output.
-10. A worker gets a job a second time only if every worker with a token has tried it, or it has been
-    ready for an hour.
+10. A worker never gets a job a second time while an active worker with a token hasn't tried it. Until
+    the job has been ready for an hour, that goes for every worker with a token.
 11. Only an administrator's one ruling on my own dispute withdraws my output.
 12. A worker never gets a job again once its output for it was withdrawn.
 13. A publisher never sees which worker made an output.
@@ -48,7 +48,10 @@
   may cut a retry's 30 seconds short, or add up to a minute to them or to a hold's hour. A hold can
   last longer if the server also restarts.
 - Setting the clock can also end a hold early. A step ahead counts as time that has passed, and each
-  step back as up to 30 seconds.
+  step back as up to 30 seconds. A worker's two hours of being active are counted in the same way.
+- Only being given a lease makes a worker active. Extending one, publishing or asking in vain doesn't,
+  and nor does a lease from a release that didn't record activity. A revoked worker that gets a new
+  token within its two hours is still active.
 - A hold is judged at each request, by who has a token then. So a new worker can put a job on hold
   again, and replacing a worker's token doesn't make it forget what it tried.
 - The administrator's list of jobs goes by the clock, so it's out of order if that was set back. A

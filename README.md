@@ -54,8 +54,9 @@ Once it's listening, this takes a job from start to finish:
 - **Retries.** If a lease expires or its worker gives up, the job is offered again 30 seconds later.
   After three such attempts it has failed, and costs nothing.
 - **Holds.** A job is held back from a worker that has ever had a lease on it, as long as some worker
-  with a token hasn't. The hold ends once the job has been ready for an hour since its last attempt.
-  So revoke the token of a worker that's gone, or retries will wait that hour for it.
+  with a token hasn't. Once the job has been ready for an hour since its last attempt, only *active*
+  workers count. A worker is active for two hours after each lease that it's given, even across a
+  restart. So revoke the token of a worker that's gone, or retries will wait up to two hours for it.
 - **Finished jobs are kept for good,** in memory, and each takes about 1.6 KB. That's nearer 2 KB after
   retries, and more with a long reference or reason, so allow 2 GB for a million. A dispute and its
   redo add about 1.6 KB, plus the reason and the note. Once memory is three quarters full, submissions,

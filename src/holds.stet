@@ -2,8 +2,21 @@
 // worker can't use up its attempts. A redo is held back for good from the workers that it bars.
 part of state
 
-// A hold ends once the job has been ready for this long, since the other workers may be dead.
-const longest_hold = 1h
+// Once a job has been ready for this long, it waits only for active workers, since the others may
+// be dead.
+const hold_for_any_worker = 1h
+
+// A worker is active for this long after each lease that it's given, which outlasts the longest.
+const active_time = 2h
+
+// When a worker was last given a lease, by the queue's clock.
+pub data Activity { leased_at: Moment }
+
+pub data ActivityIndexes { leased_at: store.Index<Moment> }
+
+pub ActivityIndexes is store.Indexes<Text, Activity> {
+  fn add_keys(edit self, _worker: Text, activity: Activity) { @leased_at.add(activity.leased_at) }
+}
 
 // An index's keys are limited in size, so a job that has had hundreds of leases waits alone.
 const max_workers_in_name = 200
@@ -173,9 +186,9 @@ fn State.is_held_back(self, job_id: Str, worker: Str, queue_time: Moment) -> Boo
   if job.bars(worker) { return true }
   :queued(ready_at) = job.stage else return false
   tried_by = @workers_of(job_id)
-  if queue_time - ready_at >= longest_hold or not tried_by.has(worker) { return false }
-
-  @has_worker_besides(tried_by)
+  if not tried_by.has(worker) { return false }
+  if queue_time - ready_at < hold_for_any_worker { return @has_worker_besides(tried_by) }
+  @has_active_worker_besides(tried_by, queue_time)
 }
 
 // Whether any other worker has a token. It stops at the first, so it's quick however many there
@@ -186,6 +199,20 @@ fn State.has_worker_besides(self, workers: [Text]) -> Bool {
   @accounts
     .all_with_key(it => it.role_with_token, "worker")
     .any(other => not workers.has(other.key()))
+}
+
+// Whether any other active worker has a token. It never looks at those that aren't active.
+fn State.has_active_worker_besides(self, workers: [Text], queue_time: Moment) -> Bool {
+  claim result == any other: Text {
+    @can_work(other) and @is_active(other, queue_time) and not workers.has(other)
+  }
+
+  @activity.all_by(it => it.leased_at).after(queue_time - active_time).any(other => {
+    not workers.has(other.key())
+      and @accounts.get(other.key()) is some(account)
+      and account.role == :worker
+      and account.token_hash is not none
+  })
 }
 
 // Returns the worker of each lease that the job has had.
@@ -206,10 +233,15 @@ spec fn State.has_tried(self, job_id: Str, worker: Str) -> Bool {
 }
 
 spec fn State.must_leave_to_others(self, job_id: Str, worker: Str, queue_time: Moment) -> Bool {
-  @ready_time(job_id) is some(time)
-    and queue_time - time < 1h
-    and @has_tried(job_id, worker)
-    and any other: Text { @can_work(other) and not @has_tried(job_id, other) }
+  @ready_time(job_id) is some(time) and @has_tried(job_id, worker) and any other: Text {
+    @can_work(other)
+      and not @has_tried(job_id, other)
+      and (queue_time - time < 1h or @is_active(other, queue_time))
+  }
+}
+
+spec fn State.is_active(self, worker: Str, queue_time: Moment) -> Bool {
+  @activity.row(worker) is some(activity) and queue_time - activity.leased_at < 2h
 }
 
 spec fn State.can_work(self, id: Str) -> Bool {

@@ -167,6 +167,7 @@ pub fn State.lease_next(edit self, edit tx: Tx, real_time: MonotonicTime) -> Hel
   job.attempts += 1
   @jobs.put(job_id, job)
   @grants.insert(lease.id, Grant { job_id, worker: tx.user_id })
+  @activity.put(tx.user_id, Activity { leased_at: @clock.time })
   @timers.insert(job_id, Timer { expires_at: lease.expires_at, deadline: real_time + lease_length })
   Held { job_id, job, lease }
 }

@@ -88,6 +88,8 @@ pub type State {
   manuscripts: store.Table<Text, File> = store.Table(),                            // by job
   outputs: store.Table<Text, File> = store.Table(),                                // by job
   pub readonly disputes: store.Table<Text, Dispute, store.InMemory, DisputeIndexes> = store.Table(),
+  // by worker
+  activity: store.Table<Text, Activity, store.InMemory, ActivityIndexes> = store.Table(),
   pub readonly clock: QueueClock = QueueClock.new(),
   last_tick: store.Table<Int, MonotonicTime, store.Unsaved> = store.Table(),  // one row, at 0
   // by job
@@ -160,6 +162,7 @@ pub State is saved_state.Stored {
       manuscripts,
       outputs,
       disputes,
+      activity,
       clock,
       last_tick,
       timers,
@@ -353,7 +356,7 @@ pub State is saved_state.Stored {
     })
 
     kept_others_go_first = tx.keeps_rule(
-      "a worker gets a job again only once all have tried it, or it has been ready for an hour",
+      "a worker gets a job again only once all have tried it, or after an hour all that are active",
       others_go_first,
     )
     proved require kept_others_go_first
@@ -416,6 +419,20 @@ pub State is saved_state.Stored {
     kept_grants_follow_leases =
       tx.keeps_rule("each lease has a new grant of its own, which is final", grants_follow_leases)
     proved require kept_grants_follow_leases
+
+    activity_follows_leases = grants.all_changes(before.grants, (_, _, grant) => {
+      worker = grant?.worker else return true
+      has_ticked and activity.get(worker)?.leased_at == some(clock.time)
+    })
+      and activity.all_changes(before.activity, (worker, _, _) => {
+        not grants.all_changes(before.grants, (_, _, grant) => grant?.worker != some(worker))
+      })
+
+    kept_activity_follows_leases = tx.keeps_rule(
+      "each lease makes its worker active from then on, and nothing else changes who is",
+      activity_follows_leases,
+    )
+    proved require kept_activity_follows_leases
 
     timers_follow_leases = jobs.all_changes(before.jobs, (id, was, job) => {
       (lease_of(was) is none and lease_of(job) is none)

@@ -381,18 +381,23 @@ fn drop(edit state: State, held: Held, now: Moment) {
   }
 }
 
-test "a worker gets a job again only once all have tried it, or it has been ready for an hour" {
-  rule = "a worker gets a job again only once all have tried it, or it has been ready for an hour"
+test "a worker gets a job again only once all have tried it, or after an hour all that are active" {
+  rule =
+    "a worker gets a job again only once all have tried it, or after an hour all that are active"
   var tried = with_job()
   drop(edit tried, ask(edit tried, "wes", Moment.epoch()) else panic("it's ready"), Moment.epoch())
   var awaited = copy tried
   issue_token(edit awaited, "will")
+  var busy = copy awaited
+  busy.activity.put("will", Activity { leased_at: busy.clock.time })
 
   for (before, worker, waited, broken) in [
     (copy tried, "wes", 30s, ""),
     (copy awaited, "will", 30s, ""),
     (copy awaited, "wes", 1h + 30s, ""),
     (copy awaited, "wes", 1h + 30s - 1ms, rule),
+    (copy busy, "wes", 2h, ""),
+    (copy busy, "wes", 2h - 1ms, rule),
   ] {
     now = Moment.epoch() + waited
     expect broken_rule(before, tx_of(worker, now), state => {
@@ -401,6 +406,20 @@ test "a worker gets a job again only once all have tried it, or it has been read
       if before.accounts.get("will")?.token_hash is not none { issue_token(edit state, "will") }
     }) == broken
   }
+}
+
+test "each lease makes its worker active from then on, and nothing else changes who is" {
+  rule = "each lease makes its worker active from then on, and nothing else changes who is"
+  expect broken_rule(with_job(), tx_of("wes"), state => {
+    lease(edit state, "wes")
+    match each("missing", "early", "another") {
+      "missing" => state.activity.clear()
+      "early" => state.activity.put("wes", Activity { leased_at: state.clock.time - 1us })
+      else => state.activity.put("will", Activity { leased_at: state.clock.time })
+    }
+  }) == rule
+
+  expect broken_rule(with_lease(), tx_of("wes"), state => state.activity.clear()) == rule
 }
 
 // Ann has that many jobs queued, and that many workers have tokens.
@@ -474,6 +493,17 @@ test "asking stays quick when thousands of jobs are held back" {
   later = Moment.epoch() + 1m
   for _ in 0..20_000 { expect ask(edit state, "w0", later) is none }
   expect ask(edit state, "w1", later)?.job.attempts == some(2)
+}
+
+// Nor may a request look at every worker.
+test "asking stays quick when thousands are held back for one active worker among thousands" {
+  var state = with_backlog(5_001, 5_000), tx = tx_of("w999")
+  expect state.lease_next(edit tx, start) is not none
+  saved_state.act_as(edit tx, "w0")
+  while state.lease_next(edit tx, start) is some(held) { drop(edit state, held, Moment.epoch()) }
+
+  for _ in 0..20_000 { expect ask(edit state, "w0", Moment.epoch() + 90m) is none }
+  expect ask(edit state, "w0", Moment.epoch() + 2h + 1s)?.job.attempts == some(2)
 }
 
 test "a manuscript is kept unchanged just while its job is unfinished or disputed" {

@@ -135,7 +135,8 @@ pub fn lookups_find_their_rows(
 
 // Nothing calls this either. Whatever the time is, a worker who asks isn't turned away while a job
 // waits for its first attempt. Nor is it once a job that it hasn't tried has waited 30 seconds
-// since the last tick, or any job that doesn't bar it has been ready for an hour.
+// since the last tick, or once any job that doesn't bar it has been ready for an hour and every
+// active worker with a token has tried that.
 pub fn no_job_is_stranded(
   edit state: State,
   edit tx: Tx,
@@ -155,7 +156,12 @@ pub fn no_job_is_stranded(
 
   claim if (old state).ready_time(id) is some(time)
       and state.clock.time - time >= 1h
-      and not (old state).is_barred(id, tx.user_id) {
+      and not (old state).is_barred(id, tx.user_id)
+      and (every other: Text {
+        if (old state).can_work(other) and (old state).is_active(other, state.clock.time) {
+          (old state).has_tried(id, other)
+        }
+      }) {
     result is not none
   }
 

@@ -537,7 +537,8 @@ test "a worker gets a later job in place of one that's held back from it" with s
   })
 }
 
-test "a job is held back only until it has been ready for an hour" with scenarios {
+test "a job waits for a worker that isn't active only until it has been ready for an hour"
+    with scenarios {
   with_job(cast => {
     expect give_up(cast.wes, take_lease(cast.wes)).status() == 204
     wait(60m)
