@@ -25,6 +25,14 @@ pub fn new_user(name: Str, role: Str) -> User {
   User { id: created.text_at("id"), client: with_token(name, created.text_at("token")) }
 }
 
+pub fn revoke(user: User) -> Reply { admin().delete("/admin/accounts/{user.id}/token") }
+
+// Issues the user a token, in place of any that they have.
+pub fn with_new_token(user: User) -> User {
+  account = admin().post("/admin/accounts/{user.id}/token", "")
+  User { ..user, client: with_token(account.text_at("name"), account.text_at("token")) }
+}
+
 pub fn is_refusal(reply: Reply, status: Int, code: Str) -> Bool {
   reply.status() == status and reply.text_at("error") == code
 }

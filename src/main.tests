@@ -61,16 +61,12 @@ test "a token that's replaced or revoked no longer signs in" with scenarios {
   })
 }
 
-test "revoking a token ends no lease, and withdraws no job" with scenarios {
+test "revoking a publisher's token withdraws no job" with scenarios {
   with_server(() => {
     (ann, wes) = (new_publisher("ann", 9), new_user("wes", "worker"))
     expect submit(ann, "a", book(2)).status() == 201
     expect admin().delete("/admin/accounts/{ann.id}/token").status() == 204
-    lease = take_lease(wes)
-    expect admin().delete("/admin/accounts/{wes.id}/token").status() == 204
-
-    token = admin().post("/admin/accounts/{wes.id}/token", "").text_at("token")
-    expect with_token("wes", token).put("/leases/{lease}/output", book(1), :text).status() == 201
+    expect upload(wes, take_lease(wes), book(1)).status() == 201
   })
 }
 

@@ -1,0 +1,95 @@
+// Scenes in which a worker's token is revoked or replaced.
+import server/scenarios { kill, start, wait }
+import ./clients {
+  User, ask_for_job, balance, book, extend, fetch, give_up, is_refusal, new_publisher, new_user,
+  revoke, server_settings, show_job, submit, take_lease, upload, with_new_token,
+}
+import ./main
+
+// Ann bought 100 credits, and submitted jobs of 10 pages. Wes has just been given `leases` on them.
+data Cast { ann: User, wes: User, will: User, jobs: List<Text>, leases: List<Text> }
+
+fn with_leases(count: Size, scene: fn(Cast)) {
+  scenarios.run(main.main, settings: server_settings, () => {
+    (ann, wes, will) =
+      (new_publisher("ann", 100), new_user("wes", "worker"), new_user("will", "worker"))
+    jobs = List.filled_by(count, i => submit(ann, "job{i}", book(10)).text_at("id"))
+    scene(Cast { ann, wes, will, jobs, leases: jobs.map(_ => take_lease(wes)) })
+  })
+}
+
+fn expect_over(worker: User, lease: Str) {
+  for reply in [
+    fetch(worker, lease),
+    extend(worker, lease),
+    upload(worker, lease, book(8)),
+    give_up(worker, lease),
+  ] {
+    expect is_refusal(reply, 409, "lease_over")
+  }
+}
+
+test "a revoked worker's jobs are offered again 30 seconds later" with scenarios {
+  with_leases(2, cast => {
+    expect extend(cast.wes, cast.leases[0]).status() == 201
+    wait(5m)
+    expect revoke(cast.wes).status() == 204
+    wait(20s)
+    expect ask_for_job(cast.will).status() == 204
+    wait(40s)
+    for job in cast.jobs {
+      expect show_job(cast.ann, job).text_at("last_failure") == "The lease expired."
+    }
+
+    for _ in cast.jobs { expect ask_for_job(cast.will).int_at("attempt") == 2 }
+    expect balance(cast.ann) == (80, 20, 0)
+  })
+}
+
+test "neither a new token nor a restart brings a revoked worker's leases back" with scenarios {
+  with_leases(2, cast => {
+    expect extend(cast.wes, cast.leases[0]).status() == 201
+    wait(5m)
+    expect revoke(cast.wes).status() == 204
+    wes = with_new_token(cast.wes)
+    if each(false, true) {
+      kill()
+      start([])
+    }
+
+    for lease in cast.leases { expect_over(wes, lease) }
+    expect balance(cast.ann) == (80, 20, 0)
+  })
+}
+
+test "replacing a token ends no lease, and revoking it changes no finished job" with scenarios {
+  with_leases(1, cast => {
+    wes = with_new_token(cast.wes)
+    wait(1m)
+    expect upload(wes, cast.leases[0], book(8)).status() == 201 and balance(cast.ann) == (92, 0, 8)
+
+    done = show_job(cast.ann, cast.jobs[0]).body
+    expect revoke(wes).status() == 204
+    wait(1m)
+    expect show_job(cast.ann, cast.jobs[0]).body == done and balance(cast.ann) == (92, 0, 8)
+    expect upload(with_new_token(wes), cast.leases[0], book(8)).status() == 200
+  })
+}
+
+test "a job fails, at no cost, if the worker on its last attempt is revoked" with scenarios {
+  with_leases(1, cast => {
+    expect revoke(cast.will).status() == 204
+    var lease = copy cast.leases[0]
+    for _ in 0..2 {
+      expect give_up(cast.wes, lease).status() == 204
+      wait(31s)
+      lease = take_lease(cast.wes)
+    }
+
+    expect revoke(cast.wes).status() == 204
+    wait(1s)
+    job = show_job(cast.ann, cast.jobs[0])
+    expect job.text_at("status") == "failed" and job.int_at("attempts") == 3
+    expect balance(cast.ann) == (100, 0, 0)
+  })
+}
