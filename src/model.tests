@@ -2,8 +2,8 @@
 // no balances, and works each one out from the jobs.
 import server/scenarios { kill, move_clock, start, wait }
 import ./clients {
-  User, admin, with_token, ask_for_job, balance, book, extend, give_up, new_publisher, new_user,
-  server_settings, dispute, rule, show_job, submit, upload,
+  User, revoke, with_new_token, ask_for_job, balance, book, extend, give_up, new_publisher,
+  new_user, server_settings, dispute, rule, show_job, submit, upload,
 }
 import ./main
 
@@ -28,6 +28,7 @@ type Step =
   | tick
   | long_tick
   | switch_token(Whose)
+  | replace_token(Whose)
   | restart
 
 const credits = 8
@@ -223,16 +224,19 @@ fn Model.pass(edit self, time: Duration) {
   }
 }
 
-// Revokes the worker's token, or issues one if it has none.
-fn Model.switch_token(edit self, worker: Whose) {
-  path = "/admin/accounts/{@workers[worker].id}/token"
-  if @has_token[worker] {
-    expect admin().delete(path).status() == 204
-  } else {
-    @workers[worker].client = with_token("worker{worker}", admin().post(path, "").text_at("token"))
-  }
+fn Model.revoke(edit self, worker: Whose) {
+  expect revoke(@workers[worker]).status() == 204
+  @has_token[worker] = false
+  for lease in @leases.filter(lease => lease.worker == worker) { _ = @end_lease(lease) }
 
-  @has_token[worker] = not @has_token[worker]
+  // As after an expiry, its jobs change a moment later.
+  wait(50ms)
+  @now += 50ms
+}
+
+fn Model.issue_token(edit self, worker: Whose) {
+  @workers[worker] = with_new_token(@workers[worker])
+  @has_token[worker] = true
 }
 
 fn Model.take_step(edit self, step: Step) {
@@ -265,7 +269,8 @@ fn Model.take_step(edit self, step: Step) {
     :judge(recency, verdict) => @judge(recency, verdict)
     :tick => @pass(4m + 1s)
     :long_tick => @pass(28m + 1s)
-    :switch_token(worker) => @switch_token(worker)
+    :switch_token(worker) if @has_token[worker] => @revoke(worker)
+    :switch_token(worker) | :replace_token(worker) => @issue_token(worker)
     :restart => {
       kill()
       start([])
