@@ -207,8 +207,9 @@ fn State.has_active_worker_besides(self, workers: [Text], queue_time: Moment) ->
     @can_work(other) and @is_active(other, queue_time) and not workers.has(other)
   }
 
-  @activity.all_by(it => it.leased_at).after(queue_time - active_time).any(other => {
-    not workers.has(other.key())
+  @activity.all_by(it => it.leased_at).from(queue_time - active_time).any(other => {
+    queue_time - other.value().leased_at < active_time
+      and not workers.has(other.key())
       and @accounts.get(other.key()) is some(account)
       and account.role == :worker
       and account.token_hash is not none
