@@ -33,6 +33,7 @@
 13. A publisher never sees which worker made an output.
 14. However often a worker asks, its lease never lasts more than an hour while the service runs.
 15. Extending a lease uses no attempt, and moves none of a publisher's credits.
+16. Once a worker's token is revoked, no lease that it held then can publish or be extended.
 
 ## Other rules that a user would notice
 - A lease is over at the instant of `expires_at`. An upload has to be received, examined and accepted
@@ -82,7 +83,8 @@
 - A publisher may purchase 1,000,000,000,000 credits in all, and then gets 409 `too_many_credits`.
 - A caller may use 100,000 idempotency keys in a day, and then a new one gets 429. A request for
   work that gets none doesn't use one, and nor does a repeat or a refusal.
-- Revoking a token doesn't end the account's leases or withdraw its jobs. The leases run out, and the
-  jobs go on.
+- Revoking a publisher's token doesn't withdraw its jobs. Revoking a worker's uses an attempt of each job
+  that it held, whose `last_failure` says that the lease expired. Its published outputs stand.
+- If a release that didn't end leases revoked a worker, those run out, unless it's revoked again.
 - With their own token, an administrator can read a manuscript or an output only while it's disputed,
   but can issue a token for any account.

@@ -46,6 +46,8 @@ Once it's listening, this takes a job from start to finish:
   its length has passed in real time, whichever is first. Once it has been refused as over, it stays over.
 - **An extension** makes a lease last 60 minutes from when it was given. Its worker has to ask before it
   expires, and asking again adds no time. It uses no attempt and no credits, and outlasts a restart.
+- **Revoking a worker's token** ends its live leases at once, as if they had expired. Neither a new token
+  nor a restart brings them back. Replacing a token that wasn't revoked ends no lease.
 - **Real time can't be known across a restart.** A lease whose end wasn't saved then has whatever the
   clock leaves it, up to 10 real minutes, or 60 if it's extended. So if the clock was set back, a
   restart can lengthen a lease, or revive one whose expiry wasn't saved.
@@ -63,7 +65,8 @@ Once it's listening, this takes a job from start to finish:
   disputes and requests for work get 507. Documents are on disk.
 - **A full disk saves only so many expiries.** They use the store's reserve of about 1 MB, which
   revoking a token also needs. Of 5,000 at once, about 3,700 were saved. The other leases are over too,
-  but their jobs aren't retried or failed until there's room.
+  but their jobs aren't retried or failed until there's room. A revocation ends any number of leases
+  there, and frees 100 of their jobs. The rest wait for room, or for their leases' time to be up.
 
 ## Disputes
 **A publisher disputes a done job's output,** at any time, by sending the manuscript again with a

@@ -6,6 +6,7 @@ import server/auth
 import server/http { Request, Response }
 import server/verbs { Verbs }
 import ./access { Admin }
+import ./expiry
 import ./ids
 import ./paging { Page, Wanted }
 import ./state { Account, Label, Role, database }
@@ -52,7 +53,7 @@ fn list(_: Admin, request: Request, wanted: Wanted) -> Page<AccountView> {
   })
 }
 
-// An account has one token at a time, so this also revokes the old one.
+// An account has one token at a time, so the old one stops working. That ends no lease.
 fn replace_token(admin: Admin, request: Request, id: Str) -> Response {
   token = auth.new_token()
   database.write(request, admin, (state, _) => {
@@ -64,11 +65,12 @@ fn replace_token(admin: Admin, request: Request, id: Str) -> Response {
 }
 
 fn revoke_token(admin: Admin, request: Request, id: Str) -> Response {
-  database.write(request, admin, (state, tx) => {
+  response = database.write(request, admin, (state, tx) => {
     tx.allow_when_full()
-    var account = error.found(state.accounts.get(id))
-    account.token_hash = none
-    state.accounts.put(id, account)
+    state.revoke_token(id)
     http.empty(204)
   })
+
+  expiry.free_first_jobs(id)
+  response
 }

@@ -38,6 +38,37 @@ pub fn stop_overdue_timers() {
   }
 }
 
+// How many revoked leases' jobs are freed together. They fit easily in a full disk's reserve.
+const revoked_batch = 100
+
+// Call this once the worker's token is revoked. `free_revoked_jobs` sees to any that it leaves.
+pub fn free_first_jobs(worker: Str) {
+  job_ids = database.state().revoked_jobs_of(worker, limit: revoked_batch)
+  free_jobs(job_ids, needs_room: false) catch _ {}
+}
+
+// This waits while the disk is full. Thousands of expiries would use up the store's reserve, which
+// the next revocation needs.
+pub fn free_revoked_jobs() {
+  while tasks.sleep(1s) is :woke {
+    job_ids = database.state().revoked_timers()
+    for batch in job_ids.chunks(revoked_batch) {
+      free_jobs(batch, needs_room: true) catch _ { break }
+    }
+  }
+}
+
+// Has jobs whose leases were revoked retried or failed.
+fn free_jobs(job_ids: [Text], needs_room: Bool) {
+  database.change(rules.no_caller(), (state, tx) => {
+    // Stopping a timer writes nothing, but a tick does, so a full disk refuses it.
+    if needs_room { state.tick(tx.now) } else { tx.allow_when_full() }
+    for job_id in job_ids { state.stop_if_revoked(job_id, Clock.monotonic()) }
+  })
+
+  _ = tasks.map(job_ids, job_id => try_to_save_expiry(job_id))
+}
+
 pub fn save_expiries() {
   jobs.when_due(database, state => state.timers.times(it => it.stopped), expire_lease)
 }
@@ -71,7 +102,11 @@ fn end_lease(worker: Worker, lease_id: Str) {
     state.stop_lease(tx, lease_id, Clock.monotonic())
   }) else return
 
-  // This is for a restart. If it can't be saved now, `save_expiries` keeps trying.
+  try_to_save_expiry(job_id)  // This is for a restart.
+}
+
+// If it can't be saved now, `save_expiries` keeps trying.
+fn try_to_save_expiry(job_id: Str) {
   database.change(
     rules.no_caller(),
     (state, tx) => expire_lease(edit state, edit tx, job_id),

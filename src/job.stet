@@ -9,7 +9,13 @@ const max_attempts = 3
 // Without a pause, a passing fault could use up all of a job's attempts at once.
 pub const retry_delay = 30s
 
-pub data Lease { id: Text, worker: Text, expires_at: Moment, is_extended: Bool = false }
+pub data Lease {
+  id: Text,
+  worker: Text,
+  expires_at: Moment,
+  is_extended: Bool = false,
+  revocations: Size = 0,  // Its worker's count when it was given. It's over once that has risen.
+}
 
 pub fn Lease.length(self) -> Duration {
   if @is_extended { extended_length } else { lease_length }

@@ -228,10 +228,6 @@ fn Model.revoke(edit self, worker: Whose) {
   expect revoke(@workers[worker]).status() == 204
   @has_token[worker] = false
   for lease in @leases.filter(lease => lease.worker == worker) { _ = @end_lease(lease) }
-
-  // As after an expiry, its jobs change a moment later.
-  wait(50ms)
-  @now += 50ms
 }
 
 fn Model.issue_token(edit self, worker: Whose) {

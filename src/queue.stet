@@ -4,7 +4,7 @@ part of state
 
 // Brings the queue's clock up to date. Real time keeps a hold to its hour if the server's is set
 // back.
-fn State.tick(edit self, now: Moment) {
+pub fn State.tick(edit self, now: Moment) {
   real_time = Clock.monotonic()
   @clock.tick(now, really_passed: real_time - (@last_tick.get(0) else real_time))
   @last_tick.put(0, real_time)
@@ -162,7 +162,13 @@ pub fn State.lease_next(edit self, edit tx: Tx, real_time: MonotonicTime) -> Hel
   var job = @jobs.get(job_id) else panic("an indexed job is stored")
   if job.stage is not :queued(_) { panic("only queued jobs are in the index") }
 
-  lease = Lease { id: tx.new_id(), worker: tx.user_id, expires_at: tx.now + lease_length }
+  lease = Lease {
+    id: tx.new_id(),
+    worker: tx.user_id,
+    expires_at: tx.now + lease_length,
+    revocations: @revocations_of(tx.user_id),
+  }
+
   job.stage = :leased(lease)
   job.attempts += 1
   @jobs.put(job_id, job)
@@ -229,6 +235,7 @@ fn State.granted_job(self, lease_id: Str, worker: Str) -> (Text, Job) {
 fn State.held(self, lease_id: Str, worker: Str, now: Moment, real_time: MonotonicTime) -> Held {
   (job_id, job) = @granted_job(lease_id, worker)
   if job.live_lease(lease_id, worker, now) is some(lease)
+      and not @is_revoked(lease)
       and @timers.get(job_id) is some(timer)
       and timer.has_time_left(now, real_time) {
     return Held { job_id, job, lease }
@@ -379,8 +386,8 @@ fn State.settle(edit self, job_id: Str, job: Job, charge: Credits) {
   @manuscripts.remove(job_id)
 }
 
-// Whether the lease is this worker's, is still the one on its job, and hasn't expired by the
-// clock or in real time.
+// Whether the lease is this worker's, is still the one on its job, hasn't been revoked, and hasn't
+// expired by the clock or in real time.
 pub spec fn State.is_live(
   self,
   lease_id: Str,
@@ -393,6 +400,7 @@ pub spec fn State.is_live(
     and @jobs.row(grant.job_id)?.stage is some(:leased(lease))
     and lease.id == lease_id
     and lease.worker == worker
+    and lease.revocations >= (@accounts.row(worker)?.revocations else 0)
     and now < lease.expires_at
     and @timers.row(grant.job_id) is some(timer)
     and timer.stopped_at is none

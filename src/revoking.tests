@@ -1,5 +1,6 @@
 // Scenes in which a worker's token is revoked or replaced.
-import server/scenarios { kill, start, wait }
+import tasks
+import server/scenarios { kill, power_loss, start, wait }
 import ./clients {
   User, ask_for_job, balance, book, extend, fetch, give_up, is_refusal, new_publisher, new_user,
   revoke, server_settings, show_job, submit, take_lease, upload, with_new_token,
@@ -87,9 +88,64 @@ test "a job fails, at no cost, if the worker on its last attempt is revoked" wit
     }
 
     expect revoke(cast.wes).status() == 204
-    wait(1s)
     job = show_job(cast.ann, cast.jobs[0])
     expect job.text_at("status") == "failed" and job.int_at("attempts") == 3
     expect balance(cast.ann) == (100, 0, 0)
+  })
+}
+
+test "revoking one worker leaves another's lease, and its own next one, live" with scenarios {
+  with_leases(1, cast => {
+    for title in ["poems", "essays"] { expect submit(cast.ann, title, book(10)).status() == 201 }
+    wills = take_lease(cast.will)
+    expect revoke(cast.wes).status() == 204
+    wes = with_new_token(cast.wes)
+    next = take_lease(wes)
+    if each(false, true) {
+      kill()
+      start([])
+    }
+
+    wait(1m)
+    expect upload(cast.will, wills, book(8)).status() == 201
+    expect upload(wes, next, book(8)).status() == 201
+  })
+}
+
+test "whatever fails, a token is revoked just when its leases end and their jobs are freed"
+    with scenarios {
+  with_leases(1, cast => {
+    first = simulate(() => revoke(cast.wes))
+    power_loss()
+    start([])
+
+    is_revoked = fetch(cast.wes, cast.leases[0]).status() == 401
+    if first.end is :status(204) { expect is_revoked }
+    wait(35s)
+    expect ask_for_job(cast.will).status() == if is_revoked { 201 } else { 204 }
+    expect upload(with_new_token(cast.wes), cast.leases[0], book(8)).status()
+      == if is_revoked { 409 } else { 201 }
+  })
+}
+
+test "a request that races with a revocation leaves its worker no live lease" with scenarios {
+  request = each("lease", "extension", "upload")
+  with_leases(1, cast => {
+    expect submit(cast.ann, "poems", book(10)).status() == 201
+    (reply, revoked) = simulate(only: [], () => {
+      tasks.all(
+        () => match request {
+          "lease" => ask_for_job(cast.wes)
+          "extension" => extend(cast.wes, cast.leases[0])
+          else => upload(cast.wes, cast.leases[0], book(8))
+        },
+        () => revoke(cast.wes),
+      )
+    })
+
+    expect revoked.status() == 204 and reply.status() is 201 | 401
+    expect not cast.ann.client.get("/jobs").contains("leased")
+    is_published = request == "upload" and reply.status() == 201
+    expect balance(cast.ann) == if is_published { (82, 10, 8) } else { (80, 20, 0) }
   })
 }

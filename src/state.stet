@@ -27,7 +27,12 @@ pub type Label = Text where not it.is_blank() and it.size <= 200, "must have 1 t
 // What a client writes to explain itself.
 pub type Reason = Text where not it.is_blank() and it.size <= 1_000, "must have 1 to 1,000 bytes"
 
-pub data Account { name: Label, role: Role, token_hash: Text? }
+pub data Account {
+  name: Label,
+  role: Role,
+  token_hash: Text?,
+  revocations: Size = 0,  // How many times its token has been revoked.
+}
 
 pub data AccountIndexes {
   name: store.Index<Text>,
@@ -55,6 +60,7 @@ pub data JobIndexes {
   ready_at: store.Index<Moment>,
   line: store.Index<(Text, Moment)>,
   lease_ends: store.Index<Moment>,
+  leased_to: store.Index<(Text, Int)>,
 }
 
 pub JobIndexes is store.Indexes<Text, Job> {
@@ -66,7 +72,10 @@ pub JobIndexes is store.Indexes<Text, Job> {
       @line.add((line_of(id, job), ready_at))
     }
 
-    if job.stage is :leased(lease) { @lease_ends.add(lease.expires_at) }
+    if job.stage is :leased(lease) {
+      @lease_ends.add(lease.expires_at)
+      @leased_to.add((lease.worker, lease.revocations))
+    }
   }
 }
 
@@ -107,6 +116,31 @@ pub fn State.account_by_token(self, hash: Str) -> (Text, Account)? {
 
 pub fn State.has_role(self, id: Str, role: Role) -> Bool {
   @accounts.get(id) is some(account) and account.role == role
+}
+
+// Takes the account's token away, and so ends its leases. It edits one row however many those are,
+// which a full disk has room for.
+pub fn State.revoke_token(edit self, id: Str) {
+  claim succeeds == ((old @accounts).row(id) is not none)
+  claim if succeeds and (old self).has_right_revocations() {
+    every lease_id: Text {
+      every now: Moment {
+        every real_time: MonotonicTime { not @is_live(lease_id, id, now, real_time) }
+      }
+    }
+  }
+
+  var account = error.found(@accounts.get(id))
+  account.token_hash = none
+  account.revocations += 1
+  @accounts.put(id, account)
+}
+
+fn State.revocations_of(self, id: Str) -> Size { @accounts.get(id)?.revocations else 0 }
+
+// Whether the lease's worker has had its token revoked since the lease was given.
+fn State.is_revoked(self, lease: Lease) -> Bool {
+  lease.revocations < @revocations_of(lease.worker)
 }
 
 pub fn State.balance_of(self, publisher: Str) -> Balance {
@@ -172,6 +206,12 @@ pub State is saved_state.Stored {
 
     accounts_by_admin = accounts.all_changes(before.accounts, (_, _, _) => is_admin)
     tx.guard_rule("only an administrator changes accounts", accounts_by_admin)
+
+    revocations_are_counted =
+      accounts.all_changes(before.accounts, (_, was, account) => counts_revocations(was, account))
+    kept_revocations_are_counted =
+      tx.keeps_rule("each revocation is counted, and nothing else is", revocations_are_counted)
+    proved require kept_revocations_are_counted
 
     top_ups_by_admin = top_ups.all_changes(before.top_ups, (_, _, _) => is_admin)
     tx.guard_rule("only an administrator adds credits", top_ups_by_admin)
@@ -246,6 +286,19 @@ pub State is saved_state.Stored {
     kept_leases_last =
       tx.keeps_rule("until a lease expires, only its worker changes the job", leases_last)
     proved require kept_leases_last
+
+    revocations_end_leases = jobs.all_changes(before.jobs, (_, was, job) => {
+      if has_revoked_lease(before, was) { return job?.stage is some(:queued(_) | :failed) }
+      lease = lease_of(job) else return true
+      lease_of(was) is not none
+        or lease.revocations == (before.accounts.get(lease.worker)?.revocations else 0)
+    })
+
+    kept_revocations_end_leases = tx.keeps_rule(
+      "a lease neither publishes nor is extended once its worker's token has been revoked",
+      revocations_end_leases,
+    )
+    proved require kept_revocations_end_leases
 
     ends_are_final = jobs.all_changes(before.jobs, (id, was, _) => {
       was is none
@@ -439,7 +492,8 @@ pub State is saved_state.Stored {
         or timers.has(id) == (lease_of(job) is not none)
     })
       and timers.all_changes(before.timers, (id, was, timer) => {
-        is_timed_fairly(was, timer, lease_of(jobs.get(id)), tx)
+        job = jobs.get(id)
+        is_timed_fairly(was, timer, lease_of(job), has_revoked_lease(before, job), tx)
           or is_extended_fairly(before, after, id, tx)
       })
 
@@ -464,6 +518,18 @@ fn is_one_tick(before: State, after: State, now: Moment) -> Bool {
   after.clock.server_time == now
     and after.clock.time
       == before.clock.time + if really > by_clock + 1s { really } else { by_clock }
+}
+
+fn counts_revocations(before: Account?, after: Account?) -> Bool {
+  account = after else return false
+  added = account.revocations - (before?.revocations else 0)
+  if account.token_hash is not none { return added == 0 }
+  added == 1 or (added == 0 and before?.token_hash is none)
+}
+
+fn has_revoked_lease(state: State, job: Job?) -> Bool {
+  lease = lease_of(job) else return false
+  state.accounts.get(lease.worker) is some(account) and account.revocations > lease.revocations
 }
 
 // Whether all that happened to the job and its timer is that the caller's live lease went from 10
@@ -584,11 +650,11 @@ fn lease_of(job: Job?) -> Lease? {
 }
 
 // This one is given a timer before and after, and the lease that its job has after.
-fn is_timed_fairly(before: Timer?, after: Timer?, lease: Lease?, tx: Tx) -> Bool {
+fn is_timed_fairly(before: Timer?, after: Timer?, lease: Lease?, is_revoked: Bool, tx: Tx) -> Bool {
   timer = after else return lease is none
   was = before else return lease?.expires_at == some(timer.expires_at) and timer.stopped_at is none
   stopped_at = timer.stopped_at else return false
-  has_expired = tx.now >= was.expires_at or stopped_at >= was.deadline
+  has_expired = tx.now >= was.expires_at or stopped_at >= was.deadline or is_revoked
   was == Timer { ..timer, stopped_at: none } and (has_expired or lease?.worker == some(tx.user_id))
 }
 

@@ -381,6 +381,59 @@ fn drop(edit state: State, held: Held, now: Moment) {
   }
 }
 
+fn revoke(edit state: State, worker: Str) {
+  state.revoke_token(worker) catch e { panic("{e}") }
+}
+
+test "each revocation is counted, and nothing else is" {
+  rule = "each revocation is counted, and nothing else is"
+  var before = funded()
+  issue_token(edit before, "wes")
+  revoke(edit before, "will")
+  expect broken_rule(before, tx_of("root"), state => revoke(edit state, "wes")) == ""
+  expect broken_rule(
+    before,
+    tx_of("root"),
+    state => match each("missed", "extra", "reset", "gone") {
+      "missed" => add_account(edit state, "wes", :worker)
+      "extra" => expect state.accounts.update("wes", account => account.revocations += 1)
+      "reset" => issue_token(edit state, "will")
+      else => state.accounts.remove("will")
+    },
+  ) == rule
+}
+
+const revocation_rule =
+  "a lease neither publishes nor is extended once its worker's token has been revoked"
+
+test "a revoked lease can only end with no output" {
+  var revoked = with_lease()
+  revoke(edit revoked, "wes")
+  expect broken_rule(revoked, tx_of("wes"), state => requeue(edit state)) == ""
+  expect broken_rule(revoked, tx_of("wes"), state => lengthen(edit state)) == revocation_rule
+  expect broken_rule(revoked, tx_of("wes"), state => {
+    edit_lease(edit state, held => held.revocations = 1)  // so that the code takes it for live
+    deliver(edit state)
+  }) == revocation_rule
+}
+
+test "a new lease can't be made to outlast the next revocation" {
+  expect broken_rule(with_job(), tx_of("wes"), state => {
+    lease(edit state, "wes")
+    edit_lease(edit state, new => new.revocations += 1)
+  }) == revocation_rule
+}
+
+// Its timer isn't stopped until a later change.
+test "a lease is over from the very change that revokes its worker's token" {
+  var state = with_lease()
+  revoke(edit state, "wes")
+  expect state.extend_lease(tx_of("wes"), state.lease_id(), start) fails error.Error {
+    status: 409,
+    ..,
+  }
+}
+
 test "a worker gets a job again only once all have tried it, or after an hour all that are active" {
   rule =
     "a worker gets a job again only once all have tried it, or after an hour all that are active"
@@ -824,6 +877,7 @@ fn change_as(user_id: Str, make_edit: fn(edit State, edit Tx) fails error.Error)
 fn run_expiries_for(duration: Duration) {
   tasks.race(
     () => expiry.stop_overdue_timers(),
+    () => expiry.free_revoked_jobs(),
     () => expiry.save_expiries(),
     () => { _ = tasks.sleep(duration) },
   )
@@ -856,5 +910,46 @@ test "a lease's expiry is saved even when the disk is full"
     expect change_as("ann", (state, tx) => {
       _ = state.submit(tx, "b", manuscript, file, ids.new_salt())
     }) fails error.Error { status: 507, .. }
+  }
+}
+
+fn revoke_as_root(worker: Str) {
+  http.as_staff(admin_rank, root => database.change(root, (state, tx) => {
+    tx.allow_when_full()
+    state.revoke_token(worker)
+  }))
+
+  expiry.free_first_jobs(worker)
+  run_expiries_for(10s)
+}
+
+test "on a full disk, thousands of revoked leases leave room to revoke the next worker"
+    with Fs, Disk, FileInfo, FileControl = FakeDisk.new() {
+  set_time_limit(120s)
+  with saved_state.Store = database.open_in("data") {
+    http.as_staff(admin_rank, root => database.change(root, (state, _) => {
+      add_account(edit state, "ann", :publisher)
+      for worker in ["wes", "will"] { issue_token(edit state, worker) }
+      _ = state.top_up("first", TopUp { publisher: "ann", credits: 99_999 })
+    }))
+
+    (manuscript, file) = document(3)
+    for i in 0..=6_000 {
+      change_as("ann", (state, tx) => {
+        _ = state.submit(tx, "job{i}", manuscript, file, ids.new_salt())
+      })
+
+      change_as(if i == 0 { "will" } else { "wes" }, (state, tx) => {
+        _ = state.lease_next(edit tx, Clock.monotonic())
+      })
+    }
+
+    Fs.free_bytes = 0
+    for worker in ["wes", "will"] { revoke_as_root(worker) }
+    expect database.state().jobs.count_by(it => it.leased_to, ("will", 0)) == 0
+
+    Fs.free_bytes = 1 << 30
+    run_expiries_for(30s)
+    expect database.state().jobs.all().values().all(job => job.stage is :queued(_))
   }
 }

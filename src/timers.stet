@@ -67,6 +67,35 @@ pub fn State.stop_if_overdue(edit self, job_id: Str, now: Moment, real_time: Mon
   if not timer.has_time_left(now, real_time) { @stop_timer(job_id, timer, real_time) }
 }
 
+// Returns the ids of the jobs that still have one of this worker's revoked leases.
+pub fn State.revoked_jobs_of(self, worker: Str, limit: Size) -> List<Text> {
+  leased = @jobs.all_by(it => it.leased_to).under(worker)
+  leased.before((worker, @revocations_of(worker))).limit(limit).keys()
+}
+
+// Returns the ids of the jobs whose leases are revoked, but whose timers still run.
+pub fn State.revoked_timers(self) -> List<Text> {
+  var found = List<Text>(), worker = ""
+  while @jobs.all_by(it => it.leased_to).after(worker).limit(1).values().first()?.stage
+      is some(:leased(lease)) {
+    worker = lease.worker
+    found += @revoked_jobs_of(worker, limit: @jobs.size())
+  }
+
+  found.filter(job_id => @timers.has(job_id) and not @is_stopped(job_id))
+}
+
+// A revoked lease is over already. Stopping its timer has its job retried or failed.
+pub fn State.stop_if_revoked(edit self, job_id: Str, real_time: MonotonicTime) {
+  claim if (old @timers).row(job_id) is not none and has_revoked_lease(self, @jobs.row(job_id)) {
+    @is_stopped(job_id)
+  }
+
+  some(:leased(lease)) = @jobs.get(job_id)?.stage else return
+  timer = @timers.get(job_id) else return
+  if @is_revoked(lease) { @stop_timer(job_id, timer, real_time) }
+}
+
 // Ends the caller's lease for good, and returns its job's id if the lease is still on that job.
 pub fn State.stop_lease(edit self, tx: Tx, lease_id: Str, real_time: MonotonicTime) -> Text? {
   claim if succeeds and result is some(job_id) { @is_stopped(job_id) }

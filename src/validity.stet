@@ -11,6 +11,7 @@ spec fn State.is_valid(self) -> Bool {
     and @has_right_tries()
     and @has_right_disputes()
     and @has_right_bars()
+    and @has_right_revocations()
 }
 
 // An unfinished or disputed job has its manuscript, and a done one its output. No other document is
@@ -110,6 +111,15 @@ spec fn State.has_right_bars(self) -> Bool {
         and @jobs.row(dispute.job_id) is some(job)
         and (job.stage is :refunded or @is_barred(dispute.job_id, maker.worker))
         and if job.stage is :leased(lease) { lease.worker != maker.worker }
+    }
+  }
+}
+
+// No lease's count of revocations is ahead of its worker's, so the next one ends it.
+spec fn State.has_right_revocations(self) -> Bool {
+  every id: Text {
+    if @jobs.row(id)?.stage is some(:leased(lease)) {
+      lease.revocations <= (@accounts.row(lease.worker)?.revocations else 0)
     }
   }
 }
