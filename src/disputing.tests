@@ -370,3 +370,38 @@ test "a dispute and its ruling can be repeated on a full disk" with scenarios {
     expect cast.dispute().status() == 200 and rule(id, "redo").status() == 200
   })
 }
+
+test "no output that was withdrawn from a job is published for it again" with scenarios {
+  with_junk(cast => {
+    _ = cast.redo()
+    second = take_lease(cast.will)
+    expect is_refusal(upload(cast.will, second, dots(8)), 422, "withdrawn_output")
+    job = cast.shown()
+    expect job.text_at("status") == "leased" and job.int_at("attempts") == 2
+    expect balance(cast.ann) == (92, 0, 8) and count_files_containing(dots(8)) == 0
+    expect is_refusal(upload(cast.wes, cast.lease, dots(8)), 409, "lease_over")
+    expect upload(cast.will, second, book(6)).status() == 201 and balance(cast.ann) == (94, 0, 6)
+
+    wyn = new_user("wyn", "worker")
+    expect rule(cast.dispute(2).text_at("id"), "redo").status() == 201
+    third = take_lease(wyn)
+    for output in [dots(8), book(6)] {
+      expect is_refusal(upload(wyn, third, output), 422, "withdrawn_output")
+    }
+
+    expect submit(cast.ann, "poems", book(10)).status() == 201
+    expect upload(wyn, take_lease(wyn), dots(8)).status() == 201
+  })
+}
+
+test "a withdrawn output is refused after the lease is checked, and needs no room" with scenarios {
+  with_junk(cast => {
+    _ = cast.redo()
+    lease = take_lease(cast.will)
+    expect upload(cast.wes, lease, dots(8)).status() == 404
+    scenarios.set_disk_fault(:full, optional: true)
+    expect is_refusal(upload(cast.will, lease, dots(8)), 422, "withdrawn_output")
+    move_clock(10m)
+    expect is_refusal(upload(cast.will, lease, dots(8)), 409, "lease_over")
+  })
+}

@@ -10,17 +10,26 @@
 //
 // test/leased_data was written by the release before extensions. It's the same, but Wes has only
 // leased the job, four minutes before its scene starts.
+//
+// test/redone_data was written by the release before outputs were limited, and has the same people.
+// Ann bought 100 credits, and has four jobs:
+// - "large" is one byte, and Wes published 1 MiB of "a" for it. Those are cut from its file here.
+// - Wes's 8 pages of dots for "republished" were withdrawn, and Will then published the same.
+// - Wes has just leased "extended", and extended that with the idempotency key "k".
+// - Wes's 8 pages of dots for "withdrawn" were withdrawn, and it's queued to be redone.
 import time
 import server/scenarios { kill, move_clock, start, stored_rows, wait }
 import ./clients {
   User, admin, ask_for_job, give_up, balance, is_refusal, server_settings, server_time, submit,
-  upload, with_token, book, dispute, extend, rule,
+  upload, with_token, book, dispute, extend, rule, dots, download, take_lease,
 }
 import ./main
 
 const old_files = embed "../test/old_data/"
 const junk_files = embed "../test/junk_data/"
 const leased_files = embed "../test/leased_data/"
+const redone_files = embed "../test/redone_data/"
+const large_file = "blobs/f39ad8de96272c2093f553c854ec610f"
 const finished_lease = "066467931978681a7b673902402e03ae"
 const live_lease = "06646793199b904d89fcf23e0d86b93f"
 
@@ -36,9 +45,17 @@ fn with_old_data(scene: fn(Cast)) { with_data(old_files, "2027-01-06T14:31:13Z",
 
 fn with_junk_data(scene: fn(Cast)) { with_data(junk_files, "2027-01-06T16:19:31Z", scene) }
 
+fn with_redone_data(scene: fn(Cast)) { with_data(redone_files, "2027-01-07T08:33:18Z", scene) }
+
+fn large_output() -> Text { "a".repeat(1 << 20) }
+
 fn with_data(saved_files: [(Str, [u8])], saved_at: Str, scene: fn(Cast)) {
   scenarios.run(main.main, autostart: false, settings: server_settings, () => {
-    for (name, contents) in saved_files { scenarios.write_file("data/{name}", contents) }
+    for (name, contents) in saved_files {
+      cut = if name == large_file { large_output() } else { "" }
+      scenarios.write_file("data/{name}", concat([cut, contents]))
+    }
+
     move_clock((time.parse(saved_at) else panic("it isn't a time")) - server_time())
     start([])
     scene(Cast { ann: sign_in_again(0), wes: sign_in_again(1), will: sign_in_again(2) })
@@ -129,5 +146,21 @@ test "a lease that an earlier release gave is extended, and stays so after a res
     start([])
     wait(30m)
     expect upload(cast.wes, lease, book(8)).status() == 201 and balance(cast.ann) == (92, 0, 8)
+  })
+}
+
+test "an output that an earlier release withdrew isn't published again" with scenarios {
+  with_redone_data(cast => {
+    lease = take_lease(cast.will)
+    expect is_refusal(upload(cast.will, lease, dots(8)), 422, "withdrawn_output")
+    expect balance(cast.ann) == (73, 10, 17) and upload(cast.will, lease, book(6)).status() == 201
+  })
+}
+
+test "a withdrawn output that an earlier release published again stands" with scenarios {
+  with_redone_data(cast => {
+    expect upload(cast.will, "066476b0ed30c85807316e9c2a3b0ce6", dots(8)).status() == 200
+    job = submit(cast.ann, "republished", book(10)).text_at("id")
+    expect download(cast.ann, job).body == dots(8) and balance(cast.ann) == (73, 10, 17)
   })
 }
