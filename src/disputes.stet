@@ -110,10 +110,26 @@ pub fn State.maker_of(self, delivery: Delivery) -> Text {
 // Whether this worker published these bytes under this lease, and a ruling has withdrawn them.
 pub fn State.was_withdrawn(self, lease_id: Str, worker: Str, sha256: Str) -> Bool {
   (job_id, _) = @granted_job(lease_id, worker) catch _ { return false }
-  @disputes.all_by(it => it.attempt).under(job_id).values().any(dispute => {
-    dispute.delivery.lease_id == lease_id
+  @withdrawn_from(job_id).any(delivery => {
+    delivery.lease_id == lease_id and delivery.output_sha256 == sha256
+  })
+}
+
+// Whether a ruling has ever withdrawn an output with this SHA-256 from the job.
+fn State.is_withdrawn_output(self, job_id: Str, sha256: Str) -> Bool {
+  claim result == any id: Text {
+    @disputes.row(id) is some(dispute)
+      and dispute.job_id == job_id
       and dispute.delivery.output_sha256 == sha256
       and dispute.ruling?.decision is some(:refund | :redo)
+  }
+
+  @withdrawn_from(job_id).any(delivery => delivery.output_sha256 == sha256)
+}
+
+fn State.withdrawn_from(self, job_id: Str) -> List<Delivery> {
+  @disputes.all_by(it => it.attempt).under(job_id).values().filter_map(dispute => {
+    if dispute.ruling?.decision is some(:refund | :redo) { dispute.delivery } else { none }
   })
 }
 

@@ -44,6 +44,7 @@ data ModelJob {
   delivered: (Text, Int)? = none,  // the lease, and the pages
   last_attempt: Int = 3,
   page_counts: List<Int> = [],  // of every output that it has had
+  withdrawn: List<Int> = [],    // the pages of each output that a ruling withdrew
   is_refunded: Bool = false,
 }
 
@@ -208,6 +209,7 @@ fn Model.judge(edit self, recency: Recency, verdict: Verdict) {
     @disputes[at].verdict = verdict
     if verdict == :reject { return }
     edit job = @jobs[lease.job]
+    job.withdrawn.push(job.delivered?.1 else panic("a disputed job is done"))
     job.delivered = none
     job.is_refunded = verdict == :refund
     job.last_attempt = job.attempts + 3
@@ -245,6 +247,8 @@ fn Model.take_step(edit self, step: Step) {
       status = upload(@workers[lease.worker], lease.id, book(pages)).status()
       if not @has_token[lease.worker] {
         expect status == 401
+      } else if @jobs[lease.job].lease == some(lease.id) and @jobs[lease.job].withdrawn.has(pages) {
+        expect status == 422
       } else if @end_lease(lease) {
         expect status == 201
         @jobs[lease.job].delivered = (lease.id, pages)

@@ -335,6 +335,14 @@ pub State is saved_state.Stored {
     )
     proved require kept_published_once
 
+    withdrawals_hold = outputs.all_changes(before.outputs, (id, _, file) => {
+      not before.is_withdrawn_output(id, file?.sha256 else return true)
+    })
+
+    kept_withdrawals_hold =
+      tx.keeps_rule("a withdrawn output is never published again for its job", withdrawals_hold)
+    proved require kept_withdrawals_hold
+
     charges_only_fall = jobs.all_changes(before.jobs, (_, was, job) => {
       is_first_conversion = was?.stage is some(:leased(_)) and was?.redo is none
       is_first_conversion or (job?.charged() else 0) <= (was?.charged() else 0)

@@ -821,6 +821,18 @@ test "a job's charge never rises after its first output" {
   }
 }
 
+test "a withdrawn output is never published again for its job" {
+  (pages, broken) = each((1, ""), (2, "a withdrawn output is never published again for its job"))
+  var redoing = with_ruling(:redo)
+  held = ask(edit redoing, "will", Moment.epoch() + 1s) else panic("it's ready")
+  expect broken_rule(redoing, tx_of("will"), state => {
+    edit_dispute(edit state, dispute => dispute.job_id = "other")  // so that the code overlooks it
+    (output, file) = document(pages)
+    _ = state.deliver(tx_of("will"), held.lease.id, output, file, start) catch e { panic("{e}") }
+    edit_dispute(edit state, dispute => dispute.job_id = held.job_id)
+  }) == broken
+}
+
 // Has the worker publish an output for each job that it's offered, and has each of those redone.
 fn spoil_all(edit state: State, worker: Str, now: Moment) {
   var tx = tx_of(worker, now)
