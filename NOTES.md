@@ -34,6 +34,7 @@
 14. However often a worker asks, its lease never lasts more than an hour while the service runs.
 15. Extending a lease uses no attempt, and moves none of a publisher's credits.
 16. Once a worker's token is revoked, no lease that it held then can publish or be extended.
+17. An output that was withdrawn is never published again for that job.
 
 ## Other rules that a user would notice
 - A lease is over at the instant of `expires_at`. An upload has to be received, examined and accepted

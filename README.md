@@ -96,7 +96,8 @@ A withdrawn output is deleted, `verified_pages` becomes null, and repeating its 
 counts on, and earlier leases still count for holds. If its output has fewer pages than the job's
 `charged`, the difference is given back, and if it fails, all of it is. The new output can be disputed
 too. A worker whose output for a job was withdrawn never gets that job again. If that would leave no
-worker with a token, the ruling gets 409 `no_other_worker`, and the dispute stays open.
+worker with a token, the ruling gets 409 `no_other_worker`, and the dispute stays open. An upload
+that matches, byte for byte, any output ever withdrawn from its job gets 422 `withdrawn_output`.
 
 ## Routes
 Send the token as `Authorization: Bearer TOKEN`. Each role may call only its own routes, and gets 403

@@ -117,12 +117,7 @@ pub fn State.was_withdrawn(self, lease_id: Str, worker: Str, sha256: Str) -> Boo
 
 // Whether a ruling has ever withdrawn an output with this SHA-256 from the job.
 fn State.is_withdrawn_output(self, job_id: Str, sha256: Str) -> Bool {
-  claim result == any id: Text {
-    @disputes.row(id) is some(dispute)
-      and dispute.job_id == job_id
-      and dispute.delivery.output_sha256 == sha256
-      and dispute.ruling?.decision is some(:refund | :redo)
-  }
+  claim result == @has_withdrawn(job_id, sha256)
 
   @withdrawn_from(job_id).any(delivery => delivery.output_sha256 == sha256)
 }
@@ -251,6 +246,15 @@ pub spec fn State.may_dispute(self, publisher: Str, complaint: Complaint) -> Boo
     and job.stage is :done(_)
     and job.attempts == complaint.attempt
     and every id: Text { not @is_about(id, complaint) }
+}
+
+spec fn State.has_withdrawn(self, job_id: Str, sha256: Str) -> Bool {
+  any id: Text {
+    @disputes.row(id) is some(dispute)
+      and dispute.job_id == job_id
+      and dispute.delivery.output_sha256 == sha256
+      and dispute.ruling?.decision is some(:refund | :redo)
+  }
 }
 
 // Whether some worker with a token neither made the disputed output, nor is barred already.

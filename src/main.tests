@@ -162,7 +162,7 @@ test "a disputed manuscript counts against the quota just until it's judged or r
     expect rule(id, decision).status() == 201
     if decision == "redo" {
       expect is_refusal(submit(ann, "third", manuscript), 403, "over_quota")
-      expect upload(will, take_lease(will), book(1)).status() == 201
+      expect upload(will, take_lease(will), book(1, "better")).status() == 201
     }
 
     expect submit(ann, "third", manuscript).status() == 201

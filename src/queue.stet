@@ -265,7 +265,7 @@ pub fn State.leased_manuscript(
 }
 
 // Returns what this same upload delivered earlier, if it's a repeat. Otherwise it fails unless the
-// lease is live.
+// output may be published.
 pub fn State.earlier_delivery(
   self,
   lease_id: Str,
@@ -274,8 +274,8 @@ pub fn State.earlier_delivery(
   now: Moment,
   real_time: MonotonicTime,
 ) -> Delivery? {
-  // Every upload gets here before `deliver`, so this mustn't turn a live lease away.
-  claim (succeeds and result is none) == @is_live(lease_id, worker, now, real_time)
+  // Every upload gets here before `deliver`, so this mustn't turn a good one away.
+  claim (succeeds and result is none) == @may_publish(lease_id, worker, output, now, real_time)
   claim if @published_by(lease_id, worker) is some(delivery)
       and delivery.output_sha256 == output.sha256 {
     succeeds and result == some(delivery)
@@ -284,8 +284,15 @@ pub fn State.earlier_delivery(
   }
 
   if @delivery_of(lease_id, worker, output.sha256) is some(delivery) { return delivery }
-  _ = @held(lease_id, worker, now, real_time)
+  @check_output(@held(lease_id, worker, now, real_time), output)
   none
+}
+
+// Fails if the job mustn't have this output, whoever sends it.
+fn State.check_output(self, held: Held, output: Examined) {
+  if @is_withdrawn_output(held.job_id, output.sha256) {
+    fail error.new(422, "That output was withdrawn from the job.", code: "withdrawn_output")
+  }
 }
 
 // Returns what this worker delivered under this lease, if that had this SHA-256.
@@ -312,8 +319,7 @@ pub fn State.deliver(
 ) -> Delivery {
   require file.sha256 == output.sha256
 
-  // It's refused just when the lease isn't the caller's, or is over.
-  claim succeeds == (old self).is_live(lease_id, tx.user_id, tx.now, real_time)
+  claim succeeds == (old self).may_publish(lease_id, tx.user_id, output, tx.now, real_time)
   claim if succeeds {
     result.pages == output.pages and result.output_sha256 == output.sha256
   }
@@ -325,7 +331,9 @@ pub fn State.deliver(
     @available_to(publisher) >= (old self).available_to(publisher)
   }
 
-  Held { job_id, job, lease } = @held(lease_id, tx.user_id, tx.now, real_time)
+  held = @held(lease_id, tx.user_id, tx.now, real_time)
+  @check_output(held, output)
+  Held { job_id, job, lease } = held
   delivery = job.delivery_of(lease, output)
   @settle(job_id, job, charge: delivery.charged)
   @jobs.put(job_id, Job { ..job, stage: :done(delivery) })
@@ -406,6 +414,20 @@ pub spec fn State.is_live(
     and timer.stopped_at is none
     and now < timer.expires_at
     and real_time < timer.deadline
+}
+
+// Whether the lease is live, and the output was never withdrawn from its job.
+pub spec fn State.may_publish(
+  self,
+  lease_id: Str,
+  worker: Str,
+  output: Examined,
+  now: Moment,
+  real_time: MonotonicTime,
+) -> Bool {
+  @is_live(lease_id, worker, now, real_time)
+    and @grants.row(lease_id) is some(grant)
+    and not @has_withdrawn(grant.job_id, output.sha256)
 }
 
 // What this worker delivered under this lease, if that's what finished its job.

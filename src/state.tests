@@ -62,8 +62,8 @@ test "purchased credits are the sum of top-ups" {
     == "purchased credits are the sum of top-ups"
 }
 
-fn document(pages: Int) -> (Examined, File) {
-  text = "page\u{c}".repeat(pages)
+fn document(pages: Int, words: Str = "page") -> (Examined, File) {
+  text = "{words}\u{c}".repeat(pages)
   (documents.examine(text.bytes) catch e { panic("{e}") }, attachments.fake_file(text))
 }
 
@@ -836,7 +836,7 @@ test "a withdrawn output is never published again for its job" {
 // Has the worker publish an output for each job that it's offered, and has each of those redone.
 fn spoil_all(edit state: State, worker: Str, now: Moment) {
   var tx = tx_of(worker, now)
-  ((manuscript, manuscript_file), (output, output_file)) = (document(3), document(2))
+  ((manuscript, manuscript_file), (output, output_file)) = (document(3), document(2, worker))
   while state.lease_next(edit tx, start) is some(held) {
     complaint = Complaint {
       job_id: held.job_id,

@@ -125,7 +125,7 @@ fn upload_output(worker: Worker, request: Request, id: Str, body: http.Body) -> 
   }
 
   using_lease(worker, id, () => {
-    // This saves writing a file for a repeat, or for a lease that's over.
+    // This saves writing a file for a repeat or a refusal.
     earlier = read_under_lease(request, (state, now, real_time) => {
       state.earlier_delivery(id, worker.caller.id, output, now, real_time)
     })
@@ -148,8 +148,8 @@ fn publish(
   real_time: MonotonicTime,
 ) -> Response {
   claim (succeeds and result.status == 201)
-    == (old state).is_live(id, tx.user_id, tx.now, real_time)
-  claim if not (old state).is_live(id, tx.user_id, tx.now, real_time) {
+    == (old state).may_publish(id, tx.user_id, output, tx.now, real_time)
+  claim if not (old state).may_publish(id, tx.user_id, output, tx.now, real_time) {
     identical(state, old state)
   }
 
