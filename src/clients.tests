@@ -25,6 +25,10 @@ pub fn new_user(name: Str, role: Str) -> User {
   User { id: created.text_at("id"), client: with_token(name, created.text_at("token")) }
 }
 
+pub fn with_key(user: User, key: Str) -> User {
+  User { ..user, client: user.client.with_header("idempotency-key", key) }
+}
+
 pub fn revoke(user: User) -> Reply { admin().delete("/admin/accounts/{user.id}/token") }
 
 // Issues the user a token, in place of any that they have.

@@ -4,7 +4,7 @@ import time
 import server/scenarios { Reply, kill, move_clock, set_disk_fault, start, wait }
 import ./clients {
   User, admin, ask_for_job, balance, book, dispute, extend, fetch, give_up, is_refusal,
-  new_publisher, new_user, rule, server_settings, server_time, show_job, submit, upload,
+  new_publisher, new_user, rule, server_settings, server_time, show_job, submit, upload, with_key,
 }
 import ./main
 
@@ -251,5 +251,17 @@ test "an extension that races with giving up or publishing doesn't bring the lea
     expect ended.status() == if is_upload { 201 } else { 204 }
     expect is_over(fetch(cast.wes, cast.lease))
     expect balance(cast.ann) == if is_upload { (92, 0, 8) } else { (90, 10, 0) }
+  })
+}
+
+test "an extension that repeats its key isn't confirmed once another worker has the job"
+    with scenarios {
+  with_lease(cast => {
+    keyed = with_key(cast.wes, "k")
+    for status in [201, 200] { expect extend(keyed, cast.lease).status() == status }
+    expect give_up(cast.wes, cast.lease).status() == 204
+    wait(1m)
+    expect ask_for_job(cast.will).status() == 201
+    expect is_over(extend(keyed, cast.lease))
   })
 }

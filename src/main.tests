@@ -10,7 +10,7 @@ import server/two_worlds
 import ./clients {
   User, ask_for_job, book, download, extend, give_up, show_job, submit, take_lease, upload, admin,
   balance, create_account, dispute, is_refusal, new_publisher, new_user, rule, server_settings,
-  top_up, with_token,
+  top_up, with_key, with_token,
 }
 
 fn with_server(scene: fn()) { scenarios.run(main, settings: server_settings, scene) }
@@ -194,10 +194,6 @@ fn serve_few_keys() -> u8 {
   0
 }
 
-fn with_key(user: User, key: Str) -> User {
-  User { ..user, client: user.client.with_header("idempotency-key", key) }
-}
-
 test "a worker that keeps asking while there's no work still gets the next job" with scenarios {
   scenarios.run(serve_few_keys, settings: server_settings, () => {
     (ann, wes) = (new_publisher("ann", 9), new_user("wes", "worker"))
@@ -265,7 +261,7 @@ test "a repeated extension doesn't use up a worker's keys" with scenarios {
       expect extend(with_key(wes, "key {i}"), lease).status() == if i == 0 { 201 } else { 200 }
     }
 
-    expect extend(with_key(wes, "key 0"), lease).status() == 201
+    expect extend(with_key(wes, "key 0"), lease).status() == 200
   })
 }
 

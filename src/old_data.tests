@@ -21,7 +21,7 @@ import time
 import server/scenarios { kill, move_clock, start, stored_rows, wait }
 import ./clients {
   User, admin, ask_for_job, give_up, balance, is_refusal, server_settings, server_time, submit,
-  upload, with_token, book, dispute, extend, rule, dots, download, take_lease,
+  upload, with_token, book, dispute, extend, rule, dots, download, take_lease, with_key,
 }
 import ./main
 
@@ -162,5 +162,14 @@ test "a withdrawn output that an earlier release published again stands" with sc
     expect upload(cast.will, "066476b0ed30c85807316e9c2a3b0ce6", dots(8)).status() == 200
     job = submit(cast.ann, "republished", book(10)).text_at("id")
     expect download(cast.ann, job).body == dots(8) and balance(cast.ann) == (73, 10, 17)
+  })
+}
+
+test "a key that an earlier release kept for an extension changes no answer" with scenarios {
+  lease = "066476b0ed6b60f0326f812088f7f564"
+  with_redone_data(cast => {
+    keyed = with_key(cast.wes, "k")
+    expect extend(keyed, lease).status() == 200 and give_up(cast.wes, lease).status() == 204
+    expect is_refusal(extend(keyed, lease), 409, "lease_over")
   })
 }
