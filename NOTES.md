@@ -1,12 +1,5 @@
 # Notes
 
-## Open questions
-- **Should a lease that has already expired be extendable, if nobody else has the job yet?** The ticket
-  for extensions allows one "so long as nobody else has started on the job", and doesn't list expiry
-  among its refusals. But SPEC.md and rule 5 say that an expired lease can never publish, "even if
-  nobody has taken over". The rule is kept: extending an expired lease gets 409 `lease_over`, as does
-  asking again once the hour is up. So a worker has to ask within its first 10 minutes.
-
 ## Rules that must always hold
 1. I'm charged once at most for a job, however often a request is repeated or the work is retried
    or redone. Its charge never rises, and I never get back more than I paid.
@@ -39,9 +32,11 @@
 ## Other rules that a user would notice
 - A lease is over at the instant of `expires_at`. An upload has to be received, examined and accepted
   before then, so one that only started in time is refused. An extension has to be accepted in time too.
+- An expired lease can't be extended, even if nobody has taken over, and asking again after the hour
+  gets 409 `lease_over`.
 - An extension that a full disk can't save gets 507, and the lease keeps its 10 minutes.
 - Repeating the idempotency key of a request for work gets its first reply, with the first
-  `expires_at`, even if the lease has been extended since.
+  `expires_at`, even if the lease has been extended or has ended since.
 - The server looks at the clock every second, and at each use of a lease. A lease ends once the clock
   is seen at its `expires_at`, even if it's then set back.
 - If memory is full when the server starts, a lease from before gets 503 and doesn't expire until
@@ -83,7 +78,7 @@
   403 `over_quota`. Outputs don't count against that.
 - A publisher may purchase 1,000,000,000,000 credits in all, and then gets 409 `too_many_credits`.
 - A caller may use 100,000 idempotency keys in a day, and then a new one gets 429. A request for
-  work that gets none doesn't use one, and nor does a repeat or a refusal.
+  work that gets none doesn't use one, and nor does an extension, a repeat or a refusal.
 - Revoking a publisher's token doesn't withdraw its jobs. Revoking a worker's uses an attempt of each job
   that it held, whose `last_failure` says that the lease expired. Its published outputs stand.
 - If a release that didn't end leases revoked a worker, those run out, unless it's revoked again.

@@ -131,9 +131,9 @@ last page's `next`.
 
 **Repeating a request is safe.** A submission, an upload, a top-up, a dispute or a ruling gets 201 the
 first time, and 200 with no further effect however much later it's repeated. So does an extension, for
-as long as its lease is live. The same `reference` with other contents gets 409 `reference_taken`.
+as long as its lease is live, with or without an `Idempotency-Key`. The same `reference` with other contents gets 409 `reference_taken`.
 `POST /leases` takes another job each time, so send it with an `Idempotency-Key` header. For a day, a
-key that got a lease gets the same one again, and a key that made a top-up, an extension or a ruling
+key that got a lease gets the same one again, and a key that made a top-up or a ruling
 gets the same 201. A key that got 204 is still unused.
 
 ## What's proved, and what isn't

@@ -265,3 +265,18 @@ test "an extension that repeats its key isn't confirmed once another worker has 
     expect is_over(extend(keyed, cast.lease))
   })
 }
+
+test "an extension ignores its key, even an odd one or one that another request used"
+    with scenarios {
+  with_lease(cast => {
+    keyed = with_key(cast.wes, each("used", "", "é \"", "k".repeat(2_000)))
+    expect submit(cast.ann, "poems", book(1)).status() == 201
+    second = ask_for_job(with_key(cast.wes, "used")).text_at("id")
+    for lease in [cast.lease, second] {
+      for status in [201, 200] { expect extend(keyed, lease).status() == status }
+    }
+
+    cast.wait_until(60m)
+    expect is_over(extend(keyed, cast.lease))
+  })
+}

@@ -88,10 +88,11 @@ fn offer_job(edit state: State, edit tx: Tx, real_time: MonotonicTime) -> LeaseV
 }
 
 fn extend_lease(worker: Worker, request: Request, id: Str) -> Response {
+  // A key would get its first reply again, though the lease may have ended since.
+  caller = rules.caller(worker.caller).ignore_idempotency_key()
   using_lease(worker, id, () => {
-    database.write(request, worker.caller, (state, tx) => {
+    database.write(request, caller, (state, tx) => {
       (held, is_new) = state.extend_lease(tx, id, Clock.monotonic())
-      if not is_new { tx.rollback() }  // so that a repeat doesn't use up an idempotency key
       http.json_of(if is_new { 201 } else { 200 }, view(held))
     })
   })
