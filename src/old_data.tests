@@ -173,3 +173,16 @@ test "a key that an earlier release kept for an extension changes no answer" wit
     expect is_refusal(extend(keyed, lease), 409, "lease_over")
   })
 }
+
+test "an output that's now too large stands, and is refused as that once it's withdrawn"
+    with scenarios {
+  with_redone_data(cast => {
+    job = submit(cast.ann, "large", "m").text_at("id")
+    expect download(cast.ann, job).body == large_output()
+    expect upload(cast.wes, "066476b0ec88d0b788725c1930dc1c16", large_output()).status() == 200
+
+    _ = take_lease(cast.will)  // "withdrawn" is ahead of it.
+    expect rule(dispute(cast.ann, job, "m").text_at("id"), "redo").status() == 201
+    expect is_refusal(upload(cast.will, take_lease(cast.will), large_output()), 413, "too_large")
+  })
+}
