@@ -335,6 +335,15 @@ pub State is saved_state.Stored {
     )
     proved require kept_published_once
 
+    outputs_fit = outputs.all_changes(before.outputs, (id, _, file) => {
+      size = file?.blob.size else return true
+      jobs.get(id) is some(job) and size <= 100_000 + 20_000 * job.estimate and size <= 16_777_216
+    })
+
+    kept_outputs_fit =
+      tx.keeps_rule("an output's size is limited by its job's estimate", outputs_fit)
+    proved require kept_outputs_fit
+
     withdrawals_hold = outputs.all_changes(before.outputs, (id, _, file) => {
       not before.is_withdrawn_output(id, file?.sha256 else return true)
     })

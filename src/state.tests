@@ -270,6 +270,19 @@ test "an output is published under the caller's live lease, and only a ruling wi
   }
 }
 
+test "an output's size is limited by its job's estimate" {
+  (size, broken) =
+    each((160_000, ""), (160_001, "an output's size is limited by its job's estimate"))
+  file = attachments.fake_file("a".repeat(size))
+  expect broken_rule(with_lease(), tx_of("wes"), state => {
+    deliver(edit state)
+    state.outputs.put(state.job_id(), file)
+    edit_job(edit state, job => if edit job.stage is :done(delivery) {
+      delivery.output_sha256 = file.sha256
+    })
+  }) == broken
+}
+
 test "a done job can't be queued again" {
   expect broken_rule(with_output(), tx_of("wes"), state => {
     requeue(edit state)
