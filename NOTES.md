@@ -28,6 +28,7 @@
 15. Extending a lease uses no attempt, and moves none of a publisher's credits.
 16. Once a worker's token is revoked, no lease that it held then can publish or be extended.
 17. An output that was withdrawn is never published again for that job.
+18. A new output never has more bytes than its job's estimate allows.
 
 ## Other rules that a user would notice
 - A lease is over at the instant of `expires_at`. An upload has to be received, examined and accepted
@@ -54,7 +55,11 @@
 - The administrator's list of jobs goes by the clock, so it's out of order if that was set back. A
   publisher's own list is always in the order of submission, and disputes in the order of opening.
 - A manuscript's download that began under a live lease goes on after the lease has ended.
-- An upload that's refused with 400, 415 or 422 doesn't end the lease or use an attempt.
+- An upload that's refused with 400, 413, 415 or 422 stores nothing, and doesn't end the lease or use an
+  attempt. The document is checked first, then the lease, then the size that its job allows, and last
+  whether it was withdrawn.
+- An output that an earlier release accepted stands, and repeating its upload gets 200, even if it
+  would now be refused as too large or withdrawn.
 - Once a lease has published, the same bytes get their receipt again even after `expires_at`. Other
   bytes get 409 `lease_over`, and so does a repeated report of failure.
 - A job from when invisible pages counted keeps its estimate and its charge, and a repeat of its

@@ -42,6 +42,8 @@ Once it's listening, this takes a job from start to finish:
 - **The estimate** is one credit for each 2,000 bytes, or part of that, of each of the manuscript's
   other pages. All of such a page's bytes count.
 - **The charge** is one credit for each page of the output, up to the estimate. Further pages are free.
+- **An output's size** may be 100,000 bytes, plus 20,000 for each credit of its job's estimate, and never
+  more than 16 MiB. That goes for a redo too. A larger one gets 413 `too_large`.
 - **A lease** starts with 10 minutes. It ends when the server's clock reaches its `expires_at`, or when
   its length has passed in real time, whichever is first. Once it has been refused as over, it stays over.
 - **An extension** makes a lease last 60 minutes from when it was given. Its worker has to ask before it

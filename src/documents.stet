@@ -17,12 +17,14 @@ pub type Pages = Int where 1 <= it <= max_bytes
 // can't be mistaken for a count.
 pub type Examined {
   pub readonly sha256: Text,
+  pub readonly size: Size,  // in bytes
   pub readonly pages: Pages,
   pub readonly estimate: Pages,  // of its length once it's converted
 }
 
 // Blank pages don't count, so a final form feed or a run of them costs nothing.
 pub fn examine(bytes: [u8]) -> Examined {
+  claim if succeeds { result.size == bytes.size }
   claim if succeeds {
     result.pages == bytes.split(0x0c).list().count(page => has_ink(page))
   }
@@ -63,7 +65,7 @@ pub fn examine(bytes: [u8]) -> Examined {
     fail error.new(422, "The document has only blank pages.", code: "no_pages")
   }
 
-  Examined { sha256: hash(bytes), pages, estimate }
+  Examined { sha256: hash(bytes), size: bytes.size, pages, estimate }
 }
 
 pub fn hash(bytes: [u8]) -> Text { codec.hex(sha256.sha256(bytes)) }

@@ -80,6 +80,9 @@ pub fn Job.charged(self) -> Int {
 // Whether the worker may never have this job again.
 pub fn Job.bars(self, worker: Str) -> Bool { @redo is some(redo) and redo.barred.has(worker) }
 
+// Outputs are kept for good, so the disk that one may take goes by what was set aside for it.
+pub fn Job.max_output_bytes(self) -> Int { min(100_000 + 20_000 * @estimate, documents.max_bytes) }
+
 // Returns the lease with this id, if it gives `worker` the right to work on the job at this time.
 pub fn Job.live_lease(self, lease_id: Str, worker: Str, now: Moment) -> Lease? {
   :leased(lease) = @stage else return none

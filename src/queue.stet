@@ -290,6 +290,11 @@ pub fn State.earlier_delivery(
 
 // Fails if the job mustn't have this output, whoever sends it.
 fn State.check_output(self, held: Held, output: Examined) {
+  limit = held.job.max_output_bytes()
+  if output.size > limit {
+    fail error.new(413, "This job's output may have {limit} bytes at most.", code: "too_large")
+  }
+
   if @is_withdrawn_output(held.job_id, output.sha256) {
     fail error.new(422, "That output was withdrawn from the job.", code: "withdrawn_output")
   }
@@ -317,7 +322,7 @@ pub fn State.deliver(
   take file: File,
   real_time: MonotonicTime,
 ) -> Delivery {
-  require file.sha256 == output.sha256
+  require file.sha256 == output.sha256, file.blob.size == output.size
 
   claim succeeds == (old self).may_publish(lease_id, tx.user_id, output, tx.now, real_time)
   claim if succeeds {
@@ -416,7 +421,7 @@ pub spec fn State.is_live(
     and real_time < timer.deadline
 }
 
-// Whether the lease is live, and the output was never withdrawn from its job.
+// Whether the lease is live, and the output fits its job and was never withdrawn from it.
 pub spec fn State.may_publish(
   self,
   lease_id: Str,
@@ -427,6 +432,8 @@ pub spec fn State.may_publish(
 ) -> Bool {
   @is_live(lease_id, worker, now, real_time)
     and @grants.row(lease_id) is some(grant)
+    and @jobs.row(grant.job_id) is some(job)
+    and output.size <= min(100_000 + 20_000 * job.estimate, 16_777_216)
     and not @has_withdrawn(grant.job_id, output.sha256)
 }
 
