@@ -110,8 +110,10 @@ pub fn State.maker_of(self, delivery: Delivery) -> Text {
 // Whether this worker published these bytes under this lease, and a ruling has withdrawn them.
 pub fn State.was_withdrawn(self, lease_id: Str, worker: Str, sha256: Str) -> Bool {
   (job_id, _) = @granted_job(lease_id, worker) catch _ { return false }
-  @withdrawn_from(job_id).any(delivery => {
-    delivery.lease_id == lease_id and delivery.output_sha256 == sha256
+  @disputes_of(job_id).any(dispute => {
+    dispute.withdrew_output()
+      and dispute.delivery.lease_id == lease_id
+      and dispute.delivery.output_sha256 == sha256
   })
 }
 
@@ -119,14 +121,16 @@ pub fn State.was_withdrawn(self, lease_id: Str, worker: Str, sha256: Str) -> Boo
 fn State.is_withdrawn_output(self, job_id: Str, sha256: Str) -> Bool {
   claim result == @has_withdrawn(job_id, sha256)
 
-  @withdrawn_from(job_id).any(delivery => delivery.output_sha256 == sha256)
-}
-
-fn State.withdrawn_from(self, job_id: Str) -> List<Delivery> {
-  @disputes.all_by(it => it.attempt).under(job_id).values().filter_map(dispute => {
-    if dispute.ruling?.decision is some(:refund | :redo) { dispute.delivery } else { none }
+  @disputes_of(job_id).any(dispute => {
+    dispute.withdrew_output() and dispute.delivery.output_sha256 == sha256
   })
 }
+
+fn State.disputes_of(self, job_id: Str) -> List<Dispute> {
+  @disputes.all_by(it => it.attempt).under(job_id).values()
+}
+
+fn Dispute.withdrew_output(self) -> Bool { @ruling?.decision is some(:refund | :redo) }
 
 pub data Evidence { manuscript: File, output: File }
 
