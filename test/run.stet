@@ -1,8 +1,9 @@
-// A check of the built server, for what a simulation can't show: real sockets and files, and the
-// largest documents.
+// A check of the built server, for what a simulation can't show: real sockets and files, the
+// largest documents, and a revocation of thousands of leases.
 import exec
 import json { Json }
 import settings
+import tasks
 import web
 
 const admin_token = "the-administrators-token"
@@ -11,6 +12,8 @@ const largest = 16 << 20
 data Account is Json { id: Text, token: Text }
 data Created is Json { id: Text }
 data Lease is Json { id: Text, expires_at: Moment }
+data Job is Json { status: Text }
+data JobPage is Json { items: List<Job>, next: Text? }
 data Balance is Json { available: Int, reserved: Int, spent: Int }
 
 // Starts the server, and waits until it says that it's ready.
@@ -40,6 +43,40 @@ fn with_text(method: Str, text: Str) -> web.Request {
 fn check_balance(publisher: web.Client, expected: Balance) {
   found = publisher.get_json<Balance>("/balance")
   if found != expected { panic("the balance is {found}, and should be {expected}") }
+}
+
+fn check_status(by: web.Client, path: Url, request: web.Request, expected: Int) {
+  status = by.send(path, request).status() else 0
+  if status != expected { panic("the status is {status}, and should be {expected}") }
+}
+
+fn count_jobs(publisher: web.Client, status: Str) -> Int {
+  var count = 0, from = ""
+  loop {
+    page = publisher.get_json<JobPage>("/jobs?limit=200&from={from}")
+    count += page.items.count(job => job.status == status)
+    from = page.next else return count
+  }
+}
+
+// A worker takes 20,000 jobs of one credit, and is revoked.
+fn check_revocation(admin: web.Client, publisher: web.Client) {
+  account = admin.post_json<Account>("/admin/accounts", `{"name":"greedy","role":"worker"}`)
+  worker = client(account.token)
+  leases = tasks.map_index(20_000, max_tasks: 32, i => {
+    _ = publisher.request("/jobs?reference=small{i}", with_text("POST", "m"))
+    worker.post("/leases", :empty).parse_json<Created>()
+  })
+
+  too_large = with_text("PUT", "a".repeat(largest))
+  check_status(worker, "/leases/{leases[0].id}/output", too_large, 413)
+  check_status(admin, "/admin/accounts/{account.id}/token", web.Request { method: "DELETE" }, 204)
+  for _ in 0..60 {
+    if count_jobs(publisher, "queued") == leases.size { return }
+    _ = tasks.sleep(1s)
+  }
+
+  panic("a revoked worker's jobs weren't queued again")
 }
 
 fn main() {
@@ -112,7 +149,9 @@ fn main() {
     panic("the redo's manuscript changed")
   }
 
+  check_status(other, "/leases/{redo.id}/output", with_text("PUT", output), 422)
   _ = other.request("/leases/{redo.id}/output", with_text("PUT", "c".repeat(largest)))
   check_balance(publisher, Balance { available: 8_999_999, reserved: 0, spent: 1 })
+  check_revocation(admin, publisher)
   if exec.stop(server, :term, 10s) is not :exited(0) { panic("the server didn't stop cleanly") }
 }
