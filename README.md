@@ -68,7 +68,7 @@ Once it's listening, this takes a job from start to finish:
 - **A full disk saves only so many expiries.** They use the store's reserve of about 1 MB, which
   revoking a token also needs. Of 5,000 at once, about 3,700 were saved. The other leases are over too,
   but their jobs aren't retried or failed until there's room. A revocation ends any number of leases
-  there, and frees 100 of their jobs. The rest wait for room, or for their leases' time to be up.
+  there, and frees up to 100 of their jobs. The rest wait for room, or for their time to be up.
 
 ## Disputes
 **A publisher disputes a done job's output,** at any time, by sending the manuscript again with a
@@ -133,10 +133,10 @@ last page's `next`.
 
 **Repeating a request is safe.** A submission, an upload, a top-up, a dispute or a ruling gets 201 the
 first time, and 200 with no further effect however much later it's repeated. So does an extension, for
-as long as its lease is live, with or without an `Idempotency-Key`. The same `reference` with other contents gets 409 `reference_taken`.
-`POST /leases` takes another job each time, so send it with an `Idempotency-Key` header. For a day, a
-key that got a lease gets the same one again, and a key that made a top-up or a ruling
-gets the same 201. A key that got 204 is still unused.
+as long as its lease is live, with or without an `Idempotency-Key`. The same `reference` with other
+contents gets 409 `reference_taken`. `POST /leases` takes another job each time, so send it with an
+`Idempotency-Key` header. For a day, a key that got a lease gets the same one again, and a key that made
+a top-up or a ruling gets the same 201. A key that got 204 is still unused.
 
 ## What's proved, and what isn't
 These limits apply to all of the proofs:
@@ -162,11 +162,17 @@ back, it skips 30 seconds, and if it would lose over a second on real time, it f
   the sum of top-ups, and a top-up is final. Available credits are what's left, and are never negative.
 - A done job changes only when its own publisher disputes it, or that dispute is ruled on. A dispute
   gets one ruling, which is carried out in the same change, and nothing else withdraws an output.
-- A worker never gets a job again once its output for it was withdrawn.
+- A worker never gets a job again once its output for it was withdrawn, and that output is never
+  published for the job again, going by its SHA-256.
+- A new output's file has at most 100,000 bytes, plus 20,000 for each credit of its job's estimate, and
+  at most 16 MiB.
 - Only a queued job is leased, for 10 minutes, under an id that was never used before. Until that
   lease has ended, nobody but its worker changes the job.
-- A lease ends only when its time is up, or on a request from its own worker. While the server runs, it
-  then stays over, and nothing but an extension adds to its time.
+- A lease ends only when its time is up, on a request from its own worker, or when that worker is
+  revoked. While the server runs, it then stays over, and nothing but an extension adds to its time.
+- Once a worker's token is revoked, no lease that it held then can publish or be extended, even with a
+  new token or after a restart. Replacing a token ends no lease. This leaves out revocations by earlier
+  releases.
 - A lease is extended once at most, by its own worker. That adds 50 minutes, by the clock and in real
   time, and changes neither the job's attempts nor its credits.
 - A lease publishes one output at most, from its own worker. It can't publish or be extended once the
@@ -174,7 +180,8 @@ back, it skips 30 seconds, and if it would lose over a second on real time, it f
 - Each lease is one attempt. A job gets three at most, as does each redo, and fails only when the third
   ends with no output.
 - A worker gets a job again only if every worker with a token has had a lease on it, or it has been
-  ready for an hour.
+  ready for an hour and every active one has. A worker is active just for two hours after each lease,
+  by the queue's clock. Leases from earlier releases don't count for that.
 - A new job or a redo is ready at once, and stays so if the server's clock is set back. A retry is ready
   30 seconds after its last attempt's end was saved.
 - A job that's unfinished or has an open dispute has the manuscript that was submitted, going by its
@@ -197,14 +204,18 @@ it can still be refused for a full or failing disk, full memory, a quota or its 
 - A new lease is live for 10 minutes, by the clock and in real time, unless it's ended or extended. After
   a restart, a lease has what the clock leaves it, up to 10 real minutes, or 60 if it's extended.
 - An extension is accepted just when its lease is live, and a repeat changes nothing. However often its
-  worker asks, a lease isn't live an hour after it was given, by the clock or in real time.
-- An output that can be counted is accepted just when its lease is live, and never lowers anyone's
-  available credits. Any other upload publishes and charges nothing. It gets a receipt just if that
-  worker published the same bytes under that lease, and they haven't been withdrawn.
+  worker asks, a lease isn't live an hour after it was given, by the clock or in real time. That an
+  idempotency key makes no difference is only tested.
+- An output that can be counted is accepted just when its lease is live, it's within its job's size and
+  it was never withdrawn from that job. It never lowers anyone's available credits. Any other upload
+  publishes and charges nothing. It gets a receipt just if that worker published the same bytes under
+  that lease, and they haven't been withdrawn. Which error each refusal gets is only tested, as is that
+  a 413 or a 422 leaves the lease live.
 - Ending a lease that was refused makes it over for good. That a route does so before it answers
   `lease_over`, and never to a lease that's live or whose extension is being saved, is only tested.
-- Giving up a live lease queues its job again or fails it, and so does ending an expired one. That
-  expired leases are found, and on time, is only tested.
+- Revoking a worker's token leaves none of its leases live. Giving up a live lease queues its job again
+  or fails it, and so does ending an expired or revoked one. That those are found, and on time, is only
+  tested, as is revoking on a full disk.
 - A dispute is accepted just when its publisher sends a done job's manuscript and `attempts`, and that
   attempt was never disputed. A repeat finds the earlier dispute, and changes nothing. Which error each
   refusal gets is only tested.
@@ -226,8 +237,9 @@ it can still be refused for a full or failing disk, full memory, a quota or its 
 rules on a dispute, only a publisher submits and at their own expense, only a worker takes a lease, a
 publisher uses a reference for one job, and a stored document is the one that was counted.
 
-**Only tested:** sign-in and revocation, which role may call each route, the replies to repeats, the
-administrator's lists, that a publisher isn't shown an output's worker, and the quotas, which the tests
-fill at a small size. The tests include requests that race, crashes and disk faults, settings of the
-clock, data from three earlier releases, a plain model of the rules, scenes that compare all that a
-publisher is sent with and without another's data, and the largest documents on the built server.
+**Only tested:** sign-in and the refusal of old tokens, which role may call each route, the replies to
+repeats, the administrator's lists, that a publisher isn't shown an output's worker, and the quotas,
+which the tests fill at a small size. The tests include requests that race, crashes and disk faults,
+settings of the clock, data from four earlier releases, a plain model of the rules, scenes that compare
+all that a publisher is sent with and without another's data, and on the built server, the largest
+documents and a revocation of 20,000 leases.
