@@ -1,5 +1,6 @@
 // Helpers for scenes, which run the real server on a simulated network, disk and clock.
 import json
+import time
 import server/scenarios { Reply, TestClient, as_user, checkpoint }
 
 const admin_token = "the-administrators-token"
@@ -41,6 +42,8 @@ pub fn is_refusal(reply: Reply, status: Int, code: Str) -> Bool {
   reply.status() == status and reply.text_at("error") == code
 }
 
+pub fn is_over(reply: Reply) -> Bool { is_refusal(reply, 409, "lease_over") }
+
 pub fn top_up(by: TestClient, publisher: Str, reference: Str, credits: Int) -> Reply {
   payment = json.object().put("reference", reference).put("credits", credits).finish()
   by.post("/admin/accounts/{publisher}/top-ups", payment)
@@ -73,6 +76,10 @@ pub fn ask_for_job(worker: User) -> Reply { worker.client.post("/leases", "") }
 
 // Takes a job that has to be ready, and returns the lease's id.
 pub fn take_lease(worker: User) -> Text { ask_for_job(worker).text_at("id") }
+
+pub fn expiry(lease: Reply) -> Moment {
+  time.parse(lease.text_at("expires_at")) else panic("it isn't a time")
+}
 
 pub fn extend(worker: User, lease: Str) -> Reply {
   worker.client.post("/leases/{lease}/extension", "")

@@ -1,30 +1,26 @@
 // Scenes in which an output is disputed, and the dispute is judged.
 import tasks
 import server/scenarios { Reply, count_files_containing, kill, move_clock, start, wait }
+import ./cast { Cast, with_lease }
 import ./clients {
-  User, admin, ask_for_job, give_up, balance, book, dispute, dots, download, is_refusal,
-  new_publisher, new_user, rule, server_settings, show_job, submit, take_lease, upload,
+  User, admin, ask_for_job, balance, book, dispute, dots, download, give_up, is_refusal,
+  new_publisher, new_user, rule, show_job, submit, take_lease, upload,
 }
-import ./main
 
-// Ann bought 100 credits, and submitted 10 pages. Under `lease`, Wes published 8 pages of dots.
-data Cast { ann: User, wes: User, will: User, job: Text, lease: Text }
-
+// Ann bought 100 credits, and submitted 10 pages. Under his lease, Wes published 8 pages of dots.
 fn with_junk(scene: fn(Cast)) {
-  scenarios.run(main.main, settings: server_settings, () => {
-    (ann, wes) = (new_publisher("ann", 100), new_user("wes", "worker"))
-    job = submit(ann, "novel", book(10)).text_at("id")
-    lease = take_lease(wes)
-    expect upload(wes, lease, dots(8)).status() == 201 and balance(ann) == (92, 0, 8)
-    scene(Cast { ann, wes, will: new_user("will", "worker"), job, lease })
+  with_lease(cast => {
+    expect upload(cast.wes, cast.lease(), dots(8)).status() == 201
+      and balance(cast.ann) == (92, 0, 8)
+    scene(cast)
   })
 }
 
 fn Cast.dispute(self, attempt: Int = 1, reason: Str = "only dots") -> Reply {
-  dispute(@ann, @job, book(10), attempt, reason)
+  dispute(@ann, @job(), book(10), attempt, reason)
 }
 
-fn Cast.shown(self) -> Reply { show_job(@ann, @job) }
+fn Cast.shown(self) -> Reply { show_job(@ann, @job()) }
 
 // Follows `next` to the end of the administrator's list.
 fn listed_ids(query: Str) -> List<Text> {
@@ -50,24 +46,24 @@ test "a dispute shows on its job and stores the manuscript, and changes nothing 
     expect opened.body
       == `{"id":"ID","job":"JOB","attempt":1,"reason":"only dots","decision":null,"note":null}`
         .replace("ID", opened.text_at("id"))
-        .replace("JOB", cast.job)
+        .replace("JOB", cast.job())
 
     after = before.body.replace(`"dispute":null`, `"dispute":` + opened.body)
     expect cast.shown().body == after and submit(cast.ann, "novel", book(10)).body == after
     expect cast.ann.client.get("/jobs").json_at("items.0") == after
     expect admin().get("/admin/jobs").json_at("items.0") == after
-    expect balance(cast.ann) == (92, 0, 8) and download(cast.ann, cast.job).body == dots(8)
-    expect upload(cast.wes, cast.lease, dots(8)).status() == 200 and stored_manuscripts() == 1
+    expect balance(cast.ann) == (92, 0, 8) and download(cast.ann, cast.job()).body == dots(8)
+    expect upload(cast.wes, cast.lease(), dots(8)).status() == 200 and stored_manuscripts() == 1
   })
 }
 
 test "a dispute needs the job's publisher, its manuscript and its output's attempt" with scenarios {
   with_junk(cast => {
-    expect is_refusal(dispute(cast.ann, cast.job, book(10) + "\n"), 422, "wrong_manuscript")
+    expect is_refusal(dispute(cast.ann, cast.job(), book(10) + "\n"), 422, "wrong_manuscript")
     for attempt in [2, 0, -1] { expect is_refusal(cast.dispute(attempt), 409, "not_done") }
-    expect dispute(new_publisher("bo", 1), cast.job, book(10)).status() == 404
+    expect dispute(new_publisher("bo", 1), cast.job(), book(10)).status() == 404
     for other in [cast.wes, User { id: "root", client: admin() }] {
-      expect dispute(other, cast.job, book(10)).status() == 403
+      expect dispute(other, cast.job(), book(10)).status() == 403
     }
 
     second = submit(cast.ann, "poems", book(2)).text_at("id")
@@ -82,9 +78,9 @@ test "the owner is checked before the manuscript, and that before the attempt an
     with scenarios {
   with_junk(cast => {
     expect cast.dispute().status() == 201
-    expect dispute(new_publisher("bo", 1), cast.job, "other").status() == 404
+    expect dispute(new_publisher("bo", 1), cast.job(), "other").status() == 404
     for query in ["attempt=1&reason=only+dots", "attempt=1&reason=really", "attempt=2&reason=a"] {
-      path = "/jobs/{cast.job}/disputes?{query}"
+      path = "/jobs/{cast.job()}/disputes?{query}"
       for refused in [
         cast.ann.client.post(path, "other", :text),
         cast.ann.client.post(path, "", :text),
@@ -101,7 +97,7 @@ test "the owner is checked before the manuscript, and that before the attempt an
 test "a malformed dispute is refused" with scenarios {
   with_junk(cast => {
     for query in ["attempt=1", "reason=a", "attempt=one&reason=a", "attempt=&reason=a"] {
-      path = "/jobs/{cast.job}/disputes?{query}"
+      path = "/jobs/{cast.job()}/disputes?{query}"
       expect cast.ann.client.post(path, book(10), :text).status() == 400
     }
 
@@ -111,7 +107,7 @@ test "a malformed dispute is refused" with scenarios {
       ("content-type", "multipart/form-data; boundary=b", 415),
     ] {
       ann = User { ..cast.ann, client: cast.ann.client.with_header(header, value) }
-      expect dispute(ann, cast.job, book(10)).status() == status
+      expect dispute(ann, cast.job(), book(10)).status() == status
     }
 
     longest = "é".repeat(500)
@@ -185,12 +181,12 @@ test "a rejected dispute leaves the output and the charge, and can't be opened a
     }
 
     expect cast.shown().text_at("status") == "done" and stored_manuscripts() == 0
-    expect balance(cast.ann) == (92, 0, 8) and download(cast.ann, cast.job).body == dots(8)
+    expect balance(cast.ann) == (92, 0, 8) and download(cast.ann, cast.job()).body == dots(8)
 
     again = cast.dispute()
     expect again.status() == 200 and again.body == ruled.body
     expect is_refusal(cast.dispute(reason: "really"), 409, "already_disputed")
-    expect upload(cast.wes, cast.lease, dots(8)).status() == 200 and stored_manuscripts() == 0
+    expect upload(cast.wes, cast.lease(), dots(8)).status() == 200 and stored_manuscripts() == 0
   })
 }
 
@@ -205,8 +201,8 @@ test "a refund withdraws the output, and gives the charge back once" with scenar
     expect job.text_at("status") == "refunded" and job.int_at("charged") == 0
     expect job.json_at("verified_pages") == "null" and balance(cast.ann) == (100, 0, 0)
     expect cast.ann.client.get("/balance").int_at("purchased") == 100
-    expect is_refusal(download(cast.ann, cast.job), 409, "not_done")
-    expect is_refusal(upload(cast.wes, cast.lease, dots(8)), 409, "lease_over")
+    expect is_refusal(download(cast.ann, cast.job()), 409, "not_done")
+    expect is_refusal(upload(cast.wes, cast.lease(), dots(8)), 409, "lease_over")
     expect count_files_containing(dots(8)) == 0 and stored_manuscripts() == 0
 
     move_clock(48h)
@@ -237,7 +233,7 @@ test "a download at the moment of a refund gets the whole document, or its refus
   with_junk(cast => {
     id = cast.dispute().text_at("id")
     (client, path, document, code) = each(
-      (cast.ann.client, "/jobs/{cast.job}/output", dots(8), "not_done"),
+      (cast.ann.client, "/jobs/{cast.job()}/output", dots(8), "not_done"),
       (admin(), "/admin/disputes/{id}/output", dots(8), "dispute_closed"),
       (admin(), "/admin/disputes/{id}/manuscript", book(10), "dispute_closed"),
     )
@@ -262,22 +258,22 @@ test "a redo takes its turn in the queue, reserves nothing and is never charged"
     queued = cast.shown()
     expect queued.text_at("status") == "queued" and queued.json_at("verified_pages") == "null"
     expect queued.int_at("reserved") == 0 and queued.int_at("charged") == 8
-    expect is_refusal(download(cast.ann, cast.job), 409, "not_done")
+    expect is_refusal(download(cast.ann, cast.job()), 409, "not_done")
     expect balance(cast.ann) == (0, 92, 8) and count_files_containing(dots(8)) == 0
 
     kill()
     start([])
     expect ask_for_job(cast.will).text_at("job") == second
     lease = ask_for_job(cast.will)
-    expect lease.text_at("job") == cast.job and lease.int_at("attempt") == 2
-    expect is_refusal(upload(cast.wes, cast.lease, dots(8)), 409, "lease_over")
+    expect lease.text_at("job") == cast.job() and lease.int_at("attempt") == 2
+    expect is_refusal(upload(cast.wes, cast.lease(), dots(8)), 409, "lease_over")
     expect cast.will.client.get("/leases/{lease.text_at("id")}/manuscript").body == book(10)
     expect upload(cast.will, lease.text_at("id"), book(10, "better")).status() == 201
 
     done = cast.shown()
     expect done.text_at("status") == "done" and done.int_at("verified_pages") == 10
     expect done.int_at("charged") == 8 and balance(cast.ann) == (0, 92, 8)
-    expect download(cast.ann, cast.job).body == book(10, "better") and stored_manuscripts() == 0
+    expect download(cast.ann, cast.job()).body == book(10, "better") and stored_manuscripts() == 0
   })
 }
 
@@ -379,7 +375,7 @@ test "no output that was withdrawn from a job is published for it again" with sc
     job = cast.shown()
     expect job.text_at("status") == "leased" and job.int_at("attempts") == 2
     expect balance(cast.ann) == (92, 0, 8) and count_files_containing(dots(8)) == 0
-    expect is_refusal(upload(cast.wes, cast.lease, dots(8)), 409, "lease_over")
+    expect is_refusal(upload(cast.wes, cast.lease(), dots(8)), 409, "lease_over")
     expect upload(cast.will, second, book(6)).status() == 201 and balance(cast.ann) == (94, 0, 6)
 
     wyn = new_user("wyn", "worker")

@@ -2,38 +2,20 @@
 import tasks
 import time
 import server/scenarios { Reply, kill, move_clock, set_disk_fault, start, wait }
+import ./cast { Cast, with_lease }
 import ./clients {
-  User, admin, ask_for_job, balance, book, dispute, extend, fetch, give_up, is_refusal,
-  new_publisher, new_user, rule, server_settings, server_time, show_job, submit, upload, with_key,
-}
-import ./main
-
-// Ann bought 100 credits, and submitted 10 pages. Wes has just been given `lease`.
-data Cast { ann: User, wes: User, will: User, job: Text, lease: Text, given_at: Moment }
-
-fn with_lease(scene: fn(Cast)) {
-  scenarios.run(main.main, settings: server_settings, () => {
-    (ann, wes, will) =
-      (new_publisher("ann", 100), new_user("wes", "worker"), new_user("will", "worker"))
-    job = submit(ann, "novel", book(10)).text_at("id")
-    given = ask_for_job(wes)
-    expect balance(ann) == (90, 10, 0)
-    scene(Cast { ann, wes, will, job, lease: given.text_at("id"), given_at: expiry(given) - 10m })
-  })
+  User, admin, ask_for_job, balance, book, dispute, expiry, extend, fetch, give_up, is_over, rule,
+  server_time, show_job, submit, upload, with_key,
 }
 
-fn expiry(lease: Reply) -> Moment {
-  time.parse(lease.text_at("expires_at")) else panic("it isn't a time")
-}
+fn Cast.given_at(self) -> Moment { @leases[0].given_at }
 
 // Waits until the clock says that it's this long since Wes's lease was given.
-fn Cast.wait_until(self, age: Duration) { wait(@given_at + age - server_time()) }
+fn Cast.wait_until(self, age: Duration) { wait(@given_at() + age - server_time()) }
 
-fn Cast.extend(self) -> Reply { extend(@wes, @lease) }
+fn Cast.extend(self) -> Reply { extend(@wes, @lease()) }
 
-fn Cast.publish(self) -> Reply { upload(@wes, @lease, book(8)) }
-
-fn is_over(reply: Reply) -> Bool { is_refusal(reply, 409, "lease_over") }
+fn Cast.publish(self) -> Reply { upload(@wes, @lease(), book(8)) }
 
 test "an extended lease keeps its job for an hour, and costs no attempt or credit" with scenarios {
   with_lease(cast => {
@@ -42,15 +24,15 @@ test "an extended lease keeps its job for an hour, and costs no attempt or credi
     expect extended.status() == 201
     expect extended.body
       == `{"id":"ID","job":"JOB","attempt":1,"estimated_pages":10,"expires_at":"TIME"}`
-        .replace("ID", cast.lease)
-        .replace("JOB", cast.job)
-        .replace("TIME", time.format(cast.given_at + 1h))
+        .replace("ID", cast.lease())
+        .replace("JOB", cast.job())
+        .replace("TIME", time.format(cast.given_at() + 1h))
 
     cast.wait_until(30m)
     expect ask_for_job(cast.will).status() == 204
-    job = show_job(cast.ann, cast.job)
+    job = show_job(cast.ann, cast.job())
     expect job.text_at("status") == "leased" and job.int_at("attempts") == 1
-    expect balance(cast.ann) == (90, 10, 0) and fetch(cast.wes, cast.lease).body == book(10)
+    expect balance(cast.ann) == (90, 10, 0) and fetch(cast.wes, cast.lease()).body == book(10)
 
     cast.wait_until(59m)
     expect cast.publish().status() == 201 and balance(cast.ann) == (92, 0, 8)
@@ -66,7 +48,7 @@ test "asking again, at once or later, adds no time, and the next lease has 10 mi
     expect replies.map(reply => reply.status()).sorted() == [200, 201]
     cast.wait_until(55m)
     again = cast.extend()
-    expect again.status() == 200 and expiry(again) == cast.given_at + 1h
+    expect again.status() == 200 and expiry(again) == cast.given_at() + 1h
     expect replies.all(reply => reply.body == again.body)
 
     cast.wait_until(60m)
@@ -74,7 +56,7 @@ test "asking again, at once or later, adds no time, and the next lease has 10 mi
     cast.wait_until(61m)
     next = ask_for_job(cast.will)
     expect next.int_at("attempt") == 2
-    expect cast.given_at + 71m <= expiry(next) <= server_time() + 10m
+    expect cast.given_at() + 71m <= expiry(next) <= server_time() + 10m
     cast.wait_until(71m + 1s)
     expect is_over(fetch(cast.will, next.text_at("id")))
   })
@@ -85,16 +67,16 @@ test "of several extensions at once, just one adds time" with scenarios {
   with_lease(cast => {
     replies = simulate(only: [], () => tasks.map_index(3, _ => cast.extend()))
     expect replies.map(reply => reply.status()).sorted() == [200, 200, 201]
-    expect replies.all(reply => expiry(reply) == cast.given_at + 1h)
+    expect replies.all(reply => expiry(reply) == cast.given_at() + 1h)
   })
 }
 
 test "nobody but its worker extends a lease" with scenarios {
   with_lease(cast => {
     cast.wait_until(1m)
-    expect extend(cast.will, cast.lease).status() == 404
-    expect extend(cast.ann, cast.lease).status() == 403
-    expect extend(User { id: "root", client: admin() }, cast.lease).status() == 403
+    expect extend(cast.will, cast.lease()).status() == 404
+    expect extend(cast.ann, cast.lease()).status() == 403
+    expect extend(User { id: "root", client: admin() }, cast.lease()).status() == 403
     expect extend(cast.wes, "made-up").status() == 404
     cast.wait_until(10m)
     expect is_over(cast.publish())
@@ -105,7 +87,7 @@ test "a lease that was given up can't be extended, though the next one can" with
   with_lease(cast => {
     if each(false, true) { expect cast.extend().status() == 201 }
     cast.wait_until(2m)
-    expect give_up(cast.wes, cast.lease).status() == 204 and is_over(cast.extend())
+    expect give_up(cast.wes, cast.lease()).status() == 204 and is_over(cast.extend())
     cast.wait_until(3m)
     next = ask_for_job(cast.will)
     cast.wait_until(4m)
@@ -119,7 +101,7 @@ test "a lease that was given up can't be extended, though the next one can" with
 test "an expired lease can't be extended, even if nobody has taken over" with scenarios {
   with_lease(cast => {
     match each("just now", "a while ago", "only in real time") {
-      "just now" => move_clock(cast.given_at + 10m - server_time())
+      "just now" => move_clock(cast.given_at() + 10m - server_time())
       "a while ago" => cast.wait_until(15m)
       else => {
         move_clock(-2h)
@@ -128,14 +110,14 @@ test "an expired lease can't be extended, even if nobody has taken over" with sc
     }
 
     expect is_over(cast.extend())
-    move_clock(cast.given_at + 1m - server_time())
+    move_clock(cast.given_at() + 1m - server_time())
     expect is_over(cast.extend()) and is_over(cast.publish()) and balance(cast.ann) == (90, 10, 0)
   })
 }
 
 test "a job fails after three extended attempts, and its leases are then over" with scenarios {
   with_lease(cast => {
-    var leases: List<(User, Text)> = [(cast.wes, cast.lease)]
+    var leases: List<(User, Text)> = [(cast.wes, cast.lease())]
     for attempt in 1..=3 {
       (worker, lease) = leases[attempt - 1]
       expect extend(worker, lease).int_at("attempt") == attempt
@@ -146,7 +128,7 @@ test "a job fails after three extended attempts, and its leases are then over" w
       }
     }
 
-    expect show_job(cast.ann, cast.job).text_at("status") == "failed"
+    expect show_job(cast.ann, cast.job()).text_at("status") == "failed"
     expect balance(cast.ann) == (100, 0, 0)
     for (worker, lease) in leases { expect is_over(extend(worker, lease)) }
   })
@@ -157,10 +139,10 @@ test "an extended lease ends after 60 real minutes, though the clock was set bac
     cast.wait_until(5m)
     is_set_back_first = each(false, true)
     if is_set_back_first { move_clock(-2h) }
-    expect expiry(cast.extend()) == cast.given_at + 1h
+    expect expiry(cast.extend()) == cast.given_at() + 1h
     if not is_set_back_first { move_clock(-2h) }
     wait(54m)
-    expect fetch(cast.wes, cast.lease).status() == 200
+    expect fetch(cast.wes, cast.lease()).status() == 200
     wait(1m)
     expect is_over(cast.publish())
   })
@@ -178,7 +160,7 @@ test "after a restart, an extended lease has what the clock then leaves it, up t
     move_clock(-2h)
     expect cast.extend().status() == 200
     wait(left - 5s)
-    expect fetch(cast.wes, cast.lease).status() == 200
+    expect fetch(cast.wes, cast.lease()).status() == 200
     wait(5s)
     expect is_over(cast.publish())
   })
@@ -188,7 +170,7 @@ test "a redo's lease is extended like any other" with scenarios {
   with_lease(cast => {
     cast.wait_until(1m)
     expect cast.publish().status() == 201
-    expect rule(dispute(cast.ann, cast.job, book(10)).text_at("id"), "redo").status() == 201
+    expect rule(dispute(cast.ann, cast.job(), book(10)).text_at("id"), "redo").status() == 201
     cast.wait_until(5m)
     redo = ask_for_job(cast.will)
     cast.wait_until(6m)
@@ -212,7 +194,7 @@ test "a lease isn't ended by a request that comes while its extension is being s
       () => cast.extend(),
       () => {
         wait(2s)
-        if is_upload { cast.publish() } else { fetch(cast.wes, cast.lease) }
+        if is_upload { cast.publish() } else { fetch(cast.wes, cast.lease()) }
       },
     )
 
@@ -243,13 +225,13 @@ test "an extension that races with giving up or publishing doesn't bring the lea
     (extended, ended) = simulate(only: [], () => {
       tasks.all(
         () => cast.extend(),
-        () => if is_upload { cast.publish() } else { give_up(cast.wes, cast.lease) },
+        () => if is_upload { cast.publish() } else { give_up(cast.wes, cast.lease()) },
       )
     })
 
     expect extended.status() == 201 or is_over(extended)
     expect ended.status() == if is_upload { 201 } else { 204 }
-    expect is_over(fetch(cast.wes, cast.lease))
+    expect is_over(fetch(cast.wes, cast.lease()))
     expect balance(cast.ann) == if is_upload { (92, 0, 8) } else { (90, 10, 0) }
   })
 }
@@ -258,11 +240,11 @@ test "an extension that repeats its key isn't confirmed once another worker has 
     with scenarios {
   with_lease(cast => {
     keyed = with_key(cast.wes, "k")
-    for status in [201, 200] { expect extend(keyed, cast.lease).status() == status }
-    expect give_up(cast.wes, cast.lease).status() == 204
+    for status in [201, 200] { expect extend(keyed, cast.lease()).status() == status }
+    expect give_up(cast.wes, cast.lease()).status() == 204
     wait(1m)
     expect ask_for_job(cast.will).status() == 201
-    expect is_over(extend(keyed, cast.lease))
+    expect is_over(extend(keyed, cast.lease()))
   })
 }
 
@@ -272,11 +254,11 @@ test "an extension ignores its key, even an odd one or one that another request 
     keyed = with_key(cast.wes, each("used", "", "é \"", "k".repeat(2_000)))
     expect submit(cast.ann, "poems", book(1)).status() == 201
     second = ask_for_job(with_key(cast.wes, "used")).text_at("id")
-    for lease in [cast.lease, second] {
+    for lease in [cast.lease(), second] {
       for status in [201, 200] { expect extend(keyed, lease).status() == status }
     }
 
     cast.wait_until(60m)
-    expect is_over(extend(keyed, cast.lease))
+    expect is_over(extend(keyed, cast.lease()))
   })
 }

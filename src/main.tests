@@ -4,16 +4,15 @@ import server/access_test { Customer }
 import server/attachments
 import server/request_search
 import server/scenarios {
-  TestClient, move_clock, power_loss, start, wait, anonymous, count_writes_containing,
+  TestClient, anonymous, count_writes_containing, move_clock, power_loss, start,
 }
 import server/two_worlds
+import ./cast { with_server }
 import ./clients {
-  User, ask_for_job, book, download, extend, give_up, show_job, submit, take_lease, upload, admin,
-  balance, create_account, dispute, is_refusal, new_publisher, new_user, rule, server_settings,
-  top_up, with_key, with_token,
+  User, admin, ask_for_job, balance, book, create_account, dispute, download, extend, give_up,
+  is_refusal, new_publisher, new_user, rule, server_settings, show_job, submit, take_lease, top_up,
+  upload, with_key, with_token,
 }
-
-fn with_server(scene: fn()) { scenarios.run(main, settings: server_settings, scene) }
 
 test "only an administrator creates accounts" with scenarios {
   with_server(() => {

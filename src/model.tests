@@ -1,11 +1,11 @@
 // Compares the server with a plain model of README.md's rules, over random steps. The model keeps
 // no balances, and works each one out from the jobs.
 import server/scenarios { kill, move_clock, start, wait }
+import ./cast { with_server }
 import ./clients {
-  User, revoke, with_new_token, ask_for_job, balance, book, extend, give_up, new_publisher,
-  new_user, server_settings, dispute, rule, show_job, submit, upload,
+  User, ask_for_job, balance, book, dispute, extend, give_up, new_publisher, new_user, revoke, rule,
+  show_job, submit, upload, with_new_token,
 }
-import ./main
 
 type Who = Int where 0 <= it <= 1
 type Whose = Int where 0 <= it <= 2  // a worker
@@ -387,7 +387,7 @@ test "it agrees on which leases are extended, and when they end" (steps: List<St
 }
 
 fn play(steps: [Step]) {
-  scenarios.run(main.main, settings: server_settings, () => {
+  with_server(() => {
     var model = Model {
       publishers: ["ann", "bo"].map(name => new_publisher(name, credits)),
       workers: ["wes", "will", "wyn"].map(name => new_user(name, "worker")),

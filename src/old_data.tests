@@ -19,9 +19,10 @@
 // - Wes's 8 pages of dots for "withdrawn" were withdrawn, and it's queued to be redone.
 import time
 import server/scenarios { kill, move_clock, start, stored_rows, wait }
+import ./cast { Cast }
 import ./clients {
-  User, admin, ask_for_job, give_up, balance, is_refusal, server_settings, server_time, submit,
-  upload, with_token, book, dispute, extend, rule, dots, download, take_lease, with_key,
+  User, admin, ask_for_job, balance, book, dispute, dots, download, extend, give_up, is_refusal,
+  rule, server_settings, server_time, submit, take_lease, upload, with_key, with_token,
 }
 import ./main
 
@@ -32,8 +33,6 @@ const redone_files = embed "../test/redone_data/"
 const large_file = "blobs/f39ad8de96272c2093f553c854ec610f"
 const finished_lease = "066467931978681a7b673902402e03ae"
 const live_lease = "06646793199b904d89fcf23e0d86b93f"
-
-data Cast { ann: User, wes: User, will: User }
 
 fn sign_in_again(position: Int) -> User {
   id = admin().get("/admin/accounts").text_at("items.{position}.id")

@@ -1,12 +1,8 @@
 import tasks
 import time
 import server/scenarios { TestClient, day, wait }
-import ./clients {
-  admin, balance, book, is_refusal, new_publisher, new_user, server_settings, server_time, submit,
-}
-import ./main
-
-fn with_server(scene: fn()) { scenarios.run(main.main, settings: server_settings, scene) }
+import ./cast { with_server }
+import ./clients { admin, balance, book, is_refusal, new_publisher, new_user, server_time, submit }
 
 test "submitting reserves the estimate, if there are enough credits" with scenarios {
   with_server(() => {

@@ -1,22 +1,10 @@
 // Scenes in which a worker's token is revoked or replaced.
 import tasks
 import server/scenarios { kill, power_loss, start, wait }
+import ./cast { with_lease, with_leases }
 import ./clients {
-  User, ask_for_job, balance, book, extend, fetch, give_up, is_refusal, new_publisher, new_user,
-  revoke, server_settings, show_job, submit, take_lease, upload, with_new_token,
-}
-import ./main
-
-// Ann bought 100 credits, and submitted jobs of 10 pages. Wes has just been given `leases` on them.
-data Cast { ann: User, wes: User, will: User, jobs: List<Text>, leases: List<Text> }
-
-fn with_leases(count: Size, scene: fn(Cast)) {
-  scenarios.run(main.main, settings: server_settings, () => {
-    (ann, wes, will) =
-      (new_publisher("ann", 100), new_user("wes", "worker"), new_user("will", "worker"))
-    jobs = List.filled_by(count, i => submit(ann, "job{i}", book(10)).text_at("id"))
-    scene(Cast { ann, wes, will, jobs, leases: jobs.map(_ => take_lease(wes)) })
-  })
+  User, ask_for_job, balance, book, extend, fetch, give_up, is_refusal, revoke, show_job, submit,
+  take_lease, upload, with_new_token,
 }
 
 fn expect_over(worker: User, lease: Str) {
@@ -31,8 +19,8 @@ fn expect_over(worker: User, lease: Str) {
 }
 
 test "a revoked worker's jobs are offered again 30 seconds later" with scenarios {
-  with_leases(2, cast => {
-    expect extend(cast.wes, cast.leases[0]).status() == 201
+  with_leases(["novel", "sequel"], cast => {
+    expect extend(cast.wes, cast.lease()).status() == 201
     wait(5m)
     expect revoke(cast.wes).status() == 204
     wait(20s)
@@ -48,8 +36,8 @@ test "a revoked worker's jobs are offered again 30 seconds later" with scenarios
 }
 
 test "neither a new token nor a restart brings a revoked worker's leases back" with scenarios {
-  with_leases(2, cast => {
-    expect extend(cast.wes, cast.leases[0]).status() == 201
+  with_leases(["novel", "sequel"], cast => {
+    expect extend(cast.wes, cast.lease()).status() == 201
     wait(5m)
     expect revoke(cast.wes).status() == 204
     wes = with_new_token(cast.wes)
@@ -58,29 +46,29 @@ test "neither a new token nor a restart brings a revoked worker's leases back" w
       start([])
     }
 
-    for lease in cast.leases { expect_over(wes, lease) }
+    for lease in cast.leases { expect_over(wes, lease.id) }
     expect balance(cast.ann) == (80, 20, 0)
   })
 }
 
 test "replacing a token ends no lease, and revoking it changes no finished job" with scenarios {
-  with_leases(1, cast => {
+  with_lease(cast => {
     wes = with_new_token(cast.wes)
     wait(1m)
-    expect upload(wes, cast.leases[0], book(8)).status() == 201 and balance(cast.ann) == (92, 0, 8)
+    expect upload(wes, cast.lease(), book(8)).status() == 201 and balance(cast.ann) == (92, 0, 8)
 
-    done = show_job(cast.ann, cast.jobs[0]).body
+    done = show_job(cast.ann, cast.job()).body
     expect revoke(wes).status() == 204
     wait(1m)
-    expect show_job(cast.ann, cast.jobs[0]).body == done and balance(cast.ann) == (92, 0, 8)
-    expect upload(with_new_token(wes), cast.leases[0], book(8)).status() == 200
+    expect show_job(cast.ann, cast.job()).body == done and balance(cast.ann) == (92, 0, 8)
+    expect upload(with_new_token(wes), cast.lease(), book(8)).status() == 200
   })
 }
 
 test "a job fails, at no cost, if the worker on its last attempt is revoked" with scenarios {
-  with_leases(1, cast => {
+  with_lease(cast => {
     expect revoke(cast.will).status() == 204
-    var lease = copy cast.leases[0]
+    var lease = cast.lease()
     for _ in 0..2 {
       expect give_up(cast.wes, lease).status() == 204
       wait(31s)
@@ -88,14 +76,14 @@ test "a job fails, at no cost, if the worker on its last attempt is revoked" wit
     }
 
     expect revoke(cast.wes).status() == 204
-    job = show_job(cast.ann, cast.jobs[0])
+    job = show_job(cast.ann, cast.job())
     expect job.text_at("status") == "failed" and job.int_at("attempts") == 3
     expect balance(cast.ann) == (100, 0, 0)
   })
 }
 
 test "revoking one worker leaves another's lease, and its own next one, live" with scenarios {
-  with_leases(1, cast => {
+  with_lease(cast => {
     for title in ["poems", "essays"] { expect submit(cast.ann, title, book(10)).status() == 201 }
     wills = take_lease(cast.will)
     expect revoke(cast.wes).status() == 204
@@ -114,30 +102,30 @@ test "revoking one worker leaves another's lease, and its own next one, live" wi
 
 test "whatever fails, a token is revoked just when its leases end and their jobs are freed"
     with scenarios {
-  with_leases(1, cast => {
+  with_lease(cast => {
     first = simulate(() => revoke(cast.wes))
     power_loss()
     start([])
 
-    is_revoked = fetch(cast.wes, cast.leases[0]).status() == 401
+    is_revoked = fetch(cast.wes, cast.lease()).status() == 401
     if first.end is :status(204) { expect is_revoked }
     wait(35s)
     expect ask_for_job(cast.will).status() == if is_revoked { 201 } else { 204 }
-    expect upload(with_new_token(cast.wes), cast.leases[0], book(8)).status()
+    expect upload(with_new_token(cast.wes), cast.lease(), book(8)).status()
       == if is_revoked { 409 } else { 201 }
   })
 }
 
 test "a request that races with a revocation leaves its worker no live lease" with scenarios {
   request = each("lease", "extension", "upload")
-  with_leases(1, cast => {
+  with_lease(cast => {
     expect submit(cast.ann, "poems", book(10)).status() == 201
     (reply, revoked) = simulate(only: [], () => {
       tasks.all(
         () => match request {
           "lease" => ask_for_job(cast.wes)
-          "extension" => extend(cast.wes, cast.leases[0])
-          else => upload(cast.wes, cast.leases[0], book(8))
+          "extension" => extend(cast.wes, cast.lease())
+          else => upload(cast.wes, cast.lease(), book(8))
         },
         () => revoke(cast.wes),
       )

@@ -1,9 +1,8 @@
 import server/scenarios
+import ./cast { with_server }
 import ./clients {
-  User, balance, book, download, upload, new_publisher, new_user, server_settings, submit,
-  take_lease,
+  User, balance, book, download, new_publisher, new_user, submit, take_lease, upload,
 }
-import ./main
 
 const document = "one\u{c}two\u{c}three\u{c}"
 
@@ -32,7 +31,7 @@ fn Sending.by(self, user: User) -> User {
 test "however a manuscript is sent, it's queued just as it was written, or is refused"
     with scenarios {
   sending = sendings[each(0..sendings.size)]
-  scenarios.run(main.main, settings: server_settings, () => {
+  with_server(() => {
     (ann, wes) = (new_publisher("ann", 9), new_user("wes", "worker"))
     status = submit(sending.by(ann), "a", sending.body).status()
     if sending.body == document {
@@ -50,7 +49,7 @@ test "however a manuscript is sent, it's queued just as it was written, or is re
 test "however an output is sent, it's published just as it was written, or is refused"
     with scenarios {
   sending = sendings[each(0..sendings.size)]
-  scenarios.run(main.main, settings: server_settings, () => {
+  with_server(() => {
     (ann, wes) = (new_publisher("ann", 9), new_user("wes", "worker"))
     job = submit(ann, "a", book(5)).text_at("id")
     lease = take_lease(wes)

@@ -5,21 +5,10 @@ import server/scenarios {
   Reply, becomes_true, count_files_containing, kill, move_clock, power_loss, set_disk_fault, start,
   wait,
 }
+import ./cast { Cast, with_job, with_server }
 import ./clients {
-  User, admin, ask_for_job, balance, download, fetch, upload, give_up, book, is_refusal,
-  new_publisher, new_user, server_settings, server_time, show_job, submit, take_lease, extend,
-}
-import ./main
-
-// Ann bought 10 credits, and has 6 reserved for her job. Wes and Will are workers.
-data Cast { ann: User, wes: User, will: User, job: Text }
-
-fn with_job(scene: fn(Cast)) {
-  scenarios.run(main.main, settings: server_settings, () => {
-    ann = new_publisher("ann", 10)
-    job = submit(ann, "novel", book(6)).text_at("id")
-    scene(Cast { ann, wes: new_user("wes", "worker"), will: new_user("will", "worker"), job })
-  })
+  User, admin, ask_for_job, balance, book, download, extend, fetch, give_up, is_refusal,
+  new_publisher, new_user, server_time, show_job, submit, take_lease, upload,
 }
 
 // Nothing is held back from Wes after this, since no other worker has a token.
@@ -34,9 +23,9 @@ test "jobs are leased oldest first, and only to workers" with scenarios {
 
     first = ask_for_job(cast.wes)
     expect first.status() == 201
-      and first.text_at("job") == cast.job
+      and first.text_at("job") == cast.job()
       and first.int_at("attempt") == 1
-    expect show_job(cast.ann, cast.job).text_at("status") == "leased"
+    expect show_job(cast.ann, cast.job()).text_at("status") == "leased"
     expect ask_for_job(cast.wes).text_at("job") == later
     expect ask_for_job(cast.will).status() == 204
   })
@@ -51,14 +40,14 @@ test "a retried job goes behind those that were ready before it, and ahead of th
     wait(20s)
     later = submit(cast.ann, "essays", book(1)).text_at("id")
 
-    for job in [earlier, cast.job, later] { expect ask_for_job(cast.will).text_at("job") == job }
+    for job in [earlier, cast.job(), later] { expect ask_for_job(cast.will).text_at("job") == job }
   })
 }
 
 test "a job that was queued before the clock was set back is still the next one" with scenarios {
   with_job(cast => {
     move_clock(-1h)
-    expect ask_for_job(cast.wes).text_at("job") == cast.job
+    expect ask_for_job(cast.wes).text_at("job") == cast.job()
   })
 }
 
@@ -77,7 +66,7 @@ test "jobs are leased in the order that they came, whatever the clock does" (ste
   set_time_limit(120s)
   with_job(cast => {
     (cy, bo) = (new_publisher("cy", 9_999), new_publisher("bo", 9_999))
-    var waiting: List<Text> = [cast.job]
+    var waiting: List<Text> = [cast.job()]
     for i, step in steps {
       match step {
         :from_cy => waiting.push(submit(cy, "job{i}", book(1)).text_at("id"))
@@ -148,7 +137,7 @@ test "a request that repeats its idempotency key gets the same lease" with scena
 
     // A key is its worker's own.
     will = User { ..cast.will, client: cast.will.client.with_header("idempotency-key", "k") }
-    expect ask_for_job(will).text_at("job") != cast.job
+    expect ask_for_job(will).text_at("job") != cast.job()
   })
 }
 
@@ -168,7 +157,7 @@ test "a job that a worker gives up is offered again after 30 seconds" with scena
     lease = take_lease(cast.wes)
     expect give_up(cast.will, lease).status() == 404
     expect give_up(cast.wes, lease).status() == 204
-    expect show_job(cast.ann, cast.job).text_at("last_failure") == "The worker gave up: bad fonts"
+    expect show_job(cast.ann, cast.job()).text_at("last_failure") == "The worker gave up: bad fonts"
     expect balance(cast.ann) == (4, 6, 0)
 
     wait(29s)
@@ -180,7 +169,7 @@ test "a job that a worker gives up is offered again after 30 seconds" with scena
 
     // A late repeat of the report doesn't end the same worker's new lease.
     expect is_refusal(give_up(cast.wes, lease), 409, "lease_over")
-    expect show_job(cast.ann, cast.job).text_at("status") == "leased"
+    expect show_job(cast.ann, cast.job()).text_at("status") == "leased"
   })
 }
 
@@ -202,7 +191,7 @@ test "a lease outlasts a restart, and its job is offered again once it expires" 
     wait(9m)
     expect ask_for_job(cast.will).status() == 204
     wait(95s)
-    expect show_job(cast.ann, cast.job).text_at("last_failure") == "The lease expired."
+    expect show_job(cast.ann, cast.job()).text_at("last_failure") == "The lease expired."
     expect ask_for_job(cast.will).int_at("attempt") == 2
   })
 }
@@ -228,7 +217,7 @@ test "a job fails after three attempts, costs nothing and loses its manuscript" 
       wait(11m, jumps: 30)
     }
 
-    job = show_job(cast.ann, cast.job)
+    job = show_job(cast.ann, cast.job())
     expect job.text_at("status") == "failed" and job.int_at("attempts") == 3
     expect balance(cast.ann) == (10, 0, 0)
     expect ask_for_job(new_user("wyn", "worker")).status() == 204
@@ -239,15 +228,15 @@ test "a job fails after three attempts, costs nothing and loses its manuscript" 
 test "an output is charged for its pages, up to the 6 that were reserved" with scenarios {
   (pages, charge) = each((1, 1), (4, 4), (6, 6), (7, 6), (500, 6))
   with_job(cast => {
-    expect is_refusal(download(cast.ann, cast.job), 409, "not_done")
+    expect is_refusal(download(cast.ann, cast.job()), 409, "not_done")
     output = book(pages, "converted") + "\u{c} \u{c}"
     expect upload(cast.wes, take_lease(cast.wes), output).int_at("verified_pages") == pages
 
-    job = show_job(cast.ann, cast.job)
+    job = show_job(cast.ann, cast.job())
     expect job.text_at("status") == "done" and job.int_at("verified_pages") == pages
     expect job.int_at("charged") == charge and job.int_at("reserved") == 0
     expect balance(cast.ann) == (10 - charge, 0, charge)
-    expect download(cast.ann, cast.job).body == output
+    expect download(cast.ann, cast.job()).body == output
   })
 }
 
@@ -272,7 +261,7 @@ test "an upload that's repeated, at once or later, is charged once" with scenari
     expect upload(cast.wes, lease, book(4)).status() == 200
     expect is_refusal(upload(cast.wes, lease, book(5)), 409, "lease_over")
     expect is_refusal(give_up(cast.wes, lease), 409, "lease_over")
-    expect balance(cast.ann) == (6, 0, 4) and download(cast.ann, cast.job).body == book(4)
+    expect balance(cast.ann) == (6, 0, 4) and download(cast.ann, cast.job()).body == book(4)
   })
 }
 
@@ -301,7 +290,7 @@ test "an expired lease can't publish, whether or not the job has been taken over
   with_job(cast => {
     stale = take_lease(cast.wes)
     move_clock(10m)
-    expect show_job(cast.ann, cast.job).text_at("status") == "leased"  // It's not swept up yet.
+    expect show_job(cast.ann, cast.job()).text_at("status") == "leased"  // It's not swept up yet.
     expect is_refusal(upload(cast.wes, stale, book(2)), 409, "lease_over")
 
     wait(1m)
@@ -352,7 +341,7 @@ test "a worker whose token is revoked during an upload can't publish" with scena
 }
 
 test "pages with nothing to see are neither published as a book nor charged" with scenarios {
-  scenarios.run(main.main, settings: server_settings, () => {
+  with_server(() => {
     (ann, wes) = (new_publisher("ann", 100), new_user("wes", "worker"))
     job = submit(ann, "a", "one\u{c}two\u{c}three").text_at("id")
     lease = take_lease(wes)
@@ -447,7 +436,8 @@ test "a lease is live just until the clock or real time first ends it" (steps: L
 
     expect upload(cast.wes, lease, book(2)).status() == if is_over { 409 } else { 201 }
     wait(3m)
-    expect show_job(cast.ann, cast.job).text_at("status") == if is_over { "queued" } else { "done" }
+    expect show_job(cast.ann, cast.job()).text_at("status")
+      == if is_over { "queued" } else { "done" }
     expect balance(cast.ann) == if is_over { (4, 6, 0) } else { (8, 0, 2) }
   })
 }
@@ -484,7 +474,7 @@ test "an upload that's being saved when its lease is refused can't publish" with
           move_clock(10m)
           status = fetch(cast.wes, lease).status()
           move_clock(-5m)
-          status == 409 and show_job(cast.ann, cast.job).text_at("status") != "done"
+          status == 409 and show_job(cast.ann, cast.job()).text_at("status") != "done"
         },
       )
     })
@@ -533,7 +523,7 @@ test "a worker gets a later job in place of one that's held back from it" with s
     wait(1m)
     later = submit(cast.ann, "poems", book(1)).text_at("id")
     expect ask_for_job(cast.wes).text_at("job") == later
-    expect ask_for_job(cast.will).text_at("job") == cast.job
+    expect ask_for_job(cast.will).text_at("job") == cast.job()
   })
 }
 
@@ -634,7 +624,7 @@ fn give_up_all(worker: User) -> List<Text> {
 test "a worker that gives everything up fails no job while a healthy one is busy with long books"
     with scenarios {
   set_time_limit(120s)
-  scenarios.run(main.main, settings: server_settings, () => {
+  with_server(() => {
     (ann, healthy, broken) =
       (new_publisher("ann", 100), new_user("wes", "worker"), new_user("will", "worker"))
     jobs = List.filled_by(10, i => submit(ann, "job{i}", book(10)).text_at("id"))
@@ -689,7 +679,7 @@ test "setting the clock back neither lengthens a worker's two hours nor ends the
   (after, step) = (each(1s, 90m), each(-20s, -10m, -48h))
   with_job(cast => {
     second = submit(cast.ann, "poems", book(1)).text_at("id")
-    expect finish_next_job(cast.will) == cast.job and give_up_all(cast.wes) == [second]
+    expect finish_next_job(cast.will) == cast.job() and give_up_all(cast.wes) == [second]
     wait(after)
     move_clock(step)
     wait(119m - after)
