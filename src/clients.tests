@@ -1,13 +1,18 @@
 // Helpers for scenes, which run the real server on a simulated network, disk and clock.
 import json
 import time
-import server/scenarios { Reply, TestClient, as_user, checkpoint }
+import server/scenarios { Reply, TestClient, as_user, checkpoint, kill, start }
 
 const admin_token = "the-administrators-token"
 
 pub const server_settings: List<Text> = ["ADMIN_TOKENS=root:{admin_token}"]
 
 pub fn server_time() -> Moment { Moment.from_ms(checkpoint().at) }
+
+pub fn kill_and_restart() {
+  kill()
+  start([])
+}
 
 pub fn admin() -> TestClient { with_token("root", admin_token) }
 
@@ -21,22 +26,28 @@ pub fn create_account(by: TestClient, name: Str, role: Str) -> Reply {
 
 pub data User { id: Text, client: TestClient }
 
+pub fn admin_user() -> User { User { id: "root", client: admin() } }
+
 pub fn new_user(name: Str, role: Str) -> User {
   created = create_account(admin(), name, role)
   User { id: created.text_at("id"), client: with_token(name, created.text_at("token")) }
 }
 
-pub fn with_key(user: User, key: Str) -> User {
-  User { ..user, client: user.client.with_header("idempotency-key", key) }
+pub fn with_header(user: User, name: Str, value: Str) -> User {
+  User { ..user, client: user.client.with_header(name, value) }
 }
+
+pub fn with_key(user: User, key: Str) -> User { with_header(user, "idempotency-key", key) }
 
 pub fn revoke(user: User) -> Reply { admin().delete("/admin/accounts/{user.id}/token") }
 
-// Issues the user a token, in place of any that they have.
-pub fn with_new_token(user: User) -> User {
-  account = admin().post("/admin/accounts/{user.id}/token", "")
-  User { ..user, client: with_token(account.text_at("name"), account.text_at("token")) }
+// Issues the account a token, in place of any that it has.
+pub fn issue_token(id: Str) -> User {
+  account = admin().post("/admin/accounts/{id}/token", "")
+  User { id, client: with_token(account.text_at("name"), account.text_at("token")) }
 }
+
+pub fn with_new_token(user: User) -> User { issue_token(user.id) }
 
 pub fn is_refusal(reply: Reply, status: Int, code: Str) -> Bool {
   reply.status() == status and reply.text_at("error") == code

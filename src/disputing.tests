@@ -3,8 +3,9 @@ import tasks
 import server/scenarios { Reply, count_files_containing, kill, move_clock, start, wait }
 import ./cast { Cast, with_lease }
 import ./clients {
-  User, admin, ask_for_job, balance, book, dispute, dots, download, give_up, is_refusal,
-  new_publisher, new_user, rule, show_job, submit, take_lease, upload,
+  admin, admin_user, ask_for_job, balance, book, dispute, dots, download, fetch, give_up, is_over,
+  is_refusal, kill_and_restart, new_publisher, new_user, rule, show_job, submit, take_lease, upload,
+  with_header,
 }
 
 // Ann bought 100 credits, and submitted 10 pages. Under his lease, Wes published 8 pages of dots.
@@ -62,7 +63,7 @@ test "a dispute needs the job's publisher, its manuscript and its output's attem
     expect is_refusal(dispute(cast.ann, cast.job(), book(10) + "\n"), 422, "wrong_manuscript")
     for attempt in [2, 0, -1] { expect is_refusal(cast.dispute(attempt), 409, "not_done") }
     expect dispute(new_publisher("bo", 1), cast.job(), book(10)).status() == 404
-    for other in [cast.wes, User { id: "root", client: admin() }] {
+    for other in [cast.wes, admin_user()] {
       expect dispute(other, cast.job(), book(10)).status() == 403
     }
 
@@ -106,7 +107,7 @@ test "a malformed dispute is refused" with scenarios {
       ("content-encoding", "br", 415),
       ("content-type", "multipart/form-data; boundary=b", 415),
     ] {
-      ann = User { ..cast.ann, client: cast.ann.client.with_header(header, value) }
+      ann = with_header(cast.ann, header, value)
       expect dispute(ann, cast.job(), book(10)).status() == status
     }
 
@@ -202,7 +203,7 @@ test "a refund withdraws the output, and gives the charge back once" with scenar
     expect job.json_at("verified_pages") == "null" and balance(cast.ann) == (100, 0, 0)
     expect cast.ann.client.get("/balance").int_at("purchased") == 100
     expect is_refusal(download(cast.ann, cast.job()), 409, "not_done")
-    expect is_refusal(upload(cast.wes, cast.lease(), dots(8)), 409, "lease_over")
+    expect is_over(upload(cast.wes, cast.lease(), dots(8)))
     expect count_files_containing(dots(8)) == 0 and stored_manuscripts() == 0
 
     move_clock(48h)
@@ -261,13 +262,12 @@ test "a redo takes its turn in the queue, reserves nothing and is never charged"
     expect is_refusal(download(cast.ann, cast.job()), 409, "not_done")
     expect balance(cast.ann) == (0, 92, 8) and count_files_containing(dots(8)) == 0
 
-    kill()
-    start([])
+    kill_and_restart()
     expect ask_for_job(cast.will).text_at("job") == second
     lease = ask_for_job(cast.will)
     expect lease.text_at("job") == cast.job() and lease.int_at("attempt") == 2
-    expect is_refusal(upload(cast.wes, cast.lease(), dots(8)), 409, "lease_over")
-    expect cast.will.client.get("/leases/{lease.text_at("id")}/manuscript").body == book(10)
+    expect is_over(upload(cast.wes, cast.lease(), dots(8)))
+    expect fetch(cast.will, lease.text_at("id")).body == book(10)
     expect upload(cast.will, lease.text_at("id"), book(10, "better")).status() == 201
 
     done = cast.shown()
@@ -375,7 +375,7 @@ test "no output that was withdrawn from a job is published for it again" with sc
     job = cast.shown()
     expect job.text_at("status") == "leased" and job.int_at("attempts") == 2
     expect balance(cast.ann) == (92, 0, 8) and count_files_containing(dots(8)) == 0
-    expect is_refusal(upload(cast.wes, cast.lease(), dots(8)), 409, "lease_over")
+    expect is_over(upload(cast.wes, cast.lease(), dots(8)))
     expect upload(cast.will, second, book(6)).status() == 201 and balance(cast.ann) == (94, 0, 6)
 
     wyn = new_user("wyn", "worker")
@@ -398,6 +398,6 @@ test "a withdrawn output is refused after the lease is checked, and needs no roo
     scenarios.set_disk_fault(:full, optional: true)
     expect is_refusal(upload(cast.will, lease, dots(8)), 422, "withdrawn_output")
     move_clock(10m)
-    expect is_refusal(upload(cast.will, lease, dots(8)), 409, "lease_over")
+    expect is_over(upload(cast.will, lease, dots(8)))
   })
 }

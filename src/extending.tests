@@ -4,8 +4,8 @@ import time
 import server/scenarios { Reply, kill, move_clock, set_disk_fault, start, wait }
 import ./cast { Cast, with_lease }
 import ./clients {
-  User, admin, ask_for_job, balance, book, dispute, expiry, extend, fetch, give_up, is_over, rule,
-  server_time, show_job, submit, upload, with_key,
+  User, admin_user, ask_for_job, balance, book, dispute, expiry, extend, fetch, give_up, is_over,
+  rule, server_time, show_job, submit, take_lease, upload, with_key,
 }
 
 fn Cast.given_at(self) -> Moment { @leases[0].given_at }
@@ -76,7 +76,7 @@ test "nobody but its worker extends a lease" with scenarios {
     cast.wait_until(1m)
     expect extend(cast.will, cast.lease()).status() == 404
     expect extend(cast.ann, cast.lease()).status() == 403
-    expect extend(User { id: "root", client: admin() }, cast.lease()).status() == 403
+    expect extend(admin_user(), cast.lease()).status() == 403
     expect extend(cast.wes, "made-up").status() == 404
     cast.wait_until(10m)
     expect is_over(cast.publish())
@@ -123,9 +123,7 @@ test "a job fails after three extended attempts, and its leases are then over" w
       expect extend(worker, lease).int_at("attempt") == attempt
       wait(61m)
       wait(1m)
-      if attempt < 3 {
-        leases.push((cast.will, ask_for_job(cast.will).text_at("id")))
-      }
+      if attempt < 3 { leases.push((cast.will, take_lease(cast.will))) }
     }
 
     expect show_job(cast.ann, cast.job()).text_at("status") == "failed"
@@ -253,7 +251,7 @@ test "an extension ignores its key, even an odd one or one that another request 
   with_lease(cast => {
     keyed = with_key(cast.wes, each("used", "", "é \"", "k".repeat(2_000)))
     expect submit(cast.ann, "poems", book(1)).status() == 201
-    second = ask_for_job(with_key(cast.wes, "used")).text_at("id")
+    second = take_lease(with_key(cast.wes, "used"))
     for lease in [cast.lease(), second] {
       for status in [201, 200] { expect extend(keyed, lease).status() == status }
     }

@@ -9,9 +9,9 @@ import server/scenarios {
 import server/two_worlds
 import ./cast { with_server }
 import ./clients {
-  User, admin, ask_for_job, balance, book, create_account, dispute, download, extend, give_up,
-  is_refusal, new_publisher, new_user, rule, server_settings, show_job, submit, take_lease, top_up,
-  upload, with_key, with_token,
+  User, admin, admin_user, ask_for_job, balance, book, create_account, dispute, download, extend,
+  fetch, give_up, is_refusal, new_publisher, new_user, revoke, rule, server_settings, show_job,
+  submit, take_lease, top_up, upload, with_key, with_new_token, with_token,
 }
 
 test "only an administrator creates accounts" with scenarios {
@@ -45,15 +45,14 @@ test "a token is never written to the disk" with scenarios {
 test "a token that's replaced or revoked no longer signs in" with scenarios {
   with_server(() => {
     ann = new_user("ann", "publisher")
-    path = "/admin/accounts/{ann.id}/token"
-    expect ann.client.post(path, "").status() == 403
+    expect ann.client.post("/admin/accounts/{ann.id}/token", "").status() == 403
 
-    renewed = with_token("ann", admin().post(path, "").text_at("token"))
+    renewed = with_new_token(ann).client
     expect ann.client.get("/admin/accounts").status() == 401
     expect renewed.get("/admin/accounts").status() == 403
 
     expect admin().get("/admin/accounts").json_at("items.0.has_token") == "true"
-    expect admin().delete(path).status() == 204
+    expect revoke(ann).status() == 204
     expect renewed.get("/admin/accounts").status() == 401
     expect admin().get("/admin/accounts").json_at("items.0.has_token") == "false"
     expect admin().delete("/admin/accounts/nobody/token").status() == 404
@@ -64,7 +63,7 @@ test "revoking a publisher's token withdraws no job" with scenarios {
   with_server(() => {
     (ann, wes) = (new_publisher("ann", 9), new_user("wes", "worker"))
     expect submit(ann, "a", book(2)).status() == 201
-    expect admin().delete("/admin/accounts/{ann.id}/token").status() == 204
+    expect revoke(ann).status() == 204
     expect upload(wes, take_lease(wes), book(1)).status() == 201
   })
 }
@@ -211,7 +210,7 @@ test "requests that change nothing don't use up a caller's keys" (requests: List
     with scenarios {
   scenarios.run(serve_few_keys, settings: server_settings, () => {
     (ann, wes) = (new_publisher("ann", 9), new_user("wes", "worker"))
-    root = User { id: "root", client: admin() }
+    root = admin_user()
     expect submit(ann, "a", book(1)).status() == 201
     lease = take_lease(wes)
     expect upload(wes, lease, book(1)).status() == 201
@@ -276,7 +275,7 @@ test "whatever fails, a retried submission makes one job and one reservation" wi
     start([])
     expect ann.client.get("/jobs").int_at("items.size") == 1 and balance(ann) == (4, 6, 0)
     wes = new_user("wes", "worker")
-    expect wes.client.get("/leases/{take_lease(wes)}/manuscript").body == book(6)
+    expect fetch(wes, take_lease(wes)).body == book(6)
   })
 }
 
@@ -365,9 +364,7 @@ test "whatever fails, a ruling and its effects are saved together, and once" wit
     power_loss()
     start([])
     expect show_job(ann, job).text_at("status") == status and balance(ann) == credits
-    if decision == "redo" {
-      expect will.client.get("/leases/{take_lease(will)}/manuscript").body == book(6)
-    }
+    if decision == "redo" { expect fetch(will, take_lease(will)).body == book(6) }
   })
 }
 
@@ -389,7 +386,7 @@ fn set_up_jobs(name: Str) -> (TestClient, TestClient) {
   expect dispute(publisher, done, book(2, name), reason: "{name}-reason").status() == 201
   expect give_up(worker, take_lease(worker)).status() == 204
   lease = take_lease(worker)
-  expect worker.client.get("/leases/{lease}/manuscript").status() == 200
+  expect fetch(worker, lease).status() == 200
   expect extend(worker, lease).status() == 201
   (publisher.client, worker.client)
 }

@@ -1,10 +1,10 @@
 // Compares the server with a plain model of README.md's rules, over random steps. The model keeps
 // no balances, and works each one out from the jobs.
-import server/scenarios { kill, move_clock, start, wait }
+import server/scenarios { move_clock, wait }
 import ./cast { with_server }
 import ./clients {
-  User, ask_for_job, balance, book, dispute, extend, give_up, new_publisher, new_user, revoke, rule,
-  show_job, submit, upload, with_new_token,
+  User, ask_for_job, balance, book, dispute, extend, give_up, kill_and_restart, new_publisher,
+  new_user, revoke, rule, show_job, submit, upload, with_new_token,
 }
 
 type Who = Int where 0 <= it <= 1
@@ -271,10 +271,7 @@ fn Model.take_step(edit self, step: Step) {
     :long_tick => @pass(28m + 1s)
     :switch_token(worker) if @has_token[worker] => @revoke(worker)
     :switch_token(worker) | :replace_token(worker) => @issue_token(worker)
-    :restart => {
-      kill()
-      start([])
-    }
+    :restart => { kill_and_restart() }
   }
 }
 

@@ -18,11 +18,12 @@
 // - Wes has just leased "extended", and extended that with the idempotency key "k".
 // - Wes's 8 pages of dots for "withdrawn" were withdrawn, and it's queued to be redone.
 import time
-import server/scenarios { kill, move_clock, start, stored_rows, wait }
+import server/scenarios { move_clock, start, stored_rows, wait }
 import ./cast { Cast }
 import ./clients {
-  User, admin, ask_for_job, balance, book, dispute, dots, download, extend, give_up, is_refusal,
-  rule, server_settings, server_time, submit, take_lease, upload, with_key, with_token,
+  admin, ask_for_job, balance, book, dispute, dots, download, extend, give_up, is_over, is_refusal,
+  issue_token, kill_and_restart, revoke, rule, server_settings, server_time, submit, take_lease,
+  upload, with_key, with_new_token,
 }
 import ./main
 
@@ -33,12 +34,6 @@ const redone_files = embed "../test/redone_data/"
 const large_file = "blobs/f39ad8de96272c2093f553c854ec610f"
 const finished_lease = "066467931978681a7b673902402e03ae"
 const live_lease = "06646793199b904d89fcf23e0d86b93f"
-
-fn sign_in_again(position: Int) -> User {
-  id = admin().get("/admin/accounts").text_at("items.{position}.id")
-  account = admin().post("/admin/accounts/{id}/token", "")
-  User { id, client: with_token(account.text_at("name"), account.text_at("token")) }
-}
 
 fn with_old_data(scene: fn(Cast)) { with_data(old_files, "2027-01-06T14:31:13Z", scene) }
 
@@ -57,7 +52,11 @@ fn with_data(saved_files: [(Str, [u8])], saved_at: Str, scene: fn(Cast)) {
 
     move_clock((time.parse(saved_at) else panic("it isn't a time")) - server_time())
     start([])
-    scene(Cast { ann: sign_in_again(0), wes: sign_in_again(1), will: sign_in_again(2) })
+
+    // A store has only the hashes of its tokens, so everyone needs a new one.
+    accounts = admin().get("/admin/accounts")
+    users = List.filled_by(3, i => issue_token(accounts.text_at("items.{i}.id")))
+    scene(Cast { ann: users[0], wes: users[1], will: users[2] })
   })
 }
 
@@ -110,9 +109,9 @@ test "a job that an earlier release finished is disputed, and redone by another 
     id = dispute(cast.ann, jobs.text_at("items.0.id"), book(10)).text_at("id")
     expect admin().get("/admin/disputes").text_at("items.0.worker") == cast.wes.id
 
-    expect admin().delete("/admin/accounts/{cast.will.id}/token").status() == 204
+    expect revoke(cast.will).status() == 204
     expect is_refusal(rule(id, "redo"), 409, "no_other_worker")
-    will = sign_in_again(2)
+    will = with_new_token(cast.will)
     expect rule(id, "redo").status() == 201
     expect ask_for_job(cast.wes).status() == 204 and ask_for_job(will).int_at("attempt") == 2
   })
@@ -127,7 +126,7 @@ test "a blank job that was once accepted can be refunded, and its upload is then
     expect upload(cast.wes, finished_lease, "\u{feff}").status() == 200
 
     expect rule(id, "refund").status() == 201 and balance(cast.ann) == (6, 4, 0)
-    expect is_refusal(upload(cast.wes, finished_lease, "\u{feff}"), 409, "lease_over")
+    expect is_over(upload(cast.wes, finished_lease, "\u{feff}"))
     expect is_refusal(upload(cast.wes, finished_lease, "\u{a0}"), 422, "no_pages")
     expect is_refusal(upload(cast.will, finished_lease, "\u{feff}"), 422, "no_pages")
   })
@@ -141,8 +140,7 @@ test "a lease that an earlier release gave is extended, and stays so after a res
     extended = extend(cast.wes, lease)
     expect extended.status() == 201 and extended.text_at("expires_at") == "2027-01-07T04:43:58.468Z"
     wait(15m)
-    kill()
-    start([])
+    kill_and_restart()
     wait(30m)
     expect upload(cast.wes, lease, book(8)).status() == 201 and balance(cast.ann) == (92, 0, 8)
   })
@@ -169,7 +167,7 @@ test "a key that an earlier release kept for an extension changes no answer" wit
   with_redone_data(cast => {
     keyed = with_key(cast.wes, "k")
     expect extend(keyed, lease).status() == 200 and give_up(cast.wes, lease).status() == 204
-    expect is_refusal(extend(keyed, lease), 409, "lease_over")
+    expect is_over(extend(keyed, lease))
   })
 }
 

@@ -1,10 +1,10 @@
 // Scenes in which a worker's token is revoked or replaced.
 import tasks
-import server/scenarios { kill, power_loss, start, wait }
+import server/scenarios { power_loss, start, wait }
 import ./cast { with_lease, with_leases }
 import ./clients {
-  User, ask_for_job, balance, book, extend, fetch, give_up, is_refusal, revoke, show_job, submit,
-  take_lease, upload, with_new_token,
+  User, ask_for_job, balance, book, extend, fetch, give_up, is_over, kill_and_restart, revoke,
+  show_job, submit, take_lease, upload, with_new_token,
 }
 
 fn expect_over(worker: User, lease: Str) {
@@ -14,7 +14,7 @@ fn expect_over(worker: User, lease: Str) {
     upload(worker, lease, book(8)),
     give_up(worker, lease),
   ] {
-    expect is_refusal(reply, 409, "lease_over")
+    expect is_over(reply)
   }
 }
 
@@ -41,10 +41,7 @@ test "neither a new token nor a restart brings a revoked worker's leases back" w
     wait(5m)
     expect revoke(cast.wes).status() == 204
     wes = with_new_token(cast.wes)
-    if each(false, true) {
-      kill()
-      start([])
-    }
+    if each(false, true) { kill_and_restart() }
 
     for lease in cast.leases { expect_over(wes, lease.id) }
     expect balance(cast.ann) == (80, 20, 0)
@@ -89,10 +86,7 @@ test "revoking one worker leaves another's lease, and its own next one, live" wi
     expect revoke(cast.wes).status() == 204
     wes = with_new_token(cast.wes)
     next = take_lease(wes)
-    if each(false, true) {
-      kill()
-      start([])
-    }
+    if each(false, true) { kill_and_restart() }
 
     wait(1m)
     expect upload(cast.will, wills, book(8)).status() == 201

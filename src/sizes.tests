@@ -2,7 +2,7 @@
 import server/scenarios { count_files_containing, move_clock, set_disk_fault }
 import ./cast { with_lease }
 import ./clients {
-  balance, book, dispute, download, is_refusal, rule, show_job, take_lease, upload,
+  balance, book, dispute, download, is_over, is_refusal, rule, show_job, take_lease, upload,
 }
 
 test "an output for 10 credits may have 300,000 bytes, and so may its redo" with scenarios {
@@ -34,6 +34,6 @@ test "an output's size is checked after its text and its lease, and needs no roo
     set_disk_fault(:full, optional: true)
     expect is_refusal(upload(cast.wes, cast.lease(), padded), 413, "too_large")
     move_clock(10m)
-    expect is_refusal(upload(cast.wes, cast.lease(), padded), 409, "lease_over")
+    expect is_over(upload(cast.wes, cast.lease(), padded))
   })
 }

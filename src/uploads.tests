@@ -1,7 +1,8 @@
 import server/scenarios
 import ./cast { with_server }
 import ./clients {
-  User, balance, book, download, new_publisher, new_user, submit, take_lease, upload,
+  User, balance, book, download, fetch, new_publisher, new_user, submit, take_lease, upload,
+  with_header,
 }
 
 const document = "one\u{c}two\u{c}three\u{c}"
@@ -24,9 +25,7 @@ const sendings: List<Sending> = [
   Sending { header: "content-encoding", value: "br", body: "packed" },
 ]
 
-fn Sending.by(self, user: User) -> User {
-  User { ..user, client: user.client.with_header(@header, @value) }
-}
+fn Sending.by(self, user: User) -> User { with_header(user, @header, @value) }
 
 test "however a manuscript is sent, it's queued just as it was written, or is refused"
     with scenarios {
@@ -41,7 +40,7 @@ test "however a manuscript is sent, it's queued just as it was written, or is re
       expect submit(ann, "a", document).status() == 201
     }
 
-    expect wes.client.get("/leases/{take_lease(wes)}/manuscript").body == document
+    expect fetch(wes, take_lease(wes)).body == document
     expect balance(ann) == (6, 3, 0)
   })
 }

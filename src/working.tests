@@ -1,19 +1,14 @@
 import json
 import tasks
-import time
 import server/scenarios {
   Reply, becomes_true, count_files_containing, kill, move_clock, power_loss, set_disk_fault, start,
   wait,
 }
-import ./cast { Cast, with_job, with_server }
+import ./cast { with_job, with_server }
 import ./clients {
-  User, admin, ask_for_job, balance, book, download, extend, fetch, give_up, is_refusal,
-  new_publisher, new_user, server_time, show_job, submit, take_lease, upload,
-}
-
-// Nothing is held back from Wes after this, since no other worker has a token.
-fn leave_wes_alone(cast: Cast) {
-  expect admin().delete("/admin/accounts/{cast.will.id}/token").status() == 204
+  User, admin, ask_for_job, balance, book, download, expiry, extend, fetch, give_up, is_over,
+  is_refusal, kill_and_restart, new_publisher, new_user, revoke, server_time, show_job, submit,
+  take_lease, upload, with_key,
 }
 
 test "jobs are leased oldest first, and only to workers" with scenarios {
@@ -77,10 +72,7 @@ test "jobs are leased in the order that they came, whatever the clock does" (ste
           expect finish_next_job(cast.wes) == waiting.remove(0)
         }
         :set_clock(change) => move_clock(change.by)
-        :restart => {
-          kill()
-          start([])
-        }
+        :restart => { kill_and_restart() }
       }
     }
 
@@ -110,12 +102,12 @@ test "a lease lasts 10 minutes, and can be used until just the time that it give
   with_job(cast => {
     asked_at = server_time()
     lease = ask_for_job(cast.wes)
-    expires_at = time.parse(lease.text_at("expires_at")) else panic("it isn't a time")
+    expires_at = expiry(lease)
     expect asked_at + 10m <= expires_at <= server_time() + 10m
     expect lease.int_at("estimated_pages") == 6
 
     move_clock(expires_at - time_left - server_time())
-    expect cast.wes.client.get("/leases/{lease.text_at("id")}/manuscript").status() == fetched
+    expect fetch(cast.wes, lease.text_at("id")).status() == fetched
     expect upload(cast.wes, lease.text_at("id"), book(2)).status() == uploaded
   })
 }
@@ -131,24 +123,24 @@ test "when workers ask at the same time, only one gets the job" with scenarios {
 test "a request that repeats its idempotency key gets the same lease" with scenarios {
   with_job(cast => {
     _ = submit(cast.ann, "poems", book(1))
-    wes = User { ..cast.wes, client: cast.wes.client.with_header("idempotency-key", "k") }
+    wes = with_key(cast.wes, "k")
     lease = take_lease(wes)
     expect take_lease(wes) == lease
 
     // A key is its worker's own.
-    will = User { ..cast.will, client: cast.will.client.with_header("idempotency-key", "k") }
+    will = with_key(cast.will, "k")
     expect ask_for_job(will).text_at("job") != cast.job()
   })
 }
 
 test "only the lease's holder gets the manuscript, and only while it lasts" with scenarios {
   with_job(cast => {
-    path = "/leases/{take_lease(cast.wes)}/manuscript"
-    expect cast.wes.client.get(path).body == book(6)
-    expect cast.wes.client.call("HEAD", path, "").status() == 200
-    expect cast.will.client.get(path).status() == 404
+    lease = take_lease(cast.wes)
+    expect fetch(cast.wes, lease).body == book(6)
+    expect cast.wes.client.call("HEAD", "/leases/{lease}/manuscript", "").status() == 200
+    expect fetch(cast.will, lease).status() == 404
     wait(10m)
-    expect is_refusal(cast.wes.client.get(path), 409, "lease_over")
+    expect is_over(fetch(cast.wes, lease))
   })
 }
 
@@ -162,13 +154,13 @@ test "a job that a worker gives up is offered again after 30 seconds" with scena
 
     wait(29s)
     expect ask_for_job(cast.will).status() == 204
-    leave_wes_alone(cast)
+    expect revoke(cast.will).status() == 204
     expect ask_for_job(cast.wes).status() == 204
     wait(1s)
     expect ask_for_job(cast.wes).int_at("attempt") == 2
 
     // A late repeat of the report doesn't end the same worker's new lease.
-    expect is_refusal(give_up(cast.wes, lease), 409, "lease_over")
+    expect is_over(give_up(cast.wes, lease))
     expect show_job(cast.ann, cast.job()).text_at("status") == "leased"
   })
 }
@@ -186,8 +178,7 @@ test "a reason for giving up has 1 to 1,000 bytes" with scenarios {
 test "a lease outlasts a restart, and its job is offered again once it expires" with scenarios {
   with_job(cast => {
     _ = take_lease(cast.wes)
-    kill()
-    start([])
+    kill_and_restart()
     wait(9m)
     expect ask_for_job(cast.will).status() == 204
     wait(95s)
@@ -210,7 +201,7 @@ test "an expired lease's job is offered again 30 seconds later" with scenarios {
 test "a job fails after three attempts, costs nothing and loses its manuscript" with scenarios {
   with_job(cast => {
     expect count_files_containing("words on page 5") == 1
-    leave_wes_alone(cast)
+    expect revoke(cast.will).status() == 204
     for is_reported in [true, false, each(true, false)] {
       lease = take_lease(cast.wes)
       if is_reported { expect give_up(cast.wes, lease).status() == 204 }
@@ -259,8 +250,8 @@ test "an upload that's repeated, at once or later, is charged once" with scenari
 
     move_clock(48h)
     expect upload(cast.wes, lease, book(4)).status() == 200
-    expect is_refusal(upload(cast.wes, lease, book(5)), 409, "lease_over")
-    expect is_refusal(give_up(cast.wes, lease), 409, "lease_over")
+    expect is_over(upload(cast.wes, lease, book(5)))
+    expect is_over(give_up(cast.wes, lease))
     expect balance(cast.ann) == (6, 0, 4) and download(cast.ann, cast.job()).body == book(4)
   })
 }
@@ -291,16 +282,16 @@ test "an expired lease can't publish, whether or not the job has been taken over
     stale = take_lease(cast.wes)
     move_clock(10m)
     expect show_job(cast.ann, cast.job()).text_at("status") == "leased"  // It's not swept up yet.
-    expect is_refusal(upload(cast.wes, stale, book(2)), 409, "lease_over")
+    expect is_over(upload(cast.wes, stale, book(2)))
 
     wait(1m)
-    expect is_refusal(upload(cast.wes, stale, book(2)), 409, "lease_over")
+    expect is_over(upload(cast.wes, stale, book(2)))
     successor = each(cast.wes, cast.will)
-    if successor.id == cast.wes.id { leave_wes_alone(cast) }
+    if successor.id == cast.wes.id { expect revoke(cast.will).status() == 204 }
     lease = take_lease(successor)
-    expect is_refusal(upload(cast.wes, stale, book(2)), 409, "lease_over")
+    expect is_over(upload(cast.wes, stale, book(2)))
     expect upload(successor, lease, book(2)).status() == 201
-    expect is_refusal(upload(cast.wes, stale, book(2)), 409, "lease_over")
+    expect is_over(upload(cast.wes, stale, book(2)))
     expect balance(cast.ann) == (8, 0, 2)
   })
 }
@@ -310,7 +301,7 @@ test "a lease that expires while its output is being saved can't publish" with s
     lease = take_lease(cast.wes)
     move_clock(599s)
     set_disk_fault(:slow(2s))
-    expect is_refusal(upload(cast.wes, lease, book(2)), 409, "lease_over")
+    expect is_over(upload(cast.wes, lease, book(2)))
     expect balance(cast.ann) == (4, 6, 0)
   })
 }
@@ -320,7 +311,7 @@ test "setting the clock back doesn't revive an expired lease" with scenarios {
     lease = take_lease(cast.wes)
     wait(601s, jumps: 10)
     move_clock(-5m)
-    expect is_refusal(upload(cast.wes, lease, book(2)), 409, "lease_over")
+    expect is_over(upload(cast.wes, lease, book(2)))
   })
 }
 
@@ -332,7 +323,7 @@ test "a worker whose token is revoked during an upload can't publish" with scena
       () => upload(slow, lease, book(2)),
       () => {
         wait(5s)
-        admin().delete("/admin/accounts/{cast.wes.id}/token")
+        revoke(cast.wes)
       },
     )
 
@@ -362,9 +353,7 @@ test "a lease ends after 10 real minutes, though the clock was set back" with sc
     wait(9m)
     expect fetch(cast.wes, lease).status() == 200
     wait(1m)
-    if each(true, false) {
-      expect is_refusal(upload(cast.wes, lease, book(2)), 409, "lease_over")
-    }
+    if each(true, false) { expect is_over(upload(cast.wes, lease, book(2))) }
 
     expect balance(cast.ann) == (4, 6, 0)
     wait(1m)
@@ -376,11 +365,11 @@ test "a lease that was refused as over stays over when the clock is set back" wi
   with_job(cast => {
     lease = take_lease(cast.wes)
     move_clock(10m)
-    expect is_refusal(upload(cast.wes, lease, book(2)), 409, "lease_over")
+    expect is_over(upload(cast.wes, lease, book(2)))
     move_clock(-5m)
-    expect is_refusal(upload(cast.wes, lease, book(2)), 409, "lease_over")
-    expect is_refusal(fetch(cast.wes, lease), 409, "lease_over")
-    expect is_refusal(give_up(cast.wes, lease), 409, "lease_over")
+    expect is_over(upload(cast.wes, lease, book(2)))
+    expect is_over(fetch(cast.wes, lease))
+    expect is_over(give_up(cast.wes, lease))
   })
 }
 
@@ -411,21 +400,21 @@ test "a lease is live just until the clock or real time first ends it" (steps: L
   with_job(cast => {
     given = ask_for_job(cast.wes)
     (lease, given_at) = (given.text_at("id"), Clock.monotonic())
-    expires_at = time.parse(given.text_at("expires_at")) else panic("it isn't a time")
+    expires_at = expiry(given)
 
     // The server sees the clock when it's asked, or as time passes.
-    var is_over = false
+    var has_ended = false
     for step in steps + [:free_disk, :try_to(:download)] {
       if step is :pass_3m { wait(3m) }
       if step is :pass_3m | :try_to(_) {
-        is_over = is_over or server_time() >= expires_at or Clock.monotonic() - given_at >= 10m
+        has_ended = has_ended or server_time() >= expires_at or Clock.monotonic() - given_at >= 10m
       }
 
       match step {
         :pass_3m => {}
         :set_clock(shift) => move_clock(shift.by)
-        :try_to(action) => if is_over {
-          expect is_refusal(action.by(cast.wes, lease), 409, "lease_over")
+        :try_to(action) => if has_ended {
+          expect is_over(action.by(cast.wes, lease))
         } else {
           expect fetch(cast.wes, lease).status() == 200
         }
@@ -434,11 +423,11 @@ test "a lease is live just until the clock or real time first ends it" (steps: L
       }
     }
 
-    expect upload(cast.wes, lease, book(2)).status() == if is_over { 409 } else { 201 }
+    expect upload(cast.wes, lease, book(2)).status() == if has_ended { 409 } else { 201 }
     wait(3m)
     expect show_job(cast.ann, cast.job()).text_at("status")
-      == if is_over { "queued" } else { "done" }
-    expect balance(cast.ann) == if is_over { (4, 6, 0) } else { (8, 0, 2) }
+      == if has_ended { "queued" } else { "done" }
+    expect balance(cast.ann) == if has_ended { (4, 6, 0) } else { (8, 0, 2) }
   })
 }
 
@@ -449,7 +438,7 @@ test "however a lease was refused, it stays over, on a full disk or after a rest
     lease = take_lease(cast.wes)
     if is_disk_full { set_disk_fault(:full, optional: true) }
     move_clock(10m)
-    expect is_refusal(first.by(cast.wes, lease), 409, "lease_over")
+    expect is_over(first.by(cast.wes, lease))
     move_clock(-5m)
     if is_disk_full {
       set_disk_fault(:ok)
@@ -458,9 +447,7 @@ test "however a lease was refused, it stays over, on a full disk or after a rest
       start([])
     }
 
-    for action in LeaseUse.all {
-      expect is_refusal(action.by(cast.wes, lease), 409, "lease_over")
-    }
+    for action in LeaseUse.all { expect is_over(action.by(cast.wes, lease)) }
   })
 }
 
@@ -479,7 +466,7 @@ test "an upload that's being saved when its lease is refused can't publish" with
       )
     })
 
-    if is_refused_first { expect is_refusal(uploaded, 409, "lease_over") }
+    if is_refused_first { expect is_over(uploaded) }
     expect balance(cast.ann) == if uploaded.status() == 201 { (8, 0, 2) } else { (4, 6, 0) }
   })
 }
@@ -496,7 +483,7 @@ test "after a restart, a lease has what the clock then leaves it, up to 10 minut
     wait(left - 5s)
     expect fetch(cast.wes, lease).status() == 200
     wait(5s)
-    expect is_refusal(upload(cast.wes, lease, book(2)), 409, "lease_over")
+    expect is_over(upload(cast.wes, lease, book(2)))
   })
 }
 
@@ -543,7 +530,7 @@ test "a job isn't held back for a worker whose token was revoked" with scenarios
     expect give_up(cast.wes, take_lease(cast.wes)).status() == 204
     wait(5m)
     expect ask_for_job(cast.wes).status() == 204
-    leave_wes_alone(cast)
+    expect revoke(cast.will).status() == 204
     expect ask_for_job(cast.wes).int_at("attempt") == 2
   })
 }
@@ -661,11 +648,10 @@ test "a job is held back for two hours after another worker's lease, while that 
 
     if is_revoked {
       wait(5m)
-      leave_wes_alone(cast)
+      expect revoke(cast.will).status() == 204
     } else {
       wait(25m)
-      kill()
-      start([])
+      kill_and_restart()
       wait(noon + 119m - server_time())
       expect ask_for_job(cast.wes).status() == 204
       wait(2m)
