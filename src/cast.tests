@@ -1,7 +1,8 @@
 // The ways that scenes begin. Each starts the real server, and most add the same three people.
-import server/scenarios
+import server/scenarios { wait }
 import ./clients {
-  User, ask_for_job, balance, book, expiry, new_publisher, new_user, server_settings, submit,
+  User, ask_for_job, balance, book, expiry, new_publisher, new_user, server_settings, server_time,
+  submit,
 }
 import ./main
 
@@ -22,6 +23,11 @@ pub fn Cast.job(self) -> Text { @jobs[0] }
 
 // The id of Wes's lease on that job.
 pub fn Cast.lease(self) -> Text { @leases[0].id }
+
+pub fn Cast.given_at(self) -> Moment { @leases[0].given_at }
+
+// Waits until the clock says that it's this long since that lease was given.
+pub fn Cast.wait_until(self, age: Duration) { wait(@given_at() + age - server_time()) }
 
 pub fn with_server(scene: fn()) { scenarios.run(main.main, settings: server_settings, scene) }
 

@@ -8,11 +8,6 @@ import ./clients {
   rule, server_time, show_job, submit, take_lease, upload, with_key,
 }
 
-fn Cast.given_at(self) -> Moment { @leases[0].given_at }
-
-// Waits until the clock says that it's this long since Wes's lease was given.
-fn Cast.wait_until(self, age: Duration) { wait(@given_at() + age - server_time()) }
-
 fn Cast.extend(self) -> Reply { extend(@wes, @lease()) }
 
 fn Cast.publish(self) -> Reply { upload(@wes, @lease(), book(8)) }

@@ -4,10 +4,10 @@ import server/access_test { Customer }
 import server/attachments
 import server/request_search
 import server/scenarios {
-  TestClient, anonymous, count_writes_containing, move_clock, power_loss, start,
+  TestClient, anonymous, count_writes_containing, move_clock, power_loss, send_sigterm, start, wait,
 }
 import server/two_worlds
-import ./cast { with_server }
+import ./cast { with_cast, with_leases, with_server }
 import ./clients {
   User, admin, admin_user, ask_for_job, balance, book, create_account, dispute, download, extend,
   fetch, give_up, is_refusal, new_publisher, new_user, revoke, rule, server_settings, show_job,
@@ -107,6 +107,38 @@ test "only an administrator adds credits, to a publisher, and within the limit" 
     expect is_refusal(top_up(admin(), ann.id, "a", 1_000_000_000_000), 409, "too_many_credits")
     expect balance(ann) == (1, 0, 0)
     expect wes.client.get("/balance").status() == 403 and admin().get("/balance").status() == 403
+  })
+}
+
+test "a name or a reference may have 200 bytes" with scenarios {
+  with_cast(100, cast => {
+    longest = "é".repeat(100)
+    for (label, status) in [(copy longest, 201), (longest + "a", 400)] {
+      expect submit(cast.ann, label.percent_encode(), book(10)).status() == status
+      expect create_account(admin(), label, "worker").status() == status
+      expect top_up(admin(), cast.ann.id, label, 5).status() == status
+    }
+
+    expect balance(cast.ann) == (95, 10, 0)
+  })
+}
+
+// This is the backup that README.md describes.
+test "a server that's started on a copy of a stopped one's data folder carries on" with scenarios {
+  with_leases(["novel", "poems"], cast => {
+    expect upload(cast.wes, cast.lease(), book(8)).status() == 201
+    send_sigterm()
+    scenarios.main_host().edit_disk(disk => {
+      originals = copy disk.files
+      disk.files.clear()
+      for path, contents in originals { disk.write_file(path.replace("data/", "copy/"), contents) }
+    })
+
+    wait(1m)
+    start(["DATA=copy"])
+    expect balance(cast.ann) == (82, 10, 8) and download(cast.ann, cast.job()).body == book(8)
+    expect upload(cast.wes, cast.leases[1].id, book(8)).status() == 201
+    expect balance(cast.ann) == (84, 0, 16)
   })
 }
 

@@ -1,8 +1,11 @@
 import tasks
 import time
 import server/scenarios { TestClient, day, wait }
-import ./cast { with_server }
-import ./clients { admin, balance, book, is_refusal, new_publisher, new_user, server_time, submit }
+import ./cast { with_cast, with_server }
+import ./clients {
+  admin, balance, book, give_up, is_refusal, new_publisher, new_user, revoke, server_time, submit,
+  take_lease,
+}
 
 test "submitting reserves the estimate, if there are enough credits" with scenarios {
   with_server(() => {
@@ -144,5 +147,22 @@ test "a page with nothing to see reserves nothing, and any other is estimated wh
     blank = "\u{3000}\u{200b}\u{b}\u{0}"
     expect is_refusal(submit(ann, "a", blank), 422, "no_pages")
     expect submit(ann, "a", "{blank}\u{c}\u{feff}{"a".repeat(1_998)}").int_at("reserved") == 2
+  })
+}
+
+test "a failed job's reference stays used, and is compared exactly" with scenarios {
+  with_cast(100, cast => {
+    expect revoke(cast.will).status() == 204
+    id = submit(cast.ann, "j", book(10)).text_at("id")
+    for _ in 0..3 {
+      expect give_up(cast.wes, take_lease(cast.wes)).status() == 204
+      wait(1m)
+    }
+
+    again = submit(cast.ann, "j", book(10))
+    expect again.status() == 200 and again.text_at("id") == id
+    expect again.text_at("status") == "failed" and balance(cast.ann) == (100, 0, 0)
+    expect is_refusal(submit(cast.ann, "j", book(10, "changed")), 409, "reference_taken")
+    expect submit(cast.ann, "J", book(10)).status() == 201 and balance(cast.ann) == (90, 10, 0)
   })
 }

@@ -3,8 +3,8 @@ import tasks
 import server/scenarios { power_loss, start, wait }
 import ./cast { with_lease, with_leases }
 import ./clients {
-  User, ask_for_job, balance, book, extend, fetch, give_up, is_over, kill_and_restart, revoke,
-  show_job, submit, take_lease, upload, with_new_token,
+  User, ask_for_job, balance, book, dispute, extend, fetch, give_up, is_over, kill_and_restart,
+  revoke, rule, show_job, submit, take_lease, upload, with_new_token,
 }
 
 fn expect_over(worker: User, lease: Str) {
@@ -129,5 +129,27 @@ test "a request that races with a revocation leaves its worker no live lease" wi
     expect not cast.ann.client.get("/jobs").contains("leased")
     is_published = request == "upload" and reply.status() == 201
     expect balance(cast.ann) == if is_published { (82, 10, 8) } else { (80, 20, 0) }
+  })
+}
+
+test "revoking a redo's worker twice uses one attempt, and it may try again with a new token"
+    with scenarios {
+  with_lease(cast => {
+    expect upload(cast.wes, cast.lease(), book(8)).status() == 201
+    expect rule(dispute(cast.ann, cast.job(), book(10)).text_at("id"), "redo").status() == 201
+    _ = take_lease(cast.will)
+    for _ in 0..2 { expect revoke(cast.will).status() == 204 }
+
+    wait(1m)
+    job = show_job(cast.ann, cast.job())
+    expect job.text_at("status") == "queued" and job.int_at("attempts") == 2
+    expect job.text_at("last_failure") == "The lease expired." and balance(cast.ann) == (92, 0, 8)
+    expect ask_for_job(cast.wes).status() == 204
+
+    will = with_new_token(cast.will)
+    lease = ask_for_job(will)
+    expect lease.int_at("attempt") == 3
+    expect upload(will, lease.text_at("id"), book(6)).status() == 201
+    expect balance(cast.ann) == (94, 0, 6)
   })
 }

@@ -4,11 +4,11 @@ import server/scenarios {
   Reply, becomes_true, count_files_containing, kill, move_clock, power_loss, set_disk_fault, start,
   wait,
 }
-import ./cast { with_job, with_server }
+import ./cast { with_cast, with_job, with_lease, with_server }
 import ./clients {
   User, admin, ask_for_job, balance, book, download, expiry, extend, fetch, give_up, is_over,
   is_refusal, kill_and_restart, new_publisher, new_user, revoke, server_time, show_job, submit,
-  take_lease, upload, with_key,
+  take_lease, upload, with_key, with_new_token,
 }
 
 test "jobs are leased oldest first, and only to workers" with scenarios {
@@ -672,5 +672,62 @@ test "setting the clock back neither lengthens a worker's two hours nor ends the
     expect ask_for_job(cast.wes).status() == 204
     wait(2m)
     expect ask_for_job(cast.wes).status() == 201
+  })
+}
+
+test "a worker is active for two hours from its lease, though it publishes or gets a new token"
+    with scenarios {
+  is_revoked = each(false, true)
+  with_lease(cast => {
+    second = submit(cast.ann, "poems", book(10)).text_at("id")
+    expect extend(cast.wes, cast.lease()).status() == 201
+    cast.wait_until(2m)
+    expect give_up_all(cast.will) == [second]
+    cast.wait_until(50m)
+    expect upload(cast.wes, cast.lease(), book(8)).status() == 201
+    if is_revoked {
+      cast.wait_until(55m)
+      expect revoke(cast.wes).status() == 204
+      _ = with_new_token(cast.wes)
+    }
+
+    cast.wait_until(119m)
+    expect ask_for_job(cast.will).status() == 204
+    cast.wait_until(121m)
+    retry = ask_for_job(cast.will)
+    expect retry.text_at("job") == second and retry.int_at("attempt") == 2
+    expect balance(cast.ann) == (82, 10, 8)
+  })
+}
+
+test "a new worker puts a job on hold, even from one whose token is then replaced" with scenarios {
+  with_lease(cast => {
+    expect revoke(cast.will).status() == 204 and give_up(cast.wes, cast.lease()).status() == 204
+    wait(1m)
+    wyn = new_user("wyn", "worker")
+    expect ask_for_job(cast.wes).status() == 204
+    expect ask_for_job(with_new_token(cast.wes)).status() == 204
+    retry = ask_for_job(wyn)
+    expect retry.text_at("job") == cast.job() and retry.int_at("attempt") == 2
+  })
+}
+
+test "a repeated key gets its first reply, though the lease was extended or has ended"
+    with scenarios {
+  with_cast(100, cast => {
+    jobs = ["novel", "poems"].map(title => submit(cast.ann, title, book(10)).text_at("id"))
+    keyed = with_key(cast.wes, "k")
+    first = ask_for_job(keyed)
+    lease = first.text_at("id")
+    expect extend(cast.wes, lease).status() == 201
+    for has_given_up in [false, true] {
+      if has_given_up { expect give_up(cast.wes, lease).status() == 204 }
+      again = ask_for_job(keyed)
+      expect again.status() == 201 and again.body == first.body
+    }
+
+    expect is_over(upload(cast.wes, lease, book(8)))
+    second = show_job(cast.ann, jobs[1])
+    expect second.text_at("status") == "queued" and second.int_at("attempts") == 0
   })
 }
