@@ -1,5 +1,6 @@
 // The stored data, and the rules that every change to it has to follow.
 part disputes, holds, queue, timers, validity
+part rules/accounts, rules/credits
 
 import error
 import json { Json }
@@ -185,12 +186,15 @@ pub State is saved_state.Stored {
     if @account_by_token(hash) is none { fail error.new(401, code: "token_revoked") }
   }
 
+  // Each subject's rules are in a file in rules/. They work things out for themselves, or call a
+  // function whose claim says just what it returns, so that one slip can't change both a rule and
+  // the code that it checks. Don't merge their helpers with that code.
   fn rules(before: State, after: State, edit tx: Tx) {
     // A new table won't compile until it's listed here.
     State {
-      accounts,
-      balances,
-      top_ups,
+      accounts: _,
+      balances: _,
+      top_ups: _,
       jobs,
       grants,
       manuscripts,
@@ -202,35 +206,10 @@ pub State is saved_state.Stored {
       timers,
     } = after
 
+    check_account_rules(before, after, edit tx)
+    check_credit_rules(before, after, edit tx)
+
     is_admin = tx.role == admin_rank
-
-    accounts_by_admin = accounts.all_changes(before.accounts, (_, _, _) => is_admin)
-    tx.guard_rule("only an administrator changes accounts", accounts_by_admin)
-
-    revocations_are_counted =
-      accounts.all_changes(before.accounts, (_, was, account) => counts_revocations(was, account))
-    kept_revocations_are_counted =
-      tx.keeps_rule("each revocation is counted, and nothing else is", revocations_are_counted)
-    proved require kept_revocations_are_counted
-
-    top_ups_by_admin = top_ups.all_changes(before.top_ups, (_, _, _) => is_admin)
-    tx.guard_rule("only an administrator adds credits", top_ups_by_admin)
-
-    top_ups_are_final = top_ups.all_old_rows(before.top_ups, _ => false)
-    kept_top_ups_are_final = tx.keeps_rule("a top-up is final", top_ups_are_final)
-    proved require kept_top_ups_are_final
-
-    purchases_add_up = top_ups.totals_match(
-      before.top_ups,
-      key: top_up => top_up.publisher,
-      amount: top_up => top_up.credits,
-      totals: balances,
-      totals_before: before.balances,
-      total: balance => balance.purchased,
-    )
-    kept_purchases_add_up =
-      tx.keeps_rule("purchased credits are the sum of top-ups", purchases_add_up)
-    proved require kept_purchases_add_up
 
     own_submissions = jobs.all_new_values(
       before.jobs,
@@ -238,20 +217,6 @@ pub State is saved_state.Stored {
       id => { id == tx.user_id and before.has_role(id, :publisher) },
     )
     tx.guard_rule("only a publisher submits a job, and at their own expense", own_submissions)
-
-    reservations_add_up = jobs.totals_match(
-      before.jobs,
-      key: job => job.publisher,
-      amount: job => job.reserved(),
-      totals: balances,
-      totals_before: before.balances,
-      total: balance => balance.reserved,
-    )
-    kept_reservations_add_up = tx.keeps_rule(
-      "reserved credits are the sum of unfinished jobs' estimates",
-      reservations_add_up,
-    )
-    proved require kept_reservations_add_up
 
     terms_are_fixed = jobs.all_changes(before.jobs, (_, was, job) => keeps_terms(was, job))
     kept_terms_are_fixed =
@@ -351,35 +316,6 @@ pub State is saved_state.Stored {
     kept_withdrawals_hold =
       tx.keeps_rule("a withdrawn output is never published again for its job", withdrawals_hold)
     proved require kept_withdrawals_hold
-
-    charges_only_fall = jobs.all_changes(before.jobs, (_, was, job) => {
-      is_first_conversion = was?.stage is some(:leased(_)) and was?.redo is none
-      is_first_conversion or (job?.charged() else 0) <= (was?.charged() else 0)
-    })
-
-    kept_charges_only_fall =
-      tx.keeps_rule("a job's charge never rises after its first output", charges_only_fall)
-    proved require kept_charges_only_fall
-
-    charges_are_fair = jobs.all_changes(before.jobs, (_, was, job) => {
-      job?.stage == was?.stage or is_charged_fairly(job)
-    })
-
-    kept_charges_are_fair =
-      tx.keeps_rule("a job is charged for its verified pages, up to its estimate", charges_are_fair)
-    proved require kept_charges_are_fair
-
-    charges_add_up = jobs.totals_match(
-      before.jobs,
-      key: job => job.publisher,
-      amount: job => job.charged(),
-      totals: balances,
-      totals_before: before.balances,
-      total: balance => balance.spent,
-    )
-    kept_charges_add_up =
-      tx.keeps_rule("spent credits are the sum of jobs' charges", charges_add_up)
-    proved require kept_charges_add_up
 
     attempts_are_counted = jobs.all_changes(before.jobs, (_, was, job) => counts_attempts(was, job))
     kept_attempts_are_counted =
@@ -537,13 +473,6 @@ fn is_one_tick(before: State, after: State, now: Moment) -> Bool {
       == before.clock.time + if really > by_clock + 1s { really } else { by_clock }
 }
 
-fn counts_revocations(before: Account?, after: Account?) -> Bool {
-  account = after else return false
-  added = account.revocations - (before?.revocations else 0)
-  if account.token_hash is not none { return added == 0 }
-  added == 1 or (added == 0 and before?.token_hash is none)
-}
-
 fn has_revoked_lease(state: State, job: Job?) -> Bool {
   lease = lease_of(job) else return false
   state.accounts.get(lease.worker) is some(account) and account.revocations > lease.revocations
@@ -624,9 +553,6 @@ fn manuscript_follows(before: State, after: State, job_id: Str) -> Bool {
   is_needed == needs_manuscript(before, job_id) or after.manuscripts.has(job_id) == is_needed
 }
 
-// The rules below are each given a job as it was before a change, and as it is after. They don't
-// call job.stet's functions, so that one slip can't change both a rule and the code that it checks.
-
 fn keeps_terms(before: Job?, after: Job?) -> Bool {
   was = before else return true
   job = after else return false
@@ -679,13 +605,6 @@ fn is_output_of(file: File?, before: Job?, after: Job?) -> Bool {
   after?.stage is some(:done(delivery))
     and file?.sha256 == delivery.output_sha256
     and lease_of(before)?.id == some(delivery.lease_id)
-}
-
-fn is_charged_fairly(after: Job?) -> Bool {
-  job = after else return true
-  :done(delivery) = job.stage else return true
-  limit = if job.redo is some(redo) { redo.charged } else { job.estimate }
-  delivery.charged == if delivery.pages <= limit { delivery.pages } else { limit }
 }
 
 fn counts_attempts(before: Job?, after: Job?) -> Bool {
