@@ -1,6 +1,6 @@
 // The stored data, and the rules that every change to it has to follow.
 part disputes, holds, queue, timers, validity
-part rules/accounts, rules/credits
+part rules/accounts, rules/credits, rules/leases, rules/jobs
 
 import error
 import json { Json }
@@ -203,89 +203,15 @@ pub State is saved_state.Stored {
       activity,
       clock,
       last_tick,
-      timers,
+      timers: _,
     } = after
 
     check_account_rules(before, after, edit tx)
     check_credit_rules(before, after, edit tx)
+    check_lease_rules(before, after, edit tx)
+    check_job_rules(before, after, edit tx)
 
     is_admin = tx.role == admin_rank
-
-    own_submissions = jobs.all_new_values(
-      before.jobs,
-      job => job.publisher,
-      id => { id == tx.user_id and before.has_role(id, :publisher) },
-    )
-    tx.guard_rule("only a publisher submits a job, and at their own expense", own_submissions)
-
-    terms_are_fixed = jobs.all_changes(before.jobs, (_, was, job) => keeps_terms(was, job))
-    kept_terms_are_fixed =
-      tx.keeps_rule("a job is never removed, and its terms never change", terms_are_fixed)
-    proved require kept_terms_are_fixed
-
-    leases_are_sole = jobs.all_changes(before.jobs, (_, was, job) => is_leased_fairly(was, job, tx))
-    kept_leases_are_sole = tx.keeps_rule(
-      "only a queued job is leased, to the caller, for a limited time",
-      leases_are_sole,
-    )
-    proved require kept_leases_are_sole
-
-    extensions_are_fair = jobs.all_changes(before.jobs, (id, was, job) => {
-      lease_of(was) is none or lease_of(job) is none or is_extended_fairly(before, after, id, tx)
-    })
-
-    kept_extensions_are_fair = tx.keeps_rule(
-      "all that changes in a leased job is that its worker extends a live lease, once, to an hour",
-      extensions_are_fair,
-    )
-    proved require kept_extensions_are_fair
-
-    only_workers = jobs.all_changes(before.jobs, (_, _, job) => {
-      job?.stage is not some(:leased(_)) or before.has_role(tx.user_id, :worker)
-    })
-
-    tx.guard_rule("only a worker takes a lease", only_workers)
-
-    leases_last =
-      jobs.all_changes(before.jobs, (id, was, _) => respects_lease(was, before.timers.get(id), tx))
-    kept_leases_last =
-      tx.keeps_rule("until a lease expires, only its worker changes the job", leases_last)
-    proved require kept_leases_last
-
-    revocations_end_leases = jobs.all_changes(before.jobs, (_, was, job) => {
-      if has_revoked_lease(before, was) { return job?.stage is some(:queued(_) | :failed) }
-      lease = lease_of(job) else return true
-      lease_of(was) is not none
-        or lease.revocations == (before.accounts.get(lease.worker)?.revocations else 0)
-    })
-
-    kept_revocations_end_leases = tx.keeps_rule(
-      "a lease neither publishes nor is extended once its worker's token has been revoked",
-      revocations_end_leases,
-    )
-    proved require kept_revocations_end_leases
-
-    ends_are_final = jobs.all_changes(before.jobs, (id, was, _) => {
-      was is none
-        or is_unfinished(was)
-        or is_newly_disputed(before, after, id)
-        or is_withdrawn(before, after, id)
-    })
-
-    kept_ends_are_final = tx.keeps_rule("only a dispute changes a finished job", ends_are_final)
-    proved require kept_ends_are_final
-
-    done_in_time = jobs.all_changes(before.jobs, (id, was, job) => {
-      job?.stage is not some(:done(_))
-        or job?.stage == was?.stage
-        or (is_callers_live_lease(was, before.timers.get(id), tx) and outputs.has(id))
-    })
-
-    kept_done_in_time = tx.keeps_rule(
-      "a job is done only with an output, under the caller's live lease",
-      done_in_time,
-    )
-    proved require kept_done_in_time
 
     published_once = outputs.all_changes(before.outputs, (id, was, file) => {
       if file is none { return is_withdrawn(before, after, id) }
@@ -316,16 +242,6 @@ pub State is saved_state.Stored {
     kept_withdrawals_hold =
       tx.keeps_rule("a withdrawn output is never published again for its job", withdrawals_hold)
     proved require kept_withdrawals_hold
-
-    attempts_are_counted = jobs.all_changes(before.jobs, (_, was, job) => counts_attempts(was, job))
-    kept_attempts_are_counted =
-      tx.keeps_rule("each lease is one attempt, and nothing else is", attempts_are_counted)
-    proved require kept_attempts_are_counted
-
-    gets_three_tries = jobs.all_changes(before.jobs, (_, was, job) => fails_on_third_try(was, job))
-    kept_gets_three_tries =
-      tx.keeps_rule("a job fails just when its third attempt has no output", gets_three_tries)
-    proved require kept_gets_three_tries
 
     has_ticked = is_one_tick(before, after, tx.now)
     is_still =
@@ -413,19 +329,6 @@ pub State is saved_state.Stored {
     )
     proved require kept_manuscripts_follow_jobs
 
-    grants_follow_leases = jobs.all_changes(before.jobs, (id, was, job) => {
-      some(:leased(lease)) = job?.stage else return true
-      lease_of(was)?.id == some(lease.id)
-        or (grants.get(lease.id)?.job_id == id and not before.grants.has(lease.id))
-    })
-      and grants.all_changes(before.grants, (lease_id, was, grant) => {
-        was is none and grant is some(new) and is_grant_of(lease_id, new, jobs.get(new.job_id))
-      })
-
-    kept_grants_follow_leases =
-      tx.keeps_rule("each lease has a new grant of its own, which is final", grants_follow_leases)
-    proved require kept_grants_follow_leases
-
     activity_follows_leases = grants.all_changes(before.grants, (_, _, grant) => {
       worker = grant?.worker else return true
       has_ticked and activity.get(worker)?.leased_at == some(clock.time)
@@ -439,22 +342,6 @@ pub State is saved_state.Stored {
       activity_follows_leases,
     )
     proved require kept_activity_follows_leases
-
-    timers_follow_leases = jobs.all_changes(before.jobs, (id, was, job) => {
-      (lease_of(was) is none and lease_of(job) is none)
-        or timers.has(id) == (lease_of(job) is not none)
-    })
-      and timers.all_changes(before.timers, (id, was, timer) => {
-        job = jobs.get(id)
-        is_timed_fairly(was, timer, lease_of(job), has_revoked_lease(before, job), tx)
-          or is_extended_fairly(before, after, id, tx)
-      })
-
-    kept_timers_follow_leases = tx.keeps_rule(
-      "a lease's timer runs until it expires, is never restarted, and moves only by an extension",
-      timers_follow_leases,
-    )
-    proved require kept_timers_follow_leases
 
     // Only the tests that break a rule on purpose skip this. package.stet lets nothing else.
     if not tx.skips_proof {
@@ -471,25 +358,6 @@ fn is_one_tick(before: State, after: State, now: Moment) -> Bool {
   after.clock.server_time == now
     and after.clock.time
       == before.clock.time + if really > by_clock + 1s { really } else { by_clock }
-}
-
-fn has_revoked_lease(state: State, job: Job?) -> Bool {
-  lease = lease_of(job) else return false
-  state.accounts.get(lease.worker) is some(account) and account.revocations > lease.revocations
-}
-
-// Whether all that happened to the job and its timer is that the caller's live lease went from 10
-// minutes to 60.
-fn is_extended_fairly(before: State, after: State, job_id: Str, tx: Tx) -> Bool {
-  was = before.jobs.get(job_id) else return false
-  lease = lease_of(was) else return false
-  timer = before.timers.get(job_id) else return false
-  longer = Lease { ..lease, expires_at: lease.expires_at + 50m, is_extended: true }
-  later = Timer { expires_at: timer.expires_at + 50m, deadline: timer.deadline + 50m }
-  is_callers_live_lease(was, timer, tx)
-    and not lease.is_extended
-    and after.jobs.get(job_id) == some(Job { ..was, stage: :leased(longer) })
-    and after.timers.get(job_id) == some(later)
 }
 
 // Whether all that happened to the job is that it was given a new dispute.
@@ -553,75 +421,16 @@ fn manuscript_follows(before: State, after: State, job_id: Str) -> Bool {
   is_needed == needs_manuscript(before, job_id) or after.manuscripts.has(job_id) == is_needed
 }
 
-fn keeps_terms(before: Job?, after: Job?) -> Bool {
-  was = before else return true
-  job = after else return false
-  job.publisher == was.publisher
-    and job.reference == was.reference
-    and job.estimate == was.estimate
-    and job.manuscript_sha256 == was.manuscript_sha256
-}
-
-fn is_leased_fairly(before: Job?, after: Job?, tx: Tx) -> Bool {
-  some(:leased(lease)) = after?.stage else return true
-  if lease_of(before)?.id == some(lease.id) { return true }  // The rule on extensions judges it.
-  before?.stage is some(:queued(_))
-    and lease.worker == tx.user_id
-    and lease.expires_at - tx.now == 10m
-    and not lease.is_extended
-}
-
-fn respects_lease(before: Job?, timer: Timer?, tx: Tx) -> Bool {
-  some(:leased(lease)) = before?.stage else return true
-  lease.worker == tx.user_id or (timer is some(known) and known.stopped_at is not none)
-}
-
 fn respects_bars(after: Job?) -> Bool {
   lease = lease_of(after) else return true
   redo = after?.redo else return true
   not redo.barred.has(lease.worker)
 }
 
-fn is_callers_live_lease(before: Job?, timer: Timer?, tx: Tx) -> Bool {
-  some(:leased(lease)) = before?.stage else return false
-  is_running = timer is some(known) and known.stopped_at is none
-  lease.worker == tx.user_id and tx.now < lease.expires_at and is_running
-}
-
-fn lease_of(job: Job?) -> Lease? {
-  if job?.stage is some(:leased(lease)) { lease } else { none }
-}
-
-// This one is given a timer before and after, and the lease that its job has after.
-fn is_timed_fairly(before: Timer?, after: Timer?, lease: Lease?, is_revoked: Bool, tx: Tx) -> Bool {
-  timer = after else return lease is none
-  was = before else return lease?.expires_at == some(timer.expires_at) and timer.stopped_at is none
-  stopped_at = timer.stopped_at else return false
-  has_expired = tx.now >= was.expires_at or stopped_at >= was.deadline or is_revoked
-  was == Timer { ..timer, stopped_at: none } and (has_expired or lease?.worker == some(tx.user_id))
-}
-
 fn is_output_of(file: File?, before: Job?, after: Job?) -> Bool {
   after?.stage is some(:done(delivery))
     and file?.sha256 == delivery.output_sha256
     and lease_of(before)?.id == some(delivery.lease_id)
-}
-
-fn counts_attempts(before: Job?, after: Job?) -> Bool {
-  job = after else return true
-  added = job.attempts - (before?.attempts else 0)
-  added == if job.stage is :leased(_) and lease_of(before) is none { 1 } else { 0 }
-}
-
-fn fails_on_third_try(before: Job?, after: Job?) -> Bool {
-  job = after else return true
-  last_attempt = if job.redo is some(redo) { redo.earlier_attempts + 3 } else { 3 }
-  match job.stage {
-    :queued(_) => job.attempts < last_attempt
-    :failed => job.attempts >= last_attempt and before?.stage is some(:leased(_))
-    :refunded => before?.stage is some(:done(_))
-    :leased(_) | :done(_) => true
-  }
 }
 
 // `queue_time` is none unless the change brought the queue's clock up to date.
@@ -632,10 +441,4 @@ fn is_ready_on_time(before: Job?, after: Job?, queue_time: Moment?) -> Bool {
     some(:queued(was_ready_at)) => ready_at == was_ready_at
     some(_) => queue_time is some(now) and ready_at == now + 30s
   }
-}
-
-fn is_unfinished(job: Job?) -> Bool { job?.stage is some(:queued(_) | :leased(_)) }
-
-fn is_grant_of(lease_id: Str, grant: Grant, after: Job?) -> Bool {
-  after?.stage is some(:leased(lease)) and lease.id == lease_id and lease.worker == grant.worker
 }

@@ -369,6 +369,7 @@ test "a new job is ready at once, and a retry after 30 seconds" {
   // A retry's wait would be cut short if it began at the clock's last tick.
   expect broken_rule(with_lease(), tx_of("wes"), state => {
     queue_for(edit state, state.clock.time + 30s)
+    state.timers.clear()
   }) == rule
 
   // Nor can a job that's waiting be moved in the queue.
