@@ -1,6 +1,12 @@
 // The stored data, and the rules that every change to it has to follow.
 part disputes, holds, queue, timers, validity
-part rules/accounts, rules/credits, rules/leases, rules/jobs
+part rules/accounts
+part rules/credits
+part rules/leases
+part rules/jobs
+part rules/disputes
+part rules/queue
+part rules/documents
 
 import error
 import json { Json }
@@ -186,23 +192,22 @@ pub State is saved_state.Stored {
     if @account_by_token(hash) is none { fail error.new(401, code: "token_revoked") }
   }
 
-  // Each subject's rules are in a file in rules/. They work things out for themselves, or call a
-  // function whose claim says just what it returns, so that one slip can't change both a rule and
-  // the code that it checks. Don't merge their helpers with that code.
+  // Each subject's rules are in a file in rules/. The helpers there repeat some of the code's work
+  // on purpose, so that one slip can't change both a rule and the code that it checks.
   fn rules(before: State, after: State, edit tx: Tx) {
-    // A new table won't compile until it's listed here.
+    // A new table won't compile until it's listed here, as a reminder to give it rules.
     State {
       accounts: _,
       balances: _,
       top_ups: _,
-      jobs,
-      grants,
-      manuscripts,
-      outputs,
-      disputes,
-      activity,
-      clock,
-      last_tick,
+      jobs: _,
+      grants: _,
+      manuscripts: _,
+      outputs: _,
+      disputes: _,
+      activity: _,
+      clock: _,
+      last_tick: _,
       timers: _,
     } = after
 
@@ -210,235 +215,13 @@ pub State is saved_state.Stored {
     check_credit_rules(before, after, edit tx)
     check_lease_rules(before, after, edit tx)
     check_job_rules(before, after, edit tx)
-
-    is_admin = tx.role == admin_rank
-
-    published_once = outputs.all_changes(before.outputs, (id, was, file) => {
-      if file is none { return is_withdrawn(before, after, id) }
-      was is none
-        and is_callers_live_lease(before.jobs.get(id), before.timers.get(id), tx)
-        and is_output_of(file, before.jobs.get(id), jobs.get(id))
-    })
-
-    kept_published_once = tx.keeps_rule(
-      "an output is published under the caller's live lease, and only a ruling withdraws it",
-      published_once,
-    )
-    proved require kept_published_once
-
-    outputs_fit = outputs.all_changes(before.outputs, (id, _, file) => {
-      size = file?.blob.size else return true
-      jobs.get(id) is some(job) and size <= 100_000 + 20_000 * job.estimate and size <= 16_777_216
-    })
-
-    kept_outputs_fit =
-      tx.keeps_rule("an output's size is limited by its job's estimate", outputs_fit)
-    proved require kept_outputs_fit
-
-    withdrawals_hold = outputs.all_changes(before.outputs, (id, _, file) => {
-      not before.is_withdrawn_output(id, file?.sha256 else return true)
-    })
-
-    kept_withdrawals_hold =
-      tx.keeps_rule("a withdrawn output is never published again for its job", withdrawals_hold)
-    proved require kept_withdrawals_hold
-
-    has_ticked = is_one_tick(before, after, tx.now)
-    is_still =
-      clock == before.clock and last_tick.all_changes(before.last_tick, (_, was, _) => was is none)
-    kept_clock_keeps_pace = tx.keeps_rule(
-      "the queue's clock keeps pace with the server's, and never goes back",
-      has_ticked or is_still,
-    )
-    proved require kept_clock_keeps_pace
-
-    waits_its_turn = jobs.all_changes(before.jobs, (_, was, job) => {
-      is_ready_on_time(was, job, if has_ticked { clock.time } else { none })
-    })
-
-    kept_waits_its_turn =
-      tx.keeps_rule("a new job is ready at once, and a retry after 30 seconds", waits_its_turn)
-    proved require kept_waits_its_turn
-
-    redos_by_ruling = jobs.all_changes(before.jobs, (id, was, job) => {
-      job?.redo == was?.redo or is_withdrawn(before, after, id)
-    })
-
-    kept_redos_by_ruling = tx.keeps_rule("only a ruling sets the terms of a redo", redos_by_ruling)
-    proved require kept_redos_by_ruling
-
-    bars_hold = jobs.all_changes(before.jobs, (_, _, job) => respects_bars(job))
-    kept_bars_hold =
-      tx.keeps_rule("a worker never gets a job once its output for it was withdrawn", bars_hold)
-    proved require kept_bars_hold
-
-    others_go_first = jobs.all_changes(before.jobs, (id, _, job) => {
-      lease = lease_of(job) else return true
-      not before.is_held_back(id, lease.worker, clock.time)
-    })
-
-    kept_others_go_first = tx.keeps_rule(
-      "a worker gets a job again only once all have tried it, or after an hour all that are active",
-      others_go_first,
-    )
-    proved require kept_others_go_first
-
-    disputes_are_fair = disputes.all_changes(before.disputes, (id, was, dispute) => {
-      new = dispute else return true
-      was is not none or is_opened_fairly(before, after, id, new, tx)
-    })
-
-    kept_disputes_are_fair =
-      tx.keeps_rule("only its publisher disputes a done job's output", disputes_are_fair)
-    proved require kept_disputes_are_fair
-
-    rulings_by_admin = disputes.all_old_rows(before.disputes, _ => is_admin)
-    tx.guard_rule("only an administrator rules on a dispute", rulings_by_admin)
-
-    rulings_hold = disputes.all_changes(before.disputes, (id, was, dispute) => {
-      open = was else return true
-      closed = dispute else return false
-      open == Dispute { ..closed, ruling: none } and is_carried_out(before, after, id, closed)
-    })
-
-    kept_rulings_hold =
-      tx.keeps_rule("a dispute gets one ruling, which is carried out", rulings_hold)
-    proved require kept_rulings_hold
-
-    // A change to any of these tables could part a job from its manuscript, so this looks at each.
-    manuscripts_follow_jobs = jobs.all_changes(
-      before.jobs,
-      (id, _, _) => manuscript_follows(before, after, id),
-    )
-      and disputes.all_changes(before.disputes, (_, _, dispute) => {
-        manuscript_follows(before, after, dispute?.job_id else return true)
-      })
-      and manuscripts.all_changes(before.manuscripts, (id, was, file) => {
-        if file is none {
-          not needs_manuscript(after, id)
-        } else {
-          was is none
-            and needs_manuscript(after, id)
-            and file?.sha256 == jobs.get(id)?.manuscript_sha256
-        }
-      })
-
-    kept_manuscripts_follow_jobs = tx.keeps_rule(
-      "a manuscript is kept unchanged just while its job is unfinished or disputed",
-      manuscripts_follow_jobs,
-    )
-    proved require kept_manuscripts_follow_jobs
-
-    activity_follows_leases = grants.all_changes(before.grants, (_, _, grant) => {
-      worker = grant?.worker else return true
-      has_ticked and activity.get(worker)?.leased_at == some(clock.time)
-    })
-      and activity.all_changes(before.activity, (worker, _, _) => {
-        not grants.all_changes(before.grants, (_, _, grant) => grant?.worker != some(worker))
-      })
-
-    kept_activity_follows_leases = tx.keeps_rule(
-      "each lease makes its worker active from then on, and nothing else changes who is",
-      activity_follows_leases,
-    )
-    proved require kept_activity_follows_leases
+    check_dispute_rules(before, after, edit tx)
+    check_queue_rules(before, after, edit tx)
+    check_document_rules(before, after, edit tx)
 
     // Only the tests that break a rule on purpose skip this. package.stet lets nothing else.
     if not tx.skips_proof {
       proved require if before.is_valid() { after.is_valid() }
     }
-  }
-}
-
-fn is_one_tick(before: State, after: State, now: Moment) -> Bool {
-  passed = now - before.clock.server_time
-  by_clock = if passed < 0s { 30s } else { max(passed, 1us) }
-  real_time = after.last_tick.get(0) else return false
-  really = real_time - (before.last_tick.get(0) else real_time)
-  after.clock.server_time == now
-    and after.clock.time
-      == before.clock.time + if really > by_clock + 1s { really } else { by_clock }
-}
-
-// Whether all that happened to the job is that it was given a new dispute.
-fn is_newly_disputed(before: State, after: State, job_id: Str) -> Bool {
-  was = before.jobs.get(job_id) else return false
-  job = after.jobs.get(job_id) else return false
-  id = job.dispute_id else return false
-  job == Job { ..was, dispute_id: id }
-    and not before.disputes.has(id)
-    and after.disputes.get(id)?.job_id == some(job_id)
-}
-
-fn is_opened_fairly(before: State, after: State, id: Str, dispute: Dispute, tx: Tx) -> Bool {
-  job = before.jobs.get(dispute.job_id) else return false
-  job.publisher == tx.user_id
-    and job.stage == :done(dispute.delivery)
-    and job.attempts == dispute.attempt
-    and dispute.ruling is none
-    and after.jobs.get(dispute.job_id)?.dispute_id == some(id)
-}
-
-// Whether the job's dispute has just been decided against its output.
-fn is_withdrawn(before: State, after: State, job_id: Str) -> Bool {
-  id = before.jobs.get(job_id)?.dispute_id else return false
-  was = before.disputes.get(id) else return false
-  was.job_id == job_id
-    and was.ruling is none
-    and after.disputes.get(id)?.ruling is some(ruling)
-    and ruling.decision != :reject
-}
-
-// Whether the disputed job has changed just as the ruling says.
-fn is_carried_out(before: State, after: State, id: Str, dispute: Dispute) -> Bool {
-  was = before.jobs.get(dispute.job_id) else return false
-  job = after.jobs.get(dispute.job_id) else return false
-  ruling = dispute.ruling else return false
-  if was.dispute_id != some(id) or was.stage != :done(dispute.delivery) { return false }
-  match ruling.decision {
-    :reject => job == was
-    :refund => job == Job { ..was, stage: :refunded } and not after.outputs.has(dispute.job_id)
-    :redo => job.stage is :queued(_)
-      and not after.outputs.has(dispute.job_id)
-      and before.grants.get(dispute.delivery.lease_id) is some(grant)
-      and job.redo is some(redo)
-      and redo.charged == dispute.delivery.charged
-      and redo.earlier_attempts == was.attempts
-      and redo.barred == (was.redo?.barred else []) + [grant.worker]
-  }
-}
-
-fn needs_manuscript(state: State, job_id: Str) -> Bool {
-  job = state.jobs.get(job_id)
-  is_unfinished(job)
-    or (job?.dispute_id is some(id)
-      and state.disputes.get(id) is some(dispute)
-      and dispute.ruling is none)
-}
-
-fn manuscript_follows(before: State, after: State, job_id: Str) -> Bool {
-  is_needed = needs_manuscript(after, job_id)
-  is_needed == needs_manuscript(before, job_id) or after.manuscripts.has(job_id) == is_needed
-}
-
-fn respects_bars(after: Job?) -> Bool {
-  lease = lease_of(after) else return true
-  redo = after?.redo else return true
-  not redo.barred.has(lease.worker)
-}
-
-fn is_output_of(file: File?, before: Job?, after: Job?) -> Bool {
-  after?.stage is some(:done(delivery))
-    and file?.sha256 == delivery.output_sha256
-    and lease_of(before)?.id == some(delivery.lease_id)
-}
-
-// `queue_time` is none unless the change brought the queue's clock up to date.
-fn is_ready_on_time(before: Job?, after: Job?, queue_time: Moment?) -> Bool {
-  some(:queued(ready_at)) = after?.stage else return true
-  match before?.stage {
-    none | some(:done(_)) => queue_time is some(now) and ready_at == now
-    some(:queued(was_ready_at)) => ready_at == was_ready_at
-    some(_) => queue_time is some(now) and ready_at == now + 30s
   }
 }
