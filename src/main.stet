@@ -1,5 +1,5 @@
 // A queue of ebook conversion jobs, which publishers pay for with prepaid credits. NOTES.md lists
-// the rules that must always hold, and state.stet enforces them on every change.
+// the rules that must always hold, and the files in rules/ enforce them on every change.
 
 import cores
 import settings

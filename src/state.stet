@@ -1,5 +1,6 @@
-// The stored data, and the rules that every change to it has to follow.
-part disputes, holds, queue, timers, validity
+// The stored data. This file has the tables. Its parts have the changes that can be made to them,
+// and those in rules/ have the rules that every change has to follow.
+part balances, disputes, holds, queue, timers, tokens, validity
 part rules/accounts
 part rules/credits
 part rules/leases
@@ -116,71 +117,8 @@ pub State is store.Tables
 
 pub const database = saved_state.Database<State>.new()
 
-// Returns the id and the account that a token with this hash signs in to.
-pub fn State.account_by_token(self, hash: Str) -> (Text, Account)? {
-  @accounts.find(it => it.token_hash, hash)
-}
-
 pub fn State.has_role(self, id: Str, role: Role) -> Bool {
   @accounts.get(id) is some(account) and account.role == role
-}
-
-// Takes the account's token away, and so ends its leases. It edits one row however many those are,
-// which a full disk has room for.
-pub fn State.revoke_token(edit self, id: Str) {
-  claim succeeds == ((old @accounts).row(id) is not none)
-  claim if succeeds and (old self).has_right_revocations() {
-    every lease_id: Text {
-      every now: Moment {
-        every real_time: MonotonicTime { not @is_live(lease_id, id, now, real_time) }
-      }
-    }
-  }
-
-  var account = error.found(@accounts.get(id))
-  account.token_hash = none
-  account.revocations += 1
-  @accounts.put(id, account)
-}
-
-fn State.revocations_of(self, id: Str) -> Size { @accounts.get(id)?.revocations else 0 }
-
-// Whether the lease's worker has had its token revoked since the lease was given.
-fn State.is_revoked(self, lease: Lease) -> Bool {
-  lease.revocations < @revocations_of(lease.worker)
-}
-
-pub fn State.balance_of(self, publisher: Str) -> Balance {
-  @balances.get(publisher) else Balance.empty()
-}
-
-// Credits a payment. Returns false, and changes nothing, if it has been credited already.
-pub fn State.top_up(edit self, reference: Str, take top_up: TopUp) -> Bool {
-  claim if (old self).has_role(top_up.publisher, :publisher)
-      and (old @top_ups).row(reference) is none
-      and (old self).balance_of(top_up.publisher).purchased + top_up.credits <= 1_000_000_000_000 {
-    succeeds
-      and result
-      and @available_to(top_up.publisher)
-        == (old self).available_to(top_up.publisher) + top_up.credits
-  }
-
-  claim if (old @top_ups).row(reference) is not none { identical(self, old self) }
-
-  // A payment is never confirmed unless it's the one that's recorded under its reference.
-  claim if succeeds { @top_ups.row(reference) == some(old top_up) }
-
-  if not @has_role(top_up.publisher, :publisher) { fail error.not_found() }
-  if @top_ups.get(reference) is some(earlier) {
-    if earlier == top_up { return false }
-    fail error.conflict("Another payment has that reference.", code: "reference_taken")
-  }
-
-  balance = @balance_of(top_up.publisher).topped_up(top_up.credits)
-    else fail error.conflict("The account can't hold that many credits.", code: "too_many_credits")
-  @balances.put(top_up.publisher, balance)
-  @top_ups.insert(reference, top_up)
-  true
 }
 
 pub State is saved_state.Stored {
