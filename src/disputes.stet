@@ -108,29 +108,27 @@ pub fn State.maker_of(self, delivery: Delivery) -> Text {
 }
 
 // Whether this worker published these bytes under this lease, and a ruling has withdrawn them.
-pub fn State.was_withdrawn(self, lease_id: Str, worker: Str, sha256: Str) -> Bool {
+pub fn State.repeats_withdrawn_upload(self, lease_id: Str, worker: Str, sha256: Str) -> Bool {
   (job_id, _) = @granted_job(lease_id, worker) catch _ { return false }
   @disputes_of(job_id).any(dispute => {
-    dispute.withdrew_output()
-      and dispute.delivery.lease_id == lease_id
-      and dispute.delivery.output_sha256 == sha256
+    dispute.withdrew(sha256) and dispute.delivery.lease_id == lease_id
   })
 }
 
-// Whether a ruling has ever withdrawn an output with this SHA-256 from the job.
-fn State.is_withdrawn_output(self, job_id: Str, sha256: Str) -> Bool {
+// Whether the job may never have an output with this SHA-256 again, since a ruling withdrew one.
+fn State.bars_output(self, job_id: Str, sha256: Str) -> Bool {
   claim result == @has_withdrawn(job_id, sha256)
 
-  @disputes_of(job_id).any(dispute => {
-    dispute.withdrew_output() and dispute.delivery.output_sha256 == sha256
-  })
+  @disputes_of(job_id).any(dispute => dispute.withdrew(sha256))
 }
 
 fn State.disputes_of(self, job_id: Str) -> List<Dispute> {
   @disputes.all_by(it => it.attempt).under(job_id).values()
 }
 
-fn Dispute.withdrew_output(self) -> Bool { @ruling?.decision is some(:refund | :redo) }
+fn Dispute.withdrew(self, sha256: Str) -> Bool {
+  @ruling?.decision is some(:refund | :redo) and @delivery.output_sha256 == sha256
+}
 
 pub data Evidence { manuscript: File, output: File }
 

@@ -107,9 +107,9 @@ pub fn Job.after_setback(self, take setback: Setback, queue_time: Moment) -> Job
   Job { ..self, stage, last_setback: setback }
 }
 
-// Prices an output. Pages beyond the estimate are free, since otherwise a worker could spend
-// credits that the publisher never set aside. For a redo, so are those beyond the earlier charge.
-pub fn Job.delivery_of(self, lease: Lease, output: Examined) -> Delivery {
+// Pages beyond the estimate are free, since otherwise a worker could spend credits that the
+// publisher never set aside. For a redo, so are those beyond the earlier charge.
+pub fn Job.price_output(self, lease: Lease, output: Examined) -> Delivery {
   Delivery {
     lease_id: lease.id,
     output_sha256: output.sha256,

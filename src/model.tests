@@ -55,7 +55,7 @@ fn ModelJob.status(self) -> Str {
   if @attempts == @last_attempt { "failed" } else { "queued" }
 }
 
-fn ModelJob.held(self) -> Int {
+fn ModelJob.reserved(self) -> Int {
   if @status() is "queued" | "leased" and @page_counts.is_empty() { @length } else { 0 }
 }
 
@@ -86,8 +86,8 @@ data Model {
 
 fn Model.balance(self, who: Who) -> (Int, Int, Int) {
   own = @jobs.filter(job => job.publisher == who)
-  (held, cost) = (own.sum(job => job.held()), own.sum(job => job.cost()))
-  (credits - held - cost, held, cost)
+  (reserved, cost) = (own.sum(job => job.reserved()), own.sum(job => job.cost()))
+  (credits - reserved - cost, reserved, cost)
 }
 
 fn Model.recent(self, recency: Recency) -> ModelLease? { @leases.get(@leases.size - 1 - recency) }

@@ -139,23 +139,25 @@ pub fn State.own_output(self, publisher: Str, id: Str) -> File {
 }
 
 // A job, and the lease that's live on it.
-pub data Held { job_id: Text, job: Job, lease: Lease }
+pub data LeasedJob { job_id: Text, job: Job, lease: Lease }
 
 // Leases the job that has been ready longest to the caller, of those that aren't held back from
 // them. Returns none if there's no such job.
-pub fn State.lease_next(edit self, edit tx: Tx, real_time: MonotonicTime) -> Held? {
+pub fn State.lease_next(edit self, edit tx: Tx, real_time: MonotonicTime) -> LeasedJob? {
   claim is_one_tick(old self, self, tx.now)
 
   // If any job is on offer, the caller gets one, and none has been ready for longer than that one.
   claim if (old self).has_right_tries() {
     every id: Text {
       if (old self).is_on_offer(id, tx.user_id, @clock.time) {
-        result is some(held) and (old self).is_ready_by(held.job_id, id)
+        result is some(leased) and (old self).is_ready_by(leased.job_id, id)
       }
     }
   }
 
-  claim if result is some(held) { (old self).is_on_offer(held.job_id, tx.user_id, @clock.time) }
+  claim if result is some(leased) {
+    (old self).is_on_offer(leased.job_id, tx.user_id, @clock.time)
+  }
 
   @tick(tx.now)
   job_id = try @next_job_for(tx.user_id)
@@ -175,7 +177,7 @@ pub fn State.lease_next(edit self, edit tx: Tx, real_time: MonotonicTime) -> Hel
   @grants.insert(lease.id, Grant { job_id, worker: tx.user_id })
   @activity.put(tx.user_id, Activity { leased_at: @clock.time })
   @timers.insert(job_id, Timer { expires_at: lease.expires_at, deadline: real_time + lease_length })
-  Held { job_id, job, lease }
+  LeasedJob { job_id, job, lease }
 }
 
 // Makes the caller's lease last an hour from when it was given. The Bool is false, and nothing
@@ -186,7 +188,7 @@ pub fn State.extend_lease(
   tx: Tx,
   lease_id: Str,
   real_time: MonotonicTime,
-) -> (Held, Bool) {
+) -> (LeasedJob, Bool) {
   claim succeeds == (old self).is_live(lease_id, tx.user_id, tx.now, real_time)
   claim if fails or not result.1 { identical(self, old self) }
 
@@ -196,7 +198,7 @@ pub fn State.extend_lease(
 
   // The first request adds 50 minutes, by the clock and in real time, and it returns what's stored.
   claim if succeeds {
-    (Held { job_id, job, lease }, is_new) = result
+    (LeasedJob { job_id, job, lease }, is_new) = result
     (old @grants).row(lease_id)?.job_id == some(job_id)
       and (old @jobs).row(job_id)?.stage is some(:leased(was))
       and (old @timers).row(job_id) is some(timer)
@@ -212,15 +214,20 @@ pub fn State.extend_lease(
       }
   }
 
-  held = @held(lease_id, tx.user_id, tx.now, real_time)
-  if held.lease.is_extended { return (held, false) }
-  if held.job.bars(tx.user_id) { panic("a barred worker has no lease") }
+  leased = @leased_job(lease_id, tx.user_id, tx.now, real_time)
+  if leased.lease.is_extended { return (leased, false) }
+  if leased.job.bars(tx.user_id) { panic("a barred worker has no lease") }
 
-  lease = Lease { ..held.lease, expires_at: held.lease.expires_at + extra_time, is_extended: true }
-  job = Job { ..held.job, stage: :leased(lease) }
-  @jobs.put(held.job_id, job)
-  @extend_timer(held.job_id)
-  (Held { job_id: held.job_id, job, lease }, true)
+  lease = Lease {
+    ..leased.lease,
+    expires_at: leased.lease.expires_at + extra_time,
+    is_extended: true,
+  }
+
+  job = Job { ..leased.job, stage: :leased(lease) }
+  @jobs.put(leased.job_id, job)
+  @extend_timer(leased.job_id)
+  (LeasedJob { job_id: leased.job_id, job, lease }, true)
 }
 
 // Returns the job that a lease was given on. Another worker's lease gets 404, as if it didn't
@@ -231,14 +238,20 @@ fn State.granted_job(self, lease_id: Str, worker: Str) -> (Text, Job) {
   (grant.job_id, @jobs.get(grant.job_id) else panic("a job is never removed"))
 }
 
-// Fails with 409 if the lease is over.
-fn State.held(self, lease_id: Str, worker: Str, now: Moment, real_time: MonotonicTime) -> Held {
+// Returns the job that the lease is live on, or fails with 409 if the lease is over.
+fn State.leased_job(
+  self,
+  lease_id: Str,
+  worker: Str,
+  now: Moment,
+  real_time: MonotonicTime,
+) -> LeasedJob {
   (job_id, job) = @granted_job(lease_id, worker)
   if job.live_lease(lease_id, worker, now) is some(lease)
       and not @is_revoked(lease)
       and @timers.get(job_id) is some(timer)
       and timer.has_time_left(now, real_time) {
-    return Held { job_id, job, lease }
+    return LeasedJob { job_id, job, lease }
   }
 
   fail lease_over()
@@ -260,7 +273,7 @@ pub fn State.leased_manuscript(
     @grants.row(lease_id) is some(grant) and @manuscripts.row(grant.job_id) == some(result)
   }
 
-  @manuscripts.get(@held(lease_id, worker, now, real_time).job_id)
+  @manuscripts.get(@leased_job(lease_id, worker, now, real_time).job_id)
     else panic("an unfinished job has its manuscript")
 }
 
@@ -283,25 +296,25 @@ pub fn State.earlier_delivery(
     fails or result is none
   }
 
-  if @delivery_of(lease_id, worker, output.sha256) is some(delivery) { return delivery }
-  @check_output(@held(lease_id, worker, now, real_time), output)
+  if @find_delivery(lease_id, worker, output.sha256) is some(delivery) { return delivery }
+  @check_output(@leased_job(lease_id, worker, now, real_time), output)
   none
 }
 
 // Fails if the job mustn't have this output, whoever sends it.
-fn State.check_output(self, held: Held, output: Examined) {
-  limit = held.job.max_output_bytes()
+fn State.check_output(self, leased: LeasedJob, output: Examined) {
+  limit = leased.job.max_output_bytes()
   if output.size > limit {
     fail error.new(413, "This job's output may have {limit} bytes at most.", code: "too_large")
   }
 
-  if @is_withdrawn_output(held.job_id, output.sha256) {
+  if @bars_output(leased.job_id, output.sha256) {
     fail error.new(422, "That output was withdrawn from the job.", code: "withdrawn_output")
   }
 }
 
 // Returns what this worker delivered under this lease, if that had this SHA-256.
-pub fn State.delivery_of(self, lease_id: Str, worker: Str, sha256: Str) -> Delivery? {
+pub fn State.find_delivery(self, lease_id: Str, worker: Str, sha256: Str) -> Delivery? {
   claim if @published_by(lease_id, worker) is some(delivery) and delivery.output_sha256 == sha256 {
     result == some(delivery)
   } else {
@@ -336,10 +349,10 @@ pub fn State.deliver(
     @available_to(publisher) >= (old self).available_to(publisher)
   }
 
-  held = @held(lease_id, tx.user_id, tx.now, real_time)
-  @check_output(held, output)
-  Held { job_id, job, lease } = held
-  delivery = job.delivery_of(lease, output)
+  leased = @leased_job(lease_id, tx.user_id, tx.now, real_time)
+  @check_output(leased, output)
+  LeasedJob { job_id, job, lease } = leased
+  delivery = job.price_output(lease, output)
   @settle(job_id, job, charge: delivery.charged)
   @jobs.put(job_id, Job { ..job, stage: :done(delivery) })
   @outputs.insert(job_id, file)
@@ -355,8 +368,8 @@ pub fn State.give_up(edit self, tx: Tx, lease_id: Str, reason: Str, real_time: M
       and @jobs.row(grant.job_id)?.stage is some(:queued(_) | :failed)
   }
 
-  held = @held(lease_id, tx.user_id, tx.now, real_time)
-  @end_attempt(held.job_id, held.job, :reported(reason), tx.now)
+  leased = @leased_job(lease_id, tx.user_id, tx.now, real_time)
+  @end_attempt(leased.job_id, leased.job, :reported(reason), tx.now)
 }
 
 // The step that runs once a lease's timer has stopped. It may run late, so nothing relies on it to

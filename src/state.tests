@@ -82,8 +82,8 @@ test "only a publisher submits a job, and at their own expense" {
 }
 
 test "reserved credits are the sum of unfinished jobs' estimates" {
-  held = funded().balance_of("ann").reserving(1) else panic("she has 10")
-  expect broken_rule(funded(), tx_of("ann"), state => state.balances.put("ann", held))
+  reserved = funded().balance_of("ann").reserving(1) else panic("she has 10")
+  expect broken_rule(funded(), tx_of("ann"), state => state.balances.put("ann", reserved))
     == "reserved credits are the sum of unfinished jobs' estimates"
 }
 
@@ -148,14 +148,14 @@ test "only a queued job is leased, to the caller, for a limited time" {
 }
 
 fn edit_lease(edit state: State, make_edit: fn(edit Lease)) {
-  edit_job(edit state, job => if edit job.stage is :leased(held) { make_edit(edit held) })
+  edit_job(edit state, job => if edit job.stage is :leased(terms) { make_edit(edit terms) })
 }
 
 // Extends the lease, without asking whether it may be.
 fn lengthen(edit state: State) {
-  edit_lease(edit state, held => {
-    held.expires_at += 50m
-    held.is_extended = true
+  edit_lease(edit state, terms => {
+    terms.expires_at += 50m
+    terms.is_extended = true
   })
 
   state.extend_timer(state.job_id())
@@ -185,9 +185,9 @@ test "an extension adds just 50 minutes, by the clock and in real time" {
   expect broken_rule(with_lease(), tx_of("wes"), state => {
     lengthen(edit state)
     match each("clock", "real time", "mark", "attempt") {
-      "clock" => edit_lease(edit state, held => held.expires_at += 1ms)
+      "clock" => edit_lease(edit state, terms => terms.expires_at += 1ms)
       "real time" => edit_timer(edit state, timer => timer.deadline += 1us)
-      "mark" => edit_lease(edit state, held => held.is_extended = false)
+      "mark" => edit_lease(edit state, terms => terms.is_extended = false)
       else => edit_job(edit state, job => job.attempts += 1)
     }
   }) == extension_rule
@@ -384,13 +384,13 @@ fn issue_token(edit state: State, worker: Str) {
   })
 }
 
-fn ask(edit state: State, worker: Str, now: Moment) -> Held? {
+fn ask(edit state: State, worker: Str, now: Moment) -> LeasedJob? {
   var tx = tx_of(worker, now)
   state.lease_next(edit tx, start)
 }
 
-fn drop(edit state: State, held: Held, now: Moment) {
-  state.give_up(tx_of(held.lease.worker, now), held.lease.id, "broken", start) catch e {
+fn drop(edit state: State, leased: LeasedJob, now: Moment) {
+  state.give_up(tx_of(leased.lease.worker, now), leased.lease.id, "broken", start) catch e {
     panic("{e}")
   }
 }
@@ -426,7 +426,7 @@ test "a revoked lease can only end with no output" {
   expect broken_rule(revoked, tx_of("wes"), state => requeue(edit state)) == ""
   expect broken_rule(revoked, tx_of("wes"), state => lengthen(edit state)) == revocation_rule
   expect broken_rule(revoked, tx_of("wes"), state => {
-    edit_lease(edit state, held => held.revocations = 1)  // so that the code takes it for live
+    edit_lease(edit state, terms => terms.revocations = 1)  // so that the code takes it for live
     deliver(edit state)
   }) == revocation_rule
 }
@@ -538,10 +538,10 @@ test "looking at the first job of each line finds what looking at every job woul
         })
 
         expect given?.job_id == on_offer.sorted().first()?.1
-        held = given else continue
-        tried.add((held.job_id, worker))
+        leased = given else continue
+        tried.add((leased.job_id, worker))
         active_until[worker] = state.clock.time + 2h
-        drop(edit state, held, now + 1ms)
+        drop(edit state, leased, now + 1ms)
       }
     }
   }
@@ -551,7 +551,10 @@ test "looking at the first job of each line finds what looking at every job woul
 test "asking stays quick when thousands of jobs are held back" {
   var state = with_backlog(5_000, 2)
   var tx = tx_of("w0")  // Only the ids of one fake `Tx` are sure to differ.
-  while state.lease_next(edit tx, start) is some(held) { drop(edit state, held, Moment.epoch()) }
+  while state.lease_next(edit tx, start) is some(leased) {
+    drop(edit state, leased, Moment.epoch())
+  }
+
   if each(true, false) {
     forget_tries(edit state)
     for id in state.unsorted_retries() { state.sort_into_line(id) }
@@ -567,7 +570,9 @@ test "asking stays quick when thousands are held back for one active worker amon
   var state = with_backlog(5_001, 5_000), tx = tx_of("w999")
   expect state.lease_next(edit tx, start) is not none
   saved_state.act_as(edit tx, "w0")
-  while state.lease_next(edit tx, start) is some(held) { drop(edit state, held, Moment.epoch()) }
+  while state.lease_next(edit tx, start) is some(leased) {
+    drop(edit state, leased, Moment.epoch())
+  }
 
   for _ in 0..20_000 { expect ask(edit state, "w0", Moment.epoch() + 90m) is none }
   expect ask(edit state, "w0", Moment.epoch() + 2h + 1s)?.job.attempts == some(2)
@@ -823,11 +828,14 @@ test "a worker never gets a job once its output for it was withdrawn" {
 
 test "a job's charge never rises after its first output" {
   var redoing = with_ruling(:redo)
-  held = ask(edit redoing, "will", Moment.epoch() + 1s) else panic("it's ready")
+  leased = ask(edit redoing, "will", Moment.epoch() + 1s) else panic("it's ready")
   for (charged, broken) in [(2, ""), (3, "a job's charge never rises after its first output")] {
     expect broken_rule(redoing, tx_of("will"), state => {
       (output, file) = document(3)
-      _ = state.deliver(tx_of("will"), held.lease.id, output, file, start) catch e { panic("{e}") }
+      _ = state.deliver(tx_of("will"), leased.lease.id, output, file, start) catch e {
+        panic("{e}")
+      }
+
       edit_job(edit state, job => if edit job.stage is :done(delivery) {
         delivery.charged = charged
       })
@@ -838,12 +846,12 @@ test "a job's charge never rises after its first output" {
 test "a withdrawn output is never published again for its job" {
   (pages, broken) = each((1, ""), (2, "a withdrawn output is never published again for its job"))
   var redoing = with_ruling(:redo)
-  held = ask(edit redoing, "will", Moment.epoch() + 1s) else panic("it's ready")
+  leased = ask(edit redoing, "will", Moment.epoch() + 1s) else panic("it's ready")
   expect broken_rule(redoing, tx_of("will"), state => {
     edit_dispute(edit state, dispute => dispute.job_id = "other")  // so that the code overlooks it
     (output, file) = document(pages)
-    _ = state.deliver(tx_of("will"), held.lease.id, output, file, start) catch e { panic("{e}") }
-    edit_dispute(edit state, dispute => dispute.job_id = held.job_id)
+    _ = state.deliver(tx_of("will"), leased.lease.id, output, file, start) catch e { panic("{e}") }
+    edit_dispute(edit state, dispute => dispute.job_id = leased.job_id)
   }) == broken
 }
 
@@ -851,15 +859,15 @@ test "a withdrawn output is never published again for its job" {
 fn spoil_all(edit state: State, worker: Str, now: Moment) {
   var tx = tx_of(worker, now)
   ((manuscript, manuscript_file), (output, output_file)) = (document(3), document(2, worker))
-  while state.lease_next(edit tx, start) is some(held) {
+  while state.lease_next(edit tx, start) is some(leased) {
     complaint = Complaint {
-      job_id: held.job_id,
-      attempt: held.job.attempts,
+      job_id: leased.job_id,
+      attempt: leased.job.attempts,
       reason: "junk",
       manuscript_sha256: manuscript.sha256,
     }
 
-    _ = state.deliver(tx, held.lease.id, output, output_file, start)
+    _ = state.deliver(tx, leased.lease.id, output, output_file, start)
     (id, _) = state.open_dispute(tx_of("ann"), complaint, manuscript_file, ids.new_salt())
     _ = state.rule_on(id, Ruling { decision: :redo, note: "so" }, now)
   }

@@ -152,7 +152,7 @@ pub fn no_job_is_stranded(
   edit tx: Tx,
   id: Str,
   real_time: MonotonicTime,
-) -> Held? {
+) -> LeasedJob? {
   proved require state.is_valid()
   claim if (old state).jobs.row(id) is some(job) and job.stage is :queued(_) and job.attempts == 0 {
     result is not none
@@ -185,27 +185,27 @@ pub fn no_lease_outlasts_an_hour(
   edit tx: Tx,
   given_at: MonotonicTime,
   requests: [(Tx, MonotonicTime)],
-) -> Held? {
-  claim if result is some(held) {
+) -> LeasedJob? {
+  claim if result is some(leased) {
     every now: Moment {
       every later: MonotonicTime {
-        if state.is_live(held.lease.id, tx.user_id, now, later) {
+        if state.is_live(leased.lease.id, tx.user_id, now, later) {
           now < tx.now + 1h and later < given_at + 1h
         }
       }
     }
   }
 
-  held = try state.lease_next(edit tx, given_at)
+  leased = try state.lease_next(edit tx, given_at)
   for (request, real_time) in requests {
-    invariant state.grants.row(held.lease.id)?.job_id == some(held.job_id)
-    invariant state.jobs.row(held.job_id)?.stage is some(:leased(lease))
-      and state.timers.row(held.job_id) is some(timer)
+    invariant state.grants.row(leased.lease.id)?.job_id == some(leased.job_id)
+    invariant state.jobs.row(leased.job_id)?.stage is some(:leased(lease))
+      and state.timers.row(leased.job_id) is some(timer)
       and lease.expires_at <= tx.now + lease.length()
       and timer.deadline <= given_at + lease.length()
 
-    _ = state.extend_lease(request, held.lease.id, real_time) catch _ {}
+    _ = state.extend_lease(request, leased.lease.id, real_time) catch _ {}
   }
 
-  held
+  leased
 }

@@ -9,7 +9,7 @@ import ./access { Worker }
 import ./documents { Examined }
 import ./expiry { read_under_lease, using_lease }
 import ./job { Delivery }
-import ./state { Held, Reason, State, database, lease_over }
+import ./state { LeasedJob, Reason, State, database, lease_over }
 import ./uploads
 
 pub fn add_routes(edit router: http.Router<Text>) {
@@ -43,13 +43,13 @@ data LeaseView is Json {
   expires_at: Moment,
 }
 
-fn view(held: Held) -> LeaseView {
+fn view(leased: LeasedJob) -> LeaseView {
   LeaseView {
-    id: held.lease.id,
-    job: held.job_id,
-    attempt: held.job.attempts,
-    estimated_pages: held.job.estimate,
-    expires_at: held.lease.expires_at,
+    id: leased.lease.id,
+    job: leased.job_id,
+    attempt: leased.job.attempts,
+    estimated_pages: leased.job.estimate,
+    expires_at: leased.lease.expires_at,
   }
 }
 
@@ -92,8 +92,8 @@ fn extend_lease(worker: Worker, request: Request, id: Str) -> Response {
   caller = rules.caller(worker.caller).ignore_idempotency_key()
   using_lease(worker, id, () => {
     database.write(request, caller, (state, tx) => {
-      (held, is_new) = state.extend_lease(tx, id, Clock.monotonic())
-      http.json_of(if is_new { 201 } else { 200 }, view(held))
+      (leased, is_new) = state.extend_lease(tx, id, Clock.monotonic())
+      http.json_of(if is_new { 201 } else { 200 }, view(leased))
     })
   })
 }
@@ -120,8 +120,8 @@ fn receipt(status: http.Success, delivery: Delivery) -> Response {
 fn upload_output(worker: Worker, request: Request, id: Str, body: http.Body) -> Response {
   output = uploads.examine(request, body) catch refusal {
     return uploads.answer_refused(request, body, refusal, (state, sha256) => {
-      if state.was_withdrawn(id, worker.caller.id, sha256) { fail lease_over() }
-      receipt(200, try state.delivery_of(id, worker.caller.id, sha256))
+      if state.repeats_withdrawn_upload(id, worker.caller.id, sha256) { fail lease_over() }
+      receipt(200, try state.find_delivery(id, worker.caller.id, sha256))
     })
   }
 

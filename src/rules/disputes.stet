@@ -16,26 +16,29 @@ fn check_dispute_rules(before: State, after: State, edit tx: Tx) {
   rulings_by_admin = disputes.all_old_rows(before.disputes, _ => tx.role == admin_rank)
   tx.guard_rule("only an administrator rules on a dispute", rulings_by_admin)
 
-  rulings_hold = disputes.all_changes(before.disputes, (id, was, dispute) => {
+  rulings_are_final = disputes.all_changes(before.disputes, (id, was, dispute) => {
     open = was else return true
     closed = dispute else return false
     open == Dispute { ..closed, ruling: none } and is_carried_out(before, after, id, closed)
   })
 
-  kept_rulings_hold = tx.keeps_rule("a dispute gets one ruling, which is carried out", rulings_hold)
-  proved require kept_rulings_hold
+  kept_rulings_are_final =
+    tx.keeps_rule("a dispute gets one ruling, which is carried out", rulings_are_final)
+  proved require kept_rulings_are_final
 
   redos_by_ruling = jobs.all_changes(before.jobs, (id, was, job) => {
-    job?.redo == was?.redo or is_withdrawn(before, after, id)
+    job?.redo == was?.redo or is_newly_ruled_against(before, after, id)
   })
 
   kept_redos_by_ruling = tx.keeps_rule("only a ruling sets the terms of a redo", redos_by_ruling)
   proved require kept_redos_by_ruling
 
-  bars_hold = jobs.all_changes(before.jobs, (_, _, job) => respects_bars(job))
-  kept_bars_hold =
-    tx.keeps_rule("a worker never gets a job once its output for it was withdrawn", bars_hold)
-  proved require kept_bars_hold
+  bars_are_respected = jobs.all_changes(before.jobs, (_, _, job) => respects_bars(job))
+  kept_bars_are_respected = tx.keeps_rule(
+    "a worker never gets a job once its output for it was withdrawn",
+    bars_are_respected,
+  )
+  proved require kept_bars_are_respected
 }
 
 fn is_opened_fairly(before: State, after: State, id: Str, dispute: Dispute, tx: Tx) -> Bool {
@@ -77,7 +80,7 @@ fn is_carried_out(before: State, after: State, id: Str, dispute: Dispute) -> Boo
 }
 
 // Whether the job's dispute has just been decided against its output.
-fn is_withdrawn(before: State, after: State, job_id: Str) -> Bool {
+fn is_newly_ruled_against(before: State, after: State, job_id: Str) -> Bool {
   id = before.jobs.get(job_id)?.dispute_id else return false
   was = before.disputes.get(id) else return false
   was.job_id == job_id

@@ -5,7 +5,7 @@ fn check_document_rules(before: State, after: State, edit tx: Tx) {
   State { jobs, manuscripts, outputs, disputes, .. } = after
 
   published_once = outputs.all_changes(before.outputs, (id, was, file) => {
-    if file is none { return is_withdrawn(before, after, id) }
+    if file is none { return is_newly_ruled_against(before, after, id) }
     was is none
       and is_callers_live_lease(before.jobs.get(id), before.timers.get(id), tx)
       and is_output_of(file, before.jobs.get(id), jobs.get(id))
@@ -25,13 +25,13 @@ fn check_document_rules(before: State, after: State, edit tx: Tx) {
   kept_outputs_fit = tx.keeps_rule("an output's size is limited by its job's estimate", outputs_fit)
   proved require kept_outputs_fit
 
-  withdrawals_hold = outputs.all_changes(before.outputs, (id, _, file) => {
-    not before.is_withdrawn_output(id, file?.sha256 else return true)
+  withdrawals_are_final = outputs.all_changes(before.outputs, (id, _, file) => {
+    not before.bars_output(id, file?.sha256 else return true)
   })
 
-  kept_withdrawals_hold =
-    tx.keeps_rule("a withdrawn output is never published again for its job", withdrawals_hold)
-  proved require kept_withdrawals_hold
+  kept_withdrawals_are_final =
+    tx.keeps_rule("a withdrawn output is never published again for its job", withdrawals_are_final)
+  proved require kept_withdrawals_are_final
 
   // A change to any of these tables could part a job from its manuscript, so this looks at each.
   manuscripts_follow_jobs = jobs.all_changes(

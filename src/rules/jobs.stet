@@ -20,7 +20,7 @@ fn check_job_rules(before: State, after: State, edit tx: Tx) {
     was is none
       or is_unfinished(was)
       or is_newly_disputed(before, after, id)
-      or is_withdrawn(before, after, id)
+      or is_newly_ruled_against(before, after, id)
   })
 
   kept_ends_are_final = tx.keeps_rule("only a dispute changes a finished job", ends_are_final)
