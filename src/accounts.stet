@@ -71,6 +71,6 @@ fn revoke_token(admin: Admin, request: Request, id: Str) -> Response {
     http.empty(204)
   })
 
-  expiry.free_first_jobs(id)
+  expiry.expire_first_revoked_leases(id)
   response
 }

@@ -1,11 +1,12 @@
-// The work that ends leases, by stopping their timers and then saving their expiries.
+// Runs the two steps by which a lease expires, which ending_leases.stet describes. A `stop_`
+// function takes the first, a `save_` function the second, and an `expire_` function takes both.
 import error
 import tasks
 import server/http { Request }
 import server/jobs
 import server/rules
 import ./access { Worker }
-import ./state { State, database, expire_lease }
+import ./state { State, database, save_expiry }
 
 // Call this before serving, since a lease can't be used until it has a timer. It fails if memory is
 // full, so run it in the background too, where it's tried until it works.
@@ -32,54 +33,65 @@ pub fn stop_overdue_timers() {
     } else {
       database.change(rules.no_caller(), (state, tx) => {
         tx.allow_when_full()
-        for job_id in overdue { state.stop_if_overdue(job_id, tx.now, Clock.monotonic()) }
+        for job_id in overdue {
+          state.stop_timer_if_overdue(job_id, tx.now, Clock.monotonic())
+        }
       })
     }
   }
 }
 
-// How many revoked leases' jobs are freed together. They fit easily in a full disk's reserve.
+// How many revoked leases are expired together. They fit easily in a full disk's reserve.
 const revoked_batch = 100
 
-// Call this once the worker's token is revoked. `free_revoked_jobs` sees to any that it leaves.
-pub fn free_first_jobs(worker: Str) {
-  job_ids = database.state().revoked_jobs_of(worker, limit: revoked_batch)
-  free_jobs(job_ids, needs_room: false) catch _ {}
+// Call this once the worker's token is revoked. It works on a full disk, but only for one batch.
+pub fn expire_first_revoked_leases(worker: Str) {
+  expire_revoked_leases(database.state().revoked_jobs_of(worker, limit: revoked_batch)) catch _ {}
 }
 
-// This waits while the disk is full. Thousands of expiries would use up the store's reserve, which
-// the next revocation needs.
-pub fn free_revoked_jobs() {
+// The other batches wait while the disk is full. Thousands of expiries would use up the store's
+// reserve, which the next revocation needs.
+pub fn expire_other_revoked_leases() {
   while tasks.sleep(1s) is :woke {
     job_ids = database.state().revoked_timers()
     for batch in job_ids.chunks(revoked_batch) {
-      free_jobs(batch, needs_room: true) catch _ { break }
+      if not has_room() { break }
+      expire_revoked_leases(batch) catch _ { break }
     }
   }
 }
 
-// Has jobs whose leases were revoked retried or failed.
-fn free_jobs(job_ids: [Text], needs_room: Bool) {
+// The store only says that it's full by refusing a change, and a tick is the smallest harmless one.
+fn has_room() -> Bool {
+  database.change(rules.no_caller(), (state, tx) => state.tick(tx.now)) catch _ { return false }
+  true
+}
+
+fn expire_revoked_leases(job_ids: [Text]) {
   database.change(rules.no_caller(), (state, tx) => {
-    // Stopping a timer writes nothing, but a tick does, so a full disk refuses it.
-    if needs_room { state.tick(tx.now) } else { tx.allow_when_full() }
-    for job_id in job_ids { state.stop_if_revoked(job_id, Clock.monotonic()) }
+    tx.allow_when_full()
+    for job_id in job_ids { state.stop_timer_if_revoked(job_id, Clock.monotonic()) }
   })
 
   _ = tasks.map(job_ids, job_id => try_to_save_expiry(job_id))
-}
-
-pub fn save_expiries() {
-  jobs.when_due(database, state => state.timers.times(it => it.stopped), expire_lease)
 }
 
 // Every route that takes a lease works inside this. No worker is told that its lease is over until
 // that's so for good, since the clock may be set back before `stop_overdue_timers` next looks.
 pub fn using_lease<T>(worker: Worker, lease_id: Str, work: fn() -> T fails error.Error) -> T {
   work() catch refusal {
-    if refusal.code == "lease_over" { end_lease(worker, lease_id) }
+    if refusal.code == "lease_over" { expire_refused_lease(worker, lease_id) }
     fail refusal
   }
+}
+
+fn expire_refused_lease(worker: Worker, lease_id: Str) {
+  job_id = database.change(worker.caller, (state, tx) => {
+    tx.allow_when_full()
+    state.stop_timer_on_refusal(tx, lease_id, Clock.monotonic())
+  }) else return
+
+  try_to_save_expiry(job_id)  // so that the lease stays over after a restart
 }
 
 // Reads something that takes a live lease. A read sees only what's on disk, so before it calls the
@@ -96,19 +108,14 @@ pub fn read_under_lease<T: Copy + Owned>(
   }
 }
 
-fn end_lease(worker: Worker, lease_id: Str) {
-  job_id = database.change(worker.caller, (state, tx) => {
-    tx.allow_when_full()
-    state.stop_lease(tx, lease_id, Clock.monotonic())
-  }) else return
-
-  try_to_save_expiry(job_id)  // This is for a restart.
+pub fn save_expiries() {
+  jobs.when_due(database, state => state.timers.times(it => it.stopped), save_expiry)
 }
 
 // If it can't be saved now, `save_expiries` keeps trying.
 fn try_to_save_expiry(job_id: Str) {
   database.change(
     rules.no_caller(),
-    (state, tx) => expire_lease(edit state, edit tx, job_id),
+    (state, tx) => save_expiry(edit state, edit tx, job_id),
   ) catch _ {}
 }

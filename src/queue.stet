@@ -1,5 +1,5 @@
 // The changes that move a job through the queue. Each edits the job, its publisher's balance and
-// its documents together.
+// its documents together. Those that end a lease with no output are in ending_leases.stet.
 part of state
 
 // Brings the queue's clock up to date. Real time keeps a hold to its hour if the server's is set
@@ -358,41 +358,6 @@ pub fn State.deliver(
   @outputs.insert(job_id, file)
   @timers.remove(job_id)
   delivery
-}
-
-// Ends the caller's lease, since they can't convert the manuscript.
-pub fn State.give_up(edit self, tx: Tx, lease_id: Str, reason: Str, real_time: MonotonicTime) {
-  claim succeeds == (old self).is_live(lease_id, tx.user_id, tx.now, real_time)
-  claim if succeeds {
-    @grants.row(lease_id) is some(grant)
-      and @jobs.row(grant.job_id)?.stage is some(:queued(_) | :failed)
-  }
-
-  leased = @leased_job(lease_id, tx.user_id, tx.now, real_time)
-  @end_attempt(leased.job_id, leased.job, :reported(reason), tx.now)
-}
-
-// The step that runs once a lease's timer has stopped. It may run late, so nothing relies on it to
-// stop the worker.
-pub fn expire_lease(edit state: State, edit tx: Tx, job_id: Str) {
-  claim if (old state).jobs.row(job_id)?.stage is some(:leased(_))
-      and (old state).is_stopped(job_id) {
-    state.jobs.row(job_id)?.stage is some(:queued(_) | :failed)
-  }
-
-  job = state.jobs.get(job_id) else panic("a job is never removed")
-  if job.stage is :leased(_) and state.is_stopped(job_id) {
-    tx.allow_when_full()  // An expiry only outlasts a restart once it's saved.
-    state.end_attempt(job_id, job, :lease_expired, tx.now)
-  }
-}
-
-fn State.end_attempt(edit self, job_id: Str, leased: Job, take setback: Setback, now: Moment) {
-  @tick(now)
-  job = leased.after_setback(setback, @clock.time)
-  if job.stage is :failed { @settle(job_id, job, charge: 0) }
-  @jobs.put(job_id, Job { ..job, tried_by: @workers_of(job_id) })
-  @timers.remove(job_id)
 }
 
 // Ends a finished job's reservation, or gives back what a redo doesn't cost, and deletes its

@@ -678,7 +678,7 @@ test "a lease whose timer hasn't been resumed is neither used nor called over" {
   state.timers.clear()
   id = state.lease_id()
   expect state.leased_manuscript(id, "wes", Moment.epoch(), start) fails error.Error { .. }
-  expect state.stop_lease(tx_of("wes"), id, start) fails error.Error { status: 503, .. }
+  expect state.stop_timer_on_refusal(tx_of("wes"), id, start) fails error.Error { status: 503, .. }
 }
 
 // Has Ann dispute her job's output.
@@ -911,7 +911,7 @@ fn change_as(user_id: Str, make_edit: fn(edit State, edit Tx) fails error.Error)
 fn run_expiries_for(duration: Duration) {
   tasks.race(
     () => expiry.stop_overdue_timers(),
-    () => expiry.free_revoked_jobs(),
+    () => expiry.expire_other_revoked_leases(),
     () => expiry.save_expiries(),
     () => { _ = tasks.sleep(duration) },
   )
@@ -953,7 +953,7 @@ fn revoke_as_root(worker: Str) {
     state.revoke_token(worker)
   }))
 
-  expiry.free_first_jobs(worker)
+  expiry.expire_first_revoked_leases(worker)
   run_expiries_for(10s)
 }
 

@@ -1,6 +1,6 @@
-// Each lease has a timer, so that setting the clock back can't lengthen or revive it. A lease is
-// over once its timer has stopped, and its expiry is saved after that. Timers are only in memory,
-// since real time means nothing after a restart, and since stopping one has to work on a full disk.
+// Each lease has a timer, so that setting the clock back can't lengthen or revive it. Timers are
+// only in memory, since real time means nothing after a restart, and since stopping one has to work
+// on a full disk. ending_leases.stet says when one is stopped, and what follows.
 part of state
 
 // `deadline` and `stopped_at` are real time, as is every `real_time`.
@@ -49,68 +49,6 @@ fn State.extend_timer(edit self, job_id: Str) {
   timer.expires_at += extra_time
   timer.deadline += extra_time
   @timers.put(job_id, timer)
-}
-
-// Returns the ids of some jobs whose timers should stop, or of none if there are none.
-pub fn State.overdue_timers(self, now: Moment, real_time: MonotonicTime) -> List<Text> {
-  @timers.all_by(it => it.expires_at).through(now).limit(1_000).keys()
-    + @timers.all_by(it => it.deadline).through(as_key(real_time)).limit(1_000).keys()
-}
-
-pub fn State.stop_if_overdue(edit self, job_id: Str, now: Moment, real_time: MonotonicTime) {
-  claim if (old @timers).row(job_id) is some(timer)
-      and (now >= timer.expires_at or real_time >= timer.deadline) {
-    @is_stopped(job_id)
-  }
-
-  timer = @timers.get(job_id) else return
-  if not timer.has_time_left(now, real_time) { @stop_timer(job_id, timer, real_time) }
-}
-
-// Returns the ids of the jobs that still have one of this worker's revoked leases.
-pub fn State.revoked_jobs_of(self, worker: Str, limit: Size) -> List<Text> {
-  leased = @jobs.all_by(it => it.leased_to).under(worker)
-  leased.before((worker, @revocations_of(worker))).limit(limit).keys()
-}
-
-// Returns the ids of the jobs whose leases are revoked, but whose timers still run.
-pub fn State.revoked_timers(self) -> List<Text> {
-  var found = List<Text>(), worker = ""
-  while @jobs.all_by(it => it.leased_to).after(worker).limit(1).values().first()?.stage
-      is some(:leased(lease)) {
-    worker = lease.worker
-    found += @revoked_jobs_of(worker, limit: @jobs.size())
-  }
-
-  found.filter(job_id => @timers.has(job_id) and not @is_stopped(job_id))
-}
-
-// A revoked lease is over already. Stopping its timer has its job retried or failed.
-pub fn State.stop_if_revoked(edit self, job_id: Str, real_time: MonotonicTime) {
-  claim if (old @timers).row(job_id) is not none and has_revoked_lease(self, @jobs.row(job_id)) {
-    @is_stopped(job_id)
-  }
-
-  some(:leased(lease)) = @jobs.get(job_id)?.stage else return
-  timer = @timers.get(job_id) else return
-  if @is_revoked(lease) { @stop_timer(job_id, timer, real_time) }
-}
-
-// Ends the caller's lease for good, and returns its job's id if the lease is still on that job.
-pub fn State.stop_lease(edit self, tx: Tx, lease_id: Str, real_time: MonotonicTime) -> Text? {
-  claim if succeeds and result is some(job_id) { @is_stopped(job_id) }
-  claim if succeeds {
-    every now: Moment {
-      every later: MonotonicTime { not @is_live(lease_id, tx.user_id, now, later) }
-    }
-  }
-
-  (job_id, job) = @granted_job(lease_id, tx.user_id)
-  :leased(lease) = job.stage else return none
-  if lease.id != lease_id or lease.worker != tx.user_id { return none }
-  timer = @timers.get(job_id) else fail error.new(503, "The lease's timer hasn't been resumed.")
-  @stop_timer(job_id, timer, real_time)
-  job_id
 }
 
 fn State.stop_timer(edit self, job_id: Str, timer: Timer, real_time: MonotonicTime) {

@@ -20,7 +20,7 @@ pub fn add_routes(edit router: http.Router<Text>) {
   router.write("POST /leases/:id/failure", report_failure)
   router.background(expiry.resume_timers)
   router.background(expiry.stop_overdue_timers)
-  router.background(expiry.free_revoked_jobs)
+  router.background(expiry.expire_other_revoked_leases)
   router.background(expiry.save_expiries)
   router.background(sort_old_retries)
 }
