@@ -12,6 +12,7 @@ import ./accounts
 import ./billing
 import ./expiry
 import ./judging
+import ./old_data
 import ./privacy
 import ./publishing
 import ./state { admin_rank, database }
@@ -25,6 +26,15 @@ fn add_routes(edit router: http.Router<Text>) {
   publishing.add_routes(edit router)
   working.add_routes(edit router)
   router.health("/healthz", () => true)
+  add_background_tasks(edit router)
+}
+
+fn add_background_tasks(edit router: http.Router<Text>) {
+  router.background(expiry.resume_timers)
+  router.background(expiry.stop_overdue_timers)
+  router.background(expiry.expire_other_revoked_leases)
+  router.background(expiry.save_expiries)
+  router.background(old_data.sort_old_retries)
 }
 
 fn main() {

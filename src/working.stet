@@ -18,21 +18,6 @@ pub fn add_routes(edit router: http.Router<Text>) {
   router.stream_with_access("GET /leases/:id/manuscript", download_manuscript)
   router.with(uploads.options, group => group.write("PUT /leases/:id/output", upload_output))
   router.write("POST /leases/:id/failure", report_failure)
-  router.background(expiry.resume_timers)
-  router.background(expiry.stop_overdue_timers)
-  router.background(expiry.expire_other_revoked_leases)
-  router.background(expiry.save_expiries)
-  router.background(sort_old_retries)
-}
-
-// This only makes asking for work quick. The answers are the same before it has run.
-fn sort_old_retries() {
-  unsorted = database.state().unsorted_retries()
-  for batch in unsorted.chunks(1_000) {
-    database.change(rules.no_caller(), (state, _) => {
-      for job_id in batch { state.sort_into_line(job_id) }
-    })
-  }
 }
 
 data LeaseView is Json {
