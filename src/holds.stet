@@ -21,22 +21,23 @@ pub ActivityIndexes is store.Indexes<Text, Activity> {
 // An index's keys are limited in size, so a job that has had hundreds of leases waits alone.
 const max_workers_in_name = 200
 
+// With a job's id, this names a line that the job has to itself.
+const own_line = "alone "
+
 // Names the line that a queued job waits in. The jobs in one line have been tried by the same
 // workers, and bar the same ones. So if its first job is held back from a worker, all are, and a
 // search can skip the rest.
 fn line_of(job_id: Str, job: Job) -> Text {
-  if job.redo is some(redo) {
-    workers = redo.barred + job.tried_by
-    if workers.size > max_workers_in_name { return "alone {job_id}" }
-    return "redo {redo.barred.size} {listing(workers)}"
+  if waits_alone(job) { return "{own_line}{job_id}" }
+  match job.redo {
+    none => "{job.tried_by.size} {listing(job.tried_by)}"
+    some(redo) => "redo {redo.barred.size} {listing(redo.barred + job.tried_by)}"
   }
+}
 
-  match job.tried_by {
-    [] if job.attempts == 0 => "0"
-    [first] => "1 {first}"
-    [first, second] => "2 {first.size} {first}{second}"
-    else => "? {job_id}"  // An older release's retry has a line to itself, until it's sorted.
-  }
+// Whether the job's workers are too many to name, or aren't known from its row.
+fn waits_alone(job: Job) -> Bool {
+  job.tried_by.size + (job.redo?.barred.size else 0) > max_workers_in_name or is_unsorted_retry(job)
 }
 
 // Spells out a list, in a way that no other list is.
@@ -60,23 +61,12 @@ proof fn line_has_same_workers(a_id: Str, a: Job, b_id: Str, b: Job) {
     a.tried_by == b.tried_by and a.redo?.barred == b.redo?.barred
   }
 
-  if a.redo is some(first) and b.redo is some(second) {
-    (ours, theirs) = (first.barred + a.tried_by, second.barred + b.tried_by)
-    if max(ours.size, theirs.size) <= max_workers_in_name { listings_differ(ours, theirs) }
-  }
-}
-
-// Returns the ids of the older release's retries that have a line to themselves.
-pub fn State.unsorted_retries(self) -> List<Text> {
-  @jobs.all_by(it => it.line).from("?").before("@").keys()
-}
-
-pub fn State.sort_into_line(edit self, job_id: Str) {
-  claim if (old self).has_right_tries() { @has_right_tries() }
-
-  job = @jobs.get(job_id) else panic("a job is never removed")
-  if job.stage is :queued(_) and job.attempts is 1 | 2 {
-    @jobs.put(job_id, Job { ..job, tried_by: @workers_of(job_id) })
+  if not waits_alone(a) and not waits_alone(b) {
+    if a.redo is some(first) and b.redo is some(second) {
+      listings_differ(first.barred + a.tried_by, second.barred + b.tried_by)
+    } else {
+      listings_differ(a.tried_by, b.tried_by)
+    }
   }
 }
 
@@ -178,7 +168,7 @@ proof fn head_is_offered_first(state: State, head_id: Text, worker: Str) {
   }
 }
 
-// This goes by the grants, so it's right for a job of any age.
+// This goes by the grants, and not by `tried_by`, so it's right for an unsorted retry too.
 fn State.is_held_back(self, job_id: Str, worker: Str, queue_time: Moment) -> Bool {
   claim result == (@is_barred(job_id, worker) or @must_leave_to_others(job_id, worker, queue_time))
 

@@ -46,7 +46,7 @@ pub data Job {
   attempts: Size = 0,  // How many leases have been given.
   last_setback: Setback? = none,
 
-  // For a retry, a copy of who its grants name. It's empty in one that an older release queued.
+  // For a retry, a copy of who its grants name. It may be empty in old data (old_data.stet).
   tried_by: List<Text> = [],
   dispute_id: Text? = none,  // of its latest dispute
   redo: Redo? = none,        // its latest

@@ -1,6 +1,6 @@
 // The stored data. This file has the tables. Its parts have the changes that can be made to them,
 // and those in rules/ have the rules that every change has to follow.
-part balances, disputes, ending_leases, holds, queue, timers, tokens, validity
+part balances, disputes, ending_leases, holds, old_rows, queue, timers, tokens, validity
 part rules/accounts
 part rules/credits
 part rules/leases
