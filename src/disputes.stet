@@ -107,14 +107,6 @@ pub fn State.maker_of(self, delivery: Delivery) -> Text {
   (@grants.get(delivery.lease_id) else panic("a grant is never removed")).worker
 }
 
-// Whether this worker published these bytes under this lease, and a ruling has withdrawn them.
-pub fn State.repeats_withdrawn_upload(self, lease_id: Str, worker: Str, sha256: Str) -> Bool {
-  (job_id, _) = @granted_job(lease_id, worker) catch _ { return false }
-  @disputes_of(job_id).any(dispute => {
-    dispute.withdrew(sha256) and dispute.delivery.lease_id == lease_id
-  })
-}
-
 // Whether the job may never have an output with this SHA-256 again, since a ruling withdrew one.
 fn State.bars_output(self, job_id: Str, sha256: Str) -> Bool {
   claim result == @has_withdrawn(job_id, sha256)

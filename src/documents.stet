@@ -61,11 +61,12 @@ pub fn examine(bytes: [u8]) -> Examined {
     estimate += page.size.ceil_div(bytes_per_page)
   }
 
-  if pages == 0 {
-    fail error.new(422, "The document has only blank pages.", code: "no_pages")
-  }
-
+  if pages == 0 { fail no_pages() }
   Examined { sha256: hash(bytes), size: bytes.size, pages, estimate }
+}
+
+pub fn no_pages() -> error.Error {
+  error.new(422, "The document has only blank pages.", code: "no_pages")
 }
 
 pub fn hash(bytes: [u8]) -> Text { codec.hex(sha256.sha256(bytes)) }

@@ -20,3 +20,11 @@ pub fn State.sort_into_line(edit self, job_id: Str) {
     @jobs.put(job_id, Job { ..job, tried_by: @workers_of(job_id) })
   }
 }
+
+// Whether this worker published these bytes under this lease, and a ruling has withdrawn them.
+pub fn State.repeats_withdrawn_upload(self, lease_id: Str, worker: Str, sha256: Str) -> Bool {
+  (job_id, _) = @granted_job(lease_id, worker) catch _ { return false }
+  @disputes_of(job_id).any(dispute => {
+    dispute.withdrew(sha256) and dispute.delivery.lease_id == lease_id
+  })
+}

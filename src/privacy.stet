@@ -6,6 +6,7 @@ import server/attachments { File }
 import server/saved_state { Tx }
 import ./billing
 import ./documents { Examined }
+import ./old_data
 import ./paging { PageSize }
 import ./publishing
 import ./state { Complaint, Place, State }
@@ -103,8 +104,8 @@ pub fn blank_submission_is_private(
   proved require a.has_same_rows_of(publisher, b)
   claim result
 
-  first = publishing.reply_to_blank(a, publisher, reference, sha256)
-  second = publishing.reply_to_blank(b, publisher, reference, sha256)
+  first = old_data.reply_to_blank(a, publisher, reference, sha256)
+  second = old_data.reply_to_blank(b, publisher, reference, sha256)
   proof_only(identical(first, second))
 }
 

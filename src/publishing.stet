@@ -1,6 +1,7 @@
 // The routes by which publishers submit, follow and dispute jobs, and administrators oversee them.
 // A publisher's replies are made by the `pub` functions here, which privacy.stet's proofs cover. So
 // put any new logic in those, and not in a handler.
+import error
 import json { Json }
 import server/attachments { File }
 import server/http { Request, Response }
@@ -10,6 +11,7 @@ import ./access { Admin, Publisher }
 import ./documents { Examined }
 import ./ids
 import ./job { Job }
+import ./old_data
 import ./paging { Page, PageSize, Wanted }
 import ./state { Complaint, Decision, Dispute, Label, Place, Reason, State, database }
 import ./uploads
@@ -100,32 +102,27 @@ data Submission is http.Query { reference: Label }
 
 fn create(publisher: Publisher, request: Request, sent: Submission, body: http.Body) -> Response {
   owner = publisher.caller.id
-  manuscript = uploads.examine(request, body) catch refusal {
-    return uploads.answer_refused(request, body, refusal, (state, sha256) => {
-      reply_to_blank(state, owner, sent.reference, sha256)
+  {
+    manuscript = uploads.examine(request, body)
+
+    // A repeat is answered before its file is written, so that it works even when there's no room.
+    earlier = database.read(
+      request,
+      state => reply_to_repeat(state, owner, sent.reference, manuscript.sha256),
+    )
+    if earlier is some(reply) { return reply }
+
+    uploads.save(publisher.caller, owner, body, (state, tx, file) => {
+      accept(edit state, tx, sent.reference, manuscript, file, ids.new_salt())
     })
+  } catch error.Error { code: "no_pages", .. } {
+    old_data.answer_blank_manuscript(request, body, owner, sent.reference)
   }
-
-  // A repeat is answered before its file is written, so that it works even when there's no room.
-  earlier = database.read(
-    request,
-    state => reply_to_repeat(state, owner, sent.reference, manuscript.sha256),
-  )
-  if earlier is some(reply) { return reply }
-
-  uploads.save(publisher.caller, owner, body, (state, tx, file) => {
-    accept(edit state, tx, sent.reference, manuscript, file, ids.new_salt())
-  })
 }
 
-fn reply_to_repeat(state: State, publisher: Str, reference: Str, sha256: Str) -> Response? {
+pub fn reply_to_repeat(state: State, publisher: Str, reference: Str, sha256: Str) -> Response? {
   (id, job) = try state.earlier_submission(publisher, reference, sha256)
   http.json_of(200, view(state, id, job))
-}
-
-// Unless it's a repeat, a blank manuscript is refused as blank, even if its reference is taken.
-pub fn reply_to_blank(state: State, publisher: Str, reference: Str, sha256: Str) -> Response? {
-  reply_to_repeat(state, publisher, reference, sha256) catch _ { none }
 }
 
 pub fn accept(

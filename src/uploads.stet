@@ -27,19 +27,6 @@ pub fn hash(request: Request, body: http.Body) -> Text {
   request.compute(() => documents.hash(body.bytes))
 }
 
-// Answers a document that `examine` refused. Invisible pages used to count, so one with no pages
-// may be a repeat of one that was accepted then. `find_repeat` is given its SHA-256.
-pub fn answer_refused(
-  request: Request,
-  body: http.Body,
-  take refusal: error.Error,
-  find_repeat: pure fn(State, Str) -> Response? fails error.Error,
-) -> Response {
-  if refusal.code != "no_pages" { fail refusal }
-  sha256 = hash(request, body)
-  database.read(request, state => find_repeat(state, sha256)) else fail refusal
-}
-
 // A part of a document, or one in a wrapper, can be valid text too. Only the headers tell.
 fn require_plain_body(request: Request) {
   if request.header("content-range") is not none {

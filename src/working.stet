@@ -1,4 +1,5 @@
 // The routes by which workers take jobs and work on them.
+import error
 import json { Json }
 import server/attachments { File }
 import server/http { Request, Response }
@@ -9,7 +10,8 @@ import ./access { Worker }
 import ./documents { Examined }
 import ./expiry { read_under_lease, using_lease }
 import ./job { Delivery }
-import ./state { LeasedJob, Reason, State, database, lease_over }
+import ./old_data
+import ./state { LeasedJob, Reason, State, database }
 import ./uploads
 
 pub fn add_routes(edit router: http.Router<Text>) {
@@ -98,31 +100,29 @@ fn download_manuscript(worker: Worker, edit out: http.Stream, request: Request, 
 
 data Receipt is Json { verified_pages: Int, sha256: Text }
 
-fn receipt(status: http.Success, delivery: Delivery) -> Response {
+pub fn receipt(status: http.Success, delivery: Delivery) -> Response {
   http.json_of(status, Receipt { verified_pages: delivery.pages, sha256: delivery.output_sha256 })
 }
 
 fn upload_output(worker: Worker, request: Request, id: Str, body: http.Body) -> Response {
-  output = uploads.examine(request, body) catch refusal {
-    return uploads.answer_refused(request, body, refusal, (state, sha256) => {
-      if state.repeats_withdrawn_upload(id, worker.caller.id, sha256) { fail lease_over() }
-      receipt(200, try state.find_delivery(id, worker.caller.id, sha256))
+  {
+    output = uploads.examine(request, body)
+    using_lease(worker, id, () => {
+      // This saves writing a file for a repeat or a refusal.
+      earlier = read_under_lease(request, (state, now, real_time) => {
+        state.earlier_delivery(id, worker.caller.id, output, now, real_time)
+      })
+
+      if earlier is some(delivery) { return receipt(200, delivery) }
+
+      // Each output has its own quota, so that finished work is never refused for a full one.
+      uploads.save(worker.caller, "output:{id}", body, (state, tx, file) => {
+        publish(edit state, tx, id, output, file, Clock.monotonic())
+      })
     })
+  } catch error.Error { code: "no_pages", .. } {
+    old_data.answer_blank_output(request, body, id, worker.caller.id)
   }
-
-  using_lease(worker, id, () => {
-    // This saves writing a file for a repeat or a refusal.
-    earlier = read_under_lease(request, (state, now, real_time) => {
-      state.earlier_delivery(id, worker.caller.id, output, now, real_time)
-    })
-
-    if earlier is some(delivery) { return receipt(200, delivery) }
-
-    // Each output has a quota of its own, so that finished work is never refused for a full one.
-    uploads.save(worker.caller, "output:{id}", body, (state, tx, file) => {
-      publish(edit state, tx, id, output, file, Clock.monotonic())
-    })
-  })
 }
 
 fn publish(
