@@ -1,15 +1,10 @@
 // These tests break each rule in `State.rules` on purpose. The routes never do, so nothing else
-// would notice if a rule were weakened or removed. The last one needs a real store.
-import system { FakeDisk }
-import tasks
-import server/http
-import server/rules
-import ./expiry
+// would notice if a rule were weakened or removed.
 
 // The real time at which these tests do everything, unless they say otherwise.
-const start = MonotonicTime.distant_past() + 1h
+pub const start = MonotonicTime.distant_past() + 1h
 
-fn tx_of(user_id: Str, now: Moment = Moment.epoch()) -> Tx {
+pub fn tx_of(user_id: Str, now: Moment = Moment.epoch()) -> Tx {
   saved_state.fake_tx(user_id, now, role: if user_id == "root" { admin_rank } else { 0 })
 }
 
@@ -384,12 +379,12 @@ fn issue_token(edit state: State, worker: Str) {
   })
 }
 
-fn ask(edit state: State, worker: Str, now: Moment) -> LeasedJob? {
+pub fn ask(edit state: State, worker: Str, now: Moment) -> LeasedJob? {
   var tx = tx_of(worker, now)
   state.lease_next(edit tx, start)
 }
 
-fn drop(edit state: State, leased: LeasedJob, now: Moment) {
+pub fn drop(edit state: State, leased: LeasedJob, now: Moment) {
   state.give_up(tx_of(leased.lease.worker, now), leased.lease.id, "broken", start) catch e {
     panic("{e}")
   }
@@ -438,16 +433,6 @@ test "a new lease can't be made to outlast the next revocation" {
   }) == revocation_rule
 }
 
-// Its timer isn't stopped until a later change.
-test "a lease is over from the very change that revokes its worker's token" {
-  var state = with_lease()
-  revoke(edit state, "wes")
-  expect state.extend_lease(tx_of("wes"), state.lease_id(), start) fails error.Error {
-    status: 409,
-    ..,
-  }
-}
-
 test "a worker gets a job again only once all have tried it, or after an hour all that are active" {
   rule =
     "a worker gets a job again only once all have tried it, or after an hour all that are active"
@@ -490,7 +475,7 @@ test "each lease makes its worker active from then on, and nothing else changes 
 }
 
 // Ann has that many jobs queued, and that many workers have tokens.
-fn with_backlog(job_count: Size, worker_count: Size) -> State {
+pub fn with_backlog(job_count: Size, worker_count: Size) -> State {
   var state = funded()
   _ = state.top_up("more", TopUp { publisher: "ann", credits: 99_999 }) catch e { panic("{e}") }
   for i in 0..job_count { _ = submit(edit state, "ann", "job{i}") }
@@ -498,84 +483,9 @@ fn with_backlog(job_count: Size, worker_count: Size) -> State {
   state
 }
 
-type Small = Int where 0 <= it <= 3
-
 // Makes each retry look like one from a release that didn't keep `tried_by`.
-fn forget_tries(edit state: State) {
+pub fn forget_tries(edit state: State) {
   for id in state.jobs.all().keys() { _ = state.jobs.update(id, job => job.tried_by = []) }
-}
-
-type Turn = fail_one(Small) | pass_40s | pass_35m | revoke(Small) | forget | sort
-
-test "looking at the first job of each line finds what looking at every job would" (
-  turns: List<Turn>,
-) {
-  var state = with_backlog(6, 4), now = Moment.epoch() + 1s
-  var tried = Set<(Text, Text)>(), with_tokens: List<Text> = ["w0", "w1", "w2", "w3"]
-  var active_until = Map<Text, Moment>()
-  for turn in [:fail_one(0), :fail_one(1), :fail_one(0), :fail_one(2)] + turns + turns {
-    now += 1s
-    match turn {
-      :pass_40s => now += 40s
-      :pass_35m => now += 35m
-      :revoke(n) => {
-        add_account(edit state, "w{n}", :worker)
-        with_tokens.retain(worker => worker != "w{n}")
-      }
-      :forget => forget_tries(edit state)
-      :sort => for id in state.unsorted_retries() { state.sort_into_line(id) }
-      :fail_one(n) => {
-        (worker, jobs) = ("w{n}", state.jobs.all().to_list())
-        given = ask(edit state, worker, now)
-        on_offer = jobs.filter_map(((id, job)) => {
-          :queued(ready_at) = job.stage else return none
-          is_held_back = tried.has((id, worker)) and with_tokens.any(other => {
-            is_active = active_until.get(other) is some(until) and state.clock.time < until
-            not tried.has((id, other)) and (is_active or state.clock.time < ready_at + 1h)
-          })
-
-          if ready_at <= state.clock.time and not is_held_back { (ready_at, id) } else { none }
-        })
-
-        expect given?.job_id == on_offer.sorted().first()?.1
-        leased = given else continue
-        tried.add((leased.job_id, worker))
-        active_until[worker] = state.clock.time + 2h
-        drop(edit state, leased, now + 1ms)
-      }
-    }
-  }
-}
-
-// If each request looked at every job, this would run far past a test's time limit.
-test "asking stays quick when thousands of jobs are held back" {
-  var state = with_backlog(5_000, 2)
-  var tx = tx_of("w0")  // Only the ids of one fake `Tx` are sure to differ.
-  while state.lease_next(edit tx, start) is some(leased) {
-    drop(edit state, leased, Moment.epoch())
-  }
-
-  if each(true, false) {
-    forget_tries(edit state)
-    for id in state.unsorted_retries() { state.sort_into_line(id) }
-  }
-
-  later = Moment.epoch() + 1m
-  for _ in 0..20_000 { expect ask(edit state, "w0", later) is none }
-  expect ask(edit state, "w1", later)?.job.attempts == some(2)
-}
-
-// Nor may a request look at every worker.
-test "asking stays quick when thousands are held back for one active worker among thousands" {
-  var state = with_backlog(5_001, 5_000), tx = tx_of("w999")
-  expect state.lease_next(edit tx, start) is not none
-  saved_state.act_as(edit tx, "w0")
-  while state.lease_next(edit tx, start) is some(leased) {
-    drop(edit state, leased, Moment.epoch())
-  }
-
-  for _ in 0..20_000 { expect ask(edit state, "w0", Moment.epoch() + 90m) is none }
-  expect ask(edit state, "w0", Moment.epoch() + 2h + 1s)?.job.attempts == some(2)
 }
 
 test "a manuscript is kept unchanged just while its job is unfinished or disputed" {
@@ -671,14 +581,6 @@ test "a lease's timer runs until it expires, is never restarted, and moves only 
     lease(edit state, "wes")
     state.timers.clear()
   }) == rule
-}
-
-test "a lease whose timer hasn't been resumed is neither used nor called over" {
-  var state = with_lease()
-  state.timers.clear()
-  id = state.lease_id()
-  expect state.leased_manuscript(id, "wes", Moment.epoch(), start) fails error.Error { .. }
-  expect state.stop_timer_on_refusal(tx_of("wes"), id, start) fails error.Error { status: 503, .. }
 }
 
 // Has Ann dispute her job's output.
@@ -856,7 +758,7 @@ test "a withdrawn output is never published again for its job" {
 }
 
 // Has the worker publish an output for each job that it's offered, and has each of those redone.
-fn spoil_all(edit state: State, worker: Str, now: Moment) {
+pub fn spoil_all(edit state: State, worker: Str, now: Moment) {
   var tx = tx_of(worker, now)
   ((manuscript, manuscript_file), (output, output_file)) = (document(3), document(2, worker))
   while state.lease_next(edit tx, start) is some(leased) {
@@ -870,120 +772,5 @@ fn spoil_all(edit state: State, worker: Str, now: Moment) {
     _ = state.deliver(tx, leased.lease.id, output, output_file, start)
     (id, _) = state.open_dispute(tx_of("ann"), complaint, manuscript_file, ids.new_salt())
     _ = state.rule_on(id, Ruling { decision: :redo, note: "so" }, now)
-  }
-}
-
-// Like the test of holds, this would run far past its time limit if each request looked at every
-// job.
-test "asking stays quick for a worker that thousands of redos bar" {
-  var state = with_backlog(3_000, 4), now = Moment.epoch()
-  for round in 0..3 {
-    now += 2h
-    spoil_all(edit state, "w{round}", now)
-    expect state.disputes.size() == 3_000 * (round + 1) and state.unsorted_retries().is_empty()
-    for _ in 0..10_000 { expect ask(edit state, "w0", now) is none }
-  }
-
-  expect ask(edit state, "w3", now + 1s)?.job.attempts == some(4)
-}
-
-test "a job can be redone until its workers' names wouldn't fit in an index's key" {
-  var state = with_backlog(1, 1)
-  workers = List.filled_by(500, i => i.hex(ids.size))
-  for i, worker in workers {
-    state.accounts.put(worker, Account { name: "{i}", role: :worker, token_hash: worker })
-    spoil_all(edit state, worker, Moment.from_seconds(i))
-  }
-
-  later = Moment.epoch() + 2h
-  expect state.jobs.all().to_list().all(((id, job)) => line_of(id, job).size < 32_000)
-  for worker in workers { expect ask(edit state, worker, later) is none }
-  expect ask(edit state, "w0", later)?.job.attempts == some(501)
-}
-
-fn change_as(user_id: Str, make_edit: fn(edit State, edit Tx) fails error.Error) {
-  database.change(rules.no_caller(), (state, tx) => {
-    saved_state.act_as(edit tx, user_id)
-    make_edit(edit state, edit tx)
-  })
-}
-
-fn run_expiries_for(duration: Duration) {
-  tasks.race(
-    () => expiry.stop_overdue_timers(),
-    () => expiry.expire_other_revoked_leases(),
-    () => expiry.save_expiries(),
-    () => { _ = tasks.sleep(duration) },
-  )
-}
-
-// This isn't a scene, because a scene's full disk refuses even the store's reserved space.
-test "a lease's expiry is saved even when the disk is full"
-    with Fs, Disk, FileInfo, FileControl = FakeDisk.new() {
-  (attempt, reserved) = each((1, 3), (3, 0))
-  with saved_state.Store = database.open_in("data") {
-    http.as_staff(admin_rank, root => database.change(root, (state, _) => {
-      add_account(edit state, "ann", :publisher)
-      add_account(edit state, "wes", :worker)
-      pay(edit state, "first")
-    }))
-
-    (manuscript, file) = document(3)
-    change_as("ann", (state, tx) => { _ = state.submit(tx, "a", manuscript, file, ids.new_salt()) })
-    for i in 1..=attempt {
-      change_as("wes", (state, tx) => { _ = state.lease_next(edit tx, Clock.monotonic()) })
-      if i == attempt { Fs.free_bytes = 0 }
-      run_expiries_for(11m)
-    }
-
-    job = database.state().jobs.all().values()[0]
-    expect job.attempts == attempt and job.stage is :queued(_) | :failed
-    expect database.state().balance_of("ann").reserved == reserved
-
-    // Other changes are still refused.
-    expect change_as("ann", (state, tx) => {
-      _ = state.submit(tx, "b", manuscript, file, ids.new_salt())
-    }) fails error.Error { status: 507, .. }
-  }
-}
-
-fn revoke_as_root(worker: Str) {
-  http.as_staff(admin_rank, root => database.change(root, (state, tx) => {
-    tx.allow_when_full()
-    state.revoke_token(worker)
-  }))
-
-  expiry.expire_first_revoked_leases(worker)
-  run_expiries_for(10s)
-}
-
-test "on a full disk, thousands of revoked leases leave room to revoke the next worker"
-    with Fs, Disk, FileInfo, FileControl = FakeDisk.new() {
-  set_time_limit(120s)
-  with saved_state.Store = database.open_in("data") {
-    http.as_staff(admin_rank, root => database.change(root, (state, _) => {
-      add_account(edit state, "ann", :publisher)
-      for worker in ["wes", "will"] { issue_token(edit state, worker) }
-      _ = state.top_up("first", TopUp { publisher: "ann", credits: 99_999 })
-    }))
-
-    (manuscript, file) = document(3)
-    for i in 0..=6_000 {
-      change_as("ann", (state, tx) => {
-        _ = state.submit(tx, "job{i}", manuscript, file, ids.new_salt())
-      })
-
-      change_as(if i == 0 { "will" } else { "wes" }, (state, tx) => {
-        _ = state.lease_next(edit tx, Clock.monotonic())
-      })
-    }
-
-    Fs.free_bytes = 0
-    for worker in ["wes", "will"] { revoke_as_root(worker) }
-    expect database.state().jobs.count_by(it => it.leased_to, ("will", 0)) == 0
-
-    Fs.free_bytes = 1 << 30
-    run_expiries_for(30s)
-    expect database.state().jobs.all().values().all(job => job.stage is :queued(_))
   }
 }
