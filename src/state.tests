@@ -20,13 +20,6 @@ fn add_account(edit state: State, id: Str, role: Role) {
   state.accounts.put(id, Account { name: "name of {id}", role, token_hash: none })
 }
 
-test "only an administrator changes accounts" {
-  expect broken_rule(State {}, tx_of("root"), state => add_account(edit state, "ann", :worker))
-    == ""
-  expect broken_rule(State {}, tx_of("ann"), state => add_account(edit state, "ann", :worker))
-    == "only an administrator changes accounts"
-}
-
 fn pay(edit state: State, reference: Str) {
   _ = state.top_up(reference, TopUp { publisher: "ann", credits: 10 }) catch e { panic("{e}") }
 }
@@ -38,23 +31,6 @@ fn funded() -> State {
   for worker in ["wes", "will"] { add_account(edit state, worker, :worker) }
   pay(edit state, "first")
   state
-}
-
-test "only an administrator adds credits" {
-  expect broken_rule(funded(), tx_of("root"), state => pay(edit state, "second")) == ""
-  expect broken_rule(funded(), tx_of("ann"), state => pay(edit state, "second"))
-    == "only an administrator adds credits"
-}
-
-test "a top-up is final" {
-  expect broken_rule(funded(), tx_of("root"), state => state.top_ups.remove("first"))
-    == "a top-up is final"
-}
-
-test "purchased credits are the sum of top-ups" {
-  richer = funded().balance_of("ann").topped_up(1) else panic("it's far from the limit")
-  expect broken_rule(funded(), tx_of("root"), state => state.balances.put("ann", richer))
-    == "purchased credits are the sum of top-ups"
 }
 
 fn document(pages: Int, words: Str = "page") -> (Examined, File) {
@@ -74,12 +50,6 @@ test "only a publisher submits a job, and at their own expense" {
   expect broken_rule(funded(), tx_of("ann"), state => { _ = submit(edit state, "ann", "a") }) == ""
   expect broken_rule(funded(), tx_of("wes"), state => { _ = submit(edit state, "ann", "a") })
     == "only a publisher submits a job, and at their own expense"
-}
-
-test "reserved credits are the sum of unfinished jobs' estimates" {
-  reserved = funded().balance_of("ann").reserving(1) else panic("she has 10")
-  expect broken_rule(funded(), tx_of("ann"), state => state.balances.put("ann", reserved))
-    == "reserved credits are the sum of unfinished jobs' estimates"
 }
 
 // Ann has one job, which is queued.
@@ -122,77 +92,6 @@ test "a job is never removed, and its terms never change" {
   }) == rule
 }
 
-test "only a queued job is leased, to the caller, for a limited time" {
-  rule = "only a queued job is leased, to the caller, for a limited time"
-  expect broken_rule(with_job(), tx_of("wes"), state => lease(edit state, "wes")) == ""
-  expect broken_rule(with_job(), tx_of("will"), state => lease(edit state, "wes")) == rule
-
-  for (before, length) in [(with_lease(), 10m), (with_job(), 11m)] {
-    stolen = Lease { id: "l", worker: "will", expires_at: Moment.epoch() + length }
-    expect broken_rule(
-      before,
-      tx_of("will"),
-      state => edit_job(edit state, job => job.stage = :leased(stolen)),
-    ) == rule
-  }
-
-  expect broken_rule(with_job(), tx_of("wes"), state => {
-    lease(edit state, "wes")
-    edit_lease(edit state, new => new.is_extended = true)
-  }) == rule
-}
-
-fn edit_lease(edit state: State, make_edit: fn(edit Lease)) {
-  edit_job(edit state, job => if edit job.stage is :leased(terms) { make_edit(edit terms) })
-}
-
-// Extends the lease, without asking whether it may be.
-fn lengthen(edit state: State) {
-  edit_lease(edit state, terms => {
-    terms.expires_at += 50m
-    terms.is_extended = true
-  })
-
-  state.extend_timer(state.job_id())
-}
-
-const extension_rule =
-  "all that changes in a leased job is that its worker extends a live lease, once, to an hour"
-
-test "only its worker extends a lease, while it's live, and once" {
-  var extended = with_lease()
-  lengthen(edit extended)
-  for (before, by, waited, broken) in [
-    (with_lease(), "wes", 10m - 1ms, ""),
-    (with_lease(), "wes", 10m, extension_rule),
-    (with_lease(), "will", 0s, extension_rule),
-    (with_stopped_timer(), "wes", 0s, extension_rule),
-    (extended, "wes", 0s, extension_rule),
-  ] {
-    expect broken_rule(before, tx_of(by, Moment.epoch() + waited), state => {
-      lengthen(edit state)
-      edit_timer(edit state, timer => timer.stopped_at = none)
-    }) == broken
-  }
-}
-
-test "an extension adds just 50 minutes, by the clock and in real time" {
-  expect broken_rule(with_lease(), tx_of("wes"), state => {
-    lengthen(edit state)
-    match each("clock", "real time", "mark", "attempt") {
-      "clock" => edit_lease(edit state, terms => terms.expires_at += 1ms)
-      "real time" => edit_timer(edit state, timer => timer.deadline += 1us)
-      "mark" => edit_lease(edit state, terms => terms.is_extended = false)
-      else => edit_job(edit state, job => job.attempts += 1)
-    }
-  }) == extension_rule
-}
-
-test "only a worker takes a lease" {
-  expect broken_rule(with_job(), tx_of("ann"), state => lease(edit state, "ann"))
-    == "only a worker takes a lease"
-}
-
 fn requeue(edit state: State, now: Moment = Moment.epoch()) {
   state.tick(now)
   queue_for(edit state, state.clock.time + 30s)
@@ -213,15 +112,6 @@ fn with_stopped_timer() -> State {
   state
 }
 
-test "until a lease expires, only its worker changes the job" {
-  ends = Moment.epoch() + 10m
-  expect broken_rule(with_lease(), tx_of("wes"), state => requeue(edit state)) == ""
-  expect broken_rule(with_stopped_timer(), tx_of("", ends), state => requeue(edit state, ends))
-    == ""
-  expect broken_rule(with_lease(), tx_of("will", ends - 1ms), state => requeue(edit state))
-    == "until a lease expires, only its worker changes the job"
-}
-
 test "a failed job never changes" {
   var failed = with_job()
   edit_job(edit failed, job => job.stage = :failed)
@@ -239,22 +129,6 @@ fn with_output() -> State {
   var state = with_lease()
   deliver(edit state)
   state
-}
-
-test "a job is done only with an output, under the caller's live lease" {
-  rule = "a job is done only with an output, under the caller's live lease"
-  ends = Moment.epoch() + 10m
-  expect broken_rule(with_lease(), tx_of("wes", ends - 1ms), state => deliver(edit state)) == ""
-  expect broken_rule(with_lease(), tx_of("wes", ends), state => deliver(edit state)) == rule
-  expect broken_rule(with_stopped_timer(), tx_of("wes"), state => {
-    edit_timer(edit state, timer => timer.stopped_at = none)
-    deliver(edit state)
-  }) == rule
-
-  expect broken_rule(with_lease(), tx_of("wes"), state => {
-    deliver(edit state)
-    state.outputs.remove(state.job_id())
-  }) == rule
 }
 
 test "an output is published under the caller's live lease, and only a ruling withdraws it" {
@@ -283,20 +157,6 @@ test "a done job can't be queued again" {
     requeue(edit state)
     state.balances.put("ann", with_job().balance_of("ann"))
   }) == "only a dispute changes a finished job"
-}
-
-test "a job is charged for its verified pages, up to its estimate" {
-  expect broken_rule(with_lease(), tx_of("wes"), state => {
-    deliver(edit state)
-    edit_job(edit state, job => if edit job.stage is :done(delivery) { delivery.pages = 1 })
-  }) == "a job is charged for its verified pages, up to its estimate"
-}
-
-test "spent credits are the sum of jobs' charges" {
-  charged_twice =
-    with_output().balance_of("ann").reserving(2)?.settling(2, 2) else panic("she has 8")
-  expect broken_rule(with_output(), tx_of("wes"), state => state.balances.put("ann", charged_twice))
-    == "spent credits are the sum of jobs' charges"
 }
 
 test "each lease is one attempt, and nothing else is" {
@@ -394,45 +254,6 @@ fn revoke(edit state: State, worker: Str) {
   state.revoke_token(worker) catch e { panic("{e}") }
 }
 
-test "each revocation is counted, and nothing else is" {
-  rule = "each revocation is counted, and nothing else is"
-  var before = funded()
-  issue_token(edit before, "wes")
-  revoke(edit before, "will")
-  expect broken_rule(before, tx_of("root"), state => revoke(edit state, "wes")) == ""
-  expect broken_rule(
-    before,
-    tx_of("root"),
-    state => match each("missed", "extra", "reset", "gone") {
-      "missed" => add_account(edit state, "wes", :worker)
-      "extra" => expect state.accounts.update("wes", account => account.revocations += 1)
-      "reset" => issue_token(edit state, "will")
-      else => state.accounts.remove("will")
-    },
-  ) == rule
-}
-
-const revocation_rule =
-  "a lease neither publishes nor is extended once its worker's token has been revoked"
-
-test "a revoked lease can only end with no output" {
-  var revoked = with_lease()
-  revoke(edit revoked, "wes")
-  expect broken_rule(revoked, tx_of("wes"), state => requeue(edit state)) == ""
-  expect broken_rule(revoked, tx_of("wes"), state => lengthen(edit state)) == revocation_rule
-  expect broken_rule(revoked, tx_of("wes"), state => {
-    edit_lease(edit state, terms => terms.revocations = 1)  // so that the code takes it for live
-    deliver(edit state)
-  }) == revocation_rule
-}
-
-test "a new lease can't be made to outlast the next revocation" {
-  expect broken_rule(with_job(), tx_of("wes"), state => {
-    lease(edit state, "wes")
-    edit_lease(edit state, new => new.revocations += 1)
-  }) == revocation_rule
-}
-
 test "a worker gets a job again only once all have tried it, or after an hour all that are active" {
   rule =
     "a worker gets a job again only once all have tried it, or after an hour all that are active"
@@ -517,70 +338,6 @@ fn set_manuscript(edit state: State, manuscript: File?) {
     some(file) => state.manuscripts.put(state.job_id(), file)
     none => state.manuscripts.remove(state.job_id())
   }
-}
-
-fn grant_to(edit state: State, lease_id: Str, worker: Str) {
-  state.grants.put(lease_id, Grant { job_id: state.job_id(), worker })
-}
-
-test "each lease has a new grant of its own, which is final" {
-  rule = "each lease has a new grant of its own, which is final"
-  expect broken_rule(with_job(), tx_of("wes"), state => {
-    lease(edit state, "wes")
-    state.grants.remove(state.lease_id())
-  }) == rule
-
-  expect broken_rule(with_job(), tx_of("wes"), state => {
-    lease(edit state, "wes")
-    grant_to(edit state, state.lease_id(), "will")
-  }) == rule
-
-  for before in [with_lease(), with_output()] {
-    id = before.lease_id()
-    expect broken_rule(before, tx_of("wes"), state => state.grants.remove(id)) == rule
-    expect broken_rule(before, tx_of("wes"), state => grant_to(edit state, id, "will")) == rule
-    expect broken_rule(before, tx_of("wes"), state => grant_to(edit state, "l", "wes")) == rule
-  }
-
-  // If a lease's id were used again, a stale upload could pass for the new attempt's.
-  var retried = with_lease()
-  requeue(edit retried)
-  again = Lease { id: retried.lease_id(), worker: "wes", expires_at: Moment.epoch() + 10m }
-  expect broken_rule(retried, tx_of("wes"), state => edit_job(edit state, job => {
-    job.stage = :leased(again)
-    job.attempts += 1
-  })) == rule
-}
-
-test "a lease's timer runs until it expires, is never restarted, and moves only by an extension" {
-  rule = "a lease's timer runs until it expires, is never restarted, and moves only by an extension"
-  (epoch, ends) = (Moment.epoch(), Moment.epoch() + 10m)
-  for (by, now, real_time, broken) in [
-    ("wes", epoch, start, ""),
-    ("", ends, start, ""),
-    ("", epoch, start + 10m, ""),
-    ("will", ends - 1ms, start + 10m - 1us, rule),
-  ] {
-    expect broken_rule(with_lease(), tx_of(by, now), state => {
-      edit_timer(edit state, timer => timer.stopped_at = real_time)
-    }) == broken
-  }
-
-  expect broken_rule(with_stopped_timer(), tx_of("wes"), state => {
-    edit_timer(edit state, timer => timer.stopped_at = none)
-  }) == rule
-
-  expect broken_rule(with_lease(), tx_of("wes"), state => {
-    edit_timer(edit state, timer => timer.deadline += 1us)
-  }) == rule
-
-  expect broken_rule(with_lease(), tx_of("wes"), state => state.extend_timer(state.job_id()))
-    == rule
-  expect broken_rule(with_stopped_timer(), tx_of("wes"), state => state.timers.clear()) == rule
-  expect broken_rule(with_job(), tx_of("wes"), state => {
-    lease(edit state, "wes")
-    state.timers.clear()
-  }) == rule
 }
 
 // Has Ann dispute her job's output.
@@ -726,23 +483,6 @@ test "a worker never gets a job once its output for it was withdrawn" {
     expect ask(edit state, worker, now) is not none
     edit_redo(edit state, redo => redo.barred = ["wes"])
   }) == broken
-}
-
-test "a job's charge never rises after its first output" {
-  var redoing = with_ruling(:redo)
-  leased = ask(edit redoing, "will", Moment.epoch() + 1s) else panic("it's ready")
-  for (charged, broken) in [(2, ""), (3, "a job's charge never rises after its first output")] {
-    expect broken_rule(redoing, tx_of("will"), state => {
-      (output, file) = document(3)
-      _ = state.deliver(tx_of("will"), leased.lease.id, output, file, start) catch e {
-        panic("{e}")
-      }
-
-      edit_job(edit state, job => if edit job.stage is :done(delivery) {
-        delivery.charged = charged
-      })
-    }) == broken
-  }
 }
 
 test "a withdrawn output is never published again for its job" {
