@@ -106,6 +106,25 @@ pub fn upload(worker: User, lease: Str, output: Str) -> Reply {
   worker.client.put("/leases/{lease}/output", output, :text)
 }
 
+// Has the worker take a job and publish a page for it. Returns the job's id.
+pub fn finish_next_job(worker: User) -> Text {
+  lease = ask_for_job(worker)
+  expect lease.status() == 201
+  expect upload(worker, lease.text_at("id"), book(1)).status() == 201
+  lease.text_at("job")
+}
+
+// Has the worker take each job that it's offered, and give it up. Returns those jobs' ids.
+pub fn give_up_all(worker: User) -> List<Text> {
+  var jobs = List<Text>()
+  loop {
+    lease = ask_for_job(worker)
+    if lease.status() == 204 { return jobs }
+    expect give_up(worker, lease.text_at("id")).status() == 204
+    jobs.push(lease.text_at("job"))
+  }
+}
+
 pub fn download(publisher: User, job: Str) -> Reply { publisher.client.get("/jobs/{job}/output") }
 
 // Returns a junk output with that many pages.
