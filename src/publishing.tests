@@ -1,3 +1,4 @@
+// Scenes in which a publisher submits jobs, and lists them.
 import tasks
 import time
 import server/scenarios { TestClient, day, wait }

@@ -1,7 +1,7 @@
 // Scenes in which a worker's token is revoked or replaced.
 import tasks
 import server/scenarios { power_loss, start, wait }
-import ./cast { with_lease, with_leases }
+import ./cast { with_job, with_lease, with_leases }
 import ./clients {
   User, ask_for_job, balance, book, dispute, extend, fetch, give_up, is_over, kill_and_restart,
   revoke, rule, show_job, submit, take_lease, upload, with_new_token,
@@ -151,5 +151,21 @@ test "revoking a redo's worker twice uses one attempt, and it may try again with
     expect lease.int_at("attempt") == 3
     expect upload(will, lease.text_at("id"), book(6)).status() == 201
     expect balance(cast.ann) == (94, 0, 6)
+  })
+}
+
+test "a worker whose token is revoked during an upload can't publish" with scenarios {
+  with_job(cast => {
+    lease = take_lease(cast.wes)
+    slow = User { ..cast.wes, client: cast.wes.client.with_slow_body(10s) }
+    (reply, _) = tasks.all(
+      () => upload(slow, lease, book(2)),
+      () => {
+        wait(5s)
+        revoke(cast.wes)
+      },
+    )
+
+    expect reply.status() == 401 and balance(cast.ann) == (4, 6, 0)
   })
 }

@@ -1,3 +1,4 @@
+// Scenes about the headers that a document may be sent with.
 import server/scenarios
 import ./cast { with_server }
 import ./clients {
