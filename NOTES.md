@@ -42,8 +42,6 @@
 - Once a lease has published, other bytes get 409 `lease_over`. So does a repeated report of failure.
 - A repeat of a submission or an upload that an earlier release accepted gets 200, even if it would now
   be refused as blank, too large or withdrawn. Once that output is withdrawn, it gets 409 `lease_over`.
-- Repeating the idempotency key of a request for work gets its first reply, with the first
-  `expires_at`, even if the lease has been extended or has ended since.
 
 ### Holds and tokens
 - Only being given a lease makes a worker active. Extending one, publishing or asking in vain doesn't,

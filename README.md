@@ -1,22 +1,28 @@
 # Conversion Credit Queue
 
-An HTTP service that queues ebook conversion jobs for outside workers. Publishers prepay in credits,
-one for each page. Submitting a manuscript reserves credits for its estimated length. A worker leases
-the job and uploads the result. The service counts the pages in that upload, charges for them once,
-and releases the rest. A publisher can dispute a bad output, and have it refunded or redone.
+This HTTP service lets publishers have ebooks converted by outside workers, and pay only for the pages
+that come back. It keeps the jobs, the documents and the credits. The workers do the conversion.
 
-## Running it
+A **publisher** prepays in credits, one for each page, and submits a manuscript. That reserves credits
+for its estimated length. A **worker** asks for a job and gets a *lease*, which is the sole right to work
+on it for a limited time. When the worker uploads its output, the service counts the pages, charges for
+them once and releases the rest of the credits. An **administrator** makes the accounts, records
+payments and rules on any output that a publisher disputes.
+
+## A job from start to finish
+Run these in bash, in the project's folder. They need `stet`, `curl` 7.82 or later, `openssl` and
+`python3`. First build the server, and start it on an empty folder:
 
     stet build
-    export ADMIN_TOKEN=$(openssl rand -hex 24)
-    ADMIN_TOKENS=root:$ADMIN_TOKEN tmp/main &
+    ADMIN_TOKEN=$(openssl rand -hex 24)
+    ADMIN_TOKENS=root:$ADMIN_TOKEN DATA=$(mktemp -d) tmp/main > server.log 2>&1 &
+    SERVER=$!
+    curl -s -o /dev/null --retry 5 --retry-connrefused 127.0.0.1:8080/healthz
 
-`ADMIN_TOKENS` lists the administrators, as `name:token` pairs with commas between them. The server
-listens on `HOST` and `PORT` (127.0.0.1 and 8080), and keeps its data in the folder `DATA` (data).
-Once it's listening, this takes a job from start to finish:
-
-    call() { curl -s -H "Authorization: Bearer $1" "127.0.0.1:8080$2" "${@:3}"; }
+    call() { curl -s -w '\n' -H "Authorization: Bearer $1" "127.0.0.1:8080$2" "${@:3}"; }
     field() { python3 -c "import json, sys; print(json.load(sys.stdin)['$1'])"; }
+
+The administrator makes a publisher and a worker, and records a payment for 100 credits:
 
     ACCOUNT=$(call $ADMIN_TOKEN /admin/accounts --json '{"name": "Acme", "role": "publisher"}')
     PUBLISHER=$(echo "$ACCOUNT" | field token)
@@ -24,66 +30,73 @@ Once it's listening, this takes a job from start to finish:
     call $ADMIN_TOKEN /admin/accounts/$(echo "$ACCOUNT" | field id)/top-ups \
       --json '{"reference": "invoice 1", "credits": 100}'
 
+The publisher submits three pages, with a form feed between each two:
+
     JOB=$(printf 'one\ftwo\fthree' | call $PUBLISHER '/jobs?reference=novel' --data-binary @- | field id)
+    call $PUBLISHER /balance    # {"available":97,"reserved":3,"spent":0,"purchased":100}
+
+The worker leases the job, fetches the manuscript and uploads an output of two pages:
+
     LEASE=$(call $WORKER /leases -X POST | field id)
     call $WORKER /leases/$LEASE/manuscript
     printf 'one two\fthree' | call $WORKER /leases/$LEASE/output -X PUT --data-binary @-
 
+The publisher downloads the output, and has paid for those two. The last line stops the server.
+
     call $PUBLISHER /jobs/$JOB/output
     call $PUBLISHER /balance    # {"available":98,"reserved":0,"spent":2,"purchased":100}
+    kill $SERVER
 
-## How it works
-- **Documents** are UTF-8 text of up to 16 MiB, with a form feed between pages. They're stored
-  unchanged. Send the whole document as the body. A part of one (`Content-Range`) gets 400, and a
-  multipart form or a `Content-Encoding` gets 415.
-- **A blank page** is neither estimated nor charged. It's one with only these characters: U+0000 to
-  U+0020, U+007F to U+00A0, U+00AD, U+1680, U+2000 to U+200F, U+2028, U+2029, U+202F, U+205F, U+2060,
-  U+3000 and U+FEFF.
-- **The estimate** is one credit for each 2,000 bytes, or part of that, of each of the manuscript's
-  other pages. All of such a page's bytes count.
-- **The charge** is one credit for each page of the output, up to the estimate. Further pages are free.
-- **An output's size** may be 100,000 bytes, plus 20,000 for each credit of its job's estimate, and never
-  more than 16 MiB. That goes for a redo too. A larger one gets 413 `too_large`.
-- **A lease** starts with 10 minutes. It ends when the server's clock reaches its `expires_at`, or when
-  its length has passed in real time, whichever is first. Once it has been refused as over, it stays over.
-- **An extension** makes a lease last 60 minutes from when it was given. Its worker has to ask before it
-  expires, and asking again adds no time. It uses no attempt and no credits, and outlasts a restart.
-- **Revoking a worker's token** ends its live leases at once, as if they had expired. Neither a new token
-  nor a restart brings them back. Replacing a token that wasn't revoked ends no lease.
-- **Real time can't be known across a restart.** A lease whose end wasn't saved then has whatever the
-  clock leaves it, up to 10 real minutes, or 60 if it's extended. So if the clock was set back, a
-  restart can lengthen a lease, or revive one whose expiry wasn't saved.
-- **The queue.** A worker gets the job that has been ready longest, of those that aren't held back
-  from it.
-- **Retries.** If a lease expires or its worker gives up, the job is offered again 30 seconds later.
-  After three such attempts it has failed, and costs nothing.
-- **Holds.** A job is held back from a worker that has ever had a lease on it, as long as some worker
-  with a token hasn't. Once the job has been ready for an hour since its last attempt, only *active*
-  workers count. A worker is active for two hours after each lease that it's given, even across a
-  restart. So revoke the token of a worker that's gone, or retries will wait up to two hours for it.
-- **Finished jobs are kept for good,** in memory, and each takes about 1.6 KB. That's nearer 2 KB after
-  retries, and more with a long reference or reason, so allow 2 GB for a million. A dispute and its
-  redo add about 1.6 KB, plus the reason and the note. Once memory is three quarters full, submissions,
-  disputes and requests for work get 507. Documents are on disk.
-- **A full disk saves only so many expiries.** They use the store's reserve of about 1 MB, which
-  revoking a token also needs. Of 5,000 at once, about 3,700 were saved. The other leases are over too,
-  but their jobs aren't retried or failed until there's room. A revocation ends any number of leases
-  there, and frees up to 100 of their jobs. The rest wait for room, or for their time to be up.
+## Everyday use
 
-## Disputes
-**A publisher disputes a done job's output,** at any time, by sending the manuscript again with a
-reason. `attempt` is the job's `attempts`, and names the output. The first of these applies:
+### Documents and their price
+A document is UTF-8 text of up to 16 MiB, with a form feed between pages, and it's stored unchanged. Send
+all of it as the request's body. A part of one (`Content-Range`) gets 400, and a multipart form or a
+`Content-Encoding` gets 415.
+
+A job's *estimate* is one credit for each 2,000 bytes, or part of that, of each page of its manuscript.
+The *charge* is one credit for each page of the output, up to the estimate, and further pages are free.
+
+A blank page is neither estimated nor charged, but every byte of any other page counts. A page is blank
+if it has only these characters: U+0000 to U+0020, U+007F to U+00A0, U+00AD, U+1680, U+2000 to U+200F,
+U+2028, U+2029, U+202F, U+205F, U+2060, U+3000 and U+FEFF.
+
+An output may have 100,000 bytes, plus 20,000 for each credit of its job's estimate, and never more than
+16 MiB. A larger one gets 413 `too_large`.
+
+### Leases and retries
+A worker gets the job that has been ready longest, of those that it may have. The lease lasts 10 minutes,
+and is over at the instant of its `expires_at`. Before then, its worker can extend it to 60 minutes from
+when it was given. That uses no attempt and no credits, and asking again adds no time. Leases and their
+extensions outlast a restart.
+
+If a lease expires or its worker gives up, the job is offered again 30 seconds later. After three such
+attempts it has failed, and costs nothing.
+
+So that one broken worker can't use up those attempts, a job is *held back* from a worker that has ever
+had a lease on it, as long as some worker with a token hasn't. Once the job has been ready for an hour
+since its last attempt, it waits only for *active* workers. A worker is active for two hours after each
+lease that it's given, even across a restart. So revoke the token of a worker that's gone, or retries
+will wait up to two hours for it.
+
+Revoking a worker's token ends its leases at once, as if they had expired, and neither a new token nor a
+restart brings them back. Replacing a token that wasn't revoked ends no lease.
+
+### Disputes
+A publisher can dispute a done job's output at any time, by sending the manuscript again with a reason.
+The request's `attempt` is the job's `attempts`, and says which output is meant. The first of these
+applies:
 - A body that isn't the job's manuscript, byte for byte, gets 422 `wrong_manuscript`.
 - If that attempt was ever disputed, the same reason gets 200 with the dispute as it now is, and another
   gets 409 `already_disputed`.
 - If the job isn't done, or that isn't its `attempts`, it gets 409 `not_done`.
-- It gets 201 with `{"id", "job", "attempt", "reason", "decision", "note"}`. The last two are null while
-  the dispute is open.
+- Otherwise it gets 201 with `{"id", "job", "attempt", "reason", "decision", "note"}`. The last two are
+  null while the dispute is open.
 
-Each job shows its latest as `dispute`, or null. Opening one changes no status, output or credits. The
-manuscript counts against the quota while the dispute is open or the job is being redone.
+Each job shows its latest dispute as `dispute`, or null. Opening one changes no status, output or
+credits. The manuscript counts against the quota while the dispute is open or the job is being redone.
 
-**An administrator rules on it once.** A different ruling after that gets 409 `dispute_closed`.
+An administrator rules on a dispute once. A different ruling after that gets 409 `dispute_closed`.
 
 | `decision` | The output | The charge | The job |
 |-|-|-|-|
@@ -94,14 +107,14 @@ manuscript counts against the quota while the dispute is open or the job is bein
 A withdrawn output is deleted, `verified_pages` becomes null, and repeating its upload gets 409
 `lease_over`. Credits that are given back leave `charged` and `spent`, and become `available`.
 
-**A redo** reserves nothing and is never charged. It gets three attempts of its own, while `attempts`
+A redo reserves nothing and is never charged. It gets three attempts of its own, while `attempts`
 counts on, and earlier leases still count for holds. If its output has fewer pages than the job's
 `charged`, the difference is given back, and if it fails, all of it is. The new output can be disputed
 too. A worker whose output for a job was withdrawn never gets that job again. If that would leave no
 worker with a token, the ruling gets 409 `no_other_worker`, and the dispute stays open. An upload
 that matches, byte for byte, any output ever withdrawn from its job gets 422 `withdrawn_output`.
 
-## Routes
+### Routes
 Send the token as `Authorization: Bearer TOKEN`. Each role may call only its own routes, and gets 403
 from the others. Anyone may call `GET /healthz`.
 
@@ -131,115 +144,114 @@ An error is `{"error": CODE, "message": TEXT}`. A lease that has expired or ende
 `{"items", "next"}`, and takes `?limit=` (up to 200, and 50 without it) and `?from=`, which is the
 last page's `next`.
 
-**Repeating a request is safe.** A submission, an upload, a top-up, a dispute or a ruling gets 201 the
-first time, and 200 with no further effect however much later it's repeated. So does an extension, for
-as long as its lease is live, with or without an `Idempotency-Key`. The same `reference` with other
-contents gets 409 `reference_taken`. `POST /leases` takes another job each time, so send it with an
-`Idempotency-Key` header. For a day, a key that got a lease gets the same one again, and a key that made
-a top-up or a ruling gets the same 201. A key that got 204 is still unused.
+### Repeating a request
+It's safe to repeat a request whose reply was lost. A submission, an upload, a top-up, a dispute or a
+ruling gets 201 the first time, and 200 with no further effect however much later it's repeated. So does
+an extension, for as long as its lease is live, with or without an `Idempotency-Key`. The same
+`reference` with other contents gets 409 `reference_taken`.
 
-## What's proved, and what isn't
-These limits apply to all of the proofs:
-- They trust the library that stores the rows, and assume that any data from an earlier release follows
-  today's rules. Nothing checks that data when it's opened.
-- They don't rule out a panic, though a change that panics saves nothing.
-- That the code is given the true caller, clock and real time is only tested.
-- Real time is counted only while the server runs. If the clock was set back, a restart can lengthen a
-  lease, or revive one whose end wasn't saved, even if it was refused as over.
+`POST /leases` takes another job each time, so send it with an `Idempotency-Key` header. For a day, a
+key that got a lease gets that first reply again, with the first `expires_at`, even if the lease has been
+extended or has ended since. A key that got 204 is still unused. A key that made a top-up or a ruling
+also gets the same 201 for a day.
 
-A lease is *live* while its worker may use it. The server times each lease, and ends it when its time is
-up by the clock or in real time. Waits in the queue go by *the queue's clock*, which never goes back. It
-follows the server's, but moves on by at least a microsecond each time it's used. If the server's went
-back, it skips 30 seconds, and if it would lose over a second on real time, it follows that instead.
+[NOTES.md](NOTES.md) has the quotas and the finer rules.
 
-**Proved for every route and background task** (`State.rules`, which also checks each change):
-- A job is charged once at most, for its first output, and its charge never rises after that. A failed
-  or refunded job costs nothing and never changes. No job is removed, and a publisher's spent credits
-  are the sum of their jobs' charges, so nobody gets back more than they paid.
-- A job's first output costs its pages or the estimate, whichever is less. A redo's output costs its
-  pages or the earlier charge, whichever is less.
-- Reserved credits are the sum of unfinished jobs' estimates, leaving out redos. Purchased credits are
-  the sum of top-ups, and a top-up is final. Available credits are what's left, and are never negative.
-- A done job changes only when its own publisher disputes it, or that dispute is ruled on. A dispute
-  gets one ruling, which is carried out in the same change, and nothing else withdraws an output.
-- A worker never gets a job again once its output for it was withdrawn, and that output is never
-  published for the job again, going by its SHA-256.
-- A new output's file has at most 100,000 bytes, plus 20,000 for each credit of its job's estimate, and
-  at most 16 MiB.
-- Only a queued job is leased, for 10 minutes, under an id that was never used before. Until that
-  lease has ended, nobody but its worker changes the job.
-- A lease ends only when its time is up, on a request from its own worker, or when that worker is
-  revoked. While the server runs, it then stays over, and nothing but an extension adds to its time.
-- Once a worker's token is revoked, no lease that it held then can publish or be extended, even with a
-  new token or after a restart. Replacing a token ends no lease. This leaves out revocations by earlier
-  releases.
-- A lease is extended once at most, by its own worker. That adds 50 minutes, by the clock and in real
-  time, and changes neither the job's attempts nor its credits.
-- A lease publishes one output at most, from its own worker. It can't publish or be extended once the
-  clock has reached its `expires_at`, or the server has ended it.
-- Each lease is one attempt. A job gets three at most, as does each redo, and fails only when the third
-  ends with no output.
-- A worker gets a job again only if every worker with a token has had a lease on it, or it has been
-  ready for an hour and every active one has. A worker is active just for two hours after each lease,
-  by the queue's clock. Leases from earlier releases don't count for that.
-- A new job or a redo is ready at once, and stays so if the server's clock is set back. A retry is ready
-  30 seconds after its last attempt's end was saved.
-- A job that's unfinished or has an open dispute has the manuscript that was submitted, going by its
-  SHA-256. A done job has its output, and no other document is kept. This is proved of the records of
-  those documents. That their files survive a crash, and are deleted with them, is only tested.
+## Running a server
+`ADMIN_TOKENS` lists the administrators, as `name:token` pairs with commas between them. The server
+listens on `HOST` and `PORT`, which default to 127.0.0.1 and 8080. It keeps its data in the folder
+`DATA`, which defaults to `data`.
 
-**Proved of the functions that the routes call.** That a route passes on the request as it was sent, and
-that its reply shows the right numbers and status, is only tested. Where a request is "accepted" below,
-it can still be refused for a full or failing disk, full memory, a quota or its idempotency key.
-- A document is accepted just if it's UTF-8, fits in 16 MiB and has a page that isn't blank. Its count is
-  the number of those pages, and its estimate is a credit for each 2,000 bytes, or part of that, of
-  each. So the estimate is at least the count, and at most the count plus one for each 2,000 bytes.
-  Which characters count as blank is only tested, though with every one in Unicode.
-- A submission under a new reference is accepted if its estimate can be paid for, and reserves just
-  that. A repeat finds the job that it made before, and changes nothing.
-- A new payment within the limit is accepted and adds its credits, and a repeat changes nothing. One is
-  confirmed only if its reference is recorded for that publisher and that amount.
-- A worker who asks for work gets the job that has been ready longest, of those that it may have. That
-  it's quick to pass over thousands is only tested.
-- A new lease is live for 10 minutes, by the clock and in real time, unless it's ended or extended. After
-  a restart, a lease has what the clock leaves it, up to 10 real minutes, or 60 if it's extended.
-- An extension is accepted just when its lease is live, and a repeat changes nothing. However often its
-  worker asks, a lease isn't live an hour after it was given, by the clock or in real time. That an
-  idempotency key makes no difference is only tested.
-- An output that can be counted is accepted just when its lease is live, it's within its job's size and
-  it was never withdrawn from that job. It never lowers anyone's available credits. Any other upload
-  publishes and charges nothing. It gets a receipt just if that worker published the same bytes under
-  that lease, and they haven't been withdrawn. Which error each refusal gets is only tested, as is that
-  a 413 or a 422 leaves the lease live.
-- Ending a lease that was refused makes it over for good. That a route does so before it answers
-  `lease_over`, and never to a lease that's live or whose extension is being saved, is only tested.
-- Revoking a worker's token leaves none of its leases live. Giving up a live lease queues its job again
-  or fails it, and so does ending an expired or revoked one. That those are found, and on time, is only
-  tested, as is revoking on a full disk.
-- A dispute is accepted just when its publisher sends a done job's manuscript and `attempts`, and that
-  attempt was never disputed. A repeat finds the earlier dispute, and changes nothing. Which error each
-  refusal gets is only tested.
-- A ruling on an open dispute is accepted unless it's a redo that no worker with a token may have. A
-  refund adds the job's charge to its publisher's available credits, and no ruling moves anyone else's.
-  A second ruling changes nothing, and is confirmed only if it's the same as the first.
-- A worker is given a manuscript just under its live lease, and a dispute's documents are given just
-  while it's open. A publisher is given each of their own jobs, and each done one's output, and nobody
-  else's.
-- A page of a publisher's list has just their own jobs, in the order of their ids, and skips none before
-  its `next`. That this order puts the newest first, and that `?from=` leads to the next page, is only
-  tested.
-- No reply to a publisher depends on another's jobs, disputes, documents or balance. That covers all
-  six of a publisher's routes, with their refusals and new ids (src/privacy.stet). It leaves out how
-  long a reply takes, and what the library answers, such as the quota's refusal or a download's
-  headers. Nor does it hide how long a job waits, since all publishers share one queue.
+Documents are kept on disk, but jobs are kept in memory too, for good. A finished one takes about 1.6 KB.
+That's nearer 2 KB after retries, and more with a long reference or reason, so allow 2 GB for a million.
+A dispute and its redo add about 1.6 KB, plus the reason and the note.
 
-**Checked on every change,** and tested: only an administrator changes accounts, adds credits or
-rules on a dispute, only a publisher submits and at their own expense, only a worker takes a lease, a
-publisher uses a reference for one job, and a stored document is the one that was counted.
+### Backing up
+**Stop the server, and then copy its data folder.** To stop it, send it SIGTERM, as `kill` does, and wait
+for it to exit. To restore a backup, start a server with `DATA` set to a copy of it.
 
-**Only tested:** sign-in and the refusal of old tokens, which role may call each route, the replies to
-repeats, the administrator's lists, that a publisher isn't shown an output's worker, and the quotas,
-which the tests fill at a small size. The tests include requests that race, crashes and disk faults,
-settings of the clock, data from four earlier releases, a plain model of the rules, scenes that compare
-all that a publisher is sent with and without another's data, and on the built server, the largest
-documents and a revocation of 20,000 leases.
+A server that starts isn't a sign that its data is whole. A copy of a running server's folder can start,
+and yet give 503 for recent outputs. A journal that's cut short after a crash can start without its last
+changes.
+
+**Back up before an upgrade,** since an older release may not open what a newer one wrote.
+
+## What's proved, and what's only tested
+The compiler proves these promises to a publisher:
+- **You're charged once at most for a job.** Its first output costs its pages or the estimate, whichever
+  is less, and the charge never rises after that.
+- **A job that fails or is refunded costs nothing,** and keeps no credits reserved.
+- **Your credits add up.** Each one that you bought is available, reserved for an unfinished job or
+  spent on a job's charge, and your balance is never negative.
+- **Only the worker with a job's lease can publish its output.** It can't once the lease has expired or
+  its token has been revoked, even if nobody has taken over.
+- **Your output stays until a ruling on your own dispute withdraws it.** An output with the same SHA-256
+  is then never published for the job again, and its worker never gets the job again.
+- **No reply to another publisher depends on your jobs, disputes, documents or balance.** That leaves out
+  how long a reply takes, how long a job waits in the shared queue, and what the server library answers,
+  such as a quota's refusal or a download's headers.
+
+These are proved too:
+- Pages are counted and estimated as described above, and a new output keeps to its size limit.
+- A new submission that can be paid for is accepted, and so is an output that meets the rules above,
+  unless a quota, an idempotency key, the disk or memory stands in the way. Repeating either changes
+  nothing, and nor does repeating a payment, an extension, a dispute or a ruling.
+- A worker gets the job that has been ready longest, of those that it may have. A retry waits its 30
+  seconds and is held back as described, both by the queue's own clock. A job or a redo fails only when
+  its third attempt ends with no output.
+- A lease is live for at most 10 minutes, or 60 if it's extended, by the clock and in real time. An
+  extension uses no attempt and moves no credits.
+- A dispute gets one ruling, which is carried out in the same change.
+- A job that's unfinished or has an open dispute has its manuscript on record, and a done job its output.
+  A worker is given a manuscript only under its live lease.
+
+**The proofs have limits.** They trust the library that stores the rows. They assume that data from an
+earlier release follows today's rules, which nothing checks, and they leave out the revocations and the
+workers' activity of releases that didn't record those. They count real time only while the server runs
+(see [Clocks](#clocks)). They don't rule out a panic, though a change that panics saves nothing.
+
+**These are checked on every change,** and tested. Only an administrator changes accounts, adds credits
+or rules on a dispute. Only a publisher submits a job, at their own expense and under a reference that
+they haven't used. Only a worker takes a lease. A stored document is the one that was counted.
+
+**The rest is only tested,** and that includes:
+- Sign-in, and which role may call each route.
+- That each route gives the proved code the true caller, time and request, and that its reply has the
+  right status, error and numbers. That covers idempotency keys, quotas and the order of lists.
+- Which characters are blank, though that's tested with every one in Unicode.
+- That expired and revoked leases are found on time, so that their jobs are retried, and that a lease is
+  ended for good before it's refused as over.
+- That the documents' files survive a crash, and are deleted with their records.
+- That a publisher isn't shown an output's worker, and that asking for work stays quick.
+
+The tests include requests that race, crashes, disk faults, changes of the clock, data from four earlier
+releases and a plain model of the rules. They also send the built server the largest documents, and have
+it revoke 20,000 leases. Run `stet prove` for the proofs, or `stet prove --list-claims` to see exactly
+what they say, and `stet test --scripts` for the tests.
+
+## Rare matters
+
+### Clocks
+A lease ends when the server's clock reaches its `expires_at`, or when its length has passed in real
+time, whichever is first. So setting the clock back doesn't lengthen it, and once it has been refused as
+over, it stays over.
+
+Real time can't be known across a restart, though. A lease whose end wasn't saved then has whatever the
+clock leaves it, up to 10 real minutes, or 60 if it's extended. So if the clock was set back, a restart
+can lengthen a lease, or revive one whose expiry wasn't saved, even if it was refused as over.
+
+Retries and holds go by the queue's own clock, which follows the server's but never goes back. Setting
+the server's can shorten or lengthen those waits, as NOTES.md describes.
+
+### A full disk or memory
+Once the disk is full, or memory is three quarters full, submissions, disputes and requests for work get
+507. A full disk refuses new outputs too.
+
+A full disk saves only so many expiries. They use the store's reserve of about 1 MB, which revoking a
+token also needs. When 5,000 leases expired at once, about 3,700 were saved. The other leases are over
+too, but their jobs aren't retried or failed until there's room. A revocation on a full disk ends any
+number of leases, and frees up to 100 of their jobs. The rest wait for room, or for their time to be up.
+
+### Workers that an earlier release revoked
+Earlier releases didn't end a worker's leases when its token was revoked. Such leases run until they
+expire, unless the worker is revoked again.
