@@ -81,8 +81,15 @@ pub fn submission_is_private(
   proved require a.has_same_rows_of(tx.user_id, b)
   claim result
 
-  // A new id follows the same one in both stores. Refusals and repeats are compared separately.
+  // Both stores find the same earlier job, if any. Without these steps, the proof is much slower.
   spec is_new = a.is_unused(tx.user_id, reference)
+  prove is_new == b.is_unused(tx.user_id, reference)
+  prove identical(
+    outcome(() => a.earlier_submission(tx.user_id, reference, manuscript.sha256)),
+    outcome(() => b.earlier_submission(tx.user_id, reference, manuscript.sha256)),
+  )
+
+  // A new id follows the same one in both stores. Refusals and repeats are compared separately.
   proof newest_agree(a.own_job_ids(tx.user_id, none, 1), b.own_job_ids(tx.user_id, none, 1), 1)
   first = outcome(() => publishing.accept(edit a, tx, reference, manuscript, file, salt))
   second = outcome(() => publishing.accept(edit b, tx, reference, manuscript, file, salt))
