@@ -11,10 +11,10 @@
 3. My balance never goes negative, and each credit that I bought is available, reserved for an
    unfinished job or spent on one that's done or being redone.
 4. Only an administrator makes accounts or adds credits, and a payment is credited once.
-5. Only one worker at a time has the right to work on a job. Once its lease has expired, was refused as
-   over or had its worker's token revoked, it can never publish or be extended, even if nobody has taken
-   over. While the service runs, a lease lasts at most 10 real minutes, or 60 if it's extended, however
-   the clock is set and however often its worker asks.
+5. Only one worker at a time has the right to work on a job. Once its lease has expired or its token has
+   been revoked, that lease can never publish or be extended, even if nobody has taken over. While the
+   service runs, however the clock is set and however often its worker asks, a lease lasts at most 10
+   real minutes (60 if it was extended), and stays over once it has been refused as over.
 6. If I can pay for a job and am within my quota, it's accepted. It gets three attempts before it
    fails, and so does each redo. Extending a lease uses no attempt, and moves none of my credits.
 7. No job that became ready later is leased ahead of mine, except to a worker that mine is held back
